@@ -1,0 +1,92 @@
+// Expressions over one row, whose columns are named by position.
+import ./values { Arithmetic, Comparison, Value }
+
+pub type Expr =
+  | constant(Value)
+  | column(Size)
+  | unary(Unary, Expr)
+  | binary(Binary, Expr, Expr)
+  | choice(condition: Expr, if_true: Expr, otherwise: Expr)
+
+// :is_not_true differs from :negation in being true of null.
+pub type Unary = negation | is_null | is_not_true | among(List<Value>)
+
+pub type Binary =
+  | compare(Comparison)
+  | arithmetic(Arithmetic)
+  | conjunction
+  | disjunction
+  | concatenation
+  | coalesce
+
+pub fn Unary.apply(self, value: Value) -> Value {
+  match self {
+    :negation => values.opposite(value)
+    :is_null => :bool(value is :null)
+    :is_not_true => :bool(value is not :bool(true))
+    :among(choices) => values.among(value, choices)
+  }
+}
+
+pub fn Binary.apply(self, left: Value, right: Value) -> Value {
+  match self {
+    :compare(comparison) => comparison.apply(left, right)
+    :arithmetic(arithmetic) => arithmetic.apply(left, right)
+    :conjunction => values.both(left, right)
+    :disjunction => values.either(left, right)
+    :concatenation => values.joined(left, right)
+    :coalesce => if left is :null { right } else { left }
+  }
+}
+
+pub fn Binary.symbol(self) -> Text {
+  match self {
+    :compare(comparison) => comparison.symbol
+    :arithmetic(arithmetic) => arithmetic.symbol
+    :conjunction => "and"
+    :disjunction => "or"
+    :concatenation => "||"
+    :coalesce => "coalesce"
+  }
+}
+
+pub fn Expr.evaluate(self, row: [Value]) -> Value {
+  match self {
+    :constant(value) => value
+    :column(at) => row[at]
+    :unary(operator, operand) => operator.apply(operand.evaluate(row))
+    :binary(operator, left, right) => operator.apply(left.evaluate(row), right.evaluate(row))
+    :choice(condition, if_true, otherwise) => if condition.evaluate(row) is :bool(true) {
+      if_true.evaluate(row)
+    } else {
+      otherwise.evaluate(row)
+    }
+  }
+}
+
+// Whether a row passes a condition. One that's null doesn't.
+pub fn Expr.holds(self, row: [Value]) -> Bool { @evaluate(row) is :bool(true) }
+
+// Writes the expression as SQL, with these names for its columns.
+pub fn Expr.sql(self, names: [Text]) -> Text {
+  match self {
+    :constant(value) => value.literal()
+    :column(at) => names[at]
+    :unary(:negation, operand) => "not {operand.operand_sql(names)}"
+    :unary(:is_null, operand) => "{operand.operand_sql(names)} is null"
+    :unary(:is_not_true, operand) => "{operand.operand_sql(names)} is not true"
+    :unary(:among(choices), operand) =>
+      "{operand.operand_sql(names)} in ({choices.map(choice => choice.literal()).join(", ")})"
+    :binary(:coalesce, left, right) => "coalesce({left.sql(names)}, {right.sql(names)})"
+    :binary(operator, left, right) =>
+      "{left.operand_sql(names)} {operator.symbol()} {right.operand_sql(names)}"
+    :choice(condition, if_true, otherwise) =>
+      "case when {condition.sql(names)} then {if_true.sql(names)} else {otherwise.sql(names)} end"
+  }
+}
+
+fn Expr.operand_sql(self, names: [Text]) -> Text {
+  needs_parentheses =
+    self is :unary(_, _) or (self is :binary(operator, _, _) and operator is not :coalesce)
+  if needs_parentheses { "({@sql(names)})" } else { @sql(names) }
+}

@@ -1,0 +1,2 @@
+// strata runs one report on sites whose databases are at different versions.
+fn main() {}
