@@ -1,0 +1,167 @@
+// A history of migration steps. Version N is the schema after the first N of them.
+//
+// A step is checked against the schema as it's read, and none can fail on a site's rows. So what an
+// older site would hold after migrating is always defined.
+import ./schemas { Column, Schema, Table }
+import ./tokens { Mistake, Tokens, mistake }
+import ./values { Type, Value }
+
+// What a step does to the rows. Columns go by position, so renaming one does nothing to them.
+pub type Change =
+  | create_table(name: Text)
+  | drop_table(name: Text)
+  | rename_table(name: Text, new_name: Text)
+  | rename_column
+  | add_column(name: Text, default: Value)  // It becomes the last column.
+  | drop_column(name: Text, at: Size)
+  | set_default(name: Text, at: Size, default: Value)  // It replaces the column's nulls.
+
+// Steps are numbered from 1, so a step's number is the version that it leads to.
+pub data Step { number: Size, sql: Text, change: Change }
+
+pub fn Step.title(self) -> Text { "step {@number} ({@sql})" }
+
+pub type History { pub readonly steps: List<Step>, schemas: List<Schema> }
+  where schemas.size == steps.size + 1
+
+pub fn History.latest(self) -> Size { @steps.size }
+
+pub fn History.schema(self, version: Size) -> read Schema { @schemas[version] }
+
+// Checks a version that the user named. With none, it's the latest.
+pub fn History.version(self, named: Int?) -> Size {
+  version = named else @latest()
+  if not 0 <= version <= @latest() {
+    fail mistake("there is no version {version}: the history goes from 0 to {@latest()}")
+  }
+
+  version
+}
+
+pub fn parse(text: Str) -> History {
+  var input = Tokens.new(text), steps = List<Step>(), versions: List<Schema> = [Schema.new()]
+  while not input.is_at_end() {
+    (number, start) = (steps.size + 1, input.position)
+    var schema = versions[steps.size]
+    change = parse_change(edit input, edit schema) catch Mistake(e) {
+      fail mistake("step {number}: {e.message}")
+    }
+
+    steps.push(Step { number, sql: input.spelling_since(start), change })
+    versions.push(schema)
+    input.need(";")
+  }
+
+  History { steps, schemas: versions }
+}
+
+// Reads one step, and applies it to the schema.
+fn parse_change(edit input: Tokens, edit schema: Schema) -> Change {
+  if input.eat("create table") { return create_table(edit input, edit schema) }
+  if input.eat("drop table") { return drop_table(edit input, edit schema) }
+  if input.eat("rename table") { return rename_table(edit input, edit schema) }
+  if input.eat("rename column") { return rename_column(edit input, edit schema) }
+  if input.eat("add column") { return add_column(edit input, edit schema) }
+  if input.eat("drop column") { return drop_column(edit input, edit schema) }
+  if input.eat("set default") { return set_default(edit input, edit schema) }
+  fail input.unexpected("a step")
+}
+
+// create table T (COLUMN, ...)
+fn create_table(edit input: Tokens, edit schema: Schema) -> Change {
+  name = input.name()
+  input.need("(")
+  columns = input.list(rest => parse_column(edit rest))
+  input.need(")")
+  schema.add(Table { name, columns })
+  :create_table(name)
+}
+
+// drop table T
+fn drop_table(edit input: Tokens, edit schema: Schema) -> Change {
+  dropped = schema.named(input.name())
+  schema.remove(dropped.name)
+  :drop_table(dropped.name)
+}
+
+// rename table T to NAME
+fn rename_table(edit input: Tokens, edit schema: Schema) -> Change {
+  renamed = schema.named(input.name())
+  input.need("to")
+  new_name = input.name()
+  schema.add(Table { ..renamed, name: new_name })
+  schema.remove(renamed.name)
+  :rename_table(renamed.name, new_name)
+}
+
+// rename column T.C to NAME
+fn rename_column(edit input: Tokens, edit schema: Schema) -> Change {
+  var changed = table_before_dot(edit input, schema)
+  at = changed.position_of(input.name())
+  input.need("to")
+  changed.columns[at].name = input.name()
+  schema.put(changed)
+  :rename_column
+}
+
+// add column T.COLUMN
+fn add_column(edit input: Tokens, edit schema: Schema) -> Change {
+  var changed = table_before_dot(edit input, schema)
+  column = parse_column(edit input)
+  if column.is_key { fail mistake("a new column can't be part of the key") }
+  changed.columns.push(column)
+  schema.put(changed)
+  :add_column(changed.name, column.default)
+}
+
+// drop column T.C
+fn drop_column(edit input: Tokens, edit schema: Schema) -> Change {
+  var changed = table_before_dot(edit input, schema)
+  at = position_outside_key(changed, input.name())
+  _ = changed.columns.remove(at)
+  schema.put(changed)
+  :drop_column(changed.name, at)
+}
+
+// set default T.C = VALUE
+fn set_default(edit input: Tokens, edit schema: Schema) -> Change {
+  var changed = table_before_dot(edit input, schema)
+  at = position_outside_key(changed, input.name())
+  input.need("=")
+  default = input.literal()
+  changed.columns[at].default = default
+  schema.put(changed)
+  :set_default(changed.name, at, default)
+}
+
+// NAME TYPE [key | default VALUE]
+fn parse_column(edit input: Tokens) -> Column {
+  name = input.name()
+  kind = parse_type(edit input)
+  if input.eat("key") { return Column { name, kind, is_key: true } }
+  if input.eat("default") {
+    Column { name, kind, default: input.literal() }
+  } else {
+    Column { name, kind }
+  }
+}
+
+fn parse_type(edit input: Tokens) -> Type {
+  for kind in Type.all {
+    if input.eat(kind.name) { return kind }
+  }
+
+  fail input.unexpected("int, text or bool")
+}
+
+fn table_before_dot(edit input: Tokens, schema: Schema) -> Table {
+  found = schema.named(input.name())
+  input.need(".")
+  found
+}
+
+fn position_outside_key(owner: Table, name: Str) -> Size {
+  at = owner.position_of(name)
+  if owner.columns[at].is_key { fail mistake("{owner.name}.{name} is part of the key") }
+  at
+}

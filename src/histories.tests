@@ -1,0 +1,33 @@
+const start = "create table t (id int key, a text, b int default -1);"
+
+// The schema after these steps, or what's wrong with them.
+fn after(steps: Str) -> Text {
+  history = parse("{start}\n{steps}") catch e { return e.message }
+  history.schema(history.latest()).sql()
+}
+
+expect after("") == "{start}\n"
+expect after("drop table t;") == ""
+
+expect after("rename table t to u; rename column u.a to c; drop column u.b;")
+  == "create table u (id int key, c text);\n"
+
+expect after("add column t.c bool default true; set default t.a = 'x'; set default t.b = null;")
+  == "create table t (id int key, a text default 'x', b int, c bool default true);\n"
+
+expect after("create table t (x int);") == "step 2: there is already a table t"
+expect after("rename table t to t;") == "step 2: there is already a table t"
+expect after("drop table u;") == "step 2: there is no table u"
+expect after("rename column t.a to b;") == "step 2: t would have two columns b"
+expect after("drop column t.c;") == "step 2: t has no column c"
+expect after("drop column t.id;") == "step 2: t.id is part of the key"
+expect after("create table u (x int); drop column u.x;") == "step 3: u would have no columns"
+expect after("add column t.c int key;") == "step 2: a new column can't be part of the key"
+expect after("set default t.a = 1;") == "step 2: a is text, but its default is int"
+expect after("add column t.c real;") == "step 2: line 2: expected int, text or bool, but found real"
+expect after("drop table t") == "line 2: expected `;`, but found the end"
+
+test "a step's text doesn't depend on its layout" {
+  history = parse("CREATE TABLE t(\n  id int key, -- the number\n  a text\n);")
+  expect history.steps[0].title() == "step 1 (create table t (id int key, a text))"
+}
