@@ -1,0 +1,55 @@
+import system { FakeDisk }
+
+with Fs, Disk, FileInfo, FileControl = FakeDisk.new()
+
+fn numbers(count: Size) -> List<Row> { List.filled_by(count, at => [Value.int(at)]) }
+
+fn replace_rows(rows: [Row], commits: Bool) {
+  var writer = open_to_change("s")
+  segments = writer.write_rows([:int], rows)
+  writer.put_table("t", segments)
+  if commits { writer.commit() }
+}
+
+fn Site.rows(self) -> List<Row> {
+  var rows = List<Row>()
+  for segment in @segments("t") { @each_row(segment, [0], row => rows.push(row)) }
+  rows
+}
+
+test "rows are kept once they're committed, and not before" {
+  create("s")
+  replace_rows(numbers(segment_rows + 1), true)
+  replace_rows(numbers(1), false)
+  expect open("s").rows() == numbers(segment_rows + 1)
+}
+
+test "a reader keeps its commit while a writer goes on, and the files go later" {
+  create("s")
+  replace_rows(numbers(2), true)
+  reader = open("s")
+  replace_rows(numbers(3), true)
+  expect reader.rows() == numbers(2) and open("s").rows() == numbers(3)
+
+  _ = take reader
+  _ = open_to_change("s")
+  expect io.list_names("s/columns").size == 1
+}
+
+test "damage is noticed" {
+  create("s")
+  replace_rows(numbers(2), true)
+  io.save("s/columns/0", formats.encode_column(:int, [:int(0), :int(7)]))
+  expect open("s").rows() fails SiteError.damaged("columns/0")
+  io.save("s/manifest", "")
+  expect open("s") fails SiteError.damaged("manifest")
+}
+
+test "a site is never made over another, even one that has lost its manifest" {
+  create("s")
+  expect create("s") fails SiteError.already_a_site
+  replace_rows(numbers(2), true)
+  io.remove("s/manifest")
+  expect create("s") fails SiteError.already_a_site
+  expect open("s") fails SiteError.not_a_site
+}
