@@ -38,6 +38,19 @@ pub fn History.version(self, named: Int?) -> Size {
   version
 }
 
+// Fails unless the steps that a site has applied are how this history begins.
+pub fn History.check_applied(self, applied: [Text]) {
+  claim succeeds
+    == (applied.size <= @steps.size and every at, sql in applied { sql == @steps[at].sql })
+
+  for at, sql in applied {
+    step = @steps.get(at) else fail mistake("its step {at + 1} ({sql}) isn't in the history")
+    if sql != step.sql {
+      fail mistake("its step {at + 1} ({sql}) isn't the history's ({step.sql})")
+    }
+  }
+}
+
 pub fn parse(text: Str) -> History {
   var input = Tokens.new(text), steps = List<Step>(), versions: List<Schema> = [Schema.new()]
   while not input.is_at_end() {

@@ -3,29 +3,37 @@ import cli
 import io
 import system
 import ./histories { History }
+import ./migrations
+import ./sites
 import ./tokens { Mistake, mistake }
 
 // Runs one report on sites whose databases stopped at different points in a migration history.
 type Command =
   | schema(history: cli.File, SchemaOptions)  // print the tables at a version
+  | init(sites: Sites)  // make empty sites, at version 0
+  | migrate(history: cli.File, sites: Sites, MigrateOptions)  // apply steps to sites
+  | status(history: cli.File, sites: Sites)  // print each site's version and tables
+
+type Sites = List<cli.File> where it.size > 0
 
 data SchemaOptions {
   at: Int?,  // the version, instead of the latest
 }
 
+data MigrateOptions {
+  to: Int?,  // the version to stop at, instead of the latest
+}
+
 Command is cli.Cli
 SchemaOptions is cli.Cli { at as "--at VERSION" }
+MigrateOptions is cli.Cli { to as "--to VERSION" }
 
 const failed: u8 = 1
 
 fn main() -> u8 {
   command = cli.read<Command>("strata") catch e { return cli.report(e) }
   run(command) catch e {
-    complain(match e {
-      Mistake(wrong) => wrong.message
-      io.Error(broken) => "{broken.unquoted()}"
-    })
-
+    complain("{e}")
     failed
   }
 }
@@ -37,16 +45,52 @@ fn complain(message: Str) {
 fn run(command: Command) -> u8 {
   match command {
     :schema(history, options) => print_schema(read_history(history), options.at)
+    :init(folders) => for_each_site(folders, folder => sites.create(folder.path()))
+    :migrate(history, folders, options) => migrate(read_history(history), folders, options.to)
+    :status(history, folders) => print_status(read_history(history), folders)
   }
 }
 
 fn read_history(file: cli.File) -> History {
-  histories.parse(io.read_text(file.path())) catch Mistake(e) {
-    fail mistake("{file.text()}: {e.message}")
+  histories.parse(io.read_text(file.path())) catch Mistake(e) { fail mistake("{file.text()}: {e}") }
+}
+
+fn site_name(folder: cli.File) -> Str { folder.text().trim_suffix("/") }
+
+// A failure at one site doesn't keep the others from their turn. Returns the exit code.
+fn for_each_site<E: Shown>(folders: [cli.File], work: fn(cli.File) fails E) -> u8 {
+  var exit_code: u8 = 0
+  for folder in folders {
+    work(folder) catch e {
+      complain("{site_name(folder)}: {e}")
+      exit_code = failed
+    }
   }
+
+  exit_code
 }
 
 fn print_schema(history: History, version: Int?) -> u8 {
   io.write_stdout(history.schema(history.version(version)).sql())
   0
+}
+
+fn migrate(history: History, folders: [cli.File], version: Int?) -> u8 {
+  target = history.version(version)
+  for_each_site(folders, folder => {
+    var writer = sites.open_to_change(folder.path())
+    migrations.migrate(edit writer, history, target)
+  })
+}
+
+fn print_status(history: History, folders: [cli.File]) -> u8 {
+  for_each_site(folders, folder => {
+    site = sites.open(folder.path())
+    history.check_applied(site.manifest.steps)
+    Console.print("{site_name(folder)}: version {site.version()} of {history.latest()}")
+    for name in site.manifest.tables.keys().sorted() {
+      row_count = site.segments(name).sum(segment => Int(segment.row_count))
+      Console.print("  {name}: {row_count.with_noun("row", "rows")}")
+    }
+  })
 }

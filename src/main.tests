@@ -25,9 +25,43 @@ test "schema prints the tables at any version" with scenarios {
     expect run_command("schema h").stdout.contains("city text, tier text default 'basic')")
     expect run_command("schema h --at 5")
       == failure("there is no version 5: the history goes from 0 to 4")
-    expect run_command("schema missing") == failure("missing: no such file or folder")
+    expect run_command("schema missing") == failure("\"missing\": no such file or folder")
     write_file("bad", "drop table t;")
     expect run_command("schema bad") == failure("bad: step 1: there is no table t")
     expect run_command("schema").exit_code == 2
+  })
+}
+
+fn succeed(command: Str, input: Str = "") {
+  result = run_command(command, input: input)
+  expect result.stderr == "" and result.exit_code == 0
+}
+
+test "sites are migrated forward, each as far as it can go" with scenarios {
+  with_tool(() => {
+    succeed("init a b")
+    succeed("migrate h a --to 3")
+    expect run_command("migrate h a b --to 2")
+      == failure("a: it's at version 3, and migrations only go forward")
+    expect run_command("status h a/ b")
+      == printed("a: version 3 of 4\n  customers: 0 rows\nb: version 2 of 4\n  customers: 0 rows\n")
+    expect run_command("init a") == failure("a: it's already a site")
+    expect run_command("migrate h .") == failure(".: it isn't a site, since it has no manifest")
+  })
+}
+
+test "a site isn't migrated by a history that it didn't follow" with scenarios {
+  with_tool(() => {
+    succeed("init a")
+    succeed("migrate h a")
+    write_file("edited", history.replace("company", "title"))
+    expect run_command("migrate edited a") == failure(
+      "a: its step 2 (rename column customers.name to company) isn't the history's "
+        + "(rename column customers.name to title)"
+    )
+
+    write_file("short", history.replace("drop column", "-- drop column"))
+    expect run_command("status short a")
+      == failure("a: its step 4 (drop column customers.fax) isn't in the history")
   })
 }

@@ -20,6 +20,11 @@ pub fn Schema.named(self, name: Str) -> Table {
   @find(name) else fail mistake("there is no table {name}")
 }
 
+// For a name that has already been checked.
+pub fn Schema.known(self, name: Str) -> Table {
+  @find(name) else panic("steps and reports are checked against their schemas")
+}
+
 pub fn Schema.add(edit self, take added: Table) {
   if @find(added.name) is not none { fail mistake("there is already a table {added.name}") }
   @put(added)
@@ -73,6 +78,8 @@ pub fn Table.positions_where(self, accepts: fn(Column) -> Bool) -> List<Size> {
 
   positions
 }
+
+pub fn Table.kinds(self) -> List<Type> { @columns.map(column => column.kind) }
 
 pub fn Table.key(self) -> List<Size> { @positions_where(column => column.is_key) }
 

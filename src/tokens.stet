@@ -5,6 +5,10 @@ import ./values { Value }
 // Something wrong in what the user wrote or asked for.
 pub data Mistake { message: Text }
 
+pub Mistake is Shown {
+  fn text(self) -> Text { @message }
+}
+
 pub fn mistake(message: Str) -> Mistake { Mistake { message } }
 
 // Words are in lower case, since SQL ignores their case.

@@ -1,0 +1,26 @@
+// Helpers for tests that keep sites on a fake disk.
+import ./histories { History }
+import ./migrations
+import ./sites
+import ./values { Row, Value }
+
+pub fn migrate_to(path: Path, history: History, version: Size) {
+  var writer = sites.open_to_change(path)
+  migrations.migrate(edit writer, history, version)
+}
+
+// Every row that a site has stored for a table.
+pub fn stored_rows(path: Path, name: Str) -> List<Row> {
+  site = sites.open(path)
+  var rows = List<Row>()
+  for segment in site.segments(name) {
+    site.each_row(segment, List.filled_by(segment.files.size, at => at), row => rows.push(row))
+  }
+
+  rows
+}
+
+// Rows as sorted text, such as "1,'a' 2,null".
+pub fn shown(rows: [Row]) -> Text {
+  rows.map(row => row.map(Value.literal).join(",")).sorted().join(" ")
+}

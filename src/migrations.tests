@@ -1,0 +1,33 @@
+import io
+import system { FakeDisk }
+import ./fixtures { migrate_to, shown, stored_rows }
+
+with Fs, Disk, FileInfo, FileControl = FakeDisk.new()
+
+// Migrates a site whose table t has three rows, and shows one of its tables afterwards.
+fn after(steps: Str, name: Str = "t") -> Text {
+  history = histories.parse("create table t (id int key, a text, b int); {steps}")
+  io.remove_tree("s")
+  sites.create("s")
+  migrate_to("s", history, 1)
+
+  var writer = sites.open_to_change("s")
+  segments = writer.write_rows(
+    [:int, :text, :int],
+    [[:int(1), :text("x"), :int(5)], [:int(2), :null, :int(6)], [:int(3), :text("y"), :null]],
+  )
+
+  writer.put_table("t", segments)
+  migrate(edit writer, history, history.latest())
+  _ = take writer
+  shown(stored_rows("s", name))
+}
+
+test "steps on one table" {
+  expect after("rename column t.a to c; rename table t to u;", "u") == "1,'x',5 2,null,6 3,'y',null"
+  expect after("drop column t.a; add column t.a bool default true;")
+    == "1,5,true 2,6,true 3,null,true"
+  expect after("set default t.a = 'z';") == "1,'x',5 2,'z',6 3,'y',null"
+  expect after("drop table t; create table t (id int);") == ""
+  expect io.list_names("s/columns").is_empty()
+}
