@@ -3,15 +3,18 @@ import cli
 import io
 import system
 import ./histories { History }
+import ./loading
 import ./migrations
 import ./sites
 import ./tokens { Mistake, mistake }
 
 // Runs one report on sites whose databases stopped at different points in a migration history.
 type Command =
-  | schema(history: cli.File, SchemaOptions)  // print the tables at a version
-  | init(sites: Sites)  // make empty sites, at version 0
+  | schema(history: cli.File, SchemaOptions)                  // print the tables at a version
+  | init(sites: Sites)                                        // make empty sites, at version 0
   | migrate(history: cli.File, sites: Sites, MigrateOptions)  // apply steps to sites
+  // add rows
+  | load(history: cli.File, site: cli.File, table_name: Text, csv: cli.FileOrDash, LoadOptions)
   | status(history: cli.File, sites: Sites)  // print each site's version and tables
 
 type Sites = List<cli.File> where it.size > 0
@@ -24,9 +27,14 @@ data MigrateOptions {
   to: Int?,  // the version to stop at, instead of the latest
 }
 
+data LoadOptions {
+  replace: Bool,  // remove the rows that the table has
+}
+
 Command is cli.Cli
 SchemaOptions is cli.Cli { at as "--at VERSION" }
 MigrateOptions is cli.Cli { to as "--to VERSION" }
+LoadOptions is cli.Cli
 
 const failed: u8 = 1
 
@@ -47,12 +55,19 @@ fn run(command: Command) -> u8 {
     :schema(history, options) => print_schema(read_history(history), options.at)
     :init(folders) => for_each_site(folders, folder => sites.create(folder.path()))
     :migrate(history, folders, options) => migrate(read_history(history), folders, options.to)
+    :load(history, folder, table_name, file, options) =>
+      load(read_history(history), folder, table_name, read_input(file), options.replace)
     :status(history, folders) => print_status(read_history(history), folders)
   }
 }
 
 fn read_history(file: cli.File) -> History {
   histories.parse(io.read_text(file.path())) catch Mistake(e) { fail mistake("{file.text()}: {e}") }
+}
+
+fn read_input(file: cli.FileOrDash) -> Text {
+  io.reader_or_stdin(file.path()).read_all().into_text()
+    else fail mistake("{file.text()} isn't UTF-8")
 }
 
 fn site_name(folder: cli.File) -> Str { folder.text().trim_suffix("/") }
@@ -80,6 +95,15 @@ fn migrate(history: History, folders: [cli.File], version: Int?) -> u8 {
   for_each_site(folders, folder => {
     var writer = sites.open_to_change(folder.path())
     migrations.migrate(edit writer, history, target)
+  })
+}
+
+fn load(history: History, site: cli.File, table_name: Str, rows: Str, replaces: Bool) -> u8 {
+  for_each_site([site], folder => {
+    var writer = sites.open_to_change(folder.path())
+    history.check_applied(writer.site.manifest.steps)
+    target = history.schema(writer.site.version()).named(table_name.lower_ascii())
+    loading.load(edit writer, target, rows, replaces)
   })
 }
 

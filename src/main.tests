@@ -65,3 +65,18 @@ test "a site isn't migrated by a history that it didn't follow" with scenarios {
       == failure("a: its step 4 (drop column customers.fax) isn't in the history")
   })
 }
+
+test "a load adds all of its rows or none" with scenarios {
+  with_tool(() => {
+    succeed("init a")
+    succeed("migrate h a --to 1")
+    succeed("load h a customers -", "id,name\n1,Acme\n2,Bolt\n")
+    expect run_command("load h a customers -", input: "id\n3\n2\n")
+      == failure("a: line 3: the key (2) is already taken")
+    expect run_command("load h a orders -") == failure("a: there is no table orders")
+    succeed("load h a customers -", "id\n3\n")
+    expect run_command("status h a") == printed("a: version 1 of 4\n  customers: 3 rows\n")
+    succeed("load h a customers - --replace", "id\n2\n")
+    expect run_command("status h a") == printed("a: version 1 of 4\n  customers: 1 row\n")
+  })
+}
