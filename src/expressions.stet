@@ -67,6 +67,30 @@ pub fn Expr.evaluate(self, row: [Value]) -> Value {
 // Whether a row passes a condition. One that's null doesn't.
 pub fn Expr.holds(self, row: [Value]) -> Bool { @evaluate(row) is :bool(true) }
 
+// The columns that any of these expressions reads.
+pub fn columns_in(exprs: [Expr]) -> List<Size> {
+  var found = Set<Size>()
+  for expr in exprs { expr.add_columns(edit found) }
+  found.keys()
+}
+
+fn Expr.add_columns(self, edit found: Set<Size>) {
+  match self {
+    :constant(_) => {}
+    :column(at) => found.add(at)
+    :unary(_, operand) => operand.add_columns(edit found)
+    :binary(_, left, right) => {
+      left.add_columns(edit found)
+      right.add_columns(edit found)
+    }
+    :choice(condition, if_true, otherwise) => {
+      condition.add_columns(edit found)
+      if_true.add_columns(edit found)
+      otherwise.add_columns(edit found)
+    }
+  }
+}
+
 // Writes the expression as SQL, with these names for its columns.
 pub fn Expr.sql(self, names: [Text]) -> Text {
   match self {

@@ -1,5 +1,6 @@
 // Helpers for tests that keep sites on a fake disk.
 import ./histories { History }
+import ./loading
 import ./migrations
 import ./sites
 import ./values { Row, Value }
@@ -7,6 +8,12 @@ import ./values { Row, Value }
 pub fn migrate_to(path: Path, history: History, version: Size) {
   var writer = sites.open_to_change(path)
   migrations.migrate(edit writer, history, version)
+}
+
+pub fn load_into(path: Path, history: History, name: Str, csv: Str) {
+  var writer = sites.open_to_change(path)
+  target = history.schema(writer.site.version()).known(name)
+  loading.load(edit writer, target, csv, false)
 }
 
 // Every row that a site has stored for a table.

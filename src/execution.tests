@@ -1,0 +1,38 @@
+import system { FakeDisk }
+import ./expressions { Expr }
+import ./fixtures { load_into, migrate_to, shown }
+import ./histories
+
+with Fs, Disk, FileInfo, FileControl = FakeDisk.new()
+
+// Makes a site with two tables of one column, and returns the plans that read them.
+fn two_tables() -> (Plan, Plan) {
+  history = histories.parse("create table a (x int); create table b (y int);")
+  sites.create("s")
+  migrate_to("s", history, 2)
+  load_into("s", history, "a", "x\n1\n2\n\n")
+  load_into("s", history, "b", "y\n2\n2\n3\n\n")
+  (plans.whole(history.schema(2).known("a")), plans.whole(history.schema(2).known("b")))
+}
+
+fn rows_of(plan: Plan) -> Text { shown(run(plan, sites.open("s"))) }
+
+fn joined(left: Plan, right: Plan, on: Expr, keeps_unmatched: Bool) -> Text {
+  join = Join { left, right, on: [on], keeps_unmatched }
+  rows_of(Plan { source: :join(join), outputs: plans.columns(0, 2) })
+}
+
+test "a union keeps repeats, and a condition that's null drops its row" {
+  (a, b) = two_tables()
+  is_small = Expr.binary(:compare(:less), :column(0), :constant(:int(3)))
+  expect rows_of(Plan { source: :union([a, b]), conditions: [is_small], outputs: [:column(0)] })
+    == "1 2 2 2"
+}
+
+test "joins pair the rows that match, and null matches nothing" {
+  (a, b) = two_tables()
+  equal = Expr.binary(:compare(:equal), :column(1), :column(0))
+  expect joined(a, b, equal, false) == "2,2 2,2"
+  expect joined(a, b, equal, true) == "1,null 2,2 2,2 null,null"
+  expect joined(a, b, :binary(:compare(:less), :column(0), :column(1)), false) == "1,2 1,2 1,3 2,3"
+}
