@@ -12,6 +12,9 @@ pub type Syntax =
 
 pub const max_nesting = 1000
 
+// `site()` is read as a column of this name, which no table can have.
+pub const site_column = "site()"
+
 // How tightly the operators bind, loosest first.
 type Level =
   | disjunction
@@ -130,6 +133,7 @@ fn parse_case(edit input: Tokens) -> Syntax {
 }
 
 fn parse_arguments(edit input: Tokens, function: Str) -> Syntax {
+  if function == "site" { return :name(none, site_column) }
   if function != "coalesce" {
     fail mistake("line {input.line()}: there is no function {function}")
   }

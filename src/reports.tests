@@ -1,0 +1,70 @@
+import system { FakeDisk }
+import ./combining
+import ./execution
+import ./fixtures { load_into, migrate_to }
+import ./sites
+
+with Fs, Disk, FileInfo, FileControl = FakeDisk.new()
+
+const shop = """
+  create table customers (id int key, name text);
+  create table orders (id int key, customer int, cents int);
+  """
+
+fn make_sites() {
+  history = histories.parse(shop)
+  for name in ["north", "south"] {
+    sites.create("./{name}")
+    migrate_to("./{name}", history, 2)
+  }
+
+  load_into("north", history, "customers", "id,name\n1,Acme\n2,Bolt\n")
+  load_into("north", history, "orders", "id,customer,cents\n1,1,500\n2,1,300\n3,9,\n")
+  load_into("south", history, "customers", "id,name\n1,\"\"\n2,Acme\n")
+  load_into("south", history, "orders", "id,customer,cents\n1,2,300\n")
+}
+
+// The result on one line, or what's wrong with the report.
+fn answer(text: Str) -> Text {
+  report = parse(text, histories.parse(shop)) catch e { return "{e}" }
+  var combiner = combining.Combiner.new(report.summary)
+  for name in ["north", "south"] {
+    combiner.add(execution.run(report.plan(name), sites.open("./{name}")))
+  }
+
+  combining.to_csv(report.summary.headers, combiner.finish()).lines().join(" | ")
+}
+
+test "rows are filtered and joined within each site" {
+  make_sites()
+  expect answer("select *, site() from customers where id = 1;")
+    == `id,name,site | 1,"",south | 1,Acme,north`
+  expect answer("select name, cents / 100 from customers c join orders as o on c.id = customer")
+    == "name,cents / 100 | Acme,3 | Acme,3 | Acme,5"
+  expect answer(
+    "select name, cents from customers c left join orders on c.id = customer and cents > 300"
+  ) == `name,cents | "", | Acme, | Acme,500 | Bolt,`
+}
+
+test "order, distinct and limit apply across the sites" {
+  make_sites()
+  expect answer("select distinct cents from orders order by 1 desc") == "cents | 500 | 300 | "
+  expect answer("select site(), id from orders order by cents desc limit 2")
+    == "site,id | north,1 | north,2"
+  expect answer("select -id as id from orders order by id asc limit 1") == "id | -3"
+  expect answer("select id from orders limit 0") == "id"
+}
+
+test "a mistake in a report is explained" {
+  expect answer("at version 1 select * from orders") == "there is no table orders"
+  expect answer("select id from orders where cents") == "a condition needs bool, but is given int"
+  expect answer("select 1 from orders join orders on true")
+    == "two tables are called orders, so give one an alias"
+  expect answer("select 1 from orders right join customers on true")
+    == "line 1: expected the end of the report, but found right"
+  expect answer("select id from orders order by 2") == "the report has no column 2"
+  expect answer("select id, cents as id from orders order by id") == "the report has two columns id"
+  expect answer("select distinct id from orders order by cents")
+    == "a distinct report can only be ordered by what it selects"
+  expect answer("select id from orders limit -1") == "line 1: -1 is out of range"
+}
