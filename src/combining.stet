@@ -1,17 +1,81 @@
 // Combines the rows of the sites that answered into the report's result.
 import csv
-import ./reports { SortKey, Summary }
-import ./values { Row }
+import ./reports { Grouping, SortKey, Summary }
+import ./syntax { Aggregate }
+import ./values { Arithmetic, Row, Value }
 
-pub type Combiner { summary: Summary, rows: List<Row> = [] }
+// A report that's grouped keeps only its groups, and any other keeps its rows.
+pub type Combiner { summary: Summary, rows: List<Row> = [], groups: Map<Row, List<Tally>> = Map() }
+
+// One aggregate's result so far, for one group.
+type Tally = count(Int) | distinct(Set<Value>) | sum(Value) | min(Value) | max(Value)
+
+fn Tally.start(aggregate: Aggregate) -> Tally {
+  match aggregate {
+    :count => :count(0)
+    :count_distinct => :distinct(Set())
+    :sum => :sum(:null)
+    :min => :min(:null)
+    :max => :max(:null)
+  }
+}
+
+fn Tally.add(edit self, value: Value) {
+  if value is :null { return }
+  match edit self {
+    :count(count) => count += 1
+    :distinct(seen) => seen.add(value)
+    :sum(total) => total = if total is :null { value } else { Arithmetic.add.apply(total, value) }
+    :min(least) => if least is :null or values.order(value, least) < 0 { least = value }
+    :max(most) => if most is :null or values.order(value, most) > 0 { most = value }
+  }
+}
+
+fn Tally.value(self) -> Value {
+  match self {
+    :count(count) => :int(count)
+    :distinct(seen) => :int(seen.size)
+    :sum(value) | :min(value) | :max(value) => value
+  }
+}
 
 pub fn Combiner.new(take summary: Summary) -> Combiner { Combiner { summary } }
 
 // Adds all of one site's rows.
-pub fn Combiner.add(edit self, take rows: List<Row>) { @rows.append(rows) }
+pub fn Combiner.add(edit self, take rows: List<Row>) {
+  grouping = @summary.grouping else return @rows.append(rows)
+
+  // With no key there's one group, even if it has no rows. It begins with the first site that
+  // answers, so that no answers can't pass for a count of 0.
+  if grouping.key_size == 0 and @groups.is_empty() {
+    @groups[[]] = grouping.aggregates.map(Tally.start)
+  }
+
+  for row in rows {
+    edit tallies =
+      @groups.get_or_insert_by(row[..grouping.key_size], () => grouping.aggregates.map(Tally.start))
+    for at, edit tally in tallies { tally.add(row[grouping.key_size + at]) }
+  }
+}
+
+fn group_rows(groups: Map<Row, List<Tally>>, grouping: Grouping) -> List<Row> {
+  var rows = List<Row>()
+  for key, tallies in groups {
+    row = key + tallies.map(Tally.value)
+    if grouping.having is some(condition) and not condition.holds(row) { continue }
+    rows.push(grouping.outputs.map(output => output.evaluate(row)))
+  }
+
+  rows
+}
 
 pub fn Combiner.finish(take self) -> List<Row> {
-  var rows = take @rows
+  var rows = if @summary.grouping is some(grouping) {
+    group_rows(@groups, grouping)
+  } else {
+    take @rows
+  }
+
   rows.sort_with((a, b) => is_before(a, b, @summary.order))
   if @summary.is_distinct { rows.dedup() }
   if @summary.limit is some(limit) { rows.truncate(limit) }

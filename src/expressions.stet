@@ -67,13 +67,6 @@ pub fn Expr.evaluate(self, row: [Value]) -> Value {
 // Whether a row passes a condition. One that's null doesn't.
 pub fn Expr.holds(self, row: [Value]) -> Bool { @evaluate(row) is :bool(true) }
 
-// Returns the position of `expr` in the list, after adding it if it's new.
-pub fn intern(edit exprs: List<Expr>, expr: Expr) -> Size {
-  if exprs.find(expr) is some(at) { return at }
-  exprs.push(expr)
-  exprs.size - 1
-}
-
 // The columns that any of these expressions reads.
 pub fn columns_in(exprs: [Expr]) -> List<Size> {
   var found = Set<Size>()

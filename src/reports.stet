@@ -1,11 +1,13 @@
 // A report: one SELECT, written against one version of the schema.
 import ./expressions { Expr }
 import ./histories { History }
+import ./lists
 import ./plans { Join, Plan }
 import ./schemas { Schema, Table }
-import ./scopes { Named, Scope }
-import ./syntax { Syntax }
+import ./scopes { AggregateCall, Named, Scope }
+import ./syntax { Aggregate, Syntax }
 import ./tokens { Tokens, mistake }
+import ./values { Type }
 
 // Each site joins and filters its tables, and gives rows of `outputs` for `summary` to combine.
 // Those expressions read the site's name as column 0, and then each table's columns.
@@ -22,7 +24,22 @@ pub data Joined { right: Table, on: Expr, keeps_unmatched: Bool }
 
 // What's done with all the sites' rows together. They may have more columns than `headers`, to
 // sort by.
-pub data Summary { headers: List<Text>, is_distinct: Bool, order: List<SortKey>, limit: Size? }
+pub data Summary {
+  headers: List<Text>,
+  grouping: Grouping?,
+  is_distinct: Bool,
+  order: List<SortKey>,
+  limit: Size?,
+}
+
+// A site's rows have the group's key, and then an argument for each aggregate. `having` and
+// `outputs` read the key, and then each aggregate's result.
+pub data Grouping {
+  key_size: Size,
+  aggregates: List<Aggregate>,
+  having: Expr?,
+  outputs: List<Expr>,
+}
 
 pub data SortKey { at: Size, is_descending: Bool }
 
@@ -60,10 +77,26 @@ pub fn parse(text: Str, history: History) -> Report {
   }
 
   items = written.flat_map(item => if item is some(one) { [one] } else { every_column(scope) })
-  var outputs = items.map(item => scope.bind(item.value))
+  var calls = List<AggregateCall>()
+  var keys = List<Expr>()
+  var having: Expr? = none
   var order = List<SortKey>()
+  var outputs = items.map(item => scope.bind_with_aggregates(item.value, edit calls))
+  if input.eat("group by") {
+    keys = input.list(rest => parse_group_key(edit rest, scope, items))
+  }
+
+  if input.eat("having") {
+    having = scope.bind_with_aggregates(syntax.parse(edit input), edit calls, Type.bool)
+  }
+
   if input.eat("order by") {
-    order = input.list(rest => parse_sort_key(edit rest, scope, items, edit outputs))
+    order = input.list(rest => {
+      value = syntax.parse(edit rest)
+      key = scope.bind_with_aggregates(selected(value, items) else value, edit calls)
+      is_descending = not rest.eat("asc") and rest.eat("desc")
+      SortKey { at: lists.intern(edit outputs, key), is_descending }
+    })
   }
 
   if is_distinct and outputs.size > items.size {
@@ -74,8 +107,39 @@ pub fn parse(text: Str, history: History) -> Report {
   _ = input.eat(";")
   if not input.is_at_end() { fail input.unexpected("the end of the report") }
 
-  summary = Summary { headers: items.map(item => item.header), is_distinct, order, limit }
+  var grouping: Grouping? = none
+  if not (keys.is_empty() and calls.is_empty() and having is none) {
+    grouping = Grouping {
+      key_size: keys.size,
+      aggregates: calls.map(call => call.function),
+      having: having.map(condition => over_group(condition, keys, scope)),
+      outputs: outputs.map(output => over_group(output, keys, scope)),
+    }
+
+    outputs = keys + calls.map(call => call.argument)
+  }
+
+  summary = Summary { headers: items.map(item => item.header), grouping, is_distinct, order, limit }
   Report { version, first, joins, conditions, outputs, summary }
+}
+
+// Makes an expression read a group's key and aggregates, in place of a row's columns.
+fn over_group(expr: Expr, keys: [Expr], scope: Scope) -> Expr {
+  if keys.find(expr) is some(at) { return :column(at) }
+  match expr {
+    :constant(_) => expr
+    :column(at) if at >= scope.columns.size => :column(keys.size + at - scope.columns.size)
+    :column(at) =>
+      fail mistake("{scope.columns[at].name} is neither grouped by nor in an aggregate")
+    :unary(operator, operand) => :unary(operator, over_group(operand, keys, scope))
+    :binary(operator, left, right) =>
+      :binary(operator, over_group(left, keys, scope), over_group(right, keys, scope))
+    :choice(condition, if_true, otherwise) => :choice(
+      over_group(condition, keys, scope),
+      over_group(if_true, keys, scope),
+      over_group(otherwise, keys, scope),
+    )
+  }
 }
 
 fn parse_count(edit input: Tokens) -> Size {
@@ -89,10 +153,9 @@ fn parse_item(edit input: Tokens) -> Item? {
   start = input.position
   value = syntax.parse(edit input)
   if input.eat("as") { return Item { header: input.name(), value } }
-  header = if value is :name(_, name) {
-    name.trim_suffix("()")
-  } else {
-    input.spelling_since(start)
+  header: Text = match value {
+    :name(_, name) => name.trim_suffix("()")
+    else => input.source_since(start)
   }
 
   Item { header, value }
@@ -132,17 +195,11 @@ fn parse_joins(edit input: Tokens, schema: Schema, edit scope: Scope) -> List<Jo
   }
 }
 
-// Adds the key to `outputs` if the report doesn't select it.
-fn parse_sort_key(
-  edit input: Tokens,
-  scope: Scope,
-  items: [Item],
-  edit outputs: List<Expr>,
-) -> SortKey {
+// As in SQL, a name here is a table's column before it's one of the report's.
+fn parse_group_key(edit input: Tokens, scope: Scope, items: [Item]) -> Expr {
   written = syntax.parse(edit input)
-  key = scope.bind(selected(written, items) else written)
-  is_descending = not input.eat("asc") and input.eat("desc")
-  SortKey { at: expressions.intern(edit outputs, key), is_descending }
+  is_column = written is :name(_, name) and scope.columns.any(column => column.name == name)
+  scope.bind(if is_column { written } else { selected(written, items) else written })
 }
 
 // The item that's meant, if `written` is the number or the header of one.

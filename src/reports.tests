@@ -68,3 +68,33 @@ test "a mistake in a report is explained" {
     == "a distinct report can only be ordered by what it selects"
   expect answer("select id from orders limit -1") == "line 1: -1 is out of range"
 }
+
+test "groups span the sites" {
+  make_sites()
+  expect answer("select count(*), count(cents), count(distinct cents) as n, sum(cents) from orders")
+    == "count(*),count(cents),n,sum(cents) | 4,3,2,1100"
+  expect answer("select site(), min(name) as a, max(name) as z from customers group by site()")
+    == `site,a,z | north,Acme,Bolt | south,"",Acme`
+  expect answer("select cents > 300 as large, count(*) * 2 as n from orders group by large")
+    == "large,n | ,2 | false,4 | true,2"
+  expect answer("select id from orders group by 1 having count(cents) > 0 order by sum(cents)")
+    == "id | 2 | 1"
+}
+
+test "an aggregate of no rows" {
+  make_sites()
+  expect answer("select count(*) as n, sum(id) as s from orders where false") == "n,s | 0,"
+  expect answer("select count(*) as n from orders where false group by id") == "n"
+}
+
+test "a sum is exact" {
+  make_sites()
+  expect answer("select sum(9223372036854775807) as s from orders") == "s | 36893488147419103228"
+}
+
+test "a misplaced aggregate is explained" {
+  expect answer("select id, count(*) from orders") == "id is neither grouped by nor in an aggregate"
+  expect answer("select sum(name) from customers") == "`sum` needs int, but is given text"
+  expect answer("select 1 from orders where count(*) > 1").contains("can only be in select")
+  expect answer("select max(count(*)) from orders").contains("not in each other")
+}

@@ -1,7 +1,8 @@
 // Turns an expression's names into positions, and checks its types.
 import ./expressions { Binary, Expr, Unary }
-import ./syntax { Syntax }
-import ./tokens { mistake }
+import ./lists
+import ./syntax { Aggregate, Syntax }
+import ./tokens { Mistake, mistake }
 import ./values { Type }
 
 pub data Named { table_name: Text, name: Text, kind: Type }
@@ -9,22 +10,43 @@ pub data Named { table_name: Text, name: Text, kind: Type }
 // The columns of the row that an expression reads.
 pub data Scope { columns: List<Named> = [] }
 
+pub data AggregateCall { function: Aggregate, argument: Expr }
+
 // `kind` is none for a null that could be of any type.
 data Typed { expr: Expr, kind: Type? }
 
-pub fn Scope.bind(self, written: Syntax) -> Expr { @checked(written).expr }
+// Binds an expression that reads one row, and so can't have an aggregate.
+pub fn Scope.bind(self, written: Syntax, needed: Type? = none) -> Expr {
+  var calls = List<AggregateCall>()
+  expr = @bind_with_aggregates(written, edit calls, needed)
+  if not calls.is_empty() { fail misplaced_aggregate() }
+  expr
+}
 
-pub fn Scope.bind_condition(self, written: Syntax) -> Expr {
-  typed = @checked(written)
-  _ = common_type("a condition", Type.bool, typed.kind)
+pub fn Scope.bind_condition(self, written: Syntax) -> Expr { @bind(written, Type.bool) }
+
+// Adds any new aggregates to `calls`. Each is read as a column, numbered after the scope's own.
+pub fn Scope.bind_with_aggregates(
+  self,
+  written: Syntax,
+  edit calls: List<AggregateCall>,
+  needed: Type? = none,
+) -> Expr {
+  typed = @typed(written, edit calls) catch TooDeep(_) {
+    fail mistake("an expression is nested too deeply")
+  }
+
+  _ = common_type("a condition", needed, typed.kind)
   typed.expr
 }
 
-fn Scope.checked(self, written: Syntax) -> Typed {
-  @typed(written) catch TooDeep(_) { fail mistake("an expression is nested too deeply") }
+fn misplaced_aggregate() -> Mistake {
+  mistake(
+    "count, sum, min and max can only be in select, having and order by, and not in each other"
+  )
 }
 
-fn Scope.typed(self, written: Syntax) -> Typed {
+fn Scope.typed(self, written: Syntax, edit calls: List<AggregateCall>) -> Typed {
   max_depth syntax.max_nesting
 
   match written {
@@ -34,22 +56,40 @@ fn Scope.typed(self, written: Syntax) -> Typed {
       Typed { expr: :column(at), kind: @columns[at].kind }
     }
     :unary(operator, operand) => {
-      inner = @typed(operand)
+      inner = @typed(operand, edit calls)
       check_operand(operator, inner.kind)
       Typed { expr: :unary(operator, inner.expr), kind: Type.bool }
     }
     :binary(operator, left, right) => {
-      (a, b) = (@typed(left), @typed(right))
+      a = @typed(left, edit calls)
+      b = @typed(right, edit calls)
       Typed { expr: :binary(operator, a.expr, b.expr), kind: result_type(operator, a.kind, b.kind) }
     }
     :choice(condition, if_true, otherwise) => {
-      (asked, a, b) = (@typed(condition), @typed(if_true), @typed(otherwise))
+      asked = @typed(condition, edit calls)
+      a = @typed(if_true, edit calls)
+      b = @typed(otherwise, edit calls)
       _ = common_type("a condition", Type.bool, asked.kind)
       Typed {
         expr: :choice(asked.expr, a.expr, b.expr),
         kind: common_type("`case`", a.kind, b.kind),
       }
     }
+    :aggregate(function, argument) => {
+      var nested = List<AggregateCall>()
+      inner = @typed(argument, edit nested)
+      if not nested.is_empty() { fail misplaced_aggregate() }
+      at = lists.intern(edit calls, AggregateCall { function, argument: inner.expr })
+      Typed { expr: :column(@columns.size + at), kind: aggregate_type(function, inner.kind) }
+    }
+  }
+}
+
+fn aggregate_type(function: Aggregate, argument: Type?) -> Type? {
+  match function {
+    :count | :count_distinct => Type.int
+    :sum => common_type("`sum`", Type.int, argument)
+    :min | :max => argument
   }
 }
 

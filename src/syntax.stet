@@ -9,6 +9,9 @@ pub type Syntax =
   | unary(Unary, Syntax)
   | binary(Binary, Syntax, Syntax)
   | choice(condition: Syntax, if_true: Syntax, otherwise: Syntax)
+  | aggregate(Aggregate, Syntax)
+
+pub type Aggregate = count | count_distinct | sum | min | max
 
 pub const max_nesting = 1000
 
@@ -133,12 +136,19 @@ fn parse_case(edit input: Tokens) -> Syntax {
 }
 
 fn parse_arguments(edit input: Tokens, function: Str) -> Syntax {
-  if function == "site" { return :name(none, site_column) }
-  if function != "coalesce" {
-    fail mistake("line {input.line()}: there is no function {function}")
+  match function {
+    "site" => :name(none, site_column)
+    "count" if input.eat("*") => :aggregate(:count, :literal(:bool(true)))
+    "count" if input.eat("distinct") => :aggregate(:count_distinct, parse_from(edit input, 0))
+    "count" => :aggregate(:count, parse_from(edit input, 0))
+    "sum" => :aggregate(:sum, parse_from(edit input, 0))
+    "min" => :aggregate(:min, parse_from(edit input, 0))
+    "max" => :aggregate(:max, parse_from(edit input, 0))
+    "coalesce" => {
+      var first = parse_from(edit input, 0)
+      while input.eat(",") { first = :binary(:coalesce, first, parse_from(edit input, 0)) }
+      first
+    }
+    else => fail mistake("line {input.line()}: there is no function {function}")
   }
-
-  var first = parse_from(edit input, 0)
-  while input.eat(",") { first = :binary(:coalesce, first, parse_from(edit input, 0)) }
-  first
 }

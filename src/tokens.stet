@@ -22,7 +22,7 @@ fn Token.spelling(self) -> Text {
   }
 }
 
-data Located { token: Token, line: Int }
+data Located { token: Token, line: Int, follows_space: Bool = false }
 
 // The last token is always :end, and is never passed.
 pub type Tokens { all: List<Located>, pub readonly position: Size = 0 }
@@ -48,9 +48,11 @@ pub fn Tokens.new(source: Str) -> Tokens {
   text = source.trim_prefix("\u{feff}")
   lines = scan.LineIndex.new(text)
   var input = scan.new(text, scan.Comments { line: "--" }), all = List<Located>()
-  while input.skip_to_token() is not none {
-    line = lines.line_at(input.offset())
-    all.push(Located { token: next_token(edit input, line), line })
+  loop {
+    previous_end = input.offset()
+    if input.skip_to_token() is none { break }
+    (line, follows_space) = (lines.line_at(input.offset()), input.offset() > previous_end)
+    all.push(Located { token: next_token(edit input, line), line, follows_space })
   }
 
   all.push(Located { token: :end, line: all.last()?.line else 1 })
@@ -145,6 +147,17 @@ pub fn Tokens.list<T, E>(edit self, item: fn(edit Tokens) -> T fails E) -> List<
   var items: List<T> = [item(edit self)]
   while @eat(",") { items.push(item(edit self)) }
   items
+}
+
+// The tokens that were consumed since `start`, on one line, with a space where the user left any.
+pub fn Tokens.source_since(self, start: Size) -> Text {
+  var text = ""
+  for located in @all[start..@position] {
+    if located.follows_space and not text.is_empty() { text.add(" ") }
+    text.add(located.token.spelling())
+  }
+
+  text
 }
 
 // The tokens that were consumed since `start`, spelled the same whatever their layout was. Sites
