@@ -50,7 +50,26 @@ pub fn Binary.symbol(self) -> Text {
   }
 }
 
+// What an expression's value is, for claims.
+pub spec fn meaning(expr: Expr, row: [Value]) -> Value {
+  match expr {
+    :constant(value) => value
+    :column(at) => row.get(at) else :null
+    :unary(operator, operand) => operator.apply(meaning(operand, row))
+    :binary(operator, left, right) => operator.apply(meaning(left, row), meaning(right, row))
+    :choice(condition, if_true, otherwise) => if meaning(condition, row) is :bool(true) {
+      meaning(if_true, row)
+    } else {
+      meaning(otherwise, row)
+    }
+  }
+}
+
+pub spec fn passes(condition: Expr, row: [Value]) -> Bool { meaning(condition, row) is :bool(true) }
+
 pub fn Expr.evaluate(self, row: [Value]) -> Value {
+  claim result == meaning(self, row)
+
   match self {
     :constant(value) => value
     :column(at) => row[at]
