@@ -1,4 +1,6 @@
 // Runs a plan on a site's files.
+import ./expressions { Expr }
+import ./folding
 import ./plans { Join, Plan }
 import ./sites { Site }
 import ./values { Row, Value }
@@ -27,46 +29,54 @@ fn each_source_row(plan: Plan, site: Site, visit: fn([Value])) {
   }
 }
 
-// A hash join on the columns that `on` says are equal. With none, it tries every pair of rows.
-fn each_joined_row(join: Join, left_rows: [Row], right_rows: [Row], visit: fn([Value])) {
-  (left_key, right_key) = equal_columns(join)
+// A hash join on what `on` says is equal on the two sides. With nothing, it tries every pair of
+// rows.
+fn each_joined_row(join: Join, take left_rows: List<Row>, right_rows: [Row], visit: fn([Value])) {
+  (left_key, right_key) = equated(join)
   index = index_by(right_rows, right_key)
-  padding = List.filled(join.right.width(), Value.null)
-  for left in left_rows {
-    var is_matched = false
-    if index.get(left_key.map(at => left[at])) is some(partners) {
+  for left in take left_rows {
+    var row = left, is_matched = false
+    if index.get(key_of(row, left_key)) is some(partners) {
       for partner in partners {
-        row = left + right_rows[partner]
+        row.extend(right_rows[partner])
         if join.on.all(condition => condition.holds(row)) {
           is_matched = true
           visit(row)
         }
+
+        row.truncate(join.left.width())
       }
     }
 
-    if join.keeps_unmatched and not is_matched { visit(left + padding) }
+    if join.keeps_unmatched and not is_matched {
+      row.grow_by(join.right.width(), :null)
+      visit(row)
+    }
   }
 }
 
-fn equal_columns(join: Join) -> (List<Size>, List<Size>) {
-  var left_key = List<Size>(), right_key = List<Size>()
-  boundary = join.left.width()
+// Returns expressions on a left row, and the ones on a right row that they have to equal.
+fn equated(join: Join) -> (List<Expr>, List<Expr>) {
+  var left_key = List<Expr>(), right_key = List<Expr>()
   for condition in join.on {
-    if condition is :binary(:compare(:equal), :column(a), :column(b))
-        and min(a, b) < boundary <= max(a, b) {
-      left_key.push(min(a, b))
-      right_key.push(max(a, b) - boundary)
+    :binary(:compare(:equal), a, b) = condition else continue
+    (left, right) = if join.reads_only_left(a) { (a, b) } else { (b, a) }
+    if join.reads_only_left(left) and join.reads_only_right(right) {
+      left_key.push(left)
+      right_key.push(folding.inlined(right, join.right_alone()))
     }
   }
 
   (left_key, right_key)
 }
 
+fn key_of(row: [Value], key: [Expr]) -> Row { key.map(part => part.evaluate(row)) }
+
 // The positions of the rows that have each key. A key with a null in it equals none.
-fn index_by(rows: [Row], key: [Size]) -> Map<Row, List<Size>> {
+fn index_by(rows: [Row], key: [Expr]) -> Map<Row, List<Size>> {
   var index = Map<Row, List<Size>>()
   for position, row in rows {
-    cells = key.map(at => row[at])
+    cells = key_of(row, key)
     if not cells.has(:null) { index.get_or_insert(cells, []).push(position) }
   }
 

@@ -1,5 +1,4 @@
 import system { FakeDisk }
-import ./expressions { Expr }
 import ./fixtures { load_into, migrate_to, shown }
 import ./histories
 
@@ -32,6 +31,8 @@ test "a union keeps repeats, and a condition that's null drops its row" {
 test "joins pair the rows that match, and null matches nothing" {
   (a, b) = two_tables()
   equal = Expr.binary(:compare(:equal), :column(1), :column(0))
+  next = Expr.binary(:arithmetic(:add), :column(0), :constant(:int(1)))
+  expect joined(a, b, :binary(:compare(:equal), next, :column(1)), false) == "1,2 1,2 2,3"
   expect joined(a, b, equal, false) == "2,2 2,2"
   expect joined(a, b, equal, true) == "1,null 2,2 2,2 null,null"
   expect joined(a, b, :binary(:compare(:less), :column(0), :column(1)), false) == "1,2 1,2 1,3 2,3"

@@ -128,7 +128,8 @@ pub fn Expr.sql(self, names: [Text]) -> Text {
   }
 }
 
-fn Expr.operand_sql(self, names: [Text]) -> Text {
+// The same, in parentheses if an operator beside it would need them.
+pub fn Expr.operand_sql(self, names: [Text]) -> Text {
   needs_parentheses =
     self is :unary(_, _) or (self is :binary(operator, _, _) and operator is not :coalesce)
   if needs_parentheses { "({@sql(names)})" } else { @sql(names) }

@@ -1,6 +1,6 @@
 // The part of a report that runs at one site, as a tree of relational operators.
 import ./expressions { Expr }
-import ./schemas { Table }
+import ./schemas { Schema, Table }
 
 // For each of the source's rows that passes every condition, a plan gives one row of its outputs.
 pub data Plan { source: Source, conditions: List<Expr> = [], outputs: List<Expr> }
@@ -19,6 +19,25 @@ pub fn Plan.width(self) -> Size { @outputs.size }
 // The columns of its source that a plan reads.
 pub fn Plan.columns_read(self) -> List<Size> { expressions.columns_in(@conditions + @outputs) }
 
+pub fn Join.reads_only_left(self, expr: Expr) -> Bool {
+  expressions.columns_in([expr]).all(at => at < @left.width())
+}
+
+pub fn Join.reads_only_right(self, expr: Expr) -> Bool {
+  expressions.columns_in([expr]).all(at => at >= @left.width())
+}
+
+// A joined row, in terms of a left row that has no partner.
+pub fn Join.left_alone(self) -> List<Expr> { columns(0, @left.width()) + nulls(@right.width()) }
+
+pub fn Join.right_alone(self) -> List<Expr> { nulls(@left.width()) + columns(0, @right.width()) }
+
+pub fn nulls(count: Size) -> List<Expr> { List.filled(count, Expr.constant(:null)) }
+
+pub fn no_rows(width: Size) -> Plan { Plan { source: :union([]), outputs: nulls(width) } }
+
+pub fn Plan.has_no_rows(self) -> Bool { @source is :union([]) }
+
 // The columns from `start` up to `end`.
 pub fn columns(start: Size, end: Size) -> List<Expr> {
   List.filled_by(end - start, at => Expr.column(start + at))
@@ -26,4 +45,46 @@ pub fn columns(start: Size, end: Size) -> List<Expr> {
 
 pub fn whole(stored: Table) -> Plan {
   Plan { source: :stored(stored.name), outputs: columns(0, stored.columns.size) }
+}
+
+// Writes the plan with a line for each operator, above the ones that it reads.
+pub fn Plan.explain(self, schema: Schema) -> Text { @explained(schema).lines.join("\n") }
+
+data Explained { lines: List<Text>, names: List<Text> }
+
+fn Plan.explained(self, schema: Schema) -> Explained {
+  var inputs = List<Explained>(), names = List<Text>(), source = ""
+  match @source {
+    :stored(name) => {
+      names = schema.known(name).columns.map(column => "{name}.{column.name}")
+      source = name
+    }
+    :union(branches) => {
+      for branch in branches { inputs.push(branch.explained(schema)) }
+      if inputs.first() is some(first) { names = first.names }
+      source = if branches.is_empty() { "no rows" } else { "the union of" }
+    }
+    :join(join) => {
+      inputs = [join.left.explained(schema), join.right.explained(schema)]
+      names = inputs[0].names + inputs[1].names
+      kind = if join.keeps_unmatched { "left join" } else { "join" }
+      source = "the {kind}{clause(" on", join.on, names)} of"
+    }
+  }
+
+  outputs = if @outputs.is_empty() {
+    "no columns"
+  } else {
+    @outputs.map(output => output.sql(names)).join(", ")
+  }
+
+  var lines: List<Text> = ["select {outputs}{clause(" where", @conditions, names)} from {source}"]
+  for input in inputs { lines.append(input.lines.map(line => "  {line}")) }
+  Explained { lines, names: @outputs.map(output => output.operand_sql(names)) }
+}
+
+fn clause(keyword: Str, conditions: [Expr], names: [Text]) -> Text {
+  if conditions.is_empty() { return "" }
+  if conditions is [only] { return "{keyword} {only.sql(names)}" }
+  "{keyword} {conditions.map(condition => condition.operand_sql(names)).join(" and ")}"
 }
