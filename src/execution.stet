@@ -22,6 +22,7 @@ fn each_source_row(plan: Plan, site: Site, visit: fn([Value])) {
       wanted = plan.columns_read()
       for segment in site.segments(name) { site.each_row(segment, wanted, visit) }
     }
+    :lost(_) => panic("a report that reads what was lost is refused")
     :union(branches) => for branch in branches {
       for row in run(branch, site) { visit(row) }
     }
@@ -60,10 +61,12 @@ fn equated(join: Join) -> (List<Expr>, List<Expr>) {
   var left_key = List<Expr>(), right_key = List<Expr>()
   for condition in join.on {
     :binary(:compare(:equal), a, b) = condition else continue
-    (left, right) = if join.reads_only_left(a) { (a, b) } else { (b, a) }
-    if join.reads_only_left(left) and join.reads_only_right(right) {
-      left_key.push(left)
-      right_key.push(folding.inlined(right, join.right_alone()))
+    if join.reads_only_left(a) and join.reads_only_right(b) {
+      left_key.push(a)
+      right_key.push(folding.inlined(b, join.right_alone()))
+    } else if join.reads_only_left(b) and join.reads_only_right(a) {
+      left_key.push(b)
+      right_key.push(folding.inlined(a, join.right_alone()))
     }
   }
 

@@ -7,6 +7,16 @@ pub type Expr =
   | unary(Unary, Expr)
   | binary(Binary, Expr, Expr)
   | choice(condition: Expr, if_true: Expr, otherwise: Expr)
+  // The last two stand for what a newer site no longer knows, and can't be evaluated.
+  | lost(Loss)
+  // Where `filled` is the default, it may have been null.
+  | unfilled(filled: Expr, default: Value, Loss)
+
+// Something that a step discarded.
+pub data Loss { step: Size, what: Text }
+
+// One possibility for what a row has lost. An :unfilled default was null if its loss is listed.
+pub type Past = Map<Loss, Value>
 
 // :is_not_true differs from :negation in being true of null.
 pub type Unary = negation | is_null | is_not_true | among(List<Value>)
@@ -51,28 +61,37 @@ pub fn Binary.symbol(self) -> Text {
 }
 
 // What an expression's value is, for claims.
-pub spec fn meaning(expr: Expr, row: [Value]) -> Value {
+pub spec fn meaning(expr: Expr, row: [Value], past: Past) -> Value {
   match expr {
     :constant(value) => value
     :column(at) => row.get(at) else :null
-    :unary(operator, operand) => operator.apply(meaning(operand, row))
-    :binary(operator, left, right) => operator.apply(meaning(left, row), meaning(right, row))
-    :choice(condition, if_true, otherwise) => if meaning(condition, row) is :bool(true) {
-      meaning(if_true, row)
+    :lost(loss) => past.get(loss) else :null
+    :unfilled(filled, default, loss) => {
+      value = meaning(filled, row, past)
+      if value == default and past.has(loss) { :null } else { value }
+    }
+    :unary(operator, operand) => operator.apply(meaning(operand, row, past))
+    :binary(operator, left, right) =>
+      operator.apply(meaning(left, row, past), meaning(right, row, past))
+    :choice(condition, if_true, otherwise) => if meaning(condition, row, past) is :bool(true) {
+      meaning(if_true, row, past)
     } else {
-      meaning(otherwise, row)
+      meaning(otherwise, row, past)
     }
   }
 }
 
-pub spec fn passes(condition: Expr, row: [Value]) -> Bool { meaning(condition, row) is :bool(true) }
+pub spec fn passes(condition: Expr, row: [Value], past: Past) -> Bool {
+  meaning(condition, row, past) is :bool(true)
+}
 
 pub fn Expr.evaluate(self, row: [Value]) -> Value {
-  claim result == meaning(self, row)
+  claim every past: Past { result == meaning(self, row, past) }
 
   match self {
     :constant(value) => value
     :column(at) => row[at]
+    :lost(_) | :unfilled(_, _, _) => panic("a report that reads what was lost is refused")
     :unary(operator, operand) => operator.apply(operand.evaluate(row))
     :binary(operator, left, right) => operator.apply(left.evaluate(row), right.evaluate(row))
     :choice(condition, if_true, otherwise) => if condition.evaluate(row) is :bool(true) {
@@ -88,24 +107,38 @@ pub fn Expr.holds(self, row: [Value]) -> Bool { @evaluate(row) is :bool(true) }
 
 // The columns that any of these expressions reads.
 pub fn columns_in(exprs: [Expr]) -> List<Size> {
-  var found = Set<Size>()
-  for expr in exprs { expr.add_columns(edit found) }
-  found.keys()
+  Set.of(leaves(exprs).filter_map(leaf => if leaf is :column(at) { some(at) } else { none })).keys()
 }
 
-fn Expr.add_columns(self, edit found: Set<Size>) {
+pub fn losses_in(exprs: [Expr]) -> List<Loss> {
+  leaves(exprs)
+    .filter_map(leaf => if leaf is :lost(loss) | :unfilled(_, _, loss) { some(loss) } else { none })
+}
+
+// The parts of these expressions that aren't constants or operators.
+pub fn leaves(exprs: [Expr]) -> List<Expr> {
+  var found = List<Expr>()
+  for expr in exprs { expr.add_leaves(edit found) }
+  found
+}
+
+fn Expr.add_leaves(self, edit found: List<Expr>) {
   match self {
     :constant(_) => {}
-    :column(at) => found.add(at)
-    :unary(_, operand) => operand.add_columns(edit found)
+    :column(_) | :lost(_) => found.push(self)
+    :unfilled(filled, _, _) => {
+      found.push(self)
+      filled.add_leaves(edit found)
+    }
+    :unary(_, operand) => operand.add_leaves(edit found)
     :binary(_, left, right) => {
-      left.add_columns(edit found)
-      right.add_columns(edit found)
+      left.add_leaves(edit found)
+      right.add_leaves(edit found)
     }
     :choice(condition, if_true, otherwise) => {
-      condition.add_columns(edit found)
-      if_true.add_columns(edit found)
-      otherwise.add_columns(edit found)
+      condition.add_leaves(edit found)
+      if_true.add_leaves(edit found)
+      otherwise.add_leaves(edit found)
     }
   }
 }
@@ -115,6 +148,7 @@ pub fn Expr.sql(self, names: [Text]) -> Text {
   match self {
     :constant(value) => value.literal()
     :column(at) => names[at]
+    :lost(loss) | :unfilled(_, _, loss) => "lost({loss.what})"
     :unary(:negation, operand) => "not {operand.operand_sql(names)}"
     :unary(:is_null, operand) => "{operand.operand_sql(names)} is null"
     :unary(:is_not_true, operand) => "{operand.operand_sql(names)} is not true"

@@ -1,19 +1,21 @@
-// Simplifies expressions. Each function is proved to keep the value that they have on every row.
-import ./expressions { Binary, Expr, Unary, meaning, passes }
+// Simplifies expressions. Each function is proved to keep the value that they have on every row,
+// whatever that row has lost.
+import ./expressions { Binary, Expr, Loss, Past, Unary, meaning, passes }
 import ./values { Row, Value }
 
 // Simplifies an expression whose columns are themselves the expressions `inputs`.
 pub fn inlined(expr: Expr, inputs: [Expr]) -> Expr {
-  claim every row: Row, inner: Row {
+  claim every row: Row, inner: Row, past: Past {
     if inner.size == inputs.size
-        and (every at, input in inputs { inner[at] == meaning(input, row) }) {
-      meaning(result, row) == meaning(expr, inner)
+        and (every at, input in inputs { inner[at] == meaning(input, row, past) }) {
+      meaning(result, row, past) == meaning(expr, inner, past)
     }
   }
 
   match expr {
-    :constant(_) => expr
+    :constant(_) | :lost(_) => expr
     :column(at) => inputs[at]
+    :unfilled(filled, default, loss) => unfilled(inlined(filled, inputs), default, loss)
     :unary(operator, operand) => unary(operator, inlined(operand, inputs))
     :binary(operator, left, right) =>
       binary(operator, inlined(left, inputs), inlined(right, inputs))
@@ -22,9 +24,14 @@ pub fn inlined(expr: Expr, inputs: [Expr]) -> Expr {
   }
 }
 
+fn unfilled(take filled: Expr, default: Value, loss: Loss) -> Expr {
+  if filled is :constant(value) and value != default { return filled }
+  :unfilled(filled, default, loss)
+}
+
 pub fn unary(operator: Unary, take operand: Expr) -> Expr {
-  claim every row: Row {
-    meaning(result, row) == operator.apply(meaning(old operand, row))
+  claim every row: Row, past: Past {
+    meaning(result, row, past) == operator.apply(meaning(old operand, row, past))
   }
 
   if operand is :constant(value) { return :constant(operator.apply(value)) }
@@ -32,8 +39,9 @@ pub fn unary(operator: Unary, take operand: Expr) -> Expr {
 }
 
 pub fn binary(operator: Binary, take left: Expr, take right: Expr) -> Expr {
-  claim every row: Row {
-    meaning(result, row) == operator.apply(meaning(old left, row), meaning(old right, row))
+  claim every row: Row, past: Past {
+    meaning(result, row, past)
+      == operator.apply(meaning(old left, row, past), meaning(old right, row, past))
   }
 
   if left is :constant(a) and right is :constant(b) { return :constant(operator.apply(a, b)) }
@@ -63,12 +71,12 @@ pub fn binary(operator: Binary, take left: Expr, take right: Expr) -> Expr {
 }
 
 pub fn choice(take condition: Expr, take if_true: Expr, take otherwise: Expr) -> Expr {
-  claim every row: Row {
-    meaning(result, row)
-      == if passes(old condition, row) {
-        meaning(old if_true, row)
+  claim every row: Row, past: Past {
+    meaning(result, row, past)
+      == if passes(old condition, row, past) {
+        meaning(old if_true, row, past)
       } else {
-        meaning(old otherwise, row)
+        meaning(old otherwise, row, past)
       }
   }
 
@@ -80,7 +88,7 @@ pub fn choice(take condition: Expr, take if_true: Expr, take otherwise: Expr) ->
 // Simplifies an expression of which all that matters is whether it's true, so null may become
 // false.
 pub fn as_condition(expr: Expr) -> Expr {
-  claim every row: Row { passes(result, row) == passes(expr, row) }
+  claim every row: Row, past: Past { passes(result, row, past) == passes(expr, row, past) }
 
   match expr {
     :constant(value) => :constant(:bool(value is :bool(true)))
@@ -92,8 +100,9 @@ pub fn as_condition(expr: Expr) -> Expr {
 
 // Adds each part of an `and` to `conditions`, unless it's there already or is always true.
 pub fn add_condition(edit conditions: List<Expr>, added: Expr) {
-  claim every row: Row {
-    passes_all(conditions, row) == (passes_all(old conditions, row) and passes(added, row))
+  claim every row: Row, past: Past {
+    passes_all(conditions, row, past)
+      == (passes_all(old conditions, row, past) and passes(added, row, past))
   }
 
   if added is :binary(:conjunction, left, right) {
@@ -106,7 +115,7 @@ pub fn add_condition(edit conditions: List<Expr>, added: Expr) {
 
 // Returns true only if no row can pass all of these.
 pub fn is_contradiction(conditions: [Expr]) -> Bool {
-  claim every row: Row { not (result and passes_all(conditions, row)) }
+  claim every row: Row, past: Past { not (result and passes_all(conditions, row, past)) }
 
   conditions.any(condition => match condition {
     :constant(value) => value is not :bool(true)
@@ -115,6 +124,6 @@ pub fn is_contradiction(conditions: [Expr]) -> Bool {
   })
 }
 
-spec fn passes_all(conditions: [Expr], row: [Value]) -> Bool {
-  every condition in conditions { passes(condition, row) }
+spec fn passes_all(conditions: [Expr], row: [Value], past: Past) -> Bool {
+  every condition in conditions { passes(condition, row, past) }
 }

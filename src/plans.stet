@@ -1,5 +1,5 @@
 // The part of a report that runs at one site, as a tree of relational operators.
-import ./expressions { Expr }
+import ./expressions { Expr, Loss }
 import ./schemas { Schema, Table }
 
 // For each of the source's rows that passes every condition, a plan gives one row of its outputs.
@@ -9,6 +9,7 @@ pub type Source =
   | stored(table_name: Text)
   | union(branches: List<Plan>)  // Each branch's rows. A single branch is a subquery.
   | join(Join)
+  | lost(Loss)  // A table that was dropped.
 
 // Its rows, and those that `on` tests, have the left's columns and then the right's. A left join
 // `keeps_unmatched` rows of the left, with nulls for the right.
@@ -18,6 +19,18 @@ pub fn Plan.width(self) -> Size { @outputs.size }
 
 // The columns of its source that a plan reads.
 pub fn Plan.columns_read(self) -> List<Size> { expressions.columns_in(@conditions + @outputs) }
+
+// What the plan reads that steps have discarded. It can only be run if there's nothing.
+pub fn Plan.losses(self) -> List<Loss> {
+  below: List<Loss> = match @source {
+    :stored(_) => []
+    :lost(loss) => [loss]
+    :union(branches) => branches.flat_map(branch => branch.losses())
+    :join(join) => join.left.losses() + join.right.losses() + expressions.losses_in(join.on)
+  }
+
+  below + expressions.losses_in(@conditions + @outputs)
+}
 
 pub fn Join.reads_only_left(self, expr: Expr) -> Bool {
   expressions.columns_in([expr]).all(at => at < @left.width())
@@ -59,6 +72,7 @@ fn Plan.explained(self, schema: Schema) -> Explained {
       names = schema.known(name).columns.map(column => "{name}.{column.name}")
       source = name
     }
+    :lost(_) => panic("a report that reads what was lost is refused")
     :union(branches) => {
       for branch in branches { inputs.push(branch.explained(schema)) }
       if inputs.first() is some(first) { names = first.names }

@@ -128,6 +128,7 @@ fn over_group(expr: Expr, keys: [Expr], scope: Scope) -> Expr {
   if keys.find(expr) is some(at) { return :column(at) }
   match expr {
     :constant(_) => expr
+    :lost(_) | :unfilled(_, _, _) => panic("only the rewriter marks what was lost")
     :column(at) if at >= scope.columns.size => :column(keys.size + at - scope.columns.size)
     :column(at) =>
       fail mistake("{scope.columns[at].name} is neither grouped by nor in an aggregate")

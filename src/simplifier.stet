@@ -8,7 +8,7 @@ pub fn simplify(plan: Plan) -> Plan {
   conditions = tidied(plan.conditions)
   if folding.is_contradiction(conditions) { return plans.no_rows(plan.width()) }
   match plan.source {
-    :stored(_) => Plan { ..plan, conditions }
+    :stored(_) | :lost(_) => Plan { ..plan, conditions }
     :union(branches) =>
       united(branches.map(branch => select(branch, conditions, plan.outputs)), plan.width())
     :join(join) => simplify_join(join, conditions, plan.outputs)

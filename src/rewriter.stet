@@ -1,0 +1,118 @@
+// Carries a report through the history, a step at a time, to the version that a site is at.
+//
+// Crossing a step replaces each table that it changed by a view: a plan that gives the same rows
+// from the tables on the other side. Going forward, a view marks what the step discarded as lost.
+// The report is refused only if it still reads such a mark once it has been simplified.
+import ./expressions { Expr, Loss }
+import ./histories { History, Step }
+import ./plans { Plan }
+import ./reports { Report }
+import ./schemas { Schema }
+import ./simplifier
+
+// The earliest step that discarded something that the report needs.
+pub data Refusal { step: Size, sql: Text, discarded: Text }
+
+pub Refusal is Shown {
+  fn text(self) -> Text { "step {@step} ({@sql}) discarded {@discarded}" }
+}
+
+// A table's name, and the plan that stands for it.
+type View = (Text, Plan)
+
+pub fn rewrite(report: Report, history: History, site_name: Str, site_version: Size) -> Plan {
+  var plan = simplifier.simplify(report.plan(site_name))
+  for number in reverse site_version..report.version {
+    plan = through(
+      plan,
+      backward_views(history.steps[number], history.schema(number), history.schema(number + 1)),
+    )
+  }
+
+  for number in report.version..site_version {
+    views = forward_views(history.steps[number], history.schema(number), history.schema(number + 1))
+    plan = through(plan, views)
+  }
+
+  if plan.losses().min_by(loss => loss.step) is some(loss) {
+    fail Refusal { step: loss.step, sql: history.steps[loss.step - 1].sql, discarded: loss.what }
+  }
+
+  plan
+}
+
+// Simplifying after every step keeps the plan small, however long the history is.
+fn through(take plan: Plan, views: [View]) -> Plan {
+  put_views(edit plan, views)
+  simplifier.simplify(plan)
+}
+
+fn put_views(edit plan: Plan, views: [View]) {
+  match edit plan.source {
+    :stored(name) => if views.find_where(view => view.0 == name) is some(at) {
+      plan.source = :union([views[at].1])
+    }
+    :lost(_) => {}
+    :union(branches) => for edit branch in branches { put_views(edit branch, views) }
+    :join(join) => {
+      put_views(edit join.left, views)
+      put_views(edit join.right, views)
+    }
+  }
+}
+
+// The tables as the step will leave them, in terms of the ones before it.
+fn backward_views(step: Step, before: Schema, after: Schema) -> List<View> {
+  match step.change {
+    :create_table(name) => [(name, plans.no_rows(after.known(name).columns.size))]
+    :drop_table(_) | :rename_column => []
+    :rename_table(name, new_name) => [(new_name, plans.whole(before.known(name)))]
+    :add_column(name, default) => [
+      edited(before, name, outputs => outputs.push(:constant(default))),
+    ]
+    :drop_column(name, at) => [edited(before, name, outputs => _ = outputs.remove(at))]
+    :set_default(name, at, default) => [
+      edited(
+        before,
+        name,
+        outputs => outputs[at] = :binary(:coalesce, :column(at), :constant(default)),
+      ),
+    ]
+  }
+}
+
+// The tables as they were before the step, in terms of the ones after it.
+fn forward_views(step: Step, before: Schema, after: Schema) -> List<View> {
+  match step.change {
+    :create_table(_) | :rename_column | :set_default(_, _, :null) => []
+    :drop_table(name) => {
+      loss = Loss { step: step.number, what: "the rows of {name}" }
+      [(name, Plan { ..plans.whole(before.known(name)), source: :lost(loss) })]
+    }
+    :rename_table(name, new_name) => [(name, plans.whole(after.known(new_name)))]
+    :add_column(name, _) => [edited(after, name, outputs => _ = outputs.pop())]
+    :drop_column(name, at) => {
+      loss = Loss {
+        step: step.number,
+        what: "the values of {name}.{before.known(name).columns[at].name}",
+      }
+
+      [edited(after, name, outputs => outputs.insert(at, :lost(loss)))]
+    }
+    :set_default(name, at, default) => {
+      loss = Loss {
+        step: step.number,
+        what: "which values of {name}.{before.known(name).columns[at].name} were null",
+      }
+
+      [edited(after, name, outputs => outputs[at] = :unfilled(:column(at), default, loss))]
+    }
+  }
+}
+
+// A view with the rows of the table of the same name, and a change to its columns.
+fn edited(schema: Schema, name: Str, change: fn(edit List<Expr>)) -> View {
+  var plan = plans.whole(schema.known(name))
+  change(edit plan.outputs)
+  (name, plan)
+}

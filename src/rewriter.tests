@@ -1,0 +1,56 @@
+const start = "create table t (id int key, a text, b int);"
+
+// The plan for a site at this version, or why it's refused.
+fn rewritten(steps: Str, text: Str, site_version: Size) -> Text {
+  history = histories.parse(start + steps)
+  plan = rewrite(reports.parse(text, history), history, "s", site_version) catch e { return "{e}" }
+  plan.explain(history.schema(site_version))
+}
+
+// Carries a report from the latest version back to version 1.
+fn backward(steps: Str, text: Str) -> Text { rewritten(steps, text, 1) }
+
+// Carries a report from version 1 to the latest.
+fn forward(steps: Str, text: Str) -> Text {
+  rewritten(steps, "at version 1 {text}", 1 + steps.count(";"))
+}
+
+const swap_names = "rename column t.a to c; rename column t.b to a; rename table t to u;"
+
+expect backward(swap_names, "select a, c from u") == "select t.b, t.a from t"
+expect forward(swap_names, "select a, b from t") == "select u.c, u.a from u"
+
+expect backward("add column t.c int default 2;", "select b * c from t where c > 1")
+  == "select t.b * 2 from t"
+
+expect backward("add column t.c int default 2;", "select b from t where c = 1")
+  == "select null from no rows"
+
+expect backward("set default t.b = 0; drop column t.a;", "select * from t")
+  == "select t.id, coalesce(t.b, 0) from t"
+
+expect backward("drop table t; create table t (x int);", "select x from t")
+  == "select null from no rows"
+
+expect forward("add column t.c int;", "select * from t") == "select t.id, t.a, t.b from t"
+
+test "a dropped column refuses just the reports that need it" {
+  steps = "drop column t.a; add column t.a text; drop column t.b;"
+  refusal = "step 2 (drop column t.a) discarded the values of t.a"
+  expect forward(steps, "select b, a from t") == refusal
+  expect forward(steps, "select 1 from t x join t y on x.a = y.a") == refusal
+  expect forward(steps, "select count(b) from t")
+    == "step 4 (drop column t.b) discarded the values of t.b"
+  expect forward(steps, "select id from t where site() = 's' or a = 'x'") == "select t.id from t"
+}
+
+test "a dropped table isn't mistaken for a new one of the same name" {
+  expect forward("drop table t; {start}", "select count(*) from t")
+    == "step 2 (drop table t) discarded the rows of t"
+}
+
+test "a default hides which values were null" {
+  expect forward("set default t.a = 'x';", "select a from t")
+    == "step 2 (set default t.a = 'x') discarded which values of t.a were null"
+  expect forward("set default t.a = null;", "select a from t") == "select t.a from t"
+}
