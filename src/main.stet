@@ -2,10 +2,16 @@
 import cli
 import io
 import system
+import ./combining { Combiner }
+import ./execution
 import ./histories { History }
 import ./loading
 import ./migrations
-import ./sites
+import ./reports { Report }
+import ./rewriter
+import ./sites { Site }
+import ./plans { Plan }
+import ./values { Row }
 import ./tokens { Mistake, mistake }
 
 // Runs one report on sites whose databases stopped at different points in a migration history.
@@ -16,6 +22,10 @@ type Command =
   // add rows
   | load(history: cli.File, site: cli.File, table_name: Text, csv: cli.FileOrDash, LoadOptions)
   | status(history: cli.File, sites: Sites)  // print each site's version and tables
+  // run a report on sites, and print the combined rows as CSV
+  | query(history: cli.File, report: cli.FileOrDash, sites: Sites)
+  // print the plan that each site would run for a report
+  | explain(history: cli.File, report: cli.FileOrDash, sites: Sites)
 
 type Sites = List<cli.File> where it.size > 0
 
@@ -37,6 +47,7 @@ MigrateOptions is cli.Cli { to as "--to VERSION" }
 LoadOptions is cli.Cli
 
 const failed: u8 = 1
+const unanswered: u8 = 3
 
 fn main() -> u8 {
   command = cli.read<Command>("strata") catch e { return cli.report(e) }
@@ -57,6 +68,8 @@ fn run(command: Command) -> u8 {
     :migrate(history, folders, options) => migrate(read_history(history), folders, options.to)
     :load(history, folder, table_name, file, options) =>
       load(read_history(history), folder, table_name, read_input(file), options.replace)
+    :query(history, report, folders) => query(read_history(history), report, folders)
+    :explain(history, report, folders) => explain(read_history(history), report, folders)
     :status(history, folders) => print_status(read_history(history), folders)
   }
 }
@@ -68,6 +81,11 @@ fn read_history(file: cli.File) -> History {
 fn read_input(file: cli.FileOrDash) -> Text {
   io.reader_or_stdin(file.path()).read_all().into_text()
     else fail mistake("{file.text()} isn't UTF-8")
+}
+
+fn read_report(file: cli.FileOrDash, history: History) -> Report {
+  text = read_input(file)
+  reports.parse(text, history) catch e { fail mistake("{file.text()}: {e}") }
 }
 
 fn site_name(folder: cli.File) -> Str { folder.text().trim_suffix("/") }
@@ -117,4 +135,66 @@ fn print_status(history: History, folders: [cli.File]) -> u8 {
       Console.print("  {name}: {row_count.with_noun("row", "rows")}")
     }
   })
+}
+
+fn query(history: History, report_file: cli.FileOrDash, folders: [cli.File]) -> u8 {
+  claim never uses files except [files.read, io.Folder.lock]
+
+  report = read_report(report_file, history)
+  var combiner = Combiner.new(report.summary), answered = List<cli.File>()
+  for folder in folders {
+    // A site's rows are only added once it has given all of them.
+    rows = rows_from(folder, report, history) catch e {
+      complain("{site_name(folder)} can't answer: {e}")
+      continue
+    }
+
+    refuse_repeat(folder, answered)
+    combiner.add(rows)
+    answered.push(folder)
+  }
+
+  io.write_stdout(combining.to_csv(report.summary.headers, combiner.finish()))
+  if answered.size == folders.size { 0 } else { unanswered }
+}
+
+// A site that's listed twice would be counted twice.
+fn refuse_repeat(folder: cli.File, answered: [cli.File]) {
+  for earlier in answered {
+    if io.is_same_file(earlier.path(), folder.path()) {
+      fail mistake("{earlier.text()} and {folder.text()} are the same site")
+    }
+  }
+}
+
+fn rows_from(folder: cli.File, report: Report, history: History) -> List<Row> {
+  site = sites.open(folder.path())
+  execution.run(plan_for(site, site_name(folder), report, history), site)
+}
+
+fn plan_for(site: Site, name: Str, report: Report, history: History) -> Plan {
+  history.check_applied(site.manifest.steps)
+  rewriter.rewrite(report, history, name, site.version())
+}
+
+fn explain(history: History, report_file: cli.FileOrDash, folders: [cli.File]) -> u8 {
+  report = read_report(report_file, history)
+  var exit_code: u8 = 0
+  for folder in folders {
+    text = explained(folder, report, history) catch e {
+      complain("{site_name(folder)} can't answer: {e}")
+      exit_code = unanswered
+      continue
+    }
+
+    io.write_stdout(text)
+  }
+
+  exit_code
+}
+
+fn explained(folder: cli.File, report: Report, history: History) -> Text {
+  site = sites.open(folder.path())
+  plan = plan_for(site, site_name(folder), report, history)
+  "{site_name(folder)}, at version {site.version()}:\n{plan.explain(history.schema(site.version()))}\n"
 }

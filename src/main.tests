@@ -80,3 +80,70 @@ test "a load adds all of its rows or none" with scenarios {
     expect run_command("status h a") == printed("a: version 1 of 4\n  customers: 1 row\n")
   })
 }
+
+// Makes the sites v1 and v4, at those versions.
+fn make_two_sites() {
+  succeed("init v1 v4")
+  succeed("migrate h v1 v4 --to 1")
+  succeed("load h v1 customers -", "id,name,fax\n1,Acme,555\n")
+  succeed("load h v4 customers -", "id,name,fax\n1,Bolt,777\n")
+  succeed("migrate h v4")
+  succeed("load h v4 customers -", "id,company,tier\n2,Cog,gold\n")
+}
+
+fn ask(report: Str, folders: Str = "v1 v4") -> CommandResult {
+  run_command("query h - {folders}", input: report)
+}
+
+fn partial(stdout: Str, refusal: Str) -> CommandResult {
+  CommandResult { exit_code: 3, stdout, stderr: "strata: {refusal}\n" }
+}
+
+test "one report runs on older and newer sites" with scenarios {
+  with_tool(() => {
+    make_two_sites()
+    expect ask("select site(), company, tier from customers")
+      == printed("site,company,tier\nv1,Acme,basic\nv4,Bolt,basic\nv4,Cog,gold\n")
+    expect ask("at version 1 select name from customers") == printed("name\nAcme\nBolt\nCog\n")
+    expect run_command(
+      "explain h - v1",
+      input: "select company from customers where tier = 'basic'",
+    ) == printed("v1, at version 1:\nselect customers.name from customers\n")
+  })
+}
+
+test "a site that can't answer is named, and has no rows in the result" with scenarios {
+  with_tool(() => {
+    make_two_sites()
+    refusal =
+      "v4 can't answer: step 4 (drop column customers.fax) discarded the values of customers.fax"
+    expect ask("at version 2 select company, fax from customers")
+      == partial("company,fax\nAcme,555\n", refusal)
+    expect ask("at version 2 select count(fax) as n from customers", "v4")
+      == partial("n\n", refusal)
+    expect run_command("explain h - v4", input: "at version 2 select fax from customers")
+      == partial("", refusal)
+    expect ask("select company from customers", "gone v1")
+      == partial("company\nAcme\n", `gone can't answer: "gone": no such file or folder`)
+
+    // This is in the second of its segments, so it's found after some rows have been read.
+    write_file("v4/columns/6", "")
+    expect ask("select company from customers")
+      == partial("company\nAcme\n", "v4 can't answer: the file columns/6 is damaged")
+
+    write_file("h", history.replace("'basic'", "'plain'"))
+    expect ask("select tier from customers") == partial(
+      "tier\nplain\n",
+      "v4 can't answer: its step 3 (add column customers.tier text default 'basic') isn't the "
+        + "history's (add column customers.tier text default 'plain')",
+    )
+  })
+}
+
+test "a wrong report or list of sites gives no rows at all" with scenarios {
+  with_tool(() => {
+    make_two_sites()
+    expect ask("select fax from customers") == failure("-: there is no column fax")
+    expect ask("select 1 from customers", "v1 v4 ./v1") == failure("v1 and ./v1 are the same site")
+  })
+}
