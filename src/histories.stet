@@ -2,7 +2,9 @@
 //
 // A step is checked against the schema as it's read, and none can fail on a site's rows. So what an
 // older site would hold after migrating is always defined.
+import ./expressions { Expr }
 import ./schemas { Column, Schema, Table }
+import ./syntax
 import ./tokens { Mistake, Tokens, mistake }
 import ./values { Type, Value }
 
@@ -12,9 +14,17 @@ pub type Change =
   | drop_table(name: Text)
   | rename_table(name: Text, new_name: Text)
   | rename_column
-  | add_column(name: Text, default: Value)  // It becomes the last column.
+  | add_column(name: Text, Column)  // It becomes the last column.
   | drop_column(name: Text, at: Size)
   | set_default(name: Text, at: Size, default: Value)  // It replaces the column's nulls.
+  // The rows for which `moves` is true go to `part`.
+  | split_rows(name: Text, part: Text, moves: Expr)
+  // `sources` says where `part` has each of the table's columns.
+  | merge_rows(Merge, sources: List<Size>)
+
+// The table `part` goes into the table `name`. If it `is_marked`, a new last column says where each
+// row came from. Otherwise that's discarded.
+pub data Merge { name: Text, part: Text, is_marked: Bool }
 
 // Steps are numbered from 1, so a step's number is the version that it leads to.
 pub data Step { number: Size, sql: Text, change: Change }
@@ -77,6 +87,8 @@ fn parse_change(edit input: Tokens, edit schema: Schema) -> Change {
   if input.eat("add column") { return add_column(edit input, edit schema) }
   if input.eat("drop column") { return drop_column(edit input, edit schema) }
   if input.eat("set default") { return set_default(edit input, edit schema) }
+  if input.eat("split rows") { return split_rows(edit input, edit schema) }
+  if input.eat("merge rows") { return merge_rows(edit input, edit schema) }
   fail input.unexpected("a step")
 }
 
@@ -124,7 +136,7 @@ fn add_column(edit input: Tokens, edit schema: Schema) -> Change {
   if column.is_key { fail mistake("a new column can't be part of the key") }
   changed.columns.push(column)
   schema.put(changed)
-  :add_column(changed.name, column.default)
+  :add_column(changed.name, column)
 }
 
 // drop column T.C
@@ -147,16 +159,60 @@ fn set_default(edit input: Tokens, edit schema: Schema) -> Change {
   :set_default(changed.name, at, default)
 }
 
-// NAME TYPE [key | default VALUE]
+// split rows of T into NAME where CONDITION
+fn split_rows(edit input: Tokens, edit schema: Schema) -> Change {
+  input.need("of")
+  whole = schema.named(input.name())
+  input.need("into")
+  part = input.name()
+  input.need("where")
+  moves = whole.scope(whole.name).bind_condition(syntax.parse(edit input))
+  schema.add(Table { ..whole, name: part })
+  :split_rows(whole.name, part, moves)
+}
+
+// merge rows of PART into T [marking NAME]
+fn merge_rows(edit input: Tokens, edit schema: Schema) -> Change {
+  (part, target, marker) = parse_merge(edit input, schema)
+  sources = target.columns.map(column => part.position_of(column.name))
+  if sources.size != part.columns.size
+      or sources.map(at => part.columns[at].kind) != target.kinds() {
+    fail mistake("{part.name} and {target.name} need the same columns, of the same types")
+  }
+
+  // The two tables may use the same keys, so a key only stays unique if the marker joins it.
+  key = target.key()
+  keeps_key =
+    marker is not none and not key.is_empty() and key.map(at => sources[at]).sorted() == part.key()
+  var columns =
+    target.columns.map(column => Column { ..column, is_key: column.is_key and keeps_key })
+  if marker is some(name) {
+    columns.push(Column { name, kind: :text, is_key: keeps_key, default: :text(target.name) })
+  }
+
+  schema.put(Table { name: target.name, columns })
+  schema.remove(part.name)
+  :merge_rows(Merge { name: target.name, part: part.name, is_marked: marker is not none }, sources)
+}
+
+// of PART into T [marking NAME]
+fn parse_merge(edit input: Tokens, schema: Schema) -> (Table, Table, Text?) {
+  input.need("of")
+  part = schema.named(input.name())
+  input.need("into")
+  target = schema.named(input.name())
+  if part.name == target.name { fail mistake("a table can't be merged into itself") }
+  marker = if input.eat("marking") { some(input.name()) } else { none }
+  (part, target, marker)
+}
+
+// NAME TYPE [key] [default VALUE]
 fn parse_column(edit input: Tokens) -> Column {
   name = input.name()
   kind = parse_type(edit input)
-  if input.eat("key") { return Column { name, kind, is_key: true } }
-  if input.eat("default") {
-    Column { name, kind, default: input.literal() }
-  } else {
-    Column { name, kind }
-  }
+  is_key = input.eat("key")
+  default = if input.eat("default") { input.literal() } else { Value.null }
+  Column { name, kind, is_key, default }
 }
 
 fn parse_type(edit input: Tokens) -> Type {

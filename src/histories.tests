@@ -27,6 +27,23 @@ expect after("set default t.a = 1;") == "step 2: a is text, but its default is i
 expect after("add column t.c real;") == "step 2: line 2: expected int, text or bool, but found real"
 expect after("drop table t") == "line 2: expected `;`, but found the end"
 
+test "splitting and merging rows" {
+  split = "split rows of t into u where b < 0;"
+  expect after(split) == "{start}\ncreate table u (id int key, a text, b int default -1);\n"
+  expect after(split + "merge rows of u into t;")
+    == "create table t (id int, a text, b int default -1);\n"
+  expect after(split + "merge rows of u into t marking m;")
+    == "create table t (id int key, a text, b int default -1, m text key default 't');\n"
+  expect after("create table u (b int key, a text, id int); merge rows of u into t marking m;")
+    == "create table t (id int, a text, b int default -1, m text default 't');\n"
+
+  expect after("split rows of t into u where b;")
+    == "step 2: a condition needs bool, but is given int"
+  expect after("merge rows of t into t;") == "step 2: a table can't be merged into itself"
+  expect after(split + "add column u.c int; merge rows of u into t;")
+    == "step 4: u and t need the same columns, of the same types"
+}
+
 test "a step's text doesn't depend on its layout" {
   history = parse("CREATE TABLE t(\n  id int key, -- the number\n  a text\n);")
   expect history.steps[0].title() == "step 1 (create table t (id int key, a text))"

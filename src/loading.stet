@@ -63,7 +63,7 @@ fn header_positions(target: Table, header: [Text]) -> List<Size> {
   }
 
   for at in target.key() {
-    if not positions.has(at) {
+    if not positions.has(at) and target.columns[at].default is :null {
       fail mistake("the header lacks the key column {target.columns[at].name}")
     }
   }

@@ -21,3 +21,4 @@ expect parsed("id\n9223372036854775808") == "line 2: id isn't a valid int"
 expect parsed("id,b\n1,yes") == "line 2: b isn't a valid bool"
 expect parsed("id,a\n,x") == "line 2: a key can't be null"
 expect parsed("id\n1\n01") == "line 3: the key (1) is already taken"
+expect parsed("x\n1\n", "x int key, y int key default 2") == "1,2"

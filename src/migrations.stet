@@ -1,9 +1,12 @@
 // Really migrates a site, by changing its files. This shares no logic with the rewriter, so the
 // tests can hold each of them to the other.
-import ./histories { Change, History }
-import ./schemas { Schema }
+import ./expressions { Expr }
+import ./formats { Segment }
+import ./histories { Change, History, Merge }
+import ./schemas { Schema, Table }
 import ./sites { Writer }
 import ./tokens { mistake }
+import ./values { Row, Type, Value }
 
 // Commits each step by itself, so a run that's killed keeps the steps that it finished.
 pub fn migrate(edit writer: Writer, history: History, target: Size) {
@@ -14,13 +17,13 @@ pub fn migrate(edit writer: Writer, history: History, target: Size) {
   }
 
   for step in history.steps[start..target] {
-    apply(edit writer, step.change, history.schema(step.number))
+    apply(edit writer, step.change, history.schema(step.number - 1))
     writer.record_step(step.sql)
     writer.commit()
   }
 }
 
-fn apply(edit writer: Writer, change: Change, after: Schema) {
+fn apply(edit writer: Writer, change: Change, before: Schema) {
   match change {
     :create_table(name) => writer.put_table(name, [])
     :drop_table(name) => _ = writer.take_table(name)
@@ -29,31 +32,64 @@ fn apply(edit writer: Writer, change: Change, after: Schema) {
       writer.put_table(new_name, segments)
     }
     :rename_column => {}
-    :add_column(name, default) => {
-      kinds = after.known(name).kinds()
-      var segments = writer.take_table(name)
-      for edit segment in segments {
-        cells = List.filled(segment.row_count, default)
-        segment.files.push(writer.write_column(kinds[kinds.size - 1], cells))
-      }
-
-      writer.put_table(name, segments)
-    }
+    :add_column(name, column) => add_column(edit writer, name, column.kind, column.default)
     :drop_column(name, at) => {
       var segments = writer.take_table(name)
       for edit segment in segments { _ = segment.files.remove(at) }
       writer.put_table(name, segments)
     }
-    :set_default(name, at, default) => {
-      kind = after.known(name).columns[at].kind
-      var segments = writer.take_table(name)
-      for edit segment in segments {
-        cells = writer.site.read_column(segment.files[at])
-        filled = cells.map(cell => if cell is :null { default } else { cell })
-        segment.files[at] = writer.write_column(kind, filled)
-      }
-
-      writer.put_table(name, segments)
-    }
+    :set_default(name, at, default) => fill_nulls(edit writer, before.known(name), at, default)
+    :split_rows(name, part, moves) => split_rows(edit writer, before.known(name), part, moves)
+    :merge_rows(merge, sources) => merge_rows(edit writer, merge, sources)
   }
+}
+
+fn add_column(edit writer: Writer, name: Str, kind: Type, value: Value) {
+  var segments = writer.take_table(name)
+  for edit segment in segments {
+    segment.files.push(writer.write_column(kind, List.filled(segment.row_count, value)))
+  }
+
+  writer.put_table(name, segments)
+}
+
+fn fill_nulls(edit writer: Writer, changed: Table, at: Size, default: Value) {
+  var segments = writer.take_table(changed.name)
+  for edit segment in segments {
+    cells = writer.site.read_column(segment.files[at])
+    filled = cells.map(cell => if cell is :null { default } else { cell })
+    segment.files[at] = writer.write_column(changed.columns[at].kind, filled)
+  }
+
+  writer.put_table(changed.name, segments)
+}
+
+fn split_rows(edit writer: Writer, whole: Table, part: Str, moves: Expr) {
+  var kept = List<Segment>(), moved = List<Segment>()
+  for segment in writer.take_table(whole.name) {
+    var staying = List<Row>(), leaving = List<Row>()
+    writer.site.each_row(segment, whole.positions_where(_ => true), row => {
+      if moves.holds(row) { leaving.push(row) } else { staying.push(row) }
+    })
+
+    kept.append(writer.write_rows(whole.kinds(), staying))
+    moved.append(writer.write_rows(whole.kinds(), leaving))
+  }
+
+  writer.put_table(whole.name, kept)
+  writer.put_table(part, moved)
+}
+
+fn merge_rows(edit writer: Writer, merge: Merge, sources: [Size]) {
+  var incoming = writer.take_table(merge.part)
+  for edit segment in incoming { segment.files = sources.map(at => segment.files[at]) }
+  writer.put_table(merge.part, incoming)
+  if merge.is_marked {
+    add_column(edit writer, merge.name, :text, :text(merge.name))
+    add_column(edit writer, merge.part, :text, :text(merge.part))
+  }
+
+  var segments = writer.take_table(merge.name)
+  segments.append(writer.take_table(merge.part))
+  writer.put_table(merge.name, segments)
 }

@@ -31,3 +31,16 @@ test "steps on one table" {
   expect after("drop table t; create table t (id int);") == ""
   expect io.list_names("s/columns").is_empty()
 }
+
+test "rows are split, and a row whose condition is null stays" {
+  split = "split rows of t into u where b > 5;"
+  expect after(split) == "1,'x',5 3,'y',null"
+  expect after(split, "u") == "2,null,6"
+  expect after(split + "merge rows of u into t marking m;")
+    == "1,'x',5,'t' 2,null,6,'u' 3,'y',null,'t'"
+}
+
+test "rows are merged by the names of their columns" {
+  expect after("create table u (b int, id int, a text); merge rows of t into u;", "u")
+    == "5,1,'x' 6,2,null null,3,'y'"
+}

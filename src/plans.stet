@@ -49,6 +49,18 @@ pub fn nulls(count: Size) -> List<Expr> { List.filled(count, Expr.constant(:null
 
 pub fn no_rows(width: Size) -> Plan { Plan { source: :union([]), outputs: nulls(width) } }
 
+pub fn union(take branches: List<Plan>) -> Plan {
+  require not branches.is_empty()
+
+  outputs = columns(0, branches[0].width())
+  Plan { source: :union(branches), outputs }
+}
+
+// The same plan, with one more condition on its source's rows.
+pub fn Plan.only(self, condition: Expr) -> Plan {
+  Plan { ..self, conditions: @conditions + [condition] }
+}
+
 pub fn Plan.has_no_rows(self) -> Bool { @source is :union([]) }
 
 // The columns from `start` up to `end`.

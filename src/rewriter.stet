@@ -4,7 +4,7 @@
 // from the tables on the other side. Going forward, a view marks what the step discarded as lost.
 // The report is refused only if it still reads such a mark once it has been simplified.
 import ./expressions { Expr, Loss }
-import ./histories { History, Step }
+import ./histories { History, Merge, Step }
 import ./plans { Plan }
 import ./reports { Report }
 import ./schemas { Schema }
@@ -67,8 +67,8 @@ fn backward_views(step: Step, before: Schema, after: Schema) -> List<View> {
     :create_table(name) => [(name, plans.no_rows(after.known(name).columns.size))]
     :drop_table(_) | :rename_column => []
     :rename_table(name, new_name) => [(new_name, plans.whole(before.known(name)))]
-    :add_column(name, default) => [
-      edited(before, name, outputs => outputs.push(:constant(default))),
+    :add_column(name, column) => [
+      edited(before, name, outputs => outputs.push(:constant(column.default))),
     ]
     :drop_column(name, at) => [edited(before, name, outputs => _ = outputs.remove(at))]
     :set_default(name, at, default) => [
@@ -78,6 +78,24 @@ fn backward_views(step: Step, before: Schema, after: Schema) -> List<View> {
         outputs => outputs[at] = :binary(:coalesce, :column(at), :constant(default)),
       ),
     ]
+    :split_rows(name, part, moves) => {
+      whole = plans.whole(before.known(name))
+      [(name, whole.only(:unary(:is_not_true, moves))), (part, whole.only(moves))]
+    }
+    :merge_rows(merge, sources) => {
+      var own = plans.whole(before.known(merge.name))
+      var incoming = Plan {
+        source: :stored(merge.part),
+        outputs: sources.map(at => Expr.column(at)),
+      }
+
+      if merge.is_marked {
+        own.outputs.push(:constant(:text(merge.name)))
+        incoming.outputs.push(:constant(:text(merge.part)))
+      }
+
+      [(merge.name, plans.union([own, incoming]))]
+    }
   }
 }
 
@@ -107,7 +125,28 @@ fn forward_views(step: Step, before: Schema, after: Schema) -> List<View> {
 
       [edited(after, name, outputs => outputs[at] = :unfilled(:column(at), default, loss))]
     }
+    :split_rows(name, part, _) => [
+      (name, plans.union([plans.whole(after.known(name)), plans.whole(after.known(part))])),
+    ]
+    :merge_rows(merge, sources) => unmerged_rows(step, merge, sources)
   }
+}
+
+// A row that's been added since, with some other marker, counts as the table's own.
+fn unmerged_rows(step: Step, merge: Merge, sources: [Size]) -> List<View> {
+  is_from_part: Expr = if merge.is_marked {
+    :binary(:compare(:equal), :column(sources.size), :constant(:text(merge.part)))
+  } else {
+    :lost(Loss {
+      step: step.number,
+      what: "which rows were {merge.part}'s and which {merge.name}'s",
+    })
+  }
+
+  own = Plan { source: :stored(merge.name), outputs: plans.columns(0, sources.size) }
+  var part = own.only(is_from_part)
+  for at, source in sources { part.outputs[source] = :column(at) }
+  [(merge.name, own.only(:unary(:is_not_true, is_from_part))), (merge.part, part)]
 }
 
 // A view with the rows of the table of the same name, and a change to its columns.

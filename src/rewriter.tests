@@ -54,3 +54,28 @@ test "a default hides which values were null" {
     == "step 2 (set default t.a = 'x') discarded which values of t.a were null"
   expect forward("set default t.a = null;", "select a from t") == "select t.a from t"
 }
+
+const split_rows = "split rows of t into u where b < 0;"
+
+expect backward(split_rows, "select a from u") == "select t.a where t.b < 0 from t"
+expect backward(split_rows, "select a from t") == "select t.a where (t.b < 0) is not true from t"
+
+expect backward(split_rows + "merge rows of u into t marking m;", "select a from t where m = 'u'")
+  == "select t.a where t.b < 0 from t"
+
+expect forward(split_rows, "select a from t where id = 1") == """
+  select t.a from the union of
+    select t.a where t.id = 1 from t
+    select u.a where u.id = 1 from u
+  """
+
+test "merged rows can only be told apart by their marker" {
+  other = "create table u (b int, id int, a text);"
+  report = "at version 2 select * from u"
+  expect rewritten(other + "merge rows of u into t marking m;", report, 3)
+    == "select t.b, t.id, t.a where t.m = 'u' from t"
+  expect rewritten(other + "merge rows of u into t marking m; drop column t.m;", report, 4)
+    == "step 4 (drop column t.m) discarded the values of t.m"
+  expect rewritten(other + "merge rows of u into t;", report, 3)
+    == "step 3 (merge rows of u into t) discarded which rows were u's and which t's"
+}

@@ -47,7 +47,7 @@ fn united(take parts: List<Plan>, width: Size) -> Plan {
   match branches {
     [] => plans.no_rows(width)
     [only] => only
-    else => Plan { source: :union(branches), outputs: plans.columns(0, width) }
+    else => plans.union(branches)
   }
 }
 
