@@ -35,6 +35,7 @@ fn each_source_row(plan: Plan, site: Site, visit: fn([Value])) {
 fn each_joined_row(join: Join, take left_rows: List<Row>, right_rows: [Row], visit: fn([Value])) {
   (left_key, right_key) = equated(join)
   index = index_by(right_rows, right_key)
+  var has_partner = List.filled(right_rows.size, false)
   for left in take left_rows {
     var row = left, is_matched = false
     if index.get(key_of(row, left_key)) is some(partners) {
@@ -42,6 +43,7 @@ fn each_joined_row(join: Join, take left_rows: List<Row>, right_rows: [Row], vis
         row.extend(right_rows[partner])
         if join.on.all(condition => condition.holds(row)) {
           is_matched = true
+          has_partner[partner] = true
           visit(row)
         }
 
@@ -49,9 +51,15 @@ fn each_joined_row(join: Join, take left_rows: List<Row>, right_rows: [Row], vis
       }
     }
 
-    if join.keeps_unmatched and not is_matched {
+    if join.kind.keeps_left and not is_matched {
       row.grow_by(join.right.width(), :null)
       visit(row)
+    }
+  }
+
+  for at, right in right_rows {
+    if join.kind.keeps_right and not has_partner[at] {
+      visit(List.filled(join.left.width(), Value.null) + right)
     }
   }
 }

@@ -1,6 +1,7 @@
 import system { FakeDisk }
 import ./fixtures { load_into, migrate_to, shown }
 import ./histories
+import ./plans { JoinKind }
 
 with Fs, Disk, FileInfo, FileControl = FakeDisk.new()
 
@@ -16,8 +17,8 @@ fn two_tables() -> (Plan, Plan) {
 
 fn rows_of(plan: Plan) -> Text { shown(run(plan, sites.open("s"))) }
 
-fn joined(left: Plan, right: Plan, on: Expr, keeps_unmatched: Bool) -> Text {
-  join = Join { left, right, on: [on], keeps_unmatched }
+fn joined(left: Plan, right: Plan, on: Expr, kind: JoinKind) -> Text {
+  join = Join { kind, left, right, on: [on] }
   rows_of(Plan { source: :join(join), outputs: plans.columns(0, 2) })
 }
 
@@ -32,8 +33,9 @@ test "joins pair the rows that match, and null matches nothing" {
   (a, b) = two_tables()
   equal = Expr.binary(:compare(:equal), :column(1), :column(0))
   next = Expr.binary(:arithmetic(:add), :column(0), :constant(:int(1)))
-  expect joined(a, b, :binary(:compare(:equal), next, :column(1)), false) == "1,2 1,2 2,3"
-  expect joined(a, b, equal, false) == "2,2 2,2"
-  expect joined(a, b, equal, true) == "1,null 2,2 2,2 null,null"
-  expect joined(a, b, :binary(:compare(:less), :column(0), :column(1)), false) == "1,2 1,2 1,3 2,3"
+  expect joined(a, b, :binary(:compare(:equal), next, :column(1)), :inner) == "1,2 1,2 2,3"
+  expect joined(a, b, equal, :inner) == "2,2 2,2"
+  expect joined(a, b, equal, :left) == "1,null 2,2 2,2 null,null"
+  expect joined(a, b, equal, :full) == "1,null 2,2 2,2 null,3 null,null null,null"
+  expect joined(a, b, :binary(:compare(:less), :column(0), :column(1)), :inner) == "1,2 1,2 1,3 2,3"
 }

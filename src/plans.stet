@@ -11,9 +11,15 @@ pub type Source =
   | join(Join)
   | lost(Loss)  // A table that was dropped.
 
-// Its rows, and those that `on` tests, have the left's columns and then the right's. A left join
-// `keeps_unmatched` rows of the left, with nulls for the right.
-pub data Join { left: Plan, right: Plan, on: List<Expr>, keeps_unmatched: Bool }
+// Its rows, and those that `on` tests, have the left's columns and then the right's.
+pub data Join { kind: JoinKind, left: Plan, right: Plan, on: List<Expr> }
+
+// A row that has no partner may be kept, with nulls for the other side.
+pub table JoinKind | keeps_left: Bool | keeps_right: Bool {
+  inner            | false            | false
+  left             | true             | false
+  full             | true             | true
+}
 
 pub fn Plan.width(self) -> Size { @outputs.size }
 
@@ -31,6 +37,8 @@ pub fn Plan.losses(self) -> List<Loss> {
 
   below + expressions.losses_in(@conditions + @outputs)
 }
+
+pub fn Join.width(self) -> Size { @left.width() + @right.width() }
 
 pub fn Join.reads_only_left(self, expr: Expr) -> Bool {
   expressions.columns_in([expr]).all(at => at < @left.width())
@@ -93,8 +101,7 @@ fn Plan.explained(self, schema: Schema) -> Explained {
     :join(join) => {
       inputs = [join.left.explained(schema), join.right.explained(schema)]
       names = inputs[0].names + inputs[1].names
-      kind = if join.keeps_unmatched { "left join" } else { "join" }
-      source = "the {kind}{clause(" on", join.on, names)} of"
+      source = "the {join.kind.name} join{clause(" on", join.on, names)} of"
     }
   }
 

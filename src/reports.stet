@@ -2,7 +2,7 @@
 import ./expressions { Expr }
 import ./histories { History }
 import ./lists
-import ./plans { Join, Plan }
+import ./plans { Join, JoinKind, Plan }
 import ./schemas { Schema, Table }
 import ./scopes { AggregateCall, Named, Scope }
 import ./syntax { Aggregate, Syntax }
@@ -20,7 +20,7 @@ pub data Report {
   summary: Summary,
 }
 
-pub data Joined { right: Table, on: Expr, keeps_unmatched: Bool }
+pub data Joined { kind: JoinKind, right: Table, on: Expr }
 
 // What's done with all the sites' rows together. They may have more columns than `headers`, to
 // sort by.
@@ -50,10 +50,8 @@ pub fn Report.plan(self, site_name: Str) -> Plan {
   var plan = plans.whole(@first)
   plan.outputs.insert(0, :constant(:text(site_name)))
   for joined in @joins {
-    right = plans.whole(joined.right)
-    outputs = plans.columns(0, plan.width() + right.width())
-    join = Join { left: plan, right, on: [joined.on], keeps_unmatched: joined.keeps_unmatched }
-    plan = Plan { source: :join(join), outputs }
+    join = Join { kind: joined.kind, left: plan, right: plans.whole(joined.right), on: [joined.on] }
+    plan = Plan { outputs: plans.columns(0, join.width()), source: :join(join) }
   }
 
   Plan { source: :union([plan]), conditions: @conditions, outputs: @outputs }
@@ -183,17 +181,24 @@ fn parse_table(edit input: Tokens, schema: Schema, edit scope: Scope) -> Table {
 
 fn parse_joins(edit input: Tokens, schema: Schema, edit scope: Scope) -> List<Joined> {
   var joins = List<Joined>()
-  loop {
-    keeps_unmatched = input.eat("left join") or input.eat("left outer join")
-    if not (keeps_unmatched or input.eat("join") or input.eat("inner join")) { return joins }
+  while eat_join(edit input) is some(kind) {
     right = parse_table(edit input, schema, edit scope)
     input.need("on")
-    joins.push(Joined {
-      right,
-      on: scope.bind_condition(syntax.parse(edit input)),
-      keeps_unmatched,
-    })
+    joins.push(Joined { kind, right, on: scope.bind_condition(syntax.parse(edit input)) })
   }
+
+  joins
+}
+
+fn eat_join(edit input: Tokens) -> JoinKind? {
+  if input.eat("join") { return JoinKind.inner }
+  for kind in JoinKind.all {
+    if input.eat("{kind.name} join") or (kind.keeps_left and input.eat("{kind.name} outer join")) {
+      return kind
+    }
+  }
+
+  none
 }
 
 // As in SQL, a name here is a table's column before it's one of the report's.

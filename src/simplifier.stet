@@ -2,7 +2,7 @@
 // and drops the columns and branches that the answer doesn't depend on.
 import ./expressions { Expr }
 import ./folding
-import ./plans { Join, Plan }
+import ./plans { Join, JoinKind, Plan }
 
 pub fn simplify(plan: Plan) -> Plan {
   conditions = tidied(plan.conditions)
@@ -53,47 +53,78 @@ fn united(take parts: List<Plan>, width: Size) -> Plan {
 
 fn simplify_join(join: Join, conditions: [Expr], outputs: [Expr]) -> Plan {
   // A left join is an inner one if the conditions would drop every row that it pads with nulls.
-  keeps_unmatched = join.keeps_unmatched
-    and not folding.is_contradiction(tidied(all_inlined(conditions, join.left_alone())))
-  given_on = tidied(all_inlined(join.on, plans.columns(0, join.left.width() + join.right.width())))
+  drops_padding = folding.is_contradiction(tidied(all_inlined(conditions, join.left_alone())))
+  kind = if join.kind is :left and drops_padding { JoinKind.inner } else { join.kind }
+  placed = Placed.of(join, kind, conditions)
 
-  // In a left join, `on` can't drop a left row, and the conditions see the padding.
-  var on_left = List<Expr>(), on_right = List<Expr>(), on = List<Expr>(), after = List<Expr>()
-  if keeps_unmatched {
-    for part in conditions {
-      if join.reads_only_left(part) { on_left.push(part) } else { after.push(part) }
-    }
+  kept = Kept.of(placed.on + placed.after + outputs, join.left.width(), join.right.width())
+  narrow = Join {
+    kind,
+    left: select(join.left, placed.left, kept.left),
+    right: select(join.right, all_inlined(placed.right, join.right_alone()), kept.right),
+    on: all_inlined(placed.on, kept.moved),
+  }
 
-    for part in given_on {
-      if join.reads_only_right(part) { on_right.push(part) } else { on.push(part) }
-    }
-  } else {
-    for part in given_on + conditions {
-      if join.reads_only_left(part) {
-        on_left.push(part)
-      } else if join.reads_only_right(part) {
-        on_right.push(part)
-      } else {
-        on.push(part)
-      }
+  finish_join(narrow, all_inlined(placed.after, kept.moved), all_inlined(outputs, kept.moved))
+}
+
+// Takes a join whose sides are simplified, and does without it if one of them has no rows.
+fn finish_join(join: Join, conditions: [Expr], outputs: [Expr]) -> Plan {
+  if join.right.has_no_rows() and join.kind.keeps_left {
+    return select(
+      join.left,
+      all_inlined(conditions, join.left_alone()),
+      all_inlined(outputs, join.left_alone()),
+    )
+  }
+
+  if join.left.has_no_rows() and join.kind.keeps_right {
+    return select(
+      join.right,
+      all_inlined(conditions, join.right_alone()),
+      all_inlined(outputs, join.right_alone()),
+    )
+  }
+
+  if join.left.has_no_rows() or join.right.has_no_rows() { return plans.no_rows(outputs.size) }
+  Plan { source: :join(join), conditions, outputs }
+}
+
+// Where each condition of a join is tested: on one side's rows, on each pair, or after the join.
+data Placed {
+  left: List<Expr> = [],
+  right: List<Expr> = [],
+  on: List<Expr> = [],
+  after: List<Expr> = [],
+}
+
+// `on` can't drop a row that's kept without a partner, and the other conditions have to see the
+// nulls that it's padded with. Those limit what can be tested early.
+fn Placed.of(join: Join, kind: JoinKind, conditions: [Expr]) -> Placed {
+  var placed = Placed {}
+  for part in tidied(all_inlined(join.on, plans.columns(0, join.width()))) {
+    if join.reads_only_left(part) and not kind.keeps_left {
+      placed.left.push(part)
+    } else if join.reads_only_right(part) and not kind.keeps_right {
+      placed.right.push(part)
+    } else {
+      placed.on.push(part)
     }
   }
 
-  kept = Kept.of(on + after + outputs, join.left.width(), join.right.width())
-  left = select(join.left, on_left, kept.left)
-  right = select(join.right, all_inlined(on_right, join.right_alone()), kept.right)
-  if left.has_no_rows() or (right.has_no_rows() and not keeps_unmatched) {
-    return plans.no_rows(outputs.size)
+  for part in conditions {
+    if join.reads_only_left(part) and not kind.keeps_right {
+      placed.left.push(part)
+    } else if kind is not :inner {
+      placed.after.push(part)
+    } else if join.reads_only_right(part) {
+      placed.right.push(part)
+    } else {
+      placed.on.push(part)
+    }
   }
 
-  narrow = Join { left, right, on: all_inlined(on, kept.moved), keeps_unmatched }
-  (remaining, selected) = (all_inlined(after, kept.moved), all_inlined(outputs, kept.moved))
-  if narrow.right.has_no_rows() {
-    padded = narrow.left_alone()
-    return select(narrow.left, all_inlined(remaining, padded), all_inlined(selected, padded))
-  }
-
-  Plan { source: :join(narrow), conditions: remaining, outputs: selected }
+  placed
 }
 
 // The columns that each side of a join still has to give, and where each of the joined row's

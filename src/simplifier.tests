@@ -14,7 +14,7 @@ expect simplified("select count(*) from a join b on true where site() = 'south'"
   == "select null from no rows"
 
 expect simplified("select y from a join b on a.id = b.id and x = 1 where y = 2") == """
-  select b.y from the join on a.id = b.id of
+  select b.y from the inner join on a.id = b.id of
     select a.id where a.x = 1 from a
     select b.id, b.y where b.y = 2 from b
   """
@@ -27,9 +27,14 @@ expect simplified("select 1 from a left join b on x = 1 and y = 2 where a.id = 3
     """
 
 expect simplified("select x from a left join b on true where y = 2") == """
-  select a.x from the join of
+  select a.x from the inner join of
     select a.x from a
     select no columns where b.y = 2 from b
   """
 
 expect simplified("select x, y from a left join b on 1 = 2") == "select a.x, null from a"
+expect simplified("select x, y from a full join b on x = 1 where y = 2") == """
+  select a.x, b.y where b.y = 2 from the full join on a.x = 1 of
+    select a.x from a
+    select b.y from b
+  """
