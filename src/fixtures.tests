@@ -19,12 +19,7 @@ pub fn load_into(path: Path, history: History, name: Str, csv: Str) {
 // Every row that a site has stored for a table.
 pub fn stored_rows(path: Path, name: Str) -> List<Row> {
   site = sites.open(path)
-  var rows = List<Row>()
-  for segment in site.segments(name) {
-    site.each_row(segment, List.filled_by(segment.files.size, at => at), row => rows.push(row))
-  }
-
-  rows
+  site.segments(name).flat_map(segment => site.read_rows(segment))
 }
 
 // Rows as sorted text, such as "1,'a' 2,null".

@@ -24,6 +24,10 @@ Cells is Bytes { is_saved = true }
 
 pub fn ColumnFile.name(self) -> Text { "{@number}" }
 
+pub fn Segment.with_columns(self, positions: [Size]) -> Segment {
+  Segment { row_count: @row_count, files: positions.map(at => @files[at]) }
+}
+
 pub fn checksum(contents: [u8]) -> u32 { crc.crc32c(0, contents) }
 
 pub fn encode_manifest(manifest: Manifest) -> List<u8> {

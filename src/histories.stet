@@ -21,6 +21,11 @@ pub type Change =
   | split_rows(name: Text, part: Text, moves: Expr)
   // `sources` says where `part` has each of the table's columns.
   | merge_rows(Merge, sources: List<Size>)
+  | split_columns(name: Text, part: Text, moved: List<Size>)  // `part` has the key, and then these.
+  | merge_columns(Merge)  // Rows are paired by key, and one with no partner is padded with nulls.
+
+// The marker of a row that was in both tables, when they're merged by columns.
+pub const in_both = "both"
 
 // The table `part` goes into the table `name`. If it `is_marked`, a new last column says where each
 // row came from. Otherwise that's discarded.
@@ -89,6 +94,8 @@ fn parse_change(edit input: Tokens, edit schema: Schema) -> Change {
   if input.eat("set default") { return set_default(edit input, edit schema) }
   if input.eat("split rows") { return split_rows(edit input, edit schema) }
   if input.eat("merge rows") { return merge_rows(edit input, edit schema) }
+  if input.eat("split columns") { return split_columns(edit input, edit schema) }
+  if input.eat("merge columns") { return merge_columns(edit input, edit schema) }
   fail input.unexpected("a step")
 }
 
@@ -193,6 +200,46 @@ fn merge_rows(edit input: Tokens, edit schema: Schema) -> Change {
   schema.put(Table { name: target.name, columns })
   schema.remove(part.name)
   :merge_rows(Merge { name: target.name, part: part.name, is_marked: marker is not none }, sources)
+}
+
+// split columns (C, ...) of T into NAME
+fn split_columns(edit input: Tokens, edit schema: Schema) -> Change {
+  input.need("(")
+  names = input.list(rest => rest.name())
+  input.need(") of")
+  whole = schema.named(input.name())
+  input.need("into")
+  part = input.name()
+  if whole.key().is_empty() {
+    fail mistake("{whole.name} needs a key, to tie the two parts together")
+  }
+
+  moved = names.map(name => position_outside_key(whole, name))
+  schema.add(Table { name: part, columns: (whole.key() + moved).map(at => whole.columns[at]) })
+  schema.put(Table { ..whole, columns: whole.columns.filter(column => not names.has(column.name)) })
+  :split_columns(whole.name, part, moved)
+}
+
+// merge columns of PART into T [marking NAME]
+fn merge_columns(edit input: Tokens, edit schema: Schema) -> Change {
+  (part, target, marker) = parse_merge(edit input, schema)
+  key_kinds = target.key().map(at => target.columns[at].kind)
+  if key_kinds.is_empty() or key_kinds != part.key().map(at => part.columns[at].kind) {
+    fail mistake("{part.name} and {target.name} need keys of the same types")
+  }
+
+  var columns = target.columns + part.columns.filter(column => not column.is_key)
+  if marker is some(name) {
+    if part.name == in_both or target.name == in_both {
+      fail mistake("the marker '{in_both}' would be mistaken for the table's name")
+    }
+
+    columns.push(Column { name, kind: :text, default: :text(in_both) })
+  }
+
+  schema.put(Table { name: target.name, columns })
+  schema.remove(part.name)
+  :merge_columns(Merge { name: target.name, part: part.name, is_marked: marker is not none })
 }
 
 // of PART into T [marking NAME]

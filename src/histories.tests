@@ -44,6 +44,25 @@ test "splitting and merging rows" {
     == "step 4: u and t need the same columns, of the same types"
 }
 
+test "splitting and merging columns" {
+  split = "split columns (a) of t into u;"
+  expect after(split)
+    == "create table t (id int key, b int default -1);\ncreate table u (id int key, a text);\n"
+  expect after(split + "rename column u.id to t_id; merge columns of u into t marking m;")
+    == "create table t (id int key, b int default -1, a text, m text default 'both');\n"
+
+  expect after("split columns (id) of t into u;") == "step 2: t.id is part of the key"
+  expect after("split columns (a, a) of t into u;") == "step 2: u would have two columns a"
+  expect after("create table u (x int); split columns (x) of u into v;")
+    == "step 3: u needs a key, to tie the two parts together"
+  expect after("create table u (x text key); merge columns of u into t;")
+    == "step 3: u and t need keys of the same types"
+  expect after("create table u (x int key, a int); merge columns of u into t;")
+    == "step 3: t would have two columns a"
+  expect after("split columns (a) of t into both; merge columns of both into t marking m;")
+    .contains("mistaken")
+}
+
 test "a step's text doesn't depend on its layout" {
   history = parse("CREATE TABLE t(\n  id int key, -- the number\n  a text\n);")
   expect history.steps[0].title() == "step 1 (create table t (id int key, a text))"

@@ -41,6 +41,13 @@ fn apply(edit writer: Writer, change: Change, before: Schema) {
     :set_default(name, at, default) => fill_nulls(edit writer, before.known(name), at, default)
     :split_rows(name, part, moves) => split_rows(edit writer, before.known(name), part, moves)
     :merge_rows(merge, sources) => merge_rows(edit writer, merge, sources)
+    :split_columns(name, part, moved) => split_columns(edit writer, before.known(name), part, moved)
+    :merge_columns(merge) => merge_columns(
+      edit writer,
+      before.known(merge.name),
+      before.known(merge.part),
+      merge.is_marked,
+    )
   }
 }
 
@@ -68,9 +75,9 @@ fn split_rows(edit writer: Writer, whole: Table, part: Str, moves: Expr) {
   var kept = List<Segment>(), moved = List<Segment>()
   for segment in writer.take_table(whole.name) {
     var staying = List<Row>(), leaving = List<Row>()
-    writer.site.each_row(segment, whole.positions_where(_ => true), row => {
+    for row in writer.site.read_rows(segment) {
       if moves.holds(row) { leaving.push(row) } else { staying.push(row) }
-    })
+    }
 
     kept.append(writer.write_rows(whole.kinds(), staying))
     moved.append(writer.write_rows(whole.kinds(), leaving))
@@ -81,8 +88,7 @@ fn split_rows(edit writer: Writer, whole: Table, part: Str, moves: Expr) {
 }
 
 fn merge_rows(edit writer: Writer, merge: Merge, sources: [Size]) {
-  var incoming = writer.take_table(merge.part)
-  for edit segment in incoming { segment.files = sources.map(at => segment.files[at]) }
+  incoming = writer.take_table(merge.part).map(segment => segment.with_columns(sources))
   writer.put_table(merge.part, incoming)
   if merge.is_marked {
     add_column(edit writer, merge.name, :text, :text(merge.name))
@@ -92,4 +98,50 @@ fn merge_rows(edit writer: Writer, merge: Merge, sources: [Size]) {
   var segments = writer.take_table(merge.name)
   segments.append(writer.take_table(merge.part))
   writer.put_table(merge.name, segments)
+}
+
+// This writes no rows, since the two tables share the key's files.
+fn split_columns(edit writer: Writer, whole: Table, part: Str, moved: [Size]) {
+  segments = writer.take_table(whole.name)
+  staying: List<Size> =
+    List.filled_by(whole.columns.size, at => Size(at)).filter(at => not moved.has(at))
+  leaving = whole.key() + moved
+  writer.put_table(whole.name, segments.map(segment => segment.with_columns(staying)))
+  writer.put_table(part, segments.map(segment => segment.with_columns(leaving)))
+}
+
+// This holds all of `part` in memory.
+fn merge_columns(edit writer: Writer, target: Table, part: Table, is_marked: Bool) {
+  (target_key, part_key, added) = (target.key(), part.key(), part.outside_key())
+  var waiting = Map<Row, Row>()
+  for segment in writer.take_table(part.name) {
+    for row in writer.site.read_rows(segment) {
+      waiting[part_key.map(at => row[at])] = added.map(at => row[at])
+    }
+  }
+
+  var kinds = target.kinds() + added.map(at => part.columns[at].kind), merged = List<Segment>()
+  if is_marked { kinds.push(:text) }
+  for segment in writer.take_table(target.name) {
+    var rows = writer.site.read_rows(segment)
+    for edit row in rows {
+      partner = waiting.swap_remove(target_key.map(at => row[at]))
+      marker: Str = if partner is none { target.name } else { histories.in_both }
+      row.append(partner else List.filled(added.size, Value.null))
+      if is_marked { row.push(:text(marker)) }
+    }
+
+    merged.append(writer.write_rows(kinds, rows))
+  }
+
+  var unpaired = List<Row>()
+  for key, cells in waiting {
+    var row = List.filled(target.columns.size, Value.null) + cells
+    for index, at in target_key { row[at] = key[index] }
+    if is_marked { row.push(:text(part.name)) }
+    unpaired.push(row)
+  }
+
+  merged.append(writer.write_rows(kinds, unpaired))
+  writer.put_table(target.name, merged)
 }

@@ -44,3 +44,18 @@ test "rows are merged by the names of their columns" {
   expect after("create table u (b int, id int, a text); merge rows of t into u;", "u")
     == "5,1,'x' 6,2,null null,3,'y'"
 }
+
+test "columns are split, with the key in both tables" {
+  expect after("split columns (a) of t into u;") == "1,5 2,6 3,null"
+  expect after("split columns (a) of t into u;", "u") == "1,'x' 2,null 3,'y'"
+}
+
+test "merging columns keeps the rows that have no partner" {
+  expect after("""
+    split columns (a) of t into u;
+    split rows of t into not_t where id = 1;
+    split rows of u into not_u where id = 3;
+    merge columns of u into t marking m;
+    """)
+    == "1,null,'x','u' 2,6,null,'both' 3,null,null,'t'"
+}

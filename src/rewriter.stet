@@ -5,9 +5,9 @@
 // The report is refused only if it still reads such a mark once it has been simplified.
 import ./expressions { Expr, Loss }
 import ./histories { History, Merge, Step }
-import ./plans { Plan }
+import ./plans { Join, Plan }
 import ./reports { Report }
-import ./schemas { Schema }
+import ./schemas { Schema, Table }
 import ./simplifier
 
 // The earliest step that discarded something that the report needs.
@@ -96,6 +96,53 @@ fn backward_views(step: Step, before: Schema, after: Schema) -> List<View> {
 
       [(merge.name, plans.union([own, incoming]))]
     }
+    :split_columns(name, part, _) => [
+      (name, named_columns(before.known(name), after.known(name))),
+      (part, named_columns(before.known(name), after.known(part))),
+    ]
+    :merge_columns(merge) => [
+      (merge.name, paired(before.known(merge.name), before.known(merge.part), merge.is_marked)),
+    ]
+  }
+}
+
+// Reads from `stored` the columns that `wanted` has.
+fn named_columns(stored: Table, wanted: Table) -> Plan {
+  Plan {
+    source: :stored(stored.name),
+    outputs: positions_by_name(stored, wanted).map(at => Expr.column(at)),
+  }
+}
+
+fn positions_by_name(whole: Table, wanted: Table) -> List<Size> {
+  wanted.columns.map(column => whole.position_of(column.name) catch _ {
+    panic("a split keeps its columns' names")
+  })
+}
+
+// Pairs two tables' rows by key. It gives `own`'s columns, the rest of `part`'s, and any marker.
+fn paired(own: Table, part: Table, is_marked: Bool) -> Plan {
+  (boundary, own_key, part_key) = (own.columns.size, own.key(), part.key())
+  var on = List<Expr>()
+  var outputs =
+    plans.columns(0, boundary) + part.outside_key().map(at => Expr.column(boundary + at))
+  for index, at in own_key {
+    partner = Expr.column(boundary + part_key[index])
+    on.push(:binary(:compare(:equal), :column(at), partner))
+    outputs[at] = :binary(:coalesce, :column(at), partner)
+  }
+
+  if is_marked {
+    lacks_own = Expr.unary(:is_null, :column(own_key[0]))
+    lacks_part = Expr.unary(:is_null, :column(boundary + part_key[0]))
+    if_own =
+      Expr.choice(lacks_part, :constant(:text(own.name)), :constant(:text(histories.in_both)))
+    outputs.push(:choice(lacks_own, :constant(:text(part.name)), if_own))
+  }
+
+  Plan {
+    source: :join(Join { kind: :full, left: plans.whole(own), right: plans.whole(part), on }),
+    outputs,
   }
 }
 
@@ -129,7 +176,44 @@ fn forward_views(step: Step, before: Schema, after: Schema) -> List<View> {
       (name, plans.union([plans.whole(after.known(name)), plans.whole(after.known(part))])),
     ]
     :merge_rows(merge, sources) => unmerged_rows(step, merge, sources)
+    :split_columns(name, part, _) => [
+      (name, unsplit_columns(before.known(name), after.known(name), after.known(part))),
+    ]
+    :merge_columns(merge) =>
+      unmerged_columns(step, before.known(merge.name), before.known(merge.part), merge.is_marked)
   }
+}
+
+// Rows may have been added since to either table alone, and they're padded with nulls.
+fn unsplit_columns(whole: Table, own: Table, part: Table) -> Plan {
+  var plan = paired(own, part, false)
+  pairs = Table {
+    name: whole.name,
+    columns: own.columns + part.columns.filter(column => not column.is_key),
+  }
+
+  plan.outputs = positions_by_name(pairs, whole).map(at => plan.outputs[at])
+  plan
+}
+
+fn unmerged_columns(step: Step, own: Table, part: Table, is_marked: Bool) -> List<View> {
+  (own_key, added) = (own.key(), part.outside_key())
+  var part_outputs = plans.nulls(part.columns.size)
+  for index, at in part.key() { part_outputs[at] = :column(own_key[index]) }
+  for index, at in added { part_outputs[at] = :column(own.columns.size + index) }
+
+  marker = if is_marked { some(Expr.column(own.columns.size + added.size)) } else { none }
+  part_view = Plan { source: :stored(own.name), outputs: part_outputs }
+  [
+    (own.name, plans.whole(own).only(was_in(own.name, part.name, marker, step))),
+    (part.name, part_view.only(was_in(part.name, own.name, marker, step))),
+  ]
+}
+
+// Whether a merged row was in this table, which it was unless it's marked as the other's alone.
+fn was_in(name: Str, other: Str, marker: Expr?, step: Step) -> Expr {
+  column = marker else return :lost(Loss { step: step.number, what: "which keys {name} had" })
+  :unary(:is_not_true, :binary(:compare(:equal), column, :constant(:text(other))))
 }
 
 // A row that's been added since, with some other marker, counts as the table's own.

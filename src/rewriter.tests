@@ -79,3 +79,21 @@ test "merged rows can only be told apart by their marker" {
   expect rewritten(other + "merge rows of u into t;", report, 3)
     == "step 3 (merge rows of u into t) discarded which rows were u's and which t's"
 }
+
+const split_columns = "split columns (a) of t into u;"
+
+expect backward(split_columns, "select * from u") == "select t.id, t.a from t"
+expect forward(split_columns, "select * from t") == """
+  select coalesce(t.id, u.id), u.a, t.b from the full join on t.id = u.id of
+    select t.id, t.b from t
+    select u.id, u.a from u
+  """
+
+test "merged columns can only be taken apart by their marker" {
+  other = "create table u (c int, t_id int key);"
+  report = "at version 2 select * from u"
+  expect rewritten(other + "merge columns of u into t marking m;", report, 3)
+    == "select t.c, t.id where (t.m = 't') is not true from t"
+  expect rewritten(other + "merge columns of u into t;", report, 3)
+    == "step 3 (merge columns of u into t) discarded which keys u had"
+}

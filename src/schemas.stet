@@ -83,6 +83,8 @@ pub fn Table.kinds(self) -> List<Type> { @columns.map(column => column.kind) }
 
 pub fn Table.key(self) -> List<Size> { @positions_where(column => column.is_key) }
 
+pub fn Table.outside_key(self) -> List<Size> { @positions_where(column => not column.is_key) }
+
 pub fn Table.scope(self, alias: Str) -> Scope {
   Scope {
     columns: @columns.map(column => Named {

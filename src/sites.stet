@@ -105,6 +105,12 @@ pub fn Site.each_row<E>(self, segment: Segment, wanted: [Size], visit: fn([Value
   }
 }
 
+pub fn Site.read_rows(self, segment: Segment) -> List<Row> {
+  var rows = List<Row>()
+  @each_row(segment, List.filled_by(segment.files.size, at => at), row => rows.push(row))
+  rows
+}
+
 // If a report is still reading, this leaves the files for a later writer.
 fn Site.remove_unused_files(self) {
   _lock = @columns.lock(0s) catch io.Error { reason: :busy, .. } { return }
