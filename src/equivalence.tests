@@ -1,0 +1,79 @@
+// Holds the rewriter to real migrations, on made-up histories, rows and reports.
+import system { FakeDisk }
+import ./execution
+import ./fixtures { load_into, migrate_to, shown }
+import ./histories { Change, History }
+import ./inventor { Inventor }
+import ./reports { Report }
+import ./rewriter
+import ./sites
+import ./tokens { Mistake }
+
+with Fs, Disk, FileInfo, FileControl = FakeDisk.new()
+
+type Outcome = rows(Text) | refused(step: Size)
+
+fn outcome(report: Report, history: History) -> Outcome {
+  site = sites.open("s")
+  plan = rewriter.rewrite(report, history, "s", site.version()) catch e { return :refused(e.step) }
+  :rows(shown(execution.run(plan, site)))
+}
+
+// Makes a site that has been given rows at each version up to this one.
+fn make_site(edit made_up: Inventor, history: History, last: Size) {
+  sites.create("s")
+  for version in 2..=last {
+    migrate_to("s", history, version)
+    for target in inventor.tables_of(history.schema(version)) {
+      for _ in 0..if version == 2 { 4 } else { 1 } {
+        // A load whose key is taken adds nothing.
+        load_into("s", history, target.name, made_up.rows(target)) catch Mistake(_) {}
+      }
+    }
+  }
+}
+
+fn discards(change: Change) -> Bool {
+  match change {
+    :drop_table(_) | :drop_column(_, _) | :set_default(_, _, _) => true
+    :merge_rows(merge, _) | :merge_columns(merge) => not merge.is_marked
+    else => false
+  }
+}
+
+test "a site gives a report the same rows at every version, unless a later step refuses it" (
+  seed: u64,
+  may_discard: Bool,
+) {
+  var made_up = Inventor.new(seed)
+  history = made_up.history(3 + made_up.below(8), may_discard)
+  start = Size(2 + made_up.below(history.latest() - 1))
+  make_site(edit made_up, history, start)
+  Log.line("from version {start} of {history.steps.map(step => step.sql)}")
+
+  var texts = List<Text>()
+  for version in start..=history.latest() {
+    for _ in 0..3 {
+      if made_up.report(history, version) is some(text) { texts.push(text) }
+    }
+  }
+
+  asked = texts.map(text => reports.parse(text, history))
+  first_outcomes = asked.map(report => outcome(report, history))
+  for version in start..=history.latest() {
+    migrate_to("s", history, version)
+    for at, report in asked {
+      Log.line("at version {version}: {texts[at]}")
+      match outcome(report, history) {
+        :refused(step) =>
+          expect report.version < step <= version and discards(history.steps[step - 1].change)
+        :rows(rows) => expect first_outcomes[at] == :rows(rows)
+      }
+
+      // At its own version, a report can also be run just as it's written.
+      if report.version == version {
+        expect first_outcomes[at] == :rows(shown(execution.run(report.plan("s"), sites.open("s"))))
+      }
+    }
+  }
+}

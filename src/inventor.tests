@@ -1,0 +1,159 @@
+// Makes up histories, rows and reports for tests. They're drawn from few names and values, so that
+// steps often reuse a name, keys overlap and conditions matter.
+import random
+import ./histories { History }
+import ./schemas { Schema, Table }
+import ./scopes { Named }
+import ./values { Type }
+
+pub type Inventor { rng: random.Rng }
+
+pub fn Inventor.new(seed: u64) -> Inventor { Inventor { rng: random.new(seed) } }
+
+pub fn Inventor.below(edit self, count: Int) -> Int { @rng.below(count) }
+
+fn Inventor.pick<T: Owned + Copy>(edit self, choices: [T]) -> T { choices[@below(choices.size)] }
+
+fn Inventor.word(edit self, words: Str) -> Text { @pick(words.words().map(word => Text(word))) }
+
+const table_names = "t u v w"
+const column_names = "a b c d e f g"
+
+pub fn tables_of(schema: Schema) -> List<Table> {
+  table_names.words().filter_map(name => schema.find(name))
+}
+
+// It starts with two tables, which take the first two steps.
+pub fn Inventor.history(edit self, step_count: Int, may_discard: Bool) -> History {
+  var text =
+    "create table t (id int key, a int, b text, c int); create table u (id int key, d int, e text);"
+  var history = histories.parse(text)
+  while history.latest() < step_count {
+    longer = "{text}\n{@steps(history.schema(history.latest()), may_discard)};"
+    history = histories.parse(longer) catch _ { continue }
+    text = longer
+  }
+
+  history
+}
+
+// One step, or a split and a merge that undoes it. They may well be invalid.
+fn Inventor.steps(edit self, schema: Schema, may_discard: Bool) -> Text {
+  (other, fresh) = (@word(table_names), @word(column_names))
+  tables = tables_of(schema)
+  if tables.is_empty() { return "create table t (id int key, a int)" }
+  chosen = @pick(tables)
+  (name, column) = (chosen.name, @pick(chosen.columns))
+  marking = if may_discard and @below(2) == 0 { "" } else { "marking {fresh}" }
+  split_rows =
+    "split rows of {name} into {other} where {@expression(:bool, chosen.scope(name).columns, 1)}"
+  split_columns = "split columns ({column.name}) of {name} into {other}"
+  match @below(if may_discard { 14 } else { 11 }) {
+    0 => "rename column {name}.{column.name} to {fresh}"
+    1 => "rename table {name} to {other}"
+    2 => "add column {name}.{fresh} int default {@literal(:int)}"
+    3 => "create table {other} (id int key, {fresh} text)"
+    4 => split_rows
+    5 => split_columns
+    6 | 7 => "merge rows of {other} into {name} {marking}"
+    8 => "merge columns of {other} into {name} {marking}"
+    9 => "{split_rows}; merge rows of {other} into {name} {marking}"
+    10 => "{split_columns}; merge columns of {other} into {name} {marking}"
+    11 => "set default {name}.{column.name} = {@literal(column.kind)}"
+    12 => "drop column {name}.{column.name}"
+    else => if @below(3) == 0 {
+      "drop table {name}"
+    } else {
+      "set default {name}.{column.name} = 1"
+    }
+  }
+}
+
+// A few rows as CSV, whose keys may already be taken.
+pub fn Inventor.rows(edit self, target: Table) -> Text {
+  var text = target.columns.map(column => column.name).join(",") + "\n"
+  for _ in 0..=@below(2) {
+    cells = target.columns.map(column => {
+      literal = @literal(column.kind)
+      if column.is_key and column.kind is :int {
+        "{@below(6)}"
+      } else if literal == "null" {
+        ""
+      } else {
+        literal.replace("'", "")
+      }
+    })
+
+    text.add(cells.join(",") + "\n")
+  }
+
+  text
+}
+
+fn Inventor.literal(edit self, kind: Type) -> Text {
+  @word(match kind {
+    :int => "0 1 2 null"
+    :text => "'t' 'u' 'both' null"
+    :bool => "true false null"
+  })
+}
+
+fn Inventor.expression(edit self, kind: Type, columns: [Named], depth: Int) -> Text {
+  if kind is :bool { return @condition(columns, depth) }
+  fitting = columns.filter(column => column.kind == kind)
+  if fitting.is_empty() or @below(5) == 0 { return @literal(kind) }
+  column = @pick(fitting)
+  name = "{column.table_name}.{column.name}"
+  if depth <= 0 { return name }
+  other = @expression(kind, columns, depth - 1)
+  match @below(6) {
+    0 => "coalesce({name}, {other})"
+    1 => "({name} {if kind is :int { @word("+ * /") } else { "||" }} {other})"
+    2 => "case when {@condition(columns, depth - 1)} then {name} else {other} end"
+    else => name
+  }
+}
+
+fn Inventor.condition(edit self, columns: [Named], depth: Int) -> Text {
+  kind = @pick([Type.int, Type.int, Type.text])
+  left = @expression(kind, columns, depth)
+  match @below(if depth > 0 { 8 } else { 5 }) {
+    0 => "({left} is {@word("null not_null").replace("_", " ")})"
+    1 => "({left} in ({@literal(kind)}, {@literal(kind)}))"
+    2 => "({left} {@word("= <> < >=")} {@expression(kind, columns, 0)})"
+    3 | 4 => "({left} {@word("= <> < >=")} {@literal(kind)})"
+    5 => "(not {@condition(columns, depth - 1)})"
+    else => "({@condition(columns, depth - 1)} {@word("and or")} {@condition(columns, depth - 1)})"
+  }
+}
+
+// Returns none if there are no tables at that version.
+pub fn Inventor.report(edit self, history: History, version: Size) -> Text? {
+  tables = tables_of(history.schema(version))
+  if tables.is_empty() { return none }
+  var from = "", columns = List<Named>()
+  for at in 0..=@pick([0, 0, 1, 1, 2]) {
+    chosen = @pick(tables)
+    columns.append(chosen.scope("x{at}").columns)
+    from = if at == 0 {
+      "{chosen.name} x0"
+    } else {
+      on = if @below(2) == 0 {
+        "{@expression(:int, columns, 0)} = {@expression(:int, columns, 1)}"
+      } else {
+        @condition(columns, 1)
+      }
+
+      "{from} {@word("inner left full")} join {chosen.name} x{at} on {on}"
+    }
+  }
+
+  items = match @below(4) {
+    0 => "*"
+    1 => "count(*)"
+    else => "{@expression(:int, columns, 1)}, {@expression(@pick(Type.all), columns, 1)}"
+  }
+
+  filter = if @below(2) == 0 { "" } else { " where {@condition(columns, 1)}" }
+  "at version {version} select {items} from {from}{filter}"
+}
