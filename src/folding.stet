@@ -24,6 +24,10 @@ pub fn inlined(expr: Expr, inputs: [Expr]) -> Expr {
   }
 }
 
+pub fn all_inlined(exprs: [Expr], inputs: [Expr]) -> List<Expr> {
+  exprs.map(expr => inlined(expr, inputs))
+}
+
 fn unfilled(take filled: Expr, default: Value, loss: Loss) -> Expr {
   if filled is :constant(value) and value != default { return filled }
   :unfilled(filled, default, loss)
@@ -98,8 +102,91 @@ pub fn as_condition(expr: Expr) -> Expr {
   }
 }
 
+// Replaces each `target` in an expression, and simplifies what's around it.
+pub fn replaced(expr: Expr, target: Expr, substitute: Expr) -> Expr {
+  claim every row: Row, past: Past {
+    if meaning(target, row, past) == meaning(substitute, row, past) {
+      meaning(result, row, past) == meaning(expr, row, past)
+    }
+  }
+
+  if expr == target { return copy substitute }
+  match expr {
+    :constant(_) | :column(_) | :lost(_) => expr
+    :unfilled(filled, default, loss) =>
+      unfilled(replaced(filled, target, substitute), default, loss)
+    :unary(operator, operand) => unary(operator, replaced(operand, target, substitute))
+    :binary(operator, left, right) =>
+      binary(operator, replaced(left, target, substitute), replaced(right, target, substitute))
+    :choice(condition, if_true, otherwise) => choice(
+      replaced(condition, target, substitute),
+      replaced(if_true, target, substitute),
+      replaced(otherwise, target, substitute),
+    )
+  }
+}
+
+// Reads a column as it's stored, wherever it doesn't matter whether its default was once null.
+// That's so in `coalesce(tier, 'basic')`, and in the condition `tier = 'gold'`.
+pub fn trusting_defaults(expr: Expr, is_condition: Bool) -> Expr {
+  claim every row: Row, past: Past { is_equivalent(result, expr, is_condition, row, past) }
+
+  var trusted = expr
+  for leaf in expressions.leaves([expr]) {
+    invariant every row: Row, past: Past { is_equivalent(trusted, expr, is_condition, row, past) }
+
+    if trusting_default(trusted, leaf, is_condition) is some(simpler) { trusted = simpler }
+  }
+
+  trusted
+}
+
+fn trusting_default(expr: Expr, leaf: Expr, is_condition: Bool) -> Expr? {
+  claim every row: Row, past: Past {
+    if result is some(simpler) { is_equivalent(simpler, expr, is_condition, row, past) }
+  }
+
+  :unfilled(filled, default, _) = leaf else return none
+  as_stored = replaced(expr, leaf, filled)
+  if_default = replaced(as_stored, filled, :constant(default))
+  if_null = replaced(replaced(expr, leaf, :constant(:null)), filled, :constant(default))
+  is_same = if is_condition {
+    as_condition(if_default) == as_condition(if_null)
+  } else {
+    if_default == if_null
+  }
+
+  if is_same { as_stored } else { none }
+}
+
+spec fn is_equivalent(a: Expr, b: Expr, is_condition: Bool, row: [Value], past: Past) -> Bool {
+  if is_condition {
+    passes(a, row, past) == passes(b, row, past)
+  } else {
+    meaning(a, row, past) == meaning(b, row, past)
+  }
+}
+
+// Simplifies a list of conditions that all have to be true.
+pub fn tidied(conditions: [Expr]) -> List<Expr> {
+  claim every row: Row, past: Past {
+    passes_all(result, row, past) == passes_all(conditions, row, past)
+  }
+
+  var parts = List<Expr>()
+  for at, condition in conditions {
+    invariant every row: Row, past: Past {
+      passes_all(parts, row, past) == passes_all(conditions[..at], row, past)
+    }
+
+    add_condition(edit parts, as_condition(trusting_defaults(condition, true)))
+  }
+
+  parts
+}
+
 // Adds each part of an `and` to `conditions`, unless it's there already or is always true.
-pub fn add_condition(edit conditions: List<Expr>, added: Expr) {
+fn add_condition(edit conditions: List<Expr>, added: Expr) {
   claim every row: Row, past: Past {
     passes_all(conditions, row, past)
       == (passes_all(old conditions, row, past) and passes(added, row, past))

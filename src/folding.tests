@@ -25,8 +25,7 @@ expect given("null", "coalesce(a, b, a)") == "b"
 expect given("2", "case when a is null then b when p then 2 else a end") == "2"
 
 test "conditions are taken apart, and contradictions are seen" {
-  var conditions = List<Expr>()
-  add_condition(edit conditions, as_condition(parsed("(p or null) and true and a = 1 and p")))
+  conditions = tidied([parsed("(p or null) and true and a = 1"), parsed("p")])
   expect conditions.map(condition => condition.sql(names)) == ["p", "a = 1"]
   expect not is_contradiction(conditions)
   expect is_contradiction(conditions + [Expr.unary(:is_not_true, :column(2))])

@@ -97,3 +97,25 @@ test "merged columns can only be taken apart by their marker" {
   expect rewritten(other + "merge columns of u into t;", report, 3)
     == "step 3 (merge columns of u into t) discarded which keys u had"
 }
+
+test "a default only refuses a report that could tell it from null" {
+  step = "set default t.a = 'x';"
+  expect forward(step, "select id from t where a = 'y' or a in ('z')")
+    == "select t.id where (t.a = 'y') or (t.a in ('z')) from t"
+  expect forward(step, "select coalesce(a, 'x') from t") == "select coalesce(t.a, 'x') from t"
+  expect forward(step, "select 1 from t where a is null or a = 'x'").starts_with("select")
+  expect forward(step, "select coalesce(y.a, 'x') from t x left join t y on x.b = y.id")
+    .starts_with("select")
+  expect forward(split_columns + "set default u.a = 'x';", "select id from t where a = 'y'")
+    .starts_with("select")
+
+  condition = each(
+    "a = 'x'",
+    "a <> 'y'",
+    "a is null",
+    "not a = 'y'",
+    "coalesce(a, 'y') = 'y'",
+    "(a = 'y') is null",
+  )
+  expect forward(step, "select id from t where {condition}").starts_with("step 2")
+}

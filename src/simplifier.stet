@@ -1,31 +1,22 @@
 // Simplifies a plan. It folds subqueries into what reads them, tests conditions as early as it can,
 // and drops the columns and branches that the answer doesn't depend on.
 import ./expressions { Expr }
-import ./folding
+import ./folding { all_inlined, tidied }
 import ./plans { Join, JoinKind, Plan }
 
 pub fn simplify(plan: Plan) -> Plan {
-  conditions = tidied(plan.conditions)
+  (conditions, outputs) = (tidied(plan.conditions), trusting_defaults(plan.outputs))
   if folding.is_contradiction(conditions) { return plans.no_rows(plan.width()) }
   match plan.source {
-    :stored(_) | :lost(_) => Plan { ..plan, conditions }
+    :stored(_) | :lost(_) => Plan { source: plan.source, conditions, outputs }
     :union(branches) =>
-      united(branches.map(branch => select(branch, conditions, plan.outputs)), plan.width())
-    :join(join) => simplify_join(join, conditions, plan.outputs)
+      united(branches.map(branch => select(branch, conditions, outputs)), plan.width())
+    :join(join) => simplify_join(join, conditions, outputs)
   }
 }
 
-fn tidied(conditions: [Expr]) -> List<Expr> {
-  var parts = List<Expr>()
-  for condition in conditions {
-    folding.add_condition(edit parts, folding.as_condition(condition))
-  }
-
-  parts
-}
-
-fn all_inlined(exprs: [Expr], inputs: [Expr]) -> List<Expr> {
-  exprs.map(expr => folding.inlined(expr, inputs))
+fn trusting_defaults(outputs: [Expr]) -> List<Expr> {
+  outputs.map(output => folding.trusting_defaults(output, false))
 }
 
 // The simplified plan that reads `input` as a subquery.
@@ -87,7 +78,28 @@ fn finish_join(join: Join, conditions: [Expr], outputs: [Expr]) -> Plan {
   }
 
   if join.left.has_no_rows() or join.right.has_no_rows() { return plans.no_rows(outputs.size) }
-  Plan { source: :join(join), conditions, outputs }
+  with_defaults_lifted(join, conditions, outputs)
+}
+
+// Whether a default that was once null matters depends on what reads it, so this moves that doubt
+// from the sides of a join to the expressions that read the joined rows.
+fn with_defaults_lifted(take join: Join, conditions: [Expr], outputs: [Expr]) -> Plan {
+  var inputs = List<Expr>()
+  for edit output in join.left.outputs { inputs.push(lift(edit output, inputs.size)) }
+  for edit output in join.right.outputs { inputs.push(lift(edit output, inputs.size)) }
+  join.on = tidied(all_inlined(join.on, inputs))
+  Plan {
+    source: :join(join),
+    conditions: tidied(all_inlined(conditions, inputs)),
+    outputs: trusting_defaults(all_inlined(outputs, inputs)),
+  }
+}
+
+// Leaves the stored value in `output`, and returns how to read it as the joined row's column `at`.
+fn lift(edit output: Expr, at: Size) -> Expr {
+  :unfilled(filled, default, loss) = copy output else return :column(at)
+  output = filled
+  :unfilled(lift(edit output, at), default, loss)
 }
 
 // Where each condition of a join is tested: on one side's rows, on each pair, or after the join.
