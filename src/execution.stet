@@ -18,7 +18,7 @@ pub fn run(plan: Plan, site: Site) -> List<Row> {
 
 fn each_source_row(plan: Plan, site: Site, visit: fn([Value])) {
   match plan.source {
-    :stored(name) => {
+    :stored(name, _) => {
       wanted = plan.columns_read()
       for segment in site.segments(name) { site.each_row(segment, wanted, visit) }
     }

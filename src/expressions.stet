@@ -12,8 +12,8 @@ pub type Expr =
   // Where `filled` is the default, it may have been null.
   | unfilled(filled: Expr, default: Value, Loss)
 
-// Something that a step discarded.
-pub data Loss { step: Size, what: Text }
+// Something that a step discarded. A merge by columns loses a row's presence in each of its tables.
+pub data Loss { step: Size, what: Text, is_presence: Bool = false }
 
 // One possibility for what a row has lost. An :unfilled default was null if its loss is listed.
 pub type Past = Map<Loss, Value>

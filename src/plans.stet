@@ -6,7 +6,7 @@ import ./schemas { Schema, Table }
 pub data Plan { source: Source, conditions: List<Expr> = [], outputs: List<Expr> }
 
 pub type Source =
-  | stored(table_name: Text)
+  | stored(table_name: Text, key: List<Size>)
   | union(branches: List<Plan>)  // Each branch's rows. A single branch is a subquery.
   | join(Join)
   | lost(Loss)  // A table that was dropped.
@@ -29,7 +29,7 @@ pub fn Plan.columns_read(self) -> List<Size> { expressions.columns_in(@condition
 // What the plan reads that steps have discarded. It can only be run if there's nothing.
 pub fn Plan.losses(self) -> List<Loss> {
   below: List<Loss> = match @source {
-    :stored(_) => []
+    :stored(_, _) => []
     :lost(loss) => [loss]
     :union(branches) => branches.flat_map(branch => branch.losses())
     :join(join) => join.left.losses() + join.right.losses() + expressions.losses_in(join.on)
@@ -77,7 +77,7 @@ pub fn columns(start: Size, end: Size) -> List<Expr> {
 }
 
 pub fn whole(stored: Table) -> Plan {
-  Plan { source: :stored(stored.name), outputs: columns(0, stored.columns.size) }
+  Plan { source: :stored(stored.name, stored.key()), outputs: columns(0, stored.columns.size) }
 }
 
 // Writes the plan with a line for each operator, above the ones that it reads.
@@ -88,7 +88,7 @@ data Explained { lines: List<Text>, names: List<Text> }
 fn Plan.explained(self, schema: Schema) -> Explained {
   var inputs = List<Explained>(), names = List<Text>(), source = ""
   match @source {
-    :stored(name) => {
+    :stored(name, _) => {
       names = schema.known(name).columns.map(column => "{name}.{column.name}")
       source = name
     }

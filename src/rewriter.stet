@@ -49,7 +49,7 @@ fn through(take plan: Plan, views: [View]) -> Plan {
 
 fn put_views(edit plan: Plan, views: [View]) {
   match edit plan.source {
-    :stored(name) => if views.find_where(view => view.0 == name) is some(at) {
+    :stored(name, _) => if views.find_where(view => view.0 == name) is some(at) {
       plan.source = :union([views[at].1])
     }
     :lost(_) => {}
@@ -85,7 +85,7 @@ fn backward_views(step: Step, before: Schema, after: Schema) -> List<View> {
     :merge_rows(merge, sources) => {
       var own = plans.whole(before.known(merge.name))
       var incoming = Plan {
-        source: :stored(merge.part),
+        ..plans.whole(before.known(merge.part)),
         outputs: sources.map(at => Expr.column(at)),
       }
 
@@ -109,7 +109,7 @@ fn backward_views(step: Step, before: Schema, after: Schema) -> List<View> {
 // Reads from `stored` the columns that `wanted` has.
 fn named_columns(stored: Table, wanted: Table) -> Plan {
   Plan {
-    source: :stored(stored.name),
+    ..plans.whole(stored),
     outputs: positions_by_name(stored, wanted).map(at => Expr.column(at)),
   }
 }
@@ -175,7 +175,7 @@ fn forward_views(step: Step, before: Schema, after: Schema) -> List<View> {
     :split_rows(name, part, _) => [
       (name, plans.union([plans.whole(after.known(name)), plans.whole(after.known(part))])),
     ]
-    :merge_rows(merge, sources) => unmerged_rows(step, merge, sources)
+    :merge_rows(merge, sources) => unmerged_rows(step, merge, sources, after.known(merge.name))
     :split_columns(name, part, _) => [
       (name, unsplit_columns(before.known(name), after.known(name), after.known(part))),
     ]
@@ -203,7 +203,7 @@ fn unmerged_columns(step: Step, own: Table, part: Table, is_marked: Bool) -> Lis
   for index, at in added { part_outputs[at] = :column(own.columns.size + index) }
 
   marker = if is_marked { some(Expr.column(own.columns.size + added.size)) } else { none }
-  part_view = Plan { source: :stored(own.name), outputs: part_outputs }
+  part_view = Plan { ..plans.whole(own), outputs: part_outputs }
   [
     (own.name, plans.whole(own).only(was_in(own.name, part.name, marker, step))),
     (part.name, part_view.only(was_in(part.name, own.name, marker, step))),
@@ -212,12 +212,13 @@ fn unmerged_columns(step: Step, own: Table, part: Table, is_marked: Bool) -> Lis
 
 // Whether a merged row was in this table, which it was unless it's marked as the other's alone.
 fn was_in(name: Str, other: Str, marker: Expr?, step: Step) -> Expr {
-  column = marker else return :lost(Loss { step: step.number, what: "which keys {name} had" })
+  column = marker
+    else return :lost(Loss { step: step.number, what: "which keys {name} had", is_presence: true })
   :unary(:is_not_true, :binary(:compare(:equal), column, :constant(:text(other))))
 }
 
 // A row that's been added since, with some other marker, counts as the table's own.
-fn unmerged_rows(step: Step, merge: Merge, sources: [Size]) -> List<View> {
+fn unmerged_rows(step: Step, merge: Merge, sources: [Size], merged: Table) -> List<View> {
   is_from_part: Expr = if merge.is_marked {
     :binary(:compare(:equal), :column(sources.size), :constant(:text(merge.part)))
   } else {
@@ -227,7 +228,7 @@ fn unmerged_rows(step: Step, merge: Merge, sources: [Size]) -> List<View> {
     })
   }
 
-  own = Plan { source: :stored(merge.name), outputs: plans.columns(0, sources.size) }
+  own = Plan { ..plans.whole(merged), outputs: plans.columns(0, sources.size) }
   var part = own.only(is_from_part)
   for at, source in sources { part.outputs[source] = :column(at) }
   [(merge.name, own.only(:unary(:is_not_true, is_from_part))), (merge.part, part)]

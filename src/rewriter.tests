@@ -119,3 +119,25 @@ test "a default only refuses a report that could tell it from null" {
   )
   expect forward(step, "select id from t where {condition}").starts_with("step 2")
 }
+
+const row_round = "split rows of t into u where b < 0 and a = 'x'; rename column u.a to c; rename column u.c to a; merge rows of u into t;"
+const column_round = "split columns (a) of t into u; merge columns of u into t;"
+
+expect forward(row_round, "select a from t where id = 1") == "select t.a where t.id = 1 from t"
+expect forward(column_round, "select * from t") == "select t.id, t.a, t.b from t"
+
+expect backward(split_rows + "merge rows of u into t marking m;", "select m from t")
+  == "select case when t.b < 0 then 'u' else 't' end from t"
+
+test "a long history of splits and merges doesn't multiply the plan" {
+  steps = column_round.repeat(50) + row_round.repeat(50)
+  expect backward(steps, "select id, a, b from t") == "select t.id, t.a, t.b from t"
+  expect forward(steps, "select * from t") == "select t.id, t.a, t.b from t"
+}
+
+test "a merge doesn't undo a split if one half has changed since" {
+  expect forward(split_rows + "set default u.a = 'x'; merge rows of u into t;", "select a from t")
+    .starts_with("step 3")
+  expect forward(split_columns + "drop column u.a; merge columns of u into t;", "select a from t")
+    .starts_with("step 3")
+}

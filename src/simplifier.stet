@@ -3,12 +3,13 @@
 import ./expressions { Expr }
 import ./folding { all_inlined, tidied }
 import ./plans { Join, JoinKind, Plan }
+import ./recombining
 
 pub fn simplify(plan: Plan) -> Plan {
   (conditions, outputs) = (tidied(plan.conditions), trusting_defaults(plan.outputs))
   if folding.is_contradiction(conditions) { return plans.no_rows(plan.width()) }
   match plan.source {
-    :stored(_) | :lost(_) => Plan { source: plan.source, conditions, outputs }
+    :stored(_, _) | :lost(_) => Plan { source: plan.source, conditions, outputs }
     :union(branches) =>
       united(branches.map(branch => select(branch, conditions, outputs)), plan.width())
     :join(join) => simplify_join(join, conditions, outputs)
@@ -32,7 +33,11 @@ fn select(input: Plan, conditions: [Expr], outputs: [Expr]) -> Plan {
 fn united(take parts: List<Plan>, width: Size) -> Plan {
   var branches = List<Plan>()
   for part in take parts {
-    if part.source is :union(inner) { branches.extend(inner) } else { branches.push(part) }
+    if part.source is :union(inner) {
+      for branch in inner { add_branch(edit branches, branch) }
+    } else {
+      add_branch(edit branches, part)
+    }
   }
 
   match branches {
@@ -40,6 +45,17 @@ fn united(take parts: List<Plan>, width: Size) -> Plan {
     [only] => only
     else => plans.union(branches)
   }
+}
+
+fn add_branch(edit branches: List<Plan>, added: Plan) {
+  for at in 0..branches.size {
+    if recombining.union_as_one(branches[at], added) is some(both) {
+      _ = branches.remove(at)
+      return add_branch(edit branches, Plan { ..both, outputs: trusting_defaults(both.outputs) })
+    }
+  }
+
+  branches.push(added)
 }
 
 fn simplify_join(join: Join, conditions: [Expr], outputs: [Expr]) -> Plan {
@@ -59,7 +75,7 @@ fn simplify_join(join: Join, conditions: [Expr], outputs: [Expr]) -> Plan {
   finish_join(narrow, all_inlined(placed.after, kept.moved), all_inlined(outputs, kept.moved))
 }
 
-// Takes a join whose sides are simplified, and does without it if one of them has no rows.
+// Takes a join whose sides are simplified, and does without it where it can.
 fn finish_join(join: Join, conditions: [Expr], outputs: [Expr]) -> Plan {
   if join.right.has_no_rows() and join.kind.keeps_left {
     return select(
@@ -78,6 +94,7 @@ fn finish_join(join: Join, conditions: [Expr], outputs: [Expr]) -> Plan {
   }
 
   if join.left.has_no_rows() or join.right.has_no_rows() { return plans.no_rows(outputs.size) }
+  if recombining.join_as_one(join, conditions, outputs) is some(single) { return simplify(single) }
   with_defaults_lifted(join, conditions, outputs)
 }
 
