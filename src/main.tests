@@ -1,5 +1,7 @@
 // These tests run the real main on a simulated machine.
-import server/scenarios { CommandResult, run_command, write_file }
+import server/scenarios {
+  CommandResult, check_all_or_nothing, check_concurrent, run_command, write_file,
+}
 
 const history = """
   create table customers (id int key, name text, city text, fax text);
@@ -46,7 +48,7 @@ test "sites are migrated forward, each as far as it can go" with scenarios {
     expect run_command("status h a/ b")
       == printed("a: version 3 of 4\n  customers: 0 rows\nb: version 2 of 4\n  customers: 0 rows\n")
     expect run_command("init a") == failure("a: it's already a site")
-    expect run_command("migrate h .") == failure(".: it isn't a site, since it has no manifest")
+    expect run_command("migrate h .") == failure(".: there is no site there")
   })
 }
 
@@ -124,7 +126,7 @@ test "a site that can't answer is named, and has no rows in the result" with sce
     expect run_command("explain h - v4", input: "at version 2 select fax from customers")
       == partial("", refusal)
     expect ask("select company from customers", "gone v1")
-      == partial("company\nAcme\n", `gone can't answer: "gone": no such file or folder`)
+      == partial("company\nAcme\n", "gone can't answer: there is no site there")
 
     // This is in the second of its segments, so it's found after some rows have been read.
     write_file("v4/columns/6", "")
@@ -146,4 +148,70 @@ test "a wrong report or list of sites gives no rows at all" with scenarios {
     expect ask("select fax from customers") == failure("-: there is no column fax")
     expect ask("select 1 from customers", "v1 v4 ./v1") == failure("v1 and ./v1 are the same site")
   })
+}
+
+// It has every kind of step that changes files, from step 2 on.
+const reshaping = """
+  create table t (id int key, a text, b int);
+  add column t.c int default 7;
+  set default t.a = 'x';
+  split rows of t into u where b > 1;
+  merge rows of u into t marking m;
+  split columns (b) of t into u;
+  merge columns of u into t marking n;
+  drop column t.c;
+  """
+
+const reads: List<Text> = ["status h s", "query h report s"]
+
+// Makes the site s with some rows, at this version.
+fn with_site(version: Int, scene: fn()) {
+  files = [
+    ("h", reshaping.bytes),
+    ("report", "select id, a, b, m, n from t".bytes),
+    ("rows", "id,a,b\n1,y,1\n2,,2\n".bytes),
+    ("more", "id\n3\n".bytes),
+  ]
+
+  scenarios.run(main, autostart: false, files: files, () => {
+    for command in [
+      "init s",
+      "migrate h s --to 1",
+      "load h s t rows",
+      "migrate h s --to {version}",
+    ] {
+      succeed(command)
+    }
+
+    scene()
+  })
+}
+
+test "whatever fails during a step, the site is at the version before it or after it"
+    with scenarios {
+  set_time_limit(300s)
+  version = each(1..8)
+  with_site(version, () => check_all_or_nothing("migrate h s --to {version + 1}", reads: reads))
+}
+
+test "whatever fails during a load, the table has all of its rows or none" with scenarios {
+  set_time_limit(120s)
+  with_site(1, () => check_all_or_nothing("load h s t more --replace", reads: reads))
+}
+
+test "whatever fails as a site is made, it can be made again" with scenarios {
+  with_site(1, () => check_all_or_nothing("init new", reads: ["status h new"]))
+}
+
+table Concurrent | arguments: Str {
+  migrate        | "migrate h s --to 4"
+  load           | "load h s t more"
+  replace        | "load h s t more --replace"
+  query          | "query h report s"
+}
+
+test "two commands at once act as if one ran after the other" with scenarios {
+  set_time_limit(300s)
+  (first, second) = (each(Concurrent.all), each(Concurrent.all))
+  with_site(1, () => check_concurrent(first.arguments, second.arguments, reads: reads))
 }

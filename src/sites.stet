@@ -23,7 +23,7 @@ pub type SiteError = not_a_site | already_a_site | damaged(file: Text)
 pub SiteError is Shown {
   fn text(self) -> Text {
     match self {
-      :not_a_site => "it isn't a site, since it has no manifest"
+      :not_a_site => "there is no site there"
       :already_a_site => "it's already a site"
       :damaged(file) => "the file {file} is damaged"
     }
@@ -52,14 +52,20 @@ pub fn create(path: Path) {
 }
 
 pub fn open(path: Path) -> Site {
-  folder = io.Folder.open_to_read(path)
+  folder = io.Folder.open_to_read(path) catch io.Error { reason: :missing, .. } {
+    fail SiteError.not_a_site
+  }
+
   columns = columns_of(folder)
   lock = columns.lock(shared: true)
   Site { columns, manifest: read_manifest(folder), _lock: lock }
 }
 
 pub fn open_to_change(path: Path) -> Writer {
-  folder = io.Folder.open_to_edit(path)
+  folder = io.Folder.open_to_edit(path) catch io.Error { reason: :missing, .. } {
+    fail SiteError.not_a_site
+  }
+
   lock = folder.lock()
   site = Site { columns: columns_of(folder), manifest: read_manifest(folder), _lock: lock }
 
