@@ -24,6 +24,40 @@ Cells is Bytes { is_saved = true }
 
 pub fn ColumnFile.name(self) -> Text { "{@number}" }
 
+pub spec fn Manifest.refers_to(self, name: Str) -> Bool {
+  any _, segments in @tables { refer_to(segments, name) }
+}
+
+pub spec fn refer_to(segments: [Segment], name: Str) -> Bool {
+  any segment in segments {
+    any file in segment.files { file.name() == name }
+  }
+}
+
+pub fn Manifest.file_names(self) -> Set<Text> {
+  claim every name: Text {
+    if @refers_to(name) { result.has(name) }
+  }
+
+  var names = Set<Text>()
+  for _, segments in @tables { add_file_names(edit names, segments) }
+  names
+}
+
+fn add_file_names(edit names: Set<Text>, segments: [Segment]) {
+  claim every name: Text {
+    if (old names).has(name) or refer_to(segments, name) { names.has(name) }
+  }
+
+  for at, segment in segments {
+    invariant every name: Text {
+      if (old names).has(name) or refer_to(segments[..at], name) { names.has(name) }
+    }
+
+    names.extend(segment.files.map(file => file.name()))
+  }
+}
+
 pub fn Segment.with_columns(self, positions: [Size]) -> Segment {
   Segment { row_count: @row_count, files: positions.map(at => @files[at]) }
 }

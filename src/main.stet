@@ -140,6 +140,9 @@ fn print_status(history: History, folders: [cli.File]) -> u8 {
 fn query(history: History, report_file: cli.FileOrDash, folders: [cli.File]) -> u8 {
   claim never uses files except [files.read, io.Folder.lock]
 
+  // An answer that lacks a site never passes for a whole one.
+  claim if succeeds and rows_from failed { result == unanswered }
+
   report = read_report(report_file, history)
   var combiner = Combiner.new(report.summary), answered = List<cli.File>()
   for folder in folders {

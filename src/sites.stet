@@ -119,14 +119,10 @@ pub fn Site.read_rows(self, segment: Segment) -> List<Row> {
 
 // If a report is still reading, this leaves the files for a later writer.
 fn Site.remove_unused_files(self) {
-  _lock = @columns.lock(0s) catch io.Error { reason: :busy, .. } { return }
-  var used = Set<Text>()
-  for _, segments in @manifest.tables {
-    for segment in segments {
-      for file in segment.files { used.add(file.name()) }
-    }
-  }
+  claim before io.Folder.remove(_, name, _) { not @manifest.refers_to(name) }
 
+  _lock = @columns.lock(0s) catch io.Error { reason: :busy, .. } { return }
+  used = @manifest.file_names()
   for name in @columns.list_names() {
     if not used.has(name) { @columns.remove(name, durable: false) }
   }
@@ -163,6 +159,13 @@ pub fn Writer.take_table(edit self, name: Str) -> List<Segment> {
 pub fn Writer.record_step(edit self, sql: Str) { @site.manifest.steps.push(sql) }
 
 pub fn Writer.commit(self) {
+  // Until the new manifest is saved, the old one's files are the site's data.
+  claim before io.Folder.remove(_, name, _) {
+    io.Folder.save(path: manifest_name) returned _ and not @site.manifest.refers_to(name)
+  }
+
+  claim if succeeds { io.Folder.save(path: manifest_name) returned _ }
+
   @folder.save(manifest_name, formats.encode_manifest(@site.manifest))
   @site.remove_unused_files()
 }
