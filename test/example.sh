@@ -1,0 +1,34 @@
+#!/bin/sh
+# Runs the example in README.md, and checks what it prints.
+set -e
+cp -R "$(dirname "$0")/../example" .
+mkdir bin
+ln -s "$PROGRAM" bin/strata
+PATH=$PWD/bin:$PATH
+
+example/make-sites.sh
+strata query example/history.sql example/sales.sql north south west > out
+diff - out <<END
+city,sites,cents
+Leeds,2,1500
+Bath,1,800
+York,1,450
+END
+
+code=0
+strata query example/history.sql example/faxes.sql north south west > out 2>&1 || code=$?
+[ "$code" = 3 ]
+diff - out <<END
+strata: west can't answer: step 7 (drop column addresses.fax) discarded the values of addresses.fax
+site,name,fax
+north,Acme,555-0101
+south,Cog,555-0202
+END
+
+strata explain example/history.sql example/sales.sql north > out
+diff - out <<END
+north, at version 2:
+select customers.city, 'north', orders.cents from the inner join on customers.id = orders.customer of
+  select 'north', orders.customer, orders.cents where (orders.year < 2025) is not true from orders
+  select customers.id, customers.city from customers
+END
