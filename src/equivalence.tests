@@ -77,3 +77,48 @@ test "a site gives a report the same rows at every version, unless a later step 
     }
   }
 }
+
+// Without a limit on what the simplifier moves, each of these rounds doubles an expression.
+test "rounds of splits and merges that don't cancel out stay quick, in both directions" {
+  set_time_limit(120s)
+  round = each(
+    "split columns (a) of t into u; merge columns of u into t marking m#;",
+    "split rows of t into u where a = #; set default u.a = 1; merge rows of u into t;",
+    "split rows of t into u where a = #; add column u.m# int default 1; add column t.m# int;"
+      + "merge rows of u into t; split rows of t into u where a = m#; set default u.a = 2; merge rows of u into t;",
+  )
+
+  rounds = List.filled_by(30, number => round.replace("#", "{number}")).join("")
+  history = histories.parse("create table t (id int key, a int); {rounds}")
+  sites.create("s")
+  migrate_to("s", history, 1)
+  load_into("s", history, "t", "id,a\n1,2\n2,\n3,7\n")
+
+  older = reports.parse("at version 1 select id, a from t", history)
+  newer = reports.parse("select id, a from t", history)
+  expect outcome(newer, history) == :rows("1,2 2,null 3,7")
+  migrate_to("s", history, history.latest())
+  expect outcome(newer, history) == :rows("1,2 2,null 3,7")
+  if round.contains("set default") {
+    expect outcome(older, history) is :refused(_)
+  } else {
+    expect outcome(older, history) == :rows("1,2 2,null 3,7")
+  }
+}
+
+test "a report that's too large to move still gets its answer, or its refusal" {
+  history = histories.parse("""
+    create table t (id int key, a int, b int);
+    split rows of t into u where a = 1;
+    drop column u.b;
+    """)
+  sites.create("s")
+  migrate_to("s", history, 1)
+  load_into("s", history, "t", "id,a\n1,1\n2,2\n3,3\n")
+  migrate_to("s", history, 3)
+
+  sum = "a" + " + a".repeat(499)
+  report = "at version 1 select id, {sum} from t where id < 3 and {sum} > 0"
+  expect outcome(reports.parse(report, history), history) == :rows("1,500 2,1000")
+  expect outcome(reports.parse(report + " + b", history), history) == :refused(3)
+}

@@ -105,6 +105,17 @@ pub fn Expr.evaluate(self, row: [Value]) -> Value {
 // Whether a row passes a condition. One that's null doesn't.
 pub fn Expr.holds(self, row: [Value]) -> Bool { @evaluate(row) is :bool(true) }
 
+// How many operators and operands it has.
+pub fn Expr.size(self) -> Int {
+  match self {
+    :constant(_) | :column(_) | :lost(_) => 1
+    :unary(_, operand) | :unfilled(operand, _, _) => 1 + operand.size()
+    :binary(_, left, right) => 1 + left.size() + right.size()
+    :choice(condition, if_true, otherwise) =>
+      1 + condition.size() + if_true.size() + otherwise.size()
+  }
+}
+
 // The columns that any of these expressions reads.
 pub fn columns_in(exprs: [Expr]) -> List<Size> {
   Set.of(leaves(exprs).filter_map(leaf => if leaf is :column(at) { some(at) } else { none })).keys()

@@ -132,7 +132,7 @@ pub fn trusting_defaults(expr: Expr, is_condition: Bool) -> Expr {
   claim every row: Row, past: Past { is_equivalent(result, expr, is_condition, row, past) }
 
   var trusted = expr
-  for leaf in expressions.leaves([expr]) {
+  for leaf in Set.of(expressions.leaves([expr])).keys() {
     invariant every row: Row, past: Past { is_equivalent(trusted, expr, is_condition, row, past) }
 
     if trusting_default(trusted, leaf, is_condition) is some(simpler) { trusted = simpler }

@@ -113,7 +113,15 @@ fn Plan.explained(self, schema: Schema) -> Explained {
 
   var lines: List<Text> = ["select {outputs}{clause(" where", @conditions, names)} from {source}"]
   for input in inputs { lines.append(input.lines.map(line => "  {line}")) }
-  Explained { lines, names: @outputs.map(output => output.operand_sql(names)) }
+  Explained {
+    lines,
+    names: List.filled_by(@width(), at => output_name(@outputs[at].operand_sql(names), at)),
+  }
+}
+
+// An output is called by its expression, or by its number if that's too long to repeat.
+fn output_name(sql: Str, at: Size) -> Text {
+  if sql.size <= 80 { sql } else { "#{at + 1}" }
 }
 
 fn clause(keyword: Str, conditions: [Expr], names: [Text]) -> Text {

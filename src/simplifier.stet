@@ -5,13 +5,19 @@ import ./folding { all_inlined, tidied }
 import ./plans { Join, JoinKind, Plan }
 import ./recombining
 
+// Moving an expression into a subquery can multiply its size, and a history can do that at every
+// step. So one that has more operators and operands than this stays where it is. The limit for a
+// union is lower, so that its branches have room to grow and can still be recombined.
+fn max_moved_size(branch_count: Size) -> Int {
+  if branch_count > 1 { 60 } else { 400 }
+}
+
 pub fn simplify(plan: Plan) -> Plan {
   (conditions, outputs) = (tidied(plan.conditions), trusting_defaults(plan.outputs))
   if folding.is_contradiction(conditions) { return plans.no_rows(plan.width()) }
   match plan.source {
     :stored(_, _) | :lost(_) => Plan { source: plan.source, conditions, outputs }
-    :union(branches) =>
-      united(branches.map(branch => select(branch, conditions, outputs)), plan.width())
+    :union(branches) => simplify_union(branches, conditions, outputs)
     :join(join) => simplify_join(join, conditions, outputs)
   }
 }
@@ -29,11 +35,30 @@ fn select(input: Plan, conditions: [Expr], outputs: [Expr]) -> Plan {
   })
 }
 
-// The union of plans that are already simplified, so that any union among them only passes rows on.
+fn simplify_union(branches: [Plan], conditions: [Expr], outputs: [Expr]) -> Plan {
+  limit = max_moved_size(branches.size)
+  moving = conditions.filter(condition => condition.size() <= limit)
+  staying = conditions.filter(condition => condition.size() > limit)
+  if branches.is_empty() or (staying.is_empty() and outputs.all(output => output.size() <= limit)) {
+    return united(branches.map(branch => select(branch, moving, outputs)), outputs.size)
+  }
+
+  kept = Kept.of(staying + outputs, branches[0].width(), 0)
+  below = united(branches.map(branch => select(branch, moving, kept.left)), kept.left.size)
+  if below.has_no_rows() { return plans.no_rows(outputs.size) }
+  Plan {
+    source: :union([below]),
+    conditions: all_inlined(staying, kept.moved),
+    outputs: all_inlined(outputs, kept.moved),
+  }
+}
+
+// The union of plans that are already simplified.
 fn united(take parts: List<Plan>, width: Size) -> Plan {
   var branches = List<Plan>()
   for part in take parts {
-    if part.source is :union(inner) {
+    // Once simplified, a union only passes rows on, unless it's a subquery.
+    if part.source is :union(inner) and inner.size != 1 {
       for branch in inner { add_branch(edit branches, branch) }
     } else {
       add_branch(edit branches, part)
