@@ -13,3 +13,33 @@
 4. A site that is killed while migrating or loading is at its last committed version with all of its rows, and can carry on from there.
 5. Simplifying a report never changes its answer.
 6. Running a report never changes a site.
+
+## Other rules
+Refusals
+- A report needs something if it still reads it once it's simplified. So it's answered if it can't tell a default from null, as in `tier = 'gold'`, or if a merge only undid a split.
+- Where the simplifier can't see that a loss is harmless, the site is refused. That happens when a dropped half of a split couldn't have matched the report's condition, and can when three parts are merged in another order or one expression has dozens of terms.
+- If several steps are responsible, the earliest is named.
+- A site is refused if it's missing or damaged, or has applied a step that the history lacks or words differently. Spacing, comments and the case of keywords and names don't count.
+- If no site answers, only the header is printed, even for `count(*)`.
+- Listing one site twice is an error. `site()` is the site's path as it was given.
+
+Steps
+- No step can fail on a site's rows, and migrations only go forward.
+- A site that hasn't yet reached a table's `create` answers as if the table were empty.
+- A row whose split condition is null stays where it is.
+- Merging rows needs the same column names and types. The key is kept only if the tables share it and there's a marker, which joins the key. Otherwise the merged table has no key.
+- Merging columns needs keys of the same types, in order. A row with no partner gets nulls, not defaults.
+- A key column can't be dropped, added later or filled with `set default`.
+
+Rows that are loaded after a step, as an older report sees them
+- After a split, they appear whichever table they went into, padded with nulls if they're in only one half of a split by columns. Keys are only unique within a table, so such a report can see one twice.
+- After a merge by rows, they're the absorbed table's if they're marked with its name, and otherwise the other's. After one by columns, they're in each table unless they're marked as the other's alone.
+
+Values
+- In CSV, an empty cell is null and `""` is empty text. A column that the header leaves out gets its default. A blank line is skipped, unless the file has one column, where it's a null.
+- Stored and written numbers fit in 64 bits. Arithmetic and sums are exact beyond that, division rounds toward 0, and dividing by 0 gives null.
+- Rows always come sorted: by `order by`, and then by each column in turn. Null comes first, and text goes by its bytes.
+- Names ignore case, and can't be SQL's reserved words. An expression can nest 1,000 deep, and each operator of a chain counts as a level.
+
+Sharing a site
+- Writers wait for each other. A report doesn't wait for a migration, and reads the commit that was latest when it opened the site. Files that it may need are removed by a later writer.

@@ -1,3 +1,81 @@
 # strata
 
-Runs one report on many sites, whose databases stopped at different points in one migration history.
+Runs one report on many sites, whose databases stopped at different points in one migration history. It rewrites the report backward or forward to each site's version, simplifies it, runs it on that site's files and combines the rows. A site that can't answer is named, with the step responsible.
+
+## Try it
+
+    stet build && mkdir -p tmp/demo && cp tmp/main tmp/demo/strata
+    cd tmp/demo && PATH=$PWD:$PATH && E=../../example
+    $E/make-sites.sh        # north is at version 2, south at 6 and west at 8
+
+    $ strata query $E/history.sql $E/sales.sql north south west
+    city,sites,cents
+    Leeds,2,1500
+    Bath,1,800
+    York,1,450
+
+    $ strata query $E/history.sql $E/faxes.sql north south west
+    strata: west can't answer: step 7 (drop column addresses.fax) discarded the values of addresses.fax
+    site,name,fax
+    north,Acme,555-0101
+    south,Cog,555-0202
+
+## Commands
+
+A site is a folder. A report or a CSV file may be `-`, for standard input.
+
+| Command | What it does |
+|-|-|
+| `init SITE...` | Makes empty sites, at version 0 |
+| `migrate HISTORY SITE... [--to N]` | Applies steps, and commits each one by itself |
+| `load HISTORY SITE TABLE CSV [--replace]` | Adds all of a file's rows, or none. Its header names the columns |
+| `query HISTORY REPORT SITE...` | Prints the combined rows as CSV, and names the sites that can't answer on standard error |
+| `explain HISTORY REPORT SITE...` | Prints each site's rewritten, simplified plan |
+| `status HISTORY SITE...` | Prints each site's version and tables |
+| `schema HISTORY [--at N]` | Prints the tables at a version |
+
+It exits with 1 for a failure, 2 for a wrong command line, and 3 if some site couldn't answer a report.
+
+## Histories
+
+A history is a file of steps, each ending in `;`. Version N is the schema after N steps. The types are `int`, `text` and `bool`.
+
+| Step | What it does | What it discards |
+|-|-|-|
+| `create table t (id int key, a text default 'x')` | Any number of columns make up the key | |
+| `rename table t to u`, `rename column t.a to b` | | |
+| `add column t.a int default 0` | Existing rows get the default | |
+| `set default t.a = 0` | Fills in the column's nulls | Which were null |
+| `drop column t.a`, `drop table t` | | Its values, or its rows |
+| `split rows of t into u where a < 5` | Moves those rows to a new table | |
+| `split columns (a, b) of t into u` | Moves them to a new table with the same key | |
+| `merge rows of u into t [marking m]` | Appends u's rows to t | With no marker, whose each row was |
+| `merge columns of u into t [marking m]` | Pairs rows by key, and keeps those with no partner | With no marker, which keys each table had |
+
+A marker is a new text column that holds the name of the table that a row came from, or `both`.
+
+## Reports
+
+    [at version N] select [distinct] ITEM [as NAME], ... from TABLE [ALIAS]
+    [[inner | left | full] join TABLE [ALIAS] on CONDITION]...
+    [where ...] [group by ...] [having ...] [order by ... [desc]] [limit N]
+
+Without `at version`, a report is for the latest version. Expressions have comparisons, `and`, `or`, `not`, `is null`, `in (VALUES)`, `+ - * / %`, `||`, `case when`, `coalesce`, `count`, `count(distinct ...)`, `sum`, `min`, `max` and `site()`. Joins and `where` work within each site, and the rest across all of them. NOTES.md has the finer rules.
+
+## What's proved, and what's only tested
+
+Proved:
+- Simplifying an expression keeps its value on every row, whatever a step discarded from that row. Simplifying a list of conditions keeps the rows that pass it.
+- A site's steps are accepted exactly when they are how the history begins.
+- A commit removes column files only after it has saved the new manifest, and never one that this manifest names.
+- If reading any site's rows fails, `query` doesn't exit with 0.
+- `query` does nothing to a file but read it or lock it.
+
+Only tested:
+- That an older site answers as it would after migrating, and that a newer one answers as it did before or is refused. That includes moving conditions and columns around in a plan. Made-up histories and reports are compared with real migrations, and with a separate model that uses SQLite.
+- That a kill, a power cut or a failing disk leaves a site at its last commit, and that commands can run at once. These are simulated at each file operation, and a script kills real migrations.
+- Parsing, SQL's operators, joins, grouping and CSV.
+
+Checked at run time: every file that's read from a site has to match its checksum.
+
+A report on 36 sites of 2 million orders each takes about 15 s and 200 MB. One site's rows for the report are held in memory at a time, along with the result. A load holds its whole file.
