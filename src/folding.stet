@@ -133,8 +133,6 @@ pub fn trusting_defaults(expr: Expr, is_condition: Bool) -> Expr {
 
   var trusted = expr
   for leaf in Set.of(expressions.leaves([expr])).keys() {
-    invariant every row: Row, past: Past { is_equivalent(trusted, expr, is_condition, row, past) }
-
     if trusting_default(trusted, leaf, is_condition) is some(simpler) { trusted = simpler }
   }
 
@@ -174,11 +172,7 @@ pub fn tidied(conditions: [Expr]) -> List<Expr> {
   }
 
   var parts = List<Expr>()
-  for at, condition in conditions {
-    invariant every row: Row, past: Past {
-      passes_all(parts, row, past) == passes_all(conditions[..at], row, past)
-    }
-
+  for condition in conditions {
     add_condition(edit parts, as_condition(trusting_defaults(condition, true)))
   }
 

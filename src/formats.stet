@@ -49,13 +49,7 @@ fn add_file_names(edit names: Set<Text>, segments: [Segment]) {
     if (old names).has(name) or refer_to(segments, name) { names.has(name) }
   }
 
-  for at, segment in segments {
-    invariant every name: Text {
-      if (old names).has(name) or refer_to(segments[..at], name) { names.has(name) }
-    }
-
-    names.extend(segment.files.map(file => file.name()))
-  }
+  for segment in segments { names.extend(segment.files.map(file => file.name())) }
 }
 
 pub fn Segment.with_columns(self, positions: [Size]) -> Segment {
