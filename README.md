@@ -72,7 +72,7 @@ Proved:
 - `query` does nothing to a file but read it or lock it.
 
 Only tested:
-- That an older site answers as it would after migrating, and that a newer one answers as it did before or is refused. That includes moving conditions and columns around in a plan. Made-up histories and reports are compared with real migrations, and with a separate model that uses SQLite.
+- That an older site answers as it would after migrating, and that a newer one answers as it did before or is refused. That includes simplifying a plan as a whole: moving its conditions, dropping its columns and recombining the halves of a table. Made-up histories and reports are compared with real migrations, and with a separate model that uses SQLite.
 - That a kill, a power cut or a failing disk leaves a site at its last commit, and that commands can run at once. These are simulated at each file operation, and a script kills real migrations.
 - Parsing, SQL's operators, joins, grouping and CSV.
 
