@@ -150,6 +150,48 @@ test "a wrong report or list of sites gives no rows at all" with scenarios {
   })
 }
 
+const shop = """
+  create table customers (id int key, name text);
+  create table orders (id int key, customer int, cents int);
+  rename column customers.name to company;
+  """
+
+// Each of north and south is at version 2, and has an order whose customer is missing.
+fn with_shops(scene: fn()) {
+  scenarios.run(main, autostart: false, files: [("h", shop)], () => {
+    succeed("init north south")
+    succeed("migrate h north south --to 2")
+    succeed("load h north customers -", "id,name\n1,Acme\n2,Bolt\n")
+    succeed("load h north orders -", "id,customer,cents\n1,1,900\n2,77,5\n")
+    succeed("load h south orders -", "id,customer,cents\n1,8,300\n")
+    scene()
+  })
+}
+
+const reconciled = "from customers c full join orders o on o.customer = c.id"
+
+test "every row of a full join knows its site" with scenarios {
+  with_shops(() => {
+    both = "north south"
+    totals = "select site(), count(o.id) as orders, sum(o.cents) as cents"
+    expect ask("{totals} {reconciled} group by site()", both)
+      == printed("site,orders,cents\nnorth,2,905\nsouth,1,300\n")
+    expect ask("select site(), c.company, o.id {reconciled} where site() = 'north'", both)
+      == printed("site,company,id\nnorth,,2\nnorth,Acme,1\nnorth,Bolt,\n")
+    expect ask(
+      "at version 2 select site(), c.name, p.cents {reconciled} "
+        + "join orders p on p.id = o.id and site() = 'south'",
+      both,
+    ) == printed("site,name,cents\nsouth,,300\n")
+    expect ask("{totals} {reconciled} group by site() having site() > 'north'", both)
+      == printed("site,orders,cents\nsouth,1,300\n")
+    expect ask("select o.cents {reconciled} order by site() desc limit 1", both)
+      == printed("cents\n300\n")
+    expect ask("select count(site()) as n, max(site()) as last {reconciled}", both)
+      == printed("n,last\n4,south\n")
+  })
+}
+
 // It has every kind of step that changes files, from step 2 on.
 const reshaping = """
   create table t (id int key, a text, b int);

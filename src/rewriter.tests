@@ -141,3 +141,14 @@ test "a merge doesn't undo a split if one half has changed since" {
   expect forward(split_columns + "drop column u.a; merge columns of u into t;", "select a from t")
     .starts_with("step 3")
 }
+
+test "a row's site doesn't depend on a table that the site hasn't created yet" {
+  expect backward("create table u (id int key);", "select site(), t.a from u full join t on true")
+    == "select 's', t.a from t"
+}
+
+test "a row's site doesn't depend on which of two merged tables had its key" {
+  steps = "create table u (id int key, c int); merge columns of u into t;"
+  report = "at version 2 select site(), a, c from t full join u on t.id = u.id"
+  expect rewritten(steps, report, 3) == "select 's', t.a, t.c from t"
+}
