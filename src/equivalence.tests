@@ -3,7 +3,7 @@ import system { FakeDisk }
 import ./execution
 import ./fixtures { load_into, migrate_to, shown }
 import ./histories { Change, History }
-import ./inventor { Inventor }
+import ./inventor { Inventor, site_name }
 import ./reports { Report }
 import ./rewriter
 import ./sites
@@ -15,7 +15,10 @@ type Outcome = rows(Text) | refused(step: Size)
 
 fn outcome(report: Report, history: History) -> Outcome {
   site = sites.open("s")
-  plan = rewriter.rewrite(report, history, "s", site.version()) catch e { return :refused(e.step) }
+  plan = rewriter.rewrite(report, history, site_name, site.version()) catch e {
+    return :refused(e.step)
+  }
+
   :rows(shown(execution.run(plan, site)))
 }
 
@@ -72,8 +75,29 @@ test "a site gives a report the same rows at every version, unless a later step 
 
       // At its own version, a report can also be run just as it's written.
       if report.version == version {
-        expect first_outcomes[at] == :rows(shown(execution.run(report.plan("s"), sites.open("s"))))
+        expect first_outcomes[at]
+          == :rows(shown(execution.run(report.plan(site_name), sites.open("s"))))
       }
+    }
+  }
+}
+
+test "site() means the site's name anywhere in a report, at a site of any version" (seed: u64) {
+  var made_up = Inventor.new(seed)
+  history = made_up.history(3 + made_up.below(4), false)
+  site_version = Size(2 + made_up.below(history.latest() - 1))
+  make_site(edit made_up, history, site_version)
+  Log.line("at version {site_version} of {history.steps.map(step => step.sql)}")
+
+  // These steps discard nothing, so that every report has rows to compare.
+  for version in 2..=history.latest() {
+    for _ in 0..40 {
+      text = made_up.report(history, version) else continue
+      if not text.contains("site()") { continue }
+      Log.line("asking {text}")
+      spelled_out = text.replace("site()", "'{site_name}'")
+      expect outcome(reports.parse(text, history), history)
+        == outcome(reports.parse(spelled_out, history), history)
     }
   }
 }

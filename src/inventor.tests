@@ -4,6 +4,7 @@ import random
 import ./histories { History }
 import ./schemas { Schema, Table }
 import ./scopes { Named }
+import ./syntax
 import ./values { Type }
 
 pub type Inventor { rng: random.Rng }
@@ -18,6 +19,9 @@ fn Inventor.word(edit self, words: Str) -> Text { @pick(words.words().map(word =
 
 const table_names = "t u v w"
 const column_names = "a b c d e f g"
+
+// It's one of the text literals, so that a condition on `site()` can go either way.
+pub const site_name = "t"
 
 pub fn tables_of(schema: Schema) -> List<Table> {
   table_names.words().filter_map(name => schema.find(name))
@@ -103,7 +107,7 @@ fn Inventor.expression(edit self, kind: Type, columns: [Named], depth: Int) -> T
   fitting = columns.filter(column => column.kind == kind)
   if fitting.is_empty() or @below(5) == 0 { return @literal(kind) }
   column = @pick(fitting)
-  name = "{column.table_name}.{column.name}"
+  name = if column.table_name == "" { column.name } else { "{column.table_name}.{column.name}" }
   if depth <= 0 { return name }
   other = @expression(kind, columns, depth - 1)
   match @below(6) {
@@ -131,7 +135,8 @@ fn Inventor.condition(edit self, columns: [Named], depth: Int) -> Text {
 pub fn Inventor.report(edit self, history: History, version: Size) -> Text? {
   tables = tables_of(history.schema(version))
   if tables.is_empty() { return none }
-  var from = "", columns = List<Named>()
+  var from = ""
+  var columns: List<Named> = [Named { table_name: "", name: syntax.site_column, kind: :text }]
   for at in 0..=@pick([0, 0, 1, 1, 2]) {
     chosen = @pick(tables)
     columns.append(chosen.scope("x{at}").columns)

@@ -11,12 +11,14 @@ import itertools
 import os
 import random
 import re
+import shutil
 import sqlite3
 import subprocess
 import sys
 
 PROGRAM = os.environ["PROGRAM"]
 VALUES = {"int": [0, 1, 2, -3, None], "text": ["x", "y", "t1", "both", None]}
+SITES = ["x", "y", "t1"]  # These are among the values, so that a condition on site() can go either way.
 numbers = itertools.count(10)
 
 
@@ -42,8 +44,9 @@ def literal(value):
     return "null" if value is None else repr(value)
 
 
-def sqlite_with(tables):
+def sqlite_with(tables, site=None):
     db = sqlite3.connect(":memory:")
+    db.create_function("site", 0, lambda: site)
     for name, table in tables.items():
         db.execute(f"create table {name} ({', '.join(table.types)})")
         for row in table.rows:
@@ -176,7 +179,7 @@ def condition(types, depth):
 
 def invent_report(tables):
     """Returns the report, the part of it that runs on one site, and the part that combines them."""
-    types, source = {}, ""
+    types, source = {"site()": "text"}, ""
     for alias in "pqr"[:random.choice([1, 1, 2, 2, 3])]:
         name = random.choice(list(tables))
         types.update({f"{alias}.{column}": kind for column, kind in tables[name].types.items()})
@@ -189,12 +192,14 @@ def invent_report(tables):
         "select distinct {k}, {n} from {source} order by 2 desc, 1 limit 4",
         "select count(*), count({k}), count(distinct {k}), sum({n}) from {source}",
         "select {k}, min({n}), max({n}) from {source} group by 1 having count(*) > 1 order by 1",
+        "select {site}, count(*), sum({n}) from {source} group by {site} having {site} <> 'y' order by {site} desc",
+        "select {k}, count({site}), count(distinct {site}), min({site}) from {source} group by 1 order by 1",
     ])
     # SQLite 3.40 drops a full join's rows if an earlier join's condition is a false constant. So its
     # copy of each condition is made to depend on a row, without changing its value.
     for_sqlite = source.replace("[", "coalesce(").replace("]", ", p.id + null)")
-    return (shape.format(k=k, n=n, source=source.replace("[", "").replace("]", "")),
-            f"select {k}, {n} from {for_sqlite}", shape.format(k="k", n="n", source="combined"))
+    return (shape.format(k=k, n=n, site="site()", source=source.replace("[", "").replace("]", "")),
+            f"select {k}, {n} from {for_sqlite}", shape.format(k="k", n="n", site="site", source="combined"))
 
 
 def run(*arguments, text=""):
@@ -232,7 +237,8 @@ def check(seed, counts):
 
     # Each site gets rows at the start, and some with new keys at every version that it reaches.
     sites = {}
-    for site in [f"s{seed}{letter}" for letter in "abc"]:
+    for site in SITES:
+        shutil.rmtree(site, ignore_errors=True)
         db, last = copy.deepcopy(schemas[2]), random.randint(2, latest)
         succeed("init", site)
         for version in range(2, last + 1):
@@ -243,7 +249,7 @@ def check(seed, counts):
                 load(site, name, db[name], random.sample(range(7), 5) if version == 2 else [next(numbers)])
         sites[site] = (last, db)
 
-    for _ in range(25):
+    for _ in range(40):
         version = random.randint(2, latest)
         report, at_site, combining = invent_report(schemas[version])
         result = run("query", "history", "-", *sites, text=f"at version {version} {report}")
@@ -252,7 +258,7 @@ def check(seed, counts):
         assert len(refused) == len(result.stderr.splitlines()), context
         assert result.returncode == (3 if refused else 0), context
 
-        combined = Table({"k": None, "n": None}, [])
+        combined = Table({"k": None, "n": None, "site": None}, [])
         for site, (last, db) in copy.deepcopy(sites).items():
             counts["refused" if site in refused else "newer" if last > version else "not newer"] += 1
             if site in refused:
@@ -262,11 +268,18 @@ def check(seed, counts):
                 up[step](db)
             for step in range(last, version, -1):
                 down[step](db)
-            combined.rows += [{"k": k, "n": n} for k, n in sqlite_with(db).execute(at_site)]
+            combined.rows += [{"k": k, "n": n, "site": site} for k, n in sqlite_with(db, site).execute(at_site)]
 
         rows = sqlite_with({"combined": combined}).execute(combining) if len(refused) < len(sites) else []
         expected = [["" if cell is None else str(cell) for cell in row] for row in rows]
         assert list(csv.reader(result.stdout.splitlines()))[1:] == expected, (*context, expected)
+
+        # A site's share is what it gives when it's asked alone.
+        for site in sites if "group by site()" in report else []:
+            alone = run("query", "history", "-", site, text=f"at version {version} {report}")
+            share = [line for line in result.stdout.splitlines()[1:] if line.startswith(f"{site},")]
+            assert alone.stdout.splitlines()[1:] == share, (*context, alone)
+            assert alone.returncode == (3 if site in refused else 0), (*context, alone)
 
 
 counts = {"not newer": 0, "newer": 0, "refused": 0}
