@@ -63,6 +63,13 @@ pub fn join_as_one(join: Join, conditions: [Expr], outputs: [Expr]) -> Plan? {
     inputs.push(join.left.outputs[left])
   }
 
+  // Nor does the side matter to a constant that fills in for itself, as the site's name does.
+  for at, output in join.left.outputs {
+    if output is not :constant(_) { continue }
+    refilled = Expr.binary(:coalesce, :column(at), output)
+    readers = readers.map(reader => folding.replaced(reader, refilled, output))
+  }
+
   Plan {
     source: join.left.source,
     conditions: common + [in_either] + folding.all_inlined(readers[..conditions.size], inputs),

@@ -47,11 +47,16 @@ data Item { header: Text, value: Syntax }
 
 // The plan for a site that's at the report's own version.
 pub fn Report.plan(self, site_name: Str) -> Plan {
+  name = Expr.constant(:text(site_name))
   var plan = plans.whole(@first)
-  plan.outputs.insert(0, :constant(:text(site_name)))
+  plan.outputs.insert(0, name)
   for joined in @joins {
     join = Join { kind: joined.kind, left: plan, right: plans.whole(joined.right), on: [joined.on] }
     plan = Plan { outputs: plans.columns(0, join.width()), source: :join(join) }
+
+    // The name comes from the left side, so a row that lacks that side has to be given it again.
+    // A bare constant would also change which sites are refused, by folding what reads it.
+    if joined.kind.keeps_right { plan.outputs[0] = :binary(:coalesce, :column(0), name) }
   }
 
   Plan { source: :union([plan]), conditions: @conditions, outputs: @outputs }

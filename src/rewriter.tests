@@ -152,3 +152,9 @@ test "a row's site doesn't depend on which of two merged tables had its key" {
   report = "at version 2 select site(), a, c from t full join u on t.id = u.id"
   expect rewritten(steps, report, 3) == "select 's', t.a, t.c from t"
 }
+
+test "a full join needs a dropped column, whichever site its condition names" {
+  report = "select y.a from t x full join t y on x.b = y.id where site() = '{each("s", "other")}'"
+  expect forward("drop column t.a;", report)
+    == "step 2 (drop column t.a) discarded the values of t.a"
+}
