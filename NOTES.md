@@ -13,6 +13,8 @@
 4. A site that is killed while migrating or loading is at its last committed version with all of its rows, and can carry on from there.
 5. Simplifying a report never changes its answer.
 6. Running a report never changes a site.
+7. Every row knows its site: `site()` is never null, and never another site's name, whichever sides of its joins are present.
+8. A site's share of a report that's grouped or filtered by `site()` is what that site gives when it's asked alone. A `limit` still counts all the sites' rows together.
 
 ## Other rules
 Refusals

@@ -60,7 +60,7 @@ A marker is a new text column that holds the name of the table that a row came f
     [[inner | left | full] join TABLE [ALIAS] on CONDITION]...
     [where ...] [group by ...] [having ...] [order by ... [desc]] [limit N]
 
-Without `at version`, a report is for the latest version. Expressions have comparisons, `and`, `or`, `not`, `is null`, `in (VALUES)`, `+ - * / %`, `||`, `case when`, `coalesce`, `count`, `count(distinct ...)`, `sum`, `min`, `max` and `site()`. Joins and `where` work within each site, and the rest across all of them. NOTES.md has the finer rules.
+Without `at version`, a report is for the latest version. Expressions have comparisons, `and`, `or`, `not`, `is null`, `in (VALUES)`, `+ - * / %`, `||`, `case when`, `coalesce`, `count`, `count(distinct ...)`, `sum`, `min`, `max` and `site()`. Joins and `where` work within each site, and the rest across all of them. `site()` is the name of the site that a row came from, even where a join has left one side null. NOTES.md has the finer rules.
 
 ## What's proved, and what's only tested
 
@@ -73,6 +73,7 @@ Proved:
 
 Only tested:
 - That an older site answers as it would after migrating, and that a newer one answers as it did before or is refused. That includes simplifying a plan as a whole: moving its conditions, dropping its columns and recombining the halves of a table. Made-up histories and reports are compared with real migrations, and with a separate model that uses SQLite.
+- That `site()` is right on every row, and that a site's share of a report is what it gives alone. Made-up reports are compared with the same ones with the name written out, and with the SQLite model.
 - That a kill, a power cut or a failing disk leaves a site at its last commit, and that commands can run at once. These are simulated at each file operation, and a script kills real migrations.
 - Parsing, SQL's operators, joins, grouping and CSV.
 
