@@ -1,11 +1,5 @@
 # Notes
 
-## Open questions about the spec
-- **What are "combined rows"?** Taken to mean that tables are joined and filtered within each site, and that grouping, ordering and limits then apply to all the sites' rows together. `site()` tells the sites apart.
-- **Are tables split and merged by columns or by rows?** The spec doesn't say, so both are.
-- **Does "add defaults" mean a new column, or filling in an old one?** Both are steps.
-- **Should a site that is missing from a total stop the report?** It doesn't. The other sites' rows are printed, and the exit code says that the answer is partial.
-
 ## Rules that must always hold
 1. An older site gives the answer that it would give after really migrating.
 2. A newer site gives the answer that it gave before it migrated, or is refused. It never guesses at what a step discarded.
@@ -17,6 +11,10 @@
 8. A site's share of a report that's grouped or filtered by `site()` is what that site gives when it's asked alone. A `limit` still counts all the sites' rows together.
 
 ## Other rules
+Combining
+- Tables are joined and filtered within each site. Grouping, ordering and limits then apply to all the sites' rows together, and `site()` tells the sites apart.
+- A site that can't answer doesn't stop the report. The other sites' rows are printed, and the exit code says that the answer is partial.
+
 Refusals
 - A report needs something if it still reads it once it's simplified. So it's answered if it can't tell a default from null, as in `tier = 'gold'`, or if a merge only undid a split.
 - Where the simplifier can't see that a loss is harmless, the site is refused. That happens when a dropped half of a split couldn't have matched the report's condition, and can when three parts are merged in another order or one expression has dozens of terms.
@@ -26,6 +24,8 @@ Refusals
 - Listing one site twice is an error. `site()` is the site's path as it was given.
 
 Steps
+- Tables are split and merged both by columns and by rows.
+- Adding a default is either of two steps: adding a new column, or filling in an old one.
 - No step can fail on a site's rows, and migrations only go forward.
 - A site that hasn't yet reached a table's `create` answers as if the table were empty.
 - A row whose split condition is null stays where it is.
