@@ -1,5 +1,8 @@
 # Notes
 
+## Open questions about the spec
+- **What should a full join on a key give, if an older report sees that key twice?** That happens once the same key has been loaded into both halves of a split by rows. Where both sides of the join read one table, the simplifier trusts the key and pairs each row only with itself. So `t p full join t q on p.id = q.id` gives 2 rows for that key where an inner join gives 4, which breaks rule 5. The same trust lets a merge by columns undo a split, so doing without it would refuse reports that are answered today. The other way out is for `load` to refuse such a key.
+
 ## Rules that must always hold
 1. An older site gives the answer that it would give after really migrating.
 2. A newer site gives the answer that it gave before it migrated, or is refused. It never guesses at what a step discarded.
