@@ -79,4 +79,4 @@ Only tested:
 
 Checked at run time: every file that's read from a site has to match its checksum.
 
-A report on 36 sites of 2 million orders each takes about 15 s and 200 MB. One site's rows for the report are held in memory at a time, along with the result. A load holds its whole file.
+A report on 36 sites of 2 million orders each takes about 15 s and 200 MB. One site's rows for the report are held in memory at a time, along with up to twice the result. A grouped report holds all of its groups until the end, even with `having` or `limit`, and each value that a `count(distinct ...)` has seen. A load holds its whole file.

@@ -4,8 +4,13 @@ import ./reports { Grouping, SortKey, Summary }
 import ./syntax { Aggregate }
 import ./values { Arithmetic, Row, Value }
 
-// A report that's grouped keeps only its groups, and any other keeps its rows.
-pub type Combiner { summary: Summary, rows: List<Row> = [], groups: Map<Row, List<Tally>> = Map() }
+// A report that's grouped keeps only its groups, and any other keeps the rows that it may print.
+pub type Combiner {
+  summary: Summary,
+  rows: List<Row> = [],
+  trimmed_size: Size = 0,  // How many rows were left when they were last trimmed.
+  groups: Map<Row, List<Tally>> = Map(),
+}
 
 // One aggregate's result so far, for one group.
 type Tally = count(Int) | distinct(Set<Value>) | sum(Value) | min(Value) | max(Value)
@@ -43,7 +48,7 @@ pub fn Combiner.new(take summary: Summary) -> Combiner { Combiner { summary } }
 
 // Adds all of one site's rows.
 pub fn Combiner.add(edit self, take rows: List<Row>) {
-  grouping = @summary.grouping else return @rows.append(rows)
+  grouping = @summary.grouping else return @add_ungrouped(rows)
 
   // With no key there's one group, even if it has no rows. It begins with the first site that
   // answers, so that no answers can't pass for a count of 0.
@@ -56,6 +61,27 @@ pub fn Combiner.add(edit self, take rows: List<Row>) {
       @groups.get_or_insert_by(row[..grouping.key_size], () => grouping.aggregates.map(Tally.start))
     for at, edit tally in tallies { tally.add(row[grouping.key_size + at]) }
   }
+}
+
+// Trimming the rows each time that they double holds them to twice the result's size, for about
+// the work of one more sort.
+fn Combiner.add_ungrouped(edit self, take rows: List<Row>) {
+  if not @summary.is_distinct and @summary.limit is none { return @rows.append(rows) }
+  for row in take rows {
+    @rows.push(row)
+    if @rows.size > 2 * @trimmed_size {
+      trim(edit @rows, @summary)
+      @trimmed_size = @rows.size
+    }
+  }
+}
+
+// Sorts the rows, and drops those that `distinct` and `limit` leave out. More rows can't bring one
+// of those back.
+fn trim(edit rows: List<Row>, summary: Summary) {
+  rows.sort_with((a, b) => is_before(a, b, summary.order))
+  if summary.is_distinct { rows.dedup() }
+  if summary.limit is some(limit) { rows.truncate(limit) }
 }
 
 fn group_rows(groups: Map<Row, List<Tally>>, grouping: Grouping) -> List<Row> {
@@ -76,9 +102,7 @@ pub fn Combiner.finish(take self) -> List<Row> {
     take @rows
   }
 
-  rows.sort_with((a, b) => is_before(a, b, @summary.order))
-  if @summary.is_distinct { rows.dedup() }
-  if @summary.limit is some(limit) { rows.truncate(limit) }
+  trim(edit rows, @summary)
   for edit row in rows { row.truncate(@summary.headers.size) }
   rows
 }

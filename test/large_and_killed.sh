@@ -47,3 +47,10 @@ for number in $(seq 36); do
 done
 "$PROGRAM" query "$history" "$example/sales.sql" site* > out
 expected 36 | diff - out
+
+# These trim the rows as they come, and so never hold more than one site's.
+echo "at version 2 select distinct year from orders" | "$PROGRAM" query "$history" - site* > out
+{ echo year; seq 2020 2026; } | diff - out
+echo "at version 2 select site(), id, cents from orders order by cents desc, id limit 2" |
+  "$PROGRAM" query "$history" - site* > out
+printf 'site,id,cents\nsite1,999,999\nsite10,999,999\n' | diff - out
