@@ -1,7 +1,7 @@
 # Notes
 
 ## Open questions about the spec
-- **What should a full join on a key give, if an older report sees that key twice?** That happens once the same key has been loaded into both halves of a split by rows. Where both sides of the join read one table, the simplifier trusts the key and pairs each row only with itself. So `t p full join t q on p.id = q.id` gives 2 rows for that key where an inner join gives 4, which breaks rule 5. The same trust lets a merge by columns undo a split, so doing without it would refuse reports that are answered today. The other way out is for `load` to refuse such a key.
+- **Which halves of a split by columns belong together, if an older report sees a key twice in them?** That takes a split or a merge by rows as well, and a later load of a repeated key. Halves that a merge by columns has put back in one row stay together. But if either half was split or merged by rows while they were apart, they're paired by key as in a full join, so a key that's twice in each gives 4 rows. The site could be refused instead.
 
 ## Rules that must always hold
 1. An older site gives the answer that it would give after really migrating.
@@ -21,6 +21,7 @@ Combining
 Refusals
 - A report needs something if it still reads it once it's simplified. So it's answered if it can't tell a default from null, as in `tier = 'gold'`, or if a merge only undid a split.
 - Where the simplifier can't see that a loss is harmless, the site is refused. That happens when a dropped half of a split couldn't have matched the report's condition, and can when three parts are merged in another order or one expression has dozens of terms.
+- A report's own full join on a key is only simplified away if the key is unique and never null in the rows that the report sees. After a split or a merge by rows, that's checked on the site's rows. If it's false, or the key has been dropped since, the join is run as it's written, and the site is refused if that needs something that was discarded.
 - If several steps are responsible, the earliest is named.
 - A site is refused if it's missing or damaged, or has applied a step that the history lacks or words differently. Spacing, comments and the case of keywords and names don't count.
 - If no site answers, only the header is printed, even for `count(*)`.
@@ -37,7 +38,7 @@ Steps
 - A key column can't be dropped, added later or filled with `set default`.
 
 Rows that are loaded after a step, as an older report sees them
-- After a split, they appear whichever table they went into, padded with nulls if they're in only one half of a split by columns. Keys are only unique within a table, so such a report can see one twice.
+- After a split, they appear whichever table they went into, padded with nulls if they're in only one half of a split by columns. Keys are only unique within a table, so such a report can see one twice. After a merge by rows that loses the key, it can see a null one too.
 - After a merge by rows, they're the absorbed table's if they're marked with its name, and otherwise the other's. After one by columns, they're in each table unless they're marked as the other's alone.
 
 Values

@@ -1,4 +1,5 @@
 // Holds the rewriter to real migrations, on made-up histories, rows and reports.
+import io
 import system { FakeDisk }
 import ./execution
 import ./fixtures { load_into, migrate_to, shown }
@@ -15,7 +16,13 @@ type Outcome = rows(Text) | refused(step: Size)
 
 fn outcome(report: Report, history: History) -> Outcome {
   site = sites.open("s")
-  plan = rewriter.rewrite(report, history, site_name, site.version()) catch e {
+  plan = rewriter.rewrite(
+    report,
+    history,
+    site_name,
+    site.version(),
+    keys => execution.run(keys, site),
+  ) catch rewriter.Refusal(e) {
     return :refused(e.step)
   }
 
@@ -145,4 +152,55 @@ test "a report that's too large to move still gets its answer, or its refusal" {
   report = "at version 1 select id, {sum} from t where id < 3 and {sum} > 0"
   expect outcome(reports.parse(report, history), history) == :rows("1,500 2,1000")
   expect outcome(reports.parse(report + " + b", history), history) == :refused(3)
+}
+
+// Migrates a site that has the row (1, 10) through these steps, then loads `later` into t and
+// asks a report.
+fn after_loading(steps: Str, later: Str, report: Str) -> Outcome {
+  history = histories.parse("create table t (id int key, a int); {steps}")
+  io.remove_tree("s")
+  sites.create("s")
+  migrate_to("s", history, 1)
+  load_into("s", history, "t", "id,a\n1,10\n")
+  migrate_to("s", history, history.latest())
+  load_into("s", history, "t", later)
+  outcome(reports.parse(report, history), history)
+}
+
+const self_join = "at version 1 select p.a, q.a from t p full join t q on p.id = q.id"
+const moved_out = "split rows of t into w where true;"
+
+test "a full join pairs every two rows that an older report sees with one key" {
+  steps = moved_out + each(
+    "",
+    "merge rows of w into t;",
+    "merge rows of w into t marking m;",
+    "rename table w to x;",
+  )
+  expect after_loading(steps, "id,a\n1,20\n", self_join) == :rows("10,10 10,20 20,10 20,20")
+  expect after_loading(steps, "id,a\n2,20\n", self_join) == :rows("10,10 20,20")
+}
+
+test "a full join doesn't pair a row whose key is null with itself" {
+  expect after_loading(moved_out + "merge rows of w into t;", "id,a\n,20\n", self_join)
+    == :rows("10,10 20,null null,20")
+}
+
+test "a full join on a key that has since been dropped is refused, since it can't be checked" {
+  steps = moved_out + "merge rows of w into t; drop column t.id;"
+  expect after_loading(steps, "a\n20\n", self_join) == :refused(4)
+}
+
+const undone_split = "split columns (a) of t into u; merge columns of u into t;"
+
+test "a full join of two merged tables is answered for as long as their key holds" {
+  report = "at version 2 select u.a from t full join u on t.id = u.id"
+  expect after_loading(undone_split + moved_out, "id,a\n2,20\n", report) == :rows("10 20")
+  expect after_loading(undone_split + moved_out, "id,a\n1,20\n", report) == :refused(3)
+}
+
+test "a split that a merge has undone doesn't mix up two rows that have one key" {
+  steps = each(undone_split, undone_split.replace("into t;", "into t marking m;")) + moved_out
+  expect after_loading(steps, "id,a\n1,20\n", "at version 1 select * from t") == :rows("1,10 1,20")
+  expect after_loading(steps, "id,a\n1,20\n", self_join) == :rows("10,10 10,20 20,10 20,20")
 }

@@ -177,7 +177,7 @@ fn rows_from(folder: cli.File, report: Report, history: History) -> List<Row> {
 
 fn plan_for(site: Site, name: Str, report: Report, history: History) -> Plan {
   history.check_applied(site.manifest.steps)
-  rewriter.rewrite(report, history, name, site.version())
+  rewriter.rewrite(report, history, name, site.version(), plan => execution.run(plan, site))
 }
 
 fn explain(history: History, report_file: cli.FileOrDash, folders: [cli.File]) -> u8 {

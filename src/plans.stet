@@ -12,7 +12,14 @@ pub type Source =
   | lost(Loss)  // A table that was dropped.
 
 // Its rows, and those that `on` tests, have the left's columns and then the right's.
-pub data Join { kind: JoinKind, left: Plan, right: Plan, on: List<Expr> }
+pub data Join {
+  kind: JoinKind,
+  left: Plan,
+  right: Plan,
+  on: List<Expr>,
+  // The report didn't ask for it. It stands for a split or a merge by columns.
+  pairs_halves: Bool = false,
+}
 
 // A row that has no partner may be kept, with nulls for the other side.
 pub table JoinKind | keeps_left: Bool | keeps_right: Bool {
@@ -36,6 +43,16 @@ pub fn Plan.losses(self) -> List<Loss> {
   }
 
   below + expressions.losses_in(@conditions + @outputs)
+}
+
+// The table's name, for each time that the plan reads one.
+pub fn Plan.tables_read(self) -> List<Text> {
+  match @source {
+    :stored(name, _) => [name]
+    :lost(_) => []
+    :union(branches) => branches.flat_map(branch => branch.tables_read())
+    :join(join) => join.left.tables_read() + join.right.tables_read()
+  }
 }
 
 pub fn Join.width(self) -> Size { @left.width() + @right.width() }

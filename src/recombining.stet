@@ -29,9 +29,13 @@ fn complement_as_one(passing: Plan, failing: Plan) -> Plan? {
 }
 
 // A plan that reads a full join, without the join, if that only pairs each row with itself.
-pub fn join_as_one(join: Join, conditions: [Expr], outputs: [Expr]) -> Plan? {
-  :stored(_, key) = join.left.source else return none
+// The keys of the `doubted` tables may be repeated or null.
+pub fn join_as_one(join: Join, conditions: [Expr], outputs: [Expr], doubted: [Text]) -> Plan? {
+  :stored(name, key) = join.left.source else return none
   if join.kind is not :full or join.left.source != join.right.source { return none }
+
+  // Two halves that are stored as one row belong together, whatever other rows have their key.
+  if doubted.has(name) and not join.pairs_halves { return none }
   key_pairs = try pairs_on_key(join, key)
 
   common = join.left.conditions.filter(condition => join.right.conditions.has(condition))

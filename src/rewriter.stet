@@ -9,6 +9,7 @@ import ./plans { Join, Plan }
 import ./reports { Report }
 import ./schemas { Schema, Table }
 import ./simplifier
+import ./values { Row }
 
 // The earliest step that discarded something that the report needs.
 pub data Refusal { step: Size, sql: Text, discarded: Text }
@@ -20,18 +21,22 @@ pub Refusal is Shown {
 // A table's name, and the plan that stands for it.
 type View = (Text, Plan)
 
-pub fn rewrite(report: Report, history: History, site_name: Str, site_version: Size) -> Plan {
-  var plan = simplifier.simplify(report.plan(site_name))
+// `run` gives a plan's rows at the site. It's only used to check a key, which few reports need.
+pub fn rewrite<E>(
+  report: Report,
+  history: History,
+  site_name: Str,
+  site_version: Size,
+  run: fn(Plan) -> List<Row> fails E,
+) -> Plan {
+  // Simplifying after every step keeps the plan small, however long the history is.
+  var plan = simplify_at(report.plan(site_name), report.version, history, site_version, run)
   for number in reverse site_version..report.version {
-    plan = through(
-      plan,
-      backward_views(history.steps[number], history.schema(number), history.schema(number + 1)),
-    )
+    plan = simplifier.simplify(back_over(plan, history, number))
   }
 
   for number in report.version..site_version {
-    views = forward_views(history.steps[number], history.schema(number), history.schema(number + 1))
-    plan = through(plan, views)
+    plan = simplify_at(forward_over(plan, history, number), number + 1, history, site_version, run)
   }
 
   if plan.losses().min_by(loss => loss.step) is some(loss) {
@@ -41,10 +46,94 @@ pub fn rewrite(report: Report, history: History, site_name: Str, site_version: S
   plan
 }
 
-// Simplifying after every step keeps the plan small, however long the history is.
-fn through(take plan: Plan, views: [View]) -> Plan {
-  put_views(edit plan, views)
-  simplifier.simplify(plan)
+// Carries a plan to the version `to` from the one after it.
+fn back_over(take plan: Plan, history: History, to: Size) -> Plan {
+  put_views(
+    edit plan,
+    backward_views(history.steps[to], history.schema(to), history.schema(to + 1)),
+  )
+  plan
+}
+
+// Carries a plan from the version `from` to the one after it.
+fn forward_over(take plan: Plan, history: History, from: Size) -> Plan {
+  put_views(
+    edit plan,
+    forward_views(history.steps[from], history.schema(from), history.schema(from + 1)),
+  )
+  plan
+}
+
+// Whether rows that are loaded after this step can break a key, as an older report sees it.
+fn loosens_key(step: Step) -> Bool {
+  match step.change {
+    :split_rows(_, _, _) | :merge_rows(_, _) => true
+    :create_table(_)
+      | :drop_table(_)
+      | :rename_table(_, _)
+      | :rename_column
+      | :add_column(_, _)
+      | :drop_column(_, _)
+      | :set_default(_, _, _)
+      | :split_columns(_, _, _)
+      | :merge_columns(_) => false
+  }
+}
+
+// Simplifies a plan that has reached `version`, without relying on a key that the site's rows have
+// broken since. Checking one may read a whole table, so that's only done if it makes a difference.
+fn simplify_at<E>(
+  plan: Plan,
+  version: Size,
+  history: History,
+  site_version: Size,
+  run: fn(Plan) -> List<Row> fails E,
+) -> Plan {
+  trusting = simplifier.simplify(plan)
+  if version >= site_version or not history.steps[version..site_version].any(loosens_key) {
+    return trusting
+  }
+
+  names = plan.tables_read()
+  repeated = Set.of(names).keys().filter(name => names.count(each => each == name) > 1)
+  if repeated.is_empty() or simplifier.simplify(plan, repeated) == trusting { return trusting }
+  broken = repeated.filter(name => not key_holds(name, history, version, site_version, run))
+  simplifier.simplify(plan, broken)
+}
+
+// Whether a table's key is unique and never null, in the rows that a newer site has for it. If
+// the site can't tell, this returns false.
+fn key_holds<E>(
+  name: Str,
+  history: History,
+  version: Size,
+  site_version: Size,
+  run: fn(Plan) -> List<Row> fails E,
+) -> Bool {
+  keyed = history.schema(version).known(name)
+  var keys = Plan { ..plans.whole(keyed), outputs: keyed.key().map(at => Expr.column(at)) }
+  for number in version..site_version {
+    keys = simplifier.simplify(forward_over(keys, history, number))
+  }
+
+  if keyed.key().is_empty() or not keys.losses().is_empty() { return false }
+
+  // If it's still a stored table's key, then each load has checked it.
+  if keys.source is :stored(_, key) and keys.outputs == key.map(at => Expr.column(at)) {
+    return true
+  }
+
+  are_keys(run(keys))
+}
+
+fn are_keys(take rows: List<Row>) -> Bool {
+  var seen = Set<Row>()
+  for row in take rows {
+    if row.has(:null) or seen.has(row) { return false }
+    seen.add(row)
+  }
+
+  true
 }
 
 fn put_views(edit plan: Plan, views: [View]) {
@@ -140,10 +229,15 @@ fn paired(own: Table, part: Table, is_marked: Bool) -> Plan {
     outputs.push(:choice(lacks_own, :constant(:text(part.name)), if_own))
   }
 
-  Plan {
-    source: :join(Join { kind: :full, left: plans.whole(own), right: plans.whole(part), on }),
-    outputs,
+  join = Join {
+    kind: :full,
+    left: plans.whole(own),
+    right: plans.whole(part),
+    on,
+    pairs_halves: true,
   }
+
+  Plan { source: :join(join), outputs }
 }
 
 // The tables as they were before the step, in terms of the ones after it.

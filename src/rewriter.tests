@@ -1,9 +1,12 @@
 const start = "create table t (id int key, a text, b int);"
 
-// The plan for a site at this version, or why it's refused.
+// The plan for an empty site at this version, or why it's refused.
 fn rewritten(steps: Str, text: Str, site_version: Size) -> Text {
   history = histories.parse(start + steps)
-  plan = rewrite(reports.parse(text, history), history, "s", site_version) catch e { return "{e}" }
+  plan = rewrite(reports.parse(text, history), history, "s", site_version, _ => []) catch e {
+    return "{e}"
+  }
+
   plan.explain(history.schema(site_version))
 }
 
@@ -157,4 +160,25 @@ test "a full join needs a dropped column, whichever site its condition names" {
   report = "select y.a from t x full join t y on x.b = y.id where site() = '{each("s", "other")}'"
   expect forward("drop column t.a;", report)
     == "step 2 (drop column t.a) discarded the values of t.a"
+}
+
+test "a site's rows are only read to check a key that's in doubt, and that the plan relies on" {
+  self_join = "select p.a from t p full join t q on p.id = q.id"
+  (steps, text, expected) = each(
+    (split_rows, self_join, 1),
+    (split_rows, self_join.replace("full", "left"), 0),
+    (split_rows, self_join.replace("q.id", "q.b"), 0),
+    (column_round + split_rows, "select * from t", 0),
+    (split_columns, self_join, 0),
+    ("create table v (x int); split rows of v into w where true;", self_join, 0),
+  )
+
+  history = histories.parse(start + steps)
+  var reads = 0
+  _ = rewrite(reports.parse("at version 1 {text}", history), history, "s", history.latest(), _ => {
+    reads += 1
+    []
+  })
+
+  expect reads == expected
 }

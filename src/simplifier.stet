@@ -12,13 +12,14 @@ fn max_moved_size(branch_count: Size) -> Int {
   if branch_count > 1 { 60 } else { 400 }
 }
 
-pub fn simplify(plan: Plan) -> Plan {
+// It relies on each table's key to be unique and never null, unless the table is `doubted`.
+pub fn simplify(plan: Plan, doubted: [Text] = []) -> Plan {
   (conditions, outputs) = (tidied(plan.conditions), trusting_defaults(plan.outputs))
   if folding.is_contradiction(conditions) { return plans.no_rows(plan.width()) }
   match plan.source {
     :stored(_, _) | :lost(_) => Plan { source: plan.source, conditions, outputs }
-    :union(branches) => simplify_union(branches, conditions, outputs)
-    :join(join) => simplify_join(join, conditions, outputs)
+    :union(branches) => simplify_union(branches, conditions, outputs, doubted)
+    :join(join) => simplify_join(join, conditions, outputs, doubted)
   }
 }
 
@@ -27,24 +28,26 @@ fn trusting_defaults(outputs: [Expr]) -> List<Expr> {
 }
 
 // The simplified plan that reads `input` as a subquery.
-fn select(input: Plan, conditions: [Expr], outputs: [Expr]) -> Plan {
-  simplify(Plan {
+fn select(input: Plan, conditions: [Expr], outputs: [Expr], doubted: [Text]) -> Plan {
+  folded = Plan {
     source: input.source,
     conditions: input.conditions + all_inlined(conditions, input.outputs),
     outputs: all_inlined(outputs, input.outputs),
-  })
+  }
+
+  simplify(folded, doubted)
 }
 
-fn simplify_union(branches: [Plan], conditions: [Expr], outputs: [Expr]) -> Plan {
+fn simplify_union(branches: [Plan], conditions: [Expr], outputs: [Expr], doubted: [Text]) -> Plan {
   limit = max_moved_size(branches.size)
   moving = conditions.filter(condition => condition.size() <= limit)
   staying = conditions.filter(condition => condition.size() > limit)
   if branches.is_empty() or (staying.is_empty() and outputs.all(output => output.size() <= limit)) {
-    return united(branches.map(branch => select(branch, moving, outputs)), outputs.size)
+    return united(branches.map(branch => select(branch, moving, outputs, doubted)), outputs.size)
   }
 
   kept = Kept.of(staying + outputs, branches[0].width(), 0)
-  below = united(branches.map(branch => select(branch, moving, kept.left)), kept.left.size)
+  below = united(branches.map(branch => select(branch, moving, kept.left, doubted)), kept.left.size)
   if below.has_no_rows() { return plans.no_rows(outputs.size) }
   Plan {
     source: :union([below]),
@@ -83,7 +86,7 @@ fn add_branch(edit branches: List<Plan>, added: Plan) {
   branches.push(added)
 }
 
-fn simplify_join(join: Join, conditions: [Expr], outputs: [Expr]) -> Plan {
+fn simplify_join(join: Join, conditions: [Expr], outputs: [Expr], doubted: [Text]) -> Plan {
   // A left join is an inner one if the conditions would drop every row that it pads with nulls.
   drops_padding = folding.is_contradiction(tidied(all_inlined(conditions, join.left_alone())))
   kind = if join.kind is :left and drops_padding { JoinKind.inner } else { join.kind }
@@ -92,21 +95,28 @@ fn simplify_join(join: Join, conditions: [Expr], outputs: [Expr]) -> Plan {
   kept = Kept.of(placed.on + placed.after + outputs, join.left.width(), join.right.width())
   narrow = Join {
     kind,
-    left: select(join.left, placed.left, kept.left),
-    right: select(join.right, all_inlined(placed.right, join.right_alone()), kept.right),
+    left: select(join.left, placed.left, kept.left, doubted),
+    right: select(join.right, all_inlined(placed.right, join.right_alone()), kept.right, doubted),
     on: all_inlined(placed.on, kept.moved),
+    pairs_halves: join.pairs_halves,
   }
 
-  finish_join(narrow, all_inlined(placed.after, kept.moved), all_inlined(outputs, kept.moved))
+  finish_join(
+    narrow,
+    all_inlined(placed.after, kept.moved),
+    all_inlined(outputs, kept.moved),
+    doubted,
+  )
 }
 
 // Takes a join whose sides are simplified, and does without it where it can.
-fn finish_join(join: Join, conditions: [Expr], outputs: [Expr]) -> Plan {
+fn finish_join(join: Join, conditions: [Expr], outputs: [Expr], doubted: [Text]) -> Plan {
   if join.right.has_no_rows() and join.kind.keeps_left {
     return select(
       join.left,
       all_inlined(conditions, join.left_alone()),
       all_inlined(outputs, join.left_alone()),
+      doubted,
     )
   }
 
@@ -115,11 +125,15 @@ fn finish_join(join: Join, conditions: [Expr], outputs: [Expr]) -> Plan {
       join.right,
       all_inlined(conditions, join.right_alone()),
       all_inlined(outputs, join.right_alone()),
+      doubted,
     )
   }
 
   if join.left.has_no_rows() or join.right.has_no_rows() { return plans.no_rows(outputs.size) }
-  if recombining.join_as_one(join, conditions, outputs) is some(single) { return simplify(single) }
+  if recombining.join_as_one(join, conditions, outputs, doubted) is some(single) {
+    return simplify(single, doubted)
+  }
+
   with_defaults_lifted(join, conditions, outputs)
 }
 
