@@ -27,10 +27,30 @@ pub fn tables_of(schema: Schema) -> List<Table> {
   table_names.words().filter_map(name => schema.find(name))
 }
 
-// It starts with two tables, which take the first two steps.
+// The key columns of a table, which may have none.
+const keys: List<Text> = [
+  "id int key",
+  "id int key",
+  "id text key",
+  "id int key, k text key",
+  "k bool key, id int key",
+  "id int",
+]
+
+// The key may be anywhere among the other columns.
+fn Inventor.creation(edit self, name: Str, key: Str, others: Str) -> Text {
+  var columns = others.split(',').map(column => Text(column))
+  columns.insert(@below(columns.size + 1), key)
+  "create table {name} ({columns.join(",")})"
+}
+
+// It starts with two tables, which take the first two steps. Most often their keys are alike, so
+// that they can be merged.
 pub fn Inventor.history(edit self, step_count: Int, may_discard: Bool) -> History {
-  var text =
-    "create table t (id int key, a int, b text, c int); create table u (id int key, d int, e text);"
+  key = @pick(keys)
+  other_key = if @below(4) == 0 { @pick(keys) } else { key }
+  other_columns = @pick(["d int,e text", "d bool,e text", "c bool,b text,a int"])
+  var text = "{@creation("t", key, "a int,b text,c bool")}; {@creation("u", other_key, other_columns)};"
   var history = histories.parse(text)
   while history.latest() < step_count {
     longer = "{text}\n{@steps(history.schema(history.latest()), may_discard)};"
@@ -45,7 +65,9 @@ pub fn Inventor.history(edit self, step_count: Int, may_discard: Bool) -> Histor
 fn Inventor.steps(edit self, schema: Schema, may_discard: Bool) -> Text {
   (other, fresh) = (@word(table_names), @word(column_names))
   tables = tables_of(schema)
-  if tables.is_empty() { return "create table t (id int key, a int)" }
+  kind = @pick(Type.all)
+  creation = @creation(other, @pick(keys), "{fresh} {kind.name}")
+  if tables.is_empty() { return creation }
   chosen = @pick(tables)
   (name, column) = (chosen.name, @pick(chosen.columns))
   marking = if may_discard and @below(2) == 0 { "" } else { "marking {fresh}" }
@@ -55,8 +77,8 @@ fn Inventor.steps(edit self, schema: Schema, may_discard: Bool) -> Text {
   match @below(if may_discard { 14 } else { 11 }) {
     0 => "rename column {name}.{column.name} to {fresh}"
     1 => "rename table {name} to {other}"
-    2 => "add column {name}.{fresh} int default {@literal(:int)}"
-    3 => "create table {other} (id int key, {fresh} text)"
+    2 => "add column {name}.{fresh} {kind.name} default {@literal(kind)}"
+    3 => creation
     4 => split_rows
     5 => split_columns
     6 | 7 => "merge rows of {other} into {name} {marking}"
@@ -79,8 +101,12 @@ pub fn Inventor.rows(edit self, target: Table) -> Text {
   for _ in 0..=@below(2) {
     cells = target.columns.map(column => {
       literal = @literal(column.kind)
-      if column.is_key and column.kind is :int {
-        "{@below(6)}"
+      if column.is_key {
+        @word(match column.kind {
+          :int => "0 1 2 3 4"
+          :text => "t u v both"
+          :bool => "true false"
+        })
       } else if literal == "null" {
         ""
       } else {
@@ -103,7 +129,7 @@ fn Inventor.literal(edit self, kind: Type) -> Text {
 }
 
 fn Inventor.expression(edit self, kind: Type, columns: [Named], depth: Int) -> Text {
-  if kind is :bool { return @condition(columns, depth) }
+  if kind is :bool and depth > 0 and @below(2) == 0 { return @condition(columns, depth - 1) }
   fitting = columns.filter(column => column.kind == kind)
   if fitting.is_empty() or @below(5) == 0 { return @literal(kind) }
   column = @pick(fitting)
@@ -112,15 +138,16 @@ fn Inventor.expression(edit self, kind: Type, columns: [Named], depth: Int) -> T
   other = @expression(kind, columns, depth - 1)
   match @below(6) {
     0 => "coalesce({name}, {other})"
-    1 => "({name} {if kind is :int { @word("+ * /") } else { "||" }} {other})"
+    1 => "({name} {@word(match kind { :int => "+ * /"; :text => "||"; :bool => "and or" })} {other})"
     2 => "case when {@condition(columns, depth - 1)} then {name} else {other} end"
     else => name
   }
 }
 
 fn Inventor.condition(edit self, columns: [Named], depth: Int) -> Text {
-  kind = @pick([Type.int, Type.int, Type.text])
+  kind = @pick([Type.int, Type.int, Type.int, Type.text, Type.text, Type.bool])
   left = @expression(kind, columns, depth)
+  if kind is :bool and @below(2) == 0 { return left }
   match @below(if depth > 0 { 8 } else { 5 }) {
     0 => "({left} is {@word("null not_null").replace("_", " ")})"
     1 => "({left} in ({@literal(kind)}, {@literal(kind)}))"
@@ -131,19 +158,33 @@ fn Inventor.condition(edit self, columns: [Named], depth: Int) -> Text {
   }
 }
 
+// The condition that x0's key is the other table's, if they can be compared.
+fn same_key(first: Table, other: Table, alias: Str) -> Text? {
+  left = first.columns.filter(column => column.is_key)
+  right = other.columns.filter(column => column.is_key)
+  if left.is_empty() or left.map(column => column.kind) != right.map(column => column.kind) {
+    return none
+  }
+
+  List.filled_by(left.size, at => "x0.{left[at].name} = {alias}.{right[at].name}").join(" and ")
+}
+
 // Returns none if there are no tables at that version.
 pub fn Inventor.report(edit self, history: History, version: Size) -> Text? {
   tables = tables_of(history.schema(version))
   if tables.is_empty() { return none }
   var from = ""
   var columns: List<Named> = [Named { table_name: "", name: syntax.site_column, kind: :text }]
+  first = @pick(tables)
   for at in 0..=@pick([0, 0, 1, 1, 2]) {
-    chosen = @pick(tables)
+    chosen = if at == 0 or @below(3) == 0 { first } else { @pick(tables) }
     columns.append(chosen.scope("x{at}").columns)
     from = if at == 0 {
       "{chosen.name} x0"
     } else {
-      on = if @below(2) == 0 {
+      on = if @below(3) == 0 and same_key(first, chosen, "x{at}") is some(on_key) {
+        on_key
+      } else if @below(2) == 0 {
         "{@expression(:int, columns, 0)} = {@expression(:int, columns, 1)}"
       } else {
         @condition(columns, 1)
@@ -156,7 +197,7 @@ pub fn Inventor.report(edit self, history: History, version: Size) -> Text? {
   items = match @below(4) {
     0 => "*"
     1 => "count(*)"
-    else => "{@expression(:int, columns, 1)}, {@expression(@pick(Type.all), columns, 1)}"
+    else => "{@expression(:int, columns, 1)}, {@expression(@pick(Type.all), columns, 2)}"
   }
 
   filter = if @below(2) == 0 { "" } else { " where {@condition(columns, 1)}" }
