@@ -7,26 +7,24 @@ import ./histories { Change, History }
 import ./inventor { Inventor, site_name }
 import ./reports { Report }
 import ./rewriter
-import ./sites
+import ./sites { Site }
 import ./tokens { Mistake }
+import ./values { Row }
 
 with Fs, Disk, FileInfo, FileControl = FakeDisk.new()
 
 type Outcome = rows(Text) | refused(step: Size)
 
-fn outcome(report: Report, history: History) -> Outcome {
+fn rows_for(report: Report, history: History) -> List<Row> {
   site = sites.open("s")
-  plan = rewriter.rewrite(
-    report,
-    history,
-    site_name,
-    site.version(),
-    keys => execution.run(keys, site),
-  ) catch rewriter.Refusal(e) {
-    return :refused(e.step)
-  }
+  plan =
+    rewriter.rewrite(report, history, site_name, site.version(), keys => execution.run(keys, site))
+  execution.run(plan, site)
+}
 
-  :rows(shown(execution.run(plan, site)))
+fn outcome(report: Report, history: History) -> Outcome {
+  rows = rows_for(report, history) catch rewriter.Refusal(e) { return :refused(e.step) }
+  :rows(shown(rows))
 }
 
 // Makes a site that has been given rows at each version up to this one.
@@ -34,12 +32,14 @@ fn make_site(edit made_up: Inventor, history: History, last: Size) {
   sites.create("s")
   for version in 2..=last {
     migrate_to("s", history, version)
-    for target in inventor.tables_of(history.schema(version)) {
-      for _ in 0..if version == 2 { 4 } else { 1 } {
-        // A load whose key is taken adds nothing.
-        load_into("s", history, target.name, made_up.rows(target)) catch Mistake(_) {}
-      }
-    }
+    for _ in 0..if version == 2 { 4 } else { 1 } { load_each_table(edit made_up, history, version) }
+  }
+}
+
+fn load_each_table(edit made_up: Inventor, history: History, version: Size) {
+  for target in inventor.tables_of(history.schema(version)) {
+    // A load whose key is taken adds nothing.
+    load_into("s", history, target.name, made_up.rows(target)) catch Mistake(_) {}
   }
 }
 
@@ -84,6 +84,61 @@ test "a site gives a report the same rows at every version, unless a later step 
       if report.version == version {
         expect first_outcomes[at]
           == :rows(shown(execution.run(report.plan(site_name), sites.open("s"))))
+      }
+    }
+  }
+}
+
+// Makes a site that's really at this version, whose tables have the rows that `select *` sees in
+// them at the newer site. Returns none if that's refused for any of the report's tables.
+fn as_seen_by(report: Report, history: History) -> Site? {
+  io.remove_tree("older")
+  sites.create("older")
+  var writer = sites.open_to_change("older")
+  for seen in [report.first] + report.joins.map(joined => joined.right) {
+    whole = reports.parse("at version {report.version} select * from {seen.name}", history)
+    rows = rows_for(whole, history) catch rewriter.Refusal(_) { return none }
+    segments = writer.write_rows(seen.kinds(), rows)
+    writer.put_table(seen.name, segments)
+  }
+
+  writer.commit()
+  sites.open("older")
+}
+
+test "rows that are loaded later look the same to every older report, and after every step" (
+  seed: u64,
+  may_discard: Bool,
+) {
+  var made_up = Inventor.new(seed)
+  history = made_up.history(4 + made_up.below(5), may_discard)
+  start = Size(2 + made_up.below(history.latest() - 2))
+  make_site(edit made_up, history, start)
+  Log.line("from version {start} of {history.steps.map(step => step.sql)}")
+
+  var texts = List<Text>()
+  for _ in 0..8 {
+    if made_up.report(history, start) is some(text) { texts.push(text) }
+  }
+
+  asked = texts.map(text => reports.parse(text, history))
+  for version in start + 1..=history.latest() {
+    earlier = asked.map(report => outcome(report, history))
+    migrate_to("s", history, version)
+    for at, report in asked {
+      Log.line("on migrating to version {version}: {texts[at]}")
+      match outcome(report, history) {
+        :refused(step) =>
+          expect start < step <= version and discards(history.steps[step - 1].change)
+        :rows(rows) => expect earlier[at] is :refused(_) or earlier[at] == :rows(rows)
+      }
+    }
+
+    load_each_table(edit made_up, history, version)
+    for at, report in asked {
+      Log.line("on loading at version {version}: {texts[at]}")
+      if outcome(report, history) is :rows(rows) and as_seen_by(report, history) is some(older) {
+        expect rows == shown(execution.run(report.plan(site_name), older))
       }
     }
   }
@@ -154,17 +209,49 @@ test "a report that's too large to move still gets its answer, or its refusal" {
   expect outcome(reports.parse(report + " + b", history), history) == :refused(3)
 }
 
-// Migrates a site that has the row (1, 10) through these steps, then loads `later` into t and
-// asks a report.
-fn after_loading(steps: Str, later: Str, report: Str) -> Outcome {
+// Migrates a site whose table t has the row (1, 10) through these steps, then loads `later` into
+// `target` and asks a report.
+fn after_loading(steps: Str, later: Str, report: Str, target: Str = "t") -> Outcome {
   history = histories.parse("create table t (id int key, a int); {steps}")
   io.remove_tree("s")
   sites.create("s")
   migrate_to("s", history, 1)
   load_into("s", history, "t", "id,a\n1,10\n")
   migrate_to("s", history, history.latest())
-  load_into("s", history, "t", later)
+  load_into("s", history, target, later)
   outcome(reports.parse(report, history), history)
+}
+
+const all_of_t = "at version 1 select * from t"
+
+test "a row that's loaded after a split by rows appears, even if it's in the wrong half" {
+  steps = "split rows of t into u where a > 50;"
+  expect after_loading(steps, "id,a\n2,99\n", all_of_t) == :rows("1,10 2,99")
+  expect after_loading(steps, "id,a\n1,20\n", all_of_t, "u") == :rows("1,10 1,20")
+  expect after_loading(steps, "id,a\n2,20\n", all_of_t + " where a < 50", "u") == :rows("1,10 2,20")
+}
+
+test "a row that's loaded into one half of a split by columns is padded with nulls" {
+  steps = "set default t.a = 7; split columns (a) of t into u;"
+  report = "at version 2 select * from t"
+  expect after_loading(steps, "id\n2\n", report) == :rows("1,10 2,null")
+  expect after_loading(steps, "id,a\n2,20\n", report, "u") == :rows("1,10 2,20")
+}
+
+test "a row that's loaded after a merge by rows is the absorbed table's only if it's marked so" {
+  steps = "create table u (a int, id int); merge rows of u into t marking m;"
+  later = "id,m\n2,t\n3,u\n4,other\n5,\n"
+  expect after_loading(steps, later, "at version 2 select id from t") == :rows("1 2 4 5")
+  expect after_loading(steps, later, "at version 2 select id from u") == :rows("3")
+  expect after_loading(steps, "id\n2\n", "at version 2 select id from t") == :rows("1 2")
+}
+
+test "a row that's loaded after a merge by columns is in each table that its marker allows" {
+  steps = "create table u (b int, u_id int key); merge columns of u into t marking m;"
+  later = "id,m\n2,t\n3,u\n4,both\n5,other\n6,\n"
+  expect after_loading(steps, later, "at version 2 select id from t") == :rows("1 2 4 5 6")
+  expect after_loading(steps, later, "at version 2 select u_id from u") == :rows("3 4 5 6")
+  expect after_loading(steps, "id,b\n2,8\n", "at version 2 select * from u") == :rows("8,2")
 }
 
 const self_join = "at version 1 select p.a, q.a from t p full join t q on p.id = q.id"
@@ -201,6 +288,6 @@ test "a full join of two merged tables is answered for as long as their key hold
 
 test "a split that a merge has undone doesn't mix up two rows that have one key" {
   steps = each(undone_split, undone_split.replace("into t;", "into t marking m;")) + moved_out
-  expect after_loading(steps, "id,a\n1,20\n", "at version 1 select * from t") == :rows("1,10 1,20")
+  expect after_loading(steps, "id,a\n1,20\n", all_of_t) == :rows("1,10 1,20")
   expect after_loading(steps, "id,a\n1,20\n", self_join) == :rows("10,10 10,20 20,10 20,20")
 }

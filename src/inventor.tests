@@ -50,7 +50,8 @@ pub fn Inventor.history(edit self, step_count: Int, may_discard: Bool) -> Histor
   key = @pick(keys)
   other_key = if @below(4) == 0 { @pick(keys) } else { key }
   other_columns = @pick(["d int,e text", "d bool,e text", "c bool,b text,a int"])
-  var text = "{@creation("t", key, "a int,b text,c bool")}; {@creation("u", other_key, other_columns)};"
+  var text =
+    "{@creation("t", key, "a int,b text,c bool")}; {@creation("u", other_key, other_columns)};"
   var history = histories.parse(text)
   while history.latest() < step_count {
     longer = "{text}\n{@steps(history.schema(history.latest()), may_discard)};"
@@ -138,7 +139,8 @@ fn Inventor.expression(edit self, kind: Type, columns: [Named], depth: Int) -> T
   other = @expression(kind, columns, depth - 1)
   match @below(6) {
     0 => "coalesce({name}, {other})"
-    1 => "({name} {@word(match kind { :int => "+ * /"; :text => "||"; :bool => "and or" })} {other})"
+    1 =>
+      "({name} {@word(match kind { :int => "+ * /"; :text => "||"; :bool => "and or" })} {other})"
     2 => "case when {@condition(columns, depth - 1)} then {name} else {other} end"
     else => name
   }
