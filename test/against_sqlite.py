@@ -4,6 +4,8 @@
 The model really moves each site's rows to the report's version, and SQLite runs the report there.
 Moving back over a step that discarded something, it invents what was lost. So if the program
 answers for that site, its answer has to be right whatever was invented.
+
+To try other seeds, run it in an empty folder as `PROGRAM=... against_sqlite.py FIRST END`.
 """
 import copy
 import csv
@@ -17,18 +19,24 @@ import subprocess
 import sys
 
 PROGRAM = os.environ["PROGRAM"]
-VALUES = {"int": [0, 1, 2, -3, None], "text": ["x", "y", "t1", "both", None]}
+VALUES = {"int": [0, 1, 2, -3, None], "text": ["x", "y", "t1", "both", None], "bool": [True, False, None]}
+KEYS = [{"id": "int"}, {"id": "int"}, {"id": "text"}, {"id": "int", "k": "text"}, {"k": "bool", "id": "int"}, {}]
 SITES = ["x", "y", "t1"]  # These are among the values, so that a condition on site() can go either way.
 numbers = itertools.count(10)
 
 
 class Table:
-    def __init__(self, types, key, rows=()):
-        self.types, self.key, self.rows = dict(types), list(key), [dict(row) for row in rows]
+    """A table that was moved back over a merge by columns names that `merge`, and numbers its rows in "#"."""
+
+    def __init__(self, types, key, rows=(), merge=None):
+        self.types, self.key, self.rows, self.merge = dict(types), list(key), [dict(row) for row in rows], merge
 
     def only(self, columns):
-        rows = [{name: row[name] for name in columns} for row in self.rows]
-        return Table({name: self.types[name] for name in columns}, self.key, rows)
+        rows = [{name: row[name] for name in [*columns, *["#"] * bool(self.merge)]} for row in self.rows]
+        return Table({name: self.types[name] for name in columns}, self.key, rows, self.merge)
+
+    def key_of(self, row):
+        return tuple(row[column] for column in self.key)
 
     def add(self, column, kind, value_for):
         self.types[column] = kind
@@ -41,7 +49,11 @@ class Table:
 
 
 def literal(value):
-    return "null" if value is None else repr(value)
+    return "null" if value is None else repr(value).lower()
+
+
+def cell_text(value):
+    return "" if value is None else str(value).lower()
 
 
 def sqlite_with(tables, site=None):
@@ -56,19 +68,40 @@ def sqlite_with(tables, site=None):
 
 
 def paired(own, part, marker=None, names=None):
-    rows = {}
-    for table, label in zip([own, part], names or [None, None]):
-        for row in table.rows:
-            key = tuple(row[column] for column in table.key)
-            mark = {marker: "both" if key in rows else label} if marker else {}
-            rows.setdefault(key, dict.fromkeys([*own.types, *part.types])).update(row, **mark)
-    types = {**own.types, **part.types, **({marker: "text"} if marker else {})}
-    return Table(types, own.key, rows.values())
+    """The full join of two tables on their keys. But halves that are stored in one row stay together."""
+    merge = own.merge if own.merge == part.merge else None
+
+    def is_pair(a, b):
+        return a["#"] == b["#"] if merge else own.key_of(a) == part.key_of(b) and None not in own.key_of(a)
+
+    def joined(a, b):
+        row = {**dict.fromkeys(types), **(a or dict(zip(own.key, part.key_of(b))))}
+        row.update({column: b[column] for column in [*added, *["#"] * bool(merge)] if b})
+        return {**row, marker: "both" if a and b else names[0] if a else names[1]} if marker else row
+
+    added = {column: kind for column, kind in part.types.items() if column not in part.key}
+    types = {**own.types, **added, **({marker: "text"} if marker else {})}
+    rows = [joined(a, b) for a in own.rows for b in [b for b in part.rows if is_pair(a, b)] or [None]]
+    rows += [joined(None, b) for b in part.rows if not any(is_pair(a, b) for a in own.rows)]
+    return Table(types, own.key, rows, merge)
+
+
+def invent_table(name, key):
+    """Returns a table with this key, somewhere among its other columns, and the step that creates it."""
+    others = [(f"c{next(numbers)}", kind) for kind in ["int", random.choice(["text", "text", "bool"])]]
+    at = random.randrange(3)
+    table = Table([*others[:at], *key.items(), *others[at:]], key)
+    columns = ", ".join(f"{column} {kind}{' key' * (column in key)}" for column, kind in table.types.items())
+    return table, f"create table {name} ({columns})"
+
+
+def key_types(table):
+    return [table.types[column] for column in table.key]
 
 
 def invent_step(tables):
     """Returns a step's text, whether it discards anything, and how to do and undo it."""
-    name, other = random.choice(list(tables)), random.choice(list(tables))
+    name, other = random.choice(list(tables)), random.choice([*tables, list(tables)[-1]])
     table, part = copy.deepcopy(tables[name]), copy.deepcopy(tables[other])
     fresh, new_table = f"c{next(numbers)}", f"t{next(numbers)}"
     column = random.choice(list(table.types))
@@ -76,7 +109,7 @@ def invent_step(tables):
     value = random.choice(VALUES[kind])
     marker = random.choice([fresh, None])
     marking = f" marking {marker}" if marker else ""
-    choice = random.randrange(10)
+    choice = random.choice([*range(17), 4, 5])
 
     def rename(db, old, new):
         db[name].key = [new if each == old else each for each in db[name].key]
@@ -100,13 +133,14 @@ def invent_step(tables):
     def merge_rows(db):
         for label in [name, other] if marker else []:
             db[label].add(marker, "text", lambda _: label)
-        db[name].key = table.key + [marker] if marker and table.key and table.key == part.key else []
+        db[name].key = table.key + [marker] if marker and table.key and set(table.key) == set(part.key) else []
         db[name].rows += db.pop(other).rows
 
     def unmerge_rows(db):
         rows = db[name].rows
         moved = [row[marker] == other if marker else random.random() < 0.5 for row in rows]
-        unmerge(db, [not is_moved for is_moved in moved], moved)
+        db[other] = Table(part.types, part.key, itertools.compress(rows, moved)).only(part.types)
+        db[name] = Table(table.types, table.key, [row for row, is_moved in zip(rows, moved) if not is_moved]).only(table.types)
 
     def unmerge_columns(db):
         rows = db[name].rows
@@ -120,34 +154,48 @@ def invent_step(tables):
         return any(row[each] is not None for each in side.types if each not in side.key)
 
     def unmerge(db, in_own, in_part):
-        rows = db[name].rows
+        merged = db[name]
+        if not merged.merge:
+            merged.merge = next(numbers)
+            for number, row in enumerate(merged.rows):
+                row["#"] = number
         for label, side, present in [(name, table, in_own), (other, part, in_part)]:
-            db[label] = Table(side.types, side.key, itertools.compress(rows, present)).only(side.types)
+            rows = [{**row, **dict(zip(side.key, table.key_of(row)))} for row in itertools.compress(merged.rows, present)]
+            db[label] = Table(side.types, side.key, rows, merged.merge).only(side.types)
 
-    if choice == 0 and column != "id":
+    if choice == 0:
         return (f"rename column {name}.{column} to {fresh}", False,
                 lambda db: rename(db, column, fresh), lambda db: rename(db, fresh, column))
     if choice == 1:
         return (f"add column {name}.{fresh} {kind} default {literal(value)}", False,
                 lambda db: db[name].add(fresh, kind, lambda _: value), lambda db: db[name].drop(fresh))
-    if choice == 2 and column != "id" and column not in table.key:
+    if choice == 2 and column not in table.key and len(table.types) > 1:
         return (f"drop column {name}.{column}", True, lambda db: db[name].drop(column),
                 lambda db: db[name].add(column, kind, lambda _: random.choice(VALUES[kind])))
-    if choice == 3 and column != "id" and column not in table.key:
+    if choice == 3 and column not in table.key:
         return (f"set default {name}.{column} = {literal(value)}", True,
                 lambda db: replace_cells(db, lambda cell: value if cell is None else cell),
                 lambda db: replace_cells(db, lambda cell: random.choice([cell, None]) if cell == value else cell))
     if choice == 4:
         moves = condition(table.types, 1)
         return (f"split rows of {name} into {new_table} where {moves}", False,
-                split_rows, lambda db: db[name].rows.extend(db.pop(new_table).rows))
+                split_rows, lambda db: db.update({name: Table(table.types, table.key, db[name].rows + db.pop(new_table).rows)}))
     if choice == 5 and table.key and column not in table.key:
         return (f"split columns ({column}) of {name} into {new_table}", False,
                 split_columns, lambda db: db.update({name: paired(db[name], db.pop(new_table))}))
-    if choice in (6, 7) and name != other and table.types == part.types:
+    if choice == 6 and random.random() < 0.5:
+        return (f"rename table {name} to {new_table}", False,
+                lambda db: db.update({new_table: db.pop(name)}), lambda db: db.update({name: db.pop(new_table)}))
+    if choice == 7 and random.random() < 0.5:
+        created, text = invent_table(new_table, random.choice(KEYS))
+        return text, False, lambda db: db.update({new_table: copy.deepcopy(created)}), lambda db: db.pop(new_table)
+    if choice == 8 and len(tables) > 1 and random.random() < 0.3:
+        return (f"drop table {name}", True, lambda db: db.pop(name),
+                lambda db: db.update({name: Table(table.types, table.key, invent_rows(table, 2))}))
+    if choice in range(9, 14) and name != other and table.types == part.types:
         return f"merge rows of {other} into {name}{marking}", not marker, merge_rows, unmerge_rows
-    if choice in (8, 9) and name != other and table.key == part.key == ["id"] \
-            and set(table.types) & set(part.types) == {"id"}:
+    if choice in range(14, 17) and name != other and table.key and key_types(table) == key_types(part) \
+            and set(table.types) & set(part.types) <= set(part.key):
         return (f"merge columns of {other} into {name}{marking}", not marker,
                 lambda db: db.update({name: paired(db[name], db.pop(other), marker, [name, other])}),
                 unmerge_columns)
@@ -162,7 +210,7 @@ def expression(types, kind, depth):
     if depth == 0 or random.random() < 0.5:
         return name
     other = random.choice([expression(types, kind, depth - 1), literal(random.choice(VALUES[kind]))])
-    operator = random.choice("+-*/%") if kind == "int" else "||"
+    operator = random.choice({"int": "+-*/%", "text": ["||"], "bool": ["and", "or"]}[kind])
     return random.choice([f"coalesce({name}, {other})", f"({name} {operator} {other})",
                           f"case when {condition(types, depth - 1)} then {name} else {other} end"])
 
@@ -173,20 +221,25 @@ def condition(types, depth):
                f"{random.choice(['and', 'or'])} {condition(types, depth - 1)}"
     kind = random.choice(list(types.values()))
     left, a, b = expression(types, kind, depth), *map(literal, random.choices(VALUES[kind], k=2))
+    if kind == "bool" and random.random() < 0.5:
+        return left
     return random.choice([f"{left} is null", f"{left} is not null", f"{left} in ({a}, {b})", f"{left} not in ({a})",
                           f"{left} = {a}", f"{left} <> {a}", f"{left} >= {expression(types, kind, 0)}"])
 
 
 def invent_report(tables):
     """Returns the report, the part of it that runs on one site, and the part that combines them."""
-    types, source = {"site()": "text"}, ""
+    types, source, first = {"site()": "text"}, "", random.choice(list(tables))
     for alias in "pqr"[:random.choice([1, 1, 2, 2, 3])]:
-        name = random.choice(list(tables))
+        name = random.choice([first, *tables]) if source else first
         types.update({f"{alias}.{column}": kind for column, kind in tables[name].types.items()})
-        on = random.choice([f"p.id = {alias}.id", condition(types, 1)])
+        on_key = " and ".join(f"p.{a} = {alias}.{b}" for a, b in zip(tables[first].key, tables[name].key))
+        is_alike = key_types(tables[first]) == key_types(tables[name])
+        on = on_key if on_key and is_alike and random.random() < 0.6 else condition(types, 1)
         source += f" {random.choice(['inner', 'left', 'full'])} join {name} {alias} on [{on}]" if source else f"{name} p"
     source += random.choice(["", f" where {condition(types, 1)}"])
-    k, n = expression(types, random.choice(["int", "text"]), 1), expression(types, "int", 1)
+    kind = random.choice(list(VALUES))
+    k, n = expression(types, kind, 1), expression(types, "int", 1)
     shape = random.choice([
         "select {k}, {n} from {source} order by 1, 2",
         "select distinct {k}, {n} from {source} order by 2 desc, 1 limit 4",
@@ -197,9 +250,11 @@ def invent_report(tables):
     ])
     # SQLite 3.40 drops a full join's rows if an earlier join's condition is a false constant. So its
     # copy of each condition is made to depend on a row, without changing its value.
-    for_sqlite = source.replace("[", "coalesce(").replace("]", ", p.id + null)")
+    for_sqlite = source.replace("[", "coalesce(").replace("]", ", p.rowid + null)")
+    # SQLite has no bools, but these words sort as they do.
+    sqlite_k = f"case {k} when 1 then 'true' when 0 then 'false' end" if kind == "bool" else k
     return (shape.format(k=k, n=n, site="site()", source=source.replace("[", "").replace("]", "")),
-            f"select {k}, {n} from {for_sqlite}", shape.format(k="k", n="n", site="site", source="combined"))
+            f"select {sqlite_k}, {n} from {for_sqlite}", shape.format(k="k", n="n", site="site", source="combined"))
 
 
 def run(*arguments, text=""):
@@ -211,21 +266,30 @@ def succeed(*arguments, text=""):
     assert result.returncode == 0, (arguments, text, result.stderr)
 
 
-def load(site, name, table, ids):
-    def cell(column):
-        return random.choice([each for each in VALUES[table.types[column]] if each or column not in table.key])
+def invent_rows(table, count, markers=()):
+    """Returns up to this many rows whose keys the table doesn't have, though another may."""
+    rows, taken = [], {table.key_of(row) for row in table.rows}
+    for _ in range(count):
+        row = {column: random.choice(VALUES[kind] + 2 * dict(markers).get(column, [])) for column, kind in table.types.items()}
+        if not table.key or not (None in table.key_of(row) or table.key_of(row) in taken):
+            rows.append(row)
+            taken.add(table.key_of(row))
+    return rows
 
-    rows = [{column: id if column == "id" else cell(column) for column in table.types} for id in ids]
-    lines = [",".join("" if value is None else str(value) for value in row.values()) for row in rows]
+
+def load(site, name, table, count, markers):
+    rows = invent_rows(table, count, markers)
+    lines = [",".join(map(cell_text, row.values())) for row in rows]
     succeed("load", "history", site, name, "-", text="\n".join([",".join(table.types), *lines, ""]))
     table.rows += rows
 
 
 def check(seed, counts):
     random.seed(seed)
-    schemas = {2: {"t1": Table({"id": "int", "a": "int", "b": "text"}, ["id"]),
-                   "t2": Table({"id": "int", "c": "int", "d": "text"}, ["id"])}}
-    texts = ["create table t1 (id int key, a int, b text)", "create table t2 (id int key, c int, d text)"]
+    key = random.choice(KEYS)
+    created = {"t1": invent_table("t1", key), "t2": invent_table("t2", random.choice([key, key, random.choice(KEYS)]))}
+    schemas = {2: {name: table for name, (table, _) in created.items()}}
+    texts = [text for _, text in created.values()]
     discards, up, down, latest = {}, {}, {}, random.randint(4, 11)
     for version in range(3, latest + 1):
         schemas[version] = copy.deepcopy(schemas[version - 1])
@@ -235,7 +299,9 @@ def check(seed, counts):
     with open("history", "w") as file:
         file.write("".join(f"{text};\n" for text in texts))
 
-    # Each site gets rows at the start, and some with new keys at every version that it reaches.
+    # Each site gets rows at the start, and some more at every version that it reaches. A marker may name
+    # either of its tables, or neither.
+    markers = {marker: [*names] for *names, marker in re.findall(r"of (\w+) into (\w+) marking (\w+)", ";".join(texts))}
     sites = {}
     for site in SITES:
         shutil.rmtree(site, ignore_errors=True)
@@ -245,8 +311,8 @@ def check(seed, counts):
             succeed("migrate", "history", site, "--to", str(version))
             if version > 2:
                 up[version](db)
-            for name in db if version == 2 else [random.choice(list(db))]:
-                load(site, name, db[name], random.sample(range(7), 5) if version == 2 else [next(numbers)])
+            for name in db if version == 2 else random.sample(list(db), min(2, len(db))):
+                load(site, name, db[name], 6 if version == 2 else 2, markers)
         sites[site] = (last, db)
 
     for _ in range(40):
@@ -268,10 +334,13 @@ def check(seed, counts):
                 up[step](db)
             for step in range(last, version, -1):
                 down[step](db)
+            for keys in [[*map(table.key_of, table.rows)] for table in db.values() if table.key]:
+                counts["repeated key"] += len(set(keys)) < len(keys)
+                counts["null key"] += any(None in key for key in keys)
             combined.rows += [{"k": k, "n": n, "site": site} for k, n in sqlite_with(db, site).execute(at_site)]
 
         rows = sqlite_with({"combined": combined}).execute(combining) if len(refused) < len(sites) else []
-        expected = [["" if cell is None else str(cell) for cell in row] for row in rows]
+        expected = [[cell_text(cell) for cell in row] for row in rows]
         assert list(csv.reader(result.stdout.splitlines()))[1:] == expected, (*context, expected)
 
         # A site's share is what it gives when it's asked alone.
@@ -282,8 +351,8 @@ def check(seed, counts):
             assert alone.returncode == (3 if site in refused else 0), (*context, alone)
 
 
-counts = {"not newer": 0, "newer": 0, "refused": 0}
-for seed in range(int(sys.argv[1]) if sys.argv[1:] else 40):
+counts = {"not newer": 0, "newer": 0, "refused": 0, "repeated key": 0, "null key": 0}
+for seed in range(*map(int, sys.argv[1:] or [100])):
     check(seed, counts)
 print(counts)
-assert counts["newer"] > counts["refused"] > 0, counts
+assert counts["newer"] > counts["refused"] and all(counts.values()), counts
