@@ -144,7 +144,8 @@ fn query(history: History, report_file: cli.FileOrDash, folders: [cli.File]) -> 
   claim if succeeds and rows_from failed { result == unanswered }
 
   report = read_report(report_file, history)
-  var combiner = Combiner.new(report.summary), answered = List<cli.File>()
+  refuse_repeats(folders)
+  var combiner = Combiner.new(report.summary), answered = 0
   for folder in folders {
     // A site's rows are only added once it has given all of them.
     rows = rows_from(folder, report, history) catch e {
@@ -152,20 +153,23 @@ fn query(history: History, report_file: cli.FileOrDash, folders: [cli.File]) -> 
       continue
     }
 
-    refuse_repeat(folder, answered)
     combiner.add(rows)
-    answered.push(folder)
+    answered += 1
   }
 
   io.write_stdout(combining.to_csv(report.summary.headers, combiner.finish()))
-  if answered.size == folders.size { 0 } else { unanswered }
+  if answered == folders.size { 0 } else { unanswered }
 }
 
 // A site that's listed twice would be counted twice.
-fn refuse_repeat(folder: cli.File, answered: [cli.File]) {
-  for earlier in answered {
-    if io.is_same_file(earlier.path(), folder.path()) {
-      fail mistake("{earlier.text()} and {folder.text()} are the same site")
+fn refuse_repeats(folders: [cli.File]) {
+  for at, folder in folders {
+    for earlier in folders[..at] {
+      // A folder that can't be looked at is left to be named as unable to answer.
+      is_repeat = io.is_same_file(earlier.path(), folder.path()) catch io.Error(_) { false }
+      if is_repeat {
+        fail mistake("{earlier.text()} and {folder.text()} are the same site")
+      }
     }
   }
 }

@@ -147,6 +147,8 @@ test "a wrong report or list of sites gives no rows at all" with scenarios {
     make_two_sites()
     expect ask("select fax from customers") == failure("-: there is no column fax")
     expect ask("select 1 from customers", "v1 v4 ./v1") == failure("v1 and ./v1 are the same site")
+    expect ask("at version 2 select fax from customers", "v4 v1 v4")
+      == failure("v4 and v4 are the same site")
   })
 }
 
