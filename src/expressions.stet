@@ -60,12 +60,18 @@ pub fn Binary.symbol(self) -> Text {
   }
 }
 
-// What an expression's value is, for claims.
+// For claims about every row, however wide.
+pub spec data AnyRow { cells: List<Value> }
+
+pub spec fn cell(row: [Value], at: Size) -> Value { row.get(at) else :null }
+
+// What an expression's value is, for claims. A row that was merged by columns was in each table,
+// unless its past says otherwise.
 pub spec fn meaning(expr: Expr, row: [Value], past: Past) -> Value {
   match expr {
     :constant(value) => value
-    :column(at) => row.get(at) else :null
-    :lost(loss) => past.get(loss) else :null
+    :column(at) => cell(row, at)
+    :lost(loss) => past.get(loss) else if loss.is_presence { :bool(true) } else { :null }
     :unfilled(filled, default, loss) => {
       value = meaning(filled, row, past)
       if value == default and past.has(loss) { :null } else { value }
@@ -83,6 +89,33 @@ pub spec fn meaning(expr: Expr, row: [Value], past: Past) -> Value {
 
 pub spec fn passes(condition: Expr, row: [Value], past: Past) -> Bool {
   meaning(condition, row, past) is :bool(true)
+}
+
+pub spec fn passes_all(conditions: [Expr], row: [Value], past: Past) -> Bool {
+  every condition in conditions { passes(condition, row, past) }
+}
+
+pub spec fn values_of(exprs: [Expr], row: [Value], past: Past) -> List<Value> {
+  exprs.map(expr => meaning(expr, row, past))
+}
+
+pub spec fn reads(expr: Expr, at: Size) -> Bool {
+  match expr {
+    :constant(_) | :lost(_) => false
+    :column(own) => own == at
+    :unary(_, operand) | :unfilled(operand, _, _) => reads(operand, at)
+    :binary(_, left, right) => reads(left, at) or reads(right, at)
+    :choice(condition, if_true, otherwise) =>
+      reads(condition, at) or reads(if_true, at) or reads(otherwise, at)
+  }
+}
+
+pub proof fn only_read_columns_matter(expr: Expr, a: [Value], b: [Value], past: Past) {
+  require every at: Size {
+    if reads(expr, at) { cell(a, at) == cell(b, at) }
+  }
+
+  claim meaning(expr, a, past) == meaning(expr, b, past)
 }
 
 pub fn Expr.evaluate(self, row: [Value]) -> Value {
@@ -118,6 +151,10 @@ pub fn Expr.size(self) -> Int {
 
 // The columns that any of these expressions reads.
 pub fn columns_in(exprs: [Expr]) -> List<Size> {
+  claim every at: Size {
+    if exprs.any(expr => reads(expr, at)) { result.has(at) }
+  }
+
   Set.of(leaves(exprs).filter_map(leaf => if leaf is :column(at) { some(at) } else { none })).keys()
 }
 
@@ -128,12 +165,20 @@ pub fn losses_in(exprs: [Expr]) -> List<Loss> {
 
 // The parts of these expressions that aren't constants or operators.
 pub fn leaves(exprs: [Expr]) -> List<Expr> {
+  claim every at: Size {
+    if exprs.any(expr => reads(expr, at)) { result.has(:column(at)) }
+  }
+
   var found = List<Expr>()
   for expr in exprs { expr.add_leaves(edit found) }
   found
 }
 
 fn Expr.add_leaves(self, edit found: List<Expr>) {
+  claim every at: Size {
+    if (old found).has(:column(at)) or reads(self, at) { found.has(:column(at)) }
+  }
+
   match self {
     :constant(_) => {}
     :column(_) | :lost(_) => found.push(self)

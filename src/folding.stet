@@ -1,15 +1,14 @@
 // Simplifies expressions. Each function is proved to keep the value that they have on every row,
 // whatever that row has lost.
-import ./expressions { Binary, Expr, Loss, Past, Unary, meaning, passes }
-import ./values { Row, Value }
+import ./expressions {
+  AnyRow, Binary, Expr, Loss, Past, Unary, meaning, passes, passes_all, values_of,
+}
+import ./values { Value }
 
 // Simplifies an expression whose columns are themselves the expressions `inputs`.
 pub fn inlined(expr: Expr, inputs: [Expr]) -> Expr {
-  claim every row: Row, inner: Row, past: Past {
-    if inner.size == inputs.size
-        and (every at, input in inputs { inner[at] == meaning(input, row, past) }) {
-      meaning(result, row, past) == meaning(expr, inner, past)
-    }
+  claim every row: AnyRow, past: Past {
+    meaning(result, row.cells, past) == meaning(expr, values_of(inputs, row.cells, past), past)
   }
 
   match expr {
@@ -25,6 +24,16 @@ pub fn inlined(expr: Expr, inputs: [Expr]) -> Expr {
 }
 
 pub fn all_inlined(exprs: [Expr], inputs: [Expr]) -> List<Expr> {
+  claim result.size == exprs.size
+  claim every row: AnyRow, past: Past {
+    values_of(result, row.cells, past) == values_of(exprs, values_of(inputs, row.cells, past), past)
+  }
+
+  claim every row: AnyRow, past: Past {
+    passes_all(result, row.cells, past)
+      == passes_all(exprs, values_of(inputs, row.cells, past), past)
+  }
+
   exprs.map(expr => inlined(expr, inputs))
 }
 
@@ -34,8 +43,8 @@ fn unfilled(take filled: Expr, default: Value, loss: Loss) -> Expr {
 }
 
 pub fn unary(operator: Unary, take operand: Expr) -> Expr {
-  claim every row: Row, past: Past {
-    meaning(result, row, past) == operator.apply(meaning(old operand, row, past))
+  claim every row: AnyRow, past: Past {
+    meaning(result, row.cells, past) == operator.apply(meaning(old operand, row.cells, past))
   }
 
   if operand is :constant(value) { return :constant(operator.apply(value)) }
@@ -43,9 +52,9 @@ pub fn unary(operator: Unary, take operand: Expr) -> Expr {
 }
 
 pub fn binary(operator: Binary, take left: Expr, take right: Expr) -> Expr {
-  claim every row: Row, past: Past {
-    meaning(result, row, past)
-      == operator.apply(meaning(old left, row, past), meaning(old right, row, past))
+  claim every row: AnyRow, past: Past {
+    meaning(result, row.cells, past)
+      == operator.apply(meaning(old left, row.cells, past), meaning(old right, row.cells, past))
   }
 
   if left is :constant(a) and right is :constant(b) { return :constant(operator.apply(a, b)) }
@@ -75,12 +84,12 @@ pub fn binary(operator: Binary, take left: Expr, take right: Expr) -> Expr {
 }
 
 pub fn choice(take condition: Expr, take if_true: Expr, take otherwise: Expr) -> Expr {
-  claim every row: Row, past: Past {
-    meaning(result, row, past)
-      == if passes(old condition, row, past) {
-        meaning(old if_true, row, past)
+  claim every row: AnyRow, past: Past {
+    meaning(result, row.cells, past)
+      == if passes(old condition, row.cells, past) {
+        meaning(old if_true, row.cells, past)
       } else {
-        meaning(old otherwise, row, past)
+        meaning(old otherwise, row.cells, past)
       }
   }
 
@@ -92,7 +101,9 @@ pub fn choice(take condition: Expr, take if_true: Expr, take otherwise: Expr) ->
 // Simplifies an expression of which all that matters is whether it's true, so null may become
 // false.
 pub fn as_condition(expr: Expr) -> Expr {
-  claim every row: Row, past: Past { passes(result, row, past) == passes(expr, row, past) }
+  claim every row: AnyRow, past: Past {
+    passes(result, row.cells, past) == passes(expr, row.cells, past)
+  }
 
   match expr {
     :constant(value) => :constant(:bool(value is :bool(true)))
@@ -104,9 +115,9 @@ pub fn as_condition(expr: Expr) -> Expr {
 
 // Replaces each `target` in an expression, and simplifies what's around it.
 pub fn replaced(expr: Expr, target: Expr, substitute: Expr) -> Expr {
-  claim every row: Row, past: Past {
-    if meaning(target, row, past) == meaning(substitute, row, past) {
-      meaning(result, row, past) == meaning(expr, row, past)
+  claim every row: AnyRow, past: Past {
+    if meaning(target, row.cells, past) == meaning(substitute, row.cells, past) {
+      meaning(result, row.cells, past) == meaning(expr, row.cells, past)
     }
   }
 
@@ -129,7 +140,7 @@ pub fn replaced(expr: Expr, target: Expr, substitute: Expr) -> Expr {
 // Reads a column as it's stored, wherever it doesn't matter whether its default was once null.
 // That's so in `coalesce(tier, 'basic')`, and in the condition `tier = 'gold'`.
 pub fn trusting_defaults(expr: Expr, is_condition: Bool) -> Expr {
-  claim every row: Row, past: Past { is_equivalent(result, expr, is_condition, row, past) }
+  claim every row: AnyRow, past: Past { is_equivalent(result, expr, is_condition, row.cells, past) }
 
   var trusted = expr
   for leaf in Set.of(expressions.leaves([expr])).keys() {
@@ -140,8 +151,8 @@ pub fn trusting_defaults(expr: Expr, is_condition: Bool) -> Expr {
 }
 
 fn trusting_default(expr: Expr, leaf: Expr, is_condition: Bool) -> Expr? {
-  claim every row: Row, past: Past {
-    if result is some(simpler) { is_equivalent(simpler, expr, is_condition, row, past) }
+  claim every row: AnyRow, past: Past {
+    if result is some(simpler) { is_equivalent(simpler, expr, is_condition, row.cells, past) }
   }
 
   :unfilled(filled, default, _) = leaf else return none
@@ -167,8 +178,8 @@ spec fn is_equivalent(a: Expr, b: Expr, is_condition: Bool, row: [Value], past: 
 
 // Simplifies a list of conditions that all have to be true.
 pub fn tidied(conditions: [Expr]) -> List<Expr> {
-  claim every row: Row, past: Past {
-    passes_all(result, row, past) == passes_all(conditions, row, past)
+  claim every row: AnyRow, past: Past {
+    passes_all(result, row.cells, past) == passes_all(conditions, row.cells, past)
   }
 
   var parts = List<Expr>()
@@ -181,9 +192,9 @@ pub fn tidied(conditions: [Expr]) -> List<Expr> {
 
 // Adds each part of an `and` to `conditions`, unless it's there already or is always true.
 fn add_condition(edit conditions: List<Expr>, added: Expr) {
-  claim every row: Row, past: Past {
-    passes_all(conditions, row, past)
-      == (passes_all(old conditions, row, past) and passes(added, row, past))
+  claim every row: AnyRow, past: Past {
+    passes_all(conditions, row.cells, past)
+      == (passes_all(old conditions, row.cells, past) and passes(added, row.cells, past))
   }
 
   if added is :binary(:conjunction, left, right) {
@@ -196,15 +207,11 @@ fn add_condition(edit conditions: List<Expr>, added: Expr) {
 
 // Returns true only if no row can pass all of these.
 pub fn is_contradiction(conditions: [Expr]) -> Bool {
-  claim every row: Row, past: Past { not (result and passes_all(conditions, row, past)) }
+  claim every row: AnyRow, past: Past { not (result and passes_all(conditions, row.cells, past)) }
 
   conditions.any(condition => match condition {
     :constant(value) => value is not :bool(true)
     :unary(:is_not_true, denied) => conditions.has(denied)
     else => false
   })
-}
-
-spec fn passes_all(conditions: [Expr], row: [Value], past: Past) -> Bool {
-  every condition in conditions { passes(condition, row, past) }
 }

@@ -3,17 +3,39 @@
 // That's what a split and a later merge leave behind. Without this, each such round would double
 // the plan, and a report from before the split would be refused for a loss that makes no
 // difference.
-import ./expressions { Expr }
+import ./expressions { AnyRow, Expr, Past, passes_all, values_of }
 import ./folding
+import ./meanings { Database, times, yields }
 import ./plans { Join, Plan }
+import ./proofs/counting
 
 // The union of two plans as one, if a condition is all that divides their rows between them.
 pub fn union_as_one(first: Plan, second: Plan) -> Plan? {
+  claim if result is some(both) and first.width() == second.width() {
+    both.source == first.source
+      and both.source == second.source
+      and both.width() == first.width()
+      and every db: Database, wanted: AnyRow {
+        times(both, db, wanted.cells)
+          == times(first, db, wanted.cells) + times(second, db, wanted.cells)
+      }
+  }
+
   if first.source != second.source { return none }
-  complement_as_one(first, second) else complement_as_one(second, first)
+  both = try (complement_as_one(first, second) else complement_as_one(second, first))
+  proof if first.width() == second.width() { counting.divided(both, first, second) }
+  both
 }
 
 fn complement_as_one(passing: Plan, failing: Plan) -> Plan? {
+  claim if result is some(both) and passing.width() == failing.width() {
+    both.source == passing.source
+      and both.width() == passing.width()
+      and every row: AnyRow, past: Past {
+        counting.goes_to_one(both, passing, failing, row.cells, past)
+      }
+  }
+
   for condition in failing.conditions {
     :unary(:is_not_true, divider) = condition else continue
     common = failing.conditions.filter(other => other != condition)

@@ -1,0 +1,69 @@
+// The rows that a plan gives, as SQL defines them. Claims use this, and it's never run.
+import ./expressions { AnyRow, Expr, Past, cell, passes_all, values_of }
+import ./plans { Join, Plan, Source }
+import ./values { Row, Value }
+
+// Each table's rows, and what they've lost. Here that's the same for all of them.
+pub data Database { tables: Map<Text, List<Row>>, past: Past }
+
+pub spec fn table_rows(db: Database, name: Text) -> [Row] { db.tables.get(name) else [] }
+
+pub spec fn rows_of(plan: Plan, db: Database) -> [Row] {
+  selected(source_rows(plan.source, db), plan.conditions, plan.outputs, db.past)
+}
+
+// How many times a plan gives a row.
+pub spec fn times(plan: Plan, db: Database, wanted: [Value]) -> Int {
+  rows_of(plan, db).count_of(wanted)
+}
+
+pub spec fn selected(rows: [Row], conditions: [Expr], outputs: [Expr], past: Past) -> [Row] {
+  rows.filter(row => passes_all(conditions, row, past)).map(row => values_of(outputs, row, past))
+}
+
+pub spec fn source_rows(source: Source, db: Database) -> [Row] {
+  match source {
+    :stored(name, _) => table_rows(db, name)
+    :lost(_) => []
+    :union(branches) => branches.flat_map(branch => rows_of(branch, db))
+    :join(join) => joined(join, rows_of(join.left, db), rows_of(join.right, db), db.past)
+  }
+}
+
+pub spec fn joined(join: Join, lefts: [Row], rights: [Row], past: Past) -> [Row] {
+  lefts.flat_map(left => rights.flat_map(right => if_paired(join, left, right, past)))
+    + lefts.flat_map(left => if_left_alone(join, left, rights, past))
+    + rights.flat_map(right => if_right_alone(join, lefts, right, past))
+}
+
+pub spec fn if_paired(join: Join, left: [Value], right: [Value], past: Past) -> [Row] {
+  if passes_all(join.on, left + right, past) { [left + right] } else { [] }
+}
+
+pub spec fn if_left_alone(join: Join, left: [Value], rights: [Row], past: Past) -> [Row] {
+  is_kept = join.kind.keeps_left
+    and every right in rights { not passes_all(join.on, left + right, past) }
+  if is_kept { [left + null_row(join.right.outputs.size)] } else { [] }
+}
+
+pub spec fn if_right_alone(join: Join, lefts: [Row], right: [Value], past: Past) -> [Row] {
+  is_kept = join.kind.keeps_right
+    and every left in lefts { not passes_all(join.on, left + right, past) }
+  if is_kept { [null_row(join.left.outputs.size) + right] } else { [] }
+}
+
+pub spec fn null_row(width: Int) -> List<Value> {
+  claim result.size == max(width, 0) and every value in result { value is :null }
+
+  range_list(0, width).map(_ => Value.null)
+}
+
+pub spec fn yields(
+  conditions: [Expr],
+  outputs: [Expr],
+  row: [Value],
+  past: Past,
+  wanted: [Value],
+) -> Int {
+  Int(passes_all(conditions, row, past) and values_of(outputs, row, past) == wanted)
+}
