@@ -24,17 +24,18 @@ pub fn inlined(expr: Expr, inputs: [Expr]) -> Expr {
 }
 
 pub fn all_inlined(exprs: [Expr], inputs: [Expr]) -> List<Expr> {
-  claim result.size == exprs.size
-  claim every row: AnyRow, past: Past {
-    values_of(result, row.cells, past) == values_of(exprs, values_of(inputs, row.cells, past), past)
-  }
-
-  claim every row: AnyRow, past: Past {
-    passes_all(result, row.cells, past)
-      == passes_all(exprs, values_of(inputs, row.cells, past), past)
-  }
+  claim is_inlined(result, exprs, inputs)
 
   exprs.map(expr => inlined(expr, inputs))
+}
+
+// Whether `folded` gives on a row what `exprs` gives on the `inputs` that are worked out from it.
+pub spec fn is_inlined(folded: [Expr], exprs: [Expr], inputs: [Expr]) -> Bool {
+  folded.size == exprs.size and every row: AnyRow, past: Past {
+    values_of(folded, row.cells, past) == values_of(exprs, values_of(inputs, row.cells, past), past)
+      and passes_all(folded, row.cells, past)
+        == passes_all(exprs, values_of(inputs, row.cells, past), past)
+  }
 }
 
 fn unfilled(take filled: Expr, default: Value, loss: Loss) -> Expr {

@@ -17,6 +17,30 @@ pub spec fn times(plan: Plan, db: Database, wanted: [Value]) -> Int {
   rows_of(plan, db).count_of(wanted)
 }
 
+// The same, for a plan that's given by its parts.
+pub spec fn times_from(
+  source: Source,
+  conditions: [Expr],
+  outputs: [Expr],
+  db: Database,
+  wanted: [Value],
+) -> Int {
+  selected(source_rows(source, db), conditions, outputs, db.past).count_of(wanted)
+}
+
+// Whether a plan gives the same rows as these parts do, each as often, in any order.
+pub spec fn gives(
+  plan: Plan,
+  source: Source,
+  conditions: [Expr],
+  outputs: [Expr],
+  db: Database,
+) -> Bool {
+  every wanted: AnyRow {
+    times(plan, db, wanted.cells) == times_from(source, conditions, outputs, db, wanted.cells)
+  }
+}
+
 pub spec fn selected(rows: [Row], conditions: [Expr], outputs: [Expr], past: Past) -> [Row] {
   rows.filter(row => passes_all(conditions, row, past)).map(row => values_of(outputs, row, past))
 }

@@ -1,5 +1,6 @@
 // The part of a report that runs at one site, as a tree of relational operators.
-import ./expressions { Expr, Loss }
+import ./expressions { AnyRow, Expr, Loss, Past, reads, values_of }
+import ./meanings { null_row }
 import ./schemas { Schema, Table }
 
 // For each of the source's rows that passes every condition, a plan gives one row of its outputs.
@@ -57,18 +58,46 @@ pub fn Plan.tables_read(self) -> List<Text> {
 
 pub fn Join.width(self) -> Size { @left.width() + @right.width() }
 
+pub spec fn Join.is_of_left(self, expr: Expr) -> Bool {
+  every at: Size { not reads(expr, at) or at < @left.outputs.size }
+}
+
+pub spec fn Join.is_of_right(self, expr: Expr) -> Bool {
+  every at: Size { not reads(expr, at) or at >= @left.outputs.size }
+}
+
 pub fn Join.reads_only_left(self, expr: Expr) -> Bool {
+  claim if result { @is_of_left(expr) }
+
   expressions.columns_in([expr]).all(at => at < @left.width())
 }
 
 pub fn Join.reads_only_right(self, expr: Expr) -> Bool {
+  claim if result { @is_of_right(expr) }
+
   expressions.columns_in([expr]).all(at => at >= @left.width())
 }
 
 // A joined row, in terms of a left row that has no partner.
-pub fn Join.left_alone(self) -> List<Expr> { columns(0, @left.width()) + nulls(@right.width()) }
+pub fn Join.left_alone(self) -> List<Expr> {
+  claim every row: AnyRow, past: Past {
+    if row.cells.size == @left.outputs.size {
+      values_of(result, row.cells, past) == row.cells + null_row(@right.outputs.size)
+    }
+  }
 
-pub fn Join.right_alone(self) -> List<Expr> { nulls(@left.width()) + columns(0, @right.width()) }
+  columns(0, @left.width()) + nulls(@right.width())
+}
+
+pub fn Join.right_alone(self) -> List<Expr> {
+  claim every row: AnyRow, past: Past {
+    if row.cells.size == @right.outputs.size {
+      values_of(result, row.cells, past) == null_row(@left.outputs.size) + row.cells
+    }
+  }
+
+  nulls(@left.width()) + columns(0, @right.width())
+}
 
 pub fn nulls(count: Size) -> List<Expr> { List.filled(count, Expr.constant(:null)) }
 

@@ -2,7 +2,8 @@
 // and drops the columns and branches that the answer doesn't depend on.
 import ./expressions { Expr }
 import ./folding { all_inlined, tidied }
-import ./plans { Join, JoinKind, Plan }
+import ./placing { Kept, Narrowed }
+import ./plans { Join, Plan }
 import ./recombining
 
 // Moving an expression into a subquery can multiply its size, and a history can do that at every
@@ -87,26 +88,16 @@ fn add_branch(edit branches: List<Plan>, added: Plan) {
 }
 
 fn simplify_join(join: Join, conditions: [Expr], outputs: [Expr], doubted: [Text]) -> Plan {
-  // A left join is an inner one if the conditions would drop every row that it pads with nulls.
-  drops_padding = folding.is_contradiction(tidied(all_inlined(conditions, join.left_alone())))
-  kind = if join.kind is :left and drops_padding { JoinKind.inner } else { join.kind }
-  placed = Placed.of(join, kind, conditions)
-
-  kept = Kept.of(placed.on + placed.after + outputs, join.left.width(), join.right.width())
+  narrowed = Narrowed.of(join, conditions, outputs)
   narrow = Join {
-    kind,
-    left: select(join.left, placed.left, kept.left, doubted),
-    right: select(join.right, all_inlined(placed.right, join.right_alone()), kept.right, doubted),
-    on: all_inlined(placed.on, kept.moved),
+    kind: narrowed.kind,
+    left: select(join.left, narrowed.left.conditions, narrowed.left.outputs, doubted),
+    right: select(join.right, narrowed.right.conditions, narrowed.right.outputs, doubted),
+    on: narrowed.on,
     pairs_halves: join.pairs_halves,
   }
 
-  finish_join(
-    narrow,
-    all_inlined(placed.after, kept.moved),
-    all_inlined(outputs, kept.moved),
-    doubted,
-  )
+  finish_join(narrow, narrowed.above.conditions, narrowed.above.outputs, doubted)
 }
 
 // Takes a join whose sides are simplified, and does without it where it can.
@@ -156,59 +147,4 @@ fn lift(edit output: Expr, at: Size) -> Expr {
   :unfilled(filled, default, loss) = copy output else return :column(at)
   output = filled
   :unfilled(lift(edit output, at), default, loss)
-}
-
-// Where each condition of a join is tested: on one side's rows, on each pair, or after the join.
-data Placed {
-  left: List<Expr> = [],
-  right: List<Expr> = [],
-  on: List<Expr> = [],
-  after: List<Expr> = [],
-}
-
-// `on` can't drop a row that's kept without a partner, and the other conditions have to see the
-// nulls that it's padded with. Those limit what can be tested early.
-fn Placed.of(join: Join, kind: JoinKind, conditions: [Expr]) -> Placed {
-  var placed = Placed {}
-  for part in tidied(all_inlined(join.on, plans.columns(0, join.width()))) {
-    if join.reads_only_left(part) and not kind.keeps_left {
-      placed.left.push(part)
-    } else if join.reads_only_right(part) and not kind.keeps_right {
-      placed.right.push(part)
-    } else {
-      placed.on.push(part)
-    }
-  }
-
-  for part in conditions {
-    if join.reads_only_left(part) and not kind.keeps_right {
-      placed.left.push(part)
-    } else if kind is not :inner {
-      placed.after.push(part)
-    } else if join.reads_only_right(part) {
-      placed.right.push(part)
-    } else {
-      placed.on.push(part)
-    }
-  }
-
-  placed
-}
-
-// The columns that each side of a join still has to give, and where each of the joined row's
-// columns has `moved` once the others are gone.
-data Kept { left: List<Expr>, right: List<Expr>, moved: List<Expr> }
-
-fn Kept.of(readers: [Expr], left_width: Size, right_width: Size) -> Kept {
-  var kept = Kept { left: [], right: [], moved: plans.nulls(left_width + right_width) }
-  for new_at, at in expressions.columns_in(readers).sorted() {
-    kept.moved[at] = :column(new_at)
-    if at < left_width {
-      kept.left.push(:column(at))
-    } else {
-      kept.right.push(:column(at - left_width))
-    }
-  }
-
-  kept
 }

@@ -1,6 +1,6 @@
 // Lemmas that turn the number of times that a plan gives a row into a sum over its source's rows.
 import ../expressions { AnyRow, Expr, Past, passes_all, values_of }
-import ../meanings { Database, selected, source_rows, times, yields }
+import ../meanings { Database, gives, rows_of, selected, source_rows, times, yields }
 import ../plans { Plan }
 import ../values { Row, Value }
 
@@ -55,4 +55,119 @@ pub proof fn divided(both: Plan, first: Plan, second: Plan) {
       row => yields(second.conditions, second.outputs, row, db.past, wanted.cells),
     )
   }
+}
+
+pub proof fn sum_flat_map<T: Exact, U: Exact>(
+  items: [T],
+  expand: fn(T) -> [U],
+  inner: fn(U) -> Int,
+  outer: fn(T) -> Int,
+) {
+  require every item in items { outer(item) == expand(item).sum(inner) }
+  claim items.flat_map(expand).sum(inner) == items.sum(outer)
+}
+
+// A sum over rows that were selected is a sum over the rows that they were selected from.
+pub proof fn sum_selected(
+  given: [Row],
+  rows: [Row],
+  conditions: [Expr],
+  outputs: [Expr],
+  past: Past,
+  of_given: fn(Row) -> Int,
+  of_row: fn(Row) -> Int,
+) {
+  require is_permutation(given, selected(rows, conditions, outputs, past))
+  require every row in rows {
+    of_row(row)
+      == if passes_all(conditions, row, past) { of_given(values_of(outputs, row, past)) } else { 0 }
+  }
+
+  claim given.sum(of_given) == rows.sum(of_row)
+
+  permutation_sum(given, selected(rows, conditions, outputs, past), of_given)
+  sum_in_order(rows, conditions, outputs, past, of_given, of_row)
+}
+
+proof fn sum_in_order(
+  rows: [Row],
+  conditions: [Expr],
+  outputs: [Expr],
+  past: Past,
+  of_given: fn(Row) -> Int,
+  of_row: fn(Row) -> Int,
+) {
+  require every row in rows {
+    of_row(row)
+      == if passes_all(conditions, row, past) { of_given(values_of(outputs, row, past)) } else { 0 }
+  }
+
+  claim selected(rows, conditions, outputs, past).sum(of_given) == rows.sum(of_row)
+}
+
+pub proof fn every_selected(
+  given: [Row],
+  rows: [Row],
+  conditions: [Expr],
+  outputs: [Expr],
+  past: Past,
+  accepts: fn(Row) -> Bool,
+) {
+  require is_permutation(given, selected(rows, conditions, outputs, past))
+  claim (every row in given { accepts(row) }) == every row in rows {
+    not passes_all(conditions, row, past) or accepts(values_of(outputs, row, past))
+  }
+
+  sum_selected(
+    given,
+    rows,
+    conditions,
+    outputs,
+    past,
+    row => Int(not accepts(row)),
+    row => Int(passes_all(conditions, row, past) and not accepts(values_of(outputs, row, past))),
+  )
+  sum_is_zero(given, row => Int(not accepts(row)))
+  sum_is_zero(
+    rows,
+    row => Int(passes_all(conditions, row, past) and not accepts(values_of(outputs, row, past))),
+  )
+}
+
+pub proof fn sum_is_zero<T: Exact>(items: [T], amount: fn(T) -> Int) {
+  require every item in items { amount(item) >= 0 }
+  claim items.sum(amount) >= 0
+    and (items.sum(amount) == 0) == every item in items { amount(item) == 0 }
+}
+
+pub proof fn rows_are_as_wide(plan: Plan, db: Database) {
+  claim every row in rows_of(plan, db) { row.size == plan.outputs.size }
+}
+
+// Two plans that give each row equally often have the same rows.
+pub proof fn same_times(a: [Row], b: [Row]) {
+  require every wanted: AnyRow { a.count_of(wanted.cells) == b.count_of(wanted.cells) }
+  claim is_permutation(a, b)
+}
+
+pub proof fn subquery_rows(input: Plan, db: Database) {
+  claim source_rows(:union([input]), db) == rows_of(input, db)
+}
+
+// What `gives` says of a plan that reads a subquery, as a fact about their lists of rows.
+pub proof fn selected_from(
+  plan: Plan,
+  input: Plan,
+  conditions: [Expr],
+  outputs: [Expr],
+  db: Database,
+) {
+  require gives(plan, :union([input]), conditions, outputs, db)
+  claim is_permutation(
+    rows_of(plan, db),
+    selected(rows_of(input, db), conditions, outputs, db.past),
+  )
+
+  subquery_rows(input, db)
+  same_times(rows_of(plan, db), selected(rows_of(input, db), conditions, outputs, db.past))
 }
