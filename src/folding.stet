@@ -40,7 +40,7 @@ pub spec fn is_inlined(folded: [Expr], exprs: [Expr], inputs: [Expr]) -> Bool {
 
 fn unfilled(take filled: Expr, default: Value, loss: Loss) -> Expr {
   if filled is :constant(value) and value != default { return filled }
-  :unfilled(filled, default, loss)
+  :unfilled(filled, copy default, loss)
 }
 
 pub fn unary(operator: Unary, take operand: Expr) -> Expr {
@@ -49,7 +49,7 @@ pub fn unary(operator: Unary, take operand: Expr) -> Expr {
   }
 
   if operand is :constant(value) { return :constant(operator.apply(value)) }
-  :unary(operator, operand)
+  :unary(copy operator, operand)
 }
 
 pub fn binary(operator: Binary, take left: Expr, take right: Expr) -> Expr {
@@ -136,6 +136,35 @@ pub fn replaced(expr: Expr, target: Expr, substitute: Expr) -> Expr {
       replaced(otherwise, target, substitute),
     )
   }
+}
+
+// Replaces each target by its substitute, in turn.
+pub fn all_replaced(exprs: [Expr], swaps: [(Expr, Expr)]) -> List<Expr> {
+  claim result.size == exprs.size
+  claim every row: AnyRow, past: Past {
+    if are_alike(swaps, row.cells, past) {
+      values_of(result, row.cells, past) == values_of(exprs, row.cells, past)
+        and passes_all(result, row.cells, past) == passes_all(exprs, row.cells, past)
+    }
+  }
+
+  exprs.map(expr => each_replaced(expr, swaps))
+}
+
+fn each_replaced(expr: Expr, swaps: [(Expr, Expr)]) -> Expr {
+  claim every row: AnyRow, past: Past {
+    if are_alike(swaps, row.cells, past) {
+      meaning(result, row.cells, past) == meaning(expr, row.cells, past)
+    }
+  }
+
+  var changed = expr
+  for (target, substitute) in swaps { changed = replaced(changed, target, substitute) }
+  changed
+}
+
+pub spec fn are_alike(swaps: [(Expr, Expr)], row: [Value], past: Past) -> Bool {
+  every swap in swaps { meaning(swap.0, row, past) == meaning(swap.1, row, past) }
 }
 
 // Reads a column as it's stored, wherever it doesn't matter whether its default was once null.

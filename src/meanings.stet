@@ -1,10 +1,15 @@
 // The rows that a plan gives, as SQL defines them. Claims use this, and it's never run.
 import ./expressions { AnyRow, Expr, Past, cell, passes_all, values_of }
 import ./plans { Join, Plan, Source }
-import ./values { Row, Value }
+import ./values { Comparison, Row, Value }
 
-// Each table's rows, and what they've lost. Here that's the same for all of them.
-pub data Database { tables: Map<Text, List<Row>>, past: Past }
+pub data Database {
+  tables: Map<Text, List<Row>>,
+  broken: List<Text>,  // The tables whose keys may be repeated or null.
+  // What was discarded. Here that's the same for every row, and each row that was merged by columns
+  // was in both tables.
+  past: Past,
+} where every loss, _ in past { not loss.is_presence }
 
 pub spec fn table_rows(db: Database, name: Text) -> [Row] { db.tables.get(name) else [] }
 
@@ -90,4 +95,35 @@ pub spec fn yields(
   wanted: [Value],
 ) -> Int {
   Int(passes_all(conditions, row, past) and values_of(outputs, row, past) == wanted)
+}
+
+pub spec fn have_same_key(a: [Value], b: [Value], key: [Size]) -> Bool {
+  every at in key {
+    Comparison.equal.apply(cell(a, at), cell(b, at)) is :bool(true)
+  }
+}
+
+// Whether each row's key equals its own, and so isn't null, and no other row's.
+pub spec fn is_key(key: [Size], rows: [Row]) -> Bool {
+  every i, a in rows {
+    every j, b in rows { have_same_key(a, b, key) == (i == j) }
+  }
+}
+
+// Whether the database has each table that's read, with the key that it's said to have.
+pub spec fn fits(source: Source, db: Database) -> Bool {
+  match source {
+    :stored(name, key) => db.tables.has(name)
+      and (key.size == 0 or db.broken.has(name) or is_key(key, table_rows(db, name)))
+    :lost(_) => true
+    :union(branches) => every branch in branches { fits(branch.source, db) }
+    // Where a key is broken, the halves of a split aren't always paired as SQL would pair them.
+    :join(join) => fits(join.left.source, db)
+      and fits(join.right.source, db)
+      and (db.broken.size == 0 or not join.pairs_halves)
+  }
+}
+
+pub spec fn doubts_all(doubted: [Text], db: Database) -> Bool {
+  every name in db.broken { doubted.has(name) }
 }

@@ -171,3 +171,10 @@ pub proof fn selected_from(
   subquery_rows(input, db)
   same_times(rows_of(plan, db), selected(rows_of(input, db), conditions, outputs, db.past))
 }
+
+pub proof fn sum_of_one<T: Exact>(items: [T], only: Int, amount: fn(T) -> Int) {
+  require 0 <= only < items.size, every at, item in items { at == only or amount(item) == 0 }
+  claim items.sum(amount) == amount(items[only])
+
+  sum_differs_at(items, only, amount, _ => 0)
+}
