@@ -220,6 +220,15 @@ pub fn tidied(conditions: [Expr]) -> List<Expr> {
   parts
 }
 
+pub fn tidied_outputs(outputs: [Expr]) -> List<Expr> {
+  claim result.size == outputs.size
+  claim every row: AnyRow, past: Past {
+    values_of(result, row.cells, past) == values_of(outputs, row.cells, past)
+  }
+
+  outputs.map(output => trusting_defaults(output, false))
+}
+
 // Adds each part of an `and` to `conditions`, unless it's there already or is always true.
 fn add_condition(edit conditions: List<Expr>, added: Expr) {
   claim every row: AnyRow, past: Past {

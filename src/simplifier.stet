@@ -1,7 +1,8 @@
 // Simplifies a plan. It folds subqueries into what reads them, tests conditions as early as it can,
 // and drops the columns and branches that the answer doesn't depend on.
 import ./expressions { Expr }
-import ./folding { all_inlined, tidied }
+import ./folding { all_inlined, tidied, tidied_outputs }
+import ./lifting
 import ./placing { Kept, Narrowed }
 import ./plans { Join, Plan }
 import ./recombining
@@ -15,17 +16,13 @@ fn max_moved_size(branch_count: Size) -> Int {
 
 // It relies on each table's key to be unique and never null, unless the table is `doubted`.
 pub fn simplify(plan: Plan, doubted: [Text] = []) -> Plan {
-  (conditions, outputs) = (tidied(plan.conditions), trusting_defaults(plan.outputs))
+  (conditions, outputs) = (tidied(plan.conditions), tidied_outputs(plan.outputs))
   if folding.is_contradiction(conditions) { return plans.no_rows(plan.width()) }
   match plan.source {
     :stored(_, _) | :lost(_) => Plan { source: plan.source, conditions, outputs }
     :union(branches) => simplify_union(branches, conditions, outputs, doubted)
     :join(join) => simplify_join(join, conditions, outputs, doubted)
   }
-}
-
-fn trusting_defaults(outputs: [Expr]) -> List<Expr> {
-  outputs.map(output => folding.trusting_defaults(output, false))
 }
 
 // The simplified plan that reads `input` as a subquery.
@@ -80,7 +77,7 @@ fn add_branch(edit branches: List<Plan>, added: Plan) {
   for at in 0..branches.size {
     if recombining.union_as_one(branches[at], added) is some(both) {
       _ = branches.remove(at)
-      return add_branch(edit branches, Plan { ..both, outputs: trusting_defaults(both.outputs) })
+      return add_branch(edit branches, Plan { ..both, outputs: tidied_outputs(both.outputs) })
     }
   }
 
@@ -125,26 +122,5 @@ fn finish_join(join: Join, conditions: [Expr], outputs: [Expr], doubted: [Text])
     return simplify(single, doubted)
   }
 
-  with_defaults_lifted(join, conditions, outputs)
-}
-
-// Whether a default that was once null matters depends on what reads it, so this moves that doubt
-// from the sides of a join to the expressions that read the joined rows.
-fn with_defaults_lifted(take join: Join, conditions: [Expr], outputs: [Expr]) -> Plan {
-  var inputs = List<Expr>()
-  for edit output in join.left.outputs { inputs.push(lift(edit output, inputs.size)) }
-  for edit output in join.right.outputs { inputs.push(lift(edit output, inputs.size)) }
-  join.on = tidied(all_inlined(join.on, inputs))
-  Plan {
-    source: :join(join),
-    conditions: tidied(all_inlined(conditions, inputs)),
-    outputs: trusting_defaults(all_inlined(outputs, inputs)),
-  }
-}
-
-// Leaves the stored value in `output`, and returns how to read it as the joined row's column `at`.
-fn lift(edit output: Expr, at: Size) -> Expr {
-  :unfilled(filled, default, loss) = copy output else return :column(at)
-  output = filled
-  :unfilled(lift(edit output, at), default, loss)
+  lifting.with_defaults_lifted(join, conditions, outputs)
 }

@@ -178,3 +178,29 @@ pub proof fn sum_of_one<T: Exact>(items: [T], only: Int, amount: fn(T) -> Int) {
 
   sum_differs_at(items, only, amount, _ => 0)
 }
+
+// Selecting twice is selecting once, if it's so for each row.
+pub proof fn selected_twice(
+  rows: [Row],
+  first_conditions: [Expr],
+  first_outputs: [Expr],
+  next_conditions: [Expr],
+  next_outputs: [Expr],
+  conditions: [Expr],
+  outputs: [Expr],
+  past: Past,
+) {
+  require every row in rows {
+    between = values_of(first_outputs, row, past)
+    passes_all(conditions, row, past)
+        == (passes_all(first_conditions, row, past) and passes_all(next_conditions, between, past))
+      and values_of(outputs, row, past) == values_of(next_outputs, between, past)
+  }
+
+  claim selected(
+    selected(rows, first_conditions, first_outputs, past),
+    next_conditions,
+    next_outputs,
+    past,
+  ) == selected(rows, conditions, outputs, past)
+}
