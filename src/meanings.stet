@@ -127,3 +127,19 @@ pub spec fn fits(source: Source, db: Database) -> Bool {
 pub spec fn doubts_all(doubted: [Text], db: Database) -> Bool {
   every name in db.broken { doubted.has(name) }
 }
+
+// Whether a plan can be run in place of these parts, on any database that has their tables and
+// whose broken keys are doubted.
+pub spec fn stands_for(
+  plan: Plan,
+  source: Source,
+  conditions: [Expr],
+  outputs: [Expr],
+  doubted: [Text],
+) -> Bool {
+  plan.outputs.size == outputs.size and every db: Database {
+    if doubts_all(doubted, db) and fits(source, db) {
+      fits(plan.source, db) and gives(plan, source, conditions, outputs, db)
+    }
+  }
+}

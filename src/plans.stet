@@ -1,6 +1,7 @@
 // The part of a report that runs at one site, as a tree of relational operators.
 import ./expressions { AnyRow, Expr, Loss, Past, reads, values_of }
-import ./meanings { null_row }
+import ./meanings { Database, null_row, times }
+import ./proofs/selecting
 import ./schemas { Schema, Table }
 
 // For each of the source's rows that passes every condition, a plan gives one row of its outputs.
@@ -101,13 +102,24 @@ pub fn Join.right_alone(self) -> List<Expr> {
 
 pub fn nulls(count: Size) -> List<Expr> { List.filled(count, Expr.constant(:null)) }
 
-pub fn no_rows(width: Size) -> Plan { Plan { source: :union([]), outputs: nulls(width) } }
+pub fn no_rows(width: Size) -> Plan {
+  claim result.has_no_rows() and result.width() == width
+  claim every db: Database, wanted: AnyRow { times(result, db, wanted.cells) == 0 }
+
+  Plan { source: :union([]), outputs: nulls(width) }
+}
 
 pub fn union(take branches: List<Plan>) -> Plan {
   require not branches.is_empty()
+  claim result.source == :union(branches) and result.width() == branches[0].width()
+  claim if every branch in branches { branch.outputs.size == result.outputs.size } {
+    selecting.passes_on(result, branches)
+  }
 
   outputs = columns(0, branches[0].width())
-  Plan { source: :union(branches), outputs }
+  plan = Plan { source: :union(branches), outputs }
+  proof selecting.whole_rows(plan, old branches)
+  plan
 }
 
 // The same plan, with one more condition on its source's rows.

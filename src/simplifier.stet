@@ -1,10 +1,12 @@
 // Simplifies a plan. It folds subqueries into what reads them, tests conditions as early as it can,
 // and drops the columns and branches that the answer doesn't depend on.
-import ./expressions { Expr }
+import ./expressions { AnyRow, Expr }
 import ./folding { all_inlined, tidied, tidied_outputs }
 import ./lifting
+import ./meanings { Database, doubts_all, fits, stands_for, times }
 import ./placing { Kept, Narrowed }
 import ./plans { Join, Plan }
+import ./proofs/selecting { all_fit, are_branches, is_flat, total }
 import ./recombining
 
 // Moving an expression into a subquery can multiply its size, and a history can do that at every
@@ -16,8 +18,16 @@ fn max_moved_size(branch_count: Size) -> Int {
 
 // It relies on each table's key to be unique and never null, unless the table is `doubted`.
 pub fn simplify(plan: Plan, doubted: [Text] = []) -> Plan {
+  claim stands_for(result, plan.source, plan.conditions, plan.outputs, doubted)
+  claim is_flat(result)
+
   (conditions, outputs) = (tidied(plan.conditions), tidied_outputs(plan.outputs))
-  if folding.is_contradiction(conditions) { return plans.no_rows(plan.width()) }
+  proof selecting.alike(plan.source, plan.conditions, plan.outputs, conditions, outputs)
+  if folding.is_contradiction(conditions) {
+    proof selecting.nothing_passes(plan.source, conditions, outputs)
+    return plans.no_rows(plan.width())
+  }
+
   match plan.source {
     :stored(_, _) | :lost(_) => Plan { source: plan.source, conditions, outputs }
     :union(branches) => simplify_union(branches, conditions, outputs, doubted)
@@ -27,40 +37,100 @@ pub fn simplify(plan: Plan, doubted: [Text] = []) -> Plan {
 
 // The simplified plan that reads `input` as a subquery.
 fn select(input: Plan, conditions: [Expr], outputs: [Expr], doubted: [Text]) -> Plan {
+  claim stands_for(result, :union([input]), conditions, outputs, doubted) and is_flat(result)
+
   folded = Plan {
     source: input.source,
     conditions: input.conditions + all_inlined(conditions, input.outputs),
     outputs: all_inlined(outputs, input.outputs),
   }
 
+  proof selecting.folds(folded, input, conditions, outputs)
   simplify(folded, doubted)
 }
 
 fn simplify_union(branches: [Plan], conditions: [Expr], outputs: [Expr], doubted: [Text]) -> Plan {
+  claim stands_for(result, :union(branches), conditions, outputs, doubted) and is_flat(result)
+
   limit = max_moved_size(branches.size)
-  moving = conditions.filter(condition => condition.size() <= limit)
-  staying = conditions.filter(condition => condition.size() > limit)
+  var moving = List<Expr>(), staying = List<Expr>()
+  for at, condition in conditions {
+    invariant selecting.are_shared_out(conditions[..at], moving, staying)
+
+    if condition.size() <= limit { moving.push(condition) } else { staying.push(condition) }
+  }
+
   if branches.is_empty() or (staying.is_empty() and outputs.all(output => output.size() <= limit)) {
-    return united(branches.map(branch => select(branch, moving, outputs, doubted)), outputs.size)
+    proof if staying.is_empty() {
+      selecting.alike(:union(branches), conditions, outputs, moving, outputs)
+    }
+
+    return select_from_each(branches, moving, outputs, doubted)
   }
 
   kept = Kept.of(staying + outputs, branches[0].width(), 0)
-  below = united(branches.map(branch => select(branch, moving, kept.left, doubted)), kept.left.size)
-  if below.has_no_rows() { return plans.no_rows(outputs.size) }
-  Plan {
+  below = select_from_each(branches, moving, kept.left, doubted)
+  spec subquery = below
+  has_no_rows = below.has_no_rows()
+  plan = Plan {
     source: :union([below]),
     conditions: all_inlined(staying, kept.moved),
     outputs: all_inlined(outputs, kept.moved),
   }
+
+  proof selecting.in_two_stages(
+    plan,
+    subquery,
+    :union(branches),
+    conditions,
+    outputs,
+    moving,
+    staying,
+    kept,
+    doubted,
+  )
+  if has_no_rows { plans.no_rows(outputs.size) } else { plan }
+}
+
+fn select_from_each(
+  branches: [Plan],
+  conditions: [Expr],
+  outputs: [Expr],
+  doubted: [Text],
+) -> Plan {
+  claim stands_for(result, :union(branches), conditions, outputs, doubted) and is_flat(result)
+
+  parts = branches.map(branch => select(branch, conditions, outputs, doubted))
+  proof selecting.from_each(parts, branches, conditions, outputs, doubted)
+  united(parts, outputs.size)
 }
 
 // The union of plans that are already simplified.
 fn united(take parts: List<Plan>, width: Size) -> Plan {
+  proved require every part in parts { part.outputs.size == width and is_flat(part) }
+  claim result.outputs.size == width and is_flat(result)
+  claim every db: Database {
+    if all_fit(parts, db) { fits(result.source, db) }
+  }
+
+  claim every db: Database, wanted: AnyRow {
+    times(result, db, wanted.cells) == total(parts, db, wanted.cells)
+  }
+
   var branches = List<Plan>()
-  for part in take parts {
+  for at, part in take parts {
+    invariant are_branches(branches, width)
+    invariant every db: Database {
+      if all_fit(old parts, db) { all_fit(branches, db) }
+    }
+
+    invariant every db: Database, wanted: AnyRow {
+      total(branches, db, wanted.cells) == total((old parts)[..at], db, wanted.cells)
+    }
+
     // Once simplified, a union only passes rows on, unless it's a subquery.
     if part.source is :union(inner) and inner.size != 1 {
-      for branch in inner { add_branch(edit branches, branch) }
+      add_branches(edit branches, inner, proof_only(width))
     } else {
       add_branch(edit branches, part)
     }
@@ -73,11 +143,40 @@ fn united(take parts: List<Plan>, width: Size) -> Plan {
   }
 }
 
+fn add_branches(edit branches: List<Plan>, added: [Plan], width: ProofOnly<Size>) {
+  proved require are_branches(branches, width), are_branches(added, width)
+  claim are_branches(branches, width)
+  claim every db: Database {
+    if all_fit(old branches, db) and all_fit(added, db) { all_fit(branches, db) }
+  }
+
+  claim every db: Database, wanted: AnyRow {
+    total(branches, db, wanted.cells)
+      == total(old branches, db, wanted.cells) + total(added, db, wanted.cells)
+  }
+
+  for branch in added { add_branch(edit branches, branch) }
+}
+
 fn add_branch(edit branches: List<Plan>, added: Plan) {
+  proved require are_branches(branches, added.outputs.size),
+    are_branches([added], added.outputs.size)
+  claim are_branches(branches, added.outputs.size)
+  claim every db: Database {
+    if all_fit(old branches, db) and fits(added.source, db) { all_fit(branches, db) }
+  }
+
+  claim every db: Database, wanted: AnyRow {
+    total(branches, db, wanted.cells)
+      == total(old branches, db, wanted.cells) + times(added, db, wanted.cells)
+  }
+
   for at in 0..branches.size {
     if recombining.union_as_one(branches[at], added) is some(both) {
       _ = branches.remove(at)
-      return add_branch(edit branches, Plan { ..both, outputs: tidied_outputs(both.outputs) })
+      outputs = tidied_outputs(both.outputs)
+      proof selecting.alike(both.source, both.conditions, both.outputs, both.conditions, outputs)
+      return add_branch(edit branches, Plan { ..both, outputs })
     }
   }
 
@@ -85,13 +184,21 @@ fn add_branch(edit branches: List<Plan>, added: Plan) {
 }
 
 fn simplify_join(join: Join, conditions: [Expr], outputs: [Expr], doubted: [Text]) -> Plan {
+  claim stands_for(result, :join(join), conditions, outputs, doubted) and is_flat(result)
+
   narrowed = Narrowed.of(join, conditions, outputs)
   narrow = Join {
     kind: narrowed.kind,
     left: select(join.left, narrowed.left.conditions, narrowed.left.outputs, doubted),
     right: select(join.right, narrowed.right.conditions, narrowed.right.outputs, doubted),
-    on: narrowed.on,
+    on: copy narrowed.on,
     pairs_halves: join.pairs_halves,
+  }
+
+  prove every db: Database {
+    if doubts_all(doubted, db) and fits(:join(join), db) {
+      fits(:join(narrow), db) and narrowed.describes(narrow, join, db)
+    }
   }
 
   finish_join(narrow, narrowed.above.conditions, narrowed.above.outputs, doubted)
@@ -99,25 +206,27 @@ fn simplify_join(join: Join, conditions: [Expr], outputs: [Expr], doubted: [Text
 
 // Takes a join whose sides are simplified, and does without it where it can.
 fn finish_join(join: Join, conditions: [Expr], outputs: [Expr], doubted: [Text]) -> Plan {
+  claim stands_for(result, :join(join), conditions, outputs, doubted) and is_flat(result)
+
   if join.right.has_no_rows() and join.kind.keeps_left {
-    return select(
-      join.left,
-      all_inlined(conditions, join.left_alone()),
-      all_inlined(outputs, join.left_alone()),
-      doubted,
-    )
+    padded = join.left_alone()
+    (own_conditions, own_outputs) = (all_inlined(conditions, padded), all_inlined(outputs, padded))
+    proof selecting.left_alone(join, conditions, outputs, padded, own_conditions, own_outputs)
+    return select(join.left, own_conditions, own_outputs, doubted)
   }
 
   if join.left.has_no_rows() and join.kind.keeps_right {
-    return select(
-      join.right,
-      all_inlined(conditions, join.right_alone()),
-      all_inlined(outputs, join.right_alone()),
-      doubted,
-    )
+    padded = join.right_alone()
+    (own_conditions, own_outputs) = (all_inlined(conditions, padded), all_inlined(outputs, padded))
+    proof selecting.right_alone(join, conditions, outputs, padded, own_conditions, own_outputs)
+    return select(join.right, own_conditions, own_outputs, doubted)
   }
 
-  if join.left.has_no_rows() or join.right.has_no_rows() { return plans.no_rows(outputs.size) }
+  if join.left.has_no_rows() or join.right.has_no_rows() {
+    proof selecting.nothing_is_joined(join, conditions, outputs)
+    return plans.no_rows(outputs.size)
+  }
+
   if recombining.join_as_one(join, conditions, outputs, doubted) is some(single) {
     return simplify(single, doubted)
   }

@@ -204,3 +204,15 @@ pub proof fn selected_twice(
     past,
   ) == selected(rows, conditions, outputs, past)
 }
+
+pub proof fn sums_match<A: Exact, B: Exact>(
+  a: [A],
+  b: [B],
+  of_a: fn(A) -> Int,
+  of_b: fn(B) -> Int,
+) {
+  require a.size == b.size, every at, item in a { of_a(item) == of_b(b[at]) }
+  claim a.sum(of_a) == b.sum(of_b)
+
+  if a.size > 0 { sums_match(a[..a.size - 1], b[..b.size - 1], of_a, of_b) }
+}
