@@ -2,12 +2,14 @@
 import io
 import system { FakeDisk }
 import ./execution
-import ./fixtures { load_into, migrate_to, shown }
+import ./fixtures { database_of, load_into, migrate_to, shown }
 import ./histories { Change, History }
 import ./inventor { Inventor, site_name }
+import ./meanings
 import ./reports { Report }
 import ./rewriter
 import ./sites { Site }
+import ./step_meanings
 import ./tokens { Mistake }
 import ./values { Row }
 
@@ -86,6 +88,43 @@ test "a site gives a report the same rows at every version, unless a later step 
           == :rows(shown(execution.run(report.plan(site_name), sites.open("s"))))
       }
     }
+  }
+}
+
+// The proofs are about these two definitions, and these tests hold the real thing to them.
+test "running a plan gives the rows that claims say it has" (seed: u64) {
+  var made_up = Inventor.new(seed)
+  history = made_up.history(3 + made_up.below(4), false)
+  make_site(edit made_up, history, history.latest())
+  (site, db) = (sites.open("s"), database_of("s"))
+  for version in 2..=history.latest() {
+    text = made_up.report(history, version) else continue
+    Log.line("asking {text} of {history.steps.map(step => step.sql)}")
+    report = reports.parse(text, history)
+    plan = rewriter.rewrite(
+      report,
+      history,
+      site_name,
+      site.version(),
+      keys => execution.run(keys, site),
+    )
+    rows = execution.run(plan, site)
+    claim meanings.fits(plan.source, db) and is_permutation(rows, meanings.rows_of(plan, db))
+  }
+}
+
+test "a real migration does to the rows what claims say that it does" (seed: u64) {
+  var made_up = Inventor.new(seed)
+  history = made_up.history(4 + made_up.below(7), true)
+  make_site(edit made_up, history, 2)
+  for step in history.steps[2..] {
+    Log.line("at {step.title()} of {history.steps.map(each => each.sql)}")
+    (before, after) = (history.schema(step.number - 1), history.schema(step.number))
+    older = database_of("s")
+    migrate_to("s", history, step.number)
+    newer = database_of("s")
+    claim step_meanings.is_migration(step.change, before, after, older, newer)
+    load_each_table(edit made_up, history, step.number)
   }
 }
 

@@ -63,7 +63,7 @@ pub fn Binary.symbol(self) -> Text {
 // For claims about every row, however wide.
 pub spec data AnyRow { cells: List<Value> }
 
-pub spec fn cell(row: [Value], at: Size) -> Value { row.get(at) else :null }
+pub spec fn cell(row: [Value], at: Int) -> Value { row.get(at) else :null }
 
 // What an expression's value is, for claims. A row that was merged by columns was in each table,
 // unless its past says otherwise.

@@ -1,6 +1,7 @@
 // Helpers for tests that keep sites on a fake disk.
 import ./histories { History }
 import ./loading
+import ./meanings { Database }
 import ./migrations
 import ./sites
 import ./values { Row, Value }
@@ -20,6 +21,12 @@ pub fn load_into(path: Path, history: History, name: Str, csv: Str) {
 pub fn stored_rows(path: Path, name: Str) -> List<Row> {
   site = sites.open(path)
   site.segments(name).flat_map(segment => site.read_rows(segment))
+}
+
+// A site's tables, as claims see them.
+pub fn database_of(path: Path) -> Database {
+  tables = Map.of(sites.open(path).manifest.tables.keys(), name => (name, stored_rows(path, name)))
+  Database { tables, broken: [], past: Map() }
 }
 
 // Rows as sorted text, such as "1,'a' 2,null".

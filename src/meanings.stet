@@ -97,14 +97,14 @@ pub spec fn yields(
   Int(passes_all(conditions, row, past) and values_of(outputs, row, past) == wanted)
 }
 
-pub spec fn have_same_key(a: [Value], b: [Value], key: [Size]) -> Bool {
+pub spec fn have_same_key(a: [Value], b: [Value], key: [Int]) -> Bool {
   every at in key {
     Comparison.equal.apply(cell(a, at), cell(b, at)) is :bool(true)
   }
 }
 
 // Whether each row's key equals its own, and so isn't null, and no other row's.
-pub spec fn is_key(key: [Size], rows: [Row]) -> Bool {
+pub spec fn is_key(key: [Int], rows: [Row]) -> Bool {
   every i, a in rows {
     every j, b in rows { have_same_key(a, b, key) == (i == j) }
   }

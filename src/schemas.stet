@@ -9,7 +9,7 @@ pub data Column { name: Text, kind: Type, is_key: Bool = false, default: Value =
 pub data Table { name: Text, columns: List<Column> }
 
 // A history keeps every version's schema, so they share the tables that didn't change.
-pub type Schema { tables: List<Frozen<Table>> = [] }
+pub type Schema { pub readonly tables: List<Frozen<Table>> = [] }
 
 pub fn Schema.new() -> Schema { Schema {} }
 
@@ -22,6 +22,9 @@ pub fn Schema.named(self, name: Str) -> Table {
 
 // For a name that has already been checked.
 pub fn Schema.known(self, name: Str) -> Table {
+  claim result.name == name
+    and any each in @tables { each.name == name and each.columns == result.columns }
+
   @find(name) else panic("steps and reports are checked against their schemas")
 }
 
@@ -70,20 +73,41 @@ pub fn Table.position_of(self, name: Str) -> Size {
     else fail mistake("{@name} has no column {name}")
 }
 
-pub fn Table.positions_where(self, accepts: fn(Column) -> Bool) -> List<Size> {
-  var positions = List<Size>()
+fn Table.positions_where(self, is_key: Bool) -> List<Size> {
+  claim result == positions(@columns, is_key)
+
+  var found = List<Size>()
   for at, column in @columns {
-    if accepts(column) { positions.push(at) }
+    invariant found == positions(@columns[..at], is_key)
+
+    if column.is_key == is_key { found.push(at) }
   }
 
-  positions
+  found
 }
 
 pub fn Table.kinds(self) -> List<Type> { @columns.map(column => column.kind) }
 
-pub fn Table.key(self) -> List<Size> { @positions_where(column => column.is_key) }
+pub fn Table.key(self) -> List<Size> {
+  claim result == positions(@columns, true)
 
-pub fn Table.outside_key(self) -> List<Size> { @positions_where(column => not column.is_key) }
+  @positions_where(true)
+}
+
+pub fn Table.outside_key(self) -> List<Size> {
+  claim result == positions(@columns, false)
+
+  @positions_where(false)
+}
+
+// Where the columns are that are in the key, or else those that aren't.
+pub spec fn positions(columns: [Column], is_key: Bool) -> [Int] {
+  claim every at in result { 0 <= at < columns.size }
+
+  last = columns.last() else return []
+  positions(columns[..columns.size - 1], is_key)
+    + if last.is_key == is_key { [columns.size - 1] } else { [] }
+}
 
 pub fn Table.scope(self, alias: Str) -> Scope {
   Scope {

@@ -1,0 +1,193 @@
+// What each step does to a database's rows. Claims use this, and only tests run it.
+import ./expressions { cell, passes }
+import ./histories { Change, Merge }
+import ./meanings { Database, is_key, null_row, table_rows }
+import ./schemas { Column, Schema, positions }
+import ./values { Comparison, Row, Value }
+
+// Whether `newer` is what `older` becomes by this step, with no rows loaded since.
+pub spec fn is_migration(
+  change: Change,
+  before: Schema,
+  after: Schema,
+  older: Database,
+  newer: Database,
+) -> Bool {
+  conforms(older, before)
+    and conforms(newer, after)
+    and identical(older.past, newer.past)
+    and are_kept(older, newer, tables_taken(change))
+    and are_kept(newer, older, tables_made(change))
+    and are_made(change, before, after, older, newer)
+}
+
+// Whether it has each of the schema's tables, with rows of the right width whose keys hold.
+pub spec fn conforms(db: Database, schema: Schema) -> Bool {
+  db.broken.size == 0 and every each in schema.tables { has_table(db, each.name, each.columns) }
+}
+
+pub spec fn has_table(db: Database, name: Text, columns: [Column]) -> Bool {
+  (rows, key) = (table_rows(db, name), positions(columns, true))
+  db.tables.has(name)
+    and (every row in rows { row.size == columns.size })
+    and (key.size == 0 or is_key(key, rows))
+}
+
+// Whether each table of `from`, apart from these, has the same rows in `to`.
+pub spec fn are_kept(from: Database, to: Database, apart_from: [Text]) -> Bool {
+  every name, rows in from.tables {
+    apart_from.has(name) or (to.tables.has(name) and table_rows(to, name) == rows)
+  }
+}
+
+// The tables that a step changes or removes.
+pub spec fn tables_taken(change: Change) -> [Text] {
+  match change {
+    :create_table(_) | :rename_column => []
+    :drop_table(name)
+      | :rename_table(name, _)
+      | :add_column(name, _)
+      | :drop_column(name, _)
+      | :set_default(name, _, _)
+      | :split_rows(name, _, _)
+      | :split_columns(name, _, _) => [name]
+    :merge_rows(merge, _) | :merge_columns(merge) => [merge.name, merge.part]
+  }
+}
+
+// The tables that a step changes or adds.
+pub spec fn tables_made(change: Change) -> [Text] {
+  match change {
+    :drop_table(_) | :rename_column => []
+    :create_table(name)
+      | :rename_table(_, name)
+      | :add_column(name, _)
+      | :drop_column(name, _)
+      | :set_default(name, _, _) => [name]
+    :split_rows(name, part, _) | :split_columns(name, part, _) => [name, part]
+    :merge_rows(merge, _) | :merge_columns(merge) => [merge.name]
+  }
+}
+
+// Whether those tables have the right rows.
+pub spec fn are_made(
+  change: Change,
+  before: Schema,
+  after: Schema,
+  older: Database,
+  newer: Database,
+) -> Bool {
+  match change {
+    :drop_table(_) | :rename_column => true
+    :create_table(name) => table_rows(newer, name).size == 0
+    :rename_table(name, new_name) => table_rows(newer, new_name) == table_rows(older, name)
+    :add_column(name, column) =>
+      table_rows(newer, name) == table_rows(older, name).map(row => row + [column.default])
+    :drop_column(name, at) =>
+      table_rows(newer, name) == table_rows(older, name).map(row => dropped(row, at))
+    :set_default(name, at, default) =>
+      table_rows(newer, name) == table_rows(older, name).map(row => filled(row, at, default))
+    :split_rows(name, part, moves) => table_rows(newer, part)
+        == table_rows(older, name).filter(row => passes(moves, row, older.past))
+      and table_rows(newer, name)
+        == table_rows(older, name).filter(row => not passes(moves, row, older.past))
+    :merge_rows(merge, sources) => table_rows(newer, merge.name)
+      == appended(merge, sources, table_rows(older, merge.name), table_rows(older, merge.part))
+    :split_columns(name, part, _) => every whole in before.tables {
+      every half in after.tables {
+        if whole.name == name and (half.name == name or half.name == part) {
+          table_rows(newer, half.name)
+            == table_rows(older, name).map(row => by_name(row, whole.columns, half.columns))
+        }
+      }
+    }
+    :merge_columns(merge) => every own in before.tables {
+      every part in before.tables {
+        if own.name == merge.name and part.name == merge.part {
+          by_key = ByKey { merge, own: own.columns, part: part.columns }
+          is_permutation(
+            table_rows(newer, merge.name),
+            by_key.merged(table_rows(older, merge.name), table_rows(older, merge.part)),
+          )
+        }
+      }
+    }
+  }
+}
+
+pub spec fn dropped(row: [Value], at: Size) -> List<Value> {
+  if at < row.size { row[..at] + row[at + 1..] } else { row }
+}
+
+pub spec fn filled(row: [Value], at: Size, default: Value) -> List<Value> {
+  if at < row.size and row[at] is :null { row.with_item_at(at, default) } else { row }
+}
+
+pub spec fn picked(row: [Value], wanted: [Int]) -> List<Value> { wanted.map(at => cell(row, at)) }
+
+pub spec fn by_name(row: [Value], columns: [Column], wanted: [Column]) -> List<Value> {
+  wanted.map(column => cell(row, position_named(columns, column.name)))
+}
+
+pub spec fn position_named(columns: [Column], name: Text) -> Int {
+  columns.find_where(column => column.name == name) else -1
+}
+
+pub spec fn marker(merge: Merge, mark: Text) -> List<Value> {
+  if merge.is_marked { [:text(mark)] } else { [] }
+}
+
+pub spec fn appended(merge: Merge, sources: [Size], own_rows: [Row], part_rows: [Row]) -> [Row] {
+  own_rows.map(row => row + marker(merge, merge.name))
+    + part_rows.map(row => picked(row, sources) + marker(merge, merge.part))
+}
+
+// A merge by columns, and the columns of its two tables.
+pub spec data ByKey { merge: Merge, own: List<Column>, part: List<Column> }
+
+pub spec fn ByKey.merged(self, own_rows: [Row], part_rows: [Row]) -> [Row] {
+  own_rows.flat_map(own => part_rows.flat_map(part => @if_in_both(own, part)))
+    + own_rows.flat_map(own => @if_only_own(own, part_rows))
+    + part_rows.flat_map(part => @if_only_part(own_rows, part))
+}
+
+pub spec fn ByKey.matches(self, own: [Value], part: [Value]) -> Bool {
+  part_key = positions(@part, true)
+  every index, at in positions(@own, true) {
+    Comparison.equal.apply(cell(own, at), cell(part, part_key.get(index) else -1)) is :bool(true)
+  }
+}
+
+pub spec fn ByKey.if_in_both(self, own: [Value], part: [Value]) -> [Row] {
+  if @matches(own, part) {
+    [own + picked(part, positions(@part, false)) + marker(@merge, histories.in_both)]
+  } else {
+    []
+  }
+}
+
+pub spec fn ByKey.if_only_own(self, own: [Value], part_rows: [Row]) -> [Row] {
+  is_alone = every part in part_rows { not @matches(own, part) }
+  if is_alone {
+    [own + null_row(positions(@part, false).size) + marker(@merge, @merge.name)]
+  } else {
+    []
+  }
+}
+
+pub spec fn ByKey.if_only_part(self, own_rows: [Row], part: [Value]) -> [Row] {
+  is_alone = every own in own_rows { not @matches(own, part) }
+  if is_alone {
+    [@key_alone(part) + picked(part, positions(@part, false)) + marker(@merge, @merge.part)]
+  } else {
+    []
+  }
+}
+
+// A row of the first table that has this row's key, and nothing else.
+pub spec fn ByKey.key_alone(self, part: [Value]) -> List<Value> {
+  range_list(0, @own.size).map(at => match positions(@own, true).find(at) {
+    some(index) => cell(part, positions(@part, true).get(index) else -1)
+    none => Value.null
+  })
+}
