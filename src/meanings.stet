@@ -143,3 +143,8 @@ pub spec fn stands_for(
     }
   }
 }
+
+// Whether a plan can be run on this database, and gives these rows in some order.
+pub spec fn shows(plan: Plan, rows: [Row], db: Database) -> Bool {
+  fits(plan.source, db) and is_permutation(rows_of(plan, db), rows)
+}
