@@ -2,6 +2,7 @@
 import ./expressions { AnyRow, Expr, Loss, Past, reads, values_of }
 import ./meanings { Database, null_row, times }
 import ./proofs/selecting
+import ./proofs/viewing
 import ./schemas { Schema, Table }
 
 // For each of the source's rows that passes every condition, a plan gives one row of its outputs.
@@ -135,6 +136,9 @@ pub fn columns(start: Size, end: Size) -> List<Expr> {
 }
 
 pub fn whole(stored: Table) -> Plan {
+  claim viewing.is_on(result, stored) and result.conditions.size == 0
+  claim result.outputs.size == stored.columns.size and selecting.is_whole_row(result.outputs)
+
   Plan { source: :stored(stored.name, stored.key()), outputs: columns(0, stored.columns.size) }
 }
 

@@ -13,12 +13,19 @@ pub spec fn is_migration(
   older: Database,
   newer: Database,
 ) -> Bool {
-  conforms(older, before)
+  is_checked(change, before)
+    and conforms(older, before)
     and conforms(newer, after)
     and identical(older.past, newer.past)
     and are_kept(older, newer, tables_taken(change))
     and are_kept(newer, older, tables_made(change))
     and are_made(change, before, after, older, newer)
+}
+
+// What the proofs need from the checks that are made as a history is read.
+pub spec fn is_checked(change: Change, before: Schema) -> Bool {
+  :merge_rows(merge, sources) = change else return true
+  every own in before.tables { own.name != merge.name or own.columns.size == sources.size }
 }
 
 // Whether it has each of the schema's tables, with rows of the right width whose keys hold.

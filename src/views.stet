@@ -1,12 +1,17 @@
 // A view is a plan that gives a table's rows from the tables on the other side of a step. Going
 // forward, it marks what the step discarded as lost.
-import ./expressions { Expr, Loss }
+import ./expressions { AnyRow, Expr, Loss, Past, cell, meaning, passes, passes_all, values_of }
 import ./histories { Merge, Step }
 import ./meanings { Database, fits, rows_of, shows, table_rows }
 import ./plans { Join, Plan }
+import ./proofs/merging
 import ./proofs/substituting
-import ./schemas { Schema, Table }
-import ./step_meanings { are_kept }
+import ./proofs/viewing { has }
+import ./schemas { Schema, Table, positions }
+import ./step_meanings {
+  ByKey, are_kept, by_name, dropped, filled, is_migration, marker, picked, position_named,
+}
+import ./values { Comparison, Value }
 
 // A table's name, and the plan that stands for it.
 pub type View = (Text, Plan)
@@ -46,81 +51,205 @@ pub fn put(edit plan: Plan, views: [View]) {
 
 // The tables as the step will leave them, in terms of the ones before it.
 pub fn backward(step: Step, before: Schema, after: Schema) -> List<View> {
+  claim every older: Database, newer: Database {
+    if is_migration(step.change, before, after, older, newer) { are_views(result, newer, older) }
+  }
+
   match step.change {
     :create_table(name) => [(name, plans.no_rows(after.known(name).columns.size))]
     :drop_table(_) | :rename_column => []
-    :rename_table(name, new_name) => [(new_name, plans.whole(before.known(name)))]
-    :add_column(name, column) => [
-      edited(before, name, outputs => outputs.push(:constant(column.default))),
-    ]
-    :drop_column(name, at) => [edited(before, name, outputs => _ = outputs.remove(at))]
-    :set_default(name, at, default) => [
-      edited(
-        before,
-        name,
-        outputs => outputs[at] = :binary(:coalesce, :column(at), :constant(default)),
-      ),
-    ]
+    :rename_table(name, new_name) => [(new_name, as_it_is(before.known(name)))]
+    :add_column(name, column) => [(name, with_constant(before.known(name), column.default))]
+    :drop_column(name, at) => [(name, without_column(before.known(name), at))]
+    :set_default(name, at, default) => [(name, with_default(before.known(name), at, default))]
     :split_rows(name, part, moves) => {
-      whole = plans.whole(before.known(name))
-      [(name, whole.only(:unary(:is_not_true, moves))), (part, whole.only(moves))]
+      (staying, leaving) = divided(before.known(name), moves)
+      [(name, staying), (part, leaving)]
     }
-    :merge_rows(merge, sources) => {
-      var own = plans.whole(before.known(merge.name))
-      var incoming = Plan {
-        ..plans.whole(before.known(merge.part)),
-        outputs: sources.map(at => Expr.column(at)),
-      }
-
-      if merge.is_marked {
-        own.outputs.push(:constant(:text(merge.name)))
-        incoming.outputs.push(:constant(:text(merge.part)))
-      }
-
-      [(merge.name, plans.union([own, incoming]))]
-    }
+    :merge_rows(merge, sources) => [
+      (merge.name, appended(merge, sources, before.known(merge.name), before.known(merge.part))),
+    ]
     :split_columns(name, part, _) => [
       (name, named_columns(before.known(name), after.known(name))),
       (part, named_columns(before.known(name), after.known(part))),
     ]
     :merge_columns(merge) => [
-      (merge.name, paired(before.known(merge.name), before.known(merge.part), merge.is_marked)),
+      (merge.name, paired(merge, before.known(merge.name), before.known(merge.part))),
     ]
   }
 }
 
+fn as_it_is(stored: Table) -> Plan {
+  claim every db: Database {
+    if has(db, stored) { shows(result, table_rows(db, stored.name), db) }
+  }
+
+  plan = plans.whole(stored)
+  proof viewing.keeps_all(plan, stored)
+  plan
+}
+
+fn with_constant(stored: Table, value: Value) -> Plan {
+  claim every db: Database {
+    if has(db, stored) {
+      shows(result, table_rows(db, stored.name).map(row => row + [value]), db)
+    }
+  }
+
+  var plan = plans.whole(stored)
+  plan.outputs.push(:constant(value))
+  proof viewing.maps(plan, stored, row => row + [value])
+  plan
+}
+
+fn without_column(stored: Table, at: Size) -> Plan {
+  claim every db: Database {
+    if has(db, stored) {
+      shows(result, table_rows(db, stored.name).map(row => dropped(row, at)), db)
+    }
+  }
+
+  var plan = plans.whole(stored)
+  _ = plan.outputs.remove(at)
+  proof viewing.maps(plan, stored, row => dropped(row, at))
+  plan
+}
+
+fn with_default(stored: Table, at: Size, default: Value) -> Plan {
+  claim every db: Database {
+    if has(db, stored) {
+      shows(result, table_rows(db, stored.name).map(row => filled(row, at, default)), db)
+    }
+  }
+
+  var plan = plans.whole(stored)
+  plan.outputs[at] = :binary(:coalesce, :column(at), :constant(default))
+  proof viewing.maps(plan, stored, row => filled(row, at, default))
+  plan
+}
+
+// The rows that stay, and those that move.
+fn divided(stored: Table, moves: Expr) -> (Plan, Plan) {
+  claim every db: Database {
+    if has(db, stored) {
+      shows(
+        result.0,
+        table_rows(db, stored.name).filter(row => not passes(moves, row, db.past)),
+        db,
+      )
+        and shows(
+          result.1,
+          table_rows(db, stored.name).filter(row => passes(moves, row, db.past)),
+          db,
+        )
+    }
+  }
+
+  whole = plans.whole(stored)
+  (staying, leaving) = (whole.only(:unary(:is_not_true, moves)), whole.only(moves))
+  proof viewing.filters(staying, stored, (row, past) => not passes(moves, row, past))
+  proof viewing.filters(leaving, stored, (row, past) => passes(moves, row, past))
+  (staying, leaving)
+}
+
+// One table's rows and then the other's, whose columns are at `sources`.
+fn appended(merge: Merge, sources: [Size], own: Table, part: Table) -> Plan {
+  claim every db: Database {
+    if has(db, own) and has(db, part) and sources.size == own.columns.size {
+      shows(
+        result,
+        step_meanings.appended(merge, sources, table_rows(db, own.name), table_rows(db, part.name)),
+        db,
+      )
+    }
+  }
+
+  var first = plans.whole(own)
+  var incoming = Plan { ..plans.whole(part), outputs: sources.map(at => Expr.column(at)) }
+  if merge.is_marked {
+    first.outputs.push(:constant(:text(merge.name)))
+    incoming.outputs.push(:constant(:text(merge.part)))
+  }
+
+  proof viewing.maps(first, own, row => row + marker(merge, merge.name))
+  proof viewing.maps(incoming, part, row => picked(row, sources) + marker(merge, merge.part))
+  one_after_the_other(first, incoming)
+}
+
+fn one_after_the_other(take first: Plan, take second: Plan) -> Plan {
+  claim every db: Database {
+    if first.width() == second.width() and fits(first.source, db) and fits(second.source, db) {
+      fits(result.source, db) and rows_of(result, db) == rows_of(first, db) + rows_of(second, db)
+    }
+  }
+
+  plan = Plan { outputs: plans.columns(0, first.width()), source: :union([first, second]) }
+  proof viewing.chains(plan, old first, old second)
+  plan
+}
+
 // Reads from `stored` the columns that `wanted` has.
 fn named_columns(stored: Table, wanted: Table) -> Plan {
-  Plan {
+  claim every db: Database {
+    if has(db, stored) {
+      shows(
+        result,
+        table_rows(db, stored.name).map(row => by_name(row, stored.columns, wanted.columns)),
+        db,
+      )
+    }
+  }
+
+  plan = Plan {
     ..plans.whole(stored),
     outputs: positions_by_name(stored, wanted).map(at => Expr.column(at)),
   }
+
+  proof viewing.maps(plan, stored, row => by_name(row, stored.columns, wanted.columns))
+  plan
 }
 
 fn positions_by_name(whole: Table, wanted: Table) -> List<Size> {
+  claim result.size == wanted.columns.size
+  claim every index, at in result {
+    at == position_named(whole.columns, wanted.columns[index].name)
+  }
+
   wanted.columns.map(column => whole.position_of(column.name) catch _ {
     panic("a split keeps its columns' names")
   })
 }
 
 // Pairs two tables' rows by key. It gives `own`'s columns, the rest of `part`'s, and any marker.
-fn paired(own: Table, part: Table, is_marked: Bool) -> Plan {
-  (boundary, own_key, part_key) = (own.columns.size, own.key(), part.key())
-  var on = List<Expr>()
-  var outputs =
-    plans.columns(0, boundary) + part.outside_key().map(at => Expr.column(boundary + at))
-  for index, at in own_key {
-    partner = Expr.column(boundary + part_key[index])
-    on.push(:binary(:compare(:equal), :column(at), partner))
-    outputs[at] = :binary(:coalesce, :column(at), partner)
+fn paired(merge: Merge, own: Table, part: Table) -> Plan {
+  spec by_key = ByKey { merge, own: own.columns, part: part.columns }
+  claim every db: Database {
+    if has(db, own) and has(db, part) and db.broken.size == 0 {
+      fits(result.source, db)
+        and rows_of(result, db)
+          == by_key.merged(table_rows(db, own.name), table_rows(db, part.name))
+    }
   }
 
-  if is_marked {
+  (boundary, own_key, part_key) = (own.columns.size, own.key(), part.key())
+  partners = List.filled_by(own_key.size, index => Expr.column(boundary + part_key[index]))
+  on = List.filled_by(
+    own_key.size,
+    index => Expr.binary(:compare(:equal), :column(own_key[index]), partners[index]),
+  )
+  own_outputs = List.filled_by(boundary, at => match own_key.find(at) {
+    some(index) => Expr.binary(:coalesce, :column(at), partners[index])
+    none => Expr.column(at)
+  })
+
+  added = part.outside_key().map(at => Expr.column(boundary + at))
+  var marks = List<Expr>()
+  if merge.is_marked {
     lacks_own = Expr.unary(:is_null, :column(own_key[0]))
-    lacks_part = Expr.unary(:is_null, :column(boundary + part_key[0]))
+    lacks_part = Expr.unary(:is_null, partners[0])
     if_own =
-      Expr.choice(lacks_part, :constant(:text(own.name)), :constant(:text(histories.in_both)))
-    outputs.push(:choice(lacks_own, :constant(:text(part.name)), if_own))
+      Expr.choice(lacks_part, :constant(:text(merge.name)), :constant(:text(histories.in_both)))
+    marks.push(:choice(lacks_own, :constant(:text(merge.part)), if_own))
   }
 
   join = Join {
@@ -131,7 +260,32 @@ fn paired(own: Table, part: Table, is_marked: Bool) -> Plan {
     pairs_halves: true,
   }
 
-  Plan { source: :join(join), outputs }
+  spec work = merging.Work { by_key, join, own_outputs, added, marks }
+  prove work.has_keys()
+  prove every a: AnyRow, b: AnyRow, past: Past {
+    if a.cells.size == boundary { work.is_right_on(a.cells, b.cells, past) }
+  } by {
+    pair = a.cells + b.cells
+    prove every index, at in own_key {
+      cell(pair, at) == cell(a.cells, at)
+        and meaning(partners[index], pair, past) == cell(b.cells, part_key[index])
+    }
+
+    prove every index, condition in work.join.on {
+      passes(condition, pair, past)
+        == (Comparison.equal.apply(cell(a.cells, own_key[index]), cell(b.cells, part_key[index]))
+          is :bool(true))
+    }
+
+    prove passes_all(work.join.on, pair, past) == by_key.matches(a.cells, b.cells)
+    prove values_of(work.added, pair, past) == picked(b.cells, positions(part.columns, false))
+    prove values_of(work.own_outputs, pair, past) == work.filled_in(a.cells, b.cells)
+    prove values_of(work.marks, pair, past) == work.mark(a.cells, b.cells)
+  }
+
+  plan = Plan { source: :join(join), outputs: own_outputs + added + marks }
+  proof merging.merges(plan, work, own, part)
+  plan
 }
 
 // The tables as they were before the step, in terms of the ones after it.
@@ -174,7 +328,7 @@ pub fn forward(step: Step, before: Schema, after: Schema) -> List<View> {
 
 // Rows may have been added since to either table alone, and they're padded with nulls.
 fn unsplit_columns(whole: Table, own: Table, part: Table) -> Plan {
-  var plan = paired(own, part, false)
+  var plan = paired(Merge { name: own.name, part: part.name, is_marked: false }, own, part)
   pairs = Table {
     name: whole.name,
     columns: own.columns + part.columns.filter(column => not column.is_key),
