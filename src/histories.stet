@@ -36,7 +36,7 @@ pub data Step { number: Size, sql: Text, change: Change }
 
 pub fn Step.title(self) -> Text { "step {@number} ({@sql})" }
 
-pub type History { pub readonly steps: List<Step>, schemas: List<Schema> }
+pub type History { pub readonly steps: List<Step>, pub readonly schemas: List<Schema> }
   where schemas.size == steps.size + 1
 
 pub fn History.latest(self) -> Size { @steps.size }

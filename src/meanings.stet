@@ -148,3 +148,11 @@ pub spec fn stands_for(
 pub spec fn shows(plan: Plan, rows: [Row], db: Database) -> Bool {
   fits(plan.source, db) and is_permutation(rows_of(plan, db), rows)
 }
+
+// Whether a plan gives on one database what another plan gives on another, if that one can be run.
+pub spec fn carries(new: Plan, new_db: Database, plan: Plan, db: Database) -> Bool {
+  not fits(plan.source, db)
+    or (fits(new.source, new_db) and every wanted: AnyRow {
+      times(new, new_db, wanted.cells) == times(plan, db, wanted.cells)
+    })
+}

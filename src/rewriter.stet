@@ -4,9 +4,11 @@
 // still reads something that's marked as lost once it has been simplified.
 import ./expressions { Expr }
 import ./histories { History, Step }
+import ./meanings { Database, carries }
 import ./plans { Plan }
 import ./reports { Report }
 import ./simplifier
+import ./step_meanings { crosses, is_timeline }
 import ./values { Row }
 import ./views
 
@@ -25,14 +27,20 @@ pub fn rewrite<E>(
   site_version: Size,
   run: fn(Plan) -> List<Row> fails E,
 ) -> Plan {
-  // Simplifying after every step keeps the plan small, however long the history is.
-  var plan = simplify_at(report.plan(site_name), report.version, history, site_version, run)
-  for number in reverse site_version..report.version {
-    plan = simplifier.simplify(back_over(plan, history, number))
+  // An older site gives the rows that the report, as it's written, would give after migrating.
+  claim if succeeds {
+    every versions: List<Database> {
+      if is_timeline(versions, history, site_version, report.version) {
+        carries(result, versions[site_version], report.plan(site_name), versions[report.version])
+      }
+    }
   }
 
-  for number in report.version..site_version {
-    plan = simplify_at(forward_over(plan, history, number), number + 1, history, site_version, run)
+  written = report.plan(site_name)
+  plan = if site_version <= report.version {
+    carried_back(written, history, report.version, site_version)
+  } else {
+    carried_forward(written, history, report.version, site_version, run)
   }
 
   if plan.losses().min_by(loss => loss.step) is some(loss) {
@@ -42,8 +50,49 @@ pub fn rewrite<E>(
   plan
 }
 
+// Simplifying after every step keeps the plan small, however long the history is.
+fn carried_back(written: Plan, history: History, from: Size, to: Size) -> Plan {
+  claim every versions: List<Database> {
+    if is_timeline(versions, history, to, from) {
+      carries(result, versions[to], written, versions[from])
+    }
+  }
+
+  var plan = simplifier.simplify(written)
+  for number in reverse to..from {
+    invariant every versions: List<Database> {
+      if is_timeline(versions, history, to, from) {
+        carries(plan, versions[number], written, versions[from])
+      }
+    }
+
+    plan = simplifier.simplify(back_over(plan, history, number))
+  }
+
+  plan
+}
+
+fn carried_forward<E>(
+  written: Plan,
+  history: History,
+  from: Size,
+  to: Size,
+  run: fn(Plan) -> List<Row> fails E,
+) -> Plan {
+  var plan = simplify_at(written, from, history, to, run)
+  for number in from..to {
+    plan = simplify_at(forward_over(plan, history, number), number + 1, history, to, run)
+  }
+
+  plan
+}
+
 // Carries a plan to the version `to` from the one after it.
 fn back_over(take plan: Plan, history: History, to: Size) -> Plan {
+  claim every older: Database, newer: Database {
+    if crosses(history, to, older, newer) { carries(result, older, plan, newer) }
+  }
+
   views.put(
     edit plan,
     views.backward(history.steps[to], history.schema(to), history.schema(to + 1)),

@@ -1,9 +1,32 @@
 // What each step does to a database's rows. Claims use this, and only tests run it.
 import ./expressions { cell, passes }
-import ./histories { Change, Merge }
+import ./histories { Change, History, Merge }
 import ./meanings { Database, is_key, null_row, table_rows }
 import ./schemas { Column, Schema, positions }
 import ./values { Comparison, Row, Value }
+
+// Whether these are one site's rows at each version, as it's migrated from `first` to `last`.
+pub spec fn is_timeline(versions: [Database], history: History, first: Int, last: Int) -> Bool {
+  0 <= first <= last < versions.size
+    and last <= history.steps.size
+    and versions[first].broken.size == 0
+    and versions[last].broken.size == 0
+    and every number in first..last {
+      crosses(history, number, versions[number], versions[number + 1])
+    }
+}
+
+// Whether `newer` is what `older` becomes by the step that follows this version.
+pub spec fn crosses(history: History, version: Int, older: Database, newer: Database) -> Bool {
+  0 <= version < history.steps.size
+    and is_migration(
+      history.steps[version].change,
+      history.schemas[version],
+      history.schemas[version + 1],
+      older,
+      newer,
+    )
+}
 
 // Whether `newer` is what `older` becomes by this step, with no rows loaded since.
 pub spec fn is_migration(
