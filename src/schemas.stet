@@ -22,10 +22,14 @@ pub fn Schema.named(self, name: Str) -> Table {
 
 // For a name that has already been checked.
 pub fn Schema.known(self, name: Str) -> Table {
-  claim result.name == name
-    and any each in @tables { each.name == name and each.columns == result.columns }
+  claim result.name == name and result.columns == @columns_of(name)
+  claim any each in @tables { each.name == name and each.columns == result.columns }
 
   @find(name) else panic("steps and reports are checked against their schemas")
+}
+
+pub spec fn Schema.columns_of(self, name: Str) -> List<Column> {
+  if @tables.first_where(each => each.name == name) is some(found) { found.columns } else { [] }
 }
 
 pub fn Schema.add(edit self, take added: Table) {

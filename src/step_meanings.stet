@@ -36,7 +36,7 @@ pub spec fn is_migration(
   older: Database,
   newer: Database,
 ) -> Bool {
-  is_checked(change, before)
+  is_checked(change, before, after, older)
     and conforms(older, before)
     and conforms(newer, after)
     and identical(older.past, newer.past)
@@ -45,10 +45,29 @@ pub spec fn is_migration(
     and are_made(change, before, after, older, newer)
 }
 
-// What the proofs need from the checks that are made as a history is read.
-pub spec fn is_checked(change: Change, before: Schema) -> Bool {
-  :merge_rows(merge, sources) = change else return true
-  every own in before.tables { own.name != merge.name or own.columns.size == sources.size }
+pub spec fn may_discard(change: Change) -> Bool {
+  match change {
+    :drop_table(_) | :drop_column(_, _) | :set_default(_, _, _) => true
+    :merge_rows(merge, _) | :merge_columns(merge) => not merge.is_marked
+    :create_table(_)
+      | :rename_table(_, _)
+      | :rename_column
+      | :add_column(_, _)
+      | :split_rows(_, _, _)
+      | :split_columns(_, _, _) => false
+  }
+}
+
+// What the proofs need from the checks that are made as a history is read, and as rows are loaded.
+pub spec fn is_checked(change: Change, before: Schema, after: Schema, older: Database) -> Bool {
+  match change {
+    :split_rows(name, part, _) => after.columns_of(name).size == after.columns_of(part).size
+    :merge_rows(merge, sources) => merge.name != merge.part
+      and before.columns_of(merge.name).size == sources.size
+      and (every row in table_rows(older, merge.name) { row.size == sources.size })
+      and (every row in table_rows(older, merge.part) { row.size == sources.size })
+    else => true
+  }
 }
 
 // Whether it has each of the schema's tables, with rows of the right width whose keys hold.

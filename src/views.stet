@@ -6,10 +6,12 @@ import ./meanings { Database, fits, rows_of, shows, table_rows }
 import ./plans { Join, Plan }
 import ./proofs/merging
 import ./proofs/substituting
+import ./proofs/unmerging
 import ./proofs/viewing { has }
 import ./schemas { Schema, Table, positions }
 import ./step_meanings {
-  ByKey, are_kept, by_name, dropped, filled, is_migration, marker, picked, position_named,
+  ByKey, are_kept, by_name, dropped, filled, is_migration, marker, may_discard, picked,
+  position_named,
 }
 import ./values { Comparison, Value }
 
@@ -80,8 +82,11 @@ pub fn backward(step: Step, before: Schema, after: Schema) -> List<View> {
 }
 
 fn as_it_is(stored: Table) -> Plan {
+  claim result.width() == stored.columns.size
   claim every db: Database {
-    if has(db, stored) { shows(result, table_rows(db, stored.name), db) }
+    if has(db, stored) {
+      fits(result.source, db) and rows_of(result, db) == table_rows(db, stored.name)
+    }
   }
 
   plan = plans.whole(stored)
@@ -290,14 +295,23 @@ fn paired(merge: Merge, own: Table, part: Table) -> Plan {
 
 // The tables as they were before the step, in terms of the ones after it.
 pub fn forward(step: Step, before: Schema, after: Schema) -> List<View> {
+  claim if not may_discard(step.change)
+      and step.change is not :split_columns(_, _, _) | :merge_columns(_) {
+    every older: Database, newer: Database {
+      if is_migration(step.change, before, after, older, newer) { are_views(result, older, newer) }
+    }
+  }
+
   match step.change {
     :create_table(_) | :rename_column | :set_default(_, _, :null) => []
     :drop_table(name) => {
       loss = Loss { step: step.number, what: "the rows of {name}" }
       [(name, Plan { ..plans.whole(before.known(name)), source: :lost(loss) })]
     }
-    :rename_table(name, new_name) => [(name, plans.whole(after.known(new_name)))]
-    :add_column(name, _) => [edited(after, name, outputs => _ = outputs.pop())]
+    :rename_table(name, new_name) => [(name, as_it_is(after.known(new_name)))]
+    :add_column(name, column) => [
+      (name, without_added(after.known(name), proof_only(column.default))),
+    ]
     :drop_column(name, at) => {
       loss = Loss {
         step: step.number,
@@ -314,8 +328,8 @@ pub fn forward(step: Step, before: Schema, after: Schema) -> List<View> {
 
       [edited(after, name, outputs => outputs[at] = :unfilled(:column(at), default, loss))]
     }
-    :split_rows(name, part, _) => [
-      (name, plans.union([plans.whole(after.known(name)), plans.whole(after.known(part))])),
+    :split_rows(name, part, moves) => [
+      (name, undivided(after.known(name), after.known(part), proof_only(moves))),
     ]
     :merge_rows(merge, sources) => unmerged_rows(step, merge, sources, after.known(merge.name))
     :split_columns(name, part, _) => [
@@ -324,6 +338,40 @@ pub fn forward(step: Step, before: Schema, after: Schema) -> List<View> {
     :merge_columns(merge) =>
       unmerged_columns(step, before.known(merge.name), before.known(merge.part), merge.is_marked)
   }
+}
+
+fn without_added(stored: Table, default: ProofOnly<Value>) -> Plan {
+  claim every older: Database, db: Database {
+    rows = table_rows(older, stored.name)
+    if has(db, stored) and table_rows(db, stored.name) == rows.map(row => row + [default]) {
+      shows(result, rows, db)
+    }
+  } by {
+    viewing.drops_added(table_rows(older, stored.name), default, stored.columns.size - 1)
+  }
+
+  without_column(stored, stored.columns.size - 1)
+}
+
+fn undivided(stayed: Table, moved: Table, moves: ProofOnly<Expr>) -> Plan {
+  claim every older: Database, db: Database {
+    rows = table_rows(older, stayed.name)
+    if has(db, stayed)
+        and has(db, moved)
+        and stayed.columns.size == moved.columns.size
+        and table_rows(db, stayed.name) == rows.filter(row => not passes(moves, row, older.past))
+        and table_rows(db, moved.name) == rows.filter(row => passes(moves, row, older.past)) {
+      shows(result, rows, db)
+    }
+  } by {
+    permutation_partition(
+      table_rows(older, stayed.name),
+      row => not passes(moves, row, older.past),
+      row => passes(moves, row, older.past),
+    )
+  }
+
+  one_after_the_other(as_it_is(stayed), as_it_is(moved))
 }
 
 // Rows may have been added since to either table alone, and they're padded with nulls.
@@ -361,6 +409,11 @@ fn was_in(name: Str, other: Str, marker: Expr?, step: Step) -> Expr {
 
 // A row that's been added since, with some other marker, counts as the table's own.
 fn unmerged_rows(step: Step, merge: Merge, sources: [Size], merged: Table) -> List<View> {
+  claim result.size == 2 and result[0].0 == merge.name and result[1].0 == merge.part
+  claim if merge.is_marked {
+    unmerging.gives_both_back(result[0].1, result[1].1, merge, sources, merged)
+  }
+
   is_from_part: Expr = if merge.is_marked {
     :binary(:compare(:equal), :column(sources.size), :constant(:text(merge.part)))
   } else {
@@ -370,10 +423,22 @@ fn unmerged_rows(step: Step, merge: Merge, sources: [Size], merged: Table) -> Li
     })
   }
 
-  own = Plan { ..plans.whole(merged), outputs: plans.columns(0, sources.size) }
-  var part = own.only(is_from_part)
-  for at, source in sources { part.outputs[source] = :column(at) }
-  [(merge.name, own.only(:unary(:is_not_true, is_from_part))), (merge.part, part)]
+  whole = plans.whole(merged)
+  own = Plan {
+    ..whole.only(:unary(:is_not_true, is_from_part)),
+    outputs: plans.columns(0, sources.size),
+  }
+
+  part = Plan {
+    ..whole.only(is_from_part),
+    outputs: List.filled_by(
+      sources.size,
+      at => Expr.column(sources.find(at) else panic("merged tables have the same columns")),
+    ),
+  }
+
+  proof if merge.is_marked { unmerging.by_rows(own, part, merge, sources, merged) }
+  [(merge.name, own), (merge.part, part)]
 }
 
 // A view with the rows of the table of the same name, and a change to its columns.

@@ -3,8 +3,8 @@ import ../expressions { AnyRow, Past, passes_all, values_of }
 import ../meanings { Database, fits, rows_of, shows, source_rows, table_rows }
 import ../plans { Plan }
 import ../schemas { Table, positions }
-import ../step_meanings { has_table }
-import ../values { Row }
+import ../step_meanings { dropped, has_table }
+import ../values { Row, Value }
 import ./counting
 import ./selecting { is_whole_row, selected_whole }
 
@@ -86,5 +86,11 @@ pub proof fn chains(plan: Plan, first: Plan, second: Plan) {
     counting.rows_are_as_wide(first, db)
     counting.rows_are_as_wide(second, db)
     selected_whole(source_rows(plan.source, db), plan.outputs, db.past)
+  }
+}
+
+pub proof fn drops_added(rows: [Row], added: Value, last: Size) {
+  claim if every row in rows.map(row => row + [added]) { row.size == last + 1 } {
+    rows.map(row => row + [added]).map(row => dropped(row, last)) == rows
   }
 }
