@@ -107,6 +107,9 @@ pub fn Table.outside_key(self) -> List<Size> {
 // Where the columns are that are in the key, or else those that aren't.
 pub spec fn positions(columns: [Column], is_key: Bool) -> [Int] {
   claim every at in result { 0 <= at < columns.size }
+  claim every i, a in result {
+    every j, b in result { i >= j or a < b }
+  }
 
   last = columns.last() else return []
   positions(columns[..columns.size - 1], is_key)

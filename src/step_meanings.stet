@@ -66,8 +66,33 @@ pub spec fn is_checked(change: Change, before: Schema, after: Schema, older: Dat
       and before.columns_of(merge.name).size == sources.size
       and (every row in table_rows(older, merge.name) { row.size == sources.size })
       and (every row in table_rows(older, merge.part) { row.size == sources.size })
+    :split_columns(name, part, _) =>
+      is_split(before.columns_of(name), after.columns_of(name), after.columns_of(part))
+    :merge_columns(merge) => {
+      by_key = ByKey {
+        merge,
+        own: before.columns_of(merge.name),
+        part: before.columns_of(merge.part),
+      }
+
+      not merge.is_marked
+        or (by_key.can_be_undone(table_rows(older, merge.name), table_rows(older, merge.part))
+          and any merged in after.tables {
+            merged.name == merge.name
+              and positions(merged.columns, true) == positions(by_key.own, true)
+          })
+    }
     else => true
   }
+}
+
+// No two columns have the same name, and both halves have the same key.
+pub spec fn is_split(whole: [Column], own: [Column], part: [Column]) -> Bool {
+  (own_key, part_key) = (positions(own, true), positions(part, true))
+  (every at, column in whole { position_named(whole, column.name) == at })
+    and own_key.size > 0
+    and own_key.size == part_key.size
+    and every index, at in own_key { own[at].name == part[part_key[index]].name }
 }
 
 // Whether it has each of the schema's tables, with rows of the right width whose keys hold.
@@ -198,6 +223,21 @@ pub spec fn ByKey.merged(self, own_rows: [Row], part_rows: [Row]) -> [Row] {
   own_rows.flat_map(own => part_rows.flat_map(part => @if_in_both(own, part)))
     + own_rows.flat_map(own => @if_only_own(own, part_rows))
     + part_rows.flat_map(part => @if_only_part(own_rows, part))
+}
+
+// The three markers differ, and the keys have the same types, so those that match are the same.
+pub spec fn ByKey.can_be_undone(self, own_rows: [Row], part_rows: [Row]) -> Bool {
+  (own_key, part_key) = (positions(@own, true), positions(@part, true))
+  @merge.name != @merge.part
+    and @merge.name != histories.in_both
+    and @merge.part != histories.in_both
+    and own_key.size > 0
+    and own_key.size == part_key.size
+    and every own in own_rows {
+      every part in part_rows {
+        if @matches(own, part) { picked(own, own_key) == picked(part, part_key) }
+      }
+    }
 }
 
 pub spec fn ByKey.matches(self, own: [Value], part: [Value]) -> Bool {

@@ -7,6 +7,8 @@ import ./plans { Join, Plan }
 import ./proofs/merging
 import ./proofs/substituting
 import ./proofs/unmerging
+import ./proofs/unpairing
+import ./proofs/unsplitting
 import ./proofs/viewing { has }
 import ./schemas { Schema, Table, positions }
 import ./step_meanings {
@@ -217,6 +219,10 @@ fn named_columns(stored: Table, wanted: Table) -> Plan {
 fn positions_by_name(whole: Table, wanted: Table) -> List<Size> {
   claim result.size == wanted.columns.size
   claim every index, at in result {
+    at < whole.columns.size and whole.columns[at].name == wanted.columns[index].name
+  }
+
+  claim every index, at in result {
     at == position_named(whole.columns, wanted.columns[index].name)
   }
 
@@ -295,8 +301,7 @@ fn paired(merge: Merge, own: Table, part: Table) -> Plan {
 
 // The tables as they were before the step, in terms of the ones after it.
 pub fn forward(step: Step, before: Schema, after: Schema) -> List<View> {
-  claim if not may_discard(step.change)
-      and step.change is not :split_columns(_, _, _) | :merge_columns(_) {
+  claim if not may_discard(step.change) {
     every older: Database, newer: Database {
       if is_migration(step.change, before, after, older, newer) { are_views(result, older, newer) }
     }
@@ -336,7 +341,7 @@ pub fn forward(step: Step, before: Schema, after: Schema) -> List<View> {
       (name, unsplit_columns(before.known(name), after.known(name), after.known(part))),
     ]
     :merge_columns(merge) =>
-      unmerged_columns(step, before.known(merge.name), before.known(merge.part), merge.is_marked)
+      unmerged_columns(step, merge, before.known(merge.name), before.known(merge.part))
   }
 }
 
@@ -376,28 +381,51 @@ fn undivided(stayed: Table, moved: Table, moves: ProofOnly<Expr>) -> Plan {
 
 // Rows may have been added since to either table alone, and they're padded with nulls.
 fn unsplit_columns(whole: Table, own: Table, part: Table) -> Plan {
-  var plan = paired(Merge { name: own.name, part: part.name, is_marked: false }, own, part)
+  claim unsplitting.gives_back(result, whole, own, part)
+
+  merge = Merge { name: own.name, part: part.name, is_marked: false }
+  both = paired(merge, own, part)
   pairs = Table {
     name: whole.name,
-    columns: own.columns + part.columns.filter(column => not column.is_key),
+    columns: own.columns + part.outside_key().map(at => part.columns[at]),
   }
 
-  plan.outputs = positions_by_name(pairs, whole).map(at => plan.outputs[at])
+  order = positions_by_name(pairs, whole)
+  spec joined = both
+  plan = Plan {
+    outputs: order.map(at => both.outputs[at]),
+    source: both.source,
+    conditions: both.conditions,
+  }
+
+  proof unsplitting.keeps_rows(plan, joined, merge, whole, own, part, pairs.columns, order)
   plan
 }
 
-fn unmerged_columns(step: Step, own: Table, part: Table, is_marked: Bool) -> List<View> {
-  (own_key, added) = (own.key(), part.outside_key())
-  var part_outputs = plans.nulls(part.columns.size)
-  for index, at in part.key() { part_outputs[at] = :column(own_key[index]) }
-  for index, at in added { part_outputs[at] = :column(own.columns.size + index) }
+fn unmerged_columns(step: Step, merge: Merge, own: Table, part: Table) -> List<View> {
+  claim result.size == 2 and result[0].0 == own.name and result[1].0 == part.name
+  claim if merge.is_marked and own.name == merge.name and part.name == merge.part {
+    unpairing.gives_both_back(result[0].1, result[1].1, merge, own, part)
+  }
 
-  marker = if is_marked { some(Expr.column(own.columns.size + added.size)) } else { none }
-  part_view = Plan { ..plans.whole(own), outputs: part_outputs }
-  [
-    (own.name, plans.whole(own).only(was_in(own.name, part.name, marker, step))),
-    (part.name, part_view.only(was_in(part.name, own.name, marker, step))),
-  ]
+  (own_key, part_key, added) = (own.key(), part.key(), part.outside_key())
+  part_outputs = List.filled_by(part.columns.size, at => match part_key.find(at) {
+    some(index) => Expr.column(own_key[index])
+    none => Expr.column(own.columns.size + (added.find(at) else panic("it's outside the key")))
+  })
+
+  marks = if merge.is_marked { some(Expr.column(own.columns.size + added.size)) } else { none }
+  own_view = plans.whole(own).only(was_in(own.name, part.name, marks, step))
+  part_view = Plan {
+    ..plans.whole(own).only(was_in(part.name, own.name, marks, step)),
+    outputs: part_outputs,
+  }
+
+  proof if merge.is_marked and own.name == merge.name and part.name == merge.part {
+    unpairing.keeps_rows(own_view, part_view, merge, own, part)
+  }
+
+  [(own.name, own_view), (part.name, part_view)]
 }
 
 // Whether a merged row was in this table, which it was unless it's marked as the other's alone.

@@ -172,6 +172,30 @@ pub proof fn selected_from(
   same_times(rows_of(plan, db), selected(rows_of(input, db), conditions, outputs, db.past))
 }
 
+// At most one item is accepted, so either it counts or the lack of one does.
+pub proof fn one_or_none(
+  items: [Row],
+  accepts: fn(Row) -> Bool,
+  amount: Int,
+  of_item: fn(Row) -> Int,
+) {
+  require every i, a in items {
+    every j, b in items { i == j or not (accepts(a) and accepts(b)) }
+  }
+
+  require every item in items {
+    of_item(item) == if accepts(item) { amount } else { 0 }
+  }
+
+  claim items.sum(of_item) == if every item in items { not accepts(item) } { 0 } else { amount }
+
+  if items.find_where(accepts) is some(at) {
+    sum_of_one(items, at, of_item)
+  } else {
+    sum_same(items, of_item, _ => 0)
+  }
+}
+
 pub proof fn sum_of_one<T: Exact>(items: [T], only: Int, amount: fn(T) -> Int) {
   require 0 <= only < items.size, every at, item in items { at == only or amount(item) == 0 }
   claim items.sum(amount) == amount(items[only])

@@ -36,7 +36,7 @@ pub spec fn is_marked(row: [Value], at: Int, mark: Text) -> Bool {
   Comparison.equal.apply(cell(row, at), :text(mark)) is :bool(true)
 }
 
-proof fn marks_differ(row: [Value], own: Text, mark: Text) {
+pub proof fn marks_differ(row: [Value], own: Text, mark: Text) {
   claim is_marked(row + [:text(own)], row.size, mark) == (own == mark)
 }
 
