@@ -110,6 +110,12 @@ test "running a plan gives the rows that claims say it has" (seed: u64) {
     )
     rows = execution.run(plan, site)
     claim meanings.fits(plan.source, db) and is_permutation(rows, meanings.rows_of(plan, db))
+
+    // The claims on `rewrite` ask this of a report, and would say nothing if it were false.
+    written = report.plan(site_name)
+    if version == history.latest() {
+      claim meanings.fits(written.source, db)
+    }
   }
 }
 
@@ -119,11 +125,10 @@ test "a real migration does to the rows what claims say that it does" (seed: u64
   make_site(edit made_up, history, 2)
   for step in history.steps[2..] {
     Log.line("at {step.title()} of {history.steps.map(each => each.sql)}")
-    (before, after) = (history.schema(step.number - 1), history.schema(step.number))
     older = database_of("s")
     migrate_to("s", history, step.number)
     newer = database_of("s")
-    claim step_meanings.is_migration(step.change, before, after, older, newer)
+    claim step_meanings.crosses(history, step.number - 1, older, newer)
     load_each_table(edit made_up, history, step.number)
   }
 }

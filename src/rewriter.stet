@@ -8,7 +8,7 @@ import ./meanings { Database, carries }
 import ./plans { Plan }
 import ./reports { Report }
 import ./simplifier
-import ./step_meanings { crosses, is_timeline }
+import ./step_meanings { crosses, discards_nothing, is_timeline, may_discard }
 import ./values { Row }
 import ./views
 
@@ -31,6 +31,15 @@ pub fn rewrite<E>(
   claim if succeeds {
     every versions: List<Database> {
       if is_timeline(versions, history, site_version, report.version) {
+        carries(result, versions[site_version], report.plan(site_name), versions[report.version])
+      }
+    }
+  }
+
+  // A newer site gives the rows that it gave before migrating, where the steps discard nothing.
+  claim if succeeds and discards_nothing(history, report.version, site_version) {
+    every versions: List<Database> {
+      if is_timeline(versions, history, report.version, site_version) {
         carries(result, versions[site_version], report.plan(site_name), versions[report.version])
       }
     }
@@ -79,8 +88,22 @@ fn carried_forward<E>(
   to: Size,
   run: fn(Plan) -> List<Row> fails E,
 ) -> Plan {
+  claim if succeeds and discards_nothing(history, from, to) {
+    every versions: List<Database> {
+      if is_timeline(versions, history, from, to) {
+        carries(result, versions[to], written, versions[from])
+      }
+    }
+  }
+
   var plan = simplify_at(written, from, history, to, run)
   for number in from..to {
+    invariant every versions: List<Database> {
+      if discards_nothing(history, from, to) and is_timeline(versions, history, from, to) {
+        carries(plan, versions[number], written, versions[from])
+      }
+    }
+
     plan = simplify_at(forward_over(plan, history, number), number + 1, history, to, run)
   }
 
@@ -102,6 +125,12 @@ fn back_over(take plan: Plan, history: History, to: Size) -> Plan {
 
 // Carries a plan from the version `from` to the one after it.
 fn forward_over(take plan: Plan, history: History, from: Size) -> Plan {
+  claim every older: Database, newer: Database {
+    if crosses(history, from, older, newer) and not may_discard(history.steps[from].change) {
+      carries(result, newer, plan, older)
+    }
+  }
+
   views.put(
     edit plan,
     views.forward(history.steps[from], history.schema(from), history.schema(from + 1)),
@@ -134,6 +163,12 @@ fn simplify_at<E>(
   site_version: Size,
   run: fn(Plan) -> List<Row> fails E,
 ) -> Plan {
+  claim if succeeds {
+    every db: Database {
+      if db.broken.size == 0 { carries(result, db, plan, db) }
+    }
+  }
+
   trusting = simplifier.simplify(plan)
   if version >= site_version or not history.steps[version..site_version].any(loosens_key) {
     return trusting

@@ -45,6 +45,12 @@ pub spec fn is_migration(
     and are_made(change, before, after, older, newer)
 }
 
+pub spec fn discards_nothing(history: History, first: Int, last: Int) -> Bool {
+  every version, step in history.steps {
+    version < first or version >= last or not may_discard(step.change)
+  }
+}
+
 pub spec fn may_discard(change: Change) -> Bool {
   match change {
     :drop_table(_) | :drop_column(_, _) | :set_default(_, _, _) => true
