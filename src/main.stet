@@ -143,6 +143,15 @@ fn query(history: History, report_file: cli.FileOrDash, folders: [cli.File]) -> 
   // An answer that lacks a site never passes for a whole one.
   claim if succeeds and rows_from failed { result == unanswered }
 
+  // Each site's rows are added just as it gave them, or else it's named.
+  claim before Combiner.add(_, added) { last rows_from returned rows and rows == added }
+  claim if succeeds {
+    rows_from.calls.size == folders.size
+      and Combiner.add.calls.size + complain.calls.size == folders.size
+  }
+
+  claim if succeeds { (result == 0) == (complain.calls.size == 0) }
+
   report = read_report(report_file, history)
   refuse_repeats(folders)
   var combiner = Combiner.new(report.summary), answered = 0
@@ -185,6 +194,8 @@ fn plan_for(site: Site, name: Str, report: Report, history: History) -> Plan {
 }
 
 fn explain(history: History, report_file: cli.FileOrDash, folders: [cli.File]) -> u8 {
+  claim never uses files except [files.read, io.Folder.lock]
+
   report = read_report(report_file, history)
   var exit_code: u8 = 0
   for folder in folders {

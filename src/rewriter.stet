@@ -207,8 +207,12 @@ fn key_holds<E>(
 }
 
 fn are_keys(take rows: List<Row>) -> Bool {
+  claim result == every at, row in rows { not row.has(:null) and not rows[..at].has(row) }
+
   var seen = Set<Row>()
-  for row in take rows {
+  for at, row in take rows {
+    invariant every other: Row { seen.has(other) == (old rows)[..at].has(other) }
+
     if row.has(:null) or seen.has(row) { return false }
     seen.add(row)
   }
