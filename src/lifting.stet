@@ -1,8 +1,8 @@
 // Whether a default that was once null matters depends on what reads it, so this moves that doubt
 // from the sides of a join to the expressions that read the joined rows.
-import ./expressions { AnyRow, Expr, Past, cell, meaning, passes_all, values_of }
+import ./expressions { AnyRow, Expr, Past, cell, meaning, values_of }
 import ./folding { all_inlined, tidied, tidied_outputs }
-import ./meanings { Database, fits, gives, null_row }
+import ./meanings { Database, fits, gives }
 import ./plans { Join, Plan }
 import ./proofs/rereading
 

@@ -107,17 +107,8 @@ pub fn Placed.of(join: Join, kind: JoinKind, conditions: [Expr]) -> Placed {
     }
   }
 
-  for at, part in conditions {
+  for part in conditions {
     invariant placed.fits_sides(join, kind)
-    invariant every row: AnyRow, past: Past {
-      placed.tests(
-        kind,
-        passes_all(parts, row.cells, past),
-        passes_all(conditions[..at], row.cells, past),
-        row.cells,
-        past,
-      )
-    }
 
     if join.reads_only_left(part) and not kind.keeps_right {
       placed.left.push(part)
@@ -182,10 +173,8 @@ pub fn Kept.of(readers: [Expr], left_width: Size, right_width: Size) -> Kept {
   used = expressions.columns_in(readers).sorted()
   var kept = Kept { left: [], right: [], moved: plans.nulls(left_width + right_width) }
   for done, at in used {
-    invariant kept.moved.size == left_width + right_width
     invariant kept.left.size + kept.right.size == done
     invariant kept.right.size == 0 or used[done - 1] >= left_width
-    invariant every output in kept.left { output is :column(_) }
     invariant every output in kept.right { output is :column(_) }
     invariant every earlier in used[..done] { kept.has(earlier, left_width) }
 

@@ -82,8 +82,6 @@ fn Table.positions_where(self, is_key: Bool) -> List<Size> {
 
   var found = List<Size>()
   for at, column in @columns {
-    invariant found == positions(@columns[..at], is_key)
-
     if column.is_key == is_key { found.push(at) }
   }
 

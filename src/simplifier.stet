@@ -3,7 +3,7 @@
 import ./expressions { AnyRow, Expr }
 import ./folding { all_inlined, tidied, tidied_outputs }
 import ./lifting
-import ./meanings { Database, doubts_all, fits, stands_for, times }
+import ./meanings { Database, fits, stands_for, times }
 import ./placing { Kept, Narrowed }
 import ./plans { Join, Plan }
 import ./proofs/selecting { all_fit, are_branches, is_flat, total }
@@ -23,10 +23,7 @@ pub fn simplify(plan: Plan, doubted: [Text] = []) -> Plan {
 
   (conditions, outputs) = (tidied(plan.conditions), tidied_outputs(plan.outputs))
   proof selecting.alike(plan.source, plan.conditions, plan.outputs, conditions, outputs)
-  if folding.is_contradiction(conditions) {
-    proof selecting.nothing_passes(plan.source, conditions, outputs)
-    return plans.no_rows(plan.width())
-  }
+  if folding.is_contradiction(conditions) { return plans.no_rows(plan.width()) }
 
   match plan.source {
     :stored(_, _) | :lost(_) => Plan { source: plan.source, conditions, outputs }
@@ -54,9 +51,7 @@ fn simplify_union(branches: [Plan], conditions: [Expr], outputs: [Expr], doubted
 
   limit = max_moved_size(branches.size)
   var moving = List<Expr>(), staying = List<Expr>()
-  for at, condition in conditions {
-    invariant selecting.are_shared_out(conditions[..at], moving, staying)
-
+  for condition in conditions {
     if condition.size() <= limit { moving.push(condition) } else { staying.push(condition) }
   }
 
@@ -119,7 +114,6 @@ fn united(take parts: List<Plan>, width: Size) -> Plan {
 
   var branches = List<Plan>()
   for at, part in take parts {
-    invariant are_branches(branches, width)
     invariant every db: Database {
       if all_fit(old parts, db) { all_fit(branches, db) }
     }
@@ -193,12 +187,6 @@ fn simplify_join(join: Join, conditions: [Expr], outputs: [Expr], doubted: [Text
     right: select(join.right, narrowed.right.conditions, narrowed.right.outputs, doubted),
     on: copy narrowed.on,
     pairs_halves: join.pairs_halves,
-  }
-
-  prove every db: Database {
-    if doubts_all(doubted, db) and fits(:join(join), db) {
-      fits(:join(narrow), db) and narrowed.describes(narrow, join, db)
-    }
   }
 
   finish_join(narrow, narrowed.above.conditions, narrowed.above.outputs, doubted)

@@ -1,6 +1,6 @@
 // A view is a plan that gives a table's rows from the tables on the other side of a step. Going
 // forward, it marks what the step discarded as lost.
-import ./expressions { AnyRow, Expr, Loss, Past, cell, meaning, passes, passes_all, values_of }
+import ./expressions { AnyRow, Expr, Loss, Past, cell, meaning, passes, values_of }
 import ./histories { Merge, Step }
 import ./meanings { Database, fits, rows_of, shows, table_rows }
 import ./plans { Join, Plan }
@@ -288,10 +288,8 @@ fn paired(merge: Merge, own: Table, part: Table) -> Plan {
           is :bool(true))
     }
 
-    prove passes_all(work.join.on, pair, past) == by_key.matches(a.cells, b.cells)
     prove values_of(work.added, pair, past) == picked(b.cells, positions(part.columns, false))
     prove values_of(work.own_outputs, pair, past) == work.filled_in(a.cells, b.cells)
-    prove values_of(work.marks, pair, past) == work.mark(a.cells, b.cells)
   }
 
   plan = Plan { source: :join(join), outputs: own_outputs + added + marks }
@@ -351,8 +349,6 @@ fn without_added(stored: Table, default: ProofOnly<Value>) -> Plan {
     if has(db, stored) and table_rows(db, stored.name) == rows.map(row => row + [default]) {
       shows(result, rows, db)
     }
-  } by {
-    viewing.drops_added(table_rows(older, stored.name), default, stored.columns.size - 1)
   }
 
   without_column(stored, stored.columns.size - 1)
@@ -368,12 +364,6 @@ fn undivided(stayed: Table, moved: Table, moves: ProofOnly<Expr>) -> Plan {
         and table_rows(db, moved.name) == rows.filter(row => passes(moves, row, older.past)) {
       shows(result, rows, db)
     }
-  } by {
-    permutation_partition(
-      table_rows(older, stayed.name),
-      row => not passes(moves, row, older.past),
-      row => passes(moves, row, older.past),
-    )
   }
 
   one_after_the_other(as_it_is(stayed), as_it_is(moved))

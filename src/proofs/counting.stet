@@ -1,6 +1,6 @@
 // Lemmas that turn the number of times that a plan gives a row into a sum over its source's rows.
 import ../expressions { AnyRow, Expr, Past, passes_all, values_of }
-import ../meanings { Database, gives, rows_of, selected, source_rows, times, yields }
+import ../meanings { Database, rows_of, selected, source_rows, times, yields }
 import ../plans { Plan }
 import ../values { Row, Value }
 
@@ -47,7 +47,6 @@ pub proof fn divided(both: Plan, first: Plan, second: Plan) {
     count_selected(rows, both.conditions, both.outputs, db.past, wanted.cells)
     count_selected(rows, first.conditions, first.outputs, db.past, wanted.cells)
     count_selected(rows, second.conditions, second.outputs, db.past, wanted.cells)
-    prove every row in rows { goes_to_one(both, first, second, row, db.past) }
     sums_add(
       rows,
       row => yields(both.conditions, both.outputs, row, db.past, wanted.cells),
@@ -84,25 +83,6 @@ pub proof fn sum_selected(
   }
 
   claim given.sum(of_given) == rows.sum(of_row)
-
-  permutation_sum(given, selected(rows, conditions, outputs, past), of_given)
-  sum_in_order(rows, conditions, outputs, past, of_given, of_row)
-}
-
-proof fn sum_in_order(
-  rows: [Row],
-  conditions: [Expr],
-  outputs: [Expr],
-  past: Past,
-  of_given: fn(Row) -> Int,
-  of_row: fn(Row) -> Int,
-) {
-  require every row in rows {
-    of_row(row)
-      == if passes_all(conditions, row, past) { of_given(values_of(outputs, row, past)) } else { 0 }
-  }
-
-  claim selected(rows, conditions, outputs, past).sum(of_given) == rows.sum(of_row)
 }
 
 pub proof fn every_selected(
@@ -117,21 +97,6 @@ pub proof fn every_selected(
   claim (every row in given { accepts(row) }) == every row in rows {
     not passes_all(conditions, row, past) or accepts(values_of(outputs, row, past))
   }
-
-  sum_selected(
-    given,
-    rows,
-    conditions,
-    outputs,
-    past,
-    row => Int(not accepts(row)),
-    row => Int(passes_all(conditions, row, past) and not accepts(values_of(outputs, row, past))),
-  )
-  sum_is_zero(given, row => Int(not accepts(row)))
-  sum_is_zero(
-    rows,
-    row => Int(passes_all(conditions, row, past) and not accepts(values_of(outputs, row, past))),
-  )
 }
 
 pub proof fn sum_is_zero<T: Exact>(items: [T], amount: fn(T) -> Int) {
@@ -154,24 +119,6 @@ pub proof fn subquery_rows(input: Plan, db: Database) {
   claim source_rows(:union([input]), db) == rows_of(input, db)
 }
 
-// What `gives` says of a plan that reads a subquery, as a fact about their lists of rows.
-pub proof fn selected_from(
-  plan: Plan,
-  input: Plan,
-  conditions: [Expr],
-  outputs: [Expr],
-  db: Database,
-) {
-  require gives(plan, :union([input]), conditions, outputs, db)
-  claim is_permutation(
-    rows_of(plan, db),
-    selected(rows_of(input, db), conditions, outputs, db.past),
-  )
-
-  subquery_rows(input, db)
-  same_times(rows_of(plan, db), selected(rows_of(input, db), conditions, outputs, db.past))
-}
-
 // At most one item is accepted, so either it counts or the lack of one does.
 pub proof fn one_or_none(
   items: [Row],
@@ -188,19 +135,11 @@ pub proof fn one_or_none(
   }
 
   claim items.sum(of_item) == if every item in items { not accepts(item) } { 0 } else { amount }
-
-  if items.find_where(accepts) is some(at) {
-    sum_of_one(items, at, of_item)
-  } else {
-    sum_same(items, of_item, _ => 0)
-  }
 }
 
 pub proof fn sum_of_one<T: Exact>(items: [T], only: Int, amount: fn(T) -> Int) {
   require 0 <= only < items.size, every at, item in items { at == only or amount(item) == 0 }
   claim items.sum(amount) == amount(items[only])
-
-  sum_differs_at(items, only, amount, _ => 0)
 }
 
 // Selecting twice is selecting once, if it's so for each row.

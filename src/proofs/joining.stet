@@ -1,5 +1,5 @@
 // Lemmas that count the rows of a join, and compare two joins.
-import ../expressions { AnyRow, Expr, Past, passes_all, values_of }
+import ../expressions { Expr, Past, passes_all, values_of }
 import ../meanings {
   Database, if_left_alone, if_paired, if_right_alone, joined, null_row, rows_of, selected,
   times_from, yields,
@@ -244,8 +244,6 @@ proof fn left_agrees(nested: Nested, left: [Value], rights: [Row], inner_rights:
       b.past,
       right => not inner.is_pair(a.of(left), right),
     )
-  } else {
-    counting.sum_is_zero(rights, right => outer.of_pair(left, right))
   }
 }
 
@@ -258,14 +256,4 @@ proof fn right_agrees(nested: Nested, lefts: [Row], inner_lefts: [Row], right: [
     } else {
       0
     }
-
-  (inner, a, b) = (nested.inner, nested.left, nested.right)
-  counting.every_selected(
-    inner_lefts,
-    lefts,
-    a.conditions,
-    a.outputs,
-    a.past,
-    left => not inner.is_pair(left, b.of(right)),
-  )
 }

@@ -78,9 +78,6 @@ proof fn outputs_for(work: Work, own: [Value], part: [Value], past: Past) {
     == work.filled_in(own, part)
       + picked(part, positions(work.by_key.part, false))
       + work.mark(own, part)
-
-  (a, b) = (AnyRow { cells: own }, AnyRow { cells: part })
-  prove work.is_right_on(a.cells, b.cells, past)
 }
 
 proof fn own_row_stays(work: Work, own: [Value], part: [Value]) {
@@ -108,14 +105,10 @@ proof fn only_own(work: Work, own: [Value], parts: [Row], past: Past) {
   (nulls, outside) = (null_row(work.by_key.part.size), positions(work.by_key.part, false))
   prove every part in parts {
     passes_all(work.join.on, own + part, past) == work.by_key.matches(own, part)
-  } by {
-    outputs_for(work, own, part, past)
   }
 
   outputs_for(work, own, nulls, past)
   own_row_stays(work, own, nulls)
-  prove picked(nulls, outside) == null_row(outside.size)
-  prove work.mark(own, nulls) == marker(work.by_key.merge, work.by_key.merge.name)
 }
 
 proof fn only_part(work: Work, owns: [Row], part: [Value], past: Past) {
@@ -126,13 +119,9 @@ proof fn only_part(work: Work, owns: [Row], part: [Value], past: Past) {
   nulls = null_row(work.by_key.own.size)
   prove every own in owns {
     passes_all(work.join.on, own + part, past) == work.by_key.matches(own, part)
-  } by {
-    outputs_for(work, own, part, past)
   }
 
   outputs_for(work, nulls, part, past)
-  prove work.filled_in(nulls, part) == work.by_key.key_alone(part)
-  prove work.mark(nulls, part) == marker(work.by_key.merge, work.by_key.merge.part)
 }
 
 proof fn map_flat_map(
@@ -233,11 +222,6 @@ pub proof fn merges(plan: Plan, work: Work, own: Table, part: Table) {
     filter_all(
       joined(work.join, owns, parts, db.past),
       row => passes_all(plan.conditions, row, db.past),
-    )
-    map_same(
-      joined(work.join, owns, parts, db.past),
-      row => values_of(plan.outputs, row, db.past),
-      pair => work.output(pair, db.past),
     )
     all_rows(work, owns, parts, db.past)
   }

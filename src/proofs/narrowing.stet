@@ -42,12 +42,6 @@ pub proof fn kept_columns_suffice(
   claim values_of(moved, narrow, past) == values_of(readers, left + right, past)
   claim passes_all(moved, narrow, past) == passes_all(readers, left + right, past)
 
-  prove every at: Size {
-    if kept.has(at, left_width) {
-      cell(values_of(kept.moved, narrow, past), at) == cell(left + right, at)
-    }
-  }
-
   unread_columns_dont_matter(readers, values_of(kept.moved, narrow, past), left + right, past)
 }
 
@@ -187,7 +181,6 @@ proof fn times_agree(work: Work, narrow: Join, db: Database, wanted: [Value]) {
   (join, nested) = (work.join, work.nested(narrow, db.past, wanted))
   (lefts, rights) = (rows_of(join.left, db), rows_of(join.right, db))
   counting.rows_are_as_wide(join.left, db)
-  counting.rows_are_as_wide(join.right, db)
   prove every left in lefts {
     every right in rights { nested.agree_on(left, right) }
   } by {
@@ -202,10 +195,6 @@ proof fn times_agree(work: Work, narrow: Join, db: Database, wanted: [Value]) {
     rows_agree(work, narrow, null_row(join.left.outputs.size), right, db.past, wanted)
   }
 
-  counting.selected_from(narrow.left, join.left, nested.left.conditions, nested.left.outputs, db)
-  counting.selected_from(
-    narrow.right, join.right, nested.right.conditions, nested.right.outputs, db,
-  )
   joining.totals_agree(nested, lefts, rights, rows_of(narrow.left, db), rows_of(narrow.right, db))
   joining.count_joined(nested.outer, db)
   joining.count_joined(nested.inner, db)

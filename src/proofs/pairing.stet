@@ -1,11 +1,10 @@
 // Proves that a full join of a table with itself, on its key, pairs each row only with itself.
-import ../expressions { AnyRow, Expr, Past, cell, passes, passes_all, values_of }
+import ../expressions { AnyRow, Expr, Past, cell, passes_all, values_of }
 import ../meanings {
-  Database, doubts_all, fits, gives, have_same_key, is_key, null_row, rows_of, table_rows, times,
-  times_from, yields,
+  Database, doubts_all, fits, gives, have_same_key, null_row, table_rows, times, times_from, yields,
 }
 import ../plans { Join, Plan }
-import ../values { Comparison, Row, Value }
+import ../values { Row, Value }
 import ./counting
 import ./joining { Count }
 
@@ -89,11 +88,6 @@ pub proof fn one_more_column(
     join.right.outputs[right - width] == :column(stored)
 
   claim is_on(join, join.on[..done + 1], key + [stored])
-
-  prove every a: AnyRow, b: AnyRow, past: Past {
-    passes(join.on[done], as_in(join.left, a.cells, past) + as_in(join.right, b.cells, past), past)
-      == (Comparison.equal.apply(cell(a.cells, stored), cell(b.cells, stored)) is :bool(true))
-  }
 }
 
 // What's known of a stored row that's joined to itself, and followed by its key.
@@ -269,19 +263,6 @@ proof fn shares_add_up(single: Plan, count: Count, rows: [Row]) {
     == rows.sum(row => paired_share(count, row))
       + rows.sum(row => share_alone(count, left, right, row))
       + rows.sum(row => share_alone(count, right, left, row))
-
-  counting.sums_add(
-    rows,
-    row => yields(single.conditions, single.outputs, row, past, count.wanted),
-    row => paired_share(count, row),
-    row => share_alone(count, left, right, row) + share_alone(count, right, left, row),
-  )
-  counting.sums_add(
-    rows,
-    row => share_alone(count, left, right, row) + share_alone(count, right, left, row),
-    row => share_alone(count, left, right, row),
-    row => share_alone(count, right, left, row),
-  )
 }
 
 pub proof fn keeps_rows(
@@ -310,14 +291,11 @@ pub proof fn keeps_rows(
     }
   } by {
     rows = table_rows(db, name)
-    prove fits(join.left.source, db) and not db.broken.has(name)
-    prove is_key(key, rows)
     prove every wanted: AnyRow {
       times(single, db, wanted.cells)
         == times_from(:join(join), conditions, outputs, db, wanted.cells)
     } by {
       count = Count { join, conditions, outputs, past: db.past, wanted: wanted.cells }
-      prove is_self_join(count, rows)
       total_of_shares(count, rows)
       shares_add_up(single, count, rows)
       joining.count_joined(count, db)

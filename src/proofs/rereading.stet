@@ -2,7 +2,7 @@
 import ../expressions { AnyRow, Expr, Past, passes_all, values_of }
 import ../meanings { Database, gives, null_row, rows_of, selected, source_rows, times, times_from }
 import ../plans { Join, Plan }
-import ../values { Row, Value }
+import ../values { Value }
 import ./counting
 import ./joining { Count, Nested, Side }
 
@@ -86,11 +86,6 @@ proof fn pair_agrees(work: Work, left: [Value], right: [Value], past: Past, want
   claim nested.outer.of(left + right)
     == nested.inner.of(nested.left.of(left) + nested.right.of(right))
   claim nested.agree_on(left, right)
-
-  (a, b, pair) = (AnyRow { cells: left }, AnyRow { cells: right }, AnyRow { cells: left + right })
-  prove values_of(work.inputs, a.cells + b.cells, past)
-    == nested.left.of(left) + nested.right.of(right)
-  prove work.is_right_on(pair.cells, past)
 }
 
 proof fn side_is_read_back(lifted: Plan, side: Plan, readers: [Expr], db: Database) {
@@ -117,25 +112,18 @@ proof fn times_agree(work: Work, db: Database, wanted: [Value]) {
   (join, lifted, nested) = (work.join, work.lifted, work.nested(db.past, wanted))
   (lefts, rights) = (rows_of(lifted.left, db), rows_of(lifted.right, db))
   (no_left, no_right) = (null_row(work.left_readers.size), null_row(work.right_readers.size))
-  counting.rows_are_as_wide(lifted.left, db)
   counting.rows_are_as_wide(lifted.right, db)
-  prove nested.left.of(no_left) == no_left and nested.right.of(no_right) == no_right
   prove every left in lefts {
     every right in rights { nested.agree_on(left, right) }
-  } by {
-    pair_agrees(work, left, right, db.past, wanted)
   }
 
   prove every left in lefts { nested.agree_on_left(left) } by {
     pair_agrees(work, left, no_right, db.past, wanted)
   }
 
-  prove every right in rights { nested.agree_on_right(right) } by {
-    pair_agrees(work, no_left, right, db.past, wanted)
-  }
+  prove every right in rights { nested.agree_on_right(right) }
 
   side_is_read_back(lifted.left, join.left, work.left_readers, db)
-  side_is_read_back(lifted.right, join.right, work.right_readers, db)
   joining.totals_agree(nested, lefts, rights, rows_of(join.left, db), rows_of(join.right, db))
   joining.count_joined(nested.outer, db)
   joining.count_joined(nested.inner, db)

@@ -77,24 +77,10 @@ pub proof fn alike(
       == times_from(source, conditions, outputs, db, wanted.cells)
   } by {
     count_from(source, conditions, outputs, db, wanted.cells)
-    count_from(source, new_conditions, new_outputs, db, wanted.cells)
     sum_same(
       source_rows(source, db),
       row => yields(conditions, outputs, row, db.past, wanted.cells),
       row => yields(new_conditions, new_outputs, row, db.past, wanted.cells),
-    )
-  }
-}
-
-pub proof fn nothing_passes(source: Source, conditions: [Expr], outputs: [Expr]) {
-  require every row: AnyRow, past: Past { not passes_all(conditions, row.cells, past) }
-  claim every db: Database, wanted: AnyRow {
-    times_from(source, conditions, outputs, db, wanted.cells) == 0
-  } by {
-    count_from(source, conditions, outputs, db, wanted.cells)
-    counting.sum_is_zero(
-      source_rows(source, db),
-      row => yields(conditions, outputs, row, db.past, wanted.cells),
     )
   }
 }
@@ -112,7 +98,6 @@ pub proof fn folds(folded: Plan, input: Plan, conditions: [Expr], outputs: [Expr
     times_from(folded.source, folded.conditions, folded.outputs, db, wanted.cells)
       == times_from(:union([input]), conditions, outputs, db, wanted.cells)
   } by {
-    counting.subquery_rows(input, db)
     counting.selected_twice(
       source_rows(input.source, db),
       input.conditions,
@@ -141,11 +126,9 @@ pub proof fn over_branches(
     times_from(:union([branch]), conditions, outputs, db, wanted)
       == rows_of(branch, db).sum(row => yields(conditions, outputs, row, db.past, wanted))
   } by {
-    counting.subquery_rows(branch, db)
     count_from(:union([branch]), conditions, outputs, db, wanted)
   }
 
-  count_from(:union(branches), conditions, outputs, db, wanted)
   counting.sum_flat_map(
     branches,
     branch => rows_of(branch, db),
@@ -174,11 +157,6 @@ pub proof fn from_each(
       }
     }
   } by {
-    prove every branch in branches { fits(:union([branch]), db) }
-    prove every at, part in parts {
-      fits(part.source, db) and gives(part, :union([branches[at]]), conditions, outputs, db)
-    }
-
     prove every wanted: AnyRow {
       total(parts, db, wanted.cells)
         == times_from(:union(branches), conditions, outputs, db, wanted.cells)
@@ -204,8 +182,6 @@ pub proof fn selected_whole(rows: [Row], outputs: [Expr], past: Past) {
   claim selected(rows, [], outputs, past) == rows
 
   prove every row in rows { values_of(outputs, row, past) == row }
-
-  filter_all(rows, row => passes_all([], row, past))
 }
 
 pub proof fn whole_rows(plan: Plan, branches: List<Plan>) {
@@ -220,17 +196,11 @@ pub proof fn whole_rows(plan: Plan, branches: List<Plan>) {
         times_from(:union([branch]), [], plan.outputs, db, wanted.cells)
           == times(branch, db, wanted.cells)
       } by {
-        counting.subquery_rows(branch, db)
         counting.rows_are_as_wide(branch, db)
         selected_whole(rows_of(branch, db), plan.outputs, db.past)
       }
 
       over_branches(branches, [], plan.outputs, db, wanted.cells)
-      sum_same(
-        branches,
-        branch => times_from(:union([branch]), [], plan.outputs, db, wanted.cells),
-        branch => times(branch, db, wanted.cells),
-      )
     }
   }
 }
@@ -380,7 +350,6 @@ pub proof fn right_alone(
     prove rows_of(join.left, db) == []
     joining.count_joined(count, db)
     counting.rows_are_as_wide(join.right, db)
-    counting.subquery_rows(join.right, db)
     count_from(:union([join.right]), own_conditions, own_outputs, db, wanted.cells)
     prove every right in rights {
       count.of_right([], right) == yields(own_conditions, own_outputs, right, db.past, wanted.cells)

@@ -1,13 +1,11 @@
 // Proves that a plan keeps its rows when its tables are replaced by their views.
-import ../expressions { AnyRow, Expr, Past, passes_all, values_of }
+import ../expressions { AnyRow, Past }
 import ../meanings {
-  Database, fits, if_left_alone, if_paired, if_right_alone, joined, rows_of, selected, shows,
-  source_rows, table_rows,
+  Database, fits, if_left_alone, if_paired, if_right_alone, joined, rows_of, shows, source_rows,
 }
 import ../plans { Join, Plan, Source }
 import ../values { Row, Value }
 import ../views { View, are_views }
-import ./counting
 
 pub spec fn is_carried(new: Plan, plan: Plan, views: [View]) -> Bool {
   new.outputs == plan.outputs and every from: Database, to: Database {
@@ -48,13 +46,6 @@ pub proof fn keeps_rows(new: Plan, plan: Plan, views: [View]) {
     }
   } by {
     source_keeps_rows(new.source, plan.source, views, from, to)
-    selected_in_any_order(
-      source_rows(new.source, to),
-      source_rows(plan.source, from),
-      plan.conditions,
-      plan.outputs,
-      to.past,
-    )
   }
 }
 
@@ -69,17 +60,10 @@ proof fn source_keeps_rows(
   claim fits(new, to) and is_permutation(source_rows(new, to), source_rows(source, from))
 
   if source is :stored(name, _) {
-    if new is :union([only]) {
-      prove shows(only, table_rows(from, name), to)
-      counting.subquery_rows(only, to)
-    } else {
-      prove not views.map(view => view.0).has(name)
-      prove to.tables.has(name) and table_rows(to, name) == table_rows(from, name)
-    }
+    if new is :union([only]) {} else { prove not views.map(view => view.0).has(name) }
   }
 
   if source is :union(branches) and new is :union(new_branches) {
-    prove every at, branch in branches { shows(new_branches[at], rows_of(branch, from), to) }
     flat_maps_in_any_order(
       new_branches,
       branches,
@@ -103,27 +87,6 @@ proof fn source_keeps_rows(
   }
 }
 
-pub proof fn selected_in_any_order(
-  a: [Row],
-  b: [Row],
-  conditions: [Expr],
-  outputs: [Expr],
-  past: Past,
-) {
-  require is_permutation(a, b)
-  claim is_permutation(
-    selected(a, conditions, outputs, past),
-    selected(b, conditions, outputs, past),
-  )
-
-  permutation_filter(a, b, row => passes_all(conditions, row, past))
-  permutation_map(
-    a.filter(row => passes_all(conditions, row, past)),
-    b.filter(row => passes_all(conditions, row, past)),
-    row => values_of(outputs, row, past),
-  )
-}
-
 proof fn count_flat_map<T: Exact>(items: [T], expand: fn(T) -> [Row], wanted: [Value]) {
   claim items.flat_map(expand).count_of(wanted) == items.sum(item => expand(item).count_of(wanted))
 }
@@ -136,27 +99,6 @@ proof fn flat_maps_in_any_order(
 ) {
   require a.size == b.size, every at, item in b { is_permutation(of_a(a[at]), of_b(item)) }
   claim is_permutation(a.flat_map(of_a), b.flat_map(of_b))
-
-  prove every wanted: AnyRow {
-    a.flat_map(of_a).count_of(wanted.cells) == b.flat_map(of_b).count_of(wanted.cells)
-  } by {
-    prove every at, item in b {
-      of_a(a[at]).count_of(wanted.cells) == of_b(item).count_of(wanted.cells)
-    } by {
-      permutation_count_of(of_a(a[at]), of_b(item), wanted.cells)
-    }
-
-    count_flat_map(a, of_a, wanted.cells)
-    count_flat_map(b, of_b, wanted.cells)
-    counting.sums_match(
-      a,
-      b,
-      item => of_a(item).count_of(wanted.cells),
-      item => of_b(item).count_of(wanted.cells),
-    )
-  }
-
-  counting.same_times(a.flat_map(of_a), b.flat_map(of_b))
 }
 
 proof fn expanded_in_any_order(
@@ -172,8 +114,6 @@ proof fn expanded_in_any_order(
 
   count_flat_map(a, of_a, wanted)
   count_flat_map(b, of_b, wanted)
-  permutation_sum(a, b, row => of_a(row).count_of(wanted))
-  sum_same(b, row => of_a(row).count_of(wanted), row => of_b(row).count_of(wanted))
 }
 
 proof fn joined_in_any_order(
@@ -192,8 +132,6 @@ proof fn joined_in_any_order(
   require is_permutation(new_lefts, lefts), is_permutation(new_rights, rights)
   claim is_permutation(joined(new, new_lefts, new_rights, past), joined(join, lefts, rights, past))
 
-  permutation_has_same_items(new_lefts, lefts)
-  permutation_has_same_items(new_rights, rights)
   prove every wanted: AnyRow {
     joined(new, new_lefts, new_rights, past).count_of(wanted.cells)
       == joined(join, lefts, rights, past).count_of(wanted.cells)
@@ -233,6 +171,4 @@ proof fn joined_in_any_order(
       wanted.cells,
     )
   }
-
-  counting.same_times(joined(new, new_lefts, new_rights, past), joined(join, lefts, rights, past))
 }

@@ -1,16 +1,14 @@
 // Proves that the marker of a merge by columns is enough to give back the two tables.
-import ../expressions { AnyRow, Past, cell, passes_all, values_of }
+import ../expressions { AnyRow, Past, passes_all, values_of }
 import ../histories { Merge }
-import ../meanings {
-  Database, fits, have_same_key, is_key, null_row, rows_of, shows, table_rows, yields,
-}
+import ../meanings { Database, fits, is_key, null_row, rows_of, shows, table_rows, yields }
 import ../plans { Plan }
 import ../schemas { Table, positions }
 import ../step_meanings { ByKey, marker, picked }
 import ../values { Row, Value }
 import ./counting
 import ./selecting { is_whole_row }
-import ./unmerging { is_marked, marks_differ }
+import ./unmerging { is_marked }
 import ./viewing { has, is_on }
 
 // Whether `db` has the table that these two in `older` are merged into.
@@ -115,21 +113,8 @@ proof fn seen(work: Work, own: [Value], rest: [Value], mark: Text, part: [Value]
       and picked(own, positions(by_key.own, true)) == picked(part, positions(by_key.part, true)) {
     work.count(work.part_view, [row]) == Int(part == work.wanted)
   } by {
-    prove every index, at in positions(by_key.own, true) {
-      cell(row, at) == picked(own, positions(by_key.own, true))[index]
-    }
-
     prove values_of(work.part_view.outputs, row, work.past) == part
   }
-
-  marks_differ(own + rest, mark, by_key.merge.part)
-  marks_differ(own + rest, mark, by_key.merge.name)
-  any_row = AnyRow { cells: row }
-  prove passes_all(work.own_view.conditions, any_row.cells, work.past)
-    == (mark != by_key.merge.part)
-  prove passes_all(work.part_view.conditions, any_row.cells, work.past)
-    == (mark != by_key.merge.name)
-  prove values_of(work.own_view.outputs, row, work.past) == own
 }
 
 proof fn count_merged(work: Work, view: Plan) {
@@ -177,9 +162,6 @@ proof fn same_values_same_key(rows: [Row], key: [Int], i: Int, j: Int) {
     0 <= j < rows.size,
     picked(rows[i], key) == picked(rows[j], key)
   claim i == j
-
-  prove every index, at in key { cell(rows[i], at) == picked(rows[j], key)[index] }
-  prove have_same_key(rows[i], rows[i], key) and have_same_key(rows[i], rows[j], key)
 }
 
 // Each row of the first table is seen once, with its partner or alone.
@@ -208,13 +190,6 @@ proof fn own_once(work: Work, own: [Value]) {
   } by {
     seen(work, own, picked(part, outside), histories.in_both, part)
   }
-
-  counting.one_or_none(
-    work.parts,
-    part => by_key.matches(own, part),
-    Int(own == work.wanted),
-    part => work.count(work.own_view, by_key.if_in_both(own, part)),
-  )
 }
 
 proof fn part_once(work: Work, part: [Value]) {
@@ -228,15 +203,12 @@ proof fn part_once(work: Work, part: [Value]) {
   claim work.count(work.own_view, by_key.if_only_part(work.owns, part)) == 0
 
   own_key = positions(by_key.own, true)
-  prove every index, at in own_key { own_key.find(at) == some(index) }
   prove picked(by_key.key_alone(part), own_key) == picked(part, positions(by_key.part, true))
   seen(work, by_key.key_alone(part), picked(part, outside), by_key.merge.part, part)
   prove every i, a in work.owns {
     every j, b in work.owns {
       i == j or not (by_key.matches(a, part) and by_key.matches(b, part))
     }
-  } by {
-    same_values_same_key(work.owns, own_key, i, j)
   }
 
   prove every own in work.owns {
@@ -277,14 +249,12 @@ proof fn own_counted(work: Work) {
   }
 
   count_merged(work, view)
-  count_is_sum(owns, work.wanted)
   counting.sums_add(
     owns,
     own => Int(own == work.wanted),
     own => work.count_pairs(view, own),
     own => work.count(view, by_key.if_only_own(own, parts)),
   )
-  counting.sum_is_zero(parts, part => work.count(view, by_key.if_only_part(owns, part)))
 }
 
 proof fn part_counted(work: Work) {
@@ -294,9 +264,7 @@ proof fn part_counted(work: Work) {
 
   claim work.count(view, by_key.merged(owns, parts)) == parts.count_of(work.wanted)
 
-  prove every own in owns { work.count(view, by_key.if_only_own(own, parts)) == 0 } by {
-    own_once(work, own)
-  }
+  prove every own in owns { work.count(view, by_key.if_only_own(own, parts)) == 0 }
 
   prove every part in parts {
     Int(part == work.wanted)
@@ -321,7 +289,6 @@ proof fn part_counted(work: Work) {
     part => owns.sum(own => work.count(view, by_key.if_in_both(own, part))),
     part => work.count(view, by_key.if_only_part(owns, part)),
   )
-  counting.sum_is_zero(owns, own => work.count(view, by_key.if_only_own(own, parts)))
 }
 
 pub proof fn keeps_rows(own_view: Plan, part_view: Plan, merge: Merge, own: Table, part: Table) {

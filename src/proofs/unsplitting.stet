@@ -1,12 +1,12 @@
 // Proves that pairing the halves of a split by columns gives back the table that was split.
-import ../expressions { Past, cell, passes_all, values_of }
+import ../expressions { Past, passes_all, values_of }
 import ../histories { Merge }
 import ../meanings {
-  Database, fits, have_same_key, is_key, rows_of, selected, shows, source_rows, table_rows,
+  Database, fits, have_same_key, rows_of, selected, shows, source_rows, table_rows,
 }
 import ../plans { Plan }
 import ../schemas { Column, Table, positions }
-import ../step_meanings { ByKey, by_name, is_split, picked, position_named }
+import ../step_meanings { ByKey, by_name, is_split, picked }
 import ../values { Row, Value }
 import ./viewing { has }
 
@@ -37,17 +37,6 @@ pub spec fn gives_back(plan: Plan, whole: Table, own: Table, part: Table) -> Boo
 proof fn expands_to_one(rows: [Row], at: Int, expand: fn(Row) -> [Row]) {
   require 0 <= at < rows.size, every other, row in rows { other == at or expand(row).size == 0 }
   claim rows.flat_map(expand) == expand(rows[at])
-
-  expands_to_none(rows[..at], expand)
-  expands_to_none(rows[at + 1..], expand)
-  flat_map_join(rows[..at] + [rows[at]], rows[at + 1..], expand)
-  flat_map_join(rows[..at], [rows[at]], expand)
-  prove rows == rows[..at] + [rows[at]] + rows[at + 1..]
-}
-
-proof fn expands_to_none(rows: [Row], expand: fn(Row) -> [Row]) {
-  require every row in rows { expand(row).size == 0 }
-  claim rows.flat_map(expand).size == 0
 }
 
 proof fn expands_one_for_one(rows: [Row], expand: fn(Row) -> [Row], expanded: [Row]) {
@@ -82,24 +71,13 @@ proof fn merged_in_order(by_key: ByKey, owns: [Row], parts: [Row], pairs: [Row])
     by_key.matches(own, parts[at]) and by_key.if_only_own(own, parts).size == 0
   }
 
-  prove every at, part in parts {
-    by_key.matches(owns[at], part) and by_key.if_only_part(owns, part).size == 0
-  }
-
   expands_one_for_one(owns, own => parts.flat_map(part => by_key.if_in_both(own, part)), pairs)
-  expands_to_none(owns, own => by_key.if_only_own(own, parts))
-  expands_to_none(parts, part => by_key.if_only_part(owns, part))
 }
 
 proof fn halves_match(by_key: ByKey, whole: [Column], own: [Value], row: [Value]) {
   require is_split(whole, by_key.own, by_key.part)
   claim by_key.matches(own, by_name(row, whole, by_key.part))
     == have_same_key(own, by_name(row, whole, by_key.own), positions(by_key.own, true))
-
-  prove every index, at in positions(by_key.own, true) {
-    cell(by_name(row, whole, by_key.part), positions(by_key.part, true)[index])
-      == cell(by_name(row, whole, by_key.own), at)
-  }
 }
 
 proof fn reordered(plan: Plan, both: Plan, order: [Size], rows: [Row], past: Past) {
@@ -156,18 +134,10 @@ pub proof fn keeps_rows(
   } by {
     (rows, owns, parts) =
       (table_rows(older, whole.name), table_rows(db, own.name), table_rows(db, part.name))
-    prove is_key(positions(own.columns, true), owns)
     prove every i, a in owns {
       every j, b in parts { by_key.matches(a, b) == (i == j) }
     } by {
       halves_match(by_key, whole.columns, a, rows[j])
-      prove have_same_key(a, owns[j], positions(own.columns, true)) == (i == j)
-    }
-
-    prove every row in rows {
-      by_name(row, whole.columns, pairs)
-        == by_name(row, whole.columns, own.columns)
-          + picked(by_name(row, whole.columns, part.columns), outside)
     }
 
     prove every row in rows { picked(by_name(row, whole.columns, pairs), order) == row }

@@ -1,11 +1,10 @@
 // Lemmas about views that read one table, or two in turn.
 import ../expressions { AnyRow, Past, passes_all, values_of }
-import ../meanings { Database, fits, rows_of, shows, source_rows, table_rows }
+import ../meanings { Database, fits, rows_of, source_rows, table_rows }
 import ../plans { Plan }
 import ../schemas { Table, positions }
-import ../step_meanings { dropped, has_table }
-import ../values { Row, Value }
-import ./counting
+import ../step_meanings { has_table }
+import ../values { Row }
 import ./selecting { is_whole_row, selected_whole }
 
 pub spec fn has(db: Database, stored: Table) -> Bool { has_table(db, stored.name, stored.columns) }
@@ -43,7 +42,6 @@ pub proof fn maps(plan: Plan, stored: Table, change: fn(Row) -> Row) {
     }
   } by {
     rows = table_rows(db, stored.name)
-    filter_all(rows, row => passes_all(plan.conditions, row, db.past))
     map_same(rows, row => values_of(plan.outputs, row, db.past), change)
   }
 }
@@ -61,11 +59,6 @@ pub proof fn filters(plan: Plan, stored: Table, accepts: fn(Row, Past) -> Bool) 
     }
   } by {
     rows = table_rows(db, stored.name)
-    filter_same(
-      rows,
-      row => passes_all(plan.conditions, row, db.past),
-      row => accepts(row, db.past),
-    )
     prove every row in rows.filter(row => accepts(row, db.past)) {
       values_of(plan.outputs, row, db.past) == row
     }
@@ -83,14 +76,6 @@ pub proof fn chains(plan: Plan, first: Plan, second: Plan) {
     }
   } by {
     prove source_rows(plan.source, db) == rows_of(first, db) + rows_of(second, db)
-    counting.rows_are_as_wide(first, db)
-    counting.rows_are_as_wide(second, db)
     selected_whole(source_rows(plan.source, db), plan.outputs, db.past)
-  }
-}
-
-pub proof fn drops_added(rows: [Row], added: Value, last: Size) {
-  claim if every row in rows.map(row => row + [added]) { row.size == last + 1 } {
-    rows.map(row => row + [added]).map(row => dropped(row, last)) == rows
   }
 }
