@@ -328,6 +328,9 @@ test "a full join of two merged tables is answered for as long as their key hold
   report = "at version 2 select u.a from t full join u on t.id = u.id"
   expect after_loading(undone_split + moved_out, "id,a\n2,20\n", report) == :rows("10 20")
   expect after_loading(undone_split + moved_out, "id,a\n1,20\n", report) == :refused(3)
+
+  // The key can't be checked here, but the merge isn't what the site is refused for.
+  expect after_loading(undone_split + moved_out + "drop table w;", "id\n2\n", report) == :refused(5)
 }
 
 test "a split that a merge has undone doesn't mix up two rows that have one key" {

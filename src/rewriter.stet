@@ -2,7 +2,7 @@
 //
 // Crossing a step replaces each table that it changed by a view. The report is refused only if it
 // still reads something that's marked as lost once it has been simplified.
-import ./expressions { Expr }
+import ./expressions { Expr, Loss }
 import ./histories { History, Step }
 import ./meanings { Database, carries }
 import ./plans { Plan }
@@ -52,12 +52,17 @@ pub fn rewrite<E>(
     carried_forward(written, history, report.version, site_version, run)
   }
 
-  if plan.losses().min_by(loss => loss.step) is some(loss) {
+  if earliest_loss(plan) is some(needed) {
+    // A key isn't to blame if the site would be refused even though it held.
+    trusting = trusting_keys(simplifier.simplify(written), history, report.version, site_version)
+    loss = earliest_loss(trusting) else needed
     fail Refusal { step: loss.step, sql: history.steps[loss.step - 1].sql, discarded: loss.what }
   }
 
   plan
 }
+
+fn earliest_loss(plan: Plan) -> Loss? { try plan.losses().min_by(loss => loss.step) }
 
 // Simplifying after every step keeps the plan small, however long the history is.
 fn carried_back(written: Plan, history: History, from: Size, to: Size) -> Plan {
@@ -105,6 +110,15 @@ fn carried_forward<E>(
     }
 
     plan = simplify_at(forward_over(plan, history, number), number + 1, history, to, run)
+  }
+
+  plan
+}
+
+// Carries a plan forward without checking any key.
+fn trusting_keys(take plan: Plan, history: History, from: Size, to: Size) -> Plan {
+  for number in from..to {
+    plan = simplifier.simplify(forward_over(plan, history, number))
   }
 
   plan
@@ -191,11 +205,8 @@ fn key_holds<E>(
   run: fn(Plan) -> List<Row> fails E,
 ) -> Bool {
   keyed = history.schema(version).known(name)
-  var keys = Plan { ..plans.whole(keyed), outputs: keyed.key().map(at => Expr.column(at)) }
-  for number in version..site_version {
-    keys = simplifier.simplify(forward_over(keys, history, number))
-  }
-
+  key_columns = Plan { ..plans.whole(keyed), outputs: keyed.key().map(at => Expr.column(at)) }
+  keys = trusting_keys(key_columns, history, version, site_version)
   if keyed.key().is_empty() or not keys.losses().is_empty() { return false }
 
   // If it's still a stored table's key, then each load has checked it.
