@@ -64,19 +64,30 @@ Without `at version`, a report is for the latest version. Expressions have compa
 
 ## What's proved, and what's only tested
 
+The proofs are about plans, which are the part of a report that runs at one site: its joins, its `where` and what it selects. They rest on two definitions. src/meanings.stet says what rows a plan gives, and src/step_meanings.stet says what each step does to a table's rows. The lemmas are in src/proofs/. A proof covers the calls that return, so it doesn't rule out a panic.
+
 Proved:
+- An older site's plan gives the rows that the report would give after migrating, each as many times. That's for any steps and any keys.
+- A newer site's plan gives the rows that the report gave before the site migrated, if the steps since then discard nothing and no rows have been loaded since.
+- Simplifying a whole plan keeps its rows, if it reads nothing that was discarded. That covers moving its conditions, dropping its columns and recombining the halves of a table. It needs each key to be unique and never null, or else to be one that the simplifier was told to doubt, in a plan that doesn't undo a split by columns.
 - Simplifying an expression keeps its value on every row, whatever a step discarded from that row. Simplifying a list of conditions keeps the rows that pass it.
+- Unless `query` fails as a whole, it either adds all the rows that a site gave or prints a complaint, for each site. It exits with 0 just if there was no complaint.
+- `query` and `explain` do nothing to a file but read it or lock it.
 - A site's steps are accepted exactly when they are how the history begins.
 - A commit removes column files only after it has saved the new manifest, and never one that this manifest names.
-- If reading any site's rows fails, `query` doesn't exit with 0.
-- `query` does nothing to a file but read it or lock it.
 
 Only tested:
-- That an older site answers as it would after migrating, and that a newer one answers as it did before or is refused. That includes simplifying a plan as a whole: moving its conditions, dropping its columns and recombining the halves of a table. Made-up histories and reports are compared with real migrations, and with a separate model that uses SQLite.
+- That the two definitions are what really happens. Made-up plans are run, and made-up sites are migrated, and the results are compared with them. That includes what the proofs take for granted: a history's steps fit its schemas, and a site's rows fit their tables and keys.
+- That a newer site answers as it did before or is refused, after a step that discards something. So are which step a refusal names, and that a site is refused only for such a step. Made-up histories and reports are compared with real migrations, and with a separate model that uses SQLite.
+- How an older report sees rows that were loaded later, and finding the keys that those rows have broken. The made-up tables have every kind of key or none, and their rows repeat keys across tables.
 - That `site()` is right on every row, and that a site's share of a report is what it gives alone. Made-up reports are compared with the same ones with the name written out, and with the SQLite model.
 - That a kill, a power cut or a failing disk leaves a site at its last commit, and that commands can run at once. These are simulated at each file operation, and a script kills real migrations.
-- Parsing, SQL's operators, joins, grouping and CSV.
+- Parsing, making a report's first plan, and CSV. So are grouping, ordering, `distinct` and `limit`, which come after the plans.
+- SQL's operators. The definitions call the same ones as the program, so it's SQLite that checks them.
 
-Checked at run time: every file that's read from a site has to match its checksum.
+Checked at run time:
+- Every file that's read from a site has to match its checksum.
+- A plan that still reads something that was discarded is refused, and would panic if it were run.
+- Before a report's full join relies on a key that later rows could have broken, that key is checked on the site's rows.
 
-A report on 36 sites of 2 million orders each takes about 15 s and 200 MB. One site's rows for the report are held in memory at a time, along with up to twice the result. A grouped report holds all of its groups until the end, even with `having` or `limit`, and each value that a `count(distinct ...)` has seen. A load holds its whole file.
+A report on 36 sites of 2 million orders each takes about 15 s and 200 MB. One site's rows for the report are held in memory at a time, along with up to twice the result. A grouped report holds all of its groups until the end, even with `having` or `limit`, and each value that a `count(distinct ...)` has seen. Checking a key holds that table's keys, and a load holds its whole file.
