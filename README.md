@@ -78,7 +78,7 @@ Proved:
 
 Only tested:
 - That the two definitions are what really happens. Made-up plans are run, and made-up sites are migrated, and the results are compared with them. That includes what the proofs take for granted: a history's steps fit its schemas, and a site's rows fit their tables and keys.
-- That a newer site answers as it did before or is refused, after a step that discards something. So are which step a refusal names, and that a site is refused only for such a step. Made-up histories and reports are compared with real migrations, and with a separate model that uses SQLite.
+- That a newer site answers as it did before or is refused, after a step that discards something. So are which step a refusal names, and that no other kind of step refuses a site. Made-up histories and reports are compared with real migrations, and with a separate model that uses SQLite.
 - How an older report sees rows that were loaded later, and finding the keys that those rows have broken. The made-up tables have every kind of key or none, and their rows repeat keys across tables.
 - That `site()` is right on every row, and that a site's share of a report is what it gives alone. Made-up reports are compared with the same ones with the name written out, and with the SQLite model.
 - That a kill, a power cut or a failing disk leaves a site at its last commit, and that commands can run at once. These are simulated at each file operation, and a script kills real migrations.
