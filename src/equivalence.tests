@@ -236,6 +236,23 @@ test "rounds of splits and merges that don't cancel out stay quick, in both dire
   }
 }
 
+test "a history that archives and restores rows every month doesn't hang a report" {
+  month = "split rows of t into u where a = #; merge rows of u into archive;"
+    + "split rows of archive into u where id = #; merge rows of u into t;"
+  months = List.filled_by(12, number => month.replace("#", "{number}")).join("")
+  history = histories.parse(
+    "create table t (id int, a int); create table archive (id int, a int); {months}"
+  )
+  sites.create("s")
+  migrate_to("s", history, 2)
+  load_into("s", history, "t", "id,a\n1,2\n2,\n9,7\n")
+
+  expect outcome(reports.parse("select * from t", history), history) == :rows("2,null 9,7")
+  migrate_to("s", history, history.latest())
+  expect outcome(reports.parse("select * from t", history), history) == :rows("2,null 9,7")
+  expect outcome(reports.parse("at version 2 select * from t", history), history) == :refused(4)
+}
+
 test "a report that's too large to move still gets its answer, or its refusal" {
   history = histories.parse("""
     create table t (id int key, a int, b int);
