@@ -96,6 +96,33 @@ fn Inventor.steps(edit self, schema: Schema, may_discard: Bool) -> Text {
   }
 }
 
+// The tables that `round` moves rows and columns between. They take the first three steps.
+pub const round_tables = """
+  create table t (id int, a int, b int);
+  create table w (id int, a int, b int);
+  create table k (id int key, a int, b int);
+  """
+
+// A split and a merge, which can be repeated with a new number for each #. What happens between the
+// two often keeps them from cancelling out.
+pub fn Inventor.round(edit self) -> Text {
+  (from, to) = (@word("t w"), @word("t w"))
+  other = if to == "t" { "w" } else { "t" }
+  is_marked = @below(3) > 0
+  marking = if is_marked { " marking m#" } else { "" }
+  condition = "{@word("id a")} % 3 {@word("= <")} # % 3"
+  swap = "rename column u.a to c; rename column u.b to a; rename column u.c to b;"
+  if @below(3) > 0 {
+    between = @pick<Text>(["", "set default u.a = 1;", swap])
+    catch_up = if is_marked { "add column {other}.m# text;" } else { "" }
+    return "split rows of {from} into u where {condition}; {between}"
+      + "merge rows of u into {to}{marking}; {catch_up}"
+  }
+
+  between = @pick<Text>(["", "set default u.a = 1;", "split rows of u into v# where {condition};"])
+  "split columns (a) of k into u; {between} merge columns of u into k{marking};"
+}
+
 // A few rows as CSV, whose keys may already be taken.
 pub fn Inventor.rows(edit self, target: Table) -> Text {
   var text = target.columns.map(column => column.name).join(",") + "\n"

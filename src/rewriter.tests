@@ -1,3 +1,5 @@
+import ./inventor { Inventor }
+
 const start = "create table t (id int key, a text, b int);"
 
 // The plan for an empty site at this version, or why it's refused.
@@ -136,6 +138,27 @@ test "a long history of splits and merges doesn't multiply the plan" {
   steps = column_round.repeat(50) + row_round.repeat(50)
   expect backward(steps, "select id, a, b from t") == "select t.id, t.a, t.b from t"
   expect forward(steps, "select * from t") == "select t.id, t.a, t.b from t"
+}
+
+// A plan that doubled in each round would read 1,024 tables, and this allows at most about 400.
+test "however splits and merges are repeated, a plan only grows with the history's length" {
+  set_time_limit(120s)
+  var made_up = Inventor.new(u64(each(0..24))), steps: Text = inventor.round_tables
+  rounds = List.filled_by(1 + made_up.below(2), _ => made_up.round())
+  for number in 0..10 {
+    steps += rounds[number % rounds.size].replace("#", "{number}")
+  }
+
+  history = histories.parse(steps)
+  Log.line("in rounds of {rounds}")
+
+  for (from, to) in [(history.latest(), 3), (3, history.latest())] {
+    for name in ["t", "w", "k"] {
+      report = reports.parse("at version {from} select id, b from {name} where a > 0", history)
+      plan = rewrite(report, history, "s", to, _ => []) catch Refusal(_) { continue }
+      expect plan.tables_read().size <= 6 * history.latest()
+    }
+  }
 }
 
 test "a merge doesn't undo a split if one half has changed since" {
