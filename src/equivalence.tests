@@ -5,9 +5,10 @@ import ./execution
 import ./fixtures { database_of, load_into, migrate_to, shown }
 import ./histories { Change, History }
 import ./inventor { Inventor, site_name }
-import ./meanings
+import ./meanings { Database }
 import ./reports { Report }
 import ./rewriter
+import ./sharing { Staged }
 import ./sites { Site }
 import ./step_meanings
 import ./tokens { Mistake }
@@ -17,11 +18,19 @@ with Fs, Disk, FileInfo, FileControl = FakeDisk.new()
 
 type Outcome = rows(Text) | refused(step: Size)
 
-fn rows_for(report: Report, history: History) -> List<Row> {
+fn plan_for(report: Report, history: History) -> Staged {
   site = sites.open("s")
-  plan =
-    rewriter.rewrite(report, history, site_name, site.version(), keys => execution.run(keys, site))
-  execution.run(plan, site)
+  rewriter.rewrite(
+    report,
+    history,
+    site_name,
+    site.version(),
+    keys => execution.run_staged(keys, site),
+  )
+}
+
+fn rows_for(report: Report, history: History) -> List<Row> {
+  execution.run_staged(plan_for(report, history), sites.open("s"))
 }
 
 fn outcome(report: Report, history: History) -> Outcome {
@@ -101,13 +110,7 @@ test "running a plan gives the rows that claims say it has" (seed: u64) {
     text = made_up.report(history, version) else continue
     Log.line("asking {text} of {history.steps.map(step => step.sql)}")
     report = reports.parse(text, history)
-    plan = rewriter.rewrite(
-      report,
-      history,
-      site_name,
-      site.version(),
-      keys => execution.run(keys, site),
-    )
+    plan = plan_for(report, history).plan
     rows = execution.run(plan, site)
     claim meanings.fits(plan.source, db) and is_permutation(rows, meanings.rows_of(plan, db))
 
@@ -131,6 +134,62 @@ test "a real migration does to the rows what claims say that it does" (seed: u64
     claim step_meanings.crosses(history, step.number - 1, older, newer)
     load_each_table(edit made_up, history, step.number)
   }
+}
+
+// Few of the histories that are drawn are long enough to share a table, so this one shares early.
+test "sharing a table changes no rows, and its alias is as claims suppose" (
+  seed: u64,
+  may_discard: Bool,
+) {
+  var made_up = Inventor.new(seed)
+  history = made_up.history(3 + made_up.below(6), may_discard)
+  make_site(edit made_up, history, 2)
+  Log.line("with {history.steps.map(step => step.sql)}")
+
+  // The site is asked at version 2, and again at the latest.
+  var versions = List.filled(3, database_of("s")), opened: List<Site> = [sites.open("s")]
+  for version in 3..=history.latest() {
+    migrate_to("s", history, version)
+    versions.push(database_of("s"))
+  }
+
+  opened.push(sites.open("s"))
+  for version in 2..=history.latest() {
+    text = made_up.report(history, version) else continue
+    Log.line("asking {text}")
+    report = reports.parse(text, history)
+    written = report.plan(site_name)
+    for site in opened {
+      staged = rewriter.rewrite(
+        report,
+        history,
+        site_name,
+        site.version(),
+        keys => execution.run_staged(keys, site),
+        max_repeats: Size(made_up.below(2)),
+      ) catch rewriter.Refusal(e) {
+        expect version < e.step <= site.version() and discards(history.steps[e.step - 1].change)
+        continue
+      }
+
+      rows = execution.run_staged(staged, site)
+      timeline = with_aliases(versions, staged)
+      claim is_permutation(rows, meanings.rows_of(written, versions[version]))
+      claim staged.has_aliases(timeline)
+        and step_meanings.is_timeline(timeline, history, 2, history.latest())
+    }
+  }
+}
+
+// Gives the site each shared table at every version, as one that no step touches.
+fn with_aliases(versions: [Database], staged: Staged) -> List<Database> {
+  var extended = copy versions
+  for each in staged.shared {
+    rows = versions[each.version].tables.get(each.original.name) else panic("it was read")
+    for edit db in extended { db.tables[each.alias.name] = rows }
+  }
+
+  extended
 }
 
 // Makes a site that's really at this version, whose tables have the rows that `select *` sees in

@@ -2,12 +2,30 @@
 import ./expressions { Expr }
 import ./folding
 import ./plans { Join, Plan }
+import ./sharing { Staged }
 import ./sites { Site }
 import ./values { Row, Value }
 
-pub fn run(plan: Plan, site: Site) -> List<Row> {
+// The rows of the shared tables, by their aliases.
+type SharedRows = Map<Text, List<Row>>
+
+pub fn run_staged(staged: Staged, site: Site) -> List<Row> {
+  var shared = SharedRows()
+  for at, each in reverse staged.shared {
+    rows = run(each.plan, site, shared)
+    shared[each.alias.name] = rows
+
+    // A table is only held for as long as a plan that's still to run reads it.
+    needed = staged.plans()[..=at].flat_map(plan => plan.tables_read())
+    shared.retain((name, _) => needed.has(name))
+  }
+
+  run(staged.plan, site, shared)
+}
+
+pub fn run(plan: Plan, site: Site, shared: SharedRows = Map()) -> List<Row> {
   var rows = List<Row>()
-  each_source_row(plan, site, row => {
+  each_source_row(plan, site, shared, row => {
     if plan.conditions.all(condition => condition.holds(row)) {
       rows.push(plan.outputs.map(output => output.evaluate(row)))
     }
@@ -16,17 +34,20 @@ pub fn run(plan: Plan, site: Site) -> List<Row> {
   rows
 }
 
-fn each_source_row(plan: Plan, site: Site, visit: fn([Value])) {
+fn each_source_row(plan: Plan, site: Site, shared: SharedRows, visit: fn([Value])) {
   match plan.source {
-    :stored(name, _) => {
+    :stored(name, _) => if shared.get(name) is some(rows) {
+      for row in rows { visit(row) }
+    } else {
       wanted = plan.columns_read()
       for segment in site.segments(name) { site.each_row(segment, wanted, visit) }
     }
     :lost(_) => panic("a report that reads what was lost is refused")
     :union(branches) => for branch in branches {
-      for row in run(branch, site) { visit(row) }
+      for row in run(branch, site, shared) { visit(row) }
     }
-    :join(join) => each_joined_row(join, run(join.left, site), run(join.right, site), visit)
+    :join(join) =>
+      each_joined_row(join, run(join.left, site, shared), run(join.right, site, shared), visit)
   }
 }
 

@@ -10,7 +10,7 @@ import ./migrations
 import ./reports { Report }
 import ./rewriter
 import ./sites { Site }
-import ./plans { Plan }
+import ./sharing { Staged }
 import ./values { Row }
 import ./tokens { Mistake, mistake }
 
@@ -185,12 +185,12 @@ fn refuse_repeats(folders: [cli.File]) {
 
 fn rows_from(folder: cli.File, report: Report, history: History) -> List<Row> {
   site = sites.open(folder.path())
-  execution.run(plan_for(site, site_name(folder), report, history), site)
+  execution.run_staged(plan_for(site, site_name(folder), report, history), site)
 }
 
-fn plan_for(site: Site, name: Str, report: Report, history: History) -> Plan {
+fn plan_for(site: Site, name: Str, report: Report, history: History) -> Staged {
   history.check_applied(site.manifest.steps)
-  rewriter.rewrite(report, history, name, site.version(), plan => execution.run(plan, site))
+  rewriter.rewrite(report, history, name, site.version(), plan => execution.run_staged(plan, site))
 }
 
 fn explain(history: History, report_file: cli.FileOrDash, folders: [cli.File]) -> u8 {

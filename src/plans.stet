@@ -58,6 +58,17 @@ pub fn Plan.tables_read(self) -> List<Text> {
   }
 }
 
+// The columns that the plan reads from a table, some of them more than once.
+pub fn Plan.columns_read_from(self, table_name: Str) -> List<Size> {
+  match @source {
+    :stored(name, _) => if name == table_name { @columns_read() } else { [] }
+    :lost(_) => []
+    :union(branches) => branches.flat_map(branch => branch.columns_read_from(table_name))
+    :join(join) =>
+      join.left.columns_read_from(table_name) + join.right.columns_read_from(table_name)
+  }
+}
+
 pub fn Join.width(self) -> Size { @left.width() + @right.width() }
 
 pub spec fn Join.is_of_left(self, expr: Expr) -> Bool {

@@ -40,6 +40,12 @@ fn complement_as_one(passing: Plan, failing: Plan) -> Plan? {
 
   for condition in failing.conditions {
     :unary(:is_not_true, divider) = condition else continue
+
+    // Every two branches of a union are tried, and most can be ruled out without tidying anything.
+    if failing.conditions.any(other => other != condition and not passing.conditions.has(other)) {
+      continue
+    }
+
     common = failing.conditions.filter(other => other != condition)
     if Set.of(folding.tidied(common + [divider])) != Set.of(passing.conditions) { continue }
     outputs = List.filled_by(

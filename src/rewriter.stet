@@ -7,6 +7,7 @@ import ./histories { History, Step }
 import ./meanings { Database, carries }
 import ./plans { Plan }
 import ./reports { Report }
+import ./sharing { Staged }
 import ./simplifier
 import ./step_meanings { crosses, discards_nothing, is_timeline, may_discard }
 import ./values { Row }
@@ -19,19 +20,31 @@ pub Refusal is Shown {
   fn text(self) -> Text { "step {@step} ({@sql}) discarded {@discarded}" }
 }
 
+// How many times the plans may read one table, for each table that the report names, before it's
+// shared. Sharing hides the table's rows from the simplifier, so it's left until it's needed.
+const usual_max_repeats = 16
+
 // `run` gives a plan's rows at the site. It's only used to check a key, which few reports need.
 pub fn rewrite<E>(
   report: Report,
   history: History,
   site_name: Str,
   site_version: Size,
-  run: fn(Plan) -> List<Row> fails E,
-) -> Plan {
-  // An older site gives the rows that the report, as it's written, would give after migrating.
+  run: fn(Staged) -> List<Row> fails E,
+  max_repeats: Size = usual_max_repeats,
+) -> Staged {
+  // An older site is never refused, and gives the rows that the report, as it's written, would give
+  // after migrating.
+  claim if site_version <= report.version { succeeds }
   claim if succeeds {
     every versions: List<Database> {
       if is_timeline(versions, history, site_version, report.version) {
-        carries(result, versions[site_version], report.plan(site_name), versions[report.version])
+        result.stands_for(
+          versions[site_version],
+          report.plan(site_name),
+          versions[report.version],
+          versions,
+        )
       }
     }
   }
@@ -40,50 +53,65 @@ pub fn rewrite<E>(
   claim if succeeds and discards_nothing(history, report.version, site_version) {
     every versions: List<Database> {
       if is_timeline(versions, history, report.version, site_version) {
-        carries(result, versions[site_version], report.plan(site_name), versions[report.version])
+        result.stands_for(
+          versions[site_version],
+          report.plan(site_name),
+          versions[report.version],
+          versions,
+        )
       }
     }
   }
 
   written = report.plan(site_name)
-  plan = if site_version <= report.version {
-    carried_back(written, history, report.version, site_version)
-  } else {
-    carried_forward(written, history, report.version, site_version, run)
+  max_reads = max_repeats * (1 + report.joins.size)
+  if site_version <= report.version {
+    return carried_back(written, history, report.version, site_version, max_reads)
   }
 
-  if earliest_loss(plan) is some(needed) {
+  staged = carried_forward(written, history, report.version, site_version, max_reads, run)
+  if earliest_loss(staged) is some(needed) {
     // A key isn't to blame if the site would be refused even though it held.
-    trusting = trusting_keys(simplifier.simplify(written), history, report.version, site_version)
+    trusting =
+      trusting_keys(simplifier.simplify(written), history, report.version, site_version, max_reads)
     loss = earliest_loss(trusting) else needed
     fail Refusal { step: loss.step, sql: history.steps[loss.step - 1].sql, discarded: loss.what }
   }
 
-  plan
+  staged
 }
 
-fn earliest_loss(plan: Plan) -> Loss? { try plan.losses().min_by(loss => loss.step) }
+fn earliest_loss(staged: Staged) -> Loss? {
+  try staged.plans().flat_map(plan => plan.losses()).min_by(loss => loss.step)
+}
 
-// Simplifying after every step keeps the plan small, however long the history is.
-fn carried_back(written: Plan, history: History, from: Size, to: Size) -> Plan {
+// Simplifying and sharing after every step keep the plans small, however long the history is.
+fn carried_back(written: Plan, history: History, from: Size, to: Size, max_reads: Int) -> Staged {
   claim every versions: List<Database> {
     if is_timeline(versions, history, to, from) {
-      carries(result, versions[to], written, versions[from])
+      result.stands_for(versions[to], written, versions[from], versions)
     }
   }
 
-  var plan = simplifier.simplify(written)
+  var staged = Staged { plan: simplifier.simplify(written) }
   for number in reverse to..from {
     invariant every versions: List<Database> {
       if is_timeline(versions, history, to, from) {
-        carries(plan, versions[number], written, versions[from])
+        staged.stands_for(versions[number], written, versions[from], versions)
       }
     }
 
-    plan = simplifier.simplify(back_over(plan, history, number))
+    staged = staged.map(plan => simplified(back_over(plan, history, number)))
+    prove every versions: List<Database> {
+      if is_timeline(versions, history, to, from) {
+        staged.stands_for(versions[number], written, versions[from], versions)
+      }
+    }
+
+    staged.share_repeats(history.schema(number), number, max_reads)
   }
 
-  plan
+  staged
 }
 
 fn carried_forward<E>(
@@ -91,37 +119,65 @@ fn carried_forward<E>(
   history: History,
   from: Size,
   to: Size,
-  run: fn(Plan) -> List<Row> fails E,
-) -> Plan {
+  max_reads: Int,
+  run: fn(Staged) -> List<Row> fails E,
+) -> Staged {
   claim if succeeds and discards_nothing(history, from, to) {
     every versions: List<Database> {
       if is_timeline(versions, history, from, to) {
-        carries(result, versions[to], written, versions[from])
+        result.stands_for(versions[to], written, versions[from], versions)
       }
     }
   }
 
-  var plan = simplify_at(written, from, history, to, run)
+  var staged = Staged { plan: simplify_at(written, from, history, to, run) }
   for number in from..to {
     invariant every versions: List<Database> {
       if discards_nothing(history, from, to) and is_timeline(versions, history, from, to) {
-        carries(plan, versions[number], written, versions[from])
+        staged.stands_for(versions[number], written, versions[from], versions)
       }
     }
 
-    plan = simplify_at(forward_over(plan, history, number), number + 1, history, to, run)
+    // Only the report's own plan has joins that rely on a key.
+    staged.plan =
+      simplify_at(forward_over(staged.plan, history, number), number + 1, history, to, run)
+    staged.shared = staged.map_shared(plan => simplified(forward_over(plan, history, number)))
+    prove every versions: List<Database> {
+      if discards_nothing(history, from, to) and is_timeline(versions, history, from, to) {
+        staged.stands_for(versions[number + 1], written, versions[from], versions)
+      }
+    }
+
+    staged.share_repeats(history.schema(number + 1), number + 1, max_reads)
   }
 
-  plan
+  staged
 }
 
 // Carries a plan forward without checking any key.
-fn trusting_keys(take plan: Plan, history: History, from: Size, to: Size) -> Plan {
+fn trusting_keys(
+  take start: Plan,
+  history: History,
+  from: Size,
+  to: Size,
+  max_reads: Int,
+) -> Staged {
+  var staged = Staged { plan: start }
   for number in from..to {
-    plan = simplifier.simplify(forward_over(plan, history, number))
+    staged = staged.map(plan => simplified(forward_over(plan, history, number)))
+    staged.share_repeats(history.schema(number + 1), number + 1, max_reads)
   }
 
-  plan
+  staged
+}
+
+// No step changes a plan that only reads shared tables, so it needn't be simplified again.
+fn simplified(plan: Plan) -> Plan {
+  claim every db: Database {
+    if db.broken.size == 0 { carries(result, db, plan, db) }
+  }
+
+  if sharing.reads_only_shared(plan) { plan } else { simplifier.simplify(plan) }
 }
 
 // Carries a plan to the version `to` from the one after it.
@@ -175,7 +231,7 @@ fn simplify_at<E>(
   version: Size,
   history: History,
   site_version: Size,
-  run: fn(Plan) -> List<Row> fails E,
+  run: fn(Staged) -> List<Row> fails E,
 ) -> Plan {
   claim if succeeds {
     every db: Database {
@@ -183,13 +239,15 @@ fn simplify_at<E>(
     }
   }
 
-  trusting = simplifier.simplify(plan)
+  trusting = simplified(plan)
   if version >= site_version or not history.steps[version..site_version].any(loosens_key) {
     return trusting
   }
 
   names = plan.tables_read()
-  repeated = Set.of(names).keys().filter(name => names.count(each => each == name) > 1)
+  repeated = history.schema(version).tables
+    .map(each => each.name)
+    .filter(name => names.count(each => each == name) > 1)
   if repeated.is_empty() or simplifier.simplify(plan, repeated) == trusting { return trusting }
   broken = repeated.filter(name => not key_holds(name, history, version, site_version, run))
   simplifier.simplify(plan, broken)
@@ -202,15 +260,15 @@ fn key_holds<E>(
   history: History,
   version: Size,
   site_version: Size,
-  run: fn(Plan) -> List<Row> fails E,
+  run: fn(Staged) -> List<Row> fails E,
 ) -> Bool {
   keyed = history.schema(version).known(name)
   key_columns = Plan { ..plans.whole(keyed), outputs: keyed.key().map(at => Expr.column(at)) }
-  keys = trusting_keys(key_columns, history, version, site_version)
-  if keyed.key().is_empty() or not keys.losses().is_empty() { return false }
+  keys = trusting_keys(key_columns, history, version, site_version, usual_max_repeats)
+  if keyed.key().is_empty() or earliest_loss(keys) is not none { return false }
 
   // If it's still a stored table's key, then each load has checked it.
-  if keys.source is :stored(_, key) and keys.outputs == key.map(at => Expr.column(at)) {
+  if keys.plan.source is :stored(_, key) and keys.plan.outputs == key.map(at => Expr.column(at)) {
     return true
   }
 

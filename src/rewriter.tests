@@ -161,6 +161,18 @@ test "however splits and merges are repeated, a plan only grows with the history
   }
 }
 
+test "a table that's read too often is worked out once, with just the columns that are needed" {
+  history = histories.parse(start + split_rows + "set default u.b = 1; merge rows of u into t;")
+  report = reports.parse("select id from t where b > 0", history)
+  expect rewrite(report, history, "s", 1, _ => [], max_repeats: 1).explain(history.schema(1)) == """
+    select t@1.id from the union of
+      select t@1.id where ((t@1.b < 0) is not true) and (t@1.b > 0) from t@1
+      select t@1.id where (t@1.b < 0) and (coalesce(t@1.b, 1) > 0) from t@1
+    where t@1 is
+    select t.id, null, t.b from t
+    """
+}
+
 test "a merge doesn't undo a split if one half has changed since" {
   expect forward(split_rows + "set default u.a = 'x'; merge rows of u into t;", "select a from t")
     .starts_with("step 3")

@@ -83,7 +83,7 @@ pub fn backward(step: Step, before: Schema, after: Schema) -> List<View> {
   }
 }
 
-fn as_it_is(stored: Table) -> Plan {
+pub fn as_it_is(stored: Table) -> Plan {
   claim result.width() == stored.columns.size
   claim every db: Database {
     if has(db, stored) {
