@@ -400,6 +400,11 @@ test "a full join on a key that has since been dropped is refused, since it can'
 
 const undone_split = "split columns (a) of t into u; merge columns of u into t;"
 
+test "a full join of two merged tables is answered with its key on either side of `=`" {
+  report = "at version 2 select u.a from t full join u on u.id = t.id"
+  expect after_loading(undone_split, "id,a\n2,20\n", report) == :rows("10 20")
+}
+
 test "a full join of two merged tables is answered for as long as their key holds" {
   report = "at version 2 select u.a from t full join u on t.id = u.id"
   expect after_loading(undone_split + moved_out, "id,a\n2,20\n", report) == :rows("10 20")
