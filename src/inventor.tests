@@ -188,14 +188,20 @@ fn Inventor.condition(edit self, columns: [Named], depth: Int) -> Text {
 }
 
 // The condition that x0's key is the other table's, if they can be compared.
-fn same_key(first: Table, other: Table, alias: Str) -> Text? {
+fn Inventor.same_key(edit self, first: Table, other: Table, alias: Str) -> Text? {
   left = first.columns.filter(column => column.is_key)
   right = other.columns.filter(column => column.is_key)
   if left.is_empty() or left.map(column => column.kind) != right.map(column => column.kind) {
     return none
   }
 
-  List.filled_by(left.size, at => "x0.{left[at].name} = {alias}.{right[at].name}").join(" and ")
+  var parts = List<Text>()
+  for at, column in left {
+    (own, theirs) = ("x0.{column.name}", "{alias}.{right[at].name}")
+    parts.push(if @below(2) == 0 { "{own} = {theirs}" } else { "{theirs} = {own}" })
+  }
+
+  parts.join(" and ")
 }
 
 // Returns none if there are no tables at that version.
@@ -211,7 +217,7 @@ pub fn Inventor.report(edit self, history: History, version: Size) -> Text? {
     from = if at == 0 {
       "{chosen.name} x0"
     } else {
-      on = if @below(3) == 0 and same_key(first, chosen, "x{at}") is some(on_key) {
+      on = if @below(3) == 0 and @same_key(first, chosen, "x{at}") is some(on_key) {
         on_key
       } else if @below(2) == 0 {
         "{@expression(:int, columns, 0)} = {@expression(:int, columns, 1)}"

@@ -191,6 +191,20 @@ test "a row's site doesn't depend on which of two merged tables had its key" {
   expect rewritten(steps, report, 3) == "select 's', t.a, t.c from t"
 }
 
+test "a full join of two merged tables has the same plan, however its key is written" {
+  steps = """
+    create table p (id int key, k text key, x int);
+    create table q (id int key, k text key, y int);
+    merge columns of q into p;
+    """
+  (by_id, by_k) = (each("p.id = q.id", "q.id = p.id"), each("p.k = q.k", "q.k = p.k"))
+  on = each("{by_id} and {by_k}", "{by_k} and {by_id}")
+  tables = each("p full join q", "q full join p")
+  id = each("coalesce(p.id, q.id)", "coalesce(q.id, p.id)")
+  expect rewritten(steps, "at version 3 select {id}, x, y from {tables} on {on}", 4)
+    == "select p.id, p.x, p.y from p"
+}
+
 test "a full join needs a dropped column, whichever site its condition names" {
   report = "select y.a from t x full join t y on x.b = y.id where site() = '{each("s", "other")}'"
   expect forward("drop column t.a;", report)

@@ -233,7 +233,8 @@ def invent_report(tables):
     for alias in "pqr"[:random.choice([1, 1, 2, 2, 3])]:
         name = random.choice([first, *tables]) if source else first
         types.update({f"{alias}.{column}": kind for column, kind in tables[name].types.items()})
-        on_key = " and ".join(f"p.{a} = {alias}.{b}" for a, b in zip(tables[first].key, tables[name].key))
+        on_key = " and ".join(" = ".join(random.sample([f"p.{a}", f"{alias}.{b}"], 2))
+                              for a, b in zip(tables[first].key, tables[name].key))
         is_alike = key_types(tables[first]) == key_types(tables[name])
         on = on_key if on_key and is_alike and random.random() < 0.6 else condition(types, 1)
         source += f" {random.choice(['inner', 'left', 'full'])} join {name} {alias} on [{on}]" if source else f"{name} p"
