@@ -90,7 +90,8 @@ fn pairs_on_key(join: Join, key: [Size]) -> List<(Size, Size)>? {
   for done, condition in join.on {
     invariant pairing.are_same_columns(join, pairs), pairing.is_on(join, join.on[..done], covered)
 
-    :binary(:compare(:equal), :column(left), :column(right)) = condition else return none
+    :binary(:compare(:equal), :column(a), :column(b)) = condition else return none
+    (left, right) = (min(a, b), max(a, b))
     if not left < join.left.width() <= right { return none }
     :column(stored) = join.left.outputs[left] else return none
     if join.right.outputs[right - join.left.width()] != :column(stored) { return none }
@@ -221,7 +222,9 @@ fn whichever_side(join: Join, key_pairs: [(Size, Size)]) -> List<(Expr, Expr)> {
   // Whichever side a row is on, that side has its key.
   var swaps = List<(Expr, Expr)>()
   for index, (left, right) in key_pairs {
-    swaps.push((:binary(:coalesce, :column(left), :column(right)), :column(join.width() + index)))
+    key = Expr.column(join.width() + index)
+    swaps.push((:binary(:coalesce, :column(left), :column(right)), key))
+    swaps.push((:binary(:coalesce, :column(right), :column(left)), key))
   }
 
   // Nor does the side matter to a constant that fills in for itself, as the site's name does.

@@ -83,6 +83,7 @@ pub proof fn one_more_column(
 
   require 0 <= done < join.on.size, is_on(join, join.on[..done], key)
   require join.on[done] == :binary(:compare(:equal), :column(left), :column(right))
+    or join.on[done] == :binary(:compare(:equal), :column(right), :column(left))
   require left < width <= right < width + join.right.outputs.size
   require join.left.outputs[left] == :column(stored),
     join.right.outputs[right - width] == :column(stored)
@@ -94,8 +95,8 @@ pub proof fn one_more_column(
 pub spec fn is_followed_by_key(join: Join, pairs: [(Size, Size)], row: [Value]) -> Bool {
   width = join.left.outputs.size + join.right.outputs.size
   (every index, pair in pairs {
-    (row.get(width + index) else :null)
-      == if cell(row, pair.0) is :null { cell(row, pair.1) } else { cell(row, pair.0) }
+    (left, right, key) = (cell(row, pair.0), cell(row, pair.1), row.get(width + index) else :null)
+    key == (if left is :null { right } else { left }) and (right is :null or right == key)
   })
     and every at, output in join.left.outputs {
       if output is :constant(value) { cell(row, at) is :null or cell(row, at) == value }
