@@ -55,6 +55,12 @@ test "order, distinct and limit apply across the sites" {
   expect answer("select id from orders limit 0") == "id"
 }
 
+test "a column that's selected twice can be ordered by" {
+  make_sites()
+  expect answer("select name, * from customers order by name desc limit 1")
+    == "name,id,name | Bolt,2,Bolt"
+}
+
 test "a mistake in a report is explained" {
   expect answer("at version 1 select * from orders") == "there is no table orders"
   expect answer("select id from orders where cents") == "a condition needs bool, but is given int"
