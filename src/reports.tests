@@ -61,6 +61,26 @@ test "a column that's selected twice can be ordered by" {
     == "name,id,name | Bolt,2,Bolt"
 }
 
+test "a header is only ambiguous if its items differ, however they're spelled" {
+  make_sites()
+  spellings = [
+    ["cents", "o.cents", "(CENTS)"],
+    ["cents / 100", "o.cents/100", "(cents) / 100"],
+    ["customer", "o.customer", "(customer)"],
+  ]
+
+  (first, second) = (each(0..3), each(0..3))
+  items = "{spellings[first][each(0..3)]} as n, {spellings[second][each(0..3)]} as n"
+  clause = each("order by #", "group by #")
+  by_name = answer("select {items} from orders o {clause.replace("#", "n")}")
+  expect by_name
+    == if first == second {
+      answer("select {items} from orders o {clause.replace("#", "1")}")
+    } else {
+      "the report has two columns n"
+    }
+}
+
 test "a mistake in a report is explained" {
   expect answer("at version 1 select * from orders") == "there is no table orders"
   expect answer("select id from orders where cents") == "a condition needs bool, but is given int"
