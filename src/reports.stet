@@ -86,7 +86,7 @@ pub fn parse(text: Str, history: History) -> Report {
   var order = List<SortKey>()
   var outputs = items.map(item => scope.bind_with_aggregates(item.value, edit calls))
   if input.eat("group by") {
-    keys = input.list(rest => parse_group_key(edit rest, scope, items))
+    keys = input.list(rest => parse_group_key(edit rest, scope, items, outputs))
   }
 
   if input.eat("having") {
@@ -96,7 +96,7 @@ pub fn parse(text: Str, history: History) -> Report {
   if input.eat("order by") {
     order = input.list(rest => {
       value = syntax.parse(edit rest)
-      key = scope.bind_with_aggregates(selected(value, items) else value, edit calls)
+      key = scope.bind_with_aggregates(selected(value, items, outputs) else value, edit calls)
       is_descending = not rest.eat("asc") and rest.eat("desc")
       SortKey { at: lists.intern(edit outputs, key), is_descending }
     })
@@ -207,25 +207,27 @@ fn eat_join(edit input: Tokens) -> JoinKind? {
 }
 
 // As in SQL, a name here is a table's column before it's one of the report's.
-fn parse_group_key(edit input: Tokens, scope: Scope, items: [Item]) -> Expr {
+fn parse_group_key(edit input: Tokens, scope: Scope, items: [Item], outputs: [Expr]) -> Expr {
   written = syntax.parse(edit input)
   is_column = written is :name(_, name) and scope.columns.any(column => column.name == name)
-  scope.bind(if is_column { written } else { selected(written, items) else written })
+  scope.bind(if is_column { written } else { selected(written, items, outputs) else written })
 }
 
-// The item that's meant, if `written` is the number or the header of one.
-fn selected(written: Syntax, items: [Item]) -> Syntax? {
+// The item that's meant, if `written` is the number or the header of one. `outputs` begins with
+// what each item means, however it's spelled.
+fn selected(written: Syntax, items: [Item], outputs: [Expr]) -> Syntax? {
   if written is :literal(:int(number)) {
     if not 1 <= number <= items.size { fail mistake("the report has no column {number}") }
     return items[number - 1].value
   }
 
   :name(none, name) = written else return none
-  named = items.filter(item => item.header == name)
-  first = try named.first()
-  if named.any(item => item.value != first.value) {
-    fail mistake("the report has two columns {name}")
+  first = try items.find_where(item => item.header == name)
+  for at, item in items {
+    if item.header == name and outputs[at] != outputs[first] {
+      fail mistake("the report has two columns {name}")
+    }
   }
 
-  first.value
+  items[first].value
 }
