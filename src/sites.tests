@@ -36,6 +36,20 @@ test "a reader keeps its commit while a writer goes on, and the files go later" 
   expect io.list_names("s/columns").size == 1
 }
 
+test "a commit that's been saved doesn't fail for a file that can't be removed" {
+  create("s")
+  var writer = open_to_change("s")
+  segments = writer.write_rows([:int], numbers(2))
+  writer.put_table("t", segments)
+  io.make_folders("s/columns/stray/folder")
+  writer.commit()
+  expect open("s").rows() == numbers(2)
+
+  // The next writer reports it, before it has changed anything.
+  _ = take writer
+  expect open_to_change("s") fails io.Error { reason: :not_empty, .. }
+}
+
 test "damage is noticed" {
   create("s")
   replace_rows(numbers(2), true)
