@@ -164,7 +164,8 @@ pub fn Writer.commit(self) {
     io.Folder.save(path: manifest_name) returned _ and not @site.manifest.refers_to(name)
   }
 
-  claim if succeeds { io.Folder.save(path: manifest_name) returned _ }
+  // A caller that's told of a failure may make the change again.
+  claim succeeds == (io.Folder.save(path: manifest_name) returned _)
 
   @folder.save(manifest_name, formats.encode_manifest(@site.manifest))
   @site.remove_unused_files()
