@@ -168,5 +168,7 @@ pub fn Writer.commit(self) {
   claim succeeds == (io.Folder.save(path: manifest_name) returned _)
 
   @folder.save(manifest_name, formats.encode_manifest(@site.manifest))
-  @site.remove_unused_files()
+
+  // The next writer tries again, and reports it then.
+  @site.remove_unused_files() catch io.Error(_) {}
 }
