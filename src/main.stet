@@ -150,6 +150,12 @@ fn query(history: History, report_file: cli.FileOrDash, folders: [cli.File]) -> 
       and Combiner.add.calls.size + complain.calls.size == folders.size
   }
 
+  // The sites are asked in turn, and one is added or named before the next is asked.
+  claim before rows_from(asked, _, _) {
+    done = Combiner.add.calls.size + complain.calls.size
+    done == rows_from.calls.size and done < folders.size and identical(asked, folders[done])
+  }
+
   claim if succeeds { (result == 0) == (complain.calls.size == 0) }
 
   report = read_report(report_file, history)

@@ -164,6 +164,10 @@ pub fn Writer.commit(self) {
     io.Folder.save(path: manifest_name) returned _ and not @site.manifest.refers_to(name)
   }
 
+  claim before io.Folder.save(_, name, contents, _, is_durable) {
+    name == manifest_name and contents == formats.encode_manifest(@site.manifest) and is_durable
+  }
+
   // A caller that's told of a failure may make the change again.
   claim succeeds == (io.Folder.save(path: manifest_name) returned _)
 
