@@ -1,7 +1,9 @@
 # Notes
 
 ## Open questions about the spec
-- **Which halves of a split by columns belong together, if an older report sees a key twice in them?** That takes a split or a merge by rows as well, and a later load of a repeated key. Halves that a merge by columns has put back in one row stay together. But if either half was split or merged by rows while they were apart, they're paired by key as in a full join, so a key that's twice in each gives 4 rows. The site could be refused instead.
+- **Which halves of a split by columns belong together, if an older report sees a key twice in them?** That takes a split or a merge by rows as well, and a later load of a repeated key. The two halves of a table stay together once a merge by columns has put them back in one row. But they're paired by key as in a full join if either was split or merged by rows while they were apart, or if a later split took out a third part that's still apart. That can also happen in a history that's long enough to share the table. A key that's twice in each then gives 4 rows, of which two were never loaded, and its sums are doubled. The site could be refused instead.
+- **Should a split by columns stop an older report that only reads one half?** After `split columns (a) of t into u; drop table u;`, `select b from t` is refused, since rows that were loaded into u alone would have been t's. If such rows didn't count as t's, it could be answered.
+- **Must a site answer whenever nothing that's needed was discarded?** The spec only says when to refuse. Today a table that's split in three and merged back with no markers is answered if the last part to leave is the first to return, and otherwise refused. Answering those needs a stronger simplifier.
 
 ## Rules that must always hold
 1. An older site gives the answer that it would give after really migrating.
@@ -25,7 +27,7 @@ Refusals
 - If several steps are responsible, the earliest is named.
 - A site is refused if it's missing or damaged, or has applied a step that the history lacks or words differently. Spacing, comments and the case of keywords and names don't count.
 - If no site answers, only the header is printed, even for `count(*)`.
-- Listing one site twice is an error. `site()` is the site's path as it was given.
+- Listing one site twice in a `query` is an error. `site()` is the site's path as it was given, less a final `/`.
 
 Steps
 - Tables are split and merged both by columns and by rows.
@@ -49,3 +51,4 @@ Values
 
 Sharing a site
 - Writers wait for each other. A report doesn't wait for a migration, and reads the commit that was latest when it opened the site. Files that it may need are removed by a later writer.
+- A load that's killed, or whose disk fails just as it commits, may still have added its rows. `status` shows whether it did. Once a commit is saved, failing to remove old files is left for the next writer to report.

@@ -77,7 +77,7 @@ Proved:
 - Unless `query` fails as a whole, it either adds all the rows that a site gave or prints a complaint, for each site. It exits with 0 just if there was no complaint.
 - `query` and `explain` do nothing to a file but read it or lock it.
 - A site's steps are accepted exactly when they are how the history begins.
-- A commit removes column files only after it has saved the new manifest, and never one that this manifest names.
+- A commit removes column files only after it has saved the new manifest, and never one that this manifest names. It fails just if that save does.
 
 Only tested:
 - That the two definitions are what really happens. Made-up plans are run, and made-up sites are migrated, and the results are compared with them. That includes what the proofs take for granted: a history's steps fit its schemas, and a site's rows fit their tables and keys.
@@ -94,4 +94,4 @@ Checked at run time:
 - A plan that still reads something that was discarded is refused, and would panic if it were run.
 - Before a report's full join relies on a key that later rows could have broken, that key is checked on the site's rows.
 
-A report on 36 sites of 2 million orders each takes about 15 s and 200 MB. One site's rows for the report are held in memory at a time, along with up to twice the result. A grouped report holds all of its groups until the end, even with `having` or `limit`, and each value that a `count(distinct ...)` has seen. A shared table is held until the last plan that reads it has run. Checking a key holds that table's keys, and a load holds its whole file.
+A report on 36 sites of 2 million orders each takes about 15 s and 200 MB. One site's rows for the report are held in memory at a time, before they're grouped, so counting a join's 40 million rows takes 3 GB. That's along with up to twice the result. A grouped report holds all of its groups until the end, even with `having` or `limit`, and each value that a `count(distinct ...)` has seen. A shared table is held until the last plan that reads it has run. Checking a key holds that table's keys, and a load holds its whole file.

@@ -173,6 +173,15 @@ test "a table that's read too often is worked out once, with just the columns th
     """
 }
 
+test "a default refuses any report that reads its column from a shared table" {
+  steps =
+    "split rows of t into u where true; merge rows of u into t marking m; set default t.b = 0;"
+  history = histories.parse(start + steps)
+  report = reports.parse("at version 1 select id from t where b > 0", history)
+  expect rewrite(report, history, "s", 4, _ => []).shared.is_empty()
+  expect rewrite(report, history, "s", 4, _ => [], max_repeats: 0) fails Refusal { step: 4, .. }
+}
+
 test "a merge doesn't undo a split if one half has changed since" {
   expect forward(split_rows + "set default u.a = 'x'; merge rows of u into t;", "select a from t")
     .starts_with("step 3")
