@@ -94,4 +94,4 @@ Checked at run time:
 - A plan that still reads something that was discarded is refused, and would panic if it were run.
 - Before a report's full join relies on a key that later rows could have broken, that key is checked on the site's rows.
 
-A report on 36 sites of 2 million orders each takes about 15 s and 200 MB. One site's rows for the report are held in memory at a time, before they're grouped, so counting a join's 40 million rows takes 3 GB. That's along with up to twice the result. A grouped report holds all of its groups until the end, even with `having` or `limit`, and each value that a `count(distinct ...)` has seen. A shared table is held until the last plan that reads it has run. Checking a key holds that table's keys, and a load holds its whole file.
+A report on 36 sites of 2 million orders each takes about 15 s and 200 MB. One site's rows for the report are held in memory at a time, along with up to twice the result. They're held before they're grouped, so counting a join's 40 million rows takes 3 GB. A grouped report holds all of its groups until the end, even with `having` or `limit`, and each value that a `count(distinct ...)` has seen. A shared table is held until the last plan that reads it has run. Checking a key holds that table's keys, and a load holds its whole file.
