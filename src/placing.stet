@@ -93,7 +93,6 @@ pub fn Placed.of(join: Join, kind: JoinKind, conditions: [Expr]) -> Placed {
   }
 
   for at, part in parts {
-    invariant placed.fits_sides(join, kind)
     invariant every row: AnyRow, past: Past {
       placed.tests(kind, passes_all(parts[..at], row.cells, past), true, row.cells, past)
     }
@@ -175,7 +174,6 @@ pub fn Kept.of(readers: [Expr], left_width: Size, right_width: Size) -> Kept {
   for done, at in used {
     invariant kept.left.size + kept.right.size == done
     invariant kept.right.size == 0 or used[done - 1] >= left_width
-    invariant every output in kept.right { output is :column(_) }
     invariant every earlier in used[..done] { kept.has(earlier, left_width) }
 
     kept.moved[at] = :column(done)

@@ -59,10 +59,6 @@ proof fn source_keeps_rows(
   require has_views(new, source, views), are_views(views, from, to), fits(source, from)
   claim fits(new, to) and is_permutation(source_rows(new, to), source_rows(source, from))
 
-  if source is :stored(name, _) {
-    if new is :union([only]) {} else { prove not views.map(view => view.0).has(name) }
-  }
-
   if source is :union(branches) and new is :union(new_branches) {
     flat_maps_in_any_order(
       new_branches,

@@ -244,9 +244,7 @@ proof fn own_counted(work: Work) {
     own_once(work, own)
   }
 
-  prove every part in parts { work.count(view, by_key.if_only_part(owns, part)) == 0 } by {
-    part_once(work, part)
-  }
+  prove every part in parts { work.count(view, by_key.if_only_part(owns, part)) == 0 }
 
   count_merged(work, view)
   counting.sums_add(

@@ -39,15 +39,6 @@ proof fn expands_to_one(rows: [Row], at: Int, expand: fn(Row) -> [Row]) {
   claim rows.flat_map(expand) == expand(rows[at])
 }
 
-proof fn expands_one_for_one(rows: [Row], expand: fn(Row) -> [Row], expanded: [Row]) {
-  require rows.size == expanded.size, every at, row in rows { expand(row) == [expanded[at]] }
-  claim rows.flat_map(expand) == expanded
-
-  if rows.size > 0 {
-    expands_one_for_one(rows[..rows.size - 1], expand, expanded[..rows.size - 1])
-  }
-}
-
 // If each row only matches the one in the same place, merging pairs them in order.
 proof fn merged_in_order(by_key: ByKey, owns: [Row], parts: [Row], pairs: [Row]) {
   require not by_key.merge.is_marked, owns.size == parts.size, owns.size == pairs.size
@@ -70,8 +61,6 @@ proof fn merged_in_order(by_key: ByKey, owns: [Row], parts: [Row], pairs: [Row])
   prove every at, own in owns {
     by_key.matches(own, parts[at]) and by_key.if_only_own(own, parts).size == 0
   }
-
-  expands_one_for_one(owns, own => parts.flat_map(part => by_key.if_in_both(own, part)), pairs)
 }
 
 proof fn halves_match(by_key: ByKey, whole: [Column], own: [Value], row: [Value]) {

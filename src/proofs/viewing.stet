@@ -40,9 +40,6 @@ pub proof fn maps(plan: Plan, stored: Table, change: fn(Row) -> Row) {
     if has(db, stored) {
       fits(plan.source, db) and rows_of(plan, db) == table_rows(db, stored.name).map(change)
     }
-  } by {
-    rows = table_rows(db, stored.name)
-    map_same(rows, row => values_of(plan.outputs, row, db.past), change)
   }
 }
 
