@@ -194,6 +194,51 @@ test "every row of a full join knows its site" with scenarios {
   })
 }
 
+// Orders are split by columns and by rows, and then eight rounds move rows between the two halves.
+fn archiving() -> Text {
+  var text = """
+    create table orders (id int key, year int, tier text, cents int);
+    split columns (cents) of orders into amounts;
+    split rows of orders into archive where year < 2025;
+    """
+  for round in 0..8 {
+    (from, to) = if round % 2 == 0 { ("orders", "archive") } else { ("archive", "orders") }
+    text += "split rows of {from} into moved where year = {2026 + round};"
+      + "merge rows of moved into {to} marking m{round}; add column {from}.m{round} text;"
+  }
+
+  text + "set default orders.tier = 'basic';"
+}
+
+// North is at version 3, and has used an archived order's id again. South has no orders.
+fn with_reused_id(scene: fn()) {
+  scenarios.run(main, autostart: false, files: [("h", archiving().bytes)], () => {
+    succeed("init north south")
+    succeed("migrate h north south --to 1")
+    succeed(
+      "load h north orders -",
+      "id,year,tier,cents\n1,2024,gold,900\n2,2026,gold,5\n3,2040,,\n",
+    )
+    succeed("migrate h north --to 3")
+    succeed("load h north orders -", "id,year,tier\n1,2027,gold\n")
+    scene()
+  })
+}
+
+test "a site is refused if a reused id would count an amount twice" with scenarios {
+  with_reused_id(() => {
+    refusal = "north can't answer: step 2 (split columns (cents) of orders into amounts) left "
+      + "halves that can't be paired: the key (1) is in both, and more than once in one"
+    totals = "at version 1 select count(*) as orders, sum(cents) as cents from orders"
+    expect ask(totals, "north south") == partial("orders,cents\n0,\n", refusal)
+    expect run_command("explain h - north", input: totals) == partial("", refusal)
+    expect ask("at version 1 select year from orders where site() = 'south'", "north")
+      == partial("year\n", refusal)
+    expect ask("at version 2 select id, year from orders where id = 1", "north")
+      == printed("id,year\n1,2024\n1,2027\n")
+  })
+}
+
 // It has every kind of step that changes files, from step 2 on.
 const reshaping = """
   create table t (id int key, a text, b int);
