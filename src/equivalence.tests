@@ -12,13 +12,13 @@ import ./sharing { Staged }
 import ./sites { Site }
 import ./step_meanings
 import ./tokens { Mistake }
-import ./values { Row }
+import ./values { Row, Value }
 
 with Fs, Disk, FileInfo, FileControl = FakeDisk.new()
 
 type Outcome = rows(Text) | refused(step: Size)
 
-fn plan_for(report: Report, history: History) -> Staged {
+fn plan_for(report: Report, history: History, max_repeats: Size = 16) -> Staged {
   site = sites.open("s")
   rewriter.rewrite(
     report,
@@ -26,11 +26,12 @@ fn plan_for(report: Report, history: History) -> Staged {
     site_name,
     site.version(),
     keys => execution.run_staged(keys, site),
+    max_repeats,
   )
 }
 
-fn rows_for(report: Report, history: History) -> List<Row> {
-  execution.run_staged(plan_for(report, history), sites.open("s"))
+fn rows_for(report: Report, history: History, max_repeats: Size = 16) -> List<Row> {
+  execution.run_staged(plan_for(report, history, max_repeats), sites.open("s"))
 }
 
 fn outcome(report: Report, history: History) -> Outcome {
@@ -244,6 +245,42 @@ test "rows that are loaded later look the same to every older report, and after 
         expect rows == shown(execution.run(report.plan(site_name), older))
       }
     }
+  }
+}
+
+// Takes a site through the history, and loads a row into each table at each version. The rows reuse
+// a few ids, but each of their amounts is a number of its own. Returns those numbers.
+fn load_amounts(edit made_up: Inventor, history: History) -> List<Value> {
+  var amounts = List<Value>()
+  sites.create("s")
+  for version in 1..=history.latest() {
+    migrate_to("s", history, version)
+    for target in inventor.tables_of(history.schema(version)) {
+      names = target.columns.map(column => column.name).filter(name => "a b c".contains(name))
+      numbers = List.filled_by(names.size, at => amounts.size + at)
+      cells = ["{made_up.below(4)}"] + numbers.map(number => "{number}")
+      csv = "{(["id"] + names).join(",")}\n{cells.join(",")}\n"
+      load_into("s", history, target.name, csv) catch Mistake(_) { continue }
+      amounts.append(numbers.map(number => Value.int(number)))
+    }
+  }
+
+  amounts
+}
+
+test "however a table was cut up, an older report has each stored amount once, or is refused" (
+  seed: u64,
+) {
+  var made_up = Inventor.new(seed)
+  history = made_up.reshaping(3 + made_up.below(6))
+  amounts = load_amounts(edit made_up, history)
+  Log.line("with {history.steps.map(step => step.sql)}")
+
+  report = reports.parse("at version 1 select a, b, c from t", history)
+  for max_repeats in [Size(0), 1, 2, 16] {
+    rows = rows_for(report, history, max_repeats) catch rewriter.Refusal(_) { continue }
+    seen = rows.flat_map(row => row.filter(cell => cell is not :null))
+    expect seen.size == amounts.size and Set.of(seen) == Set.of(amounts)
   }
 }
 

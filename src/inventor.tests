@@ -96,6 +96,27 @@ fn Inventor.steps(edit self, schema: Schema, may_discard: Bool) -> Text {
   }
 }
 
+// A history that only cuts up one table and puts its pieces together, in any order.
+pub fn Inventor.reshaping(edit self, step_count: Int) -> History {
+  var text = "create table t (id int key, a int, b int, c int);"
+  var history = histories.parse(text)
+  while history.latest() < step_count {
+    (name, other) = (@word(table_names), @word(table_names))
+    marking = if @below(4) == 0 { "" } else { "marking m{history.latest()}" }
+    step = match @below(6) {
+      0 => "split columns ({@word("a b c")}) of {name} into {other}"
+      1 => "split rows of {name} into {other} where id < {@below(4)}"
+      2 | 3 => "merge columns of {other} into {name} {marking}"
+      else => "merge rows of {other} into {name} {marking}"
+    }
+
+    history = histories.parse("{text}\n{step};") catch _ { continue }
+    text += "\n{step};"
+  }
+
+  history
+}
+
 // The tables that `round` moves rows and columns between. They take the first three steps.
 pub const round_tables = """
   create table t (id int, a int, b int);

@@ -3,7 +3,8 @@
 
 The model really moves each site's rows to the report's version, and SQLite runs the report there.
 Moving back over a step that discarded something, it invents what was lost. So if the program
-answers for that site, its answer has to be right whatever was invented.
+answers for that site, its answer has to be right whatever was invented. Moving back over a split by
+columns, it notes the keys whose rows can't be paired, for which the site has to be refused.
 
 To try other seeds, run it in an empty folder as `PROGRAM=... against_sqlite.py FIRST END`.
 """
@@ -86,6 +87,21 @@ def paired(own, part, marker=None, names=None):
     return Table(types, own.key, rows, merge)
 
 
+def unclear_keys(own, part):
+    """The keys that are in both halves of a split and more than once in either, as they're written in SQL."""
+    if own.merge and own.merge == part.merge:
+        return []
+    a, b = [*map(own.key_of, own.rows)], [*map(part.key_of, part.rows)]
+    return [", ".join(map(literal, key)) for key in a if None not in key and a.count(key) * b.count(key) > 1]
+
+
+def descendants(names, steps):
+    """These tables, and those that the steps give any of their rows or columns to. No name is used twice."""
+    for source, target in re.findall(r"(?:of|rename table) (\w+) (?:into|to) (\w+)", ";".join(steps)):
+        names = names | {target} if source in names else names
+    return names
+
+
 def invent_table(name, key):
     """Returns a table with this key, somewhere among its other columns, and the step that creates it."""
     others = [(f"c{next(numbers)}", kind) for kind in ["int", random.choice(["text", "text", "bool"])]]
@@ -109,7 +125,7 @@ def invent_step(tables):
     value = random.choice(VALUES[kind])
     marker = random.choice([fresh, None])
     marking = f" marking {marker}" if marker else ""
-    choice = random.choice([*range(17), 4, 5])
+    choice = random.choice([*range(17), 4, 4, 5, 5])
 
     def rename(db, old, new):
         db[name].key = [new if each == old else each for each in db[name].key]
@@ -322,8 +338,10 @@ def check(seed, counts):
         result = run("query", "history", "-", *sites, text=f"at version {version} {report}")
         context = (seed, texts, version, report, {site: sites[site][0] for site in sites}, result)
         refused = dict(re.findall(r"strata: (\w+) can't answer: step (\d+) .* discarded", result.stderr))
-        assert len(refused) == len(result.stderr.splitlines()), context
-        assert result.returncode == (3 if refused else 0), context
+        unpaired = {site: (int(step), key) for site, step, key in
+                    re.findall(r"strata: (\w+) can't answer: step (\d+) .* paired: the key \((.*)\)", result.stderr)}
+        assert len(refused) + len(unpaired) == len(result.stderr.splitlines()), context
+        assert result.returncode == (3 if refused or unpaired else 0), context
 
         combined = Table({"k": None, "n": None, "site": None}, [])
         for site, (last, db) in copy.deepcopy(sites).items():
@@ -333,14 +351,31 @@ def check(seed, counts):
                 continue
             for step in range(last + 1, version + 1):
                 up[step](db)
+            named, unclear = set(re.findall(r"(?:from|join) (t\d+)", report)), []
             for step in range(last, version, -1):
+                for own, part in re.findall(r"split columns .* of (\w+) into (\w+)", texts[step - 1]):
+                    if own in descendants(named, texts[version:step - 1]):
+                        unclear += [(step, key) for key in unclear_keys(db[own], db[part])]
                 down[step](db)
+            is_invented = any(discards[step] for step in range(version + 1, last + 1))
+            if site in unpaired:
+                assert unpaired[site] in unclear, (*context, unclear)
+                assert unpaired[site][0] == min(unclear)[0] or is_invented, (*context, unclear)
+                counts["unpaired"] += 1
+                continue
+
+            # Invented rows may clash where the report needs none of the table's, so that it can do without them.
+            assert not unclear or is_invented, (*context, unclear)
+            for name in db:
+                for step, _ in unclear:
+                    if texts[step - 1].split()[-1] in descendants({name}, texts[version:step]):
+                        db[name].rows = []
             for keys in [[*map(table.key_of, table.rows)] for table in db.values() if table.key]:
                 counts["repeated key"] += len(set(keys)) < len(keys)
                 counts["null key"] += any(None in key for key in keys)
             combined.rows += [{"k": k, "n": n, "site": site} for k, n in sqlite_with(db, site).execute(at_site)]
 
-        rows = sqlite_with({"combined": combined}).execute(combining) if len(refused) < len(sites) else []
+        rows = sqlite_with({"combined": combined}).execute(combining) if len(refused) + len(unpaired) < len(sites) else []
         expected = [[cell_text(cell) for cell in row] for row in rows]
         assert list(csv.reader(result.stdout.splitlines()))[1:] == expected, (*context, expected)
 
@@ -349,10 +384,10 @@ def check(seed, counts):
             alone = run("query", "history", "-", site, text=f"at version {version} {report}")
             share = [line for line in result.stdout.splitlines()[1:] if line.startswith(f"{site},")]
             assert alone.stdout.splitlines()[1:] == share, (*context, alone)
-            assert alone.returncode == (3 if site in refused else 0), (*context, alone)
+            assert alone.returncode == (3 if site in refused or site in unpaired else 0), (*context, alone)
 
 
-counts = {"not newer": 0, "newer": 0, "refused": 0, "repeated key": 0, "null key": 0}
+counts = {"not newer": 0, "newer": 0, "refused": 0, "unpaired": 0, "repeated key": 0, "null key": 0}
 for seed in range(*map(int, sys.argv[1:] or [100])):
     check(seed, counts)
 print(counts)
