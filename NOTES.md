@@ -1,7 +1,6 @@
 # Notes
 
 ## Open questions about the spec
-- **Which halves of a split by columns belong together, if an older report sees a key twice in them?** That takes a split or a merge by rows as well, and a later load of a repeated key. The two halves of a table stay together once a merge by columns has put them back in one row. But they're paired by key as in a full join if either was split or merged by rows while they were apart, or if a later split took out a third part that's still apart. That can also happen in a history that's long enough to share the table. A key that's twice in each then gives 4 rows, of which two were never loaded, and its sums are doubled. The site could be refused instead.
 - **Should a split by columns stop an older report that only reads one half?** After `split columns (a) of t into u; drop table u;`, `select b from t` is refused, since rows that were loaded into u alone would have been t's. If such rows didn't count as t's, it could be answered.
 - **Must a site answer whenever nothing that's needed was discarded?** The spec only says when to refuse. Today a table that's split in three and merged back with no markers is answered if the last part to leave is the first to return, and otherwise refused. Answering those needs a stronger simplifier.
 
@@ -14,6 +13,7 @@
 6. Running a report never changes a site.
 7. Every row knows its site: `site()` is never null, and never another site's name, whichever sides of its joins are present.
 8. A site's share of a report that's grouped or filtered by `site()` is what that site gives when it's asked alone. A `limit` still counts all the sites' rows together.
+9. Putting a split table back together never counts a stored row twice. The site is refused instead.
 
 ## Other rules
 Combining
@@ -24,7 +24,9 @@ Refusals
 - A report needs something if it still reads it once it's simplified. So it's answered if it can't tell a default from null, as in `tier = 'gold'`, or if a merge only undid a split.
 - Where the simplifier can't see that a loss is harmless, the site is refused. That happens when a dropped half of a split couldn't have matched the report's condition, and can when three parts are merged in another order or one expression has dozens of terms. A shared table needs every value of each column that's read from it, so a later `set default` on one of those refuses the site, whatever the report's condition.
 - A report's own full join on a key is only simplified away if the key is unique and never null in the rows that the report sees. After a split or a merge by rows, that's checked on the site's rows. If it's false, or can't be checked because the key was dropped, the join is run as it's written. The site is refused if that needs something that was discarded, such as which keys two merged tables had.
-- If several steps are responsible, the earliest is named.
+- The halves of a split by columns stay together once a merge by columns has put them back in one row. They're paired by key until then, and also if either was split or merged by rows while they were apart, if a later split took out a third part that's still apart, or if one was shared while they were apart.
+- Halves that can't be paired refuse even a report whose conditions rule out all of the table's rows, unless their keys were discarded.
+- If several steps are responsible, the earliest is named. But one that discarded something that the report needs comes before a split whose halves can't be paired.
 - A site is refused if it's missing or damaged, or has applied a step that the history lacks or words differently. Spacing, comments and the case of keywords and names don't count.
 - If no site answers, only the header is printed, even for `count(*)`.
 - Listing one site twice in a `query` is an error. `site()` is the site's path as it was given, less a final `/`.

@@ -62,6 +62,8 @@ A marker is a new text column that holds the name of the table that a row came f
 
 Without `at version`, a report is for the latest version. Expressions have comparisons, `and`, `or`, `not`, `is null`, `in (VALUES)`, `+ - * / %`, `||`, `case when`, `coalesce`, `count`, `count(distinct ...)`, `sum`, `min`, `max` and `site()`. Joins and `where` work within each site, and the rest across all of them. `site()` is the name of the site that a row came from, even where a join has left one side null. NOTES.md has the finer rules.
 
+An older report sees a table that's been split by columns as its two halves, paired by key. Keys are only unique within a table, so after a split or a merge by rows, a load can reuse one. If a key is then in both halves, and more than once in either, nothing says which rows belong together. `query` and `explain` refuse that site for every older report that reads the table, and name the split and one such key. They don't for a repeated key that's in only one half, or for a report that's written for a version after the split. No load or migration is refused for this.
+
 Splits and merges that don't cancel out can make a plan read one table many times. Past 16 times for each table in the report, that table is *shared*: it gets a plan of its own, and is worked out once. `explain` calls it `orders@12`, after its version.
 
 ## What's proved, and what's only tested
@@ -84,6 +86,7 @@ Only tested:
 - That a shared table has every column that's read from it, and that the plans give the right rows when they're run in turn. So is that a plan only grows in proportion to the history.
 - That a newer site answers as it did before or is refused, after a step that discards something. So are which step a refusal names, and that no other kind of step refuses a site. Made-up histories and reports are compared with real migrations, and with a separate model that uses SQLite.
 - How an older report sees rows that were loaded later, and finding the keys that those rows have broken. The made-up tables have every kind of key or none, and their rows repeat keys across tables.
+- That a split table's stored rows are each counted once, and that a site is refused just if their halves can't be paired. One table is cut up and merged in made-up ways, and the SQLite model says which step and keys may be named.
 - That `site()` is right on every row, and that a site's share of a report is what it gives alone. Made-up reports are compared with the same ones with the name written out, and with the SQLite model.
 - That a kill, a power cut or a failing disk leaves a site at its last commit, and that commands can run at once. These are simulated at each file operation, and a script kills real migrations.
 - Parsing, making a report's first plan, and CSV. So are grouping, ordering, `distinct` and `limit`, which come after the plans.
@@ -92,6 +95,7 @@ Only tested:
 Checked at run time:
 - Every file that's read from a site has to match its checksum.
 - A plan that still reads something that was discarded is refused, and would panic if it were run.
+- The join that puts a split table back together fails if it finds a key in both halves that's repeated in either.
 - Before a report's full join relies on a key that later rows could have broken, that key is checked on the site's rows.
 
 A report on 36 sites of 2 million orders each takes about 15 s and 200 MB. One site's rows for the report are held in memory at a time, along with up to twice the result. They're held before they're grouped, so counting a join's 40 million rows takes 3 GB. A grouped report holds all of its groups until the end, even with `having` or `limit`, and each value that a `count(distinct ...)` has seen. A shared table is held until the last plan that reads it has run. Checking a key holds that table's keys, and a load holds its whole file.

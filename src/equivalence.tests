@@ -2,7 +2,8 @@
 import io
 import system { FakeDisk }
 import ./execution
-import ./fixtures { database_of, load_into, migrate_to, shown }
+import ./fixtures { database_of, load_into, migrate_to, run_plan, shown }
+import ./halves { Unpaired }
 import ./histories { Change, History }
 import ./inventor { Inventor, site_name }
 import ./meanings { Database }
@@ -16,7 +17,7 @@ import ./values { Row, Value }
 
 with Fs, Disk, FileInfo, FileControl = FakeDisk.new()
 
-type Outcome = rows(Text) | refused(step: Size)
+type Outcome = rows(Text) | refused(step: Size) | unpaired(step: Size, key: Text)
 
 fn plan_for(report: Report, history: History, max_repeats: Size = 16) -> Staged {
   site = sites.open("s")
@@ -34,8 +35,13 @@ fn rows_for(report: Report, history: History, max_repeats: Size = 16) -> List<Ro
   execution.run_staged(plan_for(report, history, max_repeats), sites.open("s"))
 }
 
-fn outcome(report: Report, history: History) -> Outcome {
-  rows = rows_for(report, history) catch rewriter.Refusal(e) { return :refused(e.step) }
+fn outcome(report: Report, history: History, max_repeats: Size = 16) -> Outcome {
+  rows = (rows_for(report, history, max_repeats) catch rewriter.Refusal(e) {
+    return :refused(e.step)
+  }) catch Unpaired(e) {
+    return :unpaired(e.step, shown([e.key]))
+  }
+
   :rows(shown(rows))
 }
 
@@ -90,12 +96,12 @@ test "a site gives a report the same rows at every version, unless a later step 
         :refused(step) =>
           expect report.version < step <= version and discards(history.steps[step - 1].change)
         :rows(rows) => expect first_outcomes[at] == :rows(rows)
+        :unpaired(_, _) => panic("no rows were loaded after the report's version")
       }
 
       // At its own version, a report can also be run just as it's written.
       if report.version == version {
-        expect first_outcomes[at]
-          == :rows(shown(execution.run(report.plan(site_name), sites.open("s"))))
+        expect first_outcomes[at] == :rows(shown(run_plan(report.plan(site_name), sites.open("s"))))
       }
     }
   }
@@ -112,7 +118,7 @@ test "running a plan gives the rows that claims say it has" (seed: u64) {
     Log.line("asking {text} of {history.steps.map(step => step.sql)}")
     report = reports.parse(text, history)
     plan = plan_for(report, history).plan
-    rows = execution.run(plan, site)
+    rows = run_plan(plan, site)
     claim meanings.fits(plan.source, db) and is_permutation(rows, meanings.rows_of(plan, db))
 
     // The claims on `rewrite` ask this of a report, and would say nothing if it were false.
@@ -201,7 +207,8 @@ fn as_seen_by(report: Report, history: History) -> Site? {
   var writer = sites.open_to_change("older")
   for seen in [report.first] + report.joins.map(joined => joined.right) {
     whole = reports.parse("at version {report.version} select * from {seen.name}", history)
-    rows = rows_for(whole, history) catch rewriter.Refusal(_) { return none }
+    if outcome(whole, history) is not :rows(_) { return none }
+    rows = rows_for(whole, history)
     segments = writer.write_rows(seen.kinds(), rows)
     writer.put_table(seen.name, segments)
   }
@@ -234,7 +241,10 @@ test "rows that are loaded later look the same to every older report, and after 
       match outcome(report, history) {
         :refused(step) =>
           expect start < step <= version and discards(history.steps[step - 1].change)
-        :rows(rows) => expect earlier[at] is :refused(_) or earlier[at] == :rows(rows)
+        :unpaired(step, _) => expect earlier[at] is :unpaired(same, _) and same == step
+        :rows(rows) => expect earlier[at] is :refused(_)
+          or earlier[at] == :rows(rows)
+          or (earlier[at] is :unpaired(_, _) and discards(history.steps[version - 1].change))
       }
     }
 
@@ -242,7 +252,7 @@ test "rows that are loaded later look the same to every older report, and after 
     for at, report in asked {
       Log.line("on loading at version {version}: {texts[at]}")
       if outcome(report, history) is :rows(rows) and as_seen_by(report, history) is some(older) {
-        expect rows == shown(execution.run(report.plan(site_name), older))
+        expect rows == shown(run_plan(report.plan(site_name), older))
       }
     }
   }
@@ -278,9 +288,41 @@ test "however a table was cut up, an older report has each stored amount once, o
 
   report = reports.parse("at version 1 select a, b, c from t", history)
   for max_repeats in [Size(0), 1, 2, 16] {
-    rows = rows_for(report, history, max_repeats) catch rewriter.Refusal(_) { continue }
+    if outcome(report, history, max_repeats) is not :rows(_) { continue }
+    rows = rows_for(report, history, max_repeats)
     seen = rows.flat_map(row => row.filter(cell => cell is not :null))
     expect seen.size == amounts.size and Set.of(seen) == Set.of(amounts)
+  }
+}
+
+test "halves that can't be paired refuse every report on their table, and `explain` too" (
+  seed: u64,
+) {
+  var made_up = Inventor.new(seed)
+  history = made_up.reshaping(3 + made_up.below(6))
+  _ = load_amounts(edit made_up, history)
+  Log.line("with {history.steps.map(step => step.sql)}")
+
+  max_repeats = Size(made_up.below(17))
+  whole = outcome(reports.parse("at version 1 select * from t", history), history, max_repeats)
+  if whole is :refused(_) { return }
+  for text in ["id from t where a = 0", "count(*) from t", "b from t where site() = 'other'"] {
+    report = reports.parse("at version 1 select {text}", history)
+    answer = outcome(report, history, max_repeats)
+    if whole is :rows(_) { expect answer is :rows(_) } else { expect answer == whole }
+
+    // This is what `explain` runs.
+    is_explained = {
+      _ = execution.run_staged(
+        halves.pairings(plan_for(report, history, max_repeats)),
+        sites.open("s"),
+      )
+      true
+    } catch Unpaired(_) {
+      false
+    }
+
+    expect is_explained == (whole is :rows(_))
   }
 }
 
@@ -455,4 +497,45 @@ test "a split that a merge has undone doesn't mix up two rows that have one key"
   steps = each(undone_split, undone_split.replace("into t;", "into t marking m;")) + moved_out
   expect after_loading(steps, "id,a\n1,20\n", all_of_t) == :rows("1,10 1,20")
   expect after_loading(steps, "id,a\n1,20\n", self_join) == :rows("10,10 10,20 20,10 20,20")
+}
+
+const amounts_apart = "split columns (a) of t into u;"
+
+test "a key that's repeated in either half refuses the site, but only if the other half has it" {
+  (own_moved, part_moved) =
+    (amounts_apart + moved_out, amounts_apart + "split rows of u into w where true;")
+  expect after_loading(own_moved, "id\n1\n", all_of_t) == :unpaired(2, "1")
+  expect after_loading(part_moved, "id,a\n1,20\n", all_of_t, "u") == :unpaired(2, "1")
+  expect after_loading(own_moved, "id\n2\n", all_of_t) == :rows("1,10 2,null")
+
+  keyless = own_moved + "merge rows of w into t;"
+  expect after_loading(keyless, "id\n2\n2\n\n\n", all_of_t)
+    == :rows("1,10 2,null 2,null null,null null,null")
+}
+
+test "a step that discarded what the report needs is named before halves that can't be paired" {
+  steps = amounts_apart + moved_out + "set default u.a = 0;"
+  expect after_loading(steps, "id\n1\n", all_of_t) == :refused(4)
+  expect after_loading(steps, "id\n1\n", self_join) == :refused(4)
+  expect after_loading(steps, "id\n1\n", "at version 1 select id from t") == :unpaired(2, "1")
+}
+
+test "a report that needs none of a table's rows is refused if its halves can be checked" {
+  report = all_of_t + " where false"
+  steps = "create table x (id int key, a int); merge rows of x into t marking m; drop column t.a;"
+    + "add column t.b int; split columns (b) of t into u;"
+    + moved_out
+  expect after_loading(steps, "id,m\n1,t\n", report) == :unpaired(6, "1,'t'")
+  expect after_loading(steps + "drop table u;", "id,m\n1,t\n", report) == :rows("")
+
+  nested = "add column t.b int;" + amounts_apart + "drop table u; split columns (b) of t into u;"
+  expect after_loading(nested + moved_out, "id\n1\n", report) == :unpaired(5, "1")
+}
+
+// If each row were paired with all that have its key, each round would square their number.
+test "the earliest of many splits that can't be paired is named, and quickly" {
+  round = "split columns (a) of t into u; split rows of u into v# where false;"
+    + "merge columns of u into t marking m#;"
+  steps = List.filled_by(8, number => round.replace("#", "{number}")).join("") + moved_out
+  expect after_loading(steps, "id,a\n1,20\n", all_of_t) == :unpaired(2, "1")
 }

@@ -1,6 +1,7 @@
 // Runs a plan on a site's files.
 import ./expressions { Expr }
 import ./folding
+import ./halves { Unpaired }
 import ./plans { Join, Plan }
 import ./sharing { Staged }
 import ./sites { Site }
@@ -9,10 +10,11 @@ import ./values { Row, Value }
 // The rows of the shared tables, by their aliases.
 type SharedRows = Map<Text, List<Row>>
 
+// Fails if the halves of a split can't be paired. If there are several, it names the earliest.
 pub fn run_staged(staged: Staged, site: Site) -> List<Row> {
-  var shared = SharedRows()
+  var shared = SharedRows(), unpaired: Unpaired? = none
   for at, each in reverse staged.shared {
-    rows = run(each.plan, site, shared)
+    rows = run(each.plan, site, shared, edit unpaired)
     shared[each.alias.name] = rows
 
     // A table is only held for as long as a plan that's still to run reads it.
@@ -20,12 +22,14 @@ pub fn run_staged(staged: Staged, site: Site) -> List<Row> {
     shared.retain((name, _) => needed.has(name))
   }
 
-  run(staged.plan, site, shared)
+  rows = run(staged.plan, site, shared, edit unpaired)
+  if unpaired is some(earliest) { fail earliest }
+  rows
 }
 
-pub fn run(plan: Plan, site: Site, shared: SharedRows = Map()) -> List<Row> {
+fn run(plan: Plan, site: Site, shared: SharedRows, edit unpaired: Unpaired?) -> List<Row> {
   var rows = List<Row>()
-  each_source_row(plan, site, shared, row => {
+  each_source_row(plan, site, shared, edit unpaired, row => {
     if plan.conditions.all(condition => condition.holds(row)) {
       rows.push(plan.outputs.map(output => output.evaluate(row)))
     }
@@ -34,7 +38,13 @@ pub fn run(plan: Plan, site: Site, shared: SharedRows = Map()) -> List<Row> {
   rows
 }
 
-fn each_source_row(plan: Plan, site: Site, shared: SharedRows, visit: fn([Value])) {
+fn each_source_row(
+  plan: Plan,
+  site: Site,
+  shared: SharedRows,
+  edit unpaired: Unpaired?,
+  visit: fn([Value]),
+) {
   match plan.source {
     :stored(name, _) => if shared.get(name) is some(rows) {
       for row in rows { visit(row) }
@@ -44,23 +54,42 @@ fn each_source_row(plan: Plan, site: Site, shared: SharedRows, visit: fn([Value]
     }
     :lost(_) => panic("a report that reads what was lost is refused")
     :union(branches) => for branch in branches {
-      for row in run(branch, site, shared) { visit(row) }
+      for row in run(branch, site, shared, edit unpaired) { visit(row) }
     }
-    :join(join) =>
-      each_joined_row(join, run(join.left, site, shared), run(join.right, site, shared), visit)
+    :join(join) => {
+      left_rows = run(join.left, site, shared, edit unpaired)
+      right_rows = run(join.right, site, shared, edit unpaired)
+      each_joined_row(join, left_rows, right_rows, edit unpaired, visit)
+    }
   }
 }
 
 // A hash join on what `on` says is equal on the two sides. With nothing, it tries every pair of
 // rows.
-fn each_joined_row(join: Join, take left_rows: List<Row>, right_rows: [Row], visit: fn([Value])) {
+fn each_joined_row(
+  join: Join,
+  take left_rows: List<Row>,
+  right_rows: [Row],
+  edit unpaired: Unpaired?,
+  visit: fn([Value]),
+) {
   (left_key, right_key) = equated(join)
-  index = index_by(right_rows, right_key)
+  var index = index_by(right_rows, right_key)
   var has_partner = List.filled(right_rows.size, false)
   for left in take left_rows {
     var row = left, is_matched = false
-    if index.get(key_of(row, left_key)) is some(partners) {
-      for partner in partners {
+    key = key_of(row, left_key)
+    if edit index.get(key) is some(candidates) {
+      // Each half of a split is used once. The run goes on past a repeated key, to find any earlier
+      // split that has one, and this keeps its rows from multiplying on the way.
+      is_split = join.purpose is :split(_, _)
+      if join.purpose is :split(step, title) and candidates.size != 1 {
+        if unpaired is not some(found) or step < found.step {
+          unpaired = Unpaired { step, title, key }
+        }
+      }
+
+      for partner in candidates.last_items(if is_split { 1 } else { candidates.size }) {
         row.extend(right_rows[partner])
         if join.on.all(condition => condition.holds(row)) {
           is_matched = true
@@ -70,6 +99,8 @@ fn each_joined_row(join: Join, take left_rows: List<Row>, right_rows: [Row], vis
 
         row.truncate(join.left.width())
       }
+
+      if is_split { _ = candidates.pop() }
     }
 
     if join.kind.keeps_left and not is_matched {

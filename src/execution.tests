@@ -15,7 +15,7 @@ fn two_tables() -> (Plan, Plan) {
   (plans.whole(history.schema(2).known("a")), plans.whole(history.schema(2).known("b")))
 }
 
-fn rows_of(plan: Plan) -> Text { shown(run(plan, sites.open("s"))) }
+fn rows_of(plan: Plan) -> Text { shown(run_staged(Staged { plan }, sites.open("s"))) }
 
 fn joined(left: Plan, right: Plan, on: Expr, kind: JoinKind) -> Text {
   join = Join { kind, left, right, on: [on] }

@@ -1,9 +1,12 @@
 // Helpers for tests that keep sites on a fake disk.
+import ./execution
 import ./histories { History }
 import ./loading
 import ./meanings { Database }
 import ./migrations
-import ./sites
+import ./plans { Plan }
+import ./sharing { Staged }
+import ./sites { Site }
 import ./values { Row, Value }
 
 pub fn migrate_to(path: Path, history: History, version: Size) {
@@ -16,6 +19,8 @@ pub fn load_into(path: Path, history: History, name: Str, csv: Str) {
   target = history.schema(writer.site.version()).known(name)
   loading.load(edit writer, target, csv, false)
 }
+
+pub fn run_plan(plan: Plan, site: Site) -> List<Row> { execution.run_staged(Staged { plan }, site) }
 
 // Every row that a site has stored for a table.
 pub fn stored_rows(path: Path, name: Str) -> List<Row> {

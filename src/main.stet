@@ -4,6 +4,7 @@ import io
 import system
 import ./combining { Combiner }
 import ./execution
+import ./halves
 import ./histories { History }
 import ./loading
 import ./migrations
@@ -220,5 +221,6 @@ fn explain(history: History, report_file: cli.FileOrDash, folders: [cli.File]) -
 fn explained(folder: cli.File, report: Report, history: History) -> Text {
   site = sites.open(folder.path())
   plan = plan_for(site, site_name(folder), report, history)
+  _ = execution.run_staged(halves.pairings(plan), site)
   "{site_name(folder)}, at version {site.version()}:\n{plan.explain(history.schema(site.version()))}\n"
 }

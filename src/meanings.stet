@@ -120,7 +120,7 @@ pub spec fn fits(source: Source, db: Database) -> Bool {
     // Where a key is broken, the halves of a split aren't always paired as SQL would pair them.
     :join(join) => fits(join.left.source, db)
       and fits(join.right.source, db)
-      and (db.broken.size == 0 or not join.pairs_halves)
+      and (db.broken.size == 0 or join.purpose is :report)
   }
 }
 

@@ -20,9 +20,11 @@ pub data Join {
   left: Plan,
   right: Plan,
   on: List<Expr>,
-  // The report didn't ask for it. It stands for a split or a merge by columns.
-  pairs_halves: Bool = false,
+  purpose: Purpose = :report,
 }
+
+// The report asked for a join, or else it stands for a merge by columns or undoes a split by them.
+pub type Purpose = report | merge | split(step: Size, title: Text)
 
 // A row that has no partner may be kept, with nulls for the other side.
 pub table JoinKind | keeps_left: Bool | keeps_right: Bool {

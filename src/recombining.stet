@@ -73,7 +73,7 @@ pub fn join_as_one(join: Join, conditions: [Expr], outputs: [Expr], doubted: [Te
   if join.kind is not :full or join.left.source != join.right.source { return none }
 
   // Two halves that are stored as one row belong together, whatever other rows have their key.
-  if doubted.has(name) and not join.pairs_halves { return none }
+  if doubted.has(name) and join.purpose is :report { return none }
   key_pairs = try pairs_on_key(join, key)
   single = read_once(join, Padded.of(join, key), key_pairs, conditions, outputs)
   proof pairing.keeps_rows(single, join, conditions, outputs, name, key, doubted)

@@ -1,6 +1,5 @@
 import system { FakeDisk }
 import ./combining
-import ./execution
 import ./fixtures { load_into, migrate_to }
 import ./sites
 
@@ -29,7 +28,7 @@ fn answer(text: Str) -> Text {
   report = parse(text, histories.parse(shop)) catch e { return "{e}" }
   var combiner = combining.Combiner.new(report.summary)
   for name in ["north", "south"] {
-    combiner.add(execution.run(report.plan(name), sites.open("./{name}")))
+    combiner.add(fixtures.run_plan(report.plan(name), sites.open("./{name}")))
   }
 
   combining.to_csv(report.summary.headers, combiner.finish()).lines().join(" | ")

@@ -3,6 +3,7 @@
 // Crossing a step replaces each table that it changed by a view. The report is refused only if it
 // still reads something that's marked as lost once it has been simplified.
 import ./expressions { Expr, Loss }
+import ./halves { Unpaired }
 import ./histories { History, Step }
 import ./meanings { Database, carries }
 import ./plans { Plan }
@@ -24,13 +25,13 @@ pub Refusal is Shown {
 // shared. Sharing hides the table's rows from the simplifier, so it's left until it's needed.
 const usual_max_repeats = 16
 
-// `run` gives a plan's rows at the site. It's only used to check a key, which few reports need.
+// `run` gives a plan's rows at the site. It's only used to check keys, which few reports need.
 pub fn rewrite<E>(
   report: Report,
   history: History,
   site_name: Str,
   site_version: Size,
-  run: fn(Staged) -> List<Row> fails E,
+  run: fn(Staged) -> List<Row> fails E | Unpaired,
   max_repeats: Size = usual_max_repeats,
 ) -> Staged {
   // An older site is never refused, and gives the rows that the report, as it's written, would give
@@ -78,7 +79,50 @@ pub fn rewrite<E>(
     fail Refusal { step: loss.step, sql: history.steps[loss.step - 1].sql, discarded: loss.what }
   }
 
+  // Running the plans checks the halves of the tables that they read, which leaves the others.
+  unread = unread_splits(written, history, report.version, site_version, max_reads)
+  if not unread.is_empty() { check_pairings([staged] + unread, run) }
   staged
+}
+
+// Plans that put back together the tables that a report names, but whose rows its conditions rule
+// out. One whose keys were discarded can't be checked, though a later split of a half still may be.
+fn unread_splits(
+  written: Plan,
+  history: History,
+  from: Size,
+  to: Size,
+  max_reads: Int,
+) -> List<Staged> {
+  read = simplifier.simplify(written).tables_read()
+  var unread = Set.of(written.tables_read().filter(name => not read.has(name)))
+  var covered = Set<Text>(), wholes = List<Staged>()
+  for number in from..to {
+    change = history.steps[number].change
+    if change is :split_columns(name, _, _) and unread.has(name) and not covered.has(name) {
+      no_columns = Plan { ..plans.whole(history.schema(number).known(name)), outputs: [] }
+      whole = trusting_keys(no_columns, history, number, to, max_reads)
+      if earliest_loss(whole) is none {
+        wholes.push(whole)
+        covered.add(name)
+      }
+    }
+
+    unread = halves.successors(unread, change)
+    covered = halves.successors(covered, change)
+  }
+
+  wholes
+}
+
+// Fails for the earliest split whose halves any of these can't pair.
+fn check_pairings<E>(all_staged: [Staged], run: fn(Staged) -> List<Row> fails E | Unpaired) {
+  var found = List<Unpaired>()
+  for staged in all_staged {
+    _ = run(halves.pairings(staged)) catch Unpaired(unpaired) { found.push(unpaired) }
+  }
+
+  if found.min_by(unpaired => unpaired.step) is some(earliest) { fail earliest }
 }
 
 fn earliest_loss(staged: Staged) -> Loss? {
@@ -120,7 +164,7 @@ fn carried_forward<E>(
   from: Size,
   to: Size,
   max_reads: Int,
-  run: fn(Staged) -> List<Row> fails E,
+  run: fn(Staged) -> List<Row> fails E | Unpaired,
 ) -> Staged {
   claim if succeeds and discards_nothing(history, from, to) {
     every versions: List<Database> {
@@ -231,7 +275,7 @@ fn simplify_at<E>(
   version: Size,
   history: History,
   site_version: Size,
-  run: fn(Staged) -> List<Row> fails E,
+  run: fn(Staged) -> List<Row> fails E | Unpaired,
 ) -> Plan {
   claim if succeeds {
     every db: Database {
@@ -260,7 +304,7 @@ fn key_holds<E>(
   history: History,
   version: Size,
   site_version: Size,
-  run: fn(Staged) -> List<Row> fails E,
+  run: fn(Staged) -> List<Row> fails E | Unpaired,
 ) -> Bool {
   keyed = history.schema(version).known(name)
   key_columns = Plan { ..plans.whole(keyed), outputs: keyed.key().map(at => Expr.column(at)) }
@@ -272,7 +316,7 @@ fn key_holds<E>(
     return true
   }
 
-  are_keys(run(keys))
+  are_keys(run(keys) catch Unpaired(_) { return false })
 }
 
 fn are_keys(take rows: List<Row>) -> Bool {

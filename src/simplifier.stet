@@ -186,7 +186,7 @@ fn simplify_join(join: Join, conditions: [Expr], outputs: [Expr], doubted: [Text
     left: select(join.left, narrowed.left.conditions, narrowed.left.outputs, doubted),
     right: select(join.right, narrowed.right.conditions, narrowed.right.outputs, doubted),
     on: copy narrowed.on,
-    pairs_halves: join.pairs_halves,
+    purpose: join.purpose,
   }
 
   finish_join(narrow, narrowed.above.conditions, narrowed.above.outputs, doubted)

@@ -3,7 +3,7 @@
 import ./expressions { AnyRow, Expr, Loss, Past, cell, meaning, passes, values_of }
 import ./histories { Merge, Step }
 import ./meanings { Database, fits, rows_of, shows, table_rows }
-import ./plans { Join, Plan }
+import ./plans { Join, Plan, Purpose }
 import ./proofs/merging
 import ./proofs/substituting
 import ./proofs/unmerging
@@ -78,7 +78,7 @@ pub fn backward(step: Step, before: Schema, after: Schema) -> List<View> {
       (part, named_columns(before.known(name), after.known(part))),
     ]
     :merge_columns(merge) => [
-      (merge.name, paired(merge, before.known(merge.name), before.known(merge.part))),
+      (merge.name, paired(merge, before.known(merge.name), before.known(merge.part), :merge)),
     ]
   }
 }
@@ -232,7 +232,7 @@ fn positions_by_name(whole: Table, wanted: Table) -> List<Size> {
 }
 
 // Pairs two tables' rows by key. It gives `own`'s columns, the rest of `part`'s, and any marker.
-fn paired(merge: Merge, own: Table, part: Table) -> Plan {
+fn paired(merge: Merge, own: Table, part: Table, take purpose: Purpose) -> Plan {
   spec by_key = ByKey { merge, own: own.columns, part: part.columns }
   claim every db: Database {
     if has(db, own) and has(db, part) and db.broken.size == 0 {
@@ -263,13 +263,7 @@ fn paired(merge: Merge, own: Table, part: Table) -> Plan {
     marks.push(:choice(lacks_own, :constant(:text(merge.part)), if_own))
   }
 
-  join = Join {
-    kind: :full,
-    left: plans.whole(own),
-    right: plans.whole(part),
-    on,
-    pairs_halves: true,
-  }
+  join = Join { kind: :full, left: plans.whole(own), right: plans.whole(part), on, purpose }
 
   spec work = merging.Work { by_key, join, own_outputs, added, marks }
   prove work.has_keys()
@@ -336,7 +330,7 @@ pub fn forward(step: Step, before: Schema, after: Schema) -> List<View> {
     ]
     :merge_rows(merge, sources) => unmerged_rows(step, merge, sources, after.known(merge.name))
     :split_columns(name, part, _) => [
-      (name, unsplit_columns(before.known(name), after.known(name), after.known(part))),
+      (name, unsplit_columns(step, before.known(name), after.known(name), after.known(part))),
     ]
     :merge_columns(merge) =>
       unmerged_columns(step, merge, before.known(merge.name), before.known(merge.part))
@@ -370,11 +364,11 @@ fn undivided(stayed: Table, moved: Table, moves: ProofOnly<Expr>) -> Plan {
 }
 
 // Rows may have been added since to either table alone, and they're padded with nulls.
-fn unsplit_columns(whole: Table, own: Table, part: Table) -> Plan {
+fn unsplit_columns(step: Step, whole: Table, own: Table, part: Table) -> Plan {
   claim unsplitting.gives_back(result, whole, own, part)
 
   merge = Merge { name: own.name, part: part.name, is_marked: false }
-  both = paired(merge, own, part)
+  both = paired(merge, own, part, :split(step.number, step.title()))
   pairs = Table {
     name: whole.name,
     columns: own.columns + part.outside_key().map(at => part.columns[at]),

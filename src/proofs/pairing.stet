@@ -281,7 +281,7 @@ pub proof fn keeps_rows(
   require join.kind is :full,
     key.size > 0,
     is_on(join, join.on, key),
-    join.pairs_halves or not doubted.has(name)
+    join.purpose is not :report or not doubted.has(name)
   require every row: AnyRow, db: Database {
     is_joined_to_itself(single, join, conditions, outputs, row.cells, db.past)
   }
