@@ -239,6 +239,22 @@ test "a site is refused if a reused id would count an amount twice" with scenari
   })
 }
 
+test "a default that a report can't tell from null doesn't refuse it after a long history"
+    with scenarios {
+  with_reused_id(() => {
+    succeed("migrate h north")
+    report = "at version 3 select site(), id, year from orders where tier = "
+    expect ask(report + "'gold'", "north south")
+      == printed("site,id,year\nnorth,1,2027\nnorth,2,2026\n")
+    expect run_command("explain h - north", input: report + "'gold'").stdout.contains("@")
+    expect ask(report + "'basic'", "north") == partial(
+      "site,id,year\n",
+      "north can't answer: step 28 (set default orders.tier = 'basic') discarded which values of "
+        + "orders.tier were null",
+    )
+  })
+}
+
 // It has every kind of step that changes files, from step 2 on.
 const reshaping = """
   create table t (id int key, a text, b int);
