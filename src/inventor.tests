@@ -96,17 +96,20 @@ fn Inventor.steps(edit self, schema: Schema, may_discard: Bool) -> Text {
   }
 }
 
-// A history that only cuts up one table and puts its pieces together, in any order.
-pub fn Inventor.reshaping(edit self, step_count: Int) -> History {
+// A history that cuts up one table and puts its pieces together, in any order. If there's a
+// `default`, it also fills columns with that, and swaps them.
+pub fn Inventor.reshaping(edit self, step_count: Int, default: Int? = none) -> History {
   var text = "create table t (id int key, a int, b int, c int);"
   var history = histories.parse(text)
   while history.latest() < step_count {
     (name, other) = (@word(table_names), @word(table_names))
     marking = if @below(4) == 0 { "" } else { "marking m{history.latest()}" }
-    step = match @below(6) {
+    step = match @below(if default is none { 6 } else { 8 }) {
       0 => "split columns ({@word("a b c")}) of {name} into {other}"
       1 => "split rows of {name} into {other} where id < {@below(4)}"
       2 | 3 => "merge columns of {other} into {name} {marking}"
+      6 if default is some(value) => "set default {name}.{@word("a b c")} = {value}"
+      7 => "rename column {name}.a to d; rename column {name}.b to a; rename column {name}.d to b"
       else => "merge rows of {other} into {name} {marking}"
     }
 
