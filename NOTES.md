@@ -14,6 +14,7 @@
 7. Every row knows its site: `site()` is never null, and never another site's name, whichever sides of its joins are present.
 8. A site's share of a report that's grouped or filtered by `site()` is what that site gives when it's asked alone. A `limit` still counts all the sites' rows together.
 9. Putting a split table back together never counts a stored row twice. The site is refused instead.
+10. Sharing a table changes no rows, and never makes a harmless default refuse a site.
 
 ## Other rules
 Combining
@@ -21,8 +22,8 @@ Combining
 - A site that can't answer doesn't stop the report. The other sites' rows are printed, and the exit code says that the answer is partial.
 
 Refusals
-- A report needs something if it still reads it once it's simplified. So it's answered if it can't tell a default from null, as in `tier = 'gold'`, or if a merge only undid a split.
-- Where the simplifier can't see that a loss is harmless, the site is refused. That happens when a dropped half of a split couldn't have matched the report's condition, and can when three parts are merged in another order or one expression has dozens of terms. A shared table needs every value of each column that's read from it, so a later `set default` on one of those refuses the site, whatever the report's condition.
+- A report needs something if it still reads it once it's simplified. So it's answered if it can't tell a default from null, as in `tier = 'gold'`, even if it then selects `tier`, or if a merge only undid a split.
+- Where the simplifier can't see that a loss is harmless, the site is refused. That happens when a dropped half of a split couldn't have matched the report's condition, and can when three parts are merged in another order or one expression has dozens of terms.
 - A report's own full join on a key is only simplified away if the key is unique and never null in the rows that the report sees. After a split or a merge by rows, that's checked on the site's rows. If it's false, or can't be checked because the key was dropped, the join is run as it's written. The site is refused if that needs something that was discarded, such as which keys two merged tables had.
 - The halves of a split by columns stay together once a merge by columns has put them back in one row. They're paired by key until then, and also if either was split or merged by rows while they were apart, if a later split took out a third part that's still apart, or if one was shared while they were apart.
 - Halves that can't be paired refuse even a report whose conditions rule out all of the table's rows, unless their keys were discarded.

@@ -2,6 +2,7 @@
 //
 // Crossing a step replaces each table that it changed by a view. The report is refused only if it
 // still reads something that's marked as lost once it has been simplified.
+import ./defaults
 import ./expressions { Expr, Loss }
 import ./halves { Unpaired }
 import ./histories { History, Step }
@@ -12,7 +13,7 @@ import ./sharing { Staged }
 import ./simplifier
 import ./step_meanings { crosses, discards_nothing, is_timeline, may_discard }
 import ./values { Row }
-import ./views
+import ./views { View, are_views }
 
 // The earliest step that discarded something that the report needs.
 pub data Refusal { step: Size, sql: Text, discarded: Text }
@@ -145,7 +146,8 @@ fn carried_back(written: Plan, history: History, from: Size, to: Size, max_reads
       }
     }
 
-    staged = staged.map(plan => simplified(back_over(plan, history, number)))
+    step_views = views_before(number + 1, history)
+    staged = staged.map(plan => simplified(through(plan, step_views)))
     prove every versions: List<Database> {
       if is_timeline(versions, history, to, from) {
         staged.stands_for(versions[number], written, versions[from], versions)
@@ -183,9 +185,9 @@ fn carried_forward<E>(
     }
 
     // Only the report's own plan has joins that rely on a key.
-    staged.plan =
-      simplify_at(forward_over(staged.plan, history, number), number + 1, history, to, run)
-    staged.shared = staged.map_shared(plan => simplified(forward_over(plan, history, number)))
+    step_views = views_after(number, history, staged)
+    staged.plan = simplify_at(through(staged.plan, step_views), number + 1, history, to, run)
+    staged.shared = staged.map_shared(plan => simplified(through(plan, step_views)))
     prove every versions: List<Database> {
       if discards_nothing(history, from, to) and is_timeline(versions, history, from, to) {
         staged.stands_for(versions[number + 1], written, versions[from], versions)
@@ -208,7 +210,8 @@ fn trusting_keys(
 ) -> Staged {
   var staged = Staged { plan: start }
   for number in from..to {
-    staged = staged.map(plan => simplified(forward_over(plan, history, number)))
+    step_views = views_after(number, history, staged)
+    staged = staged.map(plan => simplified(through(plan, step_views)))
     staged.share_repeats(history.schema(number + 1), number + 1, max_reads)
   }
 
@@ -224,32 +227,39 @@ fn simplified(plan: Plan) -> Plan {
   if sharing.reads_only_shared(plan) { plan } else { simplifier.simplify(plan) }
 }
 
-// Carries a plan to the version `to` from the one after it.
-fn back_over(take plan: Plan, history: History, to: Size) -> Plan {
-  claim every older: Database, newer: Database {
-    if crosses(history, to, older, newer) { carries(result, older, plan, newer) }
+fn through(take plan: Plan, step_views: [View]) -> Plan {
+  claim every from: Database, to: Database {
+    if are_views(step_views, from, to) { carries(result, to, plan, from) }
   }
 
-  views.put(
-    edit plan,
-    views.backward(history.steps[to], history.schema(to), history.schema(to + 1)),
-  )
+  views.put(edit plan, step_views)
   plan
 }
 
-// Carries a plan from the version `from` to the one after it.
-fn forward_over(take plan: Plan, history: History, from: Size) -> Plan {
+// The views that carry a plan from this version to the one before it.
+fn views_before(version: Size, history: History) -> List<View> {
   claim every older: Database, newer: Database {
-    if crosses(history, from, older, newer) and not may_discard(history.steps[from].change) {
-      carries(result, newer, plan, older)
+    if crosses(history, version - 1, older, newer) { are_views(result, newer, older) }
+  }
+
+  views.backward(history.steps[version - 1], history.schema(version - 1), history.schema(version))
+}
+
+// The views that carry these plans from this version to the one after it.
+fn views_after(version: Size, history: History, staged: Staged) -> List<View> {
+  claim every older: Database, newer: Database {
+    if crosses(history, version, older, newer) and not may_discard(history.steps[version].change) {
+      are_views(result, older, newer)
     }
   }
 
-  views.put(
-    edit plan,
-    views.forward(history.steps[from], history.schema(from), history.schema(from + 1)),
-  )
-  plan
+  step = history.steps[version]
+  if step.change is :set_default(name, at, default)
+      and defaults.is_harmless(staged, name, at, default) {
+    return []
+  }
+
+  views.forward(step, history.schema(version), history.schema(version + 1))
 }
 
 // Whether rows that are loaded after this step can break a key, as an older report sees it.

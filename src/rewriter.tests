@@ -173,13 +173,32 @@ test "a table that's read too often is worked out once, with just the columns th
     """
 }
 
-test "a default refuses any report that reads its column from a shared table" {
+test "a default on a shared table's column refuses just the reports that can tell it from null" {
   steps =
     "split rows of t into u where true; merge rows of u into t marking m; set default t.b = 0;"
   history = histories.parse(start + steps)
-  report = reports.parse("at version 1 select id from t where b > 0", history)
-  expect rewrite(report, history, "s", 4, _ => []).shared.is_empty()
-  expect rewrite(report, history, "s", 4, _ => [], max_repeats: 0) fails Refusal { step: 4, .. }
+  blind = reports.parse("at version 1 select id from t where b > 0", history)
+  expect rewrite(blind, history, "s", 4, _ => []).shared.is_empty()
+  expect not rewrite(blind, history, "s", 4, _ => [], max_repeats: 0).shared.is_empty()
+
+  text = each(
+    "select b from t",
+    "select id from t where b >= 0",
+    "select id from t where b is null",
+    "select coalesce(b, 1) from t",
+    "select b + 1 from t where id > 0",
+    "select x.id from t x join t y on x.b = y.b",
+    "select x.id from t x left join t y on x.id = y.id where y.b = 0",
+  )
+  telling = reports.parse("at version 1 {text}", history)
+  expect rewrite(telling, history, "s", 4, _ => [], max_repeats: 0) fails Refusal { step: 4, .. }
+}
+
+test "a report may select a column whose default its condition leaves out" {
+  step = "set default t.a = 'x';"
+  expect forward(step, "select a from t where a = 'y'") == "select t.a where t.a = 'y' from t"
+  expect forward(step, "select a from t where a = 'y' or b = 1").starts_with("step 2")
+  expect forward(step, "select a from t where a = 'x' or a is null").starts_with("step 2")
 }
 
 test "a merge doesn't undo a split if one half has changed since" {
