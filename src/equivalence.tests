@@ -217,6 +217,16 @@ fn as_seen_by(report: Report, history: History) -> Site? {
   sites.open("older")
 }
 
+// Whether a step may turn one outcome into another that isn't a refusal for what was discarded. Of
+// several keys that can't be paired, any may be named.
+fn follows(earlier: Outcome, later: Outcome, change: Change) -> Bool {
+  match earlier {
+    :refused(_) => true
+    :rows(_) => later == earlier
+    :unpaired(step, _) => if later is :unpaired(same, _) { same == step } else { discards(change) }
+  }
+}
+
 test "rows that are loaded later look the same to every older report, and after every step" (
   seed: u64,
   may_discard: Bool,
@@ -241,10 +251,7 @@ test "rows that are loaded later look the same to every older report, and after 
       match outcome(report, history) {
         :refused(step) =>
           expect start < step <= version and discards(history.steps[step - 1].change)
-        :unpaired(step, _) => expect earlier[at] is :unpaired(same, _) and same == step
-        :rows(rows) => expect earlier[at] is :refused(_)
-          or earlier[at] == :rows(rows)
-          or (earlier[at] is :unpaired(_, _) and discards(history.steps[version - 1].change))
+        later => expect follows(earlier[at], later, history.steps[version - 1].change)
       }
     }
 
@@ -292,6 +299,22 @@ test "however a table was cut up, an older report has each stored amount once, o
     rows = rows_for(report, history, max_repeats)
     seen = rows.flat_map(row => row.filter(cell => cell is not :null))
     expect seen.size == amounts.size and Set.of(seen) == Set.of(amounts)
+  }
+}
+
+test "a migration doesn't change whether a split's halves can be paired" (seed: u64) {
+  var made_up = Inventor.new(seed)
+  history = made_up.reshaping(6 + made_up.below(4))
+  so_far = histories.parse(history.steps[..5].map(step => step.sql + ";").join(""))
+  _ = load_amounts(edit made_up, so_far)
+  Log.line("with {history.steps.map(step => step.sql)}")
+
+  report = reports.parse("at version 1 select * from t", history)
+  for step in history.steps[5..] {
+    earlier = outcome(report, history)
+    migrate_to("s", history, step.number)
+    later = outcome(report, history)
+    expect later is :refused(_) or follows(earlier, later, step.change)
   }
 }
 
