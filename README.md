@@ -68,12 +68,12 @@ Splits and merges that don't cancel out can make a plan read one table many time
 
 ## What's proved, and what's only tested
 
-The proofs are about plans, which are the part of a report that runs at one site: its joins, its `where` and what it selects. They rest on two definitions. src/meanings.stet says what rows a plan gives, and src/step_meanings.stet says what each step does to a table's rows. The lemmas are in src/proofs/. A proof covers the calls that return, so it doesn't rule out a panic.
+The proofs are about plans, which are the part of a report that runs at one site: its joins, its `where` and what it selects. They rest on three definitions. src/meanings.stet says what rows a plan gives, `give_in_turn` in src/sharing.stet says how several are run in turn, and src/step_meanings.stet says what each step does to a table's rows. The lemmas are in src/proofs/. A proof covers the calls that return, so it doesn't rule out a panic.
 
 Proved:
 - No step refuses an older site, and its plan gives the rows that the report would give after migrating, each as many times. That's for any steps and any keys.
 - A newer site's plan gives the rows that the report gave before the site migrated, if the steps since then discard nothing and no rows have been loaded since.
-- Where tables are shared, those two hold of each plan by itself, given the rows of the shared tables that it reads.
+- Where tables are shared, those two hold of all the plans together: run in turn, they give the report's rows.
 - Simplifying a whole plan keeps its rows, if it reads nothing that was discarded. That covers moving its conditions, dropping its columns and recombining the halves of a table. It needs each key to be unique and never null, or else to be one that the simplifier was told to doubt, in a plan that doesn't undo a split by columns.
 - Simplifying an expression keeps its value on every row, whatever a step discarded from that row. Simplifying a list of conditions keeps the rows that pass it.
 - Unless `query` fails as a whole, it either adds all the rows that a site gave or prints a complaint, for each site. It exits with 0 just if there was no complaint.
@@ -82,8 +82,8 @@ Proved:
 - A commit removes column files only after it has saved the new manifest, and never one that this manifest names. It fails just if that save does.
 
 Only tested:
-- That the two definitions are what really happens. Made-up plans are run, and made-up sites are migrated, and the results are compared with them. That includes what the proofs take for granted: a history's steps fit its schemas, and a site's rows fit their tables and keys.
-- That a shared table has every column that's read from it, and that the plans give the right rows when they're run in turn. So is that a plan only grows in proportion to the history.
+- That the three definitions are what really happens. Made-up plans are run, and made-up sites are migrated, and the results are compared with them. That includes what the proofs take for granted: a history's steps fit its schemas, and a site's rows fit their tables and keys.
+- That a plan only grows in proportion to the history.
 - That a newer site answers as it did before or is refused, after a step that discards something. So are which step a refusal names, and that no other kind of step refuses a site. Made-up histories and reports are compared with real migrations, and with a separate model that uses SQLite.
 - That a default refuses no report that can't tell it from null, whether or not its table is shared. That's tried on made-up histories, for the usual kinds of such report.
 - How an older report sees rows that were loaded later, and finding the keys that those rows have broken. The made-up tables have every kind of key or none, and their rows repeat keys across tables.
@@ -97,6 +97,7 @@ Checked at run time:
 - Every file that's read from a site has to match its checksum.
 - A plan that still reads something that was discarded is refused, and would panic if it were run.
 - The join that puts a split table back together fails if it finds a key in both halves that's repeated in either.
+- A shared table's name has to be new, and no step may touch it. The proofs rely on that, and the program would panic otherwise.
 - Before a report's full join relies on a key that later rows could have broken, that key is checked on the site's rows.
 
 A report on 36 sites of 2 million orders each takes about 15 s and 200 MB. One site's rows for the report are held in memory at a time, along with up to twice the result. They're held before they're grouped, so counting a join's 40 million rows takes 3 GB. A grouped report holds all of its groups until the end, even with `having` or `limit`, and each value that a `count(distinct ...)` has seen. A shared table is held until the last plan that reads it has run. Checking a key holds that table's keys, and a load holds its whole file.

@@ -2,7 +2,7 @@
 import io
 import system { FakeDisk }
 import ./execution
-import ./fixtures { database_of, load_into, migrate_to, run_plan, shown }
+import ./fixtures { database_of, load_into, migrate_to, run_plan, shown, stored_tables }
 import ./halves { Unpaired }
 import ./histories { Change, History }
 import ./inventor { Inventor, site_name }
@@ -112,19 +112,19 @@ test "running a plan gives the rows that claims say it has" (seed: u64) {
   var made_up = Inventor.new(seed)
   history = made_up.history(3 + made_up.below(4), false)
   make_site(edit made_up, history, history.latest())
-  (site, db) = (sites.open("s"), database_of("s"))
+  (site, tables) = (sites.open("s"), stored_tables("s"))
   for version in 2..=history.latest() {
     text = made_up.report(history, version) else continue
     Log.line("asking {text} of {history.steps.map(step => step.sql)}")
     report = reports.parse(text, history)
     plan = plan_for(report, history).plan
     rows = run_plan(plan, site)
-    claim meanings.fits(plan.source, db) and is_permutation(rows, meanings.rows_of(plan, db))
+    claim meanings.shows(plan, rows, database_of(tables))
 
     // The claims on `rewrite` ask this of a report, and would say nothing if it were false.
     written = report.plan(site_name)
     if version == history.latest() {
-      claim meanings.fits(written.source, db)
+      claim meanings.fits(written.source, database_of(tables))
     }
   }
 }
@@ -135,31 +135,34 @@ test "a real migration does to the rows what claims say that it does" (seed: u64
   make_site(edit made_up, history, 2)
   for step in history.steps[2..] {
     Log.line("at {step.title()} of {history.steps.map(each => each.sql)}")
-    older = database_of("s")
+    older = stored_tables("s")
     migrate_to("s", history, step.number)
-    newer = database_of("s")
-    claim step_meanings.crosses(history, step.number - 1, older, newer)
+    newer = stored_tables("s")
+    claim step_meanings.crosses(history, step.number - 1, database_of(older), database_of(newer))
     load_each_table(edit made_up, history, step.number)
   }
 }
 
 // Few of the histories that are drawn are long enough to share a table, so this one shares early.
-test "sharing a table changes no rows, and its alias is as claims suppose" (
-  seed: u64,
-  may_discard: Bool,
-) {
+test "sharing a table changes no rows" (seed: u64, may_discard: Bool) {
   var made_up = Inventor.new(seed)
   history = made_up.history(3 + made_up.below(6), may_discard)
   make_site(edit made_up, history, 2)
   Log.line("with {history.steps.map(step => step.sql)}")
 
   // The site is asked at version 2, and again at the latest.
-  var versions = List.filled(3, database_of("s")), opened: List<Site> = [sites.open("s")]
+  var versions = List.filled(3, stored_tables("s")), opened: List<Site> = [sites.open("s")]
   for version in 3..=history.latest() {
     migrate_to("s", history, version)
-    versions.push(database_of("s"))
+    versions.push(stored_tables("s"))
   }
 
+  claim step_meanings.is_timeline(
+    versions.map(each => database_of(each)),
+    history,
+    2,
+    history.latest(),
+  )
   opened.push(sites.open("s"))
   for version in 2..=history.latest() {
     text = made_up.report(history, version) else continue
@@ -180,23 +183,9 @@ test "sharing a table changes no rows, and its alias is as claims suppose" (
       }
 
       rows = execution.run_staged(staged, site)
-      timeline = with_aliases(versions, staged)
-      claim is_permutation(rows, meanings.rows_of(written, versions[version]))
-      claim staged.has_aliases(timeline)
-        and step_meanings.is_timeline(timeline, history, 2, history.latest())
+      claim is_permutation(rows, meanings.rows_of(written, database_of(versions[version])))
     }
   }
-}
-
-// Gives the site each shared table at every version, as one that no step touches.
-fn with_aliases(versions: [Database], staged: Staged) -> List<Database> {
-  var extended = copy versions
-  for each in staged.shared {
-    rows = versions[each.version].tables.get(each.original.name) else panic("it was read")
-    for edit db in extended { db.tables[each.alias.name] = rows }
-  }
-
-  extended
 }
 
 // Makes a site that's really at this version, whose tables have the rows that `select *` sees in

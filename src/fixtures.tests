@@ -28,10 +28,15 @@ pub fn stored_rows(path: Path, name: Str) -> List<Row> {
   site.segments(name).flat_map(segment => site.read_rows(segment))
 }
 
+pub type Tables = Map<Text, List<Row>>
+
+pub fn stored_tables(path: Path) -> Tables {
+  Map.of(sites.open(path).manifest.tables.keys(), name => (name, stored_rows(path, name)))
+}
+
 // A site's tables, as claims see them.
-pub fn database_of(path: Path) -> Database {
-  tables = Map.of(sites.open(path).manifest.tables.keys(), name => (name, stored_rows(path, name)))
-  Database { tables, broken: [], past: Map() }
+pub spec fn database_of(tables: Tables) -> Database {
+  Database { tables: SpecMap.of(tables), broken: [], past: Map() }
 }
 
 // Rows as sorted text, such as "1,'a' 2,null".

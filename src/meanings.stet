@@ -1,10 +1,10 @@
 // The rows that a plan gives, as SQL defines them. Claims use this, and it's never run.
-import ./expressions { AnyRow, Expr, Past, cell, passes_all, values_of }
+import ./expressions { AnyRow, Expr, Past, cell, passes_all, reads, values_of }
 import ./plans { Join, Plan, Source }
 import ./values { Comparison, Row, Value }
 
-pub data Database {
-  tables: Map<Text, List<Row>>,
+pub spec data Database {
+  tables: SpecMap<Text, List<Row>>,
   broken: List<Text>,  // The tables whose keys may be repeated or null.
   // What was discarded. Here that's the same for every row, and each row that was merged by columns
   // was in both tables.
@@ -12,6 +12,11 @@ pub data Database {
 } where every loss, _ in past { not loss.is_presence }
 
 pub spec fn table_rows(db: Database, name: Text) -> [Row] { db.tables.get(name) else [] }
+
+// The same database, holding these rows under this name.
+pub spec fn Database.holding(self, name: Text, rows: List<Row>) -> Database {
+  Database { ..self, tables: @tables.with_entry(name, rows) }
+}
 
 pub spec fn rows_of(plan: Plan, db: Database) -> [Row] {
   selected(source_rows(plan.source, db), plan.conditions, plan.outputs, db.past)
@@ -121,6 +126,25 @@ pub spec fn fits(source: Source, db: Database) -> Bool {
     :join(join) => fits(join.left.source, db)
       and fits(join.right.source, db)
       and (db.broken.size == 0 or join.purpose is :report)
+  }
+}
+
+pub spec fn reads_table(source: Source, name: Text) -> Bool {
+  match source {
+    :stored(own, _) => own == name
+    :lost(_) => false
+    :union(branches) => any branch in branches { reads_table(branch.source, name) }
+    :join(join) => reads_table(join.left.source, name) or reads_table(join.right.source, name)
+  }
+}
+
+pub spec fn reads_column(plan: Plan, name: Text, at: Size) -> Bool {
+  match plan.source {
+    :stored(own, _) => own == name
+      and any expr in plan.conditions + plan.outputs { reads(expr, at) }
+    :lost(_) => false
+    :union(branches) => any branch in branches { reads_column(branch, name, at) }
+    :join(join) => reads_column(join.left, name, at) or reads_column(join.right, name, at)
   }
 }
 

@@ -1,6 +1,6 @@
 // The part of a report that runs at one site, as a tree of relational operators.
 import ./expressions { AnyRow, Expr, Loss, Past, reads, values_of }
-import ./meanings { Database, null_row, times }
+import ./meanings { Database, null_row, reads_column, reads_table, times }
 import ./proofs/selecting
 import ./proofs/viewing
 import ./schemas { Schema, Table }
@@ -52,6 +52,10 @@ pub fn Plan.losses(self) -> List<Loss> {
 
 // The table's name, for each time that the plan reads one.
 pub fn Plan.tables_read(self) -> List<Text> {
+  claim every name: Text {
+    if reads_table(@source, name) { result.has(name) }
+  }
+
   match @source {
     :stored(name, _) => [name]
     :lost(_) => []
@@ -62,6 +66,10 @@ pub fn Plan.tables_read(self) -> List<Text> {
 
 // The columns that the plan reads from a table, some of them more than once.
 pub fn Plan.columns_read_from(self, table_name: Str) -> List<Size> {
+  claim every at: Size {
+    if reads_column(self, table_name, at) { result.has(at) }
+  }
+
   match @source {
     :stored(name, _) => if name == table_name { @columns_read() } else { [] }
     :lost(_) => []

@@ -8,6 +8,7 @@ import ./halves { Unpaired }
 import ./histories { History, Step }
 import ./meanings { Database, carries }
 import ./plans { Plan }
+import ./proofs/staging
 import ./reports { Report }
 import ./sharing { Staged }
 import ./simplifier
@@ -35,32 +36,22 @@ pub fn rewrite<E>(
   run: fn(Staged) -> List<Row> fails E | Unpaired,
   max_repeats: Size = usual_max_repeats,
 ) -> Staged {
-  // An older site is never refused, and gives the rows that the report, as it's written, would give
-  // after migrating.
+  // An older site is never refused. Its plans, run in turn, give the rows that the report, as it's
+  // written, would give after migrating.
   claim if site_version <= report.version { succeeds }
   claim if succeeds {
     every versions: List<Database> {
       if is_timeline(versions, history, site_version, report.version) {
-        result.stands_for(
-          versions[site_version],
-          report.plan(site_name),
-          versions[report.version],
-          versions,
-        )
+        result.stands_for(versions[site_version], report.plan(site_name), versions[report.version])
       }
     }
   }
 
-  // A newer site gives the rows that it gave before migrating, where the steps discard nothing.
+  // A newer site's give the rows that it gave before migrating, where the steps discard nothing.
   claim if succeeds and discards_nothing(history, report.version, site_version) {
     every versions: List<Database> {
       if is_timeline(versions, history, report.version, site_version) {
-        result.stands_for(
-          versions[site_version],
-          report.plan(site_name),
-          versions[report.version],
-          versions,
-        )
+        result.stands_for(versions[site_version], report.plan(site_name), versions[report.version])
       }
     }
   }
@@ -134,7 +125,7 @@ fn earliest_loss(staged: Staged) -> Loss? {
 fn carried_back(written: Plan, history: History, from: Size, to: Size, max_reads: Int) -> Staged {
   claim every versions: List<Database> {
     if is_timeline(versions, history, to, from) {
-      result.stands_for(versions[to], written, versions[from], versions)
+      result.stands_for(versions[to], written, versions[from])
     }
   }
 
@@ -142,15 +133,17 @@ fn carried_back(written: Plan, history: History, from: Size, to: Size, max_reads
   for number in reverse to..from {
     invariant every versions: List<Database> {
       if is_timeline(versions, history, to, from) {
-        staged.stands_for(versions[number], written, versions[from], versions)
+        staged.stands_for(versions[number], written, versions[from])
       }
     }
 
-    step_views = views_before(number + 1, history)
-    staged = staged.map(plan => simplified(through(plan, step_views)))
+    staged.cross(views_before(number + 1, history))
+    spec crossed = staged
+    staged = staged.map(simplified)
+    proof staging.on_same_tables(staged, crossed)
     prove every versions: List<Database> {
       if is_timeline(versions, history, to, from) {
-        staged.stands_for(versions[number], written, versions[from], versions)
+        staged.stands_for(versions[number], written, versions[from])
       }
     }
 
@@ -171,7 +164,7 @@ fn carried_forward<E>(
   claim if succeeds and discards_nothing(history, from, to) {
     every versions: List<Database> {
       if is_timeline(versions, history, from, to) {
-        result.stands_for(versions[to], written, versions[from], versions)
+        result.stands_for(versions[to], written, versions[from])
       }
     }
   }
@@ -180,17 +173,23 @@ fn carried_forward<E>(
   for number in from..to {
     invariant every versions: List<Database> {
       if discards_nothing(history, from, to) and is_timeline(versions, history, from, to) {
-        staged.stands_for(versions[number], written, versions[from], versions)
+        staged.stands_for(versions[number], written, versions[from])
       }
     }
 
+    staged.cross(views_after(number, history, staged))
+    spec crossed = staged
+
     // Only the report's own plan has joins that rely on a key.
-    step_views = views_after(number, history, staged)
-    staged.plan = simplify_at(through(staged.plan, step_views), number + 1, history, to, run)
-    staged.shared = staged.map_shared(plan => simplified(through(plan, step_views)))
+    staged = Staged {
+      plan: simplify_at(staged.plan, number + 1, history, to, run),
+      shared: staged.map_shared(simplified),
+    }
+
+    proof staging.on_same_tables(staged, crossed)
     prove every versions: List<Database> {
       if discards_nothing(history, from, to) and is_timeline(versions, history, from, to) {
-        staged.stands_for(versions[number + 1], written, versions[from], versions)
+        staged.stands_for(versions[number + 1], written, versions[from])
       }
     }
 
@@ -210,8 +209,8 @@ fn trusting_keys(
 ) -> Staged {
   var staged = Staged { plan: start }
   for number in from..to {
-    step_views = views_after(number, history, staged)
-    staged = staged.map(plan => simplified(through(plan, step_views)))
+    staged.cross(views_after(number, history, staged))
+    staged = staged.map(simplified)
     staged.share_repeats(history.schema(number + 1), number + 1, max_reads)
   }
 
@@ -225,15 +224,6 @@ fn simplified(plan: Plan) -> Plan {
   }
 
   if sharing.reads_only_shared(plan) { plan } else { simplifier.simplify(plan) }
-}
-
-fn through(take plan: Plan, step_views: [View]) -> Plan {
-  claim every from: Database, to: Database {
-    if are_views(step_views, from, to) { carries(result, to, plan, from) }
-  }
-
-  views.put(edit plan, step_views)
-  plan
 }
 
 // The views that carry a plan from this version to the one before it.

@@ -87,7 +87,7 @@ proof fn count_flat_map<T: Exact>(items: [T], expand: fn(T) -> [Row], wanted: [V
   claim items.flat_map(expand).count_of(wanted) == items.sum(item => expand(item).count_of(wanted))
 }
 
-proof fn flat_maps_in_any_order(
+pub proof fn flat_maps_in_any_order(
   a: [Plan],
   b: [Plan],
   of_a: fn(Plan) -> [Row],
@@ -112,7 +112,7 @@ proof fn expanded_in_any_order(
   count_flat_map(b, of_b, wanted)
 }
 
-proof fn joined_in_any_order(
+pub proof fn joined_in_any_order(
   new: Join,
   join: Join,
   new_lefts: [Row],
