@@ -85,10 +85,6 @@ pub fn Staged.share_repeats(edit self, schema: Schema, version: Size, max_reads:
 
   names = @tables_read()
   for each in schema.tables {
-    invariant every db: Database {
-      if conforms(db, schema) { @replaces(db, old self, db) }
-    }
-
     if names.count(name => name == each.name) > max_reads { @share(each, version) }
   }
 }

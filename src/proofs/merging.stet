@@ -218,7 +218,6 @@ pub proof fn merges(plan: Plan, work: Work, own: Table, part: Table) {
       work.own_key().size == 0 or have_same_key(row, owns[at], work.own_key())
     }
 
-    prove every row in owns { work.is_own(row) }
     filter_all(
       joined(work.join, owns, parts, db.past),
       row => passes_all(plan.conditions, row, db.past),

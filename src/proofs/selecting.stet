@@ -56,8 +56,6 @@ pub proof fn count_from(
 ) {
   claim times_from(source, conditions, outputs, db, wanted)
     == source_rows(source, db).sum(row => yields(conditions, outputs, row, db.past, wanted))
-
-  counting.count_selected(source_rows(source, db), conditions, outputs, db.past, wanted)
 }
 
 pub proof fn alike(

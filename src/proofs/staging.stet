@@ -54,10 +54,7 @@ proof fn in_turn(
   } else {
     (last, new_last) = (staged.shared[count - 1], new.shared[count - 1])
     name = last.alias.name
-    prove carries(new_last.plan, to, last.plan, from) and fits(last.plan.source, from)
     counting.same_times(rows_of(new_last.plan, to), rows_of(last.plan, from))
-    prove staged.shared[..count][..count - 1] == staged.shared[..count - 1]
-    prove new.shared[..count][..count - 1] == new.shared[..count - 1]
     prove every held: List<Row> {
       if is_permutation(held, rows_of(new_last.plan, to)) {
         give_in_turn(new.plan, new.shared[..count - 1], to.holding(name, held), rows)
@@ -99,7 +96,6 @@ proof fn replaces(
 
   claim new.replaces(to, staged, from)
 
-  prove are_carried(new, to, staged, from)
   prove every written: Plan, written_db: Database {
     if give_in_turn(staged.plan, staged.shared, from, rows_of(written, written_db)) {
       give_in_turn(new.plan, new.shared, to, rows_of(written, written_db))

@@ -94,14 +94,9 @@ pub proof fn by_rows(own: Plan, part: Plan, merge: Merge, sources: [Size], merge
     }
   } by {
     (owns, parts) = (table_rows(older, merge.name), table_rows(older, merge.part))
-    prove every row in owns {
-      not is_marked(row + marker(merge, merge.name), sources.size, merge.part)
-    }
 
     prove every row in parts {
       is_marked(picked(row, sources) + marker(merge, merge.part), sources.size, merge.part)
-    } by {
-      marks_differ(picked(row, sources), merge.part, merge.part)
     }
 
     prove every row in parts {

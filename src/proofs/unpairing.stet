@@ -327,8 +327,6 @@ pub proof fn keeps_rows(own_view: Plan, part_view: Plan, merge: Merge, own: Tabl
       )
     }
 
-    counting.same_times(rows_of(own_view, db), owns)
-    counting.same_times(rows_of(part_view, db), parts)
     prove fits(own_view.source, db) and fits(part_view.source, db)
   }
 }
