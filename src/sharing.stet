@@ -24,7 +24,7 @@ pub data Shared {
   plan: Plan,    // Its rows, at the version that the other plans have reached.
 } where is_alias(alias.name)
 
-pub fn is_alias(name: Str) -> Bool { name.contains("@") }
+pub fn is_alias(name: Str) -> Bool { name.has('@') }
 
 // Whether the plans give these rows when they're run in turn, from the last shared table to `plan`.
 // Each shared table's rows are held under its alias for the plans that follow, in any order.
@@ -90,7 +90,6 @@ pub fn Staged.share_repeats(edit self, schema: Schema, version: Size, max_reads:
 }
 
 fn Staged.share(edit self, original: Table, version: Size) {
-  require not is_alias(original.name)
   claim every db: Database {
     if db.broken.size == 0 and has(db, original) { @replaces(db, old self, db) }
   }
@@ -100,8 +99,9 @@ fn Staged.share(edit self, original: Table, version: Size) {
     columns: original.columns.map(column => schemas.Column { ..column, is_key: false }),
   }
 
-  if @tables_read().has(alias.name) or @shared.any(each => each.alias.name == alias.name) {
-    panic("a table is only shared once at each version")
+  aliases = @shared.map(each => each.alias.name)
+  if aliases.has(original.name) or aliases.has(alias.name) or @tables_read().has(alias.name) {
+    panic("only a history's table is shared, and only once at each version")
   }
 
   read = @plans().flat_map(plan => plan.columns_read_from(original.name))

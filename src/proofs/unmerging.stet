@@ -36,10 +36,6 @@ pub spec fn is_marked(row: [Value], at: Int, mark: Text) -> Bool {
   Comparison.equal.apply(cell(row, at), :text(mark)) is :bool(true)
 }
 
-pub proof fn marks_differ(row: [Value], own: Text, mark: Text) {
-  claim is_marked(row + [:text(own)], row.size, mark) == (own == mark)
-}
-
 // A view gives back the rows that it accepts, and none of the others.
 proof fn gives_back(
   view: Plan,
