@@ -86,6 +86,7 @@ fn unread_splits(
   to: Size,
   max_reads: Int,
 ) -> List<Staged> {
+  if not history.steps[from..to].any(loosens_key) { return [] }
   read = simplifier.simplify(written).tables_read()
   var unread = Set.of(written.tables_read().filter(name => not read.has(name)))
   var covered = Set<Text>(), wholes = List<Staged>()
