@@ -1,8 +1,7 @@
 # Notes
 
 ## Open questions about the spec
-- **Should a split by columns stop an older report that only reads one half?** After `split columns (a) of t into u; drop table u;`, `select b from t` is refused, since rows that were loaded into u alone would have been t's. If such rows didn't count as t's, it could be answered.
-- **Must a site answer whenever nothing that's needed was discarded?** The spec only says when to refuse. Today a table that's split in three and merged back with no markers is answered if the last part to leave is the first to return, and otherwise refused. Answering those needs a stronger simplifier.
+- **Does rule 10 have to cover a default on a marker, or on a column that was once the key?** If a table is shared while its halves are apart, they aren't recombined, so the plans really do read their key and markers. A default on one of those can then refuse a site that would otherwise answer. One such history splits a table by columns 20 times, merges the parts back in the order that they left, loses the key in a merge by rows, and sets a default for it. Only the unshared plan could show that it's harmless, and that can double in each round, so the site is refused.
 
 ## Rules that must always hold
 1. An older site gives the answer that it would give after really migrating.
@@ -23,7 +22,9 @@ Combining
 
 Refusals
 - A report needs something if it still reads it once it's simplified. So it's answered if it can't tell a default from null, as in `tier = 'gold'`, even if it then selects `tier`, or if a merge only undid a split.
-- Where the simplifier can't see that a loss is harmless, the site is refused. That happens when a dropped half of a split couldn't have matched the report's condition, and can when three parts are merged in another order or one expression has dozens of terms.
+- Where the simplifier can't see that a loss is harmless, the site is refused. That can happen when one expression has dozens of terms.
+- Dropping either half of a split refuses the older reports that read the table, since rows loaded into that half would have been theirs. That's so even if they only read the other half's columns, or the dropped rows couldn't have met their condition.
+- Three parts that are merged back unmarked may be refused, though nothing that's needed was lost.
 - A report's own full join on a key is only simplified away if the key is unique and never null in the rows that the report sees. After a split or a merge by rows, that's checked on the site's rows. If it's false, or can't be checked because the key was dropped, the join is run as it's written. The site is refused if that needs something that was discarded, such as which keys two merged tables had.
 - The halves of a split by columns stay together once a merge by columns has put them back in one row. They're paired by key until then, and also if either was split or merged by rows while they were apart, if a later split took out a third part that's still apart, or if one was shared while they were apart.
 - Halves that can't be paired refuse even a report whose conditions rule out all of the table's rows, unless their keys were discarded.
@@ -51,6 +52,9 @@ Values
 - Stored and written numbers fit in 64 bits. Arithmetic and sums are exact beyond that, division rounds toward 0, and dividing by 0 gives null.
 - Rows always come sorted: by `order by`, and then by each column in turn. Null comes first, and text goes by its bytes.
 - Names ignore case, and can't be SQL's reserved words. An expression can nest 1,000 deep, and each operator of a chain counts as a level.
+
+Size
+- The memory and the planning times that README.md gives are acceptable.
 
 Sharing a site
 - Writers wait for each other. A report doesn't wait for a migration, and reads the commit that was latest when it opened the site. Files that it may need are removed by a later writer.

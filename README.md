@@ -52,6 +52,8 @@ A history is a file of steps, each ending in `;`. Version N is the schema after 
 | `merge rows of u into t [marking m]` | Appends u's rows to t | With no marker, whose each row was |
 | `merge columns of u into t [marking m]` | Pairs rows by key, and keeps those with no partner | With no marker, which keys each table had |
 
+Dropping either half of a split refuses the older reports that read the table. A report that's written for a version after the drop isn't refused for it.
+
 A marker is a new text column that holds the name of the table that a row came from, or `both`.
 
 ## Reports
@@ -85,7 +87,7 @@ Only tested:
 - That the three definitions are what really happens. Made-up plans are run, and made-up sites are migrated, and the results are compared with them. That includes what the proofs take for granted: a history's steps fit its schemas, and a site's rows fit their tables and keys.
 - That a plan only grows in proportion to the history.
 - That a newer site answers as it did before or is refused, after a step that discards something. So are which step a refusal names, and that no other kind of step refuses a site. Made-up histories and reports are compared with real migrations, and with a separate model that uses SQLite.
-- That a default refuses no report that can't tell it from null, whether or not its table is shared. That's tried on made-up histories, for the usual kinds of such report.
+- That a default refuses no report that can't tell it from null, whether or not its table is shared. That's tried on made-up histories, for the usual kinds of such report. NOTES.md gives an exception.
 - How an older report sees rows that were loaded later, and finding the keys that those rows have broken. The made-up tables have every kind of key or none, and their rows repeat keys across tables.
 - That a split table's stored rows are each counted once, and that a site is refused just if their halves can't be paired. One table is cut up and merged in made-up ways, and the SQLite model says which step and keys may be named.
 - That `site()` is right on every row, and that a site's share of a report is what it gives alone. Made-up reports are compared with the same ones with the name written out, and with the SQLite model.
@@ -100,4 +102,6 @@ Checked at run time:
 - A shared table's name has to be new, and no step may touch it. The proofs rely on that, and the program would panic otherwise.
 - Before a report's full join relies on a key that later rows could have broken, that key is checked on the site's rows.
 
-A report on 36 sites of 2 million orders each takes about 15 s and 200 MB. One site's rows for the report are held in memory at a time, along with up to twice the result. They're held before they're grouped, so counting a join's 40 million rows takes 3 GB. A grouped report holds all of its groups until the end, even with `having` or `limit`, and each value that a `count(distinct ...)` has seen. A shared table is held until the last plan that reads it has run. Checking a key holds that table's keys, and a load holds its whole file.
+A report on 36 sites of 2 million orders each takes about 15 s and 200 MB. One site's rows for the report are held in memory at a time, along with up to twice the result. They're held before they're grouped, so counting a join's 40 million rows takes 3 GB. A grouped report holds all of its groups until the end, even with `having` or `limit`, and each value that a `count(distinct ...)` has seen. A shared table is held until the last plan that reads it has run. Checking a key holds that table's keys, and a load holds its whole file. Where a load could have repeated a key in the halves of a split, `explain` has to join them, and so does a report that needs none of their rows. For 2 million rows that takes under 2 s and about 600 MB.
+
+Planning is slow on extreme inputs. 300 `set default`s on a column that the report reads, or 40 marked three-way splits and merges, take from 10 s to over a minute a site. A report with 200 joins takes 370 MB.

@@ -54,6 +54,15 @@ test "a dropped table isn't mistaken for a new one of the same name" {
     == "step 2 (drop table t) discarded the rows of t"
 }
 
+test "dropping either half of a split refuses older reports, and not those written since" {
+  split = each("split columns (a) of t into u;", "split rows of t into u where b < 0;")
+  (dropped, kept) = each(("t", "u"), ("u", "t"))
+  steps = "{split} drop table {dropped};"
+  expect forward(steps, "select id from t")
+    == "step 3 (drop table {dropped}) discarded the rows of {dropped}"
+  expect rewritten(steps, "select id from {kept}", each(Size(1), 2, 3)).starts_with("select")
+}
+
 test "a default hides which values were null" {
   expect forward("set default t.a = 'x';", "select a from t")
     == "step 2 (set default t.a = 'x') discarded which values of t.a were null"
