@@ -1,7 +1,7 @@
 # Notes
 
 ## Open questions about the spec
-- **Does rule 10 have to cover a default on a marker, or on a column that was once the key?** If a table is shared while its halves are apart, they aren't recombined, so the plans really do read their key and markers. A default on one of those can then refuse a site that would otherwise answer. One such history splits a table by columns 20 times, merges the parts back in the order that they left, loses the key in a merge by rows, and sets a default for it. Only the unshared plan could show that it's harmless, and that can double in each round, so the site is refused.
+None.
 
 ## Rules that must always hold
 1. An older site gives the answer that it would give after really migrating.
@@ -13,7 +13,9 @@
 7. Every row knows its site: `site()` is never null, and never another site's name, whichever sides of its joins are present.
 8. A site's share of a report that's grouped or filtered by `site()` is what that site gives when it's asked alone. A `limit` still counts all the sites' rows together.
 9. Putting a split table back together never counts a stored row twice. The site is refused instead.
-10. Sharing a table changes no rows, and never makes a harmless default refuse a site.
+10. Sharing a table changes no rows, and never makes a harmless default refuse a site. The one exception is where a table's halves were shared while they were apart: a default on a marker or on a former key may then refuse the site.
+11. A computed or converted column has the same values whether or not the site has really migrated.
+12. For the rows that a site had before a conversion, an older report gets exactly the old values, or the site is refused. That's so even if its migration was killed.
 
 ## Other rules
 Combining
@@ -41,7 +43,11 @@ Steps
 - A row whose split condition is null stays where it is.
 - Merging rows needs the same column names and types. The key is kept only if the tables share it and there's a marker, which joins the key. Otherwise the merged table has no key.
 - Merging columns needs keys of the same types, in order. A row with no partner gets nulls, not defaults.
-- A key column can't be dropped, added later or filled with `set default`.
+- A key column can't be dropped, added later, converted or filled with `set default`.
+- `using` gives each existing row its value, even a null. The step's default is only for later loads.
+- `back` is tried once, on the rows that the table has as the site applies the step, so it can't miss on an empty table. The outcome is committed with the step, and no later load changes it, even with `--replace`.
+- `migrate` names the first old value that `back` missed, once that step is committed.
+- An older report that needs a column through `back` also needs the other columns that `back` reads.
 
 Rows that are loaded after a step, as an older report sees them
 - After a split, they appear whichever table they went into, padded with nulls if they're in only one half of a split by columns. Keys are only unique within a table, so such a report can see one twice. After a merge by rows that loses the key, it can see a null one too.
@@ -50,6 +56,7 @@ Rows that are loaded after a step, as an older report sees them
 Values
 - In CSV, an empty cell is null and `""` is empty text. A column that the header leaves out gets its default. A blank line is skipped, unless the file has one column, where it's a null.
 - Stored and written numbers fit in 64 bits. Arithmetic and sums are exact beyond that, division rounds toward 0, and dividing by 0 gives null.
+- A cast of digits is exact too, however many there are, and allows no spaces. Only the final result of `using` or `back` becomes null for not fitting in 64 bits.
 - Rows always come sorted: by `order by`, and then by each column in turn. Null comes first, and text goes by its bytes.
 - Names ignore case, and can't be SQL's reserved words. An expression can nest 1,000 deep, and each operator of a chain counts as a level.
 
