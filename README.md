@@ -62,7 +62,9 @@ A marker is a new text column that holds the name of the table that a row came f
     [[inner | left | full] join TABLE [ALIAS] on CONDITION]...
     [where ...] [group by ...] [having ...] [order by ... [desc]] [limit N]
 
-Without `at version`, a report is for the latest version. Expressions have comparisons, `and`, `or`, `not`, `is null`, `in (VALUES)`, `+ - * / %`, `||`, `case when`, `coalesce`, `count`, `count(distinct ...)`, `sum`, `min`, `max` and `site()`. Joins and `where` work within each site, and the rest across all of them. `site()` is the name of the site that a row came from, even where a join has left one side null. NOTES.md has the finer rules.
+Without `at version`, a report is for the latest version. Expressions have comparisons, `and`, `or`, `not`, `is null`, `in (VALUES)`, `+ - * / %`, `||`, `case when`, `coalesce`, `cast`, `count`, `count(distinct ...)`, `sum`, `min`, `max` and `site()`. Joins and `where` work within each site, and the rest across all of them. `site()` is the name of the site that a row came from, even where a join has left one side null. NOTES.md has the finer rules.
+
+Any expression, in a report or a history, may have `cast(X as int)` or `cast(X as text)`, where X is an int or text. An int becomes the text that a report prints for it. Text that's an optional sign and then digits becomes that number, and other text becomes null. Null stays null.
 
 An older report sees a table that's been split by columns as its two halves, paired by key. Keys are only unique within a table, so after a split or a merge by rows, a load can reuse one. If a key is then in both halves, and more than once in either, nothing says which rows belong together. `query` and `explain` refuse that site for every older report that reads the table, and name the split and one such key. They don't for a repeated key that's in only one half, for halves that a merge has put back together in one row (NOTES.md says when), or for a report that's written for a version after the split. No load or migration is refused for this.
 

@@ -117,6 +117,16 @@ test "running a plan gives the rows that claims say it has" (seed: u64) {
     text = made_up.report(history, version) else continue
     Log.line("asking {text} of {history.steps.map(step => step.sql)}")
     report = reports.parse(text, history)
+
+    // A load after a split or a merge by rows can leave an earlier split's halves unpaired.
+    if outcome(report, history) is :unpaired(step, _) {
+      expect version < step and history.steps[step - 1].change is :split_columns(_, _, _)
+      expect history.steps[step..].any(
+        later => later.change is :split_rows(_, _, _) | :merge_rows(_, _)
+      )
+      continue
+    }
+
     plan = plan_for(report, history).plan
     rows = run_plan(plan, site)
     claim meanings.shows(plan, rows, database_of(tables))

@@ -19,7 +19,7 @@ pub data Loss { step: Size, what: Text, is_presence: Bool = false }
 pub type Past = Map<Loss, Value>
 
 // :is_not_true differs from :negation in being true of null.
-pub type Unary = negation | is_null | is_not_true | among(List<Value>)
+pub type Unary = negation | is_null | is_not_true | among(List<Value>) | as_int | as_text
 
 pub type Binary =
   | compare(Comparison)
@@ -35,6 +35,8 @@ pub fn Unary.apply(self, value: Value) -> Value {
     :is_null => :bool(value is :null)
     :is_not_true => :bool(value is not :bool(true))
     :among(choices) => values.among(value, choices)
+    :as_int => values.as_int(value)
+    :as_text => values.as_text(value)
   }
 }
 
@@ -210,6 +212,8 @@ pub fn Expr.sql(self, names: [Text]) -> Text {
     :unary(:is_not_true, operand) => "{operand.operand_sql(names)} is not true"
     :unary(:among(choices), operand) =>
       "{operand.operand_sql(names)} in ({choices.map(choice => choice.literal()).join(", ")})"
+    :unary(:as_int, operand) => "cast({operand.sql(names)} as int)"
+    :unary(:as_text, operand) => "cast({operand.sql(names)} as text)"
     :binary(:coalesce, left, right) => "coalesce({left.sql(names)}, {right.sql(names)})"
     :binary(operator, left, right) =>
       "{left.operand_sql(names)} {operator.symbol()} {right.operand_sql(names)}"
@@ -220,7 +224,11 @@ pub fn Expr.sql(self, names: [Text]) -> Text {
 
 // The same, in parentheses if an operator beside it would need them.
 pub fn Expr.operand_sql(self, names: [Text]) -> Text {
-  needs_parentheses =
-    self is :unary(_, _) or (self is :binary(operator, _, _) and operator is not :coalesce)
+  needs_parentheses = match self {
+    :unary(operator, _) => operator is not (:as_int | :as_text)
+    :binary(operator, _, _) => operator is not :coalesce
+    else => false
+  }
+
   if needs_parentheses { "({@sql(names)})" } else { @sql(names) }
 }

@@ -175,7 +175,7 @@ pub fn Inventor.rows(edit self, target: Table) -> Text {
 fn Inventor.literal(edit self, kind: Type) -> Text {
   @word(match kind {
     :int => "0 1 2 null"
-    :text => "'t' 'u' 'both' null"
+    :text => "'t' 'u' 'both' '1' '01' null"
     :bool => "true false null"
   })
 }
@@ -188,11 +188,13 @@ fn Inventor.expression(edit self, kind: Type, columns: [Named], depth: Int) -> T
   name = if column.table_name == "" { column.name } else { "{column.table_name}.{column.name}" }
   if depth <= 0 { return name }
   other = @expression(kind, columns, depth - 1)
-  match @below(6) {
+  match @below(7) {
     0 => "coalesce({name}, {other})"
     1 =>
       "({name} {@word(match kind { :int => "+ * /"; :text => "||"; :bool => "and or" })} {other})"
     2 => "case when {@condition(columns, depth - 1)} then {name} else {other} end"
+    3 if kind is not :bool =>
+      "cast({@expression(@pick([Type.int, Type.text]), columns, depth - 1)} as {kind.name})"
     else => name
   }
 }

@@ -114,6 +114,19 @@ test "one report runs on older and newer sites" with scenarios {
   })
 }
 
+test "a report can cast a column or an aggregate, and `cast` is still a name" with scenarios {
+  with_tool(() => {
+    make_two_sites()
+    expect ask(
+      "at version 1 select cast(fax as int) + 1 as cast from customers order by cast",
+      "v1",
+    ) == printed("cast\n556\n")
+    expect ask(
+      "select cast(id as text), cast(count(*) as text) || '!' as n from customers cast group by 1"
+    ) == printed("cast(id as text),n\n1,2!\n2,1!\n")
+  })
+}
+
 test "a site that can't answer is named, and has no rows in the result" with scenarios {
   with_tool(() => {
     make_two_sites()

@@ -57,8 +57,7 @@ fn Scope.typed(self, written: Syntax, edit calls: List<AggregateCall>) -> Typed 
     }
     :unary(operator, operand) => {
       inner = @typed(operand, edit calls)
-      check_operand(operator, inner.kind)
-      Typed { expr: :unary(operator, inner.expr), kind: Type.bool }
+      Typed { expr: :unary(operator, inner.expr), kind: unary_type(operator, inner.kind) }
     }
     :binary(operator, left, right) => {
       a = @typed(left, edit calls)
@@ -116,12 +115,18 @@ fn common_type(user: Str, first: Type?, second: Type?) -> Type? {
   first else second
 }
 
-fn check_operand(operator: Unary, operand: Type?) {
+fn unary_type(operator: Unary, operand: Type?) -> Type? {
   match operator {
     :negation | :is_not_true => _ = common_type("`not`", Type.bool, operand)
     :is_null => {}
     :among(choices) => for choice in choices { _ = common_type("`in`", operand, choice.type_of()) }
+    :as_int | :as_text => {
+      if operand is some(:bool) { fail mistake("`cast` needs int or text, but is given bool") }
+      return if operator is :as_int { Type.int } else { Type.text }
+    }
   }
+
+  Type.bool
 }
 
 fn result_type(operator: Binary, left: Type?, right: Type?) -> Type? {

@@ -28,6 +28,11 @@ expect bound("coalesce(null, city, '')") == "coalesce(coalesce(null, city), '')"
 expect bound("case when a.id < 1 then 1 when a.id < 2 then 2 end")
   == "case when x < 1 then 1 else case when x < 2 then 2 else null end end"
 
+expect bound("CAST(city || '0' AS INT) + 1") == "cast(city || '0' as int) + 1"
+
+expect bound("cast(a.id + 1 as text) || cast(null as text)")
+  == "cast(x + 1 as text) || cast(null as text)"
+
 table Wrong | text: Str                            | message: Str {
   ambiguous | "id"                                 | "more than one table has a column id"
   unknown   | "b.city"                             | "there is no column b.city"
@@ -37,6 +42,9 @@ table Wrong | text: Str                            | message: Str {
   negated   | "not city"                           | "`not` needs bool, but is given text"
   condition | "case when 1 then 1 end"             | "a condition needs bool, but is given int"
   arms      | "case when true then 1 else 'a' end" | "`case` needs int, but is given text"
+  cast_bool | "cast(true as int)"                  | "`cast` needs int or text, but is given bool"
+  cast_to   | "cast(1 as bool)"                    | "line 1: expected int or text, but found bool"
+  cast_type | "cast(null as text) + 1"             | "`+` needs int, but is given text"
   function  | "avg(1)"                             | "line 1: there is no function avg"
   cut_short | "1 +"                                | "line 1: expected an expression, but found the end"
   too_large | "9223372036854775808"                | "line 1: 9223372036854775808 doesn't fit in 64 bits"

@@ -149,6 +149,13 @@ fn parse_arguments(edit input: Tokens, function: Str) -> Syntax {
       while input.eat(",") { first = :binary(:coalesce, first, parse_from(edit input, 0)) }
       first
     }
+    "cast" => {
+      operand = parse_from(edit input, 0)
+      input.need("as")
+      if input.eat("int") { return :unary(:as_int, operand) }
+      if input.eat("text") { return :unary(:as_text, operand) }
+      fail input.unexpected("int or text")
+    }
     else => fail mistake("line {input.line()}: there is no function {function}")
   }
 }

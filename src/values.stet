@@ -90,6 +90,10 @@ pub fn Arithmetic.apply(self, left: Value, right: Value) -> Value {
   a = left.to_big() else return :null
   b = right.to_big() else return :null
   exact = @on_big(a, b) else return :null
+  number_value(exact)
+}
+
+fn number_value(take exact: big.Integer) -> Value {
   if exact.to_int() is some(number) { :int(number) } else { :big(exact) }
 }
 
@@ -140,4 +144,17 @@ pub fn among(value: Value, choices: [Value]) -> Value {
 // SQL's `||`.
 pub fn joined(left: Value, right: Value) -> Value {
   if left is :text(a) and right is :text(b) { :text(a + b) } else { :null }
+}
+
+// `cast(X as int)`. Text is null unless it's an optional sign and then digits, however many.
+pub fn as_int(value: Value) -> Value {
+  :text(text) = value else return value
+  if text.to_int() is some(number) { return :int(number) }
+  exact = big.Integer.parse_decimal(text, max_digits: text.size) else return :null
+  number_value(exact)
+}
+
+// `cast(X as text)`.
+pub fn as_text(value: Value) -> Value {
+  if value is :null { :null } else { :text(value.cell_text()) }
 }

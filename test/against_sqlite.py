@@ -20,7 +20,7 @@ import subprocess
 import sys
 
 PROGRAM = os.environ["PROGRAM"]
-VALUES = {"int": [0, 1, 2, -3, None], "text": ["x", "y", "t1", "both", None], "bool": [True, False, None]}
+VALUES = {"int": [0, 1, 2, -3, None], "text": ["x", "y", "t1", "both", "2", "-03", None], "bool": [True, False, None]}
 KEYS = [{"id": "int"}, {"id": "int"}, {"id": "text"}, {"id": "int", "k": "text"}, {"k": "bool", "id": "int"}, {}]
 SITES = ["x", "y", "t1"]  # These are among the values, so that a condition on site() can go either way.
 numbers = itertools.count(10)
@@ -57,8 +57,22 @@ def cell_text(value):
     return "" if value is None else str(value).lower()
 
 
+def cast(value, kind):
+    if value is None or kind == "text":
+        return None if value is None else str(value)
+    return int(value) if re.fullmatch("[+-]?[0-9]+", str(value)) else None
+
+
+class Connection(sqlite3.Connection):
+    """SQLite's own cast makes a number of any text, so this calls the one above."""
+
+    def execute(self, sql):
+        return super().execute(re.sub(r" as (int|text)\)", r", '\1')", sql).replace("cast(", "cast_to("))
+
+
 def sqlite_with(tables, site=None):
-    db = sqlite3.connect(":memory:")
+    db = sqlite3.connect(":memory:", factory=Connection)
+    db.create_function("cast_to", 2, cast)
     db.create_function("site", 0, lambda: site)
     for name, table in tables.items():
         db.execute(f"create table {name} ({', '.join(table.types)})")
@@ -225,6 +239,8 @@ def expression(types, kind, depth):
     name = random.choice(fitting)
     if depth == 0 or random.random() < 0.5:
         return name
+    if kind != "bool" and random.random() < 0.2:
+        return f"cast({expression(types, random.choice(['int', 'text']), depth - 1)} as {kind})"
     other = random.choice([expression(types, kind, depth - 1), literal(random.choice(VALUES[kind]))])
     operator = random.choice({"int": "+-*/%", "text": ["||"], "bool": ["and", "or"]}[kind])
     return random.choice([f"coalesce({name}, {other})", f"({name} {operator} {other})",
