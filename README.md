@@ -45,6 +45,7 @@ A history is a file of steps, each ending in `;`. Version N is the schema after 
 | `create table t (id int key, a text default 'x')` | Any number of columns make up the key | |
 | `rename table t to u`, `rename column t.a to b` | | |
 | `add column t.a int default 0` | Existing rows get the default | |
+| `add column t.c int [default 0] using a * b` | Works out each existing row's value | |
 | `set default t.a = 0` | Fills in the column's nulls | Which were null |
 | `drop column t.a`, `drop table t` | | Its values, or its rows |
 | `split rows of t into u where a < 5` | Moves those rows to a new table | |

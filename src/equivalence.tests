@@ -503,6 +503,11 @@ fn after_loading(steps: Str, later: Str, report: Str, target: Str = "t") -> Outc
 
 const all_of_t = "at version 1 select * from t"
 
+test "nothing recomputes a column, so a load that leaves it out gives it the default" {
+  step = "add column t.c int default 7 using a * 2;"
+  expect after_loading(step, "id,a\n2,3\n", "select * from t") == :rows("1,10,20 2,3,7")
+}
+
 test "a row that's loaded after a split by rows appears, even if it's in the wrong half" {
   steps = "split rows of t into u where a > 50;"
   expect after_loading(steps, "id,a\n2,99\n", all_of_t) == :rows("1,10 2,99")

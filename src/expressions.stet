@@ -18,8 +18,14 @@ pub data Loss { step: Size, what: Text, is_presence: Bool = false }
 // One possibility for what a row has lost. An :unfilled default was null if its loss is listed.
 pub type Past = Map<Loss, Value>
 
-// :is_not_true differs from :negation in being true of null.
-pub type Unary = negation | is_null | is_not_true | among(List<Value>) | as_int | as_text
+pub type Unary =
+  | negation
+  | is_null
+  | is_not_true  // It differs from :negation in being true of null.
+  | among(List<Value>)
+  | as_int
+  | as_text
+  | computed  // A column's value as a step works it out, which is null if it doesn't fit.
 
 pub type Binary =
   | compare(Comparison)
@@ -37,6 +43,7 @@ pub fn Unary.apply(self, value: Value) -> Value {
     :among(choices) => values.among(value, choices)
     :as_int => values.as_int(value)
     :as_text => values.as_text(value)
+    :computed => values.storable(value)
   }
 }
 
@@ -214,6 +221,7 @@ pub fn Expr.sql(self, names: [Text]) -> Text {
       "{operand.operand_sql(names)} in ({choices.map(choice => choice.literal()).join(", ")})"
     :unary(:as_int, operand) => "cast({operand.sql(names)} as int)"
     :unary(:as_text, operand) => "cast({operand.sql(names)} as text)"
+    :unary(:computed, operand) => "computed({operand.sql(names)})"
     :binary(:coalesce, left, right) => "coalesce({left.sql(names)}, {right.sql(names)})"
     :binary(operator, left, right) =>
       "{left.operand_sql(names)} {operator.symbol()} {right.operand_sql(names)}"
@@ -225,7 +233,7 @@ pub fn Expr.sql(self, names: [Text]) -> Text {
 // The same, in parentheses if an operator beside it would need them.
 pub fn Expr.operand_sql(self, names: [Text]) -> Text {
   needs_parentheses = match self {
-    :unary(operator, _) => operator is not (:as_int | :as_text)
+    :unary(operator, _) => operator is not (:as_int | :as_text | :computed)
     :binary(operator, _, _) => operator is not :coalesce
     else => false
   }

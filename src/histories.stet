@@ -14,7 +14,7 @@ pub type Change =
   | drop_table(name: Text)
   | rename_table(name: Text, new_name: Text)
   | rename_column
-  | add_column(name: Text, Column)  // It becomes the last column.
+  | add_column(name: Text, kind: Type, value: Expr)  // It becomes the last column.
   | drop_column(name: Text, at: Size)
   | set_default(name: Text, at: Size, default: Value)  // It replaces the column's nulls.
   // The rows for which `moves` is true go to `part`.
@@ -136,14 +136,20 @@ fn rename_column(edit input: Tokens, edit schema: Schema) -> Change {
   :rename_column
 }
 
-// add column T.COLUMN
+// add column T.COLUMN [using EXPR]
 fn add_column(edit input: Tokens, edit schema: Schema) -> Change {
   var changed = table_before_dot(edit input, schema)
   column = parse_column(edit input)
   if column.is_key { fail mistake("a new column can't be part of the key") }
+  value = if input.eat("using") {
+    changed.scope(changed.name).bind_computed(syntax.parse(edit input), "using", column.kind)
+  } else {
+    Expr.constant(column.default)
+  }
+
   changed.columns.push(column)
   schema.put(changed)
-  :add_column(changed.name, column)
+  :add_column(changed.name, column.kind, value)
 }
 
 // drop column T.C

@@ -67,3 +67,16 @@ test "a step's text doesn't depend on its layout" {
   history = parse("CREATE TABLE t(\n  id int key, -- the number\n  a text\n);")
   expect history.steps[0].title() == "step 1 (create table t (id int key, a text))"
 }
+
+test "a column is computed from the row as it was before the step" {
+  expect after("add column t.c text default 'x' using a || cast(t.b as text);")
+    == "create table t (id int key, a text, b int default -1, c text default 'x');\n"
+  expect after("add column t.using bool using null; add column t.c bool using using;")
+    .ends_with("using bool, c bool);\n")
+
+  expect after("add column t.c int using c;") == "step 2: there is no column c"
+  expect after("add column t.c int using a;") == "step 2: `using` needs int, but is given text"
+  expect after("add column t.c text using site();") == "step 2: there is no column site()"
+  expect after("add column t.c int using sum(b);").contains("can only be in select")
+  expect after("add column t.c int key using b;") == "step 2: a new column can't be part of the key"
+}

@@ -75,7 +75,7 @@ fn Inventor.steps(edit self, schema: Schema, may_discard: Bool) -> Text {
   split_rows =
     "split rows of {name} into {other} where {@expression(:bool, chosen.scope(name).columns, 1)}"
   split_columns = "split columns ({column.name}) of {name} into {other}"
-  match @below(if may_discard { 14 } else { 11 }) {
+  match @below(if may_discard { 15 } else { 12 }) {
     0 => "rename column {name}.{column.name} to {fresh}"
     1 => "rename table {name} to {other}"
     2 => "add column {name}.{fresh} {kind.name} default {@literal(kind)}"
@@ -86,14 +86,21 @@ fn Inventor.steps(edit self, schema: Schema, may_discard: Bool) -> Text {
     8 => "merge columns of {other} into {name} {marking}"
     9 => "{split_rows}; merge rows of {other} into {name} {marking}"
     10 => "{split_columns}; merge columns of {other} into {name} {marking}"
-    11 => "set default {name}.{column.name} = {@literal(column.kind)}"
-    12 => "drop column {name}.{column.name}"
+    11 => "add column {name}.{fresh} {kind.name} default {@literal(kind)} using {@formula(kind, chosen)}"
+    12 => "set default {name}.{column.name} = {@literal(column.kind)}"
+    13 => "drop column {name}.{column.name}"
     else => if @below(3) == 0 {
       "drop table {name}"
     } else {
       "set default {name}.{column.name} = 1"
     }
   }
+}
+
+// An expression on a table's row. Some give numbers that don't fit in 64 bits.
+fn Inventor.formula(edit self, kind: Type, source: Table) -> Text {
+  formula = @expression(kind, source.scope(source.name).columns, 2)
+  if kind is :int and @below(4) == 0 { "{formula} * {Int.max_value()}" } else { formula }
 }
 
 // A history that cuts up one table and puts its pieces together, in any order. If there's a

@@ -32,7 +32,7 @@ fn apply(edit writer: Writer, change: Change, before: Schema) {
       writer.put_table(new_name, segments)
     }
     :rename_column => {}
-    :add_column(name, column) => add_column(edit writer, name, column.kind, column.default)
+    :add_column(name, kind, value) => add_column(edit writer, name, kind, value)
     :drop_column(name, at) => {
       var segments = writer.take_table(name)
       for edit segment in segments { _ = segment.files.remove(at) }
@@ -51,10 +51,13 @@ fn apply(edit writer: Writer, change: Change, before: Schema) {
   }
 }
 
-fn add_column(edit writer: Writer, name: Str, kind: Type, value: Value) {
+fn add_column(edit writer: Writer, name: Str, kind: Type, value: Expr) {
+  wanted = expressions.columns_in([value])
   var segments = writer.take_table(name)
   for edit segment in segments {
-    segment.files.push(writer.write_column(kind, List.filled(segment.row_count, value)))
+    var cells = List<Value>()
+    writer.site.each_row(segment, wanted, row => cells.push(value.evaluate(row)))
+    segment.files.push(writer.write_column(kind, cells))
   }
 
   writer.put_table(name, segments)
@@ -91,8 +94,8 @@ fn merge_rows(edit writer: Writer, merge: Merge, sources: [Size]) {
   incoming = writer.take_table(merge.part).map(segment => segment.with_columns(sources))
   writer.put_table(merge.part, incoming)
   if merge.is_marked {
-    add_column(edit writer, merge.name, :text, :text(merge.name))
-    add_column(edit writer, merge.part, :text, :text(merge.part))
+    add_column(edit writer, merge.name, :text, :constant(:text(merge.name)))
+    add_column(edit writer, merge.part, :text, :constant(:text(merge.part)))
   }
 
   var segments = writer.take_table(merge.name)

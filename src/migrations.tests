@@ -32,6 +32,19 @@ test "steps on one table" {
   expect io.list_names("s/columns").is_empty()
 }
 
+test "a computed column has its own nulls, and not the default" {
+  expect after("add column t.c int default 9 using id * b;")
+    == "1,'x',5,5 2,null,6,12 3,'y',null,null"
+}
+
+test "a computed number is null if it doesn't fit, though the numbers on the way needn't" {
+  most = "{Int.max_value()}"
+  expect after("add column t.c int using {most} - 5 + b;")
+    == "1,'x',5,{most} 2,null,6,null 3,'y',null,null"
+  expect after("add column t.c int using b * {most} / {most};")
+    == "1,'x',5,5 2,null,6,6 3,'y',null,null"
+}
+
 test "rows are split, and a row whose condition is null stays" {
   split = "split rows of t into u where b > 5;"
   expect after(split) == "1,'x',5 3,'y',null"

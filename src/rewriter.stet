@@ -261,7 +261,7 @@ fn loosens_key(step: Step) -> Bool {
       | :drop_table(_)
       | :rename_table(_, _)
       | :rename_column
-      | :add_column(_, _)
+      | :add_column(_, _, _)
       | :drop_column(_, _)
       | :set_default(_, _, _)
       | :split_columns(_, _, _)

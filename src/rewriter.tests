@@ -39,6 +39,14 @@ expect backward("drop table t; create table t (x int);", "select x from t")
 
 expect forward("add column t.c int;", "select * from t") == "select t.id, t.a, t.b from t"
 
+test "an older site works a computed column out, and a newer one reads it" {
+  step = "add column t.c int using b * 2;"
+  expect backward(step, "select c + 1 from t where c > 0")
+    == "select computed(t.b * 2) + 1 where computed(t.b * 2) > 0 from t"
+  expect rewritten(step, "select c from t", 2) == "select t.c from t"
+  expect forward(step, "select * from t") == "select t.id, t.a, t.b from t"
+}
+
 test "a dropped column refuses just the reports that need it" {
   steps = "drop column t.a; add column t.a text; drop column t.b;"
   refusal = "step 2 (drop column t.a) discarded the values of t.a"

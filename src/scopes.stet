@@ -16,14 +16,20 @@ pub data AggregateCall { function: Aggregate, argument: Expr }
 data Typed { expr: Expr, kind: Type? }
 
 // Binds an expression that reads one row, and so can't have an aggregate.
-pub fn Scope.bind(self, written: Syntax, needed: Type? = none) -> Expr {
+pub fn Scope.bind(self, written: Syntax, needed: Type? = none, user: Str = "a condition") -> Expr {
   var calls = List<AggregateCall>()
-  expr = @bind_with_aggregates(written, edit calls, needed)
+  expr = @bind_with_aggregates(written, edit calls, needed, user)
   if not calls.is_empty() { fail misplaced_aggregate() }
   expr
 }
 
 pub fn Scope.bind_condition(self, written: Syntax) -> Expr { @bind(written, Type.bool) }
+
+// Binds a step's `using` or `back`, which gives a column of this type its values.
+pub fn Scope.bind_computed(self, written: Syntax, keyword: Str, needed: Type) -> Expr {
+  expr = @bind(written, needed, "`{keyword}`")
+  if expr is :column(_) | :constant(_) { expr } else { :unary(:computed, expr) }
+}
 
 // Adds any new aggregates to `calls`. Each is read as a column, numbered after the scope's own.
 pub fn Scope.bind_with_aggregates(
@@ -31,12 +37,13 @@ pub fn Scope.bind_with_aggregates(
   written: Syntax,
   edit calls: List<AggregateCall>,
   needed: Type? = none,
+  user: Str = "a condition",
 ) -> Expr {
   typed = @typed(written, edit calls) catch TooDeep(_) {
     fail mistake("an expression is nested too deeply")
   }
 
-  _ = common_type("a condition", needed, typed.kind)
+  _ = common_type(user, needed, typed.kind)
   typed.expr
 }
 
@@ -124,6 +131,7 @@ fn unary_type(operator: Unary, operand: Type?) -> Type? {
       if operand is some(:bool) { fail mistake("`cast` needs int or text, but is given bool") }
       return if operator is :as_int { Type.int } else { Type.text }
     }
+    :computed => return operand
   }
 
   Type.bool

@@ -1,5 +1,5 @@
 // What each step does to a database's rows. Claims use this, and only tests run it.
-import ./expressions { cell, passes }
+import ./expressions { cell, meaning, passes }
 import ./histories { Change, History, Merge }
 import ./meanings { Database, is_key, null_row, table_rows }
 import ./schemas { Column, Schema, positions }
@@ -58,7 +58,7 @@ pub spec fn may_discard(change: Change) -> Bool {
     :create_table(_)
       | :rename_table(_, _)
       | :rename_column
-      | :add_column(_, _)
+      | :add_column(_, _, _)
       | :split_rows(_, _, _)
       | :split_columns(_, _, _) => false
   }
@@ -126,7 +126,7 @@ pub spec fn tables_taken(change: Change) -> [Text] {
     :create_table(_) | :rename_column => []
     :drop_table(name)
       | :rename_table(name, _)
-      | :add_column(name, _)
+      | :add_column(name, _, _)
       | :drop_column(name, _)
       | :set_default(name, _, _)
       | :split_rows(name, _, _)
@@ -141,7 +141,7 @@ pub spec fn tables_made(change: Change) -> [Text] {
     :drop_table(_) | :rename_column => []
     :create_table(name)
       | :rename_table(_, name)
-      | :add_column(name, _)
+      | :add_column(name, _, _)
       | :drop_column(name, _)
       | :set_default(name, _, _) => [name]
     :split_rows(name, part, _) | :split_columns(name, part, _) => [name, part]
@@ -161,8 +161,8 @@ pub spec fn are_made(
     :drop_table(_) | :rename_column => true
     :create_table(name) => table_rows(newer, name).size == 0
     :rename_table(name, new_name) => table_rows(newer, new_name) == table_rows(older, name)
-    :add_column(name, column) =>
-      table_rows(newer, name) == table_rows(older, name).map(row => row + [column.default])
+    :add_column(name, _, value) => table_rows(newer, name)
+      == table_rows(older, name).map(row => row + [meaning(value, row, older.past)])
     :drop_column(name, at) =>
       table_rows(newer, name) == table_rows(older, name).map(row => dropped(row, at))
     :set_default(name, at, default) =>

@@ -158,3 +158,8 @@ pub fn as_int(value: Value) -> Value {
 pub fn as_text(value: Value) -> Value {
   if value is :null { :null } else { :text(value.cell_text()) }
 }
+
+// The value that a column can hold, which is null for a number that doesn't fit in 64 bits.
+pub fn storable(value: Value) -> Value {
+  if value is :big(_) { :null } else { value }
+}

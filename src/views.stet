@@ -63,7 +63,7 @@ pub fn backward(step: Step, before: Schema, after: Schema) -> List<View> {
     :create_table(name) => [(name, plans.no_rows(after.known(name).columns.size))]
     :drop_table(_) | :rename_column => []
     :rename_table(name, new_name) => [(new_name, as_it_is(before.known(name)))]
-    :add_column(name, column) => [(name, with_constant(before.known(name), column.default))]
+    :add_column(name, _, value) => [(name, with_added(before.known(name), value))]
     :drop_column(name, at) => [(name, without_column(before.known(name), at))]
     :set_default(name, at, default) => [(name, with_default(before.known(name), at, default))]
     :split_rows(name, part, moves) => {
@@ -96,16 +96,20 @@ pub fn as_it_is(stored: Table) -> Plan {
   plan
 }
 
-fn with_constant(stored: Table, value: Value) -> Plan {
+fn with_added(stored: Table, value: Expr) -> Plan {
   claim every db: Database {
     if has(db, stored) {
-      shows(result, table_rows(db, stored.name).map(row => row + [value]), db)
+      shows(
+        result,
+        table_rows(db, stored.name).map(row => row + [meaning(value, row, db.past)]),
+        db,
+      )
     }
   }
 
   var plan = plans.whole(stored)
-  plan.outputs.push(:constant(value))
-  proof viewing.maps(plan, stored, row => row + [value])
+  plan.outputs.push(value)
+  proof viewing.maps(plan, stored, (row, past) => row + [meaning(value, row, past)])
   plan
 }
 
@@ -118,7 +122,7 @@ fn without_column(stored: Table, at: Size) -> Plan {
 
   var plan = plans.whole(stored)
   _ = plan.outputs.remove(at)
-  proof viewing.maps(plan, stored, row => dropped(row, at))
+  proof viewing.maps(plan, stored, (row, _) => dropped(row, at))
   plan
 }
 
@@ -131,7 +135,7 @@ fn with_default(stored: Table, at: Size, default: Value) -> Plan {
 
   var plan = plans.whole(stored)
   plan.outputs[at] = :binary(:coalesce, :column(at), :constant(default))
-  proof viewing.maps(plan, stored, row => filled(row, at, default))
+  proof viewing.maps(plan, stored, (row, _) => filled(row, at, default))
   plan
 }
 
@@ -178,8 +182,8 @@ fn appended(merge: Merge, sources: [Size], own: Table, part: Table) -> Plan {
     incoming.outputs.push(:constant(:text(merge.part)))
   }
 
-  proof viewing.maps(first, own, row => row + marker(merge, merge.name))
-  proof viewing.maps(incoming, part, row => picked(row, sources) + marker(merge, merge.part))
+  proof viewing.maps(first, own, (row, _) => row + marker(merge, merge.name))
+  proof viewing.maps(incoming, part, (row, _) => picked(row, sources) + marker(merge, merge.part))
   one_after_the_other(first, incoming)
 }
 
@@ -212,7 +216,7 @@ fn named_columns(stored: Table, wanted: Table) -> Plan {
     outputs: positions_by_name(stored, wanted).map(at => Expr.column(at)),
   }
 
-  proof viewing.maps(plan, stored, row => by_name(row, stored.columns, wanted.columns))
+  proof viewing.maps(plan, stored, (row, _) => by_name(row, stored.columns, wanted.columns))
   plan
 }
 
@@ -306,9 +310,7 @@ pub fn forward(step: Step, before: Schema, after: Schema) -> List<View> {
       [(name, Plan { ..plans.whole(before.known(name)), source: :lost(loss) })]
     }
     :rename_table(name, new_name) => [(name, as_it_is(after.known(new_name)))]
-    :add_column(name, column) => [
-      (name, without_added(after.known(name), proof_only(column.default))),
-    ]
+    :add_column(name, _, value) => [(name, without_added(after.known(name), proof_only(value)))]
     :drop_column(name, at) => {
       loss = Loss {
         step: step.number,
@@ -337,10 +339,12 @@ pub fn forward(step: Step, before: Schema, after: Schema) -> List<View> {
   }
 }
 
-fn without_added(stored: Table, default: ProofOnly<Value>) -> Plan {
+fn without_added(stored: Table, value: ProofOnly<Expr>) -> Plan {
   claim every older: Database, db: Database {
     rows = table_rows(older, stored.name)
-    if has(db, stored) and table_rows(db, stored.name) == rows.map(row => row + [default]) {
+    if has(db, stored)
+        and table_rows(db, stored.name)
+          == rows.map(row => row + [meaning(value, row, older.past)]) {
       shows(result, rows, db)
     }
   }

@@ -139,7 +139,7 @@ def invent_step(tables):
     value = random.choice(VALUES[kind])
     marker = random.choice([fresh, None])
     marking = f" marking {marker}" if marker else ""
-    choice = random.choice([*range(17), 4, 4, 5, 5])
+    choice = random.choice([*range(18), 4, 4, 5, 5])
 
     def rename(db, old, new):
         db[name].key = [new if each == old else each for each in db[name].key]
@@ -149,6 +149,14 @@ def invent_step(tables):
     def replace_cells(db, change):
         for row in db[name].rows:
             row[column] = change(row[column])
+
+    def computed(db, formula, kind):
+        found = sqlite_with(db).execute(f"select {formula} from {name} order by rowid")
+        return [bool(cell) if kind == "bool" and cell is not None else cell for cell, in found]
+
+    def put(db, target, kind, cells):
+        cells = iter(cells)
+        db[name].add(target, kind, lambda _: next(cells))
 
     def split_rows(db):
         found = sqlite_with(db).execute(f"select {moves} from {name} order by rowid")
@@ -229,6 +237,10 @@ def invent_step(tables):
         return (f"merge columns of {other} into {name}{marking}", not marker,
                 lambda db: db.update({name: paired(db[name], db.pop(other), marker, [name, other])}),
                 unmerge_columns)
+    if choice == 17:
+        using = expression(table.types, kind, 2)
+        return (f"add column {name}.{fresh} {kind} default {literal(value)} using {using}", False,
+                lambda db: put(db, fresh, kind, computed(db, using, kind)), lambda db: db[name].drop(fresh))
     return invent_step(tables)
 
 

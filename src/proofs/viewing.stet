@@ -28,17 +28,18 @@ pub proof fn keeps_all(plan: Plan, stored: Table) {
   }
 }
 
-pub proof fn maps(plan: Plan, stored: Table, change: fn(Row) -> Row) {
+pub proof fn maps(plan: Plan, stored: Table, change: fn(Row, Past) -> Row) {
   require is_on(plan, stored), plan.conditions.size == 0
   require every row: AnyRow, past: Past {
     if row.cells.size == stored.columns.size {
-      values_of(plan.outputs, row.cells, past) == change(row.cells)
+      values_of(plan.outputs, row.cells, past) == change(row.cells, past)
     }
   }
 
   claim every db: Database {
     if has(db, stored) {
-      fits(plan.source, db) and rows_of(plan, db) == table_rows(db, stored.name).map(change)
+      fits(plan.source, db)
+        and rows_of(plan, db) == table_rows(db, stored.name).map(row => change(row, db.past))
     }
   }
 }
