@@ -63,7 +63,7 @@ fn load_each_table(edit made_up: Inventor, history: History, version: Size) {
 
 fn discards(change: Change) -> Bool {
   match change {
-    :drop_table(_) | :drop_column(_, _) | :set_default(_, _, _) => true
+    :drop_table(_) | :drop_column(_, _) | :set_default(_, _, _) | :convert_column(_, _) => true
     :merge_rows(merge, _) | :merge_columns(merge) => not merge.is_marked
     else => false
   }

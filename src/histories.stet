@@ -17,12 +17,16 @@ pub type Change =
   | add_column(name: Text, kind: Type, value: Expr)  // It becomes the last column.
   | drop_column(name: Text, at: Size)
   | set_default(name: Text, at: Size, default: Value)  // It replaces the column's nulls.
+  | convert_column(name: Text, Conversion)
   // The rows for which `moves` is true go to `part`.
   | split_rows(name: Text, part: Text, moves: Expr)
   // `sources` says where `part` has each of the table's columns.
   | merge_rows(Merge, sources: List<Size>)
   | split_columns(name: Text, part: Text, moved: List<Size>)  // `part` has the key, and then these.
   | merge_columns(Merge)  // Rows are paired by key, and one with no partner is padded with nulls.
+
+// The column `at` gets this type, and its `value` from the row as it was.
+pub data Conversion { at: Size, kind: Type, value: Expr }
 
 // The marker of a row that was in both tables, when they're merged by columns.
 pub const in_both = "both"
@@ -92,6 +96,7 @@ fn parse_change(edit input: Tokens, edit schema: Schema) -> Change {
   if input.eat("add column") { return add_column(edit input, edit schema) }
   if input.eat("drop column") { return drop_column(edit input, edit schema) }
   if input.eat("set default") { return set_default(edit input, edit schema) }
+  if input.eat("convert column") { return convert_column(edit input, edit schema) }
   if input.eat("split rows") { return split_rows(edit input, edit schema) }
   if input.eat("merge rows") { return merge_rows(edit input, edit schema) }
   if input.eat("split columns") { return split_columns(edit input, edit schema) }
@@ -142,7 +147,7 @@ fn add_column(edit input: Tokens, edit schema: Schema) -> Change {
   column = parse_column(edit input)
   if column.is_key { fail mistake("a new column can't be part of the key") }
   value = if input.eat("using") {
-    changed.scope(changed.name).bind_computed(syntax.parse(edit input), "using", column.kind)
+    parse_computed(edit input, "using", changed, column.kind)
   } else {
     Expr.constant(column.default)
   }
@@ -170,6 +175,20 @@ fn set_default(edit input: Tokens, edit schema: Schema) -> Change {
   changed.columns[at].default = default
   schema.put(changed)
   :set_default(changed.name, at, default)
+}
+
+// convert column T.C to TYPE [default VALUE] using EXPR
+fn convert_column(edit input: Tokens, edit schema: Schema) -> Change {
+  before = table_before_dot(edit input, schema)
+  at = position_outside_key(before, input.name())
+  input.need("to")
+  kind = parse_type(edit input)
+  var after = before
+  after.columns[at] = Column { ..before.columns[at], kind, default: parse_default(edit input) }
+  input.need("using")
+  value = parse_computed(edit input, "using", before, kind)
+  schema.put(after)
+  :convert_column(before.name, Conversion { at, kind, value })
 }
 
 // split rows of T into NAME where CONDITION
@@ -264,8 +283,17 @@ fn parse_column(edit input: Tokens) -> Column {
   name = input.name()
   kind = parse_type(edit input)
   is_key = input.eat("key")
-  default = if input.eat("default") { input.literal() } else { Value.null }
-  Column { name, kind, is_key, default }
+  Column { name, kind, is_key, default: parse_default(edit input) }
+}
+
+fn parse_default(edit input: Tokens) -> Value {
+  if input.eat("default") { input.literal() } else { :null }
+}
+
+// The expression after `using` or `back`, which gives a value of this type for a row of `source`.
+fn parse_computed(edit input: Tokens, keyword: Str, source: Table, kind: Type) -> Expr {
+  expr = source.scope(source.name).bind(syntax.parse(edit input), kind, "`{keyword}`")
+  if expr is :column(_) | :constant(_) { expr } else { :unary(:computed, expr) }
 }
 
 fn parse_type(edit input: Tokens) -> Type {

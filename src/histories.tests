@@ -80,3 +80,19 @@ test "a column is computed from the row as it was before the step" {
   expect after("add column t.c int using sum(b);").contains("can only be in select")
   expect after("add column t.c int key using b;") == "step 2: a new column can't be part of the key"
 }
+
+test "a converted column keeps its name and place, and has the step's default or none" {
+  expect after("convert column t.a to int default 3 using cast(a as int) + b;")
+    == "create table t (id int key, a int default 3, b int default -1);\n"
+  expect after("convert column t.b to int using b * 100;")
+    == "create table t (id int key, a text, b int);\n"
+
+  expect after("convert column t.id to int using id;") == "step 2: t.id is part of the key"
+  expect after("convert column t.c to int using 1;") == "step 2: t has no column c"
+  expect after("convert column t.a to int using c;") == "step 2: there is no column c"
+  expect after("convert column t.a to int using a;")
+    == "step 2: `using` needs int, but is given text"
+  expect after("convert column t.a to int default 'x' using b;")
+    == "step 2: a is int, but its default is text"
+  expect after("convert column t.a to int;") == "step 2: line 2: expected `using`, but found ;"
+}

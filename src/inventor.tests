@@ -75,7 +75,7 @@ fn Inventor.steps(edit self, schema: Schema, may_discard: Bool) -> Text {
   split_rows =
     "split rows of {name} into {other} where {@expression(:bool, chosen.scope(name).columns, 1)}"
   split_columns = "split columns ({column.name}) of {name} into {other}"
-  match @below(if may_discard { 15 } else { 12 }) {
+  match @below(if may_discard { 16 } else { 12 }) {
     0 => "rename column {name}.{column.name} to {fresh}"
     1 => "rename table {name} to {other}"
     2 => "add column {name}.{fresh} {kind.name} default {@literal(kind)}"
@@ -89,6 +89,7 @@ fn Inventor.steps(edit self, schema: Schema, may_discard: Bool) -> Text {
     11 => "add column {name}.{fresh} {kind.name} default {@literal(kind)} using {@formula(kind, chosen)}"
     12 => "set default {name}.{column.name} = {@literal(column.kind)}"
     13 => "drop column {name}.{column.name}"
+    14 => "convert column {name}.{column.name} to {kind.name} using {@formula(kind, chosen)}"
     else => if @below(3) == 0 {
       "drop table {name}"
     } else {

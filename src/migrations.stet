@@ -2,7 +2,7 @@
 // tests can hold each of them to the other.
 import ./expressions { Expr }
 import ./formats { Segment }
-import ./histories { Change, History, Merge }
+import ./histories { Change, Conversion, History, Merge }
 import ./schemas { Schema, Table }
 import ./sites { Writer }
 import ./tokens { mistake }
@@ -39,6 +39,7 @@ fn apply(edit writer: Writer, change: Change, before: Schema) {
       writer.put_table(name, segments)
     }
     :set_default(name, at, default) => fill_nulls(edit writer, before.known(name), at, default)
+    :convert_column(name, conversion) => convert_column(edit writer, name, conversion)
     :split_rows(name, part, moves) => split_rows(edit writer, before.known(name), part, moves)
     :merge_rows(merge, sources) => merge_rows(edit writer, merge, sources)
     :split_columns(name, part, moved) => split_columns(edit writer, before.known(name), part, moved)
@@ -72,6 +73,16 @@ fn fill_nulls(edit writer: Writer, changed: Table, at: Size, default: Value) {
   }
 
   writer.put_table(changed.name, segments)
+}
+
+fn convert_column(edit writer: Writer, name: Str, conversion: Conversion) {
+  var segments = writer.take_table(name)
+  for edit segment in segments {
+    cells = writer.site.read_rows(segment).map(row => conversion.value.evaluate(row))
+    segment.files[conversion.at] = writer.write_column(conversion.kind, cells)
+  }
+
+  writer.put_table(name, segments)
 }
 
 fn split_rows(edit writer: Writer, whole: Table, part: Str, moves: Expr) {

@@ -45,6 +45,13 @@ test "a computed number is null if it doesn't fit, though the numbers on the way
     == "1,'x',5,5 2,null,6,6 3,'y',null,null"
 }
 
+test "a column is converted in its place, from the row as it was" {
+  expect after("convert column t.a to bool default true using a = 'x';")
+    == "1,true,5 2,null,6 3,false,null"
+  expect after("convert column t.b to int using {Int.min_value()} + 5 - b;")
+    == "1,'x',{Int.min_value()} 2,null,null 3,'y',null"
+}
+
 test "rows are split, and a row whose condition is null stays" {
   split = "split rows of t into u where b > 5;"
   expect after(split) == "1,'x',5 3,'y',null"

@@ -264,6 +264,7 @@ fn loosens_key(step: Step) -> Bool {
       | :add_column(_, _, _)
       | :drop_column(_, _)
       | :set_default(_, _, _)
+      | :convert_column(_, _)
       | :split_columns(_, _, _)
       | :merge_columns(_) => false
   }

@@ -47,6 +47,14 @@ test "an older site works a computed column out, and a newer one reads it" {
   expect forward(step, "select * from t") == "select t.id, t.a, t.b from t"
 }
 
+test "a conversion with no `back` refuses just the older reports that need the column" {
+  step = "convert column t.b to text using cast(b as text)"
+  expect backward(step + ";", "select b from t") == "select computed(cast(t.b as text)) from t"
+  expect forward(step + ";", "select id, a from t") == "select t.id, t.a from t"
+  expect forward(step + ";", "select id from t where b is null")
+    == "step 2 (convert column t.b to text using cast (b as text)) discarded the old values of t.b"
+}
+
 test "a dropped column refuses just the reports that need it" {
   steps = "drop column t.a; add column t.a text; drop column t.b;"
   refusal = "step 2 (drop column t.a) discarded the values of t.a"

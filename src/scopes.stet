@@ -25,12 +25,6 @@ pub fn Scope.bind(self, written: Syntax, needed: Type? = none, user: Str = "a co
 
 pub fn Scope.bind_condition(self, written: Syntax) -> Expr { @bind(written, Type.bool) }
 
-// Binds a step's `using` or `back`, which gives a column of this type its values.
-pub fn Scope.bind_computed(self, written: Syntax, keyword: Str, needed: Type) -> Expr {
-  expr = @bind(written, needed, "`{keyword}`")
-  if expr is :column(_) | :constant(_) { expr } else { :unary(:computed, expr) }
-}
-
 // Adds any new aggregates to `calls`. Each is read as a column, numbered after the scope's own.
 pub fn Scope.bind_with_aggregates(
   self,

@@ -1,5 +1,5 @@
 // What each step does to a database's rows. Claims use this, and only tests run it.
-import ./expressions { cell, meaning, passes }
+import ./expressions { Expr, Past, cell, meaning, passes }
 import ./histories { Change, History, Merge }
 import ./meanings { Database, is_key, null_row, table_rows }
 import ./schemas { Column, Schema, positions }
@@ -53,7 +53,7 @@ pub spec fn discards_nothing(history: History, first: Int, last: Int) -> Bool {
 
 pub spec fn may_discard(change: Change) -> Bool {
   match change {
-    :drop_table(_) | :drop_column(_, _) | :set_default(_, _, _) => true
+    :drop_table(_) | :drop_column(_, _) | :set_default(_, _, _) | :convert_column(_, _) => true
     :merge_rows(merge, _) | :merge_columns(merge) => not merge.is_marked
     :create_table(_)
       | :rename_table(_, _)
@@ -129,6 +129,7 @@ pub spec fn tables_taken(change: Change) -> [Text] {
       | :add_column(name, _, _)
       | :drop_column(name, _)
       | :set_default(name, _, _)
+      | :convert_column(name, _)
       | :split_rows(name, _, _)
       | :split_columns(name, _, _) => [name]
     :merge_rows(merge, _) | :merge_columns(merge) => [merge.name, merge.part]
@@ -143,7 +144,8 @@ pub spec fn tables_made(change: Change) -> [Text] {
       | :rename_table(_, name)
       | :add_column(name, _, _)
       | :drop_column(name, _)
-      | :set_default(name, _, _) => [name]
+      | :set_default(name, _, _)
+      | :convert_column(name, _) => [name]
     :split_rows(name, part, _) | :split_columns(name, part, _) => [name, part]
     :merge_rows(merge, _) | :merge_columns(merge) => [merge.name]
   }
@@ -167,6 +169,8 @@ pub spec fn are_made(
       table_rows(newer, name) == table_rows(older, name).map(row => dropped(row, at))
     :set_default(name, at, default) =>
       table_rows(newer, name) == table_rows(older, name).map(row => filled(row, at, default))
+    :convert_column(name, conversion) => table_rows(newer, name) == table_rows(older, name)
+      .map(row => worked_out(row, conversion.at, conversion.value, older.past))
     :split_rows(name, part, moves) => table_rows(newer, part)
         == table_rows(older, name).filter(row => passes(moves, row, older.past))
       and table_rows(newer, name)
@@ -201,6 +205,11 @@ pub spec fn dropped(row: [Value], at: Size) -> List<Value> {
 
 pub spec fn filled(row: [Value], at: Size, default: Value) -> List<Value> {
   if at < row.size and row[at] is :null { row.with_item_at(at, default) } else { row }
+}
+
+// The row, with this expression's value in one column.
+pub spec fn worked_out(row: [Value], at: Size, value: Expr, past: Past) -> List<Value> {
+  if at < row.size { row.with_item_at(at, meaning(value, row, past)) } else { row }
 }
 
 pub spec fn picked(row: [Value], wanted: [Int]) -> List<Value> { wanted.map(at => cell(row, at)) }

@@ -13,7 +13,7 @@ import ./proofs/viewing { has }
 import ./schemas { Schema, Table, positions }
 import ./step_meanings {
   ByKey, are_kept, by_name, dropped, filled, is_migration, marker, may_discard, picked,
-  position_named,
+  position_named, worked_out,
 }
 import ./values { Comparison, Value }
 
@@ -66,6 +66,9 @@ pub fn backward(step: Step, before: Schema, after: Schema) -> List<View> {
     :add_column(name, _, value) => [(name, with_added(before.known(name), value))]
     :drop_column(name, at) => [(name, without_column(before.known(name), at))]
     :set_default(name, at, default) => [(name, with_default(before.known(name), at, default))]
+    :convert_column(name, conversion) => [
+      (name, with_replaced(before.known(name), conversion.at, conversion.value)),
+    ]
     :split_rows(name, part, moves) => {
       (staying, leaving) = divided(before.known(name), moves)
       [(name, staying), (part, leaving)]
@@ -136,6 +139,19 @@ fn with_default(stored: Table, at: Size, default: Value) -> Plan {
   var plan = plans.whole(stored)
   plan.outputs[at] = :binary(:coalesce, :column(at), :constant(default))
   proof viewing.maps(plan, stored, (row, _) => filled(row, at, default))
+  plan
+}
+
+fn with_replaced(stored: Table, at: Size, value: Expr) -> Plan {
+  claim every db: Database {
+    if has(db, stored) {
+      shows(result, table_rows(db, stored.name).map(row => worked_out(row, at, value, db.past)), db)
+    }
+  }
+
+  var plan = plans.whole(stored)
+  plan.outputs[at] = value
+  proof viewing.maps(plan, stored, (row, past) => worked_out(row, at, value, past))
   plan
 }
 
@@ -326,6 +342,14 @@ pub fn forward(step: Step, before: Schema, after: Schema) -> List<View> {
       }
 
       [edited(after, name, outputs => outputs[at] = :unfilled(:column(at), default, loss))]
+    }
+    :convert_column(name, conversion) => {
+      loss = Loss {
+        step: step.number,
+        what: "the old values of {name}.{before.known(name).columns[conversion.at].name}",
+      }
+
+      [edited(after, name, outputs => outputs[conversion.at] = :lost(loss))]
     }
     :split_rows(name, part, moves) => [
       (name, undivided(after.known(name), after.known(part), proof_only(moves))),

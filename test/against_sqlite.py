@@ -139,7 +139,7 @@ def invent_step(tables):
     value = random.choice(VALUES[kind])
     marker = random.choice([fresh, None])
     marking = f" marking {marker}" if marker else ""
-    choice = random.choice([*range(18), 4, 4, 5, 5])
+    choice = random.choice([*range(19), 4, 4, 5, 5])
 
     def rename(db, old, new):
         db[name].key = [new if each == old else each for each in db[name].key]
@@ -241,6 +241,12 @@ def invent_step(tables):
         using = expression(table.types, kind, 2)
         return (f"add column {name}.{fresh} {kind} default {literal(value)} using {using}", False,
                 lambda db: put(db, fresh, kind, computed(db, using, kind)), lambda db: db[name].drop(fresh))
+    if choice == 18 and column not in table.key:
+        new_kind = random.choice(list(VALUES))
+        using = expression(table.types, new_kind, 2)
+        return (f"convert column {name}.{column} to {new_kind} using {using}", True,
+                lambda db: put(db, column, new_kind, computed(db, using, new_kind)),
+                lambda db: db[name].add(column, kind, lambda _: random.choice(VALUES[kind])))
     return invent_step(tables)
 
 
