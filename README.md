@@ -47,7 +47,7 @@ A history is a file of steps, each ending in `;`. Version N is the schema after 
 | `add column t.a int default 0` | Existing rows get the default | |
 | `add column t.c int [default 0] using a * b` | Works out each existing row's value | |
 | `set default t.a = 0` | Fills in the column's nulls | Which were null |
-| `convert column t.a to int [default 0] using a * 100` | Changes the column's type and values | The old values |
+| `convert column t.a to int [default 0] using a * 100 [back a / 100]` | Changes the column's type and values | The old values, unless `back` gives them all |
 | `drop column t.a`, `drop table t` | | Its values, or its rows |
 | `split rows of t into u where a < 5` | Moves those rows to a new table | |
 | `split columns (a, b) of t into u` | Moves them to a new table with the same key | |

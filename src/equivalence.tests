@@ -4,7 +4,7 @@ import system { FakeDisk }
 import ./execution
 import ./fixtures { database_of, load_into, migrate_to, run_plan, shown, stored_tables }
 import ./halves { Unpaired }
-import ./histories { Change, History }
+import ./histories { History, Step }
 import ./inventor { Inventor, site_name }
 import ./meanings { Database }
 import ./reports { Report }
@@ -23,7 +23,7 @@ fn plan_for(report: Report, history: History, max_repeats: Size = 16) -> Staged 
   site = sites.open("s")
   rewriter.rewrite(
     report,
-    history,
+    history.without_backs(site.manifest.missed_backs),
     site_name,
     site.version(),
     keys => execution.run_staged(keys, site),
@@ -61,9 +61,12 @@ fn load_each_table(edit made_up: Inventor, history: History, version: Size) {
   }
 }
 
-fn discards(change: Change) -> Bool {
-  match change {
-    :drop_table(_) | :drop_column(_, _) | :set_default(_, _, _) | :convert_column(_, _) => true
+// Whether a step that the site has applied discarded anything there.
+fn discards(step: Step) -> Bool {
+  match step.change {
+    :drop_table(_) | :drop_column(_, _) | :set_default(_, _, _) => true
+    :convert_column(_, conversion) =>
+      conversion.back is none or sites.open("s").manifest.missed_backs.has(step.number)
     :merge_rows(merge, _) | :merge_columns(merge) => not merge.is_marked
     else => false
   }
@@ -94,7 +97,7 @@ test "a site gives a report the same rows at every version, unless a later step 
       Log.line("at version {version}: {texts[at]}")
       match outcome(report, history) {
         :refused(step) =>
-          expect report.version < step <= version and discards(history.steps[step - 1].change)
+          expect report.version < step <= version and discards(history.steps[step - 1])
         :rows(rows) => expect first_outcomes[at] == :rows(rows)
         :unpaired(_, _) => panic("no rows were loaded after the report's version")
       }
@@ -119,13 +122,15 @@ test "running a plan gives the rows that claims say it has" (seed: u64) {
     report = reports.parse(text, history)
 
     // A load after a split or a merge by rows can leave an earlier split's halves unpaired.
-    if outcome(report, history) is :unpaired(step, _) {
-      expect version < step and history.steps[step - 1].change is :split_columns(_, _, _)
-      expect history.steps[step..].any(
-        later => later.change is :split_rows(_, _, _) | :merge_rows(_, _)
-      )
-      continue
-    }
+    answer = outcome(report, history)
+    expect answer is :rows(_)
+      or (answer is :unpaired(step, _)
+        and version < step
+        and history.steps[step - 1].change is :split_columns(_, _, _)
+        and history.steps[step..].any(
+          later => later.change is :split_rows(_, _, _) | :merge_rows(_, _)
+        ))
+    if answer is not :rows(_) { continue }
 
     plan = plan_for(report, history).plan
     rows = run_plan(plan, site)
@@ -149,6 +154,8 @@ test "a real migration does to the rows what claims say that it does" (seed: u64
     migrate_to("s", history, step.number)
     newer = stored_tables("s")
     claim step_meanings.crosses(history, step.number - 1, database_of(older), database_of(newer))
+    has_discarded = discards(step)
+    claim step_meanings.may_discard(step.change, database_of(older)) == has_discarded
     load_each_table(edit made_up, history, step.number)
   }
 }
@@ -182,13 +189,13 @@ test "sharing a table changes no rows" (seed: u64, may_discard: Bool) {
     for site in opened {
       staged = rewriter.rewrite(
         report,
-        history,
+        history.without_backs(site.manifest.missed_backs),
         site_name,
         site.version(),
         keys => execution.run_staged(keys, site),
         max_repeats: Size(made_up.below(2)),
       ) catch rewriter.Refusal(e) {
-        expect version < e.step <= site.version() and discards(history.steps[e.step - 1].change)
+        expect version < e.step <= site.version() and discards(history.steps[e.step - 1])
         continue
       }
 
@@ -218,11 +225,11 @@ fn as_seen_by(report: Report, history: History) -> Site? {
 
 // Whether a step may turn one outcome into another that isn't a refusal for what was discarded. Of
 // several keys that can't be paired, any may be named.
-fn follows(earlier: Outcome, later: Outcome, change: Change) -> Bool {
+fn follows(earlier: Outcome, later: Outcome, applied: Step) -> Bool {
   match earlier {
     :refused(_) => true
     :rows(_) => later == earlier
-    :unpaired(step, _) => if later is :unpaired(same, _) { same == step } else { discards(change) }
+    :unpaired(step, _) => if later is :unpaired(same, _) { same == step } else { discards(applied) }
   }
 }
 
@@ -248,9 +255,8 @@ test "rows that are loaded later look the same to every older report, and after 
     for at, report in asked {
       Log.line("on migrating to version {version}: {texts[at]}")
       match outcome(report, history) {
-        :refused(step) =>
-          expect start < step <= version and discards(history.steps[step - 1].change)
-        later => expect follows(earlier[at], later, history.steps[version - 1].change)
+        :refused(step) => expect start < step <= version and discards(history.steps[step - 1])
+        later => expect follows(earlier[at], later, history.steps[version - 1])
       }
     }
 
@@ -313,7 +319,7 @@ test "a migration doesn't change whether a split's halves can be paired" (seed: 
     earlier = outcome(report, history)
     migrate_to("s", history, step.number)
     later = outcome(report, history)
-    expect later is :refused(_) or follows(earlier, later, step.change)
+    expect later is :refused(_) or follows(earlier, later, step)
   }
 }
 

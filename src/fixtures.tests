@@ -11,7 +11,7 @@ import ./values { Row, Value }
 
 pub fn migrate_to(path: Path, history: History, version: Size) {
   var writer = sites.open_to_change(path)
-  migrations.migrate(edit writer, history, version)
+  migrations.migrate(edit writer, history, version, _ => {})
 }
 
 pub fn load_into(path: Path, history: History, name: Str, csv: Str) {

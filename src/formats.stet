@@ -15,6 +15,7 @@ pub data Manifest {
   steps: List<Text> = [],
   tables: Map<Text, List<Segment>> = Map(),
   next_file: Size = 0,
+  missed_backs: List<Size> = [],  // The steps whose `back` missed an old value here.
 }
 
 type Cells = ints(List<Int?>) | texts(List<Text?>) | bools(List<Bool?>)

@@ -25,8 +25,9 @@ pub type Change =
   | split_columns(name: Text, part: Text, moved: List<Size>)  // `part` has the key, and then these.
   | merge_columns(Merge)  // Rows are paired by key, and one with no partner is padded with nulls.
 
-// The column `at` gets this type, and its `value` from the row as it was.
-pub data Conversion { at: Size, kind: Type, value: Expr }
+// The column `at` gets this type, and its `value` from the row as it was. `back` works out the old
+// value from the row as it then is.
+pub data Conversion { at: Size, kind: Type, value: Expr, back: Expr? }
 
 // The marker of a row that was in both tables, when they're merged by columns.
 pub const in_both = "both"
@@ -68,6 +69,28 @@ pub fn History.check_applied(self, applied: [Text]) {
       fail mistake("its step {at + 1} ({sql}) isn't the history's ({step.sql})")
     }
   }
+}
+
+// The history as it went at a site where these steps' `back` missed, so that they have none.
+pub fn History.without_backs(self, missed: [Size]) -> History {
+  claim identical(result.schemas, @schemas) and result.steps.size == @steps.size
+  claim every at, step in @steps {
+    if missed.has(step.number) {
+      result.steps[at].change is not :convert_column(_, conversion) or conversion.back is none
+    } else {
+      result.steps[at] == step
+    }
+  }
+
+  steps = @steps.map(
+    step => if missed.has(step.number) and step.change is :convert_column(name, conversion) {
+      Step { ..step, change: :convert_column(name, Conversion { ..conversion, back: none }) }
+    } else {
+      step
+    }
+  )
+
+  History { steps, schemas: @schemas }
 }
 
 pub fn parse(text: Str) -> History {
@@ -177,7 +200,7 @@ fn set_default(edit input: Tokens, edit schema: Schema) -> Change {
   :set_default(changed.name, at, default)
 }
 
-// convert column T.C to TYPE [default VALUE] using EXPR
+// convert column T.C to TYPE [default VALUE] using EXPR [back EXPR]
 fn convert_column(edit input: Tokens, edit schema: Schema) -> Change {
   before = table_before_dot(edit input, schema)
   at = position_outside_key(before, input.name())
@@ -187,8 +210,14 @@ fn convert_column(edit input: Tokens, edit schema: Schema) -> Change {
   after.columns[at] = Column { ..before.columns[at], kind, default: parse_default(edit input) }
   input.need("using")
   value = parse_computed(edit input, "using", before, kind)
+  back = if input.eat("back") {
+    some(parse_computed(edit input, "back", after, before.columns[at].kind))
+  } else {
+    none
+  }
+
   schema.put(after)
-  :convert_column(before.name, Conversion { at, kind, value })
+  :convert_column(before.name, Conversion { at, kind, value, back })
 }
 
 // split rows of T into NAME where CONDITION

@@ -96,3 +96,15 @@ test "a converted column keeps its name and place, and has the step's default or
     == "step 2: a is int, but its default is text"
   expect after("convert column t.a to int;") == "step 2: line 2: expected `using`, but found ;"
 }
+
+test "`back` reads the row as it is after the step, and gives the old type" {
+  step = "convert column t.a to int using cast(a as int) back"
+  expect after("{step} cast(a + b as text);").starts_with("create table t (id int key, a int,")
+  expect after("{step} a;") == "step 2: `back` needs text, but is given int"
+  expect after("{step} c;") == "step 2: there is no column c"
+  expect after("add column t.c int using b back b;") == "line 2: expected `;`, but found back"
+}
+
+expect after(
+  "create table convert (back int); convert column convert.back to int using back back back;"
+).ends_with("create table convert (back int);\n")

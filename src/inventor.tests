@@ -2,7 +2,7 @@
 // steps often reuse a name, keys overlap and conditions matter.
 import random
 import ./histories { History }
-import ./schemas { Schema, Table }
+import ./schemas { Column, Schema, Table }
 import ./scopes { Named }
 import ./syntax
 import ./values { Type }
@@ -75,7 +75,7 @@ fn Inventor.steps(edit self, schema: Schema, may_discard: Bool) -> Text {
   split_rows =
     "split rows of {name} into {other} where {@expression(:bool, chosen.scope(name).columns, 1)}"
   split_columns = "split columns ({column.name}) of {name} into {other}"
-  match @below(if may_discard { 16 } else { 12 }) {
+  match @below(if may_discard { 19 } else { 14 }) {
     0 => "rename column {name}.{column.name} to {fresh}"
     1 => "rename table {name} to {other}"
     2 => "add column {name}.{fresh} {kind.name} default {@literal(kind)}"
@@ -87,9 +87,10 @@ fn Inventor.steps(edit self, schema: Schema, may_discard: Bool) -> Text {
     9 => "{split_rows}; merge rows of {other} into {name} {marking}"
     10 => "{split_columns}; merge columns of {other} into {name} {marking}"
     11 => "add column {name}.{fresh} {kind.name} default {@literal(kind)} using {@formula(kind, chosen)}"
-    12 => "set default {name}.{column.name} = {@literal(column.kind)}"
-    13 => "drop column {name}.{column.name}"
-    14 => "convert column {name}.{column.name} to {kind.name} using {@formula(kind, chosen)}"
+    12 | 13 => "convert column {name}.{column.name} to {@exact_conversion(column, chosen)}"
+    14 => "set default {name}.{column.name} = {@literal(column.kind)}"
+    15 => "drop column {name}.{column.name}"
+    16 | 17 => "convert column {name}.{column.name} to {@doubtful_conversion(column, chosen)}"
     else => if @below(3) == 0 {
       "drop table {name}"
     } else {
@@ -102,6 +103,37 @@ fn Inventor.steps(edit self, schema: Schema, may_discard: Bool) -> Text {
 fn Inventor.formula(edit self, kind: Type, source: Table) -> Text {
   formula = @expression(kind, source.scope(source.name).columns, 2)
   if kind is :int and @below(4) == 0 { "{formula} * {Int.max_value()}" } else { formula }
+}
+
+// What follows `to`, in a conversion whose `back` never misses. It may read the other columns too.
+fn Inventor.exact_conversion(edit self, column: Column, owner: Table) -> Text {
+  others = owner.scope(owner.name).columns.filter(other => other.name != column.name)
+  (a, b) = (@literal(column.kind), @literal(column.kind))
+  swapped = "case when # = {a} and {b} is not null then {b} when # = {b} and {a} is not null then {a} else # end"
+  sometimes = "case when {@condition(others, 0)} then {swapped} else # end"
+  text: Text = match (column.kind, @below(3)) {
+    (:int, 0) => "text default '1' using cast(# as text) back cast(# as int)"
+    (:bool, 0) => "int using case when # then 1 when not # then 0 end back # > 0"
+    (_, 1) => "{column.kind.name} using {swapped} back {swapped}"
+    else => "{column.kind.name} default {a} using {sometimes} back {sometimes}"
+  }
+
+  text.replace("#", column.name)
+}
+
+// The same, with no `back` or one that may miss.
+fn Inventor.doubtful_conversion(edit self, column: Column, owner: Table) -> Text {
+  kind = @pick(Type.all)
+  using = "{kind.name} using {@formula(kind, owner)}"
+  other = @expression(:int, owner.scope(owner.name).columns, 0)
+  text: Text = match (column.kind, @below(3)) {
+    (:int, 0) => "int using # * {other} back # / {other}"
+    (:text, 0) => "int using cast(# as int) back cast(# as text)"
+    (_, 1) => "{using} back {@formula(column.kind, owner)}"
+    else => using
+  }
+
+  text.replace("#", column.name)
 }
 
 // A history that cuts up one table and puts its pieces together, in any order. If there's a

@@ -113,7 +113,12 @@ fn migrate(history: History, folders: [cli.File], version: Int?) -> u8 {
   target = history.version(version)
   for_each_site(folders, folder => {
     var writer = sites.open_to_change(folder.path())
-    migrations.migrate(edit writer, history, target)
+    migrations.migrate(
+      edit writer,
+      history,
+      target,
+      miss => complain("{site_name(folder)}: {miss}"),
+    )
   })
 }
 
@@ -197,7 +202,8 @@ fn rows_from(folder: cli.File, report: Report, history: History) -> List<Row> {
 
 fn plan_for(site: Site, name: Str, report: Report, history: History) -> Staged {
   history.check_applied(site.manifest.steps)
-  rewriter.rewrite(report, history, name, site.version(), plan => execution.run_staged(plan, site))
+  applied = history.without_backs(site.manifest.missed_backs)
+  rewriter.rewrite(report, applied, name, site.version(), plan => execution.run_staged(plan, site))
 }
 
 fn explain(history: History, report_file: cli.FileOrDash, folders: [cli.File]) -> u8 {

@@ -268,7 +268,97 @@ test "a default that a report can't tell from null doesn't refuse it after a lon
   })
 }
 
-// It has every kind of step that changes files, from step 2 on.
+const prices = """
+  create table orders (id int key, zip text, price int, qty int);
+  convert column orders.price to int using price * 100 back price / 100;
+  add column orders.total int using price * qty;
+  convert column orders.zip to int using cast(zip as int) back cast(zip as text);
+  """
+
+const zip_step =
+  "step 4 (convert column orders.zip to int using cast (zip as int) back cast (zip as text))"
+
+const zip_miss =
+  "strata: south: {zip_step} discarded the old values, since `back` doesn't give '02134' back\n"
+
+const zip_refusal = "south can't answer: {zip_step} discarded the old values of orders.zip"
+
+// Both sites are at version 1. Only north's zips are numbers as a report would print them.
+fn with_prices(scene: fn()) {
+  files = [("h", prices.bytes), ("zips", "at version 1 select id, zip from orders".bytes)]
+  scenarios.run(main, autostart: false, files: files, () => {
+    succeed("init north south")
+    succeed("migrate h north south --to 1")
+    succeed("load h north orders -", "id,zip,price,qty\n1,90210,5,2\n2,,7,\n")
+    succeed(
+      "load h south orders -",
+      "id,zip,price,qty\n1,02134,3,4\n2,n/a,10,1\n3,10001,90000000000000000,2\n",
+    )
+    scene()
+  })
+}
+
+test "computed and converted columns are the same before and after migrating" with scenarios {
+  with_prices(() => {
+    report = "select site(), id, zip, price, total from orders"
+    answer = printed(
+      "site,id,zip,price,total\nnorth,1,90210,500,1000\nnorth,2,,700,\nsouth,1,2134,300,1200\n"
+        + "south,2,,1000,1000\nsouth,3,10001,9000000000000000000,\n"
+    )
+    expect ask(report, "north south") == answer
+    expect run_command("migrate h north south") == CommandResult { stderr: zip_miss }
+    expect ask(report, "north south") == answer
+    expect run_command("schema h")
+      == printed("create table orders (id int key, zip int, price int, qty int, total int);\n")
+  })
+}
+
+test "an older report goes through `back`, except at a site where it missed" with scenarios {
+  with_prices(() => {
+    expect run_command("migrate h north south").exit_code == 0
+    expect ask("at version 1 select site(), id, price from orders where price >= 5", "north south")
+      == printed("site,id,price\nnorth,1,5\nnorth,2,7\nsouth,2,10\nsouth,3,90000000000000000\n")
+    expect ask(
+      "at version 3 select site(), id, 'zip ' || zip as zip, total from orders",
+      "north south",
+    ) == partial("site,id,zip,total\nnorth,1,zip 90210,1000\nnorth,2,,\n", zip_refusal)
+    expect run_command("explain h zips south north") == partial(
+      "north, at version 4:\nselect orders.id, computed(cast(orders.zip as text)) from orders\n",
+      zip_refusal,
+    )
+  })
+}
+
+test "no later load changes whether `back` is used" with scenarios {
+  with_prices(() => {
+    expect run_command("migrate h north south").exit_code == 0
+    for site in ["north", "south"] {
+      succeed("load h {site} orders - --replace", "id,zip,price\n9,7,150\n")
+    }
+
+    succeed("migrate h north south")
+    expect ask("at version 1 select price from orders", "north south") == printed("price\n1\n1\n")
+    expect run_command("query h zips north south") == partial("id,zip\n9,7\n", zip_refusal)
+  })
+}
+
+test "whatever fails during a conversion, an older report has the old values or is refused"
+    with scenarios {
+  set_time_limit(120s)
+  (site, version) = each(("south", 1), ("south", 2), ("south", 3), ("north", 3))
+  with_prices(() => {
+    succeed("migrate h {site} --to {version}")
+    write_file("old", "at version 1 select * from orders")
+    write_file("new", "select * from orders")
+    check_all_or_nothing("migrate h {site} --to {version + 1}", reads: [
+      "status h {site}",
+      "query h old {site}",
+      "query h new {site}",
+    ])
+  })
+}
+
+// It has every other kind of step that changes files, from step 2 on.
 const reshaping = """
   create table t (id int key, a text, b int);
   add column t.c int default 7;

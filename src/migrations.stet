@@ -1,15 +1,25 @@
 // Really migrates a site, by changing its files. This shares no logic with the rewriter, so the
 // tests can hold each of them to the other.
-import ./expressions { Expr }
+import ./expressions { Expr, Past }
 import ./formats { Segment }
 import ./histories { Change, Conversion, History, Merge }
 import ./schemas { Schema, Table }
 import ./sites { Writer }
+import ./step_meanings { comes_back }
 import ./tokens { mistake }
 import ./values { Row, Type, Value }
 
+// An old value that a conversion's `back` didn't give.
+pub data Miss { title: Text, old_value: Value }
+
+pub Miss is Shown {
+  fn text(self) -> Text {
+    "{@title} discarded the old values, since `back` doesn't give {@old_value.literal()} back"
+  }
+}
+
 // Commits each step by itself, so a run that's killed keeps the steps that it finished.
-pub fn migrate(edit writer: Writer, history: History, target: Size) {
+pub fn migrate(edit writer: Writer, history: History, target: Size, warn: fn(Miss)) {
   history.check_applied(writer.site.manifest.steps)
   start = writer.site.version()
   if start > target {
@@ -17,13 +27,15 @@ pub fn migrate(edit writer: Writer, history: History, target: Size) {
   }
 
   for step in history.steps[start..target] {
-    apply(edit writer, step.change, history.schema(step.number - 1))
-    writer.record_step(step.sql)
+    missed = apply(edit writer, step.change, history.schema(step.number - 1))
+    writer.record_step(step.sql, missed is not none)
     writer.commit()
+    if missed is some(old_value) { warn(Miss { title: step.title(), old_value }) }
   }
 }
 
-fn apply(edit writer: Writer, change: Change, before: Schema) {
+// Returns the first old value that the step's `back` missed, if any.
+fn apply(edit writer: Writer, change: Change, before: Schema) -> Value? {
   match change {
     :create_table(name) => writer.put_table(name, [])
     :drop_table(name) => _ = writer.take_table(name)
@@ -39,7 +51,7 @@ fn apply(edit writer: Writer, change: Change, before: Schema) {
       writer.put_table(name, segments)
     }
     :set_default(name, at, default) => fill_nulls(edit writer, before.known(name), at, default)
-    :convert_column(name, conversion) => convert_column(edit writer, name, conversion)
+    :convert_column(name, conversion) => return convert_column(edit writer, name, conversion)
     :split_rows(name, part, moves) => split_rows(edit writer, before.known(name), part, moves)
     :merge_rows(merge, sources) => merge_rows(edit writer, merge, sources)
     :split_columns(name, part, moved) => split_columns(edit writer, before.known(name), part, moved)
@@ -50,6 +62,8 @@ fn apply(edit writer: Writer, change: Change, before: Schema) {
       merge.is_marked,
     )
   }
+
+  none
 }
 
 fn add_column(edit writer: Writer, name: Str, kind: Type, value: Expr) {
@@ -75,14 +89,40 @@ fn fill_nulls(edit writer: Writer, changed: Table, at: Size, default: Value) {
   writer.put_table(changed.name, segments)
 }
 
-fn convert_column(edit writer: Writer, name: Str, conversion: Conversion) {
-  var segments = writer.take_table(name)
+fn convert_column(edit writer: Writer, name: Str, conversion: Conversion) -> Value? {
+  var segments = writer.take_table(name), missed: Value? = none
   for edit segment in segments {
-    cells = writer.site.read_rows(segment).map(row => conversion.value.evaluate(row))
+    rows = writer.site.read_rows(segment)
+    cells = rows.map(row => conversion.value.evaluate(row))
     segment.files[conversion.at] = writer.write_column(conversion.kind, cells)
+    if missed is none and conversion.back is some(back) {
+      missed = first_missed(rows, conversion, back)
+    }
   }
 
   writer.put_table(name, segments)
+  missed
+}
+
+// Tries `back` on each of these rows, as the conversion will leave it.
+fn first_missed(rows: [Row], conversion: Conversion, back: Expr) -> Value? {
+  claim every past: Past {
+    match result {
+      none => every row in rows { comes_back(row, conversion, back, past) }
+      some(old_value) => any row in rows {
+        expressions.cell(row, conversion.at) == old_value
+          and not comes_back(row, conversion, back, past)
+      }
+    }
+  }
+
+  for row in rows {
+    var converted = copy row
+    converted[conversion.at] = conversion.value.evaluate(row)
+    if back.evaluate(converted) != row[conversion.at] { return row[conversion.at] }
+  }
+
+  none
 }
 
 fn split_rows(edit writer: Writer, whole: Table, part: Str, moves: Expr) {

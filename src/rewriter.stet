@@ -27,6 +27,7 @@ pub Refusal is Shown {
 // shared. Sharing hides the table's rows from the simplifier, so it's left until it's needed.
 const usual_max_repeats = 16
 
+// `history` is as it went at the site, with no `back` that missed there.
 // `run` gives a plan's rows at the site. It's only used to check keys, which few reports need.
 pub fn rewrite<E>(
   report: Report,
@@ -48,9 +49,10 @@ pub fn rewrite<E>(
   }
 
   // A newer site's give the rows that it gave before migrating, where the steps discard nothing.
-  claim if succeeds and discards_nothing(history, report.version, site_version) {
+  claim if succeeds {
     every versions: List<Database> {
-      if is_timeline(versions, history, report.version, site_version) {
+      if is_timeline(versions, history, report.version, site_version)
+          and discards_nothing(versions, history, report.version, site_version) {
         result.stands_for(versions[site_version], report.plan(site_name), versions[report.version])
       }
     }
@@ -162,9 +164,10 @@ fn carried_forward<E>(
   max_reads: Int,
   run: fn(Staged) -> List<Row> fails E | Unpaired,
 ) -> Staged {
-  claim if succeeds and discards_nothing(history, from, to) {
+  claim if succeeds {
     every versions: List<Database> {
-      if is_timeline(versions, history, from, to) {
+      if discards_nothing(versions, history, from, to)
+          and is_timeline(versions, history, from, to) {
         result.stands_for(versions[to], written, versions[from])
       }
     }
@@ -173,7 +176,8 @@ fn carried_forward<E>(
   var staged = Staged { plan: simplify_at(written, from, history, to, run) }
   for number in from..to {
     invariant every versions: List<Database> {
-      if discards_nothing(history, from, to) and is_timeline(versions, history, from, to) {
+      if discards_nothing(versions, history, from, to)
+          and is_timeline(versions, history, from, to) {
         staged.stands_for(versions[number], written, versions[from])
       }
     }
@@ -189,7 +193,8 @@ fn carried_forward<E>(
 
     proof staging.on_same_tables(staged, crossed)
     prove every versions: List<Database> {
-      if discards_nothing(history, from, to) and is_timeline(versions, history, from, to) {
+      if discards_nothing(versions, history, from, to)
+          and is_timeline(versions, history, from, to) {
         staged.stands_for(versions[number + 1], written, versions[from])
       }
     }
@@ -239,7 +244,8 @@ fn views_before(version: Size, history: History) -> List<View> {
 // The views that carry these plans from this version to the one after it.
 fn views_after(version: Size, history: History, staged: Staged) -> List<View> {
   claim every older: Database, newer: Database {
-    if crosses(history, version, older, newer) and not may_discard(history.steps[version].change) {
+    if crosses(history, version, older, newer)
+        and not may_discard(history.steps[version].change, older) {
       are_views(result, older, newer)
     }
   }

@@ -55,6 +55,15 @@ test "a conversion with no `back` refuses just the older reports that need the c
     == "step 2 (convert column t.b to text using cast (b as text)) discarded the old values of t.b"
 }
 
+test "an older report sees a converted column through `back`, and needs what that reads" {
+  step = "convert column t.a to int using cast(a as int) + b back cast(a - b as text);"
+  expect forward(step, "select a from t") == "select computed(cast(t.a - t.b as text)) from t"
+  expect forward(step + "drop column t.b;", "select a from t").starts_with("step 3")
+  expect forward(step + "set default t.b = 0;", "select a from t").starts_with("step 3")
+  expect forward(step + "convert column t.a to int using a;", "select a from t")
+    .starts_with("step 3")
+}
+
 test "a dropped column refuses just the reports that need it" {
   steps = "drop column t.a; add column t.a text; drop column t.b;"
   refusal = "step 2 (drop column t.a) discarded the values of t.a"

@@ -156,7 +156,10 @@ pub fn Writer.take_table(edit self, name: Str) -> List<Segment> {
     else panic("a site has the tables of its version's schema")
 }
 
-pub fn Writer.record_step(edit self, sql: Str) { @site.manifest.steps.push(sql) }
+pub fn Writer.record_step(edit self, sql: Str, has_back_missed: Bool) {
+  @site.manifest.steps.push(sql)
+  if has_back_missed { @site.manifest.missed_backs.push(@site.version()) }
+}
 
 pub fn Writer.commit(self) {
   // Until the new manifest is saved, the old one's files are the site's data.

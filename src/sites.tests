@@ -1,3 +1,4 @@
+import codec
 import system { FakeDisk }
 
 with Fs, Disk, FileInfo, FileControl = FakeDisk.new()
@@ -48,6 +49,16 @@ test "a commit that's been saved doesn't fail for a file that can't be removed" 
   // The next writer reports it, before it has changed anything.
   _ = take writer
   expect open_to_change("s") fails io.Error { reason: :not_empty, .. }
+}
+
+test "a site that was saved before there were conversions still opens" {
+  create("s")
+  saved = "33cfe2fb834d2f0333019d624174a1025352777e01a202766b87ab001b795c7e73011b66cbe4b40261582263"
+    + "7265617465207461626c6520742028696420696e74206b65792c206120696e7429"
+  io.save("s/manifest", codec.from_hex(saved) else panic("it's hex"))
+  site = open("s")
+  expect site.manifest.steps == ["create table t (id int key, a int)"]
+  expect site.segments("t")[0].row_count == 1 and site.manifest.missed_backs.is_empty()
 }
 
 test "damage is noticed" {

@@ -1,6 +1,6 @@
 // What each step does to a database's rows. Claims use this, and only tests run it.
 import ./expressions { Expr, Past, cell, meaning, passes }
-import ./histories { Change, History, Merge }
+import ./histories { Change, Conversion, History, Merge }
 import ./meanings { Database, is_key, null_row, table_rows }
 import ./schemas { Column, Schema, positions }
 import ./values { Comparison, Row, Value }
@@ -45,15 +45,26 @@ pub spec fn is_migration(
     and are_made(change, before, after, older, newer)
 }
 
-pub spec fn discards_nothing(history: History, first: Int, last: Int) -> Bool {
+pub spec fn discards_nothing(
+  versions: [Database],
+  history: History,
+  first: Int,
+  last: Int,
+) -> Bool {
   every version, step in history.steps {
-    version < first or version >= last or not may_discard(step.change)
+    version < first
+      or version >= last
+      or (versions.get(version) is some(older) and not may_discard(step.change, older))
   }
 }
 
-pub spec fn may_discard(change: Change) -> Bool {
+pub spec fn may_discard(change: Change, older: Database) -> Bool {
   match change {
-    :drop_table(_) | :drop_column(_, _) | :set_default(_, _, _) | :convert_column(_, _) => true
+    :drop_table(_) | :drop_column(_, _) | :set_default(_, _, _) => true
+    :convert_column(name, conversion) => {
+      back = conversion.back else return true
+      any row in table_rows(older, name) { not comes_back(row, conversion, back, older.past) }
+    }
     :merge_rows(merge, _) | :merge_columns(merge) => not merge.is_marked
     :create_table(_)
       | :rename_table(_, _)
@@ -62,6 +73,12 @@ pub spec fn may_discard(change: Change) -> Bool {
       | :split_rows(_, _, _)
       | :split_columns(_, _, _) => false
   }
+}
+
+// Whether `back` gives this row's old value, once the row has been converted.
+pub spec fn comes_back(row: [Value], conversion: Conversion, back: Expr, past: Past) -> Bool {
+  meaning(back, worked_out(row, conversion.at, conversion.value, past), past)
+    == cell(row, conversion.at)
 }
 
 // What the proofs need from the checks that are made as a history is read, and as rows are loaded.

@@ -313,9 +313,10 @@ fn paired(merge: Merge, own: Table, part: Table, take purpose: Purpose) -> Plan 
 
 // The tables as they were before the step, in terms of the ones after it.
 pub fn forward(step: Step, before: Schema, after: Schema) -> List<View> {
-  claim if not may_discard(step.change) {
-    every older: Database, newer: Database {
-      if is_migration(step.change, before, after, older, newer) { are_views(result, older, newer) }
+  claim every older: Database, newer: Database {
+    if is_migration(step.change, before, after, older, newer)
+        and not may_discard(step.change, older) {
+      are_views(result, older, newer)
     }
   }
 
@@ -344,6 +345,10 @@ pub fn forward(step: Step, before: Schema, after: Schema) -> List<View> {
       [edited(after, name, outputs => outputs[at] = :unfilled(:column(at), default, loss))]
     }
     :convert_column(name, conversion) => {
+      if conversion.back is some(back) {
+        return [(name, with_replaced(after.known(name), conversion.at, back))]
+      }
+
       loss = Loss {
         step: step.number,
         what: "the old values of {name}.{before.known(name).columns[conversion.at].name}",

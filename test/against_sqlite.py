@@ -49,6 +49,14 @@ class Table:
         return [row.pop(column) for row in self.rows]
 
 
+class Database(dict):
+    """A site's tables by name. `missed` has the old values that each step's `back` didn't give there."""
+
+    def __init__(self, tables):
+        super().__init__(tables)
+        self.missed = {}
+
+
 def literal(value):
     return "null" if value is None else repr(value).lower()
 
@@ -129,8 +137,26 @@ def key_types(table):
     return [table.types[column] for column in table.key]
 
 
-def invent_step(tables):
-    """Returns a step's text, whether it discards anything, and how to do and undo it."""
+def invent_conversion(types, column):
+    """Returns the new type, `using` and any `back`, which may or may not give the old values."""
+    kind, new_kind = types[column], random.choice(list(VALUES))
+    other = expression({each: types[each] for each in types if each != column}, kind, 0)
+    using = expression(types, new_kind, 2)
+    usual = {
+        "int": [("int", f"{column} * 2", f"{column} / 2"), ("int", f"{column} / 2", f"{column} * 2"),
+                ("int", f"{column} + coalesce({other}, 1)", f"{column} - coalesce({other}, 1)"),
+                ("text", f"cast({column} as text)", f"cast({column} as int)")],
+        "text": [("int", f"cast({column} as int)", f"cast({column} as text)"),
+                 ("text", f"coalesce({column}, 'x')", f"case when {column} <> 'x' then {column} end"),
+                 ("text", f"case when {column} <> 'y' then {column} end", f"coalesce({column}, 'y')")],
+        "bool": [("bool", f"not {column}", f"not {column}"), ("bool", f"{column} <> {other}", f"{column} <> {other}")],
+    }
+    return random.choice([(new_kind, using, None), (new_kind, using, expression({**types, column: new_kind}, kind, 1)),
+                          *random.choices(usual[kind], k=4)])
+
+
+def invent_step(tables, number):
+    """Returns a step's text, whether it discards anything at every site, and how to do and undo it."""
     name, other = random.choice(list(tables)), random.choice([*tables, list(tables)[-1]])
     table, part = copy.deepcopy(tables[name]), copy.deepcopy(tables[other])
     fresh, new_table = f"c{next(numbers)}", f"t{next(numbers)}"
@@ -139,7 +165,7 @@ def invent_step(tables):
     value = random.choice(VALUES[kind])
     marker = random.choice([fresh, None])
     marking = f" marking {marker}" if marker else ""
-    choice = random.choice([*range(19), 4, 4, 5, 5])
+    choice = random.choice([*range(22), 4, 4, 5, 5])
 
     def rename(db, old, new):
         db[name].key = [new if each == old else each for each in db[name].key]
@@ -157,6 +183,15 @@ def invent_step(tables):
     def put(db, target, kind, cells):
         cells = iter(cells)
         db[name].add(target, kind, lambda _: next(cells))
+
+    def convert(db):
+        old = [row[column] for row in db[name].rows]
+        put(db, column, new_kind, computed(db, using, new_kind))
+        db.missed[number] = [cell for cell, given in zip(old, computed(db, back, kind) if back else old) if cell != given]
+
+    def unconvert(db):
+        invented = random.choices(VALUES[kind], k=len(db[name].rows))
+        put(db, column, kind, computed(db, back, kind) if back and not db.missed[number] else invented)
 
     def split_rows(db):
         found = sqlite_with(db).execute(f"select {moves} from {name} order by rowid")
@@ -195,8 +230,8 @@ def invent_step(tables):
         merged = db[name]
         if not merged.merge:
             merged.merge = next(numbers)
-            for number, row in enumerate(merged.rows):
-                row["#"] = number
+            for at, row in enumerate(merged.rows):
+                row["#"] = at
         for label, side, present in [(name, table, in_own), (other, part, in_part)]:
             rows = [{**row, **dict(zip(side.key, table.key_of(row)))} for row in itertools.compress(merged.rows, present)]
             db[label] = Table(side.types, side.key, rows, merged.merge).only(side.types)
@@ -241,13 +276,11 @@ def invent_step(tables):
         using = expression(table.types, kind, 2)
         return (f"add column {name}.{fresh} {kind} default {literal(value)} using {using}", False,
                 lambda db: put(db, fresh, kind, computed(db, using, kind)), lambda db: db[name].drop(fresh))
-    if choice == 18 and column not in table.key:
-        new_kind = random.choice(list(VALUES))
-        using = expression(table.types, new_kind, 2)
-        return (f"convert column {name}.{column} to {new_kind} using {using}", True,
-                lambda db: put(db, column, new_kind, computed(db, using, new_kind)),
-                lambda db: db[name].add(column, kind, lambda _: random.choice(VALUES[kind])))
-    return invent_step(tables)
+    if choice in range(18, 22) and column not in table.key:
+        new_kind, using, back = invent_conversion(table.types, column)
+        return (f"convert column {name}.{column} to {new_kind} using {using}{f' back {back}' if back else ''}",
+                not back, convert, unconvert)
+    return invent_step(tables, number)
 
 
 def expression(types, kind, depth):
@@ -339,12 +372,12 @@ def check(seed, counts):
     random.seed(seed)
     key = random.choice(KEYS)
     created = {"t1": invent_table("t1", key), "t2": invent_table("t2", random.choice([key, key, random.choice(KEYS)]))}
-    schemas = {2: {name: table for name, (table, _) in created.items()}}
+    schemas = {2: Database({name: table for name, (table, _) in created.items()})}
     texts = [text for _, text in created.values()]
     discards, up, down, latest = {}, {}, {}, random.randint(4, 11)
     for version in range(3, latest + 1):
         schemas[version] = copy.deepcopy(schemas[version - 1])
-        text, discards[version], up[version], down[version] = invent_step(schemas[version])
+        text, discards[version], up[version], down[version] = invent_step(schemas[version], version)
         up[version](schemas[version])
         texts.append(text)
     with open("history", "w") as file:
@@ -359,9 +392,13 @@ def check(seed, counts):
         db, last = copy.deepcopy(schemas[2]), random.randint(2, latest)
         succeed("init", site)
         for version in range(2, last + 1):
-            succeed("migrate", "history", site, "--to", str(version))
+            result = run("migrate", "history", site, "--to", str(version))
             if version > 2:
                 up[version](db)
+            missed = [*map(literal, db.missed.get(version, []))]
+            warning = rf"strata: {site}: step {version} .* give ({'|'.join(missed)}) back\n" if missed else ""
+            assert result.returncode == 0 and re.fullmatch(warning, result.stderr), (seed, texts, missed, result)
+            counts["missed"] += bool(missed)
             for name in db if version == 2 else random.sample(list(db), min(2, len(db))):
                 load(site, name, db[name], 6 if version == 2 else 2, markers)
         sites[site] = (last, db)
@@ -380,8 +417,9 @@ def check(seed, counts):
         combined = Table({"k": None, "n": None, "site": None}, [])
         for site, (last, db) in copy.deepcopy(sites).items():
             counts["refused" if site in refused else "newer" if last > version else "not newer"] += 1
+            lossy = [step for step in range(version + 1, last + 1) if discards[step] or db.missed.get(step)]
             if site in refused:
-                assert version < int(refused[site]) <= last and discards[int(refused[site])], context
+                assert int(refused[site]) in lossy, context
                 continue
             for step in range(last + 1, version + 1):
                 up[step](db)
@@ -391,7 +429,7 @@ def check(seed, counts):
                     if own in descendants(named, texts[version:step - 1]):
                         unclear += [(step, key) for key in unclear_keys(db[own], db[part])]
                 down[step](db)
-            is_invented = any(discards[step] for step in range(version + 1, last + 1))
+            is_invented = bool(lossy)
             if site in unpaired:
                 assert unpaired[site] in unclear, (*context, unclear)
                 assert unpaired[site][0] == min(unclear)[0] or is_invented, (*context, unclear)
@@ -421,7 +459,7 @@ def check(seed, counts):
             assert alone.returncode == (3 if site in refused or site in unpaired else 0), (*context, alone)
 
 
-counts = {"not newer": 0, "newer": 0, "refused": 0, "unpaired": 0, "repeated key": 0, "null key": 0}
+counts = {"not newer": 0, "newer": 0, "refused": 0, "unpaired": 0, "missed": 0, "repeated key": 0, "null key": 0}
 for seed in range(*map(int, sys.argv[1:] or [100])):
     check(seed, counts)
 print(counts)
