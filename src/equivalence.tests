@@ -460,6 +460,54 @@ test "rounds of splits and merges that don't cancel out stay quick, in both dire
   }
 }
 
+// It adds 1 to `a`, and reads it three times each way.
+const raise_t = "convert column t.a to int using a + a - a + 1 back a + a - a - 1;"
+const raise_u = raise_t.replace("t.a", "u.a")
+
+// Each history has `first` for every number, and then `second` for every number.
+table Converting  | first: Text                             | second: Text {
+  alone           | ""                                      | raise_t
+  between_rows    | ""                                      | "split rows of t into u where a % 2 = 0; {raise_t} {raise_u} merge rows of u into t;"
+  between_columns | ""                                      | "split columns (a) of t into u; {raise_u} merge columns of u into t marking m#;"
+  new_rows        | "create table u# (id int key, a int);"  | "{raise_t} merge rows of u# into t;"
+  new_columns     | "create table u# (id int key, b# int);" | "{raise_t} merge columns of u# into t marking m#;"
+  parts           | "add column t.b# int; split columns (b#) of t into u#;" | "{raise_t} merge columns of u# into t marking m#;"
+}
+
+// An expression that tripled in each round would have billions of terms.
+test "however often a column is converted, a plan only grows with the history's length" {
+  set_time_limit(120s)
+  (shape, is_reversed) = (each(Converting.all), each(false, true))
+  if is_reversed and shape.first.is_empty() { return }
+
+  var text = "create table t (id int key, a int);"
+  for number in 0..20 {
+    text += shape.first.replace("#", "{if is_reversed { 19 - number } else { number }}")
+  }
+
+  for number in 0..20 { text += shape.second.replace("#", "{number}") }
+  history = histories.parse(text)
+  sites.create("s")
+  migrate_to("s", history, 1)
+  load_into("s", history, "t", "id,a\n1,2\n2,\n3,7\n")
+
+  for (version, site_version, rows) in [
+    (history.latest(), 1, "1,22 2,null 3,27"),
+    (1, history.latest(), "1,2 2,null 3,7"),
+  ] {
+    migrate_to("s", history, site_version)
+    report = reports.parse("at version {version} select id, a from t", history)
+    if shape is :new_rows and version == 1 {
+      expect outcome(report, history) == :refused(23)
+      continue
+    }
+
+    staged = plan_for(report, history)
+    expect staged.explain(history.schema(site_version)).size <= 100 * text.size
+    expect shown(execution.run_staged(staged, sites.open("s"))) == rows
+  }
+}
+
 test "a history that archives and restores rows every month doesn't hang a report" {
   month = "split rows of t into u where a = #; merge rows of u into archive;"
     + "split rows of archive into u where id = #; merge rows of u into t;"

@@ -158,6 +158,18 @@ pub fn Expr.size(self) -> Int {
   }
 }
 
+// Whether any part of it is a step's `using` or `back`.
+pub fn Expr.is_computed(self) -> Bool {
+  match self {
+    :constant(_) | :column(_) | :lost(_) => false
+    :unary(:computed, _) => true
+    :unary(_, operand) | :unfilled(operand, _, _) => operand.is_computed()
+    :binary(_, left, right) => left.is_computed() or right.is_computed()
+    :choice(condition, if_true, otherwise) =>
+      condition.is_computed() or if_true.is_computed() or otherwise.is_computed()
+  }
+}
+
 // The columns that any of these expressions reads.
 pub fn columns_in(exprs: [Expr]) -> List<Size> {
   claim every at: Size {

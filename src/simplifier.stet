@@ -16,6 +16,24 @@ fn max_moved_size(branch_count: Size) -> Int {
   if branch_count > 1 { 60 } else { 400 }
 }
 
+// Doing without a join or a union also folds one expression into another, whatever their sizes, and
+// there may be a conversion between each two that are nested. So that stops once one is this large.
+// It leaves room for an expression that was small enough to move, and has then read a join's key.
+const max_computed_size = 1200
+
+fn is_bulky(expr: Expr) -> Bool { expr.size() > max_computed_size and expr.is_computed() }
+
+// Whether an expression may be given these `inputs` in place of its columns.
+fn can_fold(expr: Expr, inputs: [Expr]) -> Bool {
+  expr is :column(_)
+    or not (is_bulky(expr) or expressions.columns_in([expr]).any(at => is_bulky(inputs[at])))
+}
+
+fn can_move(expr: Expr, branches: [Plan]) -> Bool {
+  expr.size() <= max_moved_size(branches.size)
+    and branches.all(branch => can_fold(expr, branch.outputs))
+}
+
 // It relies on each table's key to be unique and never null, unless the table is `doubted`.
 pub fn simplify(plan: Plan, doubted: [Text] = []) -> Plan {
   claim stands_for(result, plan.source, plan.conditions, plan.outputs, doubted)
@@ -36,6 +54,10 @@ pub fn simplify(plan: Plan, doubted: [Text] = []) -> Plan {
 fn select(input: Plan, conditions: [Expr], outputs: [Expr], doubted: [Text]) -> Plan {
   claim stands_for(result, :union([input]), conditions, outputs, doubted) and is_flat(result)
 
+  if not (conditions + outputs).all(expr => can_fold(expr, input.outputs)) {
+    return simplify_union([input], conditions, outputs, doubted)
+  }
+
   folded = Plan {
     source: input.source,
     conditions: input.conditions + all_inlined(conditions, input.outputs),
@@ -49,13 +71,13 @@ fn select(input: Plan, conditions: [Expr], outputs: [Expr], doubted: [Text]) -> 
 fn simplify_union(branches: [Plan], conditions: [Expr], outputs: [Expr], doubted: [Text]) -> Plan {
   claim stands_for(result, :union(branches), conditions, outputs, doubted) and is_flat(result)
 
-  limit = max_moved_size(branches.size)
   var moving = List<Expr>(), staying = List<Expr>()
   for condition in conditions {
-    if condition.size() <= limit { moving.push(condition) } else { staying.push(condition) }
+    if can_move(condition, branches) { moving.push(condition) } else { staying.push(condition) }
   }
 
-  if branches.is_empty() or (staying.is_empty() and outputs.all(output => output.size() <= limit)) {
+  if branches.is_empty()
+      or (staying.is_empty() and outputs.all(output => can_move(output, branches))) {
     proof if staying.is_empty() {
       selecting.alike(:union(branches), conditions, outputs, moving, outputs)
     }
@@ -215,7 +237,9 @@ fn finish_join(join: Join, conditions: [Expr], outputs: [Expr], doubted: [Text])
     return plans.no_rows(outputs.size)
   }
 
-  if recombining.join_as_one(join, conditions, outputs, doubted) is some(single) {
+  inputs = join.left.outputs + join.right.outputs
+  if (conditions + outputs).all(expr => can_fold(expr, inputs))
+      and recombining.join_as_one(join, conditions, outputs, doubted) is some(single) {
     return simplify(single, doubted)
   }
 
