@@ -35,7 +35,7 @@ fn can_move(expr: Expr, branches: [Plan]) -> Bool {
 }
 
 // It relies on each table's key to be unique and never null, unless the table is `doubted`.
-pub fn simplify(plan: Plan, doubted: [Text] = []) -> Plan {
+pub fn simplify(take plan: Plan, doubted: [Text] = []) -> Plan {
   claim stands_for(result, plan.source, plan.conditions, plan.outputs, doubted)
   claim is_flat(result)
 
@@ -43,15 +43,15 @@ pub fn simplify(plan: Plan, doubted: [Text] = []) -> Plan {
   proof selecting.alike(plan.source, plan.conditions, plan.outputs, conditions, outputs)
   if folding.is_contradiction(conditions) { return plans.no_rows(plan.width()) }
 
-  match plan.source {
-    :stored(_, _) | :lost(_) => Plan { source: plan.source, conditions, outputs }
+  match take plan.source {
     :union(branches) => simplify_union(branches, conditions, outputs, doubted)
     :join(join) => simplify_join(join, conditions, outputs, doubted)
+    source => Plan { source, conditions, outputs }
   }
 }
 
 // The simplified plan that reads `input` as a subquery.
-fn select(input: Plan, conditions: [Expr], outputs: [Expr], doubted: [Text]) -> Plan {
+fn select(take input: Plan, conditions: [Expr], outputs: [Expr], doubted: [Text]) -> Plan {
   claim stands_for(result, :union([input]), conditions, outputs, doubted) and is_flat(result)
 
   if not (conditions + outputs).all(expr => can_fold(expr, input.outputs)) {
@@ -59,16 +59,21 @@ fn select(input: Plan, conditions: [Expr], outputs: [Expr], doubted: [Text]) -> 
   }
 
   folded = Plan {
-    source: input.source,
     conditions: input.conditions + all_inlined(conditions, input.outputs),
     outputs: all_inlined(outputs, input.outputs),
+    source: input.source,
   }
 
-  proof selecting.folds(folded, input, conditions, outputs)
+  proof selecting.folds(folded, old input, conditions, outputs)
   simplify(folded, doubted)
 }
 
-fn simplify_union(branches: [Plan], conditions: [Expr], outputs: [Expr], doubted: [Text]) -> Plan {
+fn simplify_union(
+  take branches: List<Plan>,
+  conditions: [Expr],
+  outputs: [Expr],
+  doubted: [Text],
+) -> Plan {
   claim stands_for(result, :union(branches), conditions, outputs, doubted) and is_flat(result)
 
   var moving = List<Expr>(), staying = List<Expr>()
@@ -98,7 +103,7 @@ fn simplify_union(branches: [Plan], conditions: [Expr], outputs: [Expr], doubted
   proof selecting.in_two_stages(
     plan,
     subquery,
-    :union(branches),
+    :union(old branches),
     conditions,
     outputs,
     moving,
@@ -110,15 +115,16 @@ fn simplify_union(branches: [Plan], conditions: [Expr], outputs: [Expr], doubted
 }
 
 fn select_from_each(
-  branches: [Plan],
+  take branches: List<Plan>,
   conditions: [Expr],
   outputs: [Expr],
   doubted: [Text],
 ) -> Plan {
   claim stands_for(result, :union(branches), conditions, outputs, doubted) and is_flat(result)
 
-  parts = branches.map(branch => select(branch, conditions, outputs, doubted))
-  proof selecting.from_each(parts, branches, conditions, outputs, doubted)
+  var parts = List<Plan>()
+  for branch in take branches { parts.push(select(branch, conditions, outputs, doubted)) }
+  proof selecting.from_each(parts, old branches, conditions, outputs, doubted)
   united(parts, outputs.size)
 }
 
@@ -152,9 +158,9 @@ fn united(take parts: List<Plan>, width: Size) -> Plan {
     }
   }
 
-  match branches {
-    [] => plans.no_rows(width)
-    [only] => only
+  match branches.size {
+    0 => plans.no_rows(width)
+    1 => branches.remove(0)
     else => plans.union(branches)
   }
 }
@@ -174,7 +180,7 @@ fn add_branches(edit branches: List<Plan>, added: [Plan], width: ProofOnly<Size>
   for branch in added { add_branch(edit branches, branch) }
 }
 
-fn add_branch(edit branches: List<Plan>, added: Plan) {
+fn add_branch(edit branches: List<Plan>, take added: Plan) {
   proved require are_branches(branches, added.outputs.size),
     are_branches([added], added.outputs.size)
   claim are_branches(branches, added.outputs.size)
