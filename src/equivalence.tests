@@ -638,6 +638,17 @@ test "a split that a merge has undone doesn't mix up two rows that have one key"
   expect after_loading(steps, "id,a\n1,20\n", self_join) == :rows("10,10 10,20 20,10 20,20")
 }
 
+test "`back` isn't used on the nulls that stand for a missing half" {
+  steps =
+    "create table u (id int key, b int); convert column u.b to int using b back coalesce(b, 0);"
+      + "convert column t.a to int using a * 2 back a / 2;"
+  (marked, unmarked) = ("merge columns of u into t marking m;", "merge columns of u into t;")
+  report = "at version 2 select a, b from t full join u on t.id = u.id"
+  expect after_loading(steps + marked, "id,a\n2,8\n", report) == :rows("10,null 4,0")
+  expect after_loading(steps + unmarked, "id,a\n2,8\n", report) == :refused(5)
+  expect after_loading(steps + unmarked, "id,a\n2,8\n", report.replace(", b", "")) == :rows("10 4")
+}
+
 const amounts_apart = "split columns (a) of t into u;"
 
 test "a key that's repeated in either half refuses the site, but only if the other half has it" {

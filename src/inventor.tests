@@ -75,6 +75,10 @@ fn Inventor.steps(edit self, schema: Schema, may_discard: Bool) -> Text {
   split_rows =
     "split rows of {name} into {other} where {@expression(:bool, chosen.scope(name).columns, 1)}"
   split_columns = "split columns ({column.name}) of {name} into {other}"
+
+  // A column may be converted while its table is in two parts.
+  converted = "convert column {other}.{column.name} to {@exact_conversion(column, chosen)};"
+  between = if @below(3) == 0 { converted } else { "" }
   match @below(if may_discard { 19 } else { 14 }) {
     0 => "rename column {name}.{column.name} to {fresh}"
     1 => "rename table {name} to {other}"
@@ -84,8 +88,8 @@ fn Inventor.steps(edit self, schema: Schema, may_discard: Bool) -> Text {
     5 => split_columns
     6 | 7 => "merge rows of {other} into {name} {marking}"
     8 => "merge columns of {other} into {name} {marking}"
-    9 => "{split_rows}; merge rows of {other} into {name} {marking}"
-    10 => "{split_columns}; merge columns of {other} into {name} {marking}"
+    9 => "{split_rows}; {between} merge rows of {other} into {name} {marking}"
+    10 => "{split_columns}; {between} merge columns of {other} into {name} {marking}"
     11 => "add column {name}.{fresh} {kind.name} default {@literal(kind)} using {@formula(kind, chosen)}"
     12 | 13 => "convert column {name}.{column.name} to {@exact_conversion(column, chosen)}"
     14 => "set default {name}.{column.name} = {@literal(column.kind)}"

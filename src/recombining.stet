@@ -162,9 +162,18 @@ fn padded(outputs: [Expr], is_present: Expr, key: [Size], is_merged: Bool) -> Li
   }
 
   outputs.map(output => {
-    is_padded = is_merged and output is :column(at) and not key.has(at)
+    is_padded = is_merged and is_null_with_only_key(output, key)
     if is_padded { output } else { folding.choice(is_present, output, :constant(:null)) }
   })
+}
+
+// Whether a stored or converted column is sure to be null in a row that has nothing but its key.
+fn is_null_with_only_key(output: Expr, key: [Size]) -> Bool {
+  if output is :column(at) { return not key.has(at) }
+  if output is not :unary(:computed, _) { return false }
+  others = expressions.columns_in([output]).filter(at => not key.has(at))
+  swaps = others.map(at => (Expr.column(at), Expr.constant(:null)))
+  folding.all_replaced([output], swaps) is [:constant(:null)]
 }
 
 // The plan that works out `conditions` and `outputs` from each stored row, and not from a pair.

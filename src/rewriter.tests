@@ -242,6 +242,17 @@ test "a merge doesn't undo a split if one half has changed since" {
     .starts_with("step 3")
 }
 
+test "a merge undoes a split whose half was converted, if `back` gives null for a missing half" {
+  converted = "split columns (b) of t into u; convert column u.b to int using b * 100 back #;"
+    + "merge columns of u into t;"
+  expect forward(converted.replace("#", "b / 100"), "select id, b from t")
+    == "select t.id, computed(t.b / 100) from t"
+
+  // A row that only t had would be given a value.
+  back = each("coalesce(b / 100, 0)", "coalesce(b / 100, id)", "id + 1", "1")
+  expect forward(converted.replace("#", back), "select b from t").ends_with("which keys u had")
+}
+
 test "a row's site doesn't depend on a table that the site hasn't created yet" {
   expect backward("create table u (id int key);", "select site(), t.a from u full join t on true")
     == "select 's', t.a from t"
