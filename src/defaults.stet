@@ -1,68 +1,115 @@
 // Decides whether plans can tell a column's default from the nulls that it replaced.
 //
 // The simplifier only sees that within one expression. This follows the column up through unions,
-// joins and shared tables, to wherever it's used. A column is *blurred* if the default and null may
-// have changed places in it.
-import ./expressions { AnyRow, Binary, Expr, Past, Unary, meaning }
+// joins and shared tables, to wherever it's used. A *blur* is one way in which a row may differ,
+// if a default in it was null. At first that's in one column, but a conversion's `back` may make
+// other values of those two, and in other columns.
+import ./expressions { AnyRow, Binary, Expr, Loss, Past, Unary, cell, meaning }
 import ./folding
 import ./plans { Plan }
 import ./sharing { Staged }
 import ./values { Value }
 
-// The blurred columns of each table that has any.
-type Blurred = Map<Text, List<Size>>
+// What a column has with the default, and with null. That's none if it could be anything.
+data Swap { at: Size, if_default: Value?, if_null: Value? }
+
+// The same for a plan's output, before it's known which way each `case` goes.
+data Output { at: Size, if_default: Expr, if_null: Expr }
+
+// The columns that differ together. The rest of the row is the same.
+type Blur = List<Swap>
+
+// The blurs of each table that has any.
+type Blurred = Map<Text, List<Blur>>
+
+// Each `back` that has a `case` can multiply the blurs, so a plan's are only followed up to this
+// many.
+const max_cases = 1000
 
 // Returns true only if the plans give the same rows whichever of the column's defaults were null.
 pub fn is_harmless(staged: Staged, table_name: Str, at: Size, default: Value) -> Bool {
   var tables = Blurred()
-  tables[table_name] = [at]
+  tables[table_name] = [[Swap { at, if_default: default, if_null: Value.null }]]
   for each in reverse staged.shared {
-    columns = blurred_outputs(each.plan, tables, default) else return false
-    tables[each.alias.name] = columns
+    blurs = blurred_outputs(each.plan, tables) else return false
+    tables[each.alias.name] = blurs
   }
 
-  blurred_outputs(staged.plan, tables, default) is some([])
+  blurred_outputs(staged.plan, tables) is some([])
 }
 
 // Returns none if the default may change the plan's rows in any other way.
-fn blurred_outputs(plan: Plan, tables: Blurred, default: Value) -> List<Size>? {
-  inputs = try blurred_inputs(plan, tables, default)
+fn blurred_outputs(plan: Plan, tables: Blurred) -> List<Blur>? {
+  inputs = try blurred_inputs(plan, tables)
   if inputs.is_empty() { return [] }
   is_kept = all_of(plan.conditions)
-  if not is_blind(is_kept, inputs, default) { return none }
+  if not is_blind(is_kept, inputs) { return none }
 
-  var blurred = List<Size>()
-  for at, output in plan.outputs {
-    read = expressions.columns_in([output]).filter(column => inputs.has(column))
-    if read.is_empty() { continue }
+  var cases = List<Blur>()
+  for blur in inputs {
+    (with_default, with_null) = sides(blur)
+    var outputs = List<Output>()
+    for at, output in plan.outputs {
+      if not expressions.columns_in([output]).any(column => with_null.has(column)) { continue }
 
-    // A value doesn't matter in a row that's left out.
-    if_kept = Expr.choice(copy is_kept, output, :constant(:null))
-    if is_blind(if_kept, read, default) { continue }
-    if not is_blind(:binary(:coalesce, if_kept, :constant(copy default)), read, default) {
-      return none
+      // A value doesn't matter in a row that's left out.
+      if_kept = Expr.choice(copy is_kept, copy output, :constant(:null))
+      outputs.push(Output {
+        at,
+        if_default: given(if_kept, with_default),
+        if_null: given(if_kept, with_null),
+      })
     }
 
-    blurred.push(at)
+    if not add_cases(edit cases, outputs) { return none }
   }
 
-  blurred
+  Set.of(cases.filter(blur => not blur.is_empty())).keys()
 }
 
-fn blurred_inputs(plan: Plan, tables: Blurred, default: Value) -> List<Size>? {
+// Adds a blur for each way that the `case`s in these may go. Returns false if it can't.
+fn add_cases(edit cases: List<Blur>, outputs: [Output]) -> Bool {
+  differing = outputs.filter(each => each.if_default != each.if_null)
+  parts = differing.flat_map(each => [each.if_default, each.if_null])
+  if parts.first_where(part => part is :choice(_, _, _)) is some(:choice(condition, _, _)) {
+    // `given` leaves no condition that can be null.
+    for truth in [true, false] {
+      settled = differing.map(each => Output {
+        at: each.at,
+        if_default: folding.replaced(each.if_default, condition, :constant(:bool(truth))),
+        if_null: folding.replaced(each.if_null, condition, :constant(:bool(truth))),
+      })
+
+      if not add_cases(edit cases, settled) { return false }
+    }
+
+    return true
+  }
+
+  cases.push(differing.map(each => Swap {
+    at: each.at,
+    if_default: if each.if_default is :constant(value) { some(value) } else { none },
+    if_null: if each.if_null is :constant(value) { some(value) } else { none },
+  }))
+
+  cases.size <= max_cases and parts.all(part => part is :constant(_) or part.is_computed())
+}
+
+fn blurred_inputs(plan: Plan, tables: Blurred) -> List<Blur>? {
   match plan.source {
     :stored(name, _) => tables.get(name) else []
     :lost(_) => []
     :union(branches) => {
-      var blurred = Set<Size>()
-      for branch in branches { blurred.extend(try blurred_outputs(branch, tables, default)) }
+      var blurred = Set<Blur>()
+      for branch in branches { blurred.extend(try blurred_outputs(branch, tables)) }
       blurred.keys()
     }
     :join(join) => {
-      left = try blurred_outputs(join.left, tables, default)
-      right = try blurred_outputs(join.right, tables, default)
-      blurred = left + right.map(at => Size(join.left.width() + at))
-      if is_blind(all_of(join.on), blurred, default) { blurred } else { none }
+      left = try blurred_outputs(join.left, tables)
+      right = try blurred_outputs(join.right, tables)
+      blurred =
+        left + right.map(blur => blur.map(swap => Swap { ..swap, at: join.left.width() + swap.at }))
+      if is_blind(all_of(join.on), blurred) { blurred } else { none }
     }
   }
 }
@@ -74,42 +121,72 @@ fn all_of(conditions: [Expr]) -> Expr {
   :unary(:negation, :unary(:is_not_true, all))
 }
 
-fn is_blind(expr: Expr, columns: [Size], default: Value) -> Bool {
-  columns.all(at => is_blind_to(expr, at, default))
+// What some of a row's columns have.
+type Cells = Map<Size, Expr>
+
+// The cells with the default, and with null. No two that are unknown are taken to be the same.
+fn sides(blur: Blur) -> (Cells, Cells) {
+  (
+    Map.of(blur, swap => (swap.at, stand_in(swap.if_default, "{swap.at} with the default"))),
+    Map.of(blur, swap => (swap.at, stand_in(swap.if_null, "{swap.at} with null"))),
+  )
 }
 
-// Returns true only if the expression has one value whether the column is null or the default.
-fn is_blind_to(expr: Expr, at: Size, default: Value) -> Bool {
-  claim every row: AnyRow, past: Past {
-    if result and at < row.cells.size {
-      meaning(expr, row.cells.with_item_at(at, default), past)
-        == meaning(expr, row.cells.with_item_at(at, :null), past)
+fn stand_in(value: Value?, name: Str) -> Expr {
+  if value is some(known) {
+    :constant(known)
+  } else {
+    :unary(:computed, :lost(Loss { step: 0, what: name }))
+  }
+}
+
+fn is_blind(expr: Expr, blurs: [Blur]) -> Bool {
+  blurs.all(blur => {
+    (with_default, with_null) = sides(blur)
+    is_blind_to(expr, with_default, with_null)
+  })
+}
+
+// Whether `changed` is the row with these cells in place of its own.
+spec fn has_cells(changed: [Value], row: [Value], cells: Cells, past: Past) -> Bool {
+  every at: Size {
+    cell(changed, at)
+      == if cells.get(at) is some(value) { meaning(value, row, past) } else { cell(row, at) }
+  }
+}
+
+// Returns true only if the expression has one value whichever of these cells a row has.
+fn is_blind_to(expr: Expr, first: Cells, second: Cells) -> Bool {
+  claim every row: AnyRow, a: AnyRow, b: AnyRow, past: Past {
+    if result
+        and has_cells(a.cells, row.cells, first, past)
+        and has_cells(b.cells, row.cells, second, past) {
+      meaning(expr, a.cells, past) == meaning(expr, b.cells, past)
     }
   }
 
-  given(expr, at, default) == given(expr, at, :null)
+  given(expr, first) == given(expr, second)
 }
 
-// Simplifies an expression for the rows that have this value in one column. Recombining a table's
-// halves leaves its columns inside a `case`, so operators are moved into those to meet the value.
-fn given(expr: Expr, at: Size, value: Value) -> Expr {
-  claim every row: AnyRow, past: Past {
-    if at < row.cells.size {
-      meaning(result, row.cells, past) == meaning(expr, row.cells.with_item_at(at, value), past)
+// Simplifies an expression for the rows that have these cells. Recombining a table's halves leaves
+// its columns inside a `case`, so operators are moved into those to meet the values.
+fn given(expr: Expr, cells: Cells) -> Expr {
+  claim every row: AnyRow, changed: AnyRow, past: Past {
+    if has_cells(changed.cells, row.cells, cells, past) {
+      meaning(result, row.cells, past) == meaning(expr, changed.cells, past)
     }
   }
 
   match expr {
     :constant(_) | :lost(_) => expr
-    :column(own) => if own == at { :constant(copy value) } else { expr }
-    :unfilled(filled, default, loss) => :unfilled(given(filled, at, value), default, loss)
-    :unary(operator, operand) => unary(operator, given(operand, at, value))
-    :binary(operator, left, right) =>
-      binary(operator, given(left, at, value), given(right, at, value))
+    :column(at) => copy (cells.get(at) else expr)
+    :unfilled(filled, default, loss) => :unfilled(given(filled, cells), default, loss)
+    :unary(operator, operand) => unary(operator, given(operand, cells))
+    :binary(operator, left, right) => binary(operator, given(left, cells), given(right, cells))
     :choice(condition, if_true, otherwise) => folding.choice(
-      unary(:is_not_true, given(condition, at, value)),
-      given(otherwise, at, value),
-      given(if_true, at, value),
+      unary(:is_not_true, given(condition, cells)),
+      given(otherwise, cells),
+      given(if_true, cells),
     )
   }
 }

@@ -389,9 +389,12 @@ test "a default changes nothing for a report that can't tell it from null, share
   }
 }
 
-test "a default refuses a report whose table is shared only if it would anyway" (seed: u64) {
+test "a default refuses a report whose table is shared only if it would anyway" (
+  seed: u64,
+  converts: Bool,
+) {
   var made_up = Inventor.new(seed)
-  history = made_up.reshaping(4 + made_up.below(5), default: 1)
+  history = made_up.reshaping(4 + made_up.below(5), default: 1, converts: converts)
   Log.line("with {history.steps.map(step => step.sql)}")
   sites.create("s")
   migrate_to("s", history, 1)

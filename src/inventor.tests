@@ -140,20 +140,38 @@ fn Inventor.doubtful_conversion(edit self, column: Column, owner: Table) -> Text
   text.replace("#", column.name)
 }
 
+// How `reshaping` converts the column #. Those that read another column may miss.
+const formulas: List<Text> = [
+  "# * 10 back # / 10",
+  "# + 1 back # - 1",
+  "# + id back # - id",
+  "# + c back # - c",
+  "case when b = 1 then 0 - # else # end back case when b = 1 then 0 - # else # end",
+  "coalesce(#, -1) back case when # <> -1 then # end",
+  "case when id < 2 then 0 - # else # end back case when id < 2 then 0 - # else # end",
+]
+
 // A history that cuts up one table and puts its pieces together, in any order. If there's a
-// `default`, it also fills columns with that, and swaps them.
-pub fn Inventor.reshaping(edit self, step_count: Int, default: Int? = none) -> History {
+// `default`, it also fills columns with that, and swaps them. It may convert them as well.
+pub fn Inventor.reshaping(
+  edit self,
+  step_count: Int,
+  default: Int? = none,
+  converts: Bool = false,
+) -> History {
   var text = "create table t (id int key, a int, b int, c int);"
   var history = histories.parse(text)
   while history.latest() < step_count {
     (name, other) = (@word(table_names), @word(table_names))
     marking = if @below(4) == 0 { "" } else { "marking m{history.latest()}" }
-    step = match @below(if default is none { 6 } else { 8 }) {
+    step = match @below(if default is none { 6 } else if converts { 11 } else { 8 }) {
       0 => "split columns ({@word("a b c")}) of {name} into {other}"
       1 => "split rows of {name} into {other} where id < {@below(4)}"
       2 | 3 => "merge columns of {other} into {name} {marking}"
       6 if default is some(value) => "set default {name}.{@word("a b c")} = {value}"
       7 => "rename column {name}.a to d; rename column {name}.b to a; rename column {name}.d to b"
+      8 | 9 => "convert column {name}.# to int using {@pick(formulas)}".replace("#", @word("a b c"))
+      10 => "set default {name}.{@word("a b c")} = 30"
       else => "merge rows of {other} into {name} {marking}"
     }
 

@@ -228,6 +228,53 @@ test "a default on a shared table's column refuses just the reports that can tel
   expect rewrite(telling, history, "s", 4, _ => [], max_repeats: 0) fails Refusal { step: 4, .. }
 }
 
+test "a default on a converted column refuses just the reports that can tell it from null" {
+  apart = each("", split_columns, split_rows + "merge rows of u into t marking m;")
+  back = each("b / 100", "case when id < 5 then b / 100 else b / 50 end")
+  history = histories.parse(
+    "{start} {apart} convert column t.b to int using b * 100 back {back}; set default t.b = 200;"
+  )
+  max_repeats = each(Size(0), 16)
+  for (text, is_blind) in [
+    ("id from t where b > 4", true),
+    ("b from t where b = 200", true),
+    ("x.id from t x full join t y on x.id = y.id + 1 where x.b < 2 or y.b < 2", true),
+    ("id from t where b = 2", false),
+    ("id from t where b is null", false),
+    ("coalesce(b, 200) from t", false),
+  ] {
+    report = reports.parse("at version 1 select {text}", history)
+    answer = rewrite(report, history, "s", history.latest(), _ => [], max_repeats)
+        .explain(history.schema(history.latest())) catch e {
+      "{e}"
+    }
+
+    Log.line("asking {text}")
+    expect answer.ends_with("which values of t.b were null") != is_blind
+  }
+}
+
+test "a default on a column that `back` reads is harmless in the rows that a report leaves out" {
+  apart = each("", split_columns, split_rows + "merge rows of u into t marking m;")
+  steps = "add column t.n int; {apart} convert column t.b to int using b * n back b / n;"
+  history = histories.parse(start + steps + "set default t.n = 1;")
+  (latest, max_repeats) = (history.latest(), each(Size(0), 16))
+  blind = reports.parse("at version 2 select b from t where n > 1 and b < 9", history)
+  expect rewrite(blind, history, "s", latest, _ => [], max_repeats).plan.width() == 1
+
+  text = each(
+    "b from t",
+    "b from t where n > 0",
+    "id from t where n > 1 or b < 9",
+    "x.b from t x join t y on y.n > 1",
+  )
+  telling = reports.parse("at version 2 select {text}", history)
+  expect (rewrite(telling, history, "s", latest, _ => [], max_repeats).plan
+      .width() catch Refusal(e) {
+    e.step
+  }) == latest
+}
+
 test "a report may select a column whose default its condition leaves out" {
   step = "set default t.a = 'x';"
   expect forward(step, "select a from t where a = 'y'") == "select t.a where t.a = 'y' from t"
