@@ -354,7 +354,8 @@ def invent_rows(table, count, markers=()):
     """Returns up to this many rows whose keys the table doesn't have, though another may."""
     rows, taken = [], {table.key_of(row) for row in table.rows}
     for _ in range(count):
-        row = {column: random.choice(VALUES[kind] + 2 * dict(markers).get(column, [])) for column, kind in table.types.items()}
+        row = {column: random.choice(VALUES[kind] + 2 * (kind == "text") * dict(markers).get(column, []))
+               for column, kind in table.types.items()}
         if not table.key or not (None in table.key_of(row) or table.key_of(row) in taken):
             rows.append(row)
             taken.add(table.key_of(row))
