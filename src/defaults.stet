@@ -71,7 +71,7 @@ fn blurred_outputs(plan: Plan, tables: Blurred) -> List<Blur>? {
 fn add_cases(edit cases: List<Blur>, outputs: [Output]) -> Bool {
   differing = outputs.filter(each => each.if_default != each.if_null)
   parts = differing.flat_map(each => [each.if_default, each.if_null])
-  if parts.first_where(part => part is :choice(_, _, _)) is some(:choice(condition, _, _)) {
+  if parts.filter_map(first_test).first() is some(condition) {
     // `given` leaves no condition that can be null.
     for truth in [true, false] {
       settled = differing.map(each => Output {
@@ -93,6 +93,12 @@ fn add_cases(edit cases: List<Blur>, outputs: [Output]) -> Bool {
   }))
 
   cases.size <= max_cases and parts.all(part => part is :constant(_) or part.is_computed())
+}
+
+// What a `case` tests first. Its condition may be a `case` too.
+fn first_test(expr: Expr) -> Expr? {
+  :choice(condition, _, _) = expr else return none
+  first_test(condition) else copy condition
 }
 
 fn blurred_inputs(plan: Plan, tables: Blurred) -> List<Blur>? {

@@ -275,6 +275,19 @@ test "a default on a column that `back` reads is harmless in the rows that a rep
   }) == latest
 }
 
+test "a default that `back` tests is still harmless once its table's halves are recombined" {
+  negated = "case when n = 1 then 0 - b else b end"
+  history = histories.parse(
+    "{start} add column t.n int; split rows of t into u where id < 0; rename column u.b to c;"
+      + "rename column u.n to b; rename column u.c to n; merge rows of u into t marking k;"
+      + "convert column t.b to int using {negated} back {negated};"
+      + "split columns (n) of t into u; merge columns of u into t marking m; set default t.n = 1;"
+  )
+  report = reports.parse("at version 2 select id from t where b in (2, 3) and n > 1", history)
+  expect rewrite(report, history, "s", history.latest(), _ => [], each(Size(1), 16)).plan.width()
+    == 1
+}
+
 test "a report may select a column whose default its condition leaves out" {
   step = "set default t.a = 'x';"
   expect forward(step, "select a from t where a = 'y'") == "select t.a where t.a = 'y' from t"
