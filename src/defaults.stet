@@ -74,7 +74,7 @@ fn add_cases(edit cases: List<Blur>, outputs: [Output]) -> Bool {
   if parts.filter_map(first_test).first() is some(condition) {
     // `given` leaves no condition that can be null.
     for truth in [true, false] {
-      settled = differing.map(each => Output {
+      settled = outputs.map(each => Output {
         at: each.at,
         if_default: folding.replaced(each.if_default, condition, :constant(:bool(truth))),
         if_null: folding.replaced(each.if_null, condition, :constant(:bool(truth))),
@@ -86,7 +86,10 @@ fn add_cases(edit cases: List<Blur>, outputs: [Output]) -> Bool {
     return true
   }
 
-  cases.push(differing.map(each => Swap {
+  // A column that's the same constant either way may be what leaves the row out.
+  fixed =
+    outputs.filter(each => each.if_default is :constant(_) and each.if_default == each.if_null)
+  cases.push((differing + if differing.is_empty() { [] } else { fixed }).map(each => Swap {
     at: each.at,
     if_default: if each.if_default is :constant(value) { some(value) } else { none },
     if_null: if each.if_null is :constant(value) { some(value) } else { none },

@@ -288,6 +288,18 @@ test "a default that `back` tests is still harmless once its table's halves are 
     == 1
 }
 
+test "a default that `back` reads is harmless in a row whose missing half leaves it out" {
+  history = histories.parse(
+    "{start} add column t.n int; add column t.p int; split rows of t into u where id < 0;"
+      + "rename column u.b to c; rename column u.p to b; rename column u.c to p;"
+      + "merge rows of u into t marking k; split columns (n) of t into u; merge columns of u into t marking m;"
+      + "convert column t.b to int using b + n back b - n; set default t.n = 1;"
+  )
+  report = reports.parse("at version 2 select b from t where n > 1 and b > 1", history)
+  expect rewrite(report, history, "s", history.latest(), _ => [], each(Size(1), 16)).plan.width()
+    == 1
+}
+
 test "a report may select a column whose default its condition leaves out" {
   step = "set default t.a = 'x';"
   expect forward(step, "select a from t where a = 'y'") == "select t.a where t.a = 'y' from t"
