@@ -1,7 +1,7 @@
 # Notes
 
 ## Open questions about the spec
-None.
+- **Does rule 10's exception also cover a default on another column that a `back` reads?** Take `back price / qty`, then `set default t.qty = 1`, and an older report of `price` where `qty > 1`. That's answered, shared or not, unless the two columns' halves were shared while they were apart, as after 20 splits by columns that are merged back in order. The plans then read the two columns from separate rows, and can't see that the condition leaves out each row whose price is in doubt. As with the exception, only the unshared plan could show it, so the site is refused. It's never given a wrong answer.
 
 ## Rules that must always hold
 1. An older site gives the answer that it would give after really migrating.
@@ -24,12 +24,12 @@ Combining
 
 Refusals
 - A report needs something if it still reads it once it's simplified. So it's answered if it can't tell a default from null, as in `tier = 'gold'`, even if it then selects `tier`, or if a merge only undid a split.
-- Where the simplifier can't see that a loss is harmless, the site is refused. That can happen when one expression has dozens of terms.
+- Where the simplifier can't see that a loss is harmless, the site is refused. That can happen when one expression has dozens of terms, counting those that the history's `using` and `back` put into it.
 - Dropping either half of a split refuses the older reports that read the table, since rows loaded into that half would have been theirs. That's so even if they only read the other half's columns, or the dropped rows couldn't have met their condition.
 - A merge by columns with no marker hides which rows each table had. So a column that was converted before it is only answered if `back` gives null for a row that has nothing but its key.
 - Three parts that are merged back unmarked may be refused, though nothing that's needed was lost.
 - A report's own full join on a key is only simplified away if the key is unique and never null in the rows that the report sees. After a split or a merge by rows, that's checked on the site's rows. If it's false, or can't be checked because the key was dropped, the join is run as it's written. The site is refused if that needs something that was discarded, such as which keys two merged tables had.
-- The halves of a split by columns stay together once a merge by columns has put them back in one row. They're paired by key until then, and also if either was split or merged by rows while they were apart, if a later split took out a third part that's still apart, or if one was shared while they were apart.
+- The halves of a split by columns stay together once a merge by columns has put them back in one row. They're paired by key until then, and also if either was split or merged by rows while they were apart, if a later split took out a third part that's still apart, if one was shared while they were apart, or if conversions in that time gave a column that the report reads hundreds of terms.
 - Halves that can't be paired refuse even a report whose conditions rule out all of the table's rows, unless their keys were discarded.
 - If several steps are responsible, the earliest is named. But one that discarded something that the report needs comes before a split whose halves can't be paired.
 - A site is refused if it's missing or damaged, or has applied a step that the history lacks or words differently. Spacing, comments and the case of keywords and names don't count.

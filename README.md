@@ -58,6 +58,42 @@ Dropping either half of a split refuses the older reports that read the table. A
 
 A marker is a new text column that holds the name of the table that a row came from, or `both`.
 
+### Computing and converting columns
+
+    add column t.c TYPE [default V] using EXPR
+    convert column t.c to TYPE [default V] using EXPR [back EXPR]
+
+`using` gives each existing row its value, from that row as it was before the step. It may use whatever a split's condition may. An older site answers with the values that it would have after migrating. Afterwards the column is an ordinary one: nothing recomputes it, and a load that leaves it out gives it the default.
+
+A converted column keeps its name and place. It takes the new type, and the step's default or none. With no `back`, its old values are discarded, and an older report that needs them is refused.
+
+`back` works out the old value from the row as it is after the step, so that older reports keep working. When a site applies the step, `back` is tried on each of that table's rows:
+- If it gives every old value exactly, null for null, the step discards nothing at that site, and older reports see the column through `back`. **Rows that are loaded later aren't checked.** So 150 cents that are loaded later are 1 pound to an older report, by `price / 100`.
+- If it misses any, the site still migrates. `migrate` names the site, the step and one such old value on standard error, and still exits with 0. At that site alone, the step then counts as having no `back`, whatever is loaded later.
+
+That outcome is committed together with the step, and `explain` goes by it too.
+
+A result of `using` or `back` that doesn't fit in 64 bits is null, and `explain` writes that rule as `computed(...)`. A history is rejected if it converts a key column, names an unknown column, or has a `using` or `back` of the wrong type.
+
+    $ H=$E/prices.sql && cat $H
+    create table orders (id int key, zip text, price int, qty int);                   -- 1
+    convert column orders.price to int using price * 100 back price / 100;            -- 2
+    add column orders.total int using price * qty;                                    -- 3
+    convert column orders.zip to int using cast(zip as int) back cast(zip as text);   -- 4
+
+    $ strata init east && strata migrate $H east --to 1
+    $ printf 'id,zip,price,qty\n1,02134,3,4\n' | strata load $H east orders -
+    $ echo "select * from orders" | strata query $H - east
+    id,zip,price,qty,total
+    1,2134,300,4,1200
+
+    $ strata migrate $H east
+    strata: east: step 4 (convert column orders.zip to int using cast (zip as int) back cast (zip as text)) discarded the old values, since `back` doesn't give '02134' back
+
+    $ echo "at version 1 select id, price from orders" | strata query $H - east
+    id,price
+    1,3
+
 ## Reports
 
     [at version N] select [distinct] ITEM [as NAME], ... from TABLE [ALIAS]
@@ -77,8 +113,9 @@ Splits and merges that don't cancel out can make a plan read one table many time
 The proofs are about plans, which are the part of a report that runs at one site: its joins, its `where` and what it selects. They rest on three definitions. src/meanings.stet says what rows a plan gives, `give_in_turn` in src/sharing.stet says how several are run in turn, and src/step_meanings.stet says what each step does to a table's rows. The lemmas are in src/proofs/. A proof covers the calls that return, so it doesn't rule out a panic.
 
 Proved:
-- No step refuses an older site, and its plan gives the rows that the report would give after migrating, each as many times. That's for any steps and any keys.
-- A newer site's plan gives the rows that the report gave before the site migrated, if the steps since then discard nothing and no rows have been loaded since.
+- No step refuses an older site, and its plan gives the rows that the report would give after migrating, each as many times. That's for any steps and any keys, so it covers computed and converted columns.
+- A newer site's plan gives the rows that the report gave before the site migrated, if the steps since then discard nothing and no rows have been loaded since. That covers a conversion whose `back` gives each of the site's old values.
+- Trying `back` on a batch of rows finds a miss just if there is one, and the old value that it names is one that didn't come back. A step that's listed as having missed has no `back` for the rewriter to use.
 - Where tables are shared, those two hold of all the plans together: run in turn, they give the report's rows.
 - Simplifying a whole plan keeps its rows, if it reads nothing that was discarded. That covers moving its conditions, dropping its columns and recombining the halves of a table. It needs each key to be unique and never null, or else to be one that the simplifier was told to doubt, in a plan that doesn't undo a split by columns.
 - Simplifying an expression keeps its value on every row, whatever a step discarded from that row. Simplifying a list of conditions keeps the rows that pass it.
@@ -89,15 +126,16 @@ Proved:
 
 Only tested:
 - That the three definitions are what really happens. Made-up plans are run, and made-up sites are migrated, and the results are compared with them. That includes what the proofs take for granted: a history's steps fit its schemas, and a site's rows fit their tables and keys.
-- That a plan only grows in proportion to the history.
+- That a plan only grows in proportion to the history, however often a column is converted.
+- That `back` is tried on every batch of a table's rows, and that the outcome is saved with the step and used by `query` and `explain`. The SQLite model says which sites miss, and conversions are killed, in simulations and for real.
 - That a newer site answers as it did before or is refused, after a step that discards something. So are which step a refusal names, and that no other kind of step refuses a site. Made-up histories and reports are compared with real migrations, and with a separate model that uses SQLite.
-- That a default refuses no report that can't tell it from null, whether or not its table is shared. That's tried on made-up histories, for the usual kinds of such report. NOTES.md gives an exception.
+- That a default refuses no report that can't tell it from null, whether or not its table is shared. That's tried on made-up histories, for the usual kinds of such report. NOTES.md gives an exception, and an open question.
 - How an older report sees rows that were loaded later, and finding the keys that those rows have broken. The made-up tables have every kind of key or none, and their rows repeat keys across tables.
 - That a split table's stored rows are each counted once, and that a site is refused just if their halves can't be paired. One table is cut up and merged in made-up ways, and the SQLite model says which step and keys may be named.
 - That `site()` is right on every row, and that a site's share of a report is what it gives alone. Made-up reports are compared with the same ones with the name written out, and with the SQLite model.
 - That a kill, a power cut or a failing disk leaves a site at its last commit, and that commands can run at once. These are simulated at each file operation, and a script kills real migrations.
 - Parsing, making a report's first plan, and CSV. So are grouping, ordering, `distinct` and `limit`, which come after the plans.
-- SQL's operators. The definitions call the same ones as the program, so it's SQLite that checks them.
+- SQL's operators. The definitions call the same ones as the program, so it's SQLite that checks them, or for casts the model's own code. Plain tests check that a result beyond 64 bits is null.
 
 Checked at run time:
 - Every file that's read from a site has to match its checksum.
@@ -108,4 +146,4 @@ Checked at run time:
 
 A report on 36 sites of 2 million orders each takes about 15 s and 200 MB. One site's rows for the report are held in memory at a time, along with up to twice the result. They're held before they're grouped, so counting a join's 40 million rows takes 3 GB. A grouped report holds all of its groups until the end, even with `having` or `limit`, and each value that a `count(distinct ...)` has seen. A shared table is held until the last plan that reads it has run. Checking a key holds that table's keys, and a load holds its whole file. Where a load could have repeated a key in the halves of a split, `explain` has to join them, and so does a report that needs none of their rows. For 2 million rows that takes under 2 s and about 600 MB.
 
-Planning is slow on extreme inputs. 300 `set default`s on a column that the report reads, or 40 marked three-way splits and merges, take from 10 s to over a minute a site. A report with 200 joins takes 370 MB.
+Planning is slow on extreme inputs. 300 `set default`s on a column that the report reads, or 40 marked three-way splits and merges, take from 10 s to over a minute a site. 200 conversions that each read their column three times take under 1 s, and 500 take 7 s. With a split and a merge for each, 60 can take 7 s. A report with 200 joins takes 370 MB.

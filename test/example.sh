@@ -32,3 +32,20 @@ select customers.city, 'north', orders.cents from the inner join on customers.id
   select 'north', orders.customer, orders.cents where (orders.year < 2025) is not true from orders
   select customers.id, customers.city from customers
 END
+
+# Computing and converting columns.
+H=example/prices.sql
+strata init east && strata migrate $H east --to 1
+printf 'id,zip,price,qty\n1,02134,3,4\n' | strata load $H east orders -
+{
+  echo "select * from orders" | strata query $H - east
+  strata migrate $H east
+  echo "at version 1 select id, price from orders" | strata query $H - east
+} > out 2>&1
+diff - out <<'END'
+id,zip,price,qty,total
+1,2134,300,4,1200
+strata: east: step 4 (convert column orders.zip to int using cast (zip as int) back cast (zip as text)) discarded the old values, since `back` doesn't give '02134' back
+id,price
+1,3
+END
