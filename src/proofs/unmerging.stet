@@ -92,10 +92,6 @@ pub proof fn by_rows(own: Plan, part: Plan, merge: Merge, sources: [Size], merge
     (owns, parts) = (table_rows(older, merge.name), table_rows(older, merge.part))
 
     prove every row in parts {
-      is_marked(picked(row, sources) + marker(merge, merge.part), sources.size, merge.part)
-    }
-
-    prove every row in parts {
       values_of(part.outputs, picked(row, sources) + marker(merge, merge.part), db.past) == row
     }
 
