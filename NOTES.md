@@ -1,7 +1,7 @@
 # Notes
 
 ## Open questions about the spec
-- **Does rule 10's exception also cover a default on another column that a `back` reads?** Take `back price / qty`, then `set default t.qty = 1`, and an older report of `price` where `qty > 1`. That's answered, shared or not, unless the two columns' halves were shared while they were apart, as after 20 splits by columns that are merged back in order. The plans then read the two columns from separate rows, and can't see that the condition leaves out each row whose price is in doubt. As with the exception, only the unshared plan could show it, so the site is refused. It's never given a wrong answer.
+- **Should a site have one name, however its path is written?** A step's `site()` is the same as a report's: the path as it was given, less a final `/`. So `migrate` of `./south` or `clients/south` doesn't meet `site() = 'south'`, and would multiply south's prices. Older reports would still get the old values. Using only the folder's own name would avoid that, but a step's `site()` would then differ from a report's, and `a/south` and `b/south` would have one name.
 
 ## Rules that must always hold
 1. An older site gives the answer that it would give after really migrating.
@@ -13,9 +13,11 @@
 7. Every row knows its site: `site()` is never null, and never another site's name, whichever sides of its joins are present.
 8. A site's share of a report that's grouped or filtered by `site()` is what that site gives when it's asked alone. A `limit` still counts all the sites' rows together.
 9. Putting a split table back together never counts a stored row twice. The site is refused instead.
-10. Sharing a table changes no rows, and never makes a harmless default refuse a site. The one exception is where a table's halves were shared while they were apart: a default on a marker or on a former key may then refuse the site.
+10. Sharing a table changes no rows, and never makes a harmless default refuse a site. The one exception is where a table's halves were shared while they were apart: a default on a marker, on a former key or on a column that a `back` reads may then refuse the site.
 11. A computed or converted column has the same values whether or not the site has really migrated.
-12. For the rows that a site had before a conversion, an older report gets exactly the old values, or the site is refused. That's so even if its migration was killed.
+12. For the rows that a site had before a conversion, an older report gets exactly the old values, or the site is refused. That's so even if its migration was killed, or the site has since been moved or is given by another path.
+13. Migrating several sites in one command gives each the rows that it gets when it's migrated alone.
+14. Every site has the same tables and columns at a version.
 
 ## Other rules
 Combining
@@ -48,7 +50,9 @@ Steps
 - `using` gives each existing row its value, even a null. The step's default is only for later loads.
 - `back` is tried once, on the rows that the table has as the site applies the step, so it can't miss on an empty table. The outcome is committed with the step, and no later load changes it, even with `--replace`.
 - `migrate` names the first old value that `back` missed, once that step is committed.
-- An older report that needs a column through `back` also needs the other columns that `back` reads.
+- An older report that needs a column through `back` also needs the other columns that `back` reads. It doesn't need one that `site()` rules out at that site.
+- In `using`, `back` and a split's `where`, `site()` is the name that `migrate` was given for the site as it applied that step. That name is committed with the step, and its `back` goes by it from then on. For a step that the site hasn't applied, it's the name that `query` or `explain` is given, so rules 1 and 11 are about migrating under that name.
+- `site()` doesn't change what a step discards, except through whether `back` misses. A conversion with no `back` discards the old values even at a site where it leaves them as they were.
 
 Rows that are loaded after a step, as an older report sees them
 - After a split, they appear whichever table they went into, padded with nulls if they're in only one half of a split by columns. Keys are only unique within a table, so such a report can see one twice. After a merge by rows that loses the key, it can see a null one too.

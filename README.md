@@ -129,7 +129,7 @@ Only tested:
 - That a plan only grows in proportion to the history, however often a column is converted.
 - That `back` is tried on every batch of a table's rows, and that the outcome is saved with the step and used by `query` and `explain`. The SQLite model says which sites miss, and conversions are killed, in simulations and for real.
 - That a newer site answers as it did before or is refused, after a step that discards something. So are which step a refusal names, and that no other kind of step refuses a site. Made-up histories and reports are compared with real migrations, and with a separate model that uses SQLite.
-- That a default refuses no report that can't tell it from null, whether or not its table is shared. That's tried on made-up histories, for the usual kinds of such report. NOTES.md gives an exception, and an open question.
+- That a default refuses no report that can't tell it from null, whether or not its table is shared. That's tried on made-up histories, for the usual kinds of such report. NOTES.md gives an exception.
 - How an older report sees rows that were loaded later, and finding the keys that those rows have broken. The made-up tables have every kind of key or none, and their rows repeat keys across tables.
 - That a split table's stored rows are each counted once, and that a site is refused just if their halves can't be paired. One table is cut up and merged in made-up ways, and the SQLite model says which step and keys may be named.
 - That `site()` is right on every row, and that a site's share of a report is what it gives alone. Made-up reports are compared with the same ones with the name written out, and with the SQLite model.
