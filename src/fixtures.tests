@@ -1,6 +1,7 @@
 // Helpers for tests that keep sites on a fake disk.
 import ./execution
 import ./histories { History }
+import ./inventor
 import ./loading
 import ./meanings { Database }
 import ./migrations
@@ -11,7 +12,7 @@ import ./values { Row, Value }
 
 pub fn migrate_to(path: Path, history: History, version: Size) {
   var writer = sites.open_to_change(path)
-  migrations.migrate(edit writer, history, version, _ => {})
+  migrations.migrate(edit writer, history, inventor.site_name, version, _ => {})
 }
 
 pub fn load_into(path: Path, history: History, name: Str, csv: Str) {

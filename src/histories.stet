@@ -3,12 +3,17 @@
 // A step is checked against the schema as it's read, and none can fail on a site's rows. So what an
 // older site would hold after migrating is always defined.
 import ./expressions { Expr }
+import ./folding
+import ./plans
 import ./schemas { Column, Schema, Table }
+import ./scopes { Scope }
 import ./syntax
 import ./tokens { Mistake, Tokens, mistake }
 import ./values { Type, Value }
 
 // What a step does to the rows. Columns go by position, so renaming one does nothing to them.
+// An expression reads `site()` as one more column after its table's, until `at_site` puts in a
+// name.
 pub type Change =
   | create_table(name: Text)
   | drop_table(name: Text)
@@ -41,6 +46,29 @@ pub data Step { number: Size, sql: Text, change: Change }
 
 pub fn Step.title(self) -> Text { "step {@number} ({@sql})" }
 
+// What the step does at the site of this name. `before` is the schema that it's applied to.
+pub fn Change.at_site(self, before: Schema, site_name: Str) -> Change {
+  match self {
+    :add_column(name, kind, value) =>
+      :add_column(name, kind, with_site(value, before.known(name), site_name))
+    :convert_column(name, conversion) => :convert_column(name, Conversion {
+      ..conversion,
+      value: with_site(conversion.value, before.known(name), site_name),
+      back: conversion.back.map(back => with_site(back, before.known(name), site_name)),
+    })
+    :split_rows(name, part, moves) =>
+      :split_rows(name, part, with_site(moves, before.known(name), site_name))
+    else => self
+  }
+}
+
+// Puts the site's name in place of `site()`, in an expression on a row of `source`.
+fn with_site(expr: Expr, source: Table, site_name: Str) -> Expr {
+  width = source.columns.size
+  if not expressions.columns_in([expr]).has(width) { return expr }
+  folding.inlined(expr, plans.columns(0, width) + [Expr.constant(:text(site_name))])
+}
+
 pub type History { pub readonly steps: List<Step>, pub readonly schemas: List<Schema> }
   where schemas.size == steps.size + 1
 
@@ -69,6 +97,16 @@ pub fn History.check_applied(self, applied: [Text]) {
       fail mistake("its step {at + 1} ({sql}) isn't the history's ({step.sql})")
     }
   }
+}
+
+// The history as it goes at the site of this name.
+pub fn History.at_site(self, site_name: Str) -> History {
+  steps = @steps.map(step => Step {
+    ..step,
+    change: step.change.at_site(@schemas[step.number - 1], site_name),
+  })
+
+  History { steps, schemas: @schemas }
 }
 
 // The history as it went at a site where these steps' `back` missed, so that they have none.
@@ -227,7 +265,7 @@ fn split_rows(edit input: Tokens, edit schema: Schema) -> Change {
   input.need("into")
   part = input.name()
   input.need("where")
-  moves = whole.scope(whole.name).bind_condition(syntax.parse(edit input))
+  moves = step_scope(whole).bind_condition(syntax.parse(edit input))
   schema.add(Table { ..whole, name: part })
   :split_rows(whole.name, part, moves)
 }
@@ -321,8 +359,13 @@ fn parse_default(edit input: Tokens) -> Value {
 
 // The expression after `using` or `back`, which gives a value of this type for a row of `source`.
 fn parse_computed(edit input: Tokens, keyword: Str, source: Table, kind: Type) -> Expr {
-  expr = source.scope(source.name).bind(syntax.parse(edit input), kind, "`{keyword}`")
+  expr = step_scope(source).bind(syntax.parse(edit input), kind, "`{keyword}`")
   if expr is :column(_) | :constant(_) { expr } else { :unary(:computed, expr) }
+}
+
+// What a step's expression may read: a row of `source`, and then the site's name.
+fn step_scope(source: Table) -> Scope {
+  Scope { columns: source.scope(source.name).columns + [scopes.site_column] }
 }
 
 fn parse_type(edit input: Tokens) -> Type {

@@ -76,7 +76,6 @@ test "a column is computed from the row as it was before the step" {
 
   expect after("add column t.c int using c;") == "step 2: there is no column c"
   expect after("add column t.c int using a;") == "step 2: `using` needs int, but is given text"
-  expect after("add column t.c text using site();") == "step 2: there is no column site()"
   expect after("add column t.c int using sum(b);").contains("can only be in select")
   expect after("add column t.c int key using b;") == "step 2: a new column can't be part of the key"
 }
@@ -108,3 +107,31 @@ test "`back` reads the row as it is after the step, and gives the old type" {
 expect after(
   "create table convert (back int); convert column convert.back to int using back back back;"
 ).ends_with("create table convert (back int);\n")
+
+test "site() is text in `using`, `back` and a split's condition, and isn't a default" {
+  expect after("add column t.site text using site(); split rows of t into u where site = site();")
+    .ends_with("create table u (id int key, a text, b int default -1, site text);\n")
+  expect after("convert column t.a to int using b back site();").contains("a int")
+
+  expect after("add column t.c int using site();") == "step 2: `using` needs int, but is given text"
+  expect after("convert column t.b to int using b back site();")
+    == "step 2: `back` needs int, but is given text"
+  expect after("split rows of t into u where site() = 1;")
+    == "step 2: `=` needs text, but is given int"
+
+  step = each(
+    "create table u (a text default site());",
+    "add column t.c text default site();",
+    "set default t.a = site();",
+    "convert column t.a to text default site() using a;",
+  )
+  expect after(step) == "step 2: line 2: expected a value, but found site"
+}
+
+test "a step that doesn't say site() is left just as it's written" {
+  history = parse(
+    "{start} add column t.c int using 1 + 1; convert column t.c to int using c + null back c * (2 - 1);"
+      + "split rows of t into u where true and c > 0;"
+  )
+  expect history.at_site("s").steps == history.steps
+}

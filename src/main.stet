@@ -116,6 +116,7 @@ fn migrate(history: History, folders: [cli.File], version: Int?) -> u8 {
     migrations.migrate(
       edit writer,
       history,
+      site_name(folder),
       target,
       miss => complain("{site_name(folder)}: {miss}"),
     )
@@ -202,7 +203,7 @@ fn rows_from(folder: cli.File, report: Report, history: History) -> List<Row> {
 
 fn plan_for(site: Site, name: Str, report: Report, history: History) -> Staged {
   history.check_applied(site.manifest.steps)
-  applied = history.without_backs(site.manifest.missed_backs)
+  applied = history.at_site(name).without_backs(site.manifest.missed_backs)
   rewriter.rewrite(report, applied, name, site.version(), plan => execution.run_staged(plan, site))
 }
 

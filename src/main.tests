@@ -358,6 +358,74 @@ test "whatever fails during a conversion, an older report has the old values or 
   })
 }
 
+const by_site = """
+  create table orders (id int key, year int, price int, phone text);
+  convert column orders.price to int
+    using case when site() = 'south' then price else price * 100 end
+    back case when site() = 'south' then price else price / 100 end;
+  add column orders.origin text using site();
+  split rows of orders into old_orders where year < 2025 and site() <> 'north';
+  convert column orders.phone to text
+    using case when site() = 'south' then null else phone end back phone;
+  """
+
+const phone_step = "step 5 (convert column orders.phone to text using case when site () = 'south' "
+  + "then null else phone end back phone)"
+
+const phone_miss = "strata: south: {phone_step} discarded the old values, since `back` doesn't "
+  + "give '555-0303' back\n"
+
+// Both sites are at version 1. North's prices are in pounds, and south's in cents.
+fn with_two_units(scene: fn()) {
+  scenarios.run(main, autostart: false, files: [("h", by_site)], () => {
+    succeed("init north south")
+    succeed("migrate h north south --to 1")
+    succeed("load h north orders -", "id,year,price,phone\n1,2024,5,555-0101\n2,2026,7,\n")
+    succeed(
+      "load h south orders -",
+      "id,year,price,phone\n1,2024,350,555-0202\n2,2026,899,555-0303\n",
+    )
+    scene()
+  })
+}
+
+test "a step can treat one site differently, whether sites are migrated together or alone"
+    with scenarios {
+  turns: List<Text> = each(["north south"], ["south/ north"], ["north", "south"])
+  with_two_units(() => {
+    report = "select origin, id, price, phone from orders"
+    norths = "origin,id,price,phone\nnorth,1,500,555-0101\nnorth,2,700,\n"
+    expect ask(report, "north south") == printed(norths + "south,2,899,\n")
+
+    results = turns.map(folders => run_command("migrate h {folders}"))
+    expect results.all(result => result.exit_code == 0 and result.stdout == "")
+    expect results.map(result => result.stderr).join("") == phone_miss
+
+    expect ask(report, "north south") == printed(norths + "south,2,899,\n")
+    expect ask("select origin, id, price from old_orders", "north south")
+      == printed("origin,id,price\nsouth,1,350\n")
+    expect ask("at version 1 select site(), id, price from orders", "north south")
+      == printed("site,id,price\nnorth,1,5\nnorth,2,7\nsouth,1,350\nsouth,2,899\n")
+    expect ask("at version 4 {report}", "north south") == partial(
+      norths,
+      "south can't answer: {phone_step} discarded the old values of orders.phone",
+    )
+  })
+}
+
+test "a column that was filled from site() is an ordinary one afterwards" with scenarios {
+  with_two_units(() => {
+    succeed("migrate h north")
+    succeed("load h north orders -", "id\n3\n")
+    succeed("load h north orders -", "id,origin\n4,west\n")
+    expect ask("select id, origin from orders", "north")
+      == printed("id,origin\n1,north\n2,north\n3,\n4,west\n")
+    expect run_command("schema h --at 3") == printed(
+      "create table orders (id int key, year int, price int, phone text, origin text);\n"
+    )
+  })
+}
+
 // It has every other kind of step that changes files, from step 2 on.
 const reshaping = """
   create table t (id int key, a text, b int);

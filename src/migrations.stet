@@ -1,5 +1,5 @@
-// Really migrates a site, by changing its files. This shares no logic with the rewriter, so the
-// tests can hold each of them to the other.
+// Really migrates a site, by changing its files. Once a step has the site's name in it, this shares
+// no logic with the rewriter, so the tests can hold each of them to the other.
 import ./expressions { Expr, Past }
 import ./formats { Segment }
 import ./histories { Change, Conversion, History, Merge }
@@ -19,7 +19,13 @@ pub Miss is Shown {
 }
 
 // Commits each step by itself, so a run that's killed keeps the steps that it finished.
-pub fn migrate(edit writer: Writer, history: History, target: Size, warn: fn(Miss)) {
+pub fn migrate(
+  edit writer: Writer,
+  history: History,
+  site_name: Str,
+  target: Size,
+  warn: fn(Miss),
+) {
   history.check_applied(writer.site.manifest.steps)
   start = writer.site.version()
   if start > target {
@@ -27,7 +33,8 @@ pub fn migrate(edit writer: Writer, history: History, target: Size, warn: fn(Mis
   }
 
   for step in history.steps[start..target] {
-    missed = apply(edit writer, step.change, history.schema(step.number - 1))
+    before = history.schema(step.number - 1)
+    missed = apply(edit writer, step.change.at_site(before, site_name), before)
     writer.record_step(step.sql, missed is not none)
     writer.commit()
     if missed is some(old_value) { warn(Miss { title: step.title(), old_value }) }

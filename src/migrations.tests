@@ -18,7 +18,7 @@ fn after(steps: Str, name: Str = "t") -> Text {
   )
 
   writer.put_table("t", segments)
-  migrate(edit writer, history, history.latest(), _ => {})
+  migrate(edit writer, history, "s", history.latest(), _ => {})
   _ = take writer
   shown(stored_rows("s", name))
 }
@@ -60,6 +60,14 @@ test "rows are split, and a row whose condition is null stays" {
     == "1,'x',5,'t' 2,null,6,'u' 3,'y',null,'t'"
 }
 
+test "site() is the name of the site that's being migrated" {
+  expect after("add column t.c text using site() || a;")
+    == "1,'x',5,'sx' 2,null,6,null 3,'y',null,'sy'"
+  expect after("convert column t.a to text using site();") == "1,'s',5 2,'s',6 3,'s',null"
+  expect after("split rows of t into u where site() = 's' and b = 5;", "u") == "1,'x',5"
+  expect after("split rows of t into u where site() = 'nowhere' or site() is null;", "u") == ""
+}
+
 test "rows are merged by the names of their columns" {
   expect after("create table u (b int, id int, a text); merge rows of t into u;", "u")
     == "5,1,'x' 6,2,null null,3,'y'"
@@ -90,7 +98,7 @@ fn misses(steps: Str, cells: [Value]) -> List<Value> {
   var writer = sites.open_to_change("s"), segments = List<Segment>(), named = List<Value>()
   for each in cells { segments.append(writer.write_rows([:int], [[each]])) }
   writer.put_table("t", segments)
-  migrate(edit writer, history, history.latest(), miss => named.push(miss.old_value))
+  migrate(edit writer, history, "s", history.latest(), miss => named.push(miss.old_value))
   expect sites.open("s").manifest.missed_backs.size == named.size
   named
 }

@@ -4,7 +4,7 @@ import ./histories { History }
 import ./lists
 import ./plans { Join, JoinKind, Plan }
 import ./schemas { Schema, Table }
-import ./scopes { AggregateCall, Named, Scope }
+import ./scopes { AggregateCall, Scope }
 import ./syntax { Aggregate, Syntax }
 import ./tokens { Tokens, mistake }
 import ./values { Type }
@@ -71,7 +71,7 @@ pub fn parse(text: Str, history: History) -> Report {
   written = input.list(rest => parse_item(edit rest))
 
   input.need("from")
-  var scope = Scope { columns: [Named { table_name: "", name: syntax.site_column, kind: :text }] }
+  var scope = Scope { columns: [scopes.site_column] }
   first = parse_table(edit input, history.schema(version), edit scope)
   joins = parse_joins(edit input, history.schema(version), edit scope)
   var conditions = List<Expr>()

@@ -27,7 +27,7 @@ pub Refusal is Shown {
 // shared. Sharing hides the table's rows from the simplifier, so it's left until it's needed.
 const usual_max_repeats = 16
 
-// `history` is as it went at the site, with no `back` that missed there.
+// `history` is as it went at the site, with its name for `site()` and no `back` that missed there.
 // `run` gives a plan's rows at the site. It's only used to check keys, which few reports need.
 pub fn rewrite<E>(
   report: Report,

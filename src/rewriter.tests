@@ -4,7 +4,7 @@ const start = "create table t (id int key, a text, b int);"
 
 // The plan for an empty site at this version, or why it's refused.
 fn rewritten(steps: Str, text: Str, site_version: Size) -> Text {
-  history = histories.parse(start + steps)
+  history = histories.parse(start + steps).at_site("s")
   plan = rewrite(reports.parse(text, history), history, "s", site_version, _ => []) catch e {
     return "{e}"
   }
@@ -62,6 +62,19 @@ test "an older report sees a converted column through `back`, and needs what tha
   expect forward(step + "set default t.b = 0;", "select a from t").starts_with("step 3")
   expect forward(step + "convert column t.a to int using a;", "select a from t")
     .starts_with("step 3")
+}
+
+test "a plan has only the part of a step that's for its site" {
+  added = "add column t.c text using site();"
+  expect backward(added, "select c from t where c = site()") == "select 's' from t"
+  expect backward("split rows of t into u where site() <> 's';", "select a from u")
+    == "select null from no rows"
+
+  chosen = "case when site() = '#' then b else b + cast(a as int) end"
+  steps =
+    "convert column t.b to int using {chosen} back {chosen.replace("+", "-")}; drop column t.a;"
+  expect forward(steps.replace("#", "s"), "select b from t") == "select computed(t.b) from t"
+  expect forward(steps.replace("#", "other"), "select b from t").starts_with("step 3")
 }
 
 test "a dropped column refuses just the reports that need it" {

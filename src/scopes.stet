@@ -7,6 +7,9 @@ import ./values { Type }
 
 pub data Named { table_name: Text, name: Text, kind: Type }
 
+// What `site()` names, in a scope that allows it.
+pub const site_column = Named { table_name: "", name: syntax.site_column, kind: :text }
+
 // The columns of the row that an expression reads.
 pub data Scope { columns: List<Named> = [] }
 
