@@ -15,7 +15,8 @@ pub data Manifest {
   steps: List<Text> = [],
   tables: Map<Text, List<Segment>> = Map(),
   next_file: Size = 0,
-  missed_backs: List<Size> = [],  // The steps whose `back` missed an old value here.
+  missed_backs: List<Size> = [],        // The steps whose `back` missed an old value here.
+  site_names: Map<Size, Text> = Map(),  // What `site()` was, for each step that says it.
 }
 
 type Cells = ints(List<Int?>) | texts(List<Text?>) | bools(List<Bool?>)

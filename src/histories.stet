@@ -99,11 +99,12 @@ pub fn History.check_applied(self, applied: [Text]) {
   }
 }
 
-// The history as it goes at the site of this name.
-pub fn History.at_site(self, site_name: Str) -> History {
-  steps = @steps.map(step => Step {
-    ..step,
-    change: step.change.at_site(@schemas[step.number - 1], site_name),
+// The history as it goes at the site of this name. A step that the site has applied keeps the name
+// that it was `applied_as`, since under another its `back` might not give the old values.
+pub fn History.at_site(self, site_name: Str, applied_as: Map<Size, Text> = Map()) -> History {
+  steps = @steps.map(step => {
+    name = applied_as.get(step.number) else site_name
+    Step { ..step, change: step.change.at_site(@schemas[step.number - 1], name) }
   })
 
   History { steps, schemas: @schemas }

@@ -203,7 +203,8 @@ fn rows_from(folder: cli.File, report: Report, history: History) -> List<Row> {
 
 fn plan_for(site: Site, name: Str, report: Report, history: History) -> Staged {
   history.check_applied(site.manifest.steps)
-  applied = history.at_site(name).without_backs(site.manifest.missed_backs)
+  applied =
+    history.at_site(name, site.manifest.site_names).without_backs(site.manifest.missed_backs)
   rewriter.rewrite(report, applied, name, site.version(), plan => execution.run_staged(plan, site))
 }
 

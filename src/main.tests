@@ -426,6 +426,48 @@ test "a column that was filled from site() is an ordinary one afterwards" with s
   })
 }
 
+test "`back` goes by the name that its step was applied under, however the site is given later"
+    with scenarios {
+  (migrated_as, asked_as) = each(("south", "./south"), ("./south", "south"))
+  with_two_units(() => {
+    succeed("migrate h {migrated_as} --to 2")
+    expect ask("at version 1 select site(), price from orders", asked_as)
+      == printed("site,price\n{asked_as},350\n{asked_as},899\n")
+    plan = run_command("explain h - {asked_as}", input: "at version 1 select price from orders")
+    expect plan.exit_code == 0 and plan.stdout.contains("/ 100") == (migrated_as != "south")
+
+    // A step that's still to come goes by the name that's given now.
+    report = "at version 3 select distinct origin from orders"
+    expect ask(report, asked_as) == printed("origin\n{asked_as}\n")
+    succeed("migrate h {asked_as} --to 3")
+    expect ask(report, migrated_as) == printed("origin\n{asked_as}\n")
+    expect ask("at version 1 select price from orders", asked_as) == printed("price\n350\n899\n")
+  })
+}
+
+const two_units_reads: List<Text> = ["status h south", "query h old ./south", "query h new south"]
+
+fn write_price_reports() {
+  write_file("old", "at version 1 select id, price from orders")
+  write_file("new", "at version 3 select * from orders")
+}
+
+test "whatever fails during a step, the site's name is saved with it or not at all" with scenarios {
+  set_time_limit(120s)
+  with_two_units(() => {
+    write_price_reports()
+    check_all_or_nothing("migrate h south --to 2", reads: two_units_reads)
+  })
+}
+
+test "two migrations at once, under two names, act as if one ran after the other" with scenarios {
+  set_time_limit(120s)
+  with_two_units(() => {
+    write_price_reports()
+    check_concurrent("migrate h south --to 3", "migrate h ./south --to 3", reads: two_units_reads)
+  })
+}
+
 // It has every other kind of step that changes files, from step 2 on.
 const reshaping = """
   create table t (id int key, a text, b int);

@@ -34,8 +34,10 @@ pub fn migrate(
 
   for step in history.steps[start..target] {
     before = history.schema(step.number - 1)
-    missed = apply(edit writer, step.change.at_site(before, site_name), before)
-    writer.record_step(step.sql, missed is not none)
+    change = step.change.at_site(before, site_name)
+    missed = apply(edit writer, change, before)
+    used_name = if change == step.change { none } else { some(site_name) }
+    writer.record_step(step.sql, used_name, missed is not none)
     writer.commit()
     if missed is some(old_value) { warn(Miss { title: step.title(), old_value }) }
   }

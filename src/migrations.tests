@@ -68,6 +68,15 @@ test "site() is the name of the site that's being migrated" {
   expect after("split rows of t into u where site() = 'nowhere' or site() is null;", "u") == ""
 }
 
+test "the site's name is saved for just the steps that say site()" {
+  _ = after("""
+    add column t.c int using b + 1;
+    convert column t.c to int using c back case when site() = 'other' then 0 else c end;
+    split rows of t into u where false and site() = 's';
+    """)
+  expect sites.open("s").manifest.site_names.keys() == [3, 4]
+}
+
 test "rows are merged by the names of their columns" {
   expect after("create table u (b int, id int, a text); merge rows of t into u;", "u")
     == "5,1,'x' 6,2,null null,3,'y'"

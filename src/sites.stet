@@ -156,8 +156,10 @@ pub fn Writer.take_table(edit self, name: Str) -> List<Segment> {
     else panic("a site has the tables of its version's schema")
 }
 
-pub fn Writer.record_step(edit self, sql: Str, has_back_missed: Bool) {
+// `site_name` is none unless the step says `site()`.
+pub fn Writer.record_step(edit self, sql: Str, site_name: Str?, has_back_missed: Bool) {
   @site.manifest.steps.push(sql)
+  if site_name is some(name) { @site.manifest.site_names[@site.version()] = name }
   if has_back_missed { @site.manifest.missed_backs.push(@site.version()) }
 }
 

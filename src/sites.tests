@@ -61,6 +61,17 @@ test "a site that was saved before there were conversions still opens" {
   expect site.segments("t")[0].row_count == 1 and site.manifest.missed_backs.is_empty()
 }
 
+test "a site that was saved before steps could say site() still opens" {
+  create("s")
+  saved = "40415f24844d2f0333166f019d624174a1025352777e01a202766b87ab001b795c7e73021b795c7e73034102"
+    + "625822637265617465207461626c6520742028696420696e74206b65792c206120696e74295830636f6e766572"
+    + "7420636f6c756d6e20742e6120746f20696e74207573696e672061202f2032206261636b2061202a2032"
+  io.save("s/manifest", codec.from_hex(saved) else panic("it's hex"))
+  site = open("s")
+  expect site.version() == 2 and site.segments("t")[0].row_count == 1
+  expect site.manifest.missed_backs == [2] and site.manifest.site_names.is_empty()
+}
+
 test "damage is noticed" {
   create("s")
   replace_rows(numbers(2), true)
