@@ -19,11 +19,15 @@ with Fs, Disk, FileInfo, FileControl = FakeDisk.new()
 
 type Outcome = rows(Text) | refused(step: Size) | unpaired(step: Size, key: Text)
 
+fn as_at(site: Site, history: History) -> History {
+  history.at_site(site_name, site.manifest.site_names).without_backs(site.manifest.missed_backs)
+}
+
 fn plan_for(report: Report, history: History, max_repeats: Size = 16) -> Staged {
   site = sites.open("s")
   rewriter.rewrite(
     report,
-    history.without_backs(site.manifest.missed_backs),
+    as_at(site, history),
     site_name,
     site.version(),
     keys => execution.run_staged(keys, site),
@@ -148,12 +152,13 @@ test "a real migration does to the rows what claims say that it does" (seed: u64
   var made_up = Inventor.new(seed)
   history = made_up.history(4 + made_up.below(7), true)
   make_site(edit made_up, history, 2)
-  for step in history.steps[2..] {
+  here = history.at_site(site_name)
+  for step in here.steps[2..] {
     Log.line("at {step.title()} of {history.steps.map(each => each.sql)}")
     older = stored_tables("s")
     migrate_to("s", history, step.number)
     newer = stored_tables("s")
-    claim step_meanings.crosses(history, step.number - 1, database_of(older), database_of(newer))
+    claim step_meanings.crosses(here, step.number - 1, database_of(older), database_of(newer))
     has_discarded = discards(step)
     claim step_meanings.may_discard(step.change, database_of(older)) == has_discarded
     load_each_table(edit made_up, history, step.number)
@@ -176,7 +181,7 @@ test "sharing a table changes no rows" (seed: u64, may_discard: Bool) {
 
   claim step_meanings.is_timeline(
     versions.map(each => database_of(each)),
-    history,
+    history.at_site(site_name),
     2,
     history.latest(),
   )
@@ -189,7 +194,7 @@ test "sharing a table changes no rows" (seed: u64, may_discard: Bool) {
     for site in opened {
       staged = rewriter.rewrite(
         report,
-        history.without_backs(site.manifest.missed_backs),
+        as_at(site, history),
         site_name,
         site.version(),
         keys => execution.run_staged(keys, site),
@@ -433,6 +438,40 @@ test "site() means the site's name anywhere in a report, at a site of any versio
         == outcome(reports.parse(spelled_out, history), history)
     }
   }
+}
+
+// What each table holds and each report gives, at every version that a site goes through.
+fn all_outcomes(history: History, asked: [Text], take made_up: Inventor) -> List<Outcome> {
+  io.remove_tree("s")
+  make_site(edit made_up, history, 2)
+  var outcomes = List<Outcome>()
+  for version in 2..=history.latest() {
+    migrate_to("s", history, version)
+    for _, rows in stored_tables("s") { outcomes.push(:rows(shown(rows))) }
+    for text in asked {
+      outcomes.push(outcome(reports.parse(text, history), history))
+    }
+  }
+
+  outcomes
+}
+
+test "site() in a step is the same as the site's name written out, refusals and all" (seed: u64) {
+  var made_up = Inventor.new(seed), text = ""
+  while not text.contains("site ()") {
+    text = made_up.history(4 + made_up.below(5), true).steps.map(step => step.sql + ";").join("")
+  }
+
+  Log.line("with {text}")
+  history = histories.parse(text)
+  var asked = List<Text>()
+  for version in 2..=history.latest() {
+    if made_up.report(history, version) is some(report) { asked.push(report) }
+  }
+
+  Log.line("asking {asked}")
+  spelled_out = histories.parse(text.replace("site ()", "'{site_name}'"))
+  expect all_outcomes(history, asked, made_up) == all_outcomes(spelled_out, asked, made_up)
 }
 
 // Without a limit on what the simplifier moves, each of these rounds doubles an expression.

@@ -3,8 +3,7 @@
 import random
 import ./histories { History }
 import ./schemas { Column, Schema, Table }
-import ./scopes { Named }
-import ./syntax
+import ./scopes { Named, site_column }
 import ./values { Type }
 
 pub type Inventor { rng: random.Rng }
@@ -72,8 +71,7 @@ fn Inventor.steps(edit self, schema: Schema, may_discard: Bool) -> Text {
   chosen = @pick(tables)
   (name, column) = (chosen.name, @pick(chosen.columns))
   marking = if may_discard and @below(2) == 0 { "" } else { "marking {fresh}" }
-  split_rows =
-    "split rows of {name} into {other} where {@expression(:bool, chosen.scope(name).columns, 1)}"
+  split_rows = "split rows of {name} into {other} where {@expression(:bool, readable(chosen), 1)}"
   split_columns = "split columns ({column.name}) of {name} into {other}"
 
   // A column may be converted while its table is in two parts.
@@ -103,15 +101,18 @@ fn Inventor.steps(edit self, schema: Schema, may_discard: Bool) -> Text {
   }
 }
 
+// What a step's expression may read.
+fn readable(source: Table) -> List<Named> { source.scope(source.name).columns + [site_column] }
+
 // An expression on a table's row. Some give numbers that don't fit in 64 bits.
 fn Inventor.formula(edit self, kind: Type, source: Table) -> Text {
-  formula = @expression(kind, source.scope(source.name).columns, 2)
+  formula = @expression(kind, readable(source), 2)
   if kind is :int and @below(4) == 0 { "{formula} * {Int.max_value()}" } else { formula }
 }
 
 // What follows `to`, in a conversion whose `back` never misses. It may read the other columns too.
 fn Inventor.exact_conversion(edit self, column: Column, owner: Table) -> Text {
-  others = owner.scope(owner.name).columns.filter(other => other.name != column.name)
+  others = readable(owner).filter(other => other.name != column.name)
   (a, b) = (@literal(column.kind), @literal(column.kind))
   swapped = "case when # = {a} and {b} is not null then {b} when # = {b} and {a} is not null then {a} else # end"
   sometimes = "case when {@condition(others, 0)} then {swapped} else # end"
@@ -149,6 +150,8 @@ const formulas: List<Text> = [
   "case when b = 1 then 0 - # else # end back case when b = 1 then 0 - # else # end",
   "coalesce(#, -1) back case when # <> -1 then # end",
   "case when id < 2 then 0 - # else # end back case when id < 2 then 0 - # else # end",
+  "case when site() = 't' then # else # * 10 end back case when site() = 't' then # else # / 10 end",
+  "case when site() = 'u' then # else # + c end back case when site() = 'u' then # else # - c end",
 ]
 
 // A history that cuts up one table and puts its pieces together, in any order. If there's a
@@ -297,7 +300,7 @@ pub fn Inventor.report(edit self, history: History, version: Size) -> Text? {
   tables = tables_of(history.schema(version))
   if tables.is_empty() { return none }
   var from = ""
-  var columns: List<Named> = [Named { table_name: "", name: syntax.site_column, kind: :text }]
+  var columns: List<Named> = [site_column]
   first = @pick(tables)
   for at in 0..=@pick([0, 0, 1, 1, 2]) {
     chosen = if at == 0 or @below(3) == 0 { first } else { @pick(tables) }

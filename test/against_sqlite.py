@@ -50,11 +50,14 @@ class Table:
 
 
 class Database(dict):
-    """A site's tables by name. `missed` has the old values that each step's `back` didn't give there."""
+    """A site's tables by name. `missed` has the old values that each step's `back` didn't give there.
+
+    `site` is the name that the site is given by now, and `applied_as` has the one for each conversion.
+    """
 
     def __init__(self, tables):
         super().__init__(tables)
-        self.missed = {}
+        self.missed, self.site, self.applied_as = {}, None, {}
 
 
 def literal(value):
@@ -151,8 +154,11 @@ def invent_conversion(types, column):
                  ("text", f"case when {column} <> 'y' then {column} end", f"coalesce({column}, 'y')")],
         "bool": [("bool", f"not {column}", f"not {column}"), ("bool", f"{column} <> {other}", f"{column} <> {other}")],
     }
+    # One site is left as it is, or else is the only one that's converted.
+    spared = f"case when site() {random.choice(['=', '<>'])} {literal(random.choice(SITES))} then {column} else"
+    by_site = [(kind, f"{spared} {there} end", f"{spared} {back} end") for to, there, back in usual[kind] if to == kind]
     return random.choice([(new_kind, using, None), (new_kind, using, expression({**types, column: new_kind}, kind, 1)),
-                          *random.choices(usual[kind], k=4)])
+                          *random.choices(usual[kind], k=4), *random.choices(by_site, k=2)])
 
 
 def invent_step(tables, number):
@@ -161,7 +167,7 @@ def invent_step(tables, number):
     table, part = copy.deepcopy(tables[name]), copy.deepcopy(tables[other])
     fresh, new_table = f"c{next(numbers)}", f"t{next(numbers)}"
     column = random.choice(list(table.types))
-    kind = table.types[column]
+    kind, readable = table.types[column], {**table.types, "site()": "text"}
     value = random.choice(VALUES[kind])
     marker = random.choice([fresh, None])
     marking = f" marking {marker}" if marker else ""
@@ -176,8 +182,8 @@ def invent_step(tables, number):
         for row in db[name].rows:
             row[column] = change(row[column])
 
-    def computed(db, formula, kind):
-        found = sqlite_with(db).execute(f"select {formula} from {name} order by rowid")
+    def computed(db, formula, kind, site=None):
+        found = sqlite_with(db, site or db.site).execute(f"select {formula} from {name} order by rowid")
         return [bool(cell) if kind == "bool" and cell is not None else cell for cell, in found]
 
     def put(db, target, kind, cells):
@@ -185,16 +191,16 @@ def invent_step(tables, number):
         db[name].add(target, kind, lambda _: next(cells))
 
     def convert(db):
-        old = [row[column] for row in db[name].rows]
+        old, db.applied_as[number] = [row[column] for row in db[name].rows], db.site
         put(db, column, new_kind, computed(db, using, new_kind))
         db.missed[number] = [cell for cell, given in zip(old, computed(db, back, kind) if back else old) if cell != given]
 
     def unconvert(db):
         invented = random.choices(VALUES[kind], k=len(db[name].rows))
-        put(db, column, kind, computed(db, back, kind) if back and not db.missed[number] else invented)
+        put(db, column, kind, computed(db, back, kind, db.applied_as[number]) if back and not db.missed[number] else invented)
 
     def split_rows(db):
-        found = sqlite_with(db).execute(f"select {moves} from {name} order by rowid")
+        found = sqlite_with(db, db.site).execute(f"select {moves} from {name} order by rowid")
         marked = list(zip(db[name].rows, found))
         db[new_table] = Table(table.types, table.key, [row for row, (is_moved,) in marked if is_moved])
         db[name].rows = [row for row, (is_moved,) in marked if not is_moved]
@@ -250,7 +256,7 @@ def invent_step(tables, number):
                 lambda db: replace_cells(db, lambda cell: value if cell is None else cell),
                 lambda db: replace_cells(db, lambda cell: random.choice([cell, None]) if cell == value else cell))
     if choice == 4:
-        moves = condition(table.types, 1)
+        moves = condition(readable, 1)
         return (f"split rows of {name} into {new_table} where {moves}", False,
                 split_rows, lambda db: db.update({name: Table(table.types, table.key, db[name].rows + db.pop(new_table).rows)}))
     if choice == 5 and table.key and column not in table.key:
@@ -273,11 +279,11 @@ def invent_step(tables, number):
                 lambda db: db.update({name: paired(db[name], db.pop(other), marker, [name, other])}),
                 unmerge_columns)
     if choice == 17:
-        using = expression(table.types, kind, 2)
+        using = expression(readable, kind, 2)
         return (f"add column {name}.{fresh} {kind} default {literal(value)} using {using}", False,
                 lambda db: put(db, fresh, kind, computed(db, using, kind)), lambda db: db[name].drop(fresh))
     if choice in range(18, 22) and column not in table.key:
-        new_kind, using, back = invent_conversion(table.types, column)
+        new_kind, using, back = invent_conversion(readable, column)
         return (f"convert column {name}.{column} to {new_kind} using {using}{f' back {back}' if back else ''}",
                 not back, convert, unconvert)
     return invent_step(tables, number)
@@ -393,16 +399,17 @@ def check(seed, counts):
         db, last = copy.deepcopy(schemas[2]), random.randint(2, latest)
         succeed("init", site)
         for version in range(2, last + 1):
-            result = run("migrate", "history", site, "--to", str(version))
+            db.site = random.choice([site, site, site, f"./{site}"])
+            result = run("migrate", "history", db.site, "--to", str(version))
             if version > 2:
                 up[version](db)
             missed = [*map(literal, db.missed.get(version, []))]
-            warning = rf"strata: {site}: step {version} .* give ({'|'.join(missed)}) back\n" if missed else ""
+            warning = rf"strata: {db.site}: step {version} .* give ({'|'.join(missed)}) back\n" if missed else ""
             assert result.returncode == 0 and re.fullmatch(warning, result.stderr), (seed, texts, missed, result)
             counts["missed"] += bool(missed)
             for name in db if version == 2 else random.sample(list(db), min(2, len(db))):
                 load(site, name, db[name], 6 if version == 2 else 2, markers)
-        sites[site] = (last, db)
+        sites[site], db.site = (last, db), site
 
     for _ in range(40):
         version = random.randint(2, latest)
@@ -459,8 +466,21 @@ def check(seed, counts):
             assert alone.stdout.splitlines()[1:] == share, (*context, alone)
             assert alone.returncode == (3 if site in refused or site in unpaired else 0), (*context, alone)
 
+    # Migrated in one command, each site gets the rows that the model gives it alone.
+    succeed("migrate", "history", *sites)
+    for site, (last, db) in sites.items():
+        for step in range(last + 1, latest + 1):
+            up[step](db)
+        for name, table in db.items():
+            result = run("query", "history", "-", site, text=f"select 1, {', '.join(table.types)} from {name}")
+            expected = [["1", *(cell_text(row[column]) for column in table.types)] for row in table.rows]
+            assert sorted([*csv.reader(result.stdout.splitlines())][1:]) == sorted(expected), (seed, texts, site, result)
+            assert result.returncode == 0, (seed, texts, site, result)
+    counts["site() in a step"] += "site()" in ";".join(texts)
 
-counts = {"not newer": 0, "newer": 0, "refused": 0, "unpaired": 0, "missed": 0, "repeated key": 0, "null key": 0}
+
+counts = {"not newer": 0, "newer": 0, "refused": 0, "unpaired": 0, "missed": 0, "repeated key": 0, "null key": 0,
+          "site() in a step": 0}
 for seed in range(*map(int, sys.argv[1:] or [100])):
     check(seed, counts)
 print(counts)
