@@ -2,11 +2,12 @@
 //
 // A step is checked against the schema as it's read, and none can fail on a site's rows. So what an
 // older site would hold after migrating is always defined.
-import ./expressions { Expr }
+import ./expressions { AnyRow, Expr, Past, meaning }
 import ./folding
 import ./plans
 import ./schemas { Column, Schema, Table }
 import ./scopes { Scope }
+import ./step_meanings { is_at_site, is_with_site }
 import ./syntax
 import ./tokens { Mistake, Tokens, mistake }
 import ./values { Type, Value }
@@ -48,6 +49,8 @@ pub fn Step.title(self) -> Text { "step {@number} ({@sql})" }
 
 // What the step does at the site of this name. `before` is the schema that it's applied to.
 pub fn Change.at_site(self, before: Schema, site_name: Str) -> Change {
+  claim is_at_site(result, self, before, site_name)
+
   match self {
     :add_column(name, kind, value) =>
       :add_column(name, kind, with_site(value, before.known(name), site_name))
@@ -64,8 +67,26 @@ pub fn Change.at_site(self, before: Schema, site_name: Str) -> Change {
 
 // Puts the site's name in place of `site()`, in an expression on a row of `source`.
 fn with_site(expr: Expr, source: Table, site_name: Str) -> Expr {
+  claim is_with_site(result, expr, source.columns.size, site_name)
+
   width = source.columns.size
-  if not expressions.columns_in([expr]).has(width) { return expr }
+  if not expressions.columns_in([expr]).has(width) {
+    prove every row: AnyRow, past: Past {
+      if row.cells.size == width {
+        meaning(expr, row.cells, past) == meaning(expr, row.cells + [Value.text(site_name)], past)
+      }
+    } by {
+      expressions.only_read_columns_matter(
+        expr,
+        row.cells,
+        row.cells + [Value.text(site_name)],
+        past,
+      )
+    }
+
+    return expr
+  }
+
   folding.inlined(expr, plans.columns(0, width) + [Expr.constant(:text(site_name))])
 }
 
@@ -102,6 +123,14 @@ pub fn History.check_applied(self, applied: [Text]) {
 // The history as it goes at the site of this name. A step that the site has applied keeps the name
 // that it was `applied_as`, since under another its `back` might not give the old values.
 pub fn History.at_site(self, site_name: Str, applied_as: Map<Size, Text> = Map()) -> History {
+  claim identical(result.schemas, @schemas) and result.steps.size == @steps.size
+  claim every at, step in @steps {
+    (own, name) = (result.steps[at], applied_as.get(step.number) else site_name)
+    own.number == step.number
+      and own.sql == step.sql
+      and is_at_site(own.change, step.change, @schemas[step.number - 1], name)
+  }
+
   steps = @steps.map(step => {
     name = applied_as.get(step.number) else site_name
     Step { ..step, change: step.change.at_site(@schemas[step.number - 1], name) }

@@ -1,5 +1,5 @@
 // What each step does to a database's rows. Claims use this, and only tests run it.
-import ./expressions { Expr, Past, cell, meaning, passes }
+import ./expressions { AnyRow, Expr, Past, cell, meaning, passes }
 import ./histories { Change, Conversion, History, Merge }
 import ./meanings { Database, is_key, null_row, table_rows }
 import ./schemas { Column, Schema, positions }
@@ -79,6 +79,39 @@ pub spec fn may_discard(change: Change, older: Database) -> Bool {
 pub spec fn comes_back(row: [Value], conversion: Conversion, back: Expr, past: Past) -> Bool {
   meaning(back, worked_out(row, conversion.at, conversion.value, past), past)
     == cell(row, conversion.at)
+}
+
+// Whether `own` is the step that's `written`, with this name for each `site()` and no other change.
+pub spec fn is_at_site(own: Change, written: Change, before: Schema, site_name: Text) -> Bool {
+  match written {
+    :add_column(name, kind, value) => own is :add_column(own_name, own_kind, own_value)
+      and (own_name, own_kind) == (name, kind)
+      and is_with_site(own_value, value, before.columns_of(name).size, site_name)
+    :convert_column(name, conversion) => {
+      :convert_column(own_name, Conversion { at, kind, value, back }) = own else return false
+      width = before.columns_of(name).size
+      (own_name, at, kind) == (name, conversion.at, conversion.kind)
+        and is_with_site(value, conversion.value, width, site_name)
+        and match conversion.back {
+          some(written_back) =>
+            back is some(own_back) and is_with_site(own_back, written_back, width, site_name)
+          none => back is none
+        }
+    }
+    :split_rows(name, part, moves) => own is :split_rows(own_name, own_part, own_moves)
+      and (own_name, own_part) == (name, part)
+      and is_with_site(own_moves, moves, before.columns_of(name).size, site_name)
+    else => own == written
+  }
+}
+
+// Whether `own` gives on each row what `written` gives when the site's name follows that row.
+pub spec fn is_with_site(own: Expr, written: Expr, width: Int, site_name: Text) -> Bool {
+  every row: AnyRow, past: Past {
+    if row.cells.size == width {
+      meaning(own, row.cells, past) == meaning(written, row.cells + [Value.text(site_name)], past)
+    }
+  }
 }
 
 // What the proofs need from the checks that are made as a history is read, and as rows are loaded.
