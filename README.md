@@ -94,6 +94,37 @@ A result of `using` or `back` that doesn't fit in 64 bits is null, and `explain`
     id,price
     1,3
 
+### Treating one site differently
+
+`using`, `back` and a split's `where` may say `site()`, which is the name of the site that the step is applied to. It's text and never null, and it may be compared with a name that no site has. `back` is still tried on each site's own rows. A column that's filled from `site()` is an ordinary one afterwards, and a default can't be `site()`. Every site has the same tables and columns at a version, so `schema` needs no site.
+
+**A site's name is its path as you give it,** less a final `/`, just as in a report. So `./south` isn't `'south'`, and you should give `migrate` the name that the history uses. That name is committed with the step, so older reports still get the old values if the site is later moved, or given by another path.
+
+Here south has always kept its prices in cents, and north's old orders aren't archived:
+
+    $ mkdir by-site && cd by-site && H=../$E/by-site.sql && cat $H
+    create table orders (id int key, year int, price int);                          -- 1
+    convert column orders.price to int                                              -- 2
+      using case when site() = 'south' then price else price * 100 end
+      back case when site() = 'south' then price else price / 100 end;
+    add column orders.origin text using site();                                     -- 3
+    split rows of orders into old_orders where year < 2025 and site() <> 'north';   -- 4
+
+    $ strata init north south && strata migrate $H north south --to 1
+    $ printf 'id,year,price\n1,2024,5\n' | strata load $H north orders -
+    $ printf 'id,year,price\n1,2024,350\n2,2026,899\n' | strata load $H south orders -
+    $ strata migrate $H north south
+    $ echo "select * from orders" | strata query $H - north south
+    id,year,price,origin
+    1,2024,500,north
+    2,2026,899,south
+
+    $ echo "at version 1 select site(), id, price from orders" | strata query $H - north south
+    site,id,price
+    north,1,5
+    south,1,350
+    south,2,899
+
 ## Reports
 
     [at version N] select [distinct] ITEM [as NAME], ... from TABLE [ALIAS]
@@ -116,7 +147,8 @@ Proved:
 - No step refuses an older site, and its plan gives the rows that the report would give after migrating, each as many times. That's for any steps and any keys, so it covers computed and converted columns.
 - A newer site's plan gives the rows that the report gave before the site migrated, if the steps since then discard nothing and no rows have been loaded since. That covers a conversion whose `back` gives each of the site's old values.
 - Trying `back` on a batch of rows finds a miss just if there is one, and the old value that it names is one that didn't come back. A step that's listed as having missed has no `back` for the rewriter to use.
-- Where tables are shared, those two hold of all the plans together: run in turn, they give the report's rows.
+- Where tables are shared, the first two hold of all the plans together: run in turn, they give the report's rows.
+- Putting a site's name into a history gives each `using`, `back` and split condition the value that it has with that name for `site()`, on every row, and changes nothing else. A step that has a saved name gets that one. The proofs above are about the history that results.
 - Simplifying a whole plan keeps its rows, if it reads nothing that was discarded. That covers moving its conditions, dropping its columns and recombining the halves of a table. It needs each key to be unique and never null, or else to be one that the simplifier was told to doubt, in a plan that doesn't undo a split by columns.
 - Simplifying an expression keeps its value on every row, whatever a step discarded from that row. Simplifying a list of conditions keeps the rows that pass it.
 - Unless `query` fails as a whole, it either adds all the rows that a site gave or prints a complaint, for each site. It exits with 0 just if there was no complaint.
@@ -133,6 +165,7 @@ Only tested:
 - How an older report sees rows that were loaded later, and finding the keys that those rows have broken. The made-up tables have every kind of key or none, and their rows repeat keys across tables.
 - That a split table's stored rows are each counted once, and that a site is refused just if their halves can't be paired. One table is cut up and merged in made-up ways, and the SQLite model says which step and keys may be named.
 - That `site()` is right on every row, and that a site's share of a report is what it gives alone. Made-up reports are compared with the same ones with the name written out, and with the SQLite model.
+- That `migrate`, `query` and `explain` give a step the right name for `site()`, that the name is saved with the step, and that sites get the same rows whether they're migrated together or alone. Made-up histories are compared with the same ones with the name written out, and with the SQLite model, which also gives sites by other paths.
 - That a kill, a power cut or a failing disk leaves a site at its last commit, and that commands can run at once. These are simulated at each file operation, and a script kills real migrations.
 - Parsing, making a report's first plan, and CSV. So are grouping, ordering, `distinct` and `limit`, which come after the plans.
 - SQL's operators. The definitions call the same ones as the program, so it's SQLite that checks them, or for casts the model's own code. Plain tests check that a result beyond 64 bits is null.

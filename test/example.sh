@@ -49,3 +49,24 @@ strata: east: step 4 (convert column orders.zip to int using cast (zip as int) b
 id,price
 1,3
 END
+
+# Treating one site differently.
+mkdir by-site && cd by-site
+H=../example/by-site.sql
+strata init north south && strata migrate $H north south --to 1
+printf 'id,year,price\n1,2024,5\n' | strata load $H north orders -
+printf 'id,year,price\n1,2024,350\n2,2026,899\n' | strata load $H south orders -
+{
+  strata migrate $H north south
+  echo "select * from orders" | strata query $H - north south
+  echo "at version 1 select site(), id, price from orders" | strata query $H - north south
+} > out 2>&1
+diff - out <<'END'
+id,year,price,origin
+1,2024,500,north
+2,2026,899,south
+site,id,price
+north,1,5
+south,1,350
+south,2,899
+END
