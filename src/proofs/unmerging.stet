@@ -57,12 +57,6 @@ proof fn gives_back(
   }
 }
 
-proof fn selected_in_turn(view: Plan, a: [Row], b: [Row], past: Past) {
-  claim selected(a + b, view.conditions, view.outputs, past)
-    == selected(a, view.conditions, view.outputs, past)
-      + selected(b, view.conditions, view.outputs, past)
-}
-
 pub proof fn by_rows(own: Plan, part: Plan, merge: Merge, sources: [Size], merged: Table) {
   require merge.is_marked, is_on(own, merged), is_on(part, merged)
   require own.outputs.size == sources.size,
@@ -91,19 +85,9 @@ pub proof fn by_rows(own: Plan, part: Plan, merge: Merge, sources: [Size], merge
   } by {
     (owns, parts) = (table_rows(older, merge.name), table_rows(older, merge.part))
 
-    prove every row in parts {
-      values_of(part.outputs, picked(row, sources) + marker(merge, merge.part), db.past) == row
-    }
-
     gives_back(own, owns, row => row + marker(merge, merge.name), true, db.past)
     gives_back(part, owns, row => row + marker(merge, merge.name), false, db.past)
     gives_back(own, parts, row => picked(row, sources) + marker(merge, merge.part), false, db.past)
     gives_back(part, parts, row => picked(row, sources) + marker(merge, merge.part), true, db.past)
-    (first, second) = (
-      owns.map(row => row + marker(merge, merge.name)),
-      parts.map(row => picked(row, sources) + marker(merge, merge.part)),
-    )
-    selected_in_turn(own, first, second, db.past)
-    selected_in_turn(part, first, second, db.past)
   }
 }
