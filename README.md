@@ -141,26 +141,28 @@ Splits and merges that don't cancel out can make a plan read one table many time
 
 ## What's proved, and what's only tested
 
-The proofs are about plans, which are the part of a report that runs at one site: its joins, its `where` and what it selects. They rest on three definitions. src/meanings.stet says what rows a plan gives, `give_in_turn` in src/sharing.stet says how several are run in turn, and src/step_meanings.stet says what each step does to a table's rows. The lemmas are in src/proofs/. A proof covers the calls that return, so it doesn't rule out a panic.
+Most of the proofs are about plans. A plan is the part of a report that runs at one site: its joins, its `where` and what it selects. The proofs go by written definitions of the rows that a plan gives, and of what each step does to a table. **The code that really runs a plan, and the code that really migrates a site's rows, are only tested against those definitions.** No proof rules out a panic.
+
+The definitions are in src/meanings.stet, src/step_meanings.stet and `give_in_turn` in src/sharing.stet. The lemmas are in src/proofs/.
 
 Proved:
-- No step refuses an older site, and its plan gives the rows that the report would give after migrating, each as many times. That's for any steps and any keys, so it covers computed and converted columns.
-- A newer site's plan gives the rows that the report gave before the site migrated, if the steps since then discard nothing and no rows have been loaded since. That covers a conversion whose `back` gives each of the site's old values.
-- Trying `back` on a batch of rows finds a miss just if there is one, and the old value that it names is one that didn't come back. A step that's listed as having missed has no `back` for the rewriter to use.
-- Where tables are shared, the first two hold of all the plans together: run in turn, they give the report's rows.
-- Putting a site's name into a history gives each `using`, `back` and split condition the value that it has with that name for `site()`, on every row, and changes nothing else. A step that has a saved name gets that one. The proofs above are about the history that results.
-- Simplifying a whole plan keeps its rows, if it reads nothing that was discarded. That covers moving its conditions, dropping its columns and recombining the halves of a table. It needs each key to be unique and never null, or else to be one that the simplifier was told to doubt, in a plan that doesn't undo a split by columns.
+- No step refuses an older site, and its plan gives the rows that the report would give after migrating, each as many times. That's for any steps, including computed and converted columns.
+- If a newer site isn't refused, its plan gives the rows that the report gave before the site migrated. That's proved only where no rows have been loaded since the report's version, and no step since then discards anything, in any table. So it covers a conversion whose `back` gave all of the site's old values. It doesn't cover a drop, a `set default`, a merge with no marker or any other conversion.
+- Both of those still hold where tables are shared.
+- Trying `back` on a batch of rows finds a miss just if there is one, and names an old value that didn't come back. Once a step is listed as having missed, reports aren't rewritten through its `back`.
+- Putting a site's name into a history makes every `site()` in its steps mean that name, and changes nothing else. A step that was saved with a name gets that one. The proofs above are about the history that results.
+- Simplifying a plan keeps its rows, if it reads nothing that was discarded and its tables' keys are unique and never null. It also holds for a broken key that the simplifier was told to doubt, unless the plan undoes a split by columns.
 - Simplifying an expression keeps its value on every row, whatever a step discarded from that row. Simplifying a list of conditions keeps the rows that pass it.
-- Unless `query` fails as a whole, it either adds all the rows that a site gave or prints a complaint, for each site. It exits with 0 just if there was no complaint.
+- For each site, `query` either passes on all of its rows to be combined or prints a complaint, unless the whole command fails. It exits with 0 just if there was no complaint.
 - `query` and `explain` do nothing to a file but read it or lock it.
-- A site's steps are accepted exactly when they are how the history begins.
-- A commit removes column files only after it has saved the new manifest, and never one that this manifest names. It fails just if that save does.
+- The check of a site against a history passes exactly when the site's steps are how that history begins. That the commands make this check is only tested.
+- A commit removes column files only after it has saved the site's new list of files, and never removes one that's on that list. It fails just if that save does.
 
 Only tested:
-- That the three definitions are what really happens. Made-up plans are run, and made-up sites are migrated, and the results are compared with them. That includes what the proofs take for granted: a history's steps fit its schemas, and a site's rows fit their tables and keys.
+- That running a plan and migrating a site do what the definitions say. Made-up plans are run, made-up sites are migrated, and the results are compared. That includes what the proofs take for granted: a history's steps fit its schemas, and a site's rows fit their tables and keys.
 - That a plan only grows in proportion to the history, however often a column is converted.
 - That `back` is tried on every batch of a table's rows, and that the outcome is saved with the step and used by `query` and `explain`. The SQLite model says which sites miss, and conversions are killed, in simulations and for real.
-- That a newer site answers as it did before or is refused, after a step that discards something. So are which step a refusal names, and that no other kind of step refuses a site. Made-up histories and reports are compared with real migrations, and with a separate model that uses SQLite.
+- When a newer site is refused, and which step is named. After a step that discards something, the site answers as it did before or is refused. A step that discards nothing doesn't refuse it, unless it's a split whose halves can't be paired. Made-up histories and reports are compared with real migrations, and with a separate model that uses SQLite.
 - That a default refuses no report that can't tell it from null, whether or not its table is shared. That's tried on made-up histories, for the usual kinds of such report. NOTES.md gives an exception.
 - How an older report sees rows that were loaded later, and finding the keys that those rows have broken. The made-up tables have every kind of key or none, and their rows repeat keys across tables.
 - That a split table's stored rows are each counted once, and that a site is refused just if their halves can't be paired. One table is cut up and merged in made-up ways, and the SQLite model says which step and keys may be named.
