@@ -1,5 +1,69 @@
 # Reviews
 
+## 2027-01-09, at 9029c6b
+
+A second look, where the review below didn't go. Three bugs: one stores wrong rows, and two are of speed. Nothing here repeats that review, whose bugs and gaps are still open.
+
+### What I tried
+- The SQLite model on about 1,650 seeds, changed to draw `--replace` loads, keys of two ints or three columns, joins of up to five tables, and up to 18 steps. It agreed on all of them, but it pairs keys by position too, so it can't see bug 1.
+- About 1,650 histories that repeat one pattern of nested splits, merges, defaults and conversions up to 30 times, asked in both directions. No report took over 4 s, and older and newer sites agreed wherever both answered and no step said `site()`.
+- Sites written by the two earlier file formats, a column file of 2.4 GB, 1,000 sites with 32 file handles, and site names with quotes, commas, newlines or bad UTF-8.
+- SIGINT, SIGTERM and SIGHUP during `migrate`, `load` and `query`, writes that fail, a site that's moved or replaced while it migrates, hard-linked copies, and a missing manifest. No committed row was lost. One quibble: `status > /dev/full` exits with 101, where the other commands give 1.
+- Expressions of a million terms, odd `group by` and `order by`, and joins on other things than a plain `=`.
+
+### Bugs
+**1. `merge columns` pairs the wrong rows if two tables list the same key columns in another order.**
+
+    cat > K <<'EOF'
+    create table stock (shop int key, item int key, qty int);
+    create table prices (item int key, shop int key, cents int);
+    merge columns of prices into stock;
+    EOF
+    strata init k && strata migrate K k --to 2
+    printf 'shop,item,qty\n1,2,10\n2,1,20\n1,3,30\n' | strata load K k stock -
+    printf 'shop,item,cents\n1,2,100\n2,1,200\n1,3,300\n' | strata load K k prices -
+    strata migrate K k && echo "select * from stock" | strata query K - k
+
+- Right: `1,2,10,100`, `1,3,30,300` and `2,1,20,200`, or else a rejected history. README.md says that the step "pairs rows by key", both tables have the same three keys, and `merge rows` and `load` go by column names.
+- Seen: `1,2,10,200`, `1,3,30,`, `2,1,20,100` and `3,1,,300`, with no warning and exit code 0. Two prices are swapped, one is missing, and there's a shop 3 that never existed. Those rows are stored, and no step goes back.
+- NOTES.md says that the step "needs keys of the same types, in order", so going by position may be meant where the names differ. I count this as a bug since no owner would want `shop` matched to `item` when both tables have both.
+
+**2. A join whose condition says `site()` can take minutes.** Here a step makes customer numbers unique across sites, and a report joins on them.
+
+    cat > H <<'EOF'
+    create table customers (id int key, name text);
+    create table orders (id int key, customer int, price int);
+    convert column orders.customer to text using site() || '-' || cast(customer as text);
+    EOF
+    strata init north && strata migrate H north --to 2
+    { echo id,name; seq 5000 | awk '{print $1",c"$1}'; } | strata load H north customers -
+    { echo id,customer,price; seq 100000 | awk '{print $1","1+$1%5000","$1%1000}'; } | strata load H north orders -
+    strata migrate H north
+    echo "select count(*), sum(price) from orders o join customers c
+      on o.customer = site() || '-' || cast(c.id as text)" | strata query H - north
+
+- Right: under a second. It takes 0.06 s with `'north'` in place of `site()`, and 0.08 s with the two tables named in the other order.
+- Seen: the right answer after **60 s**, for one site of 100,000 orders. At that rate, one of README.md's sites of 2 million would take 20 minutes. Treating one site differently does it too: `on o.price = case when site() = 'south' then c.id else c.id * 100 end` takes 31 s, against 0.02 s with the name written out.
+
+**3. A site that's loaded a little each day migrates 80 times slower, and is 60 times larger.** This is five years of 50 orders a day. It's like bug 2 below, but needs no unusual history.
+
+    echo "create table orders (id int key, $(seq -s, -f 'c%g int' 15));
+      split rows of orders into old where c1 < 5;" > D
+    rows() { echo id,$(seq -s, -f c%g 15); seq $1 $2 | awk '{s=$1; for(i=1;i<=15;i++) s=s","$1*i%10; print s}'; }
+    strata init daily once && strata migrate D daily once --to 1
+    for d in $(seq 0 1824); do rows $((d*50+1)) $((d*50+50)) | strata load D daily orders -; done
+    rows 1 91250 | strata load D once orders -
+    time strata migrate D daily; time strata migrate D once
+
+- Right: about what `once` takes for the same 91,250 rows, which is 0.2 s and 1.9 MB.
+- Seen: **17 s** for the one step, which would be 10 minutes for 36 sites. The site had 115 MB on disk before it, and **231 MB in 58,400 files** after. The rows are right.
+
+### Known gaps that could hurt, for the owner to decide
+1. **Replacing one table can change another's old values.** Take `convert column orders.price to int using price * qty back price / qty`, and then split `qty` out into `counts`. After `load counts --replace` changed one quantity and left out another, a report at version 1 gave prices of 24 and null for 30 and 50, with exit code 0. `orders` wasn't loaded again. README.md says that later rows aren't checked, but rule 12 promises the old values or a refusal.
+2. **A join stops `site()` from sparing a site.** On README.md's sites, `at version 2 select case when site() = 'west' then null else fax end from customers` is answered by west. Join `orders` to it and west is refused for step 7, though it still needs no fax. NOTES.md allows for what the simplifier can't see, but its only example is an expression with dozens of terms.
+3. **A join on `or` is slow, and README.md doesn't say so.** On bug 2's site, `on o.price = c.id or o.id = c.id` takes 32 s.
+4. **A blank last line adds a row to a file of one column,** as NOTES.md says. `sku`, `A`, `B` and a blank line load as three rows, with no warning.
+
 ## 2027-01-09, at 8fe2912
 
 Two bugs, both of speed. I found no wrong answer, lost data or panic outside the gaps that README.md and NOTES.md already name.
