@@ -413,6 +413,15 @@ test "a step can treat one site differently, whether sites are migrated together
   })
 }
 
+test "south's prices stay in cents when it's given as ./south" with scenarios {
+  with_two_units(() => {
+    report = "at version 2 select price from orders"
+    expect ask(report, "./south") == printed("price\n350\n899\n")
+    succeed("migrate h ./south --to 2")
+    expect ask(report, "south") == printed("price\n350\n899\n")
+  })
+}
+
 test "a column that was filled from site() is an ordinary one afterwards" with scenarios {
   with_two_units(() => {
     succeed("migrate h north")
