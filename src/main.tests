@@ -1,4 +1,5 @@
 // These tests run the real main on a simulated machine.
+import file_details
 import server/scenarios {
   CommandResult, check_all_or_nothing, check_concurrent, run_command, write_file,
 }
@@ -420,6 +421,59 @@ test "south's prices stay in cents when it's given as ./south" with scenarios {
     succeed("migrate h ./south --to 2")
     expect ask(report, "south") == printed("price\n350\n899\n")
   })
+}
+
+// A way from the working folder back to it.
+table Detour  | path: Str {
+  dot         | "./"
+  slashes     | ".//"
+  down_and_up | "north/../"
+  link        | "again/"
+  link_and_up | "columns/../../"
+}
+
+// A way from there to south.
+table Arrival | path: Str {
+  name        | "south"
+  slash       | "south/"
+  slashes     | "south//"
+  dot         | "south/."
+  down_and_up | "south/columns/.."
+  link        | "latest"
+  link_and_up | "columns/.."
+}
+
+// What south prints before and after it's migrated. Messages give the path as it was typed.
+fn souths_answers(path: Str) -> List<Text> {
+  var answers = List<Text>()
+  with_two_units(() => {
+    file_details.make_symlink(".", "again")
+    file_details.make_symlink("south", "latest")
+    file_details.make_symlink("south/columns", "columns")
+    for version in [1, 4] {
+      succeed("migrate h {path} --to {version}")
+      for name in ["orders", "old_orders"] {
+        report = "at version 4 select site(), * from {name}"
+        answers.append([ask(report, path).stdout, ask(report, "south").stdout])
+        (header, plan) = run_command("explain h - {path}", input: report).stdout.cut('\n')
+        expect header == "{path.trim_suffix("/")}, at version {version}:"
+        answers.push(plan else "")
+      }
+    }
+  })
+
+  answers
+}
+
+test "a site gives and stores the same rows however its path is written" (
+  is_absolute: Bool,
+  detours: [Detour; 2],
+  arrival: Arrival,
+) with scenarios {
+  set_time_limit(120s)
+  start = if is_absolute { "/here/" } else { "" }
+  path = start + detours.map(detour => Text(detour.path)).join("") + arrival.path
+  expect souths_answers(path) == souths_answers("south")
 }
 
 test "a column that was filled from site() is an ordinary one afterwards" with scenarios {
