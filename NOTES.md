@@ -1,7 +1,7 @@
 # Notes
 
 ## Open questions about the spec
-- **Should a site have one name, however its path is written?** A step's `site()` is the same as a report's: the path as it was given, less a final `/`. So `migrate` of `./south` or `clients/south` doesn't meet `site() = 'south'`, and would multiply south's prices. Older reports would still get the old values. Using only the folder's own name would avoid that, but a step's `site()` would then differ from a report's, and `a/south` and `b/south` would have one name.
+None.
 
 ## Rules that must always hold
 1. An older site gives the answer that it would give after really migrating.
@@ -18,6 +18,7 @@
 12. For the rows that a site had before a conversion, an older report gets exactly the old values, or the site is refused. That's so even if its migration was killed, or the site has since been moved or is given by another path.
 13. Migrating several sites in one command gives each the rows that it gets when it's migrated alone.
 14. Every site has the same tables and columns at a version.
+15. A site gives and stores the same rows however its path is written.
 
 ## Other rules
 Combining
@@ -36,7 +37,8 @@ Refusals
 - If several steps are responsible, the earliest is named. But one that discarded something that the report needs comes before a split whose halves can't be paired.
 - A site is refused if it's missing or damaged, or has applied a step that the history lacks or words differently. Spacing, comments and the case of keywords and names don't count.
 - If no site answers, only the header is printed, even for `count(*)`.
-- Listing one site twice in a `query` is an error. `site()` is the site's path as it was given, less a final `/`.
+- Listing one site twice in a `query` is an error.
+- Messages, `status` and `explain` refer to a site by its path as it was typed, less a final `/`.
 
 Steps
 - Tables are split and merged both by columns and by rows.
@@ -51,7 +53,7 @@ Steps
 - `back` is tried once, on the rows that the table has as the site applies the step, so it can't miss on an empty table. The outcome is committed with the step, and no later load changes it, even with `--replace`.
 - `migrate` names the first old value that `back` missed, once that step is committed.
 - An older report that needs a column through `back` also needs the other columns that `back` reads. It doesn't need one that `site()` rules out at that site.
-- In `using`, `back` and a split's `where`, `site()` is the name that `migrate` was given for the site as it applied that step. That name is committed with the step, and its `back` goes by it from then on. For a step that the site hasn't applied, it's the name that `query` or `explain` is given, so rules 1 and 11 are about migrating under that name.
+- In `using`, `back` and a split's `where`, `site()` is the name that the site had as it applied that step. That name is committed with the step, and its `back` goes by it from then on, even if it's a path that an earlier strata saved.
 - `site()` doesn't change what a step discards, except through whether `back` misses. A conversion with no `back` discards the old values even at a site where it leaves them as they were.
 
 Rows that are loaded after a step, as an older report sees them

@@ -98,7 +98,10 @@ A result of `using` or `back` that doesn't fit in 64 bits is null, and `explain`
 
 `using`, `back` and a split's `where` may say `site()`, which is the name of the site that the step is applied to. It's text and never null, and it may be compared with a name that no site has. `back` is still tried on each site's own rows. A column that's filled from `site()` is an ordinary one afterwards, and a default can't be `site()`. Every site has the same tables and columns at a version, so `schema` needs no site.
 
-**A site's name is its path as you give it,** less a final `/`, just as in a report. So `./south` isn't `'south'`, and you should give `migrate` the name that the history uses. That name is committed with the step, so older reports still get the old values if the site is later moved, or given by another path.
+**A site's name is the name of its own folder,** once links, `.` and `..` are followed, in steps and reports alike. So `./south`, `clients/south` and a link to it are all `'south'`. That has limits:
+- Renaming a folder renames its site, and a copy has the copy's name. A link's own name never counts, so a link `south` to a folder `db` is `'db'`. A folder that's also mounted under another name has that name there.
+- The name is committed with each step that says `site()`. So after a rename, older reports still get the old values, but reports and the steps that are still to come use the new name.
+- Sites in different places, such as `a/db` and `b/db`, have one name, so a step can't tell them apart.
 
 Here south has always kept its prices in cents, and north's old orders aren't archived:
 
@@ -167,7 +170,8 @@ Only tested:
 - How an older report sees rows that were loaded later, and finding the keys that those rows have broken. The made-up tables have every kind of key or none, and their rows repeat keys across tables.
 - That a split table's stored rows are each counted once, and that a site is refused just if their halves can't be paired. One table is cut up and merged in made-up ways, and the SQLite model says which step and keys may be named.
 - That `site()` is right on every row, and that a site's share of a report is what it gives alone. Made-up reports are compared with the same ones with the name written out, and with the SQLite model.
-- That `migrate`, `query` and `explain` give a step the right name for `site()`, that the name is saved with the step, and that sites get the same rows whether they're migrated together or alone. Made-up histories are compared with the same ones with the name written out, and with the SQLite model, which also gives sites by other paths.
+- That `migrate`, `query` and `explain` give a step the right name for `site()`, that the name is saved with the step, and that sites get the same rows whether they're migrated together or alone. Made-up histories are compared with the same ones with the name written out, and with the SQLite model, which also renames sites and gives them by other paths.
+- That a site gives and stores the same rows however its path is written. Paths are made up from links, dots and slashes.
 - That a kill, a power cut or a failing disk leaves a site at its last commit, and that commands can run at once. These are simulated at each file operation, and a script kills real migrations.
 - Parsing, making a report's first plan, and CSV. So are grouping, ordering, `distinct` and `limit`, which come after the plans.
 - SQL's operators. The definitions call the same ones as the program, so it's SQLite that checks them, or for casts the model's own code. Plain tests check that a result beyond 64 bits is null.

@@ -89,14 +89,15 @@ fn read_report(file: cli.FileOrDash, history: History) -> Report {
   reports.parse(text, history) catch e { fail mistake("{file.text()}: {e}") }
 }
 
-fn site_name(folder: cli.File) -> Str { folder.text().trim_suffix("/") }
+// How messages refer to a site.
+fn as_typed(folder: cli.File) -> Str { folder.text().trim_suffix("/") }
 
 // A failure at one site doesn't keep the others from their turn. Returns the exit code.
 fn for_each_site<E: Shown>(folders: [cli.File], work: fn(cli.File) fails E) -> u8 {
   var exit_code: u8 = 0
   for folder in folders {
     work(folder) catch e {
-      complain("{site_name(folder)}: {e}")
+      complain("{as_typed(folder)}: {e}")
       exit_code = failed
     }
   }
@@ -116,9 +117,9 @@ fn migrate(history: History, folders: [cli.File], version: Int?) -> u8 {
     migrations.migrate(
       edit writer,
       history,
-      site_name(folder),
+      writer.site.name,
       target,
-      miss => complain("{site_name(folder)}: {miss}"),
+      miss => complain("{as_typed(folder)}: {miss}"),
     )
   })
 }
@@ -136,7 +137,7 @@ fn print_status(history: History, folders: [cli.File]) -> u8 {
   for_each_site(folders, folder => {
     site = sites.open(folder.path())
     history.check_applied(site.manifest.steps)
-    Console.print("{site_name(folder)}: version {site.version()} of {history.latest()}")
+    Console.print("{as_typed(folder)}: version {site.version()} of {history.latest()}")
     for name in site.manifest.tables.keys().sorted() {
       row_count = site.segments(name).sum(segment => Int(segment.row_count))
       Console.print("  {name}: {row_count.with_noun("row", "rows")}")
@@ -171,7 +172,7 @@ fn query(history: History, report_file: cli.FileOrDash, folders: [cli.File]) -> 
   for folder in folders {
     // A site's rows are only added once it has given all of them.
     rows = rows_from(folder, report, history) catch e {
-      complain("{site_name(folder)} can't answer: {e}")
+      complain("{as_typed(folder)} can't answer: {e}")
       continue
     }
 
@@ -198,14 +199,20 @@ fn refuse_repeats(folders: [cli.File]) {
 
 fn rows_from(folder: cli.File, report: Report, history: History) -> List<Row> {
   site = sites.open(folder.path())
-  execution.run_staged(plan_for(site, site_name(folder), report, history), site)
+  execution.run_staged(plan_for(site, report, history), site)
 }
 
-fn plan_for(site: Site, name: Str, report: Report, history: History) -> Staged {
+fn plan_for(site: Site, report: Report, history: History) -> Staged {
   history.check_applied(site.manifest.steps)
   applied =
-    history.at_site(name, site.manifest.site_names).without_backs(site.manifest.missed_backs)
-  rewriter.rewrite(report, applied, name, site.version(), plan => execution.run_staged(plan, site))
+    history.at_site(site.name, site.manifest.site_names).without_backs(site.manifest.missed_backs)
+  rewriter.rewrite(
+    report,
+    applied,
+    site.name,
+    site.version(),
+    plan => execution.run_staged(plan, site),
+  )
 }
 
 fn explain(history: History, report_file: cli.FileOrDash, folders: [cli.File]) -> u8 {
@@ -215,7 +222,7 @@ fn explain(history: History, report_file: cli.FileOrDash, folders: [cli.File]) -
   var exit_code: u8 = 0
   for folder in folders {
     text = explained(folder, report, history) catch e {
-      complain("{site_name(folder)} can't answer: {e}")
+      complain("{as_typed(folder)} can't answer: {e}")
       exit_code = unanswered
       continue
     }
@@ -228,7 +235,7 @@ fn explain(history: History, report_file: cli.FileOrDash, folders: [cli.File]) -
 
 fn explained(folder: cli.File, report: Report, history: History) -> Text {
   site = sites.open(folder.path())
-  plan = plan_for(site, site_name(folder), report, history)
+  plan = plan_for(site, report, history)
   _ = execution.run_staged(halves.pairings(plan), site)
-  "{site_name(folder)}, at version {site.version()}:\n{plan.explain(history.schema(site.version()))}\n"
+  "{as_typed(folder)}, at version {site.version()}:\n{plan.explain(history.schema(site.version()))}\n"
 }

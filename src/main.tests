@@ -1,5 +1,6 @@
 // These tests run the real main on a simulated machine.
 import file_details
+import io
 import server/scenarios {
   CommandResult, check_all_or_nothing, check_concurrent, run_command, write_file,
 }
@@ -489,22 +490,25 @@ test "a column that was filled from site() is an ordinary one afterwards" with s
   })
 }
 
-test "`back` goes by the name that its step was applied under, however the site is given later"
+test "`back` goes by the name that its step was applied under, though the folder is renamed"
     with scenarios {
-  (migrated_as, asked_as) = each(("south", "./south"), ("./south", "south"))
+  (first, second) = each(("south", "west"), ("west", "south"))
   with_two_units(() => {
-    succeed("migrate h {migrated_as} --to 2")
-    expect ask("at version 1 select site(), price from orders", asked_as)
-      == printed("site,price\n{asked_as},350\n{asked_as},899\n")
-    plan = run_command("explain h - {asked_as}", input: "at version 1 select price from orders")
-    expect plan.exit_code == 0 and plan.stdout.contains("/ 100") == (migrated_as != "south")
+    io.rename("south", "./{first}")
+    succeed("migrate h {first} --to 2")
+    io.rename("./{first}", "./{second}")
+    expect ask("at version 1 select site(), price from orders", second)
+      == printed("site,price\n{second},350\n{second},899\n")
+    plan = run_command("explain h - {second}", input: "at version 1 select price from orders")
+    expect plan.exit_code == 0 and plan.stdout.contains("/ 100") == (first != "south")
 
-    // A step that's still to come goes by the name that's given now.
+    // A step that's still to come goes by the name that the folder has now.
     report = "at version 3 select distinct origin from orders"
-    expect ask(report, asked_as) == printed("origin\n{asked_as}\n")
-    succeed("migrate h {asked_as} --to 3")
-    expect ask(report, migrated_as) == printed("origin\n{asked_as}\n")
-    expect ask("at version 1 select price from orders", asked_as) == printed("price\n350\n899\n")
+    expect ask(report, second) == printed("origin\n{second}\n")
+    succeed("migrate h {second} --to 3")
+    io.rename("./{second}", "./{first}")
+    expect ask(report, first) == printed("origin\n{second}\n")
+    expect ask("at version 1 select price from orders", first) == printed("price\n350\n899\n")
   })
 }
 
@@ -523,7 +527,7 @@ test "whatever fails during a step, the site's name is saved with it or not at a
   })
 }
 
-test "two migrations at once, under two names, act as if one ran after the other" with scenarios {
+test "two migrations at once, by two paths, act as if one ran after the other" with scenarios {
   set_time_limit(120s)
   with_two_units(() => {
     write_price_reports()

@@ -31,7 +31,12 @@ pub SiteError is Shown {
 }
 
 // A site as of one commit.
-pub type Site { columns: io.Folder, pub readonly manifest: Manifest, _lock: io.Lock }
+pub type Site {
+  pub readonly name: Text,  // What `site()` is.
+  columns: io.Folder,
+  pub readonly manifest: Manifest,
+  _lock: io.Lock,
+}
 
 // A site that's open to change. Changes to `site` reach its folder together, at the next `commit`.
 pub type Writer { folder: io.Folder, pub readonly site: Site }
@@ -56,9 +61,9 @@ pub fn open(path: Path) -> Site {
     fail SiteError.not_a_site
   }
 
-  columns = columns_of(folder)
+  (name, columns) = (name_of(path), columns_of(folder))
   lock = columns.lock(shared: true)
-  Site { columns, manifest: read_manifest(folder), _lock: lock }
+  Site { name, columns, manifest: read_manifest(folder), _lock: lock }
 }
 
 pub fn open_to_change(path: Path) -> Writer {
@@ -66,14 +71,22 @@ pub fn open_to_change(path: Path) -> Writer {
     fail SiteError.not_a_site
   }
 
+  // The path may lead somewhere else by the time that this has waited for its turn.
+  name = name_of(path)
   lock = folder.lock()
-  site = Site { columns: columns_of(folder), manifest: read_manifest(folder), _lock: lock }
+  site = Site { name, columns: columns_of(folder), manifest: read_manifest(folder), _lock: lock }
 
   // A writer that was killed may have replaced the manifest without syncing it. A power cut would
   // then bring back the old one, whose files are about to be removed.
   folder.sync()
   site.remove_unused_files()
   Writer { folder, site }
+}
+
+// The name of the folder itself, however the path gets there.
+fn name_of(path: Path) -> Text {
+  real_path = io.real_path(path)
+  real_path.cut_last('/').1 else real_path
 }
 
 fn columns_of(folder: io.Folder) -> io.Folder {

@@ -52,7 +52,7 @@ class Table:
 class Database(dict):
     """A site's tables by name. `missed` has the old values that each step's `back` didn't give there.
 
-    `site` is the name that the site is given by now, and `applied_as` has the one for each conversion.
+    `site` is the name of the site's folder, and `applied_as` has the one that it had for each conversion.
     """
 
     def __init__(self, tables):
@@ -399,12 +399,15 @@ def check(seed, counts):
         db, last = copy.deepcopy(schemas[2]), random.randint(2, latest)
         succeed("init", site)
         for version in range(2, last + 1):
-            db.site = random.choice([site, site, site, f"./{site}"])
-            result = run("migrate", "history", db.site, "--to", str(version))
+            db.site = random.choice([site, site, site, "moved"])
+            path = [db.site, f"./{db.site}", f"{db.site}/columns/..", os.path.abspath(db.site)][(seed + version) % 4]
+            os.rename(site, db.site)
+            result = run("migrate", "history", path, "--to", str(version))
+            os.rename(db.site, site)
             if version > 2:
                 up[version](db)
             missed = [*map(literal, db.missed.get(version, []))]
-            warning = rf"strata: {db.site}: step {version} .* give ({'|'.join(missed)}) back\n" if missed else ""
+            warning = rf"strata: {re.escape(path)}: step {version} .* give ({'|'.join(missed)}) back\n" if missed else ""
             assert result.returncode == 0 and re.fullmatch(warning, result.stderr), (seed, texts, missed, result)
             counts["missed"] += bool(missed)
             for name in db if version == 2 else random.sample(list(db), min(2, len(db))):

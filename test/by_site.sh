@@ -24,8 +24,9 @@ check() {
 }
 
 # The last run isn't killed.
+ln -s south link
 for delay in 0.01 0.04 0.1 0.2 0; do
-  timeout -s KILL "$delay" "$PROGRAM" migrate "$history" south north || [ $? = 137 ]
+  timeout -s KILL "$delay" "$PROGRAM" migrate "$history" link "$PWD/north//" || [ $? = 137 ]
   for site in north south; do
     check $site "select * from orders" $site.csv
     check $site "at version 1 select * from orders" orders.csv
