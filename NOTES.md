@@ -37,7 +37,7 @@ Refusals
 - If several steps are responsible, the earliest is named. But one that discarded something that the report needs comes before a split whose halves can't be paired.
 - A site is refused if it's missing or damaged, or has applied a step that the history lacks or words differently. Spacing, comments and the case of keywords and names don't count.
 - If no site answers, only the header is printed, even for `count(*)`.
-- Listing one site twice in a `query` is an error.
+- Listing one site twice in a `query` is an error. A folder that can't be opened as a site clashes with no site's name, and is named as unable to answer.
 - Messages, `status` and `explain` refer to a site by its path as it was typed, less a final `/`.
 
 Steps

@@ -101,7 +101,7 @@ A result of `using` or `back` that doesn't fit in 64 bits is null, and `explain`
 **A site's name is the name of its own folder,** once links, `.` and `..` are followed, in steps and reports alike. So `./south`, `clients/south` and a link to it are all `'south'`. That has limits:
 - Renaming a folder renames its site, and a copy has the copy's name. A link's own name never counts, so a link `south` to a folder `db` is `'db'`. A folder that's also mounted under another name has that name there.
 - The name is committed with each step that says `site()`. So after a rename, older reports still get the old values, but reports and the steps that are still to come use the new name.
-- Sites in different places, such as `a/db` and `b/db`, have one name, so a step can't tell them apart.
+- Sites in different places, such as `a/db` and `b/db`, have one name, so a step can't tell them apart. Giving both to `query` or `explain` is an error if the report says `site()`. Other reports and commands take them together.
 
 Here south has always kept its prices in cents, and north's old orders aren't archived:
 

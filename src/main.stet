@@ -168,6 +168,7 @@ fn query(history: History, report_file: cli.FileOrDash, folders: [cli.File]) -> 
 
   report = read_report(report_file, history)
   refuse_repeats(folders)
+  refuse_namesakes(report, folders)
   var combiner = Combiner.new(report.summary), answered = 0
   for folder in folders {
     // A site's rows are only added once it has given all of them.
@@ -197,6 +198,22 @@ fn refuse_repeats(folders: [cli.File]) {
   }
 }
 
+// A report that says `site()` would take two sites of one name for one.
+fn refuse_namesakes(report: Report, folders: [cli.File]) {
+  if not report.says_site() { return }
+  var first_named = Map<Text, Size>()
+  for at, folder in folders {
+    // One that can't be opened gives no rows, and is left to be named as unable to answer.
+    site = sites.open(folder.path()) catch _ { continue }
+    first = folders[first_named.get_or_insert(site.name, at)]
+    if not io.is_same_file(first.path(), folder.path()) {
+      fail mistake(
+        "{first.text()} and {folder.text()} are both named {site.name}, so site() can't tell them apart"
+      )
+    }
+  }
+}
+
 fn rows_from(folder: cli.File, report: Report, history: History) -> List<Row> {
   site = sites.open(folder.path())
   execution.run_staged(plan_for(site, report, history), site)
@@ -219,6 +236,7 @@ fn explain(history: History, report_file: cli.FileOrDash, folders: [cli.File]) -
   claim never uses files except [files.read, io.Folder.lock]
 
   report = read_report(report_file, history)
+  refuse_namesakes(report, folders)
   var exit_code: u8 = 0
   for folder in folders {
     text = explained(folder, report, history) catch e {

@@ -477,6 +477,51 @@ test "a site gives and stores the same rows however its path is written" (
   expect souths_answers(path) == souths_answers("south")
 }
 
+// Both a/db and b/db have one order.
+fn with_namesakes(scene: fn()) {
+  scenarios.run(main, autostart: false, files: [("h", by_site)], () => {
+    succeed("init a/db b/db")
+    succeed("migrate h a/db b/db --to 1")
+    for site in ["a/db", "b/db"] { succeed("load h {site} orders -", "id,year\n1,2026\n") }
+    scene()
+  })
+}
+
+test "two sites of one name are an error wherever a report says site()" with scenarios {
+  command = each("query", "explain")
+  report = each(
+    "select site() from orders",
+    "select id from orders where false and site() = 'db'",
+    "select 1 from orders a left join orders b on b.phone = site()",
+    "select count(*) from orders group by site()",
+    "select 1 from orders having max(site()) = 'db'",
+    "select id from orders order by site()",
+  )
+  with_namesakes(() => {
+    file_details.make_symlink("b/db", "link")
+    for second in ["b/db", "link"] {
+      expect run_command("{command} h - a/db gone {second}", input: report)
+        == failure("a/db and {second} are both named db, so site() can't tell them apart")
+    }
+  })
+}
+
+test "other commands and reports take two sites of one name together" with scenarios {
+  with_namesakes(() => {
+    report = "select origin, 'site()' as site, count(*) as n from orders group by origin"
+    expect ask(report, "a/db b/db") == printed("origin,site,n\ndb,site(),2\n")
+    succeed("explain h - a/db b/db", report)
+    succeed("migrate h a/db b/db")
+    succeed("status h a/db b/db")
+
+    // Neither of these has two sites.
+    succeed("explain h - a/db ./a/db", "select site() from orders")
+    io.make_folders("db")
+    expect ask("select site() from orders", "a/db db")
+      == partial("site\ndb\n", "db can't answer: there is no site there")
+  })
+}
+
 test "a column that was filled from site() is an ordinary one afterwards" with scenarios {
   with_two_units(() => {
     succeed("migrate h north")

@@ -45,6 +45,10 @@ pub data SortKey { at: Size, is_descending: Bool }
 
 data Item { header: Text, value: Syntax }
 
+pub fn Report.says_site(self) -> Bool {
+  expressions.columns_in(@joins.map(joined => joined.on) + @conditions + @outputs).has(0)
+}
+
 // The plan for a site that's at the report's own version.
 pub fn Report.plan(self, site_name: Str) -> Plan {
   name = Expr.constant(:text(site_name))
