@@ -580,6 +580,29 @@ test "two migrations at once, by two paths, act as if one ran after the other" w
   })
 }
 
+const stock = """
+  create table stock (shop int key, item int key, qty int);
+  create table prices (item int key, shop int key, price int);
+  merge columns of prices into stock marking source;
+  """
+
+test "merged tables are paired by their keys' names, though they list them in another order"
+    with scenarios {
+  scenarios.run(main, autostart: false, files: [("h", stock)], () => {
+    succeed("init s")
+    succeed("migrate h s --to 2")
+    succeed("load h s stock -", "shop,item,qty\n1,3,30\n")
+    succeed("load h s prices -", "shop,item,price\n1,3,300\n2,1,200\n")
+    for version in [2, 3] {
+      succeed("migrate h s --to {version}")
+      expect ask("select * from stock", "s")
+        == printed("shop,item,qty,price,source\n1,3,30,300,both\n2,1,,200,prices\n")
+      expect ask("at version 2 select * from prices", "s")
+        == printed("item,shop,price\n1,2,200\n3,1,300\n")
+    }
+  })
+}
+
 // It has every other kind of step that changes files, from step 2 on.
 const reshaping = """
   create table t (id int key, a text, b int);
