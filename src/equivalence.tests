@@ -165,6 +165,43 @@ test "a real migration does to the rows what claims say that it does" (seed: u64
   }
 }
 
+// What a merge of two tables with these columns gives, before and after the site really migrates.
+fn merged_rows(own: [Text], part: [Text], own_csv: Str, part_csv: Str) -> List<Outcome> {
+  history = histories.parse(
+    "create table t ({own.join(",")}); create table u ({part.join(",")});"
+      + "merge columns of u into t marking m;"
+  )
+  io.remove_tree("s")
+  sites.create("s")
+  migrate_to("s", history, 2)
+  load_into("s", history, "t", own_csv)
+  load_into("s", history, "u", part_csv)
+
+  var outcomes = List<Outcome>()
+  for version in [Size(2), 3] {
+    migrate_to("s", history, version)
+    for text in ["select i, j, k, x, a, b, m from t", "at version 2 select i, j, k, y, b from u"] {
+      outcomes.push(outcome(reports.parse(text, history), history))
+    }
+  }
+
+  outcomes
+}
+
+test "the order of key columns of the same names never changes which rows are merged" (seed: u64) {
+  var made_up = Inventor.new(seed), own_csv = "i,j,k,x,a\n", part_csv = "i,j,k,y,b\n"
+  for number in 0..16 {
+    row = "{number % 2},{number / 2 % 2},{number / 4 % 2},{number / 8},{number}\n"
+    if made_up.below(2) == 0 { own_csv += row }
+    if made_up.below(2) == 0 { part_csv += row }
+  }
+
+  common: List<Text> = ["i int key", "j int key", "k {["int", "text"][made_up.below(2)]} key"]
+  (own, part) = (common + ["x int key", "a int"], common + ["y int key", "b int"])
+  expect merged_rows(made_up.shuffled(own), made_up.shuffled(part), own_csv, part_csv)
+    == merged_rows(own, part, own_csv, part_csv)
+}
+
 // Few of the histories that are drawn are long enough to share a table, so this one shares early.
 test "sharing a table changes no rows" (seed: u64, may_discard: Bool) {
   var made_up = Inventor.new(seed)

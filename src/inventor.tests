@@ -33,13 +33,14 @@ const keys: List<Text> = [
   "id text key",
   "id int key, k text key",
   "k bool key, id int key",
+  "id int key, k int key",
   "id int",
 ]
 
-// The key may be anywhere among the other columns.
+// The key's columns may be anywhere among the others, in any order.
 fn Inventor.creation(edit self, name: Str, key: Str, others: Str) -> Text {
   var columns = others.split(',').map(column => Text(column))
-  columns.insert(@below(columns.size + 1), key)
+  for column in key.split(',') { columns.insert(@below(columns.size + 1), column) }
   "create table {name} ({columns.join(",")})"
 }
 
@@ -210,6 +211,11 @@ pub fn Inventor.round(edit self) -> Text {
 
   between = @pick<Text>(["", "set default u.a = 1;", "split rows of u into v# where {condition};"])
   "split columns (a) of k into u; {between} merge columns of u into k{marking};"
+}
+
+pub fn Inventor.shuffled(edit self, take items: List<Text>) -> List<Text> {
+  @rng.shuffle(edit items)
+  items
 }
 
 // A few rows as CSV, whose keys may already be taken.

@@ -21,7 +21,8 @@ import sys
 
 PROGRAM = os.environ["PROGRAM"]
 VALUES = {"int": [0, 1, 2, -3, None], "text": ["x", "y", "t1", "both", "2", "-03", None], "bool": [True, False, None]}
-KEYS = [{"id": "int"}, {"id": "int"}, {"id": "text"}, {"id": "int", "k": "text"}, {"k": "bool", "id": "int"}, {}]
+KEYS = [{"id": "int"}, {"id": "int"}, {"id": "text"}, {"id": "int", "k": "text"}, {"k": "bool", "id": "int"},
+        {"id": "int", "k": "int"}, {}]
 SITES = ["x", "y", "t1"]  # These are among the values, so that a condition on site() can go either way.
 numbers = itertools.count(10)
 
@@ -93,6 +94,16 @@ def sqlite_with(tables, site=None):
     return db
 
 
+def partners(own, part):
+    """The key column of `part` for each of `own`'s: the one of the same name, or else the next of the rest."""
+    rest = iter(column for column in part.key if column not in own.key)
+    return [column if column in part.key else next(rest) for column in own.key]
+
+
+def can_pair(own, part):
+    return 0 < len(own.key) == len(part.key) and key_types(own) == [part.types[each] for each in partners(own, part)]
+
+
 def paired(own, part, marker=None, names=None):
     """The full join of two tables on their keys. But halves that are stored in one row stay together."""
     merge = own.merge if own.merge == part.merge else None
@@ -128,7 +139,8 @@ def descendants(names, steps):
 
 
 def invent_table(name, key):
-    """Returns a table with this key, somewhere among its other columns, and the step that creates it."""
+    """Returns a table with this key, in any order among its other columns, and the step that creates it."""
+    key = dict(random.sample([*key.items()], len(key)))
     others = [(f"c{next(numbers)}", kind) for kind in ["int", random.choice(["text", "text", "bool"])]]
     at = random.randrange(3)
     table = Table([*others[:at], *key.items(), *others[at:]], key)
@@ -229,6 +241,10 @@ def invent_step(tables, number):
         in_part = [has_values(row, part) or not own or random.random() < 0.5 for row, own in zip(rows, in_own)]
         unmerge(db, in_own, in_part)
 
+    def merge_columns(db):
+        db[other].key = partners(table, part)
+        db[name] = paired(db[name], db.pop(other), marker, [name, other])
+
     def has_values(row, side):
         return any(row[each] is not None for each in side.types if each not in side.key)
 
@@ -239,7 +255,7 @@ def invent_step(tables, number):
             for at, row in enumerate(merged.rows):
                 row["#"] = at
         for label, side, present in [(name, table, in_own), (other, part, in_part)]:
-            rows = [{**row, **dict(zip(side.key, table.key_of(row)))} for row in itertools.compress(merged.rows, present)]
+            rows = [{**row, **dict(zip(partners(table, side), table.key_of(row)))} for row in itertools.compress(merged.rows, present)]
             db[label] = Table(side.types, side.key, rows, merged.merge).only(side.types)
 
     if choice == 0:
@@ -273,11 +289,9 @@ def invent_step(tables, number):
                 lambda db: db.update({name: Table(table.types, table.key, invent_rows(table, 2))}))
     if choice in range(9, 14) and name != other and table.types == part.types:
         return f"merge rows of {other} into {name}{marking}", not marker, merge_rows, unmerge_rows
-    if choice in range(14, 17) and name != other and table.key and key_types(table) == key_types(part) \
+    if choice in range(14, 17) and name != other and can_pair(table, part) \
             and set(table.types) & set(part.types) <= set(part.key):
-        return (f"merge columns of {other} into {name}{marking}", not marker,
-                lambda db: db.update({name: paired(db[name], db.pop(other), marker, [name, other])}),
-                unmerge_columns)
+        return f"merge columns of {other} into {name}{marking}", not marker, merge_columns, unmerge_columns
     if choice == 17:
         using = expression(readable, kind, 2)
         return (f"add column {name}.{fresh} {kind} default {literal(value)} using {using}", False,
