@@ -1,7 +1,7 @@
 # Notes
 
 ## Open questions about the spec
-None.
+- **What should a site do if it has applied a merge that's now rejected?** `(shop int key, item text key)` and `(item int key, shop text key)` used to be merged by position. Their pairs now differ in type, so the history is rejected for every site, and a site that applied that step can't be given another. Its files are left as they are.
 
 ## Rules that must always hold
 1. An older site gives the answer that it would give after really migrating.
@@ -19,6 +19,7 @@ None.
 13. Migrating several sites in one command gives each the rows that it gets when it's migrated alone.
 14. Every site has the same tables and columns at a version.
 15. A site gives and stores the same rows however its path is written.
+16. The order in which tables list key columns of the same names never changes which rows are merged.
 
 ## Other rules
 Combining
@@ -47,7 +48,8 @@ Steps
 - A site that hasn't yet reached a table's `create` answers as if the table were empty.
 - A row whose split condition is null stays where it is.
 - Merging rows needs the same column names and types. The key is kept only if the tables share it and there's a marker, which joins the key. Otherwise the merged table has no key.
-- Merging columns needs keys of the same types, in order. A row with no partner gets nulls, not defaults.
+- In a merge by columns, a row with no partner gets nulls, not defaults.
+- A site that applied such a merge under an earlier strata had its key columns paired in order, whatever their names. It keeps those rows, and older reports take them apart in the same order, along with any that are loaded later.
 - A key column can't be dropped, added later, converted or filled with `set default`.
 - `using` gives each existing row its value, even a null. The step's default is only for later loads.
 - `back` is tried once, on the rows that the table has as the site applies the step, so it can't miss on an empty table. The outcome is committed with the step, and no later load changes it, even with `--replace`.

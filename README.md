@@ -56,6 +56,8 @@ A history is a file of steps, each ending in `;`. Version N is the schema after 
 
 Dropping either half of a split refuses the older reports that read the table. A report that's written for a version after the drop isn't refused for it.
 
+`merge columns` pairs the key columns that have the same name, wherever they stand, and the rest in order. A history is rejected if the two keys differ in length, or a pair differs in type.
+
 A marker is a new text column that holds the name of the table that a row came from, or `both`.
 
 ### Computing and converting columns
@@ -153,6 +155,7 @@ Proved:
 - If a newer site isn't refused, its plan gives the rows that the report gave before the site migrated. That's proved only where no rows have been loaded since the report's version, and no step since then discards anything, in any table. So it covers a conversion whose `back` gave all of the site's old values. It doesn't cover a drop, a `set default`, a merge with no marker or any other conversion.
 - Both of those still hold where tables are shared.
 - Trying `back` on a batch of rows finds a miss just if there is one, and names an old value that didn't come back. Once a step is listed as having missed, reports aren't rewritten through its `back`.
+- A merge by columns only pairs a key column with one of the same type, and of the same name if the other table's key has that name. That the rest are paired in order, which histories are rejected, and that an earlier merge keeps its pairs, are only tested.
 - Putting a site's name into a history makes every `site()` in its steps mean that name, and changes nothing else. A step that was saved with a name gets that one. The proofs above are about the history that results.
 - Simplifying a plan keeps its rows, if it reads nothing that was discarded and its tables' keys are unique and never null. It also holds for a broken key that the simplifier was told to doubt, unless the plan undoes a split by columns.
 - Simplifying an expression keeps its value on every row, whatever a step discarded from that row. Simplifying a list of conditions keeps the rows that pass it.

@@ -7,6 +7,7 @@ import ./halves { Unpaired }
 import ./histories { History, Step }
 import ./inventor { Inventor, site_name }
 import ./meanings { Database }
+import ./migrations
 import ./reports { Report }
 import ./rewriter
 import ./sharing { Staged }
@@ -20,7 +21,7 @@ with Fs, Disk, FileInfo, FileControl = FakeDisk.new()
 type Outcome = rows(Text) | refused(step: Size) | unpaired(step: Size, key: Text)
 
 fn as_at(site: Site, history: History) -> History {
-  history.at_site(site_name, site.manifest.site_names).without_backs(site.manifest.missed_backs)
+  migrations.history_at(site, history, site_name)
 }
 
 fn plan_for(report: Report, history: History, max_repeats: Size = 16) -> Staged {
@@ -71,7 +72,7 @@ fn discards(step: Step) -> Bool {
     :drop_table(_) | :drop_column(_, _) | :set_default(_, _, _) => true
     :convert_column(_, conversion) =>
       conversion.back is none or sites.open("s").manifest.missed_backs.has(step.number)
-    :merge_rows(merge, _) | :merge_columns(merge) => not merge.is_marked
+    :merge_rows(merge, _) | :merge_columns(merge, _) => not merge.is_marked
     else => false
   }
 }

@@ -17,6 +17,7 @@ pub data Manifest {
   next_file: Size = 0,
   missed_backs: List<Size> = [],        // The steps whose `back` missed an old value here.
   site_names: Map<Size, Text> = Map(),  // What `site()` was, for each step that says it.
+  reordered_keys: List<Size> = [],      // The merges that didn't pair their key columns in order.
 }
 
 type Cells = ints(List<Int?>) | texts(List<Text?>) | bools(List<Bool?>)

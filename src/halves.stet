@@ -55,7 +55,7 @@ pub fn successors(names: Set<Text>, change: Change) -> Set<Text> {
     :drop_table(dropped) if dropped == name => List<Text>()
     :rename_table(renamed, new_name) if renamed == name => [new_name]
     :split_rows(whole, part, _) | :split_columns(whole, part, _) if whole == name => [name, part]
-    :merge_rows(merge, _) | :merge_columns(merge) if merge.part == name => [merge.name]
+    :merge_rows(merge, _) | :merge_columns(merge, _) if merge.part == name => [merge.name]
     else => [name]
   }))
 }

@@ -5,7 +5,7 @@
 import ./expressions { AnyRow, Expr, Past, meaning }
 import ./folding
 import ./plans
-import ./schemas { Column, Schema, Table }
+import ./schemas { Column, Schema, Table, positions }
 import ./scopes { Scope }
 import ./step_meanings { is_at_site, is_with_site }
 import ./syntax
@@ -29,7 +29,9 @@ pub type Change =
   // `sources` says where `part` has each of the table's columns.
   | merge_rows(Merge, sources: List<Size>)
   | split_columns(name: Text, part: Text, moved: List<Size>)  // `part` has the key, and then these.
-  | merge_columns(Merge)  // Rows are paired by key, and one with no partner is padded with nulls.
+  // Rows are paired by key, and one that's in only one table is padded with nulls. `partners` says
+  // where `part` has each of the table's key columns.
+  | merge_columns(Merge, partners: List<Size>)
 
 // The column `at` gets this type, and its `value` from the row as it was. `back` works out the old
 // value from the row as it then is.
@@ -157,6 +159,30 @@ pub fn History.without_backs(self, missed: [Size]) -> History {
       step
     }
   )
+
+  History { steps, schemas: @schemas }
+}
+
+// The history as it went at a site of this version. Merges used to pair key columns in order,
+// whatever their names, so any that it has applied did that unless it's listed as `reordered`.
+pub fn History.with_keys_in_order(self, version: Size, reordered: [Size]) -> History {
+  claim identical(result.schemas, @schemas) and result.steps.size == @steps.size
+  claim every at, step in @steps {
+    if step.number > version
+        or reordered.has(step.number)
+        or step.change is not :merge_columns(_, _) {
+      result.steps[at] == step
+    }
+  }
+
+  steps = @steps.map(step => {
+    is_in_order = step.number <= version and not reordered.has(step.number)
+    if is_in_order and step.change is :merge_columns(merge, partners) {
+      Step { ..step, change: :merge_columns(merge, partners.sorted()) }
+    } else {
+      step
+    }
+  })
 
   History { steps, schemas: @schemas }
 }
@@ -345,10 +371,8 @@ fn split_columns(edit input: Tokens, edit schema: Schema) -> Change {
 // merge columns of PART into T [marking NAME]
 fn merge_columns(edit input: Tokens, edit schema: Schema) -> Change {
   (part, target, marker) = parse_merge(edit input, schema)
-  key_kinds = target.key().map(at => target.columns[at].kind)
-  if key_kinds.is_empty() or key_kinds != part.key().map(at => part.columns[at].kind) {
-    fail mistake("{part.name} and {target.name} need keys of the same types")
-  }
+  partners = key_partners(target, part)
+    else fail mistake("{part.name} and {target.name} need keys of the same types")
 
   var columns = target.columns + part.columns.filter(column => not column.is_key)
   if marker is some(name) {
@@ -361,7 +385,44 @@ fn merge_columns(edit input: Tokens, edit schema: Schema) -> Change {
 
   schema.put(Table { name: target.name, columns })
   schema.remove(part.name)
-  :merge_columns(Merge { name: target.name, part: part.name, is_marked: marker is not none })
+  merge = Merge { name: target.name, part: part.name, is_marked: marker is not none }
+  :merge_columns(merge, partners)
+}
+
+// Pairs the key columns that have the same name, and then the rest in order. Returns none unless
+// there are keys, of one length, and each pair has one type.
+fn key_partners(target: Table, part: Table) -> List<Size>? {
+  claim if result is some(partners) {
+    every index, at in positions(target.columns, true) {
+      may_pair(target.columns[at], part, partners[index])
+    }
+  }
+
+  (own_key, part_key) = (target.key().map(at => target.columns[at]), part.key())
+  if own_key.is_empty() or own_key.size != part_key.size { return none }
+  var rest = part_key.filter(at => not own_key.any(own => own.name == part.columns[at].name))
+  var partners = List<Size>()
+  for done, own in own_key {
+    invariant every at in rest { part_key.has(at) }
+    invariant partners.size == done
+    invariant every index, at in partners { may_pair(own_key[index], part, at) }
+
+    partner = part_key.first_where(at => part.columns[at].name == own.name) else rest.remove(0)
+    if part.columns[partner].kind != own.kind { return none }
+    partners.push(partner)
+  }
+
+  partners
+}
+
+// A key column is only paired with one of its type, and of its name if the other key has that name.
+spec fn may_pair(own: Column, part: Table, at: Size) -> Bool {
+  partner = part.columns.get(at) else return false
+  part_key = positions(part.columns, true)
+  part_key.has(at)
+    and partner.kind == own.kind
+    and (partner.name == own.name
+      or every other in part_key { part.columns[other].name != own.name })
 }
 
 // of PART into T [marking NAME]

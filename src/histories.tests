@@ -63,6 +63,30 @@ test "splitting and merging columns" {
     .contains("mistaken")
 }
 
+// The columns of u that are paired with p's key, or what's wrong with merging the two.
+fn partners_of(own: Str, part: Str) -> Text {
+  text = "create table p ({own}); create table u ({part}); merge columns of u into p;"
+  history = parse(text) catch e { return e.message }
+  :merge_columns(_, partners) = history.steps[2].change else panic("it's a merge")
+  partners.map(at => history.schema(2).known("u").columns[at].name).join(" ")
+}
+
+test "key columns are paired by name, and the rest in order" {
+  expect partners_of("a int key, b text key", "b text key, x int, a int key") == "a b"
+  expect partners_of("a int key, b int key, c text key", "x int key, y text key, b int key")
+    == "x b y"
+  expect partners_of("a int key, b int key, x int", "x int key, a int key") == "a x"
+
+  (own, part) = each(
+    ("a int key, b text key", "b int key, a text key"),
+    ("a int key, b text key", "x int key, a text key"),
+    ("a int key, b int key", "a int key"),
+    ("a int key", "b int key, a int key"),
+    ("a int", "b int"),
+  )
+  expect partners_of(own, part) == "step 3: u and p need keys of the same types"
+}
+
 test "a step's text doesn't depend on its layout" {
   history = parse("CREATE TABLE t(\n  id int key, -- the number\n  a text\n);")
   expect history.steps[0].title() == "step 1 (create table t (id int key, a text))"

@@ -221,8 +221,7 @@ fn rows_from(folder: cli.File, report: Report, history: History) -> List<Row> {
 
 fn plan_for(site: Site, report: Report, history: History) -> Staged {
   history.check_applied(site.manifest.steps)
-  applied =
-    history.at_site(site.name, site.manifest.site_names).without_backs(site.manifest.missed_backs)
+  applied = migrations.history_at(site, history, site.name)
   rewriter.rewrite(
     report,
     applied,

@@ -1,4 +1,5 @@
 // These tests run the real main on a simulated machine.
+import codec
 import file_details
 import io
 import server/scenarios {
@@ -599,6 +600,51 @@ test "merged tables are paired by their keys' names, though they list them in an
         == printed("shop,item,qty,price,source\n1,3,30,300,both\n2,1,,200,prices\n")
       expect ask("at version 2 select * from prices", "s")
         == printed("item,shop,price\n1,2,200\n3,1,300\n")
+    }
+  })
+}
+
+// The site above, as it was saved when merges paired keys in order.
+const crossed_site: List<(Text, Text)> = [
+  (
+    "s/manifest",
+    "6c307449854d2f0333166f019d10e8624573746f636ba2025352777e01a502766b87ab061b795c7e73071b8e"
+      + "2c4592081bca707156091b607725620a1bda6ed6e502a502766b87ab0b1b52d124640c1b481231500d1b2d8d"
+      + "c73a0e1bfac7fda40f1b0e812f041040635838637265617465207461626c652073746f636b202873686f7020"
+      + "696e74206b65792c206974656d20696e74206b65792c2071747920696e7429583b637265617465207461626c"
+      + "652070726963657320286974656d20696e74206b65792c2073686f7020696e74206b65792c20707269636520"
+      + "696e742958316d6572676520636f6c756d6e73206f662070726963657320696e746f2073746f636b206d6172"
+      + "6b696e6720736f7572636560",
+  ),
+  ("s/columns/6", "c1468b6101"),
+  ("s/columns/7", "c1468b6103"),
+  ("s/columns/8", "c1468b61181e"),
+  ("s/columns/9", "c1468b61e0"),
+  ("s/columns/10", "c1ba7d614573746f636b"),
+  ("s/columns/11", "c1468b620301"),
+  ("s/columns/12", "c1468b620102"),
+  ("s/columns/13", "c1468b62e0e0"),
+  ("s/columns/14", "c1468b62192c0118c8"),
+  ("s/columns/15", "c1ba7d624670726963657346707269636573"),
+]
+
+test "a site whose merge crossed its keys keeps its rows, and older reports get their old ones"
+    with scenarios {
+  later = "create table z (item int key, shop int key, size int); merge columns of z into stock;"
+  scenarios.run(main, autostart: false, files: [("h", (stock + later).bytes)], () => {
+    for (path, hex) in crossed_site { write_file(path, codec.from_hex(hex) else panic("it's hex")) }
+
+    expect ask("at version 2 select * from prices", "s")
+      == printed("item,shop,price\n1,2,200\n3,1,300\n")
+    expect ask("at version 2 select * from stock", "s") == printed("shop,item,qty\n1,3,30\n")
+
+    // A merge that's still to come pairs its keys by name.
+    succeed("migrate h s --to 4")
+    succeed("load h s z -", "shop,item,size\n1,3,9\n")
+    for version in [4, 5] {
+      succeed("migrate h s --to {version}")
+      expect ask("select shop, item, qty, price, size from stock", "s")
+        == printed("shop,item,qty,price,size\n1,2,,200,\n1,3,30,,9\n3,1,,300,\n")
     }
   })
 }

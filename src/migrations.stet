@@ -4,7 +4,7 @@ import ./expressions { Expr, Past }
 import ./formats { Segment }
 import ./histories { Change, Conversion, History, Merge }
 import ./schemas { Schema, Table }
-import ./sites { Writer }
+import ./sites { Site, Writer }
 import ./step_meanings { comes_back }
 import ./tokens { mistake }
 import ./values { Row, Type, Value }
@@ -37,10 +37,18 @@ pub fn migrate(
     change = step.change.at_site(before, site_name)
     missed = apply(edit writer, change, before)
     used_name = if change == step.change { none } else { some(site_name) }
-    writer.record_step(step.sql, used_name, missed is not none)
+    reorders_keys = change is :merge_columns(_, partners) and not partners.is_sorted()
+    writer.record_step(step.sql, used_name, missed is not none, reorders_keys)
     writer.commit()
     if missed is some(old_value) { warn(Miss { title: step.title(), old_value }) }
   }
+}
+
+// The history as it has gone at this site, and as it will go under this name.
+pub fn history_at(site: Site, history: History, site_name: Str) -> History {
+  history.at_site(site_name, site.manifest.site_names)
+    .without_backs(site.manifest.missed_backs)
+    .with_keys_in_order(site.version(), site.manifest.reordered_keys)
 }
 
 // Returns the first old value that the step's `back` missed, if any.
@@ -64,10 +72,11 @@ fn apply(edit writer: Writer, change: Change, before: Schema) -> Value? {
     :split_rows(name, part, moves) => split_rows(edit writer, before.known(name), part, moves)
     :merge_rows(merge, sources) => merge_rows(edit writer, merge, sources)
     :split_columns(name, part, moved) => split_columns(edit writer, before.known(name), part, moved)
-    :merge_columns(merge) => merge_columns(
+    :merge_columns(merge, partners) => merge_columns(
       edit writer,
       before.known(merge.name),
       before.known(merge.part),
+      partners,
       merge.is_marked,
     )
   }
@@ -174,12 +183,18 @@ fn split_columns(edit writer: Writer, whole: Table, part: Str, moved: [Size]) {
 }
 
 // This holds all of `part` in memory.
-fn merge_columns(edit writer: Writer, target: Table, part: Table, is_marked: Bool) {
-  (target_key, part_key, added) = (target.key(), part.key(), part.outside_key())
+fn merge_columns(
+  edit writer: Writer,
+  target: Table,
+  part: Table,
+  partners: [Size],
+  is_marked: Bool,
+) {
+  (target_key, added) = (target.key(), part.outside_key())
   var waiting = Map<Row, Row>()
   for segment in writer.take_table(part.name) {
     for row in writer.site.read_rows(segment) {
-      waiting[part_key.map(at => row[at])] = added.map(at => row[at])
+      waiting[partners.map(at => row[at])] = added.map(at => row[at])
     }
   }
 

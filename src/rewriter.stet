@@ -272,7 +272,7 @@ fn loosens_key(step: Step) -> Bool {
       | :set_default(_, _, _)
       | :convert_column(_, _)
       | :split_columns(_, _, _)
-      | :merge_columns(_) => false
+      | :merge_columns(_, _) => false
   }
 }
 

@@ -170,10 +170,17 @@ pub fn Writer.take_table(edit self, name: Str) -> List<Segment> {
 }
 
 // `site_name` is none unless the step says `site()`.
-pub fn Writer.record_step(edit self, sql: Str, site_name: Str?, has_back_missed: Bool) {
+pub fn Writer.record_step(
+  edit self,
+  sql: Str,
+  site_name: Str?,
+  has_back_missed: Bool,
+  reorders_keys: Bool,
+) {
   @site.manifest.steps.push(sql)
   if site_name is some(name) { @site.manifest.site_names[@site.version()] = name }
   if has_back_missed { @site.manifest.missed_backs.push(@site.version()) }
+  if reorders_keys { @site.manifest.reordered_keys.push(@site.version()) }
 }
 
 pub fn Writer.commit(self) {

@@ -65,7 +65,7 @@ pub spec fn may_discard(change: Change, older: Database) -> Bool {
       back = conversion.back else return true
       any row in table_rows(older, name) { not comes_back(row, conversion, back, older.past) }
     }
-    :merge_rows(merge, _) | :merge_columns(merge) => not merge.is_marked
+    :merge_rows(merge, _) | :merge_columns(merge, _) => not merge.is_marked
     :create_table(_)
       | :rename_table(_, _)
       | :rename_column
@@ -124,11 +124,12 @@ pub spec fn is_checked(change: Change, before: Schema, after: Schema, older: Dat
       and (every row in table_rows(older, merge.part) { row.size == sources.size })
     :split_columns(name, part, _) =>
       is_split(before.columns_of(name), after.columns_of(name), after.columns_of(part))
-    :merge_columns(merge) => {
+    :merge_columns(merge, partners) => {
       by_key = ByKey {
         merge,
         own: before.columns_of(merge.name),
         part: before.columns_of(merge.part),
+        partners,
       }
 
       not merge.is_marked
@@ -182,7 +183,7 @@ pub spec fn tables_taken(change: Change) -> [Text] {
       | :convert_column(name, _)
       | :split_rows(name, _, _)
       | :split_columns(name, _, _) => [name]
-    :merge_rows(merge, _) | :merge_columns(merge) => [merge.name, merge.part]
+    :merge_rows(merge, _) | :merge_columns(merge, _) => [merge.name, merge.part]
   }
 }
 
@@ -197,7 +198,7 @@ pub spec fn tables_made(change: Change) -> [Text] {
       | :set_default(name, _, _)
       | :convert_column(name, _) => [name]
     :split_rows(name, part, _) | :split_columns(name, part, _) => [name, part]
-    :merge_rows(merge, _) | :merge_columns(merge) => [merge.name]
+    :merge_rows(merge, _) | :merge_columns(merge, _) => [merge.name]
   }
 }
 
@@ -235,10 +236,10 @@ pub spec fn are_made(
         }
       }
     }
-    :merge_columns(merge) => every own in before.tables {
+    :merge_columns(merge, partners) => every own in before.tables {
       every part in before.tables {
         if own.name == merge.name and part.name == merge.part {
-          by_key = ByKey { merge, own: own.columns, part: part.columns }
+          by_key = ByKey { merge, own: own.columns, part: part.columns, partners }
           is_permutation(
             table_rows(newer, merge.name),
             by_key.merged(table_rows(older, merge.name), table_rows(older, merge.part)),
@@ -281,8 +282,8 @@ pub spec fn appended(merge: Merge, sources: [Size], own_rows: [Row], part_rows: 
     + part_rows.map(row => picked(row, sources) + marker(merge, merge.part))
 }
 
-// A merge by columns, and the columns of its two tables.
-pub spec data ByKey { merge: Merge, own: List<Column>, part: List<Column> }
+// A merge by columns, the columns of its two tables, and where `part` has each of `own`'s key.
+pub spec data ByKey { merge: Merge, own: List<Column>, part: List<Column>, partners: List<Size> }
 
 pub spec fn ByKey.merged(self, own_rows: [Row], part_rows: [Row]) -> [Row] {
   own_rows.flat_map(own => part_rows.flat_map(part => @if_in_both(own, part)))
@@ -290,7 +291,8 @@ pub spec fn ByKey.merged(self, own_rows: [Row], part_rows: [Row]) -> [Row] {
     + part_rows.flat_map(part => @if_only_part(own_rows, part))
 }
 
-// The three markers differ, and the keys have the same types, so those that match are the same.
+// The three markers differ, and all of both keys is paired, by type, so keys that match are the
+// same.
 pub spec fn ByKey.can_be_undone(self, own_rows: [Row], part_rows: [Row]) -> Bool {
   (own_key, part_key) = (positions(@own, true), positions(@part, true))
   @merge.name != @merge.part
@@ -298,18 +300,25 @@ pub spec fn ByKey.can_be_undone(self, own_rows: [Row], part_rows: [Row]) -> Bool
     and @merge.part != histories.in_both
     and own_key.size > 0
     and own_key.size == part_key.size
+    and own_key.size == @partners.size
+    and (every at in part_key {
+      any partner in @partners { partner == at }
+    })
     and every own in own_rows {
       every part in part_rows {
-        if @matches(own, part) { picked(own, own_key) == picked(part, part_key) }
+        if @matches(own, part) { picked(own, own_key) == picked(part, @partners) }
       }
     }
 }
 
 pub spec fn ByKey.matches(self, own: [Value], part: [Value]) -> Bool {
-  part_key = positions(@part, true)
   every index, at in positions(@own, true) {
-    Comparison.equal.apply(cell(own, at), cell(part, part_key.get(index) else -1)) is :bool(true)
+    Comparison.equal.apply(cell(own, at), @partner_cell(part, index)) is :bool(true)
   }
+}
+
+pub spec fn ByKey.partner_cell(self, part: [Value], index: Int) -> Value {
+  if @partners.get(index) is some(at) { cell(part, at) } else { :null }
 }
 
 pub spec fn ByKey.if_in_both(self, own: [Value], part: [Value]) -> [Row] {
@@ -341,7 +350,7 @@ pub spec fn ByKey.if_only_part(self, own_rows: [Row], part: [Value]) -> [Row] {
 // A row of the first table that has this row's key, and nothing else.
 pub spec fn ByKey.key_alone(self, part: [Value]) -> List<Value> {
   range_list(0, @own.size).map(at => match positions(@own, true).find(at) {
-    some(index) => cell(part, positions(@part, true).get(index) else -1)
+    some(index) => @partner_cell(part, index)
     none => Value.null
   })
 }

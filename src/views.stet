@@ -80,9 +80,10 @@ pub fn backward(step: Step, before: Schema, after: Schema) -> List<View> {
       (name, named_columns(before.known(name), after.known(name))),
       (part, named_columns(before.known(name), after.known(part))),
     ]
-    :merge_columns(merge) => [
-      (merge.name, paired(merge, before.known(merge.name), before.known(merge.part), :merge)),
-    ]
+    :merge_columns(merge, partners) => {
+      (own, part) = (before.known(merge.name), before.known(merge.part))
+      [(merge.name, paired(merge, own, part, partners, :merge))]
+    }
   }
 }
 
@@ -252,8 +253,8 @@ fn positions_by_name(whole: Table, wanted: Table) -> List<Size> {
 }
 
 // Pairs two tables' rows by key. It gives `own`'s columns, the rest of `part`'s, and any marker.
-fn paired(merge: Merge, own: Table, part: Table, take purpose: Purpose) -> Plan {
-  spec by_key = ByKey { merge, own: own.columns, part: part.columns }
+fn paired(merge: Merge, own: Table, part: Table, part_key: [Size], take purpose: Purpose) -> Plan {
+  spec by_key = ByKey { merge, own: own.columns, part: part.columns, partners: part_key }
   claim every db: Database {
     if has(db, own) and has(db, part) and db.broken.size == 0 {
       fits(result.source, db)
@@ -262,7 +263,7 @@ fn paired(merge: Merge, own: Table, part: Table, take purpose: Purpose) -> Plan 
     }
   }
 
-  (boundary, own_key, part_key) = (own.columns.size, own.key(), part.key())
+  (boundary, own_key) = (own.columns.size, own.key())
   partners = List.filled_by(own_key.size, index => Expr.column(boundary + part_key[index]))
   on = List.filled_by(
     own_key.size,
@@ -363,8 +364,8 @@ pub fn forward(step: Step, before: Schema, after: Schema) -> List<View> {
     :split_columns(name, part, _) => [
       (name, unsplit_columns(step, before.known(name), after.known(name), after.known(part))),
     ]
-    :merge_columns(merge) =>
-      unmerged_columns(step, merge, before.known(merge.name), before.known(merge.part))
+    :merge_columns(merge, partners) =>
+      unmerged_columns(step, merge, before.known(merge.name), before.known(merge.part), partners)
   }
 }
 
@@ -401,7 +402,8 @@ fn unsplit_columns(step: Step, whole: Table, own: Table, part: Table) -> Plan {
   claim unsplitting.gives_back(result, whole, own, part)
 
   merge = Merge { name: own.name, part: part.name, is_marked: false }
-  both = paired(merge, own, part, :split(step.number, step.title()))
+  part_key = part.key()
+  both = paired(merge, own, part, part_key, :split(step.number, step.title()))
   pairs = Table {
     name: whole.name,
     columns: own.columns + part.outside_key().map(at => part.columns[at]),
@@ -415,17 +417,25 @@ fn unsplit_columns(step: Step, whole: Table, own: Table, part: Table) -> Plan {
     conditions: both.conditions,
   }
 
-  proof unsplitting.keeps_rows(plan, joined, merge, whole, own, part, pairs.columns, order)
+  proof unsplitting.keeps_rows(
+    plan, joined, merge, whole, own, part, part_key, pairs.columns, order,
+  )
   plan
 }
 
-fn unmerged_columns(step: Step, merge: Merge, own: Table, part: Table) -> List<View> {
+fn unmerged_columns(
+  step: Step,
+  merge: Merge,
+  own: Table,
+  part: Table,
+  part_key: [Size],
+) -> List<View> {
   claim result.size == 2 and result[0].0 == own.name and result[1].0 == part.name
   claim if merge.is_marked and own.name == merge.name and part.name == merge.part {
-    unpairing.gives_both_back(result[0].1, result[1].1, merge, own, part)
+    unpairing.gives_both_back(result[0].1, result[1].1, merge, own, part, part_key)
   }
 
-  (own_key, part_key, added) = (own.key(), part.key(), part.outside_key())
+  (own_key, added) = (own.key(), part.outside_key())
   part_outputs = List.filled_by(part.columns.size, at => match part_key.find(at) {
     some(index) => Expr.column(own_key[index])
     none => Expr.column(own.columns.size + (added.find(at) else panic("it's outside the key")))
@@ -439,7 +449,7 @@ fn unmerged_columns(step: Step, merge: Merge, own: Table, part: Table) -> List<V
   }
 
   proof if merge.is_marked and own.name == merge.name and part.name == merge.part {
-    unpairing.keeps_rows(own_view, part_view, merge, own, part)
+    unpairing.keeps_rows(own_view, part_view, merge, own, part, part_key)
   }
 
   [(own.name, own_view), (part.name, part_view)]

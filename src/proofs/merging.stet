@@ -23,10 +23,8 @@ pub spec data Work {
 
 spec fn Work.own_key(self) -> [Int] { positions(@by_key.own, true) }
 
-spec fn Work.part_key(self) -> [Int] { positions(@by_key.part, true) }
-
 pub spec fn Work.has_keys(self) -> Bool {
-  @own_key().size <= @part_key().size and (@own_key().size > 0 or not @by_key.merge.is_marked)
+  @own_key().size <= @by_key.partners.size and (@own_key().size > 0 or not @by_key.merge.is_marked)
 }
 
 // The first table's row, with the other's key if it has none.
@@ -41,7 +39,7 @@ pub spec fn Work.filled_in(self, own: [Value], part: [Value]) -> List<Value> {
 pub spec fn Work.mark(self, own: [Value], part: [Value]) -> List<Value> {
   merge = @by_key.merge
   if cell(own, @own_key().first() else -1) is :null { return marker(merge, merge.part) }
-  if cell(part, @part_key().first() else -1) is :null { return marker(merge, merge.name) }
+  if @by_key.partner_cell(part, 0) is :null { return marker(merge, merge.name) }
   marker(merge, histories.in_both)
 }
 

@@ -18,8 +18,9 @@ pub spec fn has_merged(
   merge: Merge,
   own: Table,
   part: Table,
+  partners: [Size],
 ) -> Bool {
-  by_key = ByKey { merge, own: own.columns, part: part.columns }
+  by_key = ByKey { merge, own: own.columns, part: part.columns, partners }
   (owns, parts, merged) =
     (table_rows(older, own.name), table_rows(older, part.name), table_rows(db, own.name))
   has(older, own)
@@ -36,9 +37,10 @@ pub spec fn gives_both_back(
   merge: Merge,
   own: Table,
   part: Table,
+  partners: [Size],
 ) -> Bool {
   every older: Database, db: Database {
-    if has_merged(older, db, merge, own, part) {
+    if has_merged(older, db, merge, own, part, partners) {
       shows(own_view, table_rows(older, own.name), db)
         and shows(part_view, table_rows(older, part.name), db)
     }
@@ -57,8 +59,7 @@ spec data Work {
 }
 
 pub spec fn are_views(by_key: ByKey, own_view: Plan, part_view: Plan) -> Bool {
-  (own_key, part_key, outside) =
-    (positions(by_key.own, true), positions(by_key.part, true), positions(by_key.part, false))
+  (own_key, outside) = (positions(by_key.own, true), positions(by_key.part, false))
   width = by_key.own.size
   by_key.merge.is_marked
     and own_view.outputs.size == width
@@ -67,7 +68,9 @@ pub spec fn are_views(by_key: ByKey, own_view: Plan, part_view: Plan) -> Bool {
     and (every at, output in part_view.outputs {
       output is :column(stored)
         and if stored < width {
-          any index, own_at in own_key { own_at == stored and part_key.get(index) == some(at) }
+          any index, own_at in own_key {
+            own_at == stored and by_key.partners.get(index) is some(partner) and partner == at
+          }
         } else {
           outside.get(stored - width) == some(at)
         }
@@ -110,7 +113,7 @@ proof fn seen(work: Work, own: [Value], rest: [Value], mark: Text, part: [Value]
   claim if mark != by_key.merge.name
       and part.size == by_key.part.size
       and rest == picked(part, positions(by_key.part, false))
-      and picked(own, positions(by_key.own, true)) == picked(part, positions(by_key.part, true)) {
+      and picked(own, positions(by_key.own, true)) == picked(part, by_key.partners) {
     work.count(work.part_view, [row]) == Int(part == work.wanted)
   } by {
     prove values_of(work.part_view.outputs, row, work.past) == part
@@ -203,7 +206,7 @@ proof fn part_once(work: Work, part: [Value]) {
   claim work.count(work.own_view, by_key.if_only_part(work.owns, part)) == 0
 
   own_key = positions(by_key.own, true)
-  prove picked(by_key.key_alone(part), own_key) == picked(part, positions(by_key.part, true))
+  prove picked(by_key.key_alone(part), own_key) == picked(part, by_key.partners)
   seen(work, by_key.key_alone(part), picked(part, outside), by_key.merge.part, part)
   prove every i, a in work.owns {
     every j, b in work.owns {
@@ -289,15 +292,22 @@ proof fn part_counted(work: Work) {
   )
 }
 
-pub proof fn keeps_rows(own_view: Plan, part_view: Plan, merge: Merge, own: Table, part: Table) {
-  spec by_key = ByKey { merge, own: own.columns, part: part.columns }
+pub proof fn keeps_rows(
+  own_view: Plan,
+  part_view: Plan,
+  merge: Merge,
+  own: Table,
+  part: Table,
+  partners: [Size],
+) {
+  spec by_key = ByKey { merge, own: own.columns, part: part.columns, partners }
 
   require are_views(by_key, own_view, part_view), is_on(own_view, own), is_on(part_view, own)
 
-  claim gives_both_back(own_view, part_view, merge, own, part)
+  claim gives_both_back(own_view, part_view, merge, own, part, partners)
 
   prove every older: Database, db: Database {
-    if has_merged(older, db, merge, own, part) {
+    if has_merged(older, db, merge, own, part, partners) {
       shows(own_view, table_rows(older, own.name), db)
         and shows(part_view, table_rows(older, part.name), db)
     }

@@ -64,7 +64,7 @@ proof fn merged_in_order(by_key: ByKey, owns: [Row], parts: [Row], pairs: [Row])
 }
 
 proof fn halves_match(by_key: ByKey, whole: [Column], own: [Value], row: [Value]) {
-  require is_split(whole, by_key.own, by_key.part)
+  require is_split(whole, by_key.own, by_key.part), by_key.partners == positions(by_key.part, true)
   claim by_key.matches(own, by_name(row, whole, by_key.part))
     == have_same_key(own, by_name(row, whole, by_key.own), positions(by_key.own, true))
 }
@@ -90,13 +90,15 @@ pub proof fn keeps_rows(
   whole: Table,
   own: Table,
   part: Table,
+  part_key: [Size],
   pairs: [Column],
   order: [Size],
 ) {
-  spec by_key = ByKey { merge, own: own.columns, part: part.columns }
+  spec by_key = ByKey { merge, own: own.columns, part: part.columns, partners: part_key }
   spec outside = positions(part.columns, false)
 
   require not merge.is_marked, plan.source == both.source, plan.conditions == both.conditions
+  require part_key == positions(part.columns, true)
   require every db: Database {
     if has(db, own) and has(db, part) and db.broken.size == 0 {
       fits(both.source, db)
