@@ -345,6 +345,50 @@ test "no later load changes whether `back` is used" with scenarios {
   })
 }
 
+const counts = """
+  create table orders (id int key, price int, qty int);
+  convert column orders.price to int using price * qty back price / qty;
+  split columns (qty) of orders into counts;
+  """
+
+const counts_step = "step 2 (convert column orders.price to int using price * qty back price / qty)"
+
+// The site s is at the latest version, and its one order had a price of 30.
+fn with_counts(scene: fn()) {
+  files = [
+    ("h", counts.bytes),
+    ("old", "at version 1 select price from orders".bytes),
+    ("new", "select * from counts".bytes),
+    ("fives", "id,qty\n1,5\n".bytes),
+  ]
+
+  scenarios.run(main, autostart: false, files: files, () => {
+    succeed("init s")
+    succeed("migrate h s --to 1")
+    succeed("load h s orders -", "id,price,qty\n1,30,4\n")
+    succeed("migrate h s")
+    scene()
+  })
+}
+
+test "replacing the quantities doesn't change the old prices, but refuses them" with scenarios {
+  with_counts(() => {
+    loaded = run_command("load h s counts fives --replace")
+    expect run_command("query h old s") == partial(
+      "price\n",
+      "s can't answer: {counts_step} discarded the old values of orders.price",
+    )
+    expect loaded == CommandResult {
+      stderr: "strata: s: {counts_step} discarded the old values, since this load replaced values "
+        + "that `back` reads\n",
+    }
+
+    expect ask("at version 1 select id, qty from orders", "s") == printed("id,qty\n1,5\n")
+    expect ask("at version 2 select * from orders", "s") == printed("id,price,qty\n1,120,5\n")
+    succeed("load h s counts fives --replace")
+  })
+}
+
 test "whatever fails during a conversion, an older report has the old values or is refused"
     with scenarios {
   set_time_limit(120s)
