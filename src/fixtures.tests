@@ -15,10 +15,10 @@ pub fn migrate_to(path: Path, history: History, version: Size) {
   migrations.migrate(edit writer, history, inventor.site_name, version, _ => {})
 }
 
-pub fn load_into(path: Path, history: History, name: Str, csv: Str) {
+pub fn load_into(path: Path, history: History, name: Str, csv: Str, replaces: Bool = false) {
   var writer = sites.open_to_change(path)
   target = history.schema(writer.site.version()).known(name)
-  loading.load(edit writer, target, csv, false)
+  loading.load(edit writer, target, csv, replaces)
 }
 
 pub fn run_plan(plan: Plan, site: Site) -> List<Row> { execution.run_staged(Staged { plan }, site) }

@@ -138,6 +138,44 @@ def descendants(names, steps):
     return names
 
 
+def holders(table, column, steps):
+    """The tables that have this column after these steps. No name is used twice."""
+    places = {(table, column)}
+    for step in steps:
+        words = re.findall(r"\w+", step)
+        for table, column in [*places]:
+            match words:
+                case ["drop", "table", name] if name == table: now = []
+                case ["drop", "column", *place] if place == [table, column]: now = []
+                case ["rename", "table", name, _, new] if name == table: now = [(new, column)]
+                case ["rename", "column", *place, _, new] if place == [table, column]: now = [(table, new)]
+                case ["split", "rows", _, name, _, new, *_] if name == table: now = [(table, column), (new, column)]
+                case ["split", "columns", moved, _, name, _, new] if (name, moved) == (table, column): now = [(new, column)]
+                case ["merge", _, _, name, _, new, *_] if name == table: now = [(new, column)]
+                case _: continue
+            places = places - {(table, column)} | {*now}
+    return {table for table, _ in places}
+
+
+def backs_replaced(name, db, texts, schemas):
+    """The steps that replacing this table has to name, and those that it may name.
+
+    It may if `site()` could rule the column out, or if the table holds the converted column for only some rows.
+    """
+    sure, possible = set(), set()
+    for number, text in enumerate(texts, 1):
+        for table, converted, back in re.findall(r"convert column (\w+)\.(\w+) .* back (.*)", text):
+            before, later = schemas[number][table], texts[number:]
+            read = {*re.findall(r"\w+", back)} & {*before.types} - {converted, *before.key}
+            if db[name].rows and not db.missed[number] and any(name in holders(table, each, later) for each in read):
+                holding = holders(table, converted, later)
+                if name not in holding:
+                    (possible if "site()" in back else sure).add(number)
+                elif len(holding) > 1 and "split columns" in ";".join(later):
+                    possible.add(number)
+    return sure, sure | possible
+
+
 def invent_table(name, key):
     """Returns a table with this key, in any order among its other columns, and the step that creates it."""
     key = dict(random.sample([*key.items()], len(key)))
@@ -168,12 +206,17 @@ def invent_conversion(types, column):
     }
     # One site is left as it is, or else is the only one that's converted.
     spared = f"case when site() {random.choice(['=', '<>'])} {literal(random.choice(SITES))} then {column} else"
+    # This reads another column of any type, and never misses.
+    swap = {"int": f"0 - {column}", "bool": f"not {column}",
+            "text": f"case when {column} = 'x' then 'y' when {column} = 'y' then 'x' else {column} end"}[kind]
+    swapped = f"case when {random.choice([each for each in types if each != column])} is null then {column} else {swap} end"
+    usual[kind].append((kind, swapped, swapped))
     by_site = [(kind, f"{spared} {there} end", f"{spared} {back} end") for to, there, back in usual[kind] if to == kind]
     return random.choice([(new_kind, using, None), (new_kind, using, expression({**types, column: new_kind}, kind, 1)),
                           *random.choices(usual[kind], k=4), *random.choices(by_site, k=2)])
 
 
-def invent_step(tables, number):
+def invent_step(tables, number, previous):
     """Returns a step's text, whether it discards anything at every site, and how to do and undo it."""
     name, other = random.choice(list(tables)), random.choice([*tables, list(tables)[-1]])
     table, part = copy.deepcopy(tables[name]), copy.deepcopy(tables[other])
@@ -184,6 +227,12 @@ def invent_step(tables, number):
     marker = random.choice([fresh, None])
     marking = f" marking {marker}" if marker else ""
     choice = random.choice([*range(22), 4, 4, 5, 5])
+
+    # Half of the time, a conversion whose `back` reads another column is followed by a split of the two.
+    for source, converted, back in re.findall(r"convert column (\w+)\.(\w+) .* back (.*)", previous):
+        read = [each for each in tables[source].types if each != converted and re.search(rf"\b{each}\b", back)]
+        if read and random.random() < 0.5:
+            name, table, column, choice = source, copy.deepcopy(tables[source]), random.choice([*read, converted]), 5
 
     def rename(db, old, new):
         db[name].key = [new if each == old else each for each in db[name].key]
@@ -300,7 +349,7 @@ def invent_step(tables, number):
         new_kind, using, back = invent_conversion(readable, column)
         return (f"convert column {name}.{column} to {new_kind} using {using}{f' back {back}' if back else ''}",
                 not back, convert, unconvert)
-    return invent_step(tables, number)
+    return invent_step(tables, number, previous)
 
 
 def expression(types, kind, depth):
@@ -382,11 +431,16 @@ def invent_rows(table, count, markers=()):
     return rows
 
 
-def load(site, name, table, count, markers):
+def load(site, name, table, count, markers, replaces):
+    """Returns the steps that the load names."""
+    table.rows = [] if replaces else table.rows
     rows = invent_rows(table, count, markers)
-    lines = [",".join(map(cell_text, row.values())) for row in rows]
-    succeed("load", "history", site, name, "-", text="\n".join([",".join(table.types), *lines, ""]))
+    text = "\n".join([",".join(table.types), *(",".join(map(cell_text, row.values())) for row in rows), ""])
+    result = run("load", "history", site, name, "-", *["--replace"] * replaces, text=text)
+    named = re.findall(rf"strata: {site}: step (\d+) .* this load replaced", result.stderr)
+    assert result.returncode == 0 and len(named) == len(result.stderr.splitlines()), (text, result)
     table.rows += rows
+    return {*map(int, named)}
 
 
 def check(seed, counts):
@@ -398,7 +452,7 @@ def check(seed, counts):
     discards, up, down, latest = {}, {}, {}, random.randint(4, 11)
     for version in range(3, latest + 1):
         schemas[version] = copy.deepcopy(schemas[version - 1])
-        text, discards[version], up[version], down[version] = invent_step(schemas[version], version)
+        text, discards[version], up[version], down[version] = invent_step(schemas[version], version, texts[-1])
         up[version](schemas[version])
         texts.append(text)
     with open("history", "w") as file:
@@ -425,7 +479,12 @@ def check(seed, counts):
             assert result.returncode == 0 and re.fullmatch(warning, result.stderr), (seed, texts, missed, result)
             counts["missed"] += bool(missed)
             for name in db if version == 2 else random.sample(list(db), min(2, len(db))):
-                load(site, name, db[name], 6 if version == 2 else 2, markers)
+                replaces = random.random() < 0.25
+                sure, possible = backs_replaced(name, db, texts[:version], schemas) if replaces else (set(), set())
+                named = load(site, name, db[name], 6 if version == 2 or replaces else 2, markers, replaces)
+                assert sure <= named <= possible, (seed, texts, version, name, named)
+                db.missed.update(dict.fromkeys(named, ["replaced"]))
+                counts["replaced"] += len(named)
         sites[site], db.site = (last, db), site
 
     for _ in range(40):
@@ -497,7 +556,7 @@ def check(seed, counts):
 
 
 counts = {"not newer": 0, "newer": 0, "refused": 0, "unpaired": 0, "missed": 0, "repeated key": 0, "null key": 0,
-          "site() in a step": 0}
+          "site() in a step": 0, "replaced": 0}
 for seed in range(*map(int, sys.argv[1:] or [100])):
     check(seed, counts)
 print(counts)
