@@ -2,6 +2,7 @@
 
 ## Open questions about the spec
 - **What should a site do if it has applied a merge that's now rejected?** `(shop int key, item text key)` and `(item int key, shop text key)` used to be merged by position. Their pairs now differ in type, so the history is rejected for every site, and a site that applied that step can't be given another. Its files are left as they are.
+- **Should replacing a marker refuse older reports?** A merge's marker can be split out into a table of its own. Replacing that changes which rows an older report sees in each merged table, so an old value can become null, whether or not it was converted. No `back` reads the marker, so that load isn't counted as a miss, which sits badly with rule 12.
 
 ## Rules that must always hold
 1. An older site gives the answer that it would give after really migrating.
@@ -52,7 +53,9 @@ Steps
 - A site that applied such a merge under an earlier strata had its key columns paired in order, whatever their names. It keeps those rows, and older reports take them apart in the same order, along with any that are loaded later.
 - A key column can't be dropped, added later, converted or filled with `set default`.
 - `using` gives each existing row its value, even a null. The step's default is only for later loads.
-- `back` is tried once, on the rows that the table has as the site applies the step, so it can't miss on an empty table. The outcome is committed with the step, and no later load changes it, even with `--replace`.
+- `back` is tried once, on the rows that the table has as the site applies the step, so it can't miss on an empty table. The outcome is committed with the step, and only a `--replace` of values that `back` reads changes it, as README.md says.
+- Such a load counts even if it brings the same values again, or the converted column has been dropped. It doesn't if the table had no rows, if `back` only reads the table's key, or if `site()` rules the column out. Each step is named once, by the load that made it miss.
+- A table may hold the converted column for some rows, and only what `back` reads for others. Replacing it then counts as a miss too, for rule 12, if the table with those others' converted column has any rows. That goes by the steps, and not by which rows are where.
 - `migrate` names the first old value that `back` missed, once that step is committed.
 - An older report that needs a column through `back` also needs the other columns that `back` reads. It doesn't need one that `site()` rules out at that site.
 - In `using`, `back` and a split's `where`, `site()` is the name that the site had as it applied that step. That name is committed with the step, and its `back` goes by it from then on, even if it's a path that an earlier strata saved.

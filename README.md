@@ -75,6 +75,8 @@ A converted column keeps its name and place. It takes the new type, and the step
 
 That outcome is committed together with the step, and `explain` goes by it too.
 
+Later steps can move a column that `back` reads away from the converted one. If `load --replace` then replaces its values, in a table that doesn't hold the converted column, that `back` counts as having missed at that site. The load succeeds and names the step on standard error, and the miss is committed with its rows. Older reports that need that `back` are then refused.
+
 A result of `using` or `back` that doesn't fit in 64 bits is null, and `explain` writes that rule as `computed(...)`. A history is rejected if it converts a key column, names an unknown column, or has a `using` or `back` of the wrong type.
 
     $ H=$E/prices.sql && cat $H
@@ -168,6 +170,7 @@ Only tested:
 - That running a plan and migrating a site do what the definitions say. Made-up plans are run, made-up sites are migrated, and the results are compared. That includes what the proofs take for granted: a history's steps fit its schemas, and a site's rows fit their tables and keys.
 - That a plan only grows in proportion to the history, however often a column is converted.
 - That `back` is tried on every batch of a table's rows, and that the outcome is saved with the step and used by `query` and `explain`. The SQLite model says which sites miss, and conversions are killed, in simulations and for real.
+- Which `back`s a `--replace` makes miss, and that it never changes an old value in a table that it didn't replace. Each piece of a cut-up table is replaced in turn, and the SQLite model says which steps are named.
 - When a newer site is refused, and which step is named. After a step that discards something, the site answers as it did before or is refused. A step that discards nothing doesn't refuse it, unless it's a split whose halves can't be paired. Made-up histories and reports are compared with real migrations, and with a separate model that uses SQLite.
 - That a default refuses no report that can't tell it from null, whether or not its table is shared. That's tried on made-up histories, for the usual kinds of such report. NOTES.md gives an exception.
 - How an older report sees rows that were loaded later, and finding the keys that those rows have broken. The made-up tables have every kind of key or none, and their rows repeat keys across tables.

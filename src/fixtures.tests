@@ -18,7 +18,8 @@ pub fn migrate_to(path: Path, history: History, version: Size) {
 pub fn load_into(path: Path, history: History, name: Str, csv: Str, replaces: Bool = false) {
   var writer = sites.open_to_change(path)
   target = history.schema(writer.site.version()).known(name)
-  loading.load(edit writer, target, csv, replaces)
+  applied = migrations.history_at(writer.site, history, inventor.site_name)
+  _ = loading.load(edit writer, applied, target, csv, replaces)
 }
 
 pub fn run_plan(plan: Plan, site: Site) -> List<Row> { execution.run_staged(Staged { plan }, site) }

@@ -15,7 +15,7 @@ pub data Manifest {
   steps: List<Text> = [],
   tables: Map<Text, List<Segment>> = Map(),
   next_file: Size = 0,
-  missed_backs: List<Size> = [],        // The steps whose `back` missed an old value here.
+  missed_backs: List<Size> = [],        // The steps whose `back` missed here, or counts so.
   site_names: Map<Size, Text> = Map(),  // What `site()` was, for each step that says it.
   reordered_keys: List<Size> = [],      // The merges that didn't pair their key columns in order.
 }

@@ -1,17 +1,35 @@
 // Adds the rows of a CSV file to a table: all of them, or none.
 import csv
+import ./histories { History, Step }
+import ./reliances
 import ./schemas { Column, Table }
 import ./sites { Site, Writer }
 import ./tokens { mistake }
 import ./values { Row, Value }
 
-pub fn load(edit writer: Writer, target: Table, text: Str, replaces: Bool) {
+// `history` is as it went at the site. Returns the steps whose `back` now counts as having missed.
+pub fn load(
+  edit writer: Writer,
+  history: History,
+  target: Table,
+  text: Str,
+  replaces: Bool,
+) -> List<Step> {
   keys = if replaces { Set<Row>() } else { stored_keys(writer.site, target) }
   rows = parse_rows(target, text, keys)
+  broken: List<Step> = if replaces {
+    reliances.broken_by_replacing(target.name, writer.site, history)
+  } else {
+    []
+  }
+
+  for step in broken { writer.record_missed_back(step.number) }
+
   added = writer.write_rows(target.kinds(), rows)
   earlier = writer.take_table(target.name)
   writer.put_table(target.name, if replaces { added } else { earlier + added })
   writer.commit()
+  broken
 }
 
 fn stored_keys(site: Site, target: Table) -> Set<Row> {

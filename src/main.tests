@@ -332,7 +332,8 @@ test "an older report goes through `back`, except at a site where it missed" wit
   })
 }
 
-test "no later load changes whether `back` is used" with scenarios {
+test "replacing the converted column's own table doesn't change whether `back` is used"
+    with scenarios {
   with_prices(() => {
     expect run_command("migrate h north south").exit_code == 0
     for site in ["north", "south"] {
@@ -387,6 +388,32 @@ test "replacing the quantities doesn't change the old prices, but refuses them" 
     expect ask("at version 2 select * from orders", "s") == printed("id,price,qty\n1,120,5\n")
     succeed("load h s counts fives --replace")
   })
+}
+
+test "a load that's refused, or that replaces no quantity, leaves `back` in use" with scenarios {
+  with_counts(() => {
+    expect run_command("load h s counts - --replace", input: "id\n1\n1\n").exit_code == 1
+    succeed("load h s counts -", "id,qty\n2,5\n")
+    succeed("load h s orders - --replace", "id,price\n1,120\n2,10\n")
+    expect run_command("query h old s") == printed("price\n2\n30\n")
+  })
+}
+
+test "whatever fails during a load, `back` counts as missed just if the rows were replaced"
+    with scenarios {
+  set_time_limit(120s)
+  with_counts(() => check_all_or_nothing("load h s counts fives --replace", reads: [
+    "query h old s",
+    "query h new s",
+  ]))
+}
+
+test "a report that runs beside such a load has the old price or is refused" with scenarios {
+  (first, second) = each(
+    ("load h s counts fives --replace", "query h old s"),
+    ("query h old s", "load h s counts fives --replace"),
+  )
+  with_counts(() => check_concurrent(first, second, reads: ["query h old s"]))
 }
 
 test "whatever fails during a conversion, an older report has the old values or is refused"

@@ -38,7 +38,8 @@ pub fn migrate(
     missed = apply(edit writer, change, before)
     used_name = if change == step.change { none } else { some(site_name) }
     reorders_keys = change is :merge_columns(_, partners) and not partners.is_sorted()
-    writer.record_step(step.sql, used_name, missed is not none, reorders_keys)
+    writer.record_step(step.sql, used_name, reorders_keys)
+    if missed is not none { writer.record_missed_back(step.number) }
     writer.commit()
     if missed is some(old_value) { warn(Miss { title: step.title(), old_value }) }
   }

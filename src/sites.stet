@@ -104,6 +104,10 @@ pub fn Site.segments(self, table_name: Str) -> [Segment] {
   @manifest.tables.get(table_name) else panic("a site has the tables of its version's schema")
 }
 
+pub fn Site.has_rows(self, table_name: Str) -> Bool {
+  @segments(table_name).any(segment => segment.row_count > 0)
+}
+
 pub fn Site.read_column(self, file: ColumnFile) -> List<Value> {
   contents = @columns.read(file.name())
   if formats.checksum(contents) == file.checksum
@@ -170,18 +174,13 @@ pub fn Writer.take_table(edit self, name: Str) -> List<Segment> {
 }
 
 // `site_name` is none unless the step says `site()`.
-pub fn Writer.record_step(
-  edit self,
-  sql: Str,
-  site_name: Str?,
-  has_back_missed: Bool,
-  reorders_keys: Bool,
-) {
+pub fn Writer.record_step(edit self, sql: Str, site_name: Str?, reorders_keys: Bool) {
   @site.manifest.steps.push(sql)
   if site_name is some(name) { @site.manifest.site_names[@site.version()] = name }
-  if has_back_missed { @site.manifest.missed_backs.push(@site.version()) }
   if reorders_keys { @site.manifest.reordered_keys.push(@site.version()) }
 }
+
+pub fn Writer.record_missed_back(edit self, step: Size) { @site.manifest.missed_backs.push(step) }
 
 pub fn Writer.commit(self) {
   // Until the new manifest is saved, the old one's files are the site's data.

@@ -1,0 +1,94 @@
+import io
+import system { FakeDisk }
+import ./fixtures { load_into, migrate_to }
+import ./migrations
+
+with Fs, Disk, FileInfo, FileControl = FakeDisk.new()
+
+// The steps that replacing a table would break, at a site that had two rows before step 2.
+fn broken(steps: Str, replaced: Str, added: Str = "b") -> List<Size> {
+  history = histories.parse(
+    "create table t (c int, a int, id int key, b int);"
+      + "convert column t.a to int using a + {added} back a - {added}; {steps}"
+  )
+  io.remove_tree("s")
+  sites.create("s")
+  migrate_to("s", history, 1)
+  load_into("s", history, "t", "id,a,b,c\n1,10,1,1\n2,20,2,2\n")
+  migrate_to("s", history, history.latest())
+  site = sites.open("s")
+  broken_by_replacing(replaced, site, migrations.history_at(site, history, "s"))
+    .map(step => step.number)
+}
+
+const a_apart = "split columns (a) of t into u;"
+const b_apart = "split columns (b) of t into u;"
+const rows_apart = "split rows of t into w where id = 1;"
+
+test "only a table that holds what `back` reads, and not the converted column, breaks it" {
+  expect broken("", "t") == []
+  expect broken(b_apart, "u") == [2] and broken(b_apart, "t") == []
+  expect broken(a_apart, "t") == [2] and broken(a_apart, "u") == []
+  expect broken("split columns (c) of t into u;", each("t", "u")) == []
+  expect broken("split columns (b, a) of t into u;", each("t", "u")) == []
+}
+
+test "the key stays beside the converted column" {
+  expect broken(each(a_apart, b_apart), each("t", "u"), added: "id") == []
+}
+
+test "a column that site() rules out isn't read" {
+  added = "case when site() = '#' then b else 1 end"
+  expect broken(b_apart, "u", added.replace("#", "t")) == [2]
+  expect broken(b_apart, "u", added.replace("#", "other")) == []
+}
+
+test "a table with no rows has no values to replace" {
+  steps = b_apart + "split rows of u into w where false;"
+  expect broken(steps, "w") == [] and broken(steps, "u") == [2]
+}
+
+test "the columns are followed through later steps" {
+  steps = each(
+    "drop column t.c; rename column t.b to c; split columns (c) of t into w;",
+    "split columns (c, b) of t into u; split columns (b) of u into v; rename table v to w;",
+    b_apart + "set default u.b = 0; convert column u.b to int using b back b; rename table u to w;",
+    b_apart + "split rows of u into w where id = 1;",
+    b_apart + "create table w (b int, id int); merge rows of u into w;",
+    b_apart
+      + "create table v (x int, y int key); merge columns of u into v;"
+      + "split columns (b) of v into w;",
+    "split rows of t into v where id = 1; split columns (b) of v into w;",
+    "split columns (b) of t into w; drop column t.a;",
+  )
+  expect broken(steps, "w") == [2]
+}
+
+test "a new column isn't taken for the one that `back` read" {
+  expect broken("drop column t.b; add column t.b int;" + b_apart, "u") == []
+  expect broken("add column t.d int using b; split columns (d) of t into u;", "u") == []
+}
+
+test "columns that are in one row stay together" {
+  before = each(
+    "",
+    b_apart + "merge columns of u into t;",
+    "split rows of t into u where id = 2; merge rows of u into t marking m;",
+  )
+  expect broken(before + rows_apart, each("t", "w")) == []
+}
+
+test "a table that holds the converted column breaks `back` for the rows that are elsewhere" {
+  steps = b_apart + rows_apart + "merge columns of u into t;"
+  expect broken(steps, "t") == [2] and broken(steps, "w") == []
+  expect broken(steps.replace("id = 1", "false"), "t") == []
+
+  stacked = "drop column t.c;" + b_apart + "rename column u.b to a; merge rows of u into t;"
+  expect broken(stacked, "t") == []
+  expect broken(stacked + "split rows of t into w where a < 5;", "w") == [2]
+}
+
+test "each `back` that reads the table is broken" {
+  expect broken("convert column t.c to int using c * b back c / b;" + b_apart, "u") == [2, 3]
+  expect broken("convert column t.c to int using 0 back b + 1;" + b_apart, "u") == [2]
+}
