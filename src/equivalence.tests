@@ -399,6 +399,35 @@ test "halves that can't be paired refuse every report on their table, and `expla
   }
 }
 
+// Steps and reports take time for each file, and each file takes a block of the disk.
+test "however a table's rows arrived, twice as many take at most one more segment" (seed: u64) {
+  var made_up = Inventor.new(seed), next_id = 0
+  steps = made_up.reshaping(3 + made_up.below(6)).steps.map(step => step.sql + ";").join("")
+  history = histories.parse(steps.replace("id <", "id % 5 <"))
+  Log.line("with {history.steps.map(step => step.sql)}")
+
+  sites.create("s")
+  for version in 1..=history.latest() {
+    migrate_to("s", history, version)
+    expect_few_segments()
+    for target in inventor.tables_of(history.schema(version)) {
+      for _ in 0..made_up.below(8) {
+        ids = List.filled_by(made_up.below(9), at => "{next_id + at}\n")
+        next_id += ids.size
+        load_into("s", history, target.name, "id\n" + ids.join(""))
+        expect_few_segments()
+      }
+    }
+  }
+}
+
+fn expect_few_segments() {
+  for _, segments in sites.open("s").manifest.tables {
+    row_count = segments.sum(segment => Int(segment.row_count))
+    expect segments.is_empty() or 2.pow(segments.size - 1) <= row_count
+  }
+}
+
 // Each a is converted to a number above 1,000, by way of its b, which is below 10.
 const through_b = "convert column t.a to int using a + b back a - b;"
 const paired_amounts = "id,a,b,c\n0,1000,1,\n1,2000,2,\n2,3000,3,\n3,4000,4,\n"
