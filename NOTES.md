@@ -73,6 +73,7 @@ Values
 - Names ignore case, and can't be SQL's reserved words. An expression can nest 1,000 deep, and each operator of a chain counts as a level.
 
 Size
+- A table's files go by how many rows it has, however they were loaded. So a load or a merge by rows may rewrite a table's small files, and fails if one of those is damaged. A table that an earlier strata left in many small files is packed by its next split by rows or merge, or by a load about as large as its last.
 - The memory and the planning times that README.md gives are acceptable.
 
 Sharing a site

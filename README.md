@@ -179,6 +179,7 @@ Only tested:
 - That `migrate`, `query` and `explain` give a step the right name for `site()`, that the name is saved with the step, and that sites get the same rows whether they're migrated together or alone. Made-up histories are compared with the same ones with the name written out, and with the SQLite model, which also renames sites and gives them by other paths.
 - That a site gives and stores the same rows however its path is written. Paths are made up from links, dots and slashes.
 - That a kill, a power cut or a failing disk leaves a site at its last commit, and that commands can run at once. These are simulated at each file operation, and a script kills real migrations.
+- That a table has few files however its rows arrived. Small loads are drawn between splits and merges, and a script loads a site daily for five years.
 - Parsing, making a report's first plan, and CSV. So are grouping, ordering, `distinct` and `limit`, which come after the plans.
 - SQL's operators. The definitions call the same ones as the program, so it's SQLite that checks them, or for casts the model's own code. Plain tests check that a result beyond 64 bits is null.
 

@@ -1,6 +1,7 @@
 // Adds the rows of a CSV file to a table: all of them, or none.
 import csv
 import ./histories { History, Step }
+import ./packing { Packer }
 import ./reliances
 import ./schemas { Column, Table }
 import ./sites { Site, Writer }
@@ -25,9 +26,11 @@ pub fn load(
 
   for step in broken { writer.record_missed_back(step.number) }
 
-  added = writer.write_rows(target.kinds(), rows)
-  earlier = writer.take_table(target.name)
-  writer.put_table(target.name, if replaces { added } else { earlier + added })
+  var earlier = writer.take_table(target.name)
+  if replaces { earlier.clear() }
+  var packer = Packer.after(edit writer, target.kinds(), earlier, rows.size)
+  packer.add_rows(edit writer, rows)
+  packer.finish(edit writer, target.name)
   writer.commit()
   broken
 }

@@ -145,9 +145,11 @@ test "a site that can't answer is named, and has no rows in the result" with sce
       == partial("company\nAcme\n", "gone can't answer: there is no site there")
 
     // This is in the second of its segments, so it's found after some rows have been read.
-    write_file("v4/columns/6", "")
+    for id in [3, 4] { succeed("load h v4 customers -", "id\n{id}\n") }
+    expect io.list_names("v4/columns").size == 8
+    write_file("v4/columns/14", "")
     expect ask("select company from customers")
-      == partial("company\nAcme\n", "v4 can't answer: the file columns/6 is damaged")
+      == partial("company\nAcme\n", "v4 can't answer: the file columns/14 is damaged")
 
     write_file("h", history.replace("'basic'", "'plain'"))
     expect ask("select tier from customers") == partial(
@@ -766,7 +768,9 @@ test "whatever fails during a step, the site is at the version before it or afte
 
 test "whatever fails during a load, the table has all of its rows or none" with scenarios {
   set_time_limit(120s)
-  with_site(1, () => check_all_or_nothing("load h s t more --replace", reads: reads))
+
+  // Without --replace, it packs the table's old rows with its own.
+  with_site(1, () => check_all_or_nothing("load h s t more {each("", "--replace")}", reads: reads))
 }
 
 test "whatever fails as a site is made, it can be made again" with scenarios {

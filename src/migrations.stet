@@ -3,6 +3,7 @@
 import ./expressions { Expr, Past }
 import ./formats { Segment }
 import ./histories { Change, Conversion, History, Merge }
+import ./packing { Packer }
 import ./schemas { Schema, Table }
 import ./sites { Site, Writer }
 import ./step_meanings { comes_back }
@@ -71,7 +72,7 @@ fn apply(edit writer: Writer, change: Change, before: Schema) -> Value? {
     :set_default(name, at, default) => fill_nulls(edit writer, before.known(name), at, default)
     :convert_column(name, conversion) => return convert_column(edit writer, name, conversion)
     :split_rows(name, part, moves) => split_rows(edit writer, before.known(name), part, moves)
-    :merge_rows(merge, sources) => merge_rows(edit writer, merge, sources)
+    :merge_rows(merge, sources) => merge_rows(edit writer, merge, sources, before.known(merge.name))
     :split_columns(name, part, moved) => split_columns(edit writer, before.known(name), part, moved)
     :merge_columns(merge, partners) => merge_columns(
       edit writer,
@@ -145,32 +146,37 @@ fn first_missed(rows: [Row], conversion: Conversion, back: Expr) -> Value? {
 }
 
 fn split_rows(edit writer: Writer, whole: Table, part: Str, moves: Expr) {
-  var kept = List<Segment>(), moved = List<Segment>()
+  var kept = Packer.new(whole.kinds()), moved = Packer.new(whole.kinds())
   for segment in writer.take_table(whole.name) {
     var staying = List<Row>(), leaving = List<Row>()
     for row in writer.site.read_rows(segment) {
       if moves.holds(row) { leaving.push(row) } else { staying.push(row) }
     }
 
-    kept.append(writer.write_rows(whole.kinds(), staying))
-    moved.append(writer.write_rows(whole.kinds(), leaving))
+    kept.add_rows(edit writer, staying)
+    moved.add_rows(edit writer, leaving)
   }
 
-  writer.put_table(whole.name, kept)
-  writer.put_table(part, moved)
+  kept.finish(edit writer, whole.name)
+  moved.finish(edit writer, part)
 }
 
-fn merge_rows(edit writer: Writer, merge: Merge, sources: [Size]) {
+fn merge_rows(edit writer: Writer, merge: Merge, sources: [Size], target: Table) {
+  var kinds = target.kinds()
   incoming = writer.take_table(merge.part).map(segment => segment.with_columns(sources))
   writer.put_table(merge.part, incoming)
   if merge.is_marked {
+    kinds.push(:text)
     add_column(edit writer, merge.name, :text, :constant(:text(merge.name)))
     add_column(edit writer, merge.part, :text, :constant(:text(merge.part)))
   }
 
-  var segments = writer.take_table(merge.name)
-  segments.append(writer.take_table(merge.part))
-  writer.put_table(merge.name, segments)
+  var merged = Packer.new(kinds)
+  for name in [merge.name, merge.part] {
+    for segment in writer.take_table(name) { merged.add_segment(edit writer, segment) }
+  }
+
+  merged.finish(edit writer, merge.name)
 }
 
 // This writes no rows, since the two tables share the key's files.
@@ -199,8 +205,9 @@ fn merge_columns(
     }
   }
 
-  var kinds = target.kinds() + added.map(at => part.columns[at].kind), merged = List<Segment>()
+  var kinds = target.kinds() + added.map(at => part.columns[at].kind)
   if is_marked { kinds.push(:text) }
+  var merged = Packer.new(kinds)
   for segment in writer.take_table(target.name) {
     var rows = writer.site.read_rows(segment)
     for edit row in rows {
@@ -210,7 +217,7 @@ fn merge_columns(
       if is_marked { row.push(:text(marker)) }
     }
 
-    merged.append(writer.write_rows(kinds, rows))
+    merged.add_rows(edit writer, rows)
   }
 
   var unpaired = List<Row>()
@@ -221,6 +228,6 @@ fn merge_columns(
     unpaired.push(row)
   }
 
-  merged.append(writer.write_rows(kinds, unpaired))
-  writer.put_table(target.name, merged)
+  merged.add_rows(edit writer, unpaired)
+  merged.finish(edit writer, target.name)
 }

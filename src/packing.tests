@@ -1,0 +1,40 @@
+import system { FakeDisk }
+import ./fixtures { stored_rows }
+import ./values { Value }
+
+with Fs, Disk, FileInfo, FileControl = FakeDisk.new()
+
+// Adds rows to a table whose segments have these sizes. Returns the sizes that it then has, and how
+// many of its segments were left as they were.
+fn after_adding(sizes: [Size], added: Size) -> (List<Size>, Int) {
+  sites.create("s")
+  var writer = sites.open_to_change("s"), earlier = List<Segment>(), start = 0
+  rows: List<Row> = List.filled_by(sizes.sum() + added, at => [Value.int(at)])
+  for size in sizes {
+    earlier.append(writer.write_rows([:int], rows[start..start + size]))
+    start += size
+  }
+
+  var packer = Packer.after(edit writer, [:int], earlier, added)
+  packer.add_rows(edit writer, copy rows[start..])
+  packer.finish(edit writer, "t")
+  writer.commit()
+  expect stored_rows("s", "t") == rows
+
+  segments = writer.site.segments("t")
+  (segments.map(segment => segment.row_count), segments.count(segment => earlier.has(segment)))
+}
+
+test "a small load only rewrites the small segments at the end that aren't much larger" {
+  expect after_adding([ample_rows, 500, 100, 50], 50) == ([ample_rows, 500, 200], 2)
+}
+
+test "a load of no rows writes nothing" { expect after_adding([2, 1], 0) == ([2, 1], 2) }
+
+test "a large load never rewrites an ample segment" {
+  expect after_adding([ample_rows, 7], 20_000) == ([ample_rows, 20_007], 1)
+}
+
+test "a table that an earlier strata loaded daily is packed by its next load" {
+  expect after_adding(List.filled(200, Size(50)), 50) == ([8200, 1850], 0)
+}
