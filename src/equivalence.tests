@@ -551,6 +551,26 @@ test "site() means the site's name anywhere in a report, at a site of any versio
   }
 }
 
+test "a join that says site() has the plan that it has with the name written out" (seed: u64) {
+  var made_up = Inventor.new(seed)
+  history = made_up.history(3 + made_up.below(4), false)
+  sites.create("s")
+  migrate_to("s", history, Size(2 + made_up.below(history.latest() - 1)))
+  Log.line("at version {sites.open("s").version()} of {history.steps.map(step => step.sql)}")
+
+  for version in 2..=history.latest() {
+    for _ in 0..40 {
+      text = made_up.report(history, version) else continue
+      (items, some(from)) = text.cut_text(" from ") else panic("every report has a table")
+      if not (from.contains(" join ") and from.contains("site()")) { continue }
+      Log.line("asking {text}")
+      spelled_out = "{items} from {from.replace("site()", "'{site_name}'")}"
+      expect plan_for(reports.parse(text, history), history)
+        == plan_for(reports.parse(spelled_out, history), history)
+    }
+  }
+}
+
 // What each table holds and each report gives, at every version that a site goes through.
 fn all_outcomes(history: History, asked: [Text], take made_up: Inventor) -> List<Outcome> {
   io.remove_tree("s")
