@@ -30,6 +30,7 @@ Combining
 Refusals
 - A report needs something if it still reads it once it's simplified. So it's answered if it can't tell a default from null, as in `tier = 'gold'`, even if it then selects `tier`, or if a merge only undid a split.
 - Where the simplifier can't see that a loss is harmless, the site is refused. That can happen when one expression has dozens of terms, counting those that the history's `using` and `back` put into it.
+- A report with a join may be refused for a column that its own `site()` rules out, where it would be answered with the name written out.
 - Dropping either half of a split refuses the older reports that read the table, since rows loaded into that half would have been theirs. That's so even if they only read the other half's columns, or the dropped rows couldn't have met their condition.
 - A merge by columns with no marker hides which rows each table had. So a column that was converted before it is only answered if `back` gives null for a row that has nothing but its key.
 - Three parts that are merged back unmarked may be refused, though nothing that's needed was lost.

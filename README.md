@@ -138,7 +138,7 @@ Here south has always kept its prices in cents, and north's old orders aren't ar
     [[inner | left | full] join TABLE [ALIAS] on CONDITION]...
     [where ...] [group by ...] [having ...] [order by ... [desc]] [limit N]
 
-Without `at version`, a report is for the latest version. Expressions have comparisons, `and`, `or`, `not`, `is null`, `in (VALUES)`, `+ - * / %`, `||`, `case when`, `coalesce`, `cast`, `count`, `count(distinct ...)`, `sum`, `min`, `max` and `site()`. Joins and `where` work within each site, and the rest across all of them. `site()` is the name of the site that a row came from, even where a join has left one side null. NOTES.md has the finer rules.
+Without `at version`, a report is for the latest version. Expressions have comparisons, `and`, `or`, `not`, `is null`, `in (VALUES)`, `+ - * / %`, `||`, `case when`, `coalesce`, `cast`, `count`, `count(distinct ...)`, `sum`, `min`, `max` and `site()`. Joins and `where` work within each site, and the rest across all of them. `site()` is the name of the site that a row came from, even where a join has left one side null. A join is planned with that name in place of `site()`, so it's as quick as with the name written out. NOTES.md has the finer rules.
 
 Any expression, in a report or a history, may have `cast(X as int)` or `cast(X as text)`, where X is an int or text. An int becomes the text that a report prints for it. Text that's an optional sign and then digits becomes that number, and other text becomes null. Null stays null.
 
@@ -176,6 +176,7 @@ Only tested:
 - How an older report sees rows that were loaded later, and finding the keys that those rows have broken. The made-up tables have every kind of key or none, and their rows repeat keys across tables.
 - That a split table's stored rows are each counted once, and that a site is refused just if their halves can't be paired. One table is cut up and merged in made-up ways, and the SQLite model says which step and keys may be named.
 - That `site()` is right on every row, and that a site's share of a report is what it gives alone. Made-up reports are compared with the same ones with the name written out, and with the SQLite model.
+- That a join that says `site()` gets the plan that it gets with the name written out. The proofs are about that plan. Putting the name into a condition is proved to keep its value on each row that has the name.
 - That `migrate`, `query` and `explain` give a step the right name for `site()`, that the name is saved with the step, and that sites get the same rows whether they're migrated together or alone. Made-up histories are compared with the same ones with the name written out, and with the SQLite model, which also renames sites and gives them by other paths.
 - That a site gives and stores the same rows however its path is written. Paths are made up from links, dots and slashes.
 - That a kill, a power cut or a failing disk leaves a site at its last commit, and that commands can run at once. These are simulated at each file operation, and a script kills real migrations.

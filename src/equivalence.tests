@@ -28,7 +28,7 @@ fn as_at(site: Site, history: History) -> History {
 
 fn plan_for(report: Report, history: History, max_repeats: Size = 16) -> Staged {
   site = sites.open("s")
-  rewriter.rewrite(
+  rewriter.plans_to_run(
     report,
     as_at(site, history),
     site_name,

@@ -228,7 +228,7 @@ fn rows_from(folder: cli.File, report: Report, history: History) -> List<Row> {
 fn plan_for(site: Site, report: Report, history: History) -> Staged {
   history.check_applied(site.manifest.steps)
   applied = migrations.history_at(site, history, site.name)
-  rewriter.rewrite(
+  rewriter.plans_to_run(
     report,
     applied,
     site.name,

@@ -188,6 +188,18 @@ fn with_shops(scene: fn()) {
   })
 }
 
+test "a join that says site() needs a dropped column, whichever site it names" with scenarios {
+  with_tool(() => {
+    make_two_sites()
+    report = "at version 2 select count(*) as n from customers a "
+      + "full join customers b on a.id = b.id or (site() = 'v1' and a.fax = b.fax)"
+    expect ask(report) == partial(
+      "n\n1\n",
+      "v4 can't answer: step 4 (drop column customers.fax) discarded the values of customers.fax",
+    )
+  })
+}
+
 const reconciled = "from customers c full join orders o on o.customer = c.id"
 
 test "every row of a full join knows its site" with scenarios {

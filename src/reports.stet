@@ -1,5 +1,6 @@
 // A report: one SELECT, written against one version of the schema.
-import ./expressions { Expr }
+import ./expressions { AnyRow, Expr, Past, cell, meaning }
+import ./folding
 import ./histories { History }
 import ./lists
 import ./plans { Join, JoinKind, Plan }
@@ -47,6 +48,28 @@ data Item { header: Text, value: Syntax }
 
 pub fn Report.says_site(self) -> Bool {
   expressions.columns_in(@joins.map(joined => joined.on) + @conditions + @outputs).has(0)
+}
+
+// The same report, with this name for `site()` in the conditions that may join its tables. The
+// column that holds the name is on a join's left side, which hides an `=` between the two sides.
+pub fn Report.with_name_in_joins(self, site_name: Str) -> Report {
+  if @joins.is_empty() { return self }
+  Report {
+    ..self,
+    joins: @joins.map(joined => Joined { ..joined, on: with_name(joined.on, site_name) }),
+    conditions: @conditions.map(condition => with_name(condition, site_name)),
+  }
+}
+
+fn with_name(expr: Expr, site_name: Str) -> Expr {
+  claim every row: AnyRow, past: Past {
+    if cell(row.cells, 0) == :text(site_name) {
+      meaning(result, row.cells, past) == meaning(expr, row.cells, past)
+    }
+  }
+
+  if not expressions.columns_in([expr]).has(0) { return expr }
+  folding.replaced(expr, :column(0), :constant(:text(site_name)))
 }
 
 // The plan for a site that's at the report's own version.

@@ -27,6 +27,22 @@ pub Refusal is Shown {
 // shared. Sharing hides the table's rows from the simplifier, so it's left until it's needed.
 const usual_max_repeats = 16
 
+// The plans that a site runs. The report as it's written decides whether the site is refused, and
+// its joins are then planned with the name in place of `site()`, which can be far quicker to run.
+pub fn plans_to_run<E>(
+  report: Report,
+  history: History,
+  site_name: Str,
+  site_version: Size,
+  run: fn(Staged) -> List<Row> fails E | Unpaired,
+  max_repeats: Size = usual_max_repeats,
+) -> Staged {
+  as_written = rewrite(report, history, site_name, site_version, run, max_repeats)
+  named = report.with_name_in_joins(site_name)
+  if named == report { return as_written }
+  rewrite(named, history, site_name, site_version, run, max_repeats) catch Refusal(_) { as_written }
+}
+
 // `history` is as it went at the site, with its name for `site()` and no `back` that missed there.
 // `run` gives a plan's rows at the site. It's only used to check keys, which few reports need.
 pub fn rewrite<E>(
