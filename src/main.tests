@@ -734,6 +734,41 @@ test "a site whose merge crossed its keys keeps its rows, and older reports get 
   })
 }
 
+const stock_by_site = """
+  create table stock (shop int key, item int key, qty int);
+  create table prices (item int key, shop int key, price int);
+  convert column prices.price to int
+    using case when site() = 'south' then price else price * 100 end
+    back case when site() = 'south' then price else price / 100 end;
+  merge columns of prices into stock;
+  convert column stock.price to int using price * qty back price / qty;
+  split columns (qty) of stock into counts;
+  """
+
+test "a site that's given by other paths is merged by name, and then has its counts replaced"
+    with scenarios {
+  scenarios.run(main, autostart: false, files: [("h", stock_by_site)], () => {
+    succeed("init south")
+    succeed("migrate h south --to 2")
+    succeed("load h south stock -", "shop,item,qty\n1,2,10\n2,1,20\n1,3,30\n")
+    succeed("load h south prices -", "shop,item,price\n1,2,100\n2,1,200\n1,3,300\n")
+    succeed("migrate h ./south")
+    expect ask("at version 4 select site(), shop, item, qty, price from stock", "south/.")
+      == printed("site,shop,item,qty,price\nsouth,1,2,10,100\nsouth,1,3,30,300\nsouth,2,1,20,200\n")
+
+    loaded = run_command(
+      "load h south counts - --replace",
+      input: "shop,item,qty\n1,2,5\n2,1,20\n1,3,30\n",
+    )
+    expect loaded.exit_code == 0 and loaded.stdout == "" and loaded.stderr.contains("step 5")
+    expect ask("at version 4 select shop, item, price from stock", "south") == partial(
+      "shop,item,price\n",
+      "south can't answer: step 5 (convert column stock.price to int using price * qty back "
+        + "price / qty) discarded the old values of stock.price",
+    )
+  })
+}
+
 // It has every other kind of step that changes files, from step 2 on.
 const reshaping = """
   create table t (id int key, a text, b int);
