@@ -1,5 +1,5 @@
 #!/bin/sh
-# Runs the example in README.md, and checks what it prints.
+# Runs the histories and reports in example/, and checks what they print.
 set -e
 cp -R "$(dirname "$0")/../example" .
 mkdir bin
