@@ -9,7 +9,7 @@ import ./meanings { Database, doubts_all, fits, gives, null_row, times }
 import ./plans { Join, Plan }
 import ./proofs/counting
 import ./proofs/narrowing
-import ./proofs/pairing
+import ./proofs/self_joining
 
 // The union of two plans as one, if a condition is all that divides their rows between them.
 pub fn union_as_one(first: Plan, second: Plan) -> Plan? {
@@ -76,26 +76,29 @@ pub fn join_as_one(join: Join, conditions: [Expr], outputs: [Expr], doubted: [Te
   if doubted.has(name) and join.purpose is :report { return none }
   key_pairs = try pairs_on_key(join, key)
   single = read_once(join, Padded.of(join, key), key_pairs, conditions, outputs)
-  proof pairing.keeps_rows(single, join, conditions, outputs, name, key, doubted)
+  proof self_joining.keeps_rows(single, join, conditions, outputs, name, key, doubted)
   single
 }
 
 // The pairs of columns that the join equates, if they're exactly the key on both sides.
 fn pairs_on_key(join: Join, key: [Size]) -> List<(Size, Size)>? {
   claim if result is some(pairs) {
-    key.size > 0 and pairing.are_same_columns(join, pairs) and pairing.is_on(join, join.on, key)
+    key.size > 0
+      and self_joining.are_same_columns(join, pairs)
+      and self_joining.is_on(join, join.on, key)
   }
 
   var pairs = List<(Size, Size)>(), covered = List<Size>()
   for done, condition in join.on {
-    invariant pairing.are_same_columns(join, pairs), pairing.is_on(join, join.on[..done], covered)
+    invariant self_joining.are_same_columns(join, pairs),
+      self_joining.is_on(join, join.on[..done], covered)
 
     :binary(:compare(:equal), :column(a), :column(b)) = condition else return none
     (left, right) = (min(a, b), max(a, b))
     if not left < join.left.width() <= right { return none }
     :column(stored) = join.left.outputs[left] else return none
     if join.right.outputs[right - join.left.width()] != :column(stored) { return none }
-    proof pairing.one_more_column(join, done, covered, left, right, stored)
+    proof self_joining.one_more_column(join, done, covered, left, right, stored)
     pairs.push((left, right))
     covered.push(stored)
   }
@@ -107,7 +110,7 @@ fn pairs_on_key(join: Join, key: [Size]) -> List<(Size, Size)>? {
 data Padded { conditions: List<Expr>, columns: List<Expr> }
 
 fn Padded.of(join: Join, key: [Size]) -> Padded {
-  claim pairing.pads(result.conditions, result.columns, join)
+  claim self_joining.pads(result.conditions, result.columns, join)
 
   common = join.left.conditions.filter(condition => join.right.conditions.has(condition))
   (in_left, in_right) =
@@ -185,11 +188,11 @@ fn read_once(
   outputs: [Expr],
 ) -> Plan {
   require expressions.columns_in(conditions + outputs).all(at => at < join.width())
-  proved require pairing.pads(padded_row.conditions, padded_row.columns, join),
-    pairing.are_same_columns(join, key_pairs)
+  proved require self_joining.pads(padded_row.conditions, padded_row.columns, join),
+    self_joining.are_same_columns(join, key_pairs)
   claim result.source == join.left.source and result.width() == outputs.size
   claim every row: AnyRow, db: Database {
-    pairing.is_joined_to_itself(result, join, conditions, outputs, row.cells, db.past)
+    self_joining.is_joined_to_itself(result, join, conditions, outputs, row.cells, db.past)
   }
 
   inputs = padded_row.columns + key_pairs.map(pair => join.left.outputs[pair.0])
@@ -202,14 +205,14 @@ fn read_once(
   }
 
   prove every row: AnyRow, db: Database {
-    pairing.is_joined_to_itself(single, join, conditions, outputs, row.cells, db.past)
+    self_joining.is_joined_to_itself(single, join, conditions, outputs, row.cells, db.past)
   } by {
     if passes_all(padded_row.conditions, row.cells, db.past) {
       whole = AnyRow { cells: values_of(inputs, row.cells, db.past) }
       keys = inputs[padded_row.columns.size..]
-      pair = pairing.with_itself(join, row.cells, db.past)
+      pair = self_joining.with_itself(join, row.cells, db.past)
       prove whole.cells == pair + values_of(keys, row.cells, db.past)
-      pairing.sides_agree(join, key_pairs, keys, row.cells, db.past)
+      self_joining.sides_agree(join, key_pairs, keys, row.cells, db.past)
       prove folding.are_alike(swaps, whole.cells, db.past)
       narrowing.unread_columns_dont_matter(conditions, whole.cells, pair, db.past)
       narrowing.unread_columns_dont_matter(outputs, whole.cells, pair, db.past)
@@ -223,7 +226,7 @@ fn read_once(
 // They read the joined row, followed by its key.
 fn whichever_side(join: Join, key_pairs: [(Size, Size)]) -> List<(Expr, Expr)> {
   claim every row: AnyRow, past: Past {
-    if pairing.is_followed_by_key(join, key_pairs, row.cells) {
+    if self_joining.is_followed_by_key(join, key_pairs, row.cells) {
       folding.are_alike(result, row.cells, past)
     }
   }

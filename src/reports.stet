@@ -10,8 +10,11 @@ import ./syntax { Aggregate, Syntax }
 import ./tokens { Tokens, mistake }
 import ./values { Type }
 
+// Where a report's row has the value of `site()`.
+const site_position: Size = 0
+
 // Each site joins and filters its tables, and gives rows of `outputs` for `summary` to combine.
-// Those expressions read the site's name as column 0, and then each table's columns.
+// Those expressions read the site's name at `site_position`, and then each table's columns.
 pub data Report {
   version: Size,
   first: Table,
@@ -47,7 +50,8 @@ pub data SortKey { at: Size, is_descending: Bool }
 data Item { header: Text, value: Syntax }
 
 pub fn Report.says_site(self) -> Bool {
-  expressions.columns_in(@joins.map(joined => joined.on) + @conditions + @outputs).has(0)
+  expressions.columns_in(@joins.map(joined => joined.on) + @conditions + @outputs)
+    .has(site_position)
 }
 
 // The same report, with this name for `site()` in the conditions that may join its tables. The
@@ -63,27 +67,29 @@ pub fn Report.with_name_in_joins(self, site_name: Str) -> Report {
 
 fn with_name(expr: Expr, site_name: Str) -> Expr {
   claim every row: AnyRow, past: Past {
-    if cell(row.cells, 0) == :text(site_name) {
+    if cell(row.cells, site_position) == :text(site_name) {
       meaning(result, row.cells, past) == meaning(expr, row.cells, past)
     }
   }
 
-  if not expressions.columns_in([expr]).has(0) { return expr }
-  folding.replaced(expr, :column(0), :constant(:text(site_name)))
+  if not expressions.columns_in([expr]).has(site_position) { return expr }
+  folding.replaced(expr, :column(site_position), :constant(:text(site_name)))
 }
 
 // The plan for a site that's at the report's own version.
 pub fn Report.plan(self, site_name: Str) -> Plan {
   name = Expr.constant(:text(site_name))
   var plan = plans.whole(@first)
-  plan.outputs.insert(0, name)
+  plan.outputs.insert(site_position, name)
   for joined in @joins {
     join = Join { kind: joined.kind, left: plan, right: plans.whole(joined.right), on: [joined.on] }
     plan = Plan { outputs: plans.columns(0, join.width()), source: :join(join) }
 
     // The name comes from the left side, so a row that lacks that side has to be given it again.
     // A bare constant would also change which sites are refused, by folding what reads it.
-    if joined.kind.keeps_right { plan.outputs[0] = :binary(:coalesce, :column(0), name) }
+    if joined.kind.keeps_right {
+      plan.outputs[site_position] = :binary(:coalesce, :column(site_position), name)
+    }
   }
 
   Plan { source: :union([plan]), conditions: @conditions, outputs: @outputs }
@@ -193,7 +199,7 @@ fn parse_item(edit input: Tokens) -> Item? {
 }
 
 fn every_column(scope: Scope) -> List<Item> {
-  scope.columns[1..].map(column => Item {
+  scope.columns[site_position + 1..].map(column => Item {
     header: column.name,
     value: :name(column.table_name, column.name),
   })

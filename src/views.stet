@@ -4,11 +4,11 @@ import ./expressions { AnyRow, Expr, Loss, Past, cell, meaning, passes, values_o
 import ./histories { Merge, Step }
 import ./meanings { Database, fits, rows_of, shows, table_rows }
 import ./plans { Join, Plan, Purpose }
-import ./proofs/merging
+import ./proofs/merging_columns
 import ./proofs/substituting
-import ./proofs/unmerging
-import ./proofs/unpairing
-import ./proofs/unsplitting
+import ./proofs/unmerging_rows
+import ./proofs/unmerging_columns
+import ./proofs/unsplitting_columns
 import ./proofs/viewing { has }
 import ./schemas { Schema, Table, positions }
 import ./step_meanings {
@@ -253,8 +253,8 @@ fn positions_by_name(whole: Table, wanted: Table) -> List<Size> {
 }
 
 // Pairs two tables' rows by key. It gives `own`'s columns, the rest of `part`'s, and any marker.
-fn paired(merge: Merge, own: Table, part: Table, part_key: [Size], take purpose: Purpose) -> Plan {
-  spec by_key = ByKey { merge, own: own.columns, part: part.columns, partners: part_key }
+fn paired(merge: Merge, own: Table, part: Table, partners: [Size], take purpose: Purpose) -> Plan {
+  spec by_key = ByKey { merge, own: own.columns, part: part.columns, partners }
   claim every db: Database {
     if has(db, own) and has(db, part) and db.broken.size == 0 {
       fits(result.source, db)
@@ -264,13 +264,13 @@ fn paired(merge: Merge, own: Table, part: Table, part_key: [Size], take purpose:
   }
 
   (boundary, own_key) = (own.columns.size, own.key())
-  partners = List.filled_by(own_key.size, index => Expr.column(boundary + part_key[index]))
+  partner_columns = List.filled_by(own_key.size, index => Expr.column(boundary + partners[index]))
   on = List.filled_by(
     own_key.size,
-    index => Expr.binary(:compare(:equal), :column(own_key[index]), partners[index]),
+    index => Expr.binary(:compare(:equal), :column(own_key[index]), partner_columns[index]),
   )
   own_outputs = List.filled_by(boundary, at => match own_key.find(at) {
-    some(index) => Expr.binary(:coalesce, :column(at), partners[index])
+    some(index) => Expr.binary(:coalesce, :column(at), partner_columns[index])
     none => Expr.column(at)
   })
 
@@ -278,7 +278,7 @@ fn paired(merge: Merge, own: Table, part: Table, part_key: [Size], take purpose:
   var marks = List<Expr>()
   if merge.is_marked {
     lacks_own = Expr.unary(:is_null, :column(own_key[0]))
-    lacks_part = Expr.unary(:is_null, partners[0])
+    lacks_part = Expr.unary(:is_null, partner_columns[0])
     if_own =
       Expr.choice(lacks_part, :constant(:text(merge.name)), :constant(:text(histories.in_both)))
     marks.push(:choice(lacks_own, :constant(:text(merge.part)), if_own))
@@ -286,7 +286,7 @@ fn paired(merge: Merge, own: Table, part: Table, part_key: [Size], take purpose:
 
   join = Join { kind: :full, left: plans.whole(own), right: plans.whole(part), on, purpose }
 
-  spec work = merging.Work { by_key, join, own_outputs, added, marks }
+  spec work = merging_columns.Work { by_key, join, own_outputs, added, marks }
   prove work.has_keys()
   prove every a: AnyRow, b: AnyRow, past: Past {
     if a.cells.size == boundary { work.is_right_on(a.cells, b.cells, past) }
@@ -294,12 +294,12 @@ fn paired(merge: Merge, own: Table, part: Table, part_key: [Size], take purpose:
     pair = a.cells + b.cells
     prove every index, at in own_key {
       cell(pair, at) == cell(a.cells, at)
-        and meaning(partners[index], pair, past) == cell(b.cells, part_key[index])
+        and meaning(partner_columns[index], pair, past) == cell(b.cells, partners[index])
     }
 
     prove every index, condition in work.join.on {
       passes(condition, pair, past)
-        == (Comparison.equal.apply(cell(a.cells, own_key[index]), cell(b.cells, part_key[index]))
+        == (Comparison.equal.apply(cell(a.cells, own_key[index]), cell(b.cells, partners[index]))
           is :bool(true))
     }
 
@@ -308,7 +308,7 @@ fn paired(merge: Merge, own: Table, part: Table, part_key: [Size], take purpose:
   }
 
   plan = Plan { source: :join(join), outputs: own_outputs + added + marks }
-  proof merging.merges(plan, work, own, part)
+  proof merging_columns.merges(plan, work, own, part)
   plan
 }
 
@@ -399,11 +399,11 @@ fn undivided(stayed: Table, moved: Table, moves: ProofOnly<Expr>) -> Plan {
 
 // Rows may have been added since to either table alone, and they're padded with nulls.
 fn unsplit_columns(step: Step, whole: Table, own: Table, part: Table) -> Plan {
-  claim unsplitting.gives_back(result, whole, own, part)
+  claim unsplitting_columns.gives_back(result, whole, own, part)
 
   merge = Merge { name: own.name, part: part.name, is_marked: false }
-  part_key = part.key()
-  both = paired(merge, own, part, part_key, :split(step.number, step.title()))
+  partners = part.key()  // Both halves list the key in the same order.
+  both = paired(merge, own, part, partners, :split(step.number, step.title()))
   pairs = Table {
     name: whole.name,
     columns: own.columns + part.outside_key().map(at => part.columns[at]),
@@ -417,8 +417,8 @@ fn unsplit_columns(step: Step, whole: Table, own: Table, part: Table) -> Plan {
     conditions: both.conditions,
   }
 
-  proof unsplitting.keeps_rows(
-    plan, joined, merge, whole, own, part, part_key, pairs.columns, order,
+  proof unsplitting_columns.keeps_rows(
+    plan, joined, merge, whole, own, part, partners, pairs.columns, order,
   )
   plan
 }
@@ -428,15 +428,15 @@ fn unmerged_columns(
   merge: Merge,
   own: Table,
   part: Table,
-  part_key: [Size],
+  partners: [Size],
 ) -> List<View> {
   claim result.size == 2 and result[0].0 == own.name and result[1].0 == part.name
   claim if merge.is_marked and own.name == merge.name and part.name == merge.part {
-    unpairing.gives_both_back(result[0].1, result[1].1, merge, own, part, part_key)
+    unmerging_columns.gives_both_back(result[0].1, result[1].1, merge, own, part, partners)
   }
 
   (own_key, added) = (own.key(), part.outside_key())
-  part_outputs = List.filled_by(part.columns.size, at => match part_key.find(at) {
+  part_outputs = List.filled_by(part.columns.size, at => match partners.find(at) {
     some(index) => Expr.column(own_key[index])
     none => Expr.column(own.columns.size + (added.find(at) else panic("it's outside the key")))
   })
@@ -449,7 +449,7 @@ fn unmerged_columns(
   }
 
   proof if merge.is_marked and own.name == merge.name and part.name == merge.part {
-    unpairing.keeps_rows(own_view, part_view, merge, own, part, part_key)
+    unmerging_columns.keeps_rows(own_view, part_view, merge, own, part, partners)
   }
 
   [(own.name, own_view), (part.name, part_view)]
@@ -466,7 +466,7 @@ fn was_in(name: Str, other: Str, marker: Expr?, step: Step) -> Expr {
 fn unmerged_rows(step: Step, merge: Merge, sources: [Size], merged: Table) -> List<View> {
   claim result.size == 2 and result[0].0 == merge.name and result[1].0 == merge.part
   claim if merge.is_marked {
-    unmerging.gives_both_back(result[0].1, result[1].1, merge, sources, merged)
+    unmerging_rows.gives_both_back(result[0].1, result[1].1, merge, sources, merged)
   }
 
   is_from_part: Expr = if merge.is_marked {
@@ -492,7 +492,7 @@ fn unmerged_rows(step: Step, merge: Merge, sources: [Size], merged: Table) -> Li
     ),
   }
 
-  proof if merge.is_marked { unmerging.by_rows(own, part, merge, sources, merged) }
+  proof if merge.is_marked { unmerging_rows.by_rows(own, part, merge, sources, merged) }
   [(merge.name, own), (merge.part, part)]
 }
 

@@ -90,15 +90,15 @@ pub proof fn keeps_rows(
   whole: Table,
   own: Table,
   part: Table,
-  part_key: [Size],
+  partners: [Size],
   pairs: [Column],
   order: [Size],
 ) {
-  spec by_key = ByKey { merge, own: own.columns, part: part.columns, partners: part_key }
+  spec by_key = ByKey { merge, own: own.columns, part: part.columns, partners }
   spec outside = positions(part.columns, false)
 
   require not merge.is_marked, plan.source == both.source, plan.conditions == both.conditions
-  require part_key == positions(part.columns, true)
+  require partners == positions(part.columns, true)
   require every db: Database {
     if has(db, own) and has(db, part) and db.broken.size == 0 {
       fits(both.source, db)

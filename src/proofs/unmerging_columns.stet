@@ -8,7 +8,7 @@ import ../step_meanings { ByKey, marker, picked }
 import ../values { Row, Value }
 import ./counting
 import ./selecting { is_whole_row }
-import ./unmerging { is_marked }
+import ./unmerging_rows { is_marked }
 import ./viewing { has, is_on }
 
 // Whether `db` has the table that these two in `older` are merged into.

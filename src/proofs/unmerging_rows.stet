@@ -1,4 +1,4 @@
-// Proves that a merge's marker is enough to give back the two tables that were merged.
+// Proves that the marker of a merge by rows is enough to give back the two tables.
 import ../expressions { AnyRow, Past, cell, passes_all, values_of }
 import ../histories { Merge }
 import ../meanings { Database, rows_of, selected, shows, table_rows }
