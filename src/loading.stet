@@ -1,6 +1,7 @@
 // Adds the rows of a CSV file to a table: all of them, or none.
 import csv
 import ./histories { History, Step }
+import ./misses { Miss }
 import ./packing { Packer }
 import ./reliances
 import ./schemas { Column, Table }
@@ -8,14 +9,14 @@ import ./sites { Site, Writer }
 import ./tokens { mistake }
 import ./values { Row, Value }
 
-// `history` is as it went at the site. Returns the steps whose `back` now counts as having missed.
+// `history` is as it went at the site. Returns each `back` that now counts as having missed.
 pub fn load(
   edit writer: Writer,
   history: History,
   target: Table,
   text: Str,
   replaces: Bool,
-) -> List<Step> {
+) -> List<Miss> {
   keys = if replaces { Set<Row>() } else { stored_keys(writer.site, target) }
   rows = parse_rows(target, text, keys)
   broken: List<Step> = if replaces {
@@ -32,7 +33,7 @@ pub fn load(
   packer.add_rows(edit writer, rows)
   packer.finish(edit writer, target.name)
   writer.commit()
-  broken
+  broken.map(step => Miss { title: step.title(), cause: :input_replaced })
 }
 
 fn stored_keys(site: Site, target: Table) -> Set<Row> {

@@ -130,11 +130,8 @@ fn load(history: History, site: cli.File, table_name: Str, rows: Str, replaces: 
     history.check_applied(writer.site.manifest.steps)
     target = history.schema(writer.site.version()).named(table_name.lower_ascii())
     applied = migrations.history_at(writer.site, history, writer.site.name)
-    for step in loading.load(edit writer, applied, target, rows, replaces) {
-      complain(
-        "{as_typed(folder)}: {step.title()} discarded the old values, since this load replaced "
-          + "values that `back` reads"
-      )
+    for miss in loading.load(edit writer, applied, target, rows, replaces) {
+      complain("{as_typed(folder)}: {miss}")
     }
   })
 }

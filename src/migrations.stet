@@ -3,21 +3,13 @@
 import ./expressions { Expr, Past }
 import ./formats { Segment }
 import ./histories { Change, Conversion, History, Merge }
+import ./misses { Miss }
 import ./packing { Packer }
 import ./schemas { Schema, Table }
 import ./sites { Site, Writer }
 import ./step_meanings { comes_back }
 import ./tokens { mistake }
 import ./values { Row, Type, Value }
-
-// An old value that a conversion's `back` didn't give.
-pub data Miss { title: Text, old_value: Value }
-
-pub Miss is Shown {
-  fn text(self) -> Text {
-    "{@title} discarded the old values, since `back` doesn't give {@old_value.literal()} back"
-  }
-}
 
 // Commits each step by itself, so a run that's killed keeps the steps that it finished.
 pub fn migrate(
@@ -42,7 +34,9 @@ pub fn migrate(
     writer.record_step(step.sql, used_name, reorders_keys)
     if missed is not none { writer.record_missed_back(step.number) }
     writer.commit()
-    if missed is some(old_value) { warn(Miss { title: step.title(), old_value }) }
+    if missed is some(old_value) {
+      warn(Miss { title: step.title(), cause: :not_given_back(old_value) })
+    }
   }
 }
 

@@ -98,7 +98,7 @@ test "merging columns keeps the rows that have no partner" {
 }
 
 // The old values that are named as a site is migrated, whose table has a segment for each of these.
-fn misses(steps: Str, cells: [Value]) -> List<Value> {
+fn old_values_named(steps: Str, cells: [Value]) -> List<Value> {
   history = histories.parse("create table t (a int); {steps}")
   io.remove_tree("s")
   sites.create("s")
@@ -107,23 +107,30 @@ fn misses(steps: Str, cells: [Value]) -> List<Value> {
   var writer = sites.open_to_change("s"), segments = List<Segment>(), named = List<Value>()
   for each in cells { segments.append(writer.write_rows([:int], [[each]])) }
   writer.put_table("t", segments)
-  migrate(edit writer, history, "s", history.latest(), miss => named.push(miss.old_value))
+  migrate(edit writer, history, "s", history.latest(), miss => {
+    :not_given_back(old_value) = miss.cause else panic("only a load replaces values")
+    named.push(old_value)
+  })
+
   expect sites.open("s").manifest.missed_backs.size == named.size
   named
 }
 
 test "`back` is tried on every row, and the first old value that it misses is named" {
   halved = "convert column t.a to int using a / 2 back a * 2;"
-  expect misses(halved, []) == [] and misses(halved, [:int(2), :null]) == []
-  expect misses(halved, [:int(2), :int(3), :int(5), :int(4)]) == [:int(3)]
-  expect misses(halved + halved, [:int(6)]) == [:int(3)]
-  expect misses("convert column t.a to int using a / 2;", [:int(3)]) == []
+  expect old_values_named(halved, []) == [] and old_values_named(halved, [:int(2), :null]) == []
+  expect old_values_named(halved, [:int(2), :int(3), :int(5), :int(4)]) == [:int(3)]
+  expect old_values_named(halved + halved, [:int(6)]) == [:int(3)]
+  expect old_values_named("convert column t.a to int using a / 2;", [:int(3)]) == []
 }
 
 test "`back` has to give null for null, and is tried on what was stored" {
-  expect misses("convert column t.a to int using a back coalesce(a, 0);", [:int(0), :null])
-    == [:null]
+  expect old_values_named("convert column t.a to int using a back coalesce(a, 0);", [
+    :int(0),
+    :null,
+  ]) == [:null]
   most = Value.int(Int.max_value())
-  expect misses("convert column t.a to int using a * 100 back a / 100;", [most]) == [most]
-  expect misses("convert column t.a to int using 2 back a * {Int.max_value()};", [:null]) == []
+  expect old_values_named("convert column t.a to int using a * 100 back a / 100;", [most]) == [most]
+  expect old_values_named("convert column t.a to int using 2 back a * {Int.max_value()};", [:null])
+    == []
 }

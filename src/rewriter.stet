@@ -17,10 +17,10 @@ import ./values { Row }
 import ./views { View, are_views }
 
 // The earliest step that discarded something that the report needs.
-pub data Refusal { step: Size, sql: Text, discarded: Text }
+pub data Refusal { step: Size, title: Text, discarded: Text }
 
 pub Refusal is Shown {
-  fn text(self) -> Text { "step {@step} ({@sql}) discarded {@discarded}" }
+  fn text(self) -> Text { "{@title} discarded {@discarded}" }
 }
 
 // How many times the plans may read one table, for each table that the report names, before it's
@@ -86,7 +86,11 @@ pub fn rewrite<E>(
     trusting =
       trusting_keys(simplifier.simplify(written), history, report.version, site_version, max_reads)
     loss = earliest_loss(trusting) else needed
-    fail Refusal { step: loss.step, sql: history.steps[loss.step - 1].sql, discarded: loss.what }
+    fail Refusal {
+      step: loss.step,
+      title: history.steps[loss.step - 1].title(),
+      discarded: loss.what,
+    }
   }
 
   // Running the plans checks the halves of the tables that they read, which leaves the others.
