@@ -7,6 +7,7 @@ import ./fixtures {
 }
 import ./halves { Unpaired }
 import ./histories { History, Step }
+import ./history_parser
 import ./inventor { Inventor, site_name }
 import ./meanings { Database }
 import ./migrations
@@ -170,7 +171,7 @@ test "a real migration does to the rows what claims say that it does" (seed: u64
 
 // What a merge of two tables with these columns gives, before and after the site really migrates.
 fn merged_rows(own: [Text], part: [Text], own_csv: Str, part_csv: Str) -> List<Outcome> {
-  history = histories.parse(
+  history = history_parser.parse(
     "create table t ({own.join(",")}); create table u ({part.join(",")});"
       + "merge columns of u into t marking m;"
   )
@@ -355,7 +356,7 @@ test "however a table was cut up, an older report has each stored amount once, o
 test "a migration doesn't change whether a split's halves can be paired" (seed: u64) {
   var made_up = Inventor.new(seed)
   history = made_up.reshaping(6 + made_up.below(4))
-  so_far = histories.parse(history.steps[..5].map(step => step.sql + ";").join(""))
+  so_far = history_parser.parse(history.steps[..5].map(step => step.sql + ";").join(""))
   _ = load_amounts(edit made_up, so_far)
   Log.line("with {history.steps.map(step => step.sql)}")
 
@@ -403,7 +404,7 @@ test "halves that can't be paired refuse every report on their table, and `expla
 test "however a table's rows arrived, twice as many take at most one more segment" (seed: u64) {
   var made_up = Inventor.new(seed), next_id = 0
   steps = made_up.reshaping(3 + made_up.below(6)).steps.map(step => step.sql + ";").join("")
-  history = histories.parse(steps.replace("id <", "id % 5 <"))
+  history = history_parser.parse(steps.replace("id <", "id % 5 <"))
   Log.line("with {history.steps.map(step => step.sql)}")
 
   sites.create("s")
@@ -435,7 +436,7 @@ const paired_amounts = "id,a,b,c\n0,1000,1,\n1,2000,2,\n2,3000,3,\n3,4000,4,\n"
 test "replacing a table never changes an old value that it doesn't hold" (seed: u64) {
   var made_up = Inventor.new(seed)
   steps = made_up.reshaping(3 + made_up.below(8), default: 99).steps.map(step => step.sql + ";")
-  history = histories.parse(steps[0] + through_b + steps[1..].join(""))
+  history = history_parser.parse(steps[0] + through_b + steps[1..].join(""))
   Log.line("with {steps}")
 
   report = reports.parse("at version 1 select id, a from t", history)
@@ -488,7 +489,7 @@ test "a default changes nothing for a report that can't tell it from null, share
   var made_up = Inventor.new(seed)
   history = made_up.reshaping(4 + made_up.below(7), default: 99)
   text = history.steps.map(step => step.sql + ";").join("")
-  no_defaults = histories.parse(text.replace("= 99", "= null"))
+  no_defaults = history_parser.parse(text.replace("= 99", "= null"))
   Log.line("with {text}")
 
   asked = blind_reports.map(each => reports.parse("at version 1 select {each}", history))
@@ -594,14 +595,14 @@ test "site() in a step is the same as the site's name written out, refusals and 
   }
 
   Log.line("with {text}")
-  history = histories.parse(text)
+  history = history_parser.parse(text)
   var asked = List<Text>()
   for version in 2..=history.latest() {
     if made_up.report(history, version) is some(report) { asked.push(report) }
   }
 
   Log.line("asking {asked}")
-  spelled_out = histories.parse(text.replace("site ()", "'{site_name}'"))
+  spelled_out = history_parser.parse(text.replace("site ()", "'{site_name}'"))
   expect all_outcomes(history, asked, made_up) == all_outcomes(spelled_out, asked, made_up)
 }
 
@@ -616,7 +617,7 @@ test "rounds of splits and merges that don't cancel out stay quick, in both dire
   )
 
   rounds = List.filled_by(30, number => round.replace("#", "{number}")).join("")
-  history = histories.parse("create table t (id int key, a int); {rounds}")
+  history = history_parser.parse("create table t (id int key, a int); {rounds}")
   sites.create("s")
   migrate_to("s", history, 1)
   load_into("s", history, "t", "id,a\n1,2\n2,\n3,7\n")
@@ -659,7 +660,7 @@ test "however often a column is converted, a plan only grows with the history's 
   }
 
   for number in 0..20 { text += shape.second.replace("#", "{number}") }
-  history = histories.parse(text)
+  history = history_parser.parse(text)
   sites.create("s")
   migrate_to("s", history, 1)
   load_into("s", history, "t", "id,a\n1,2\n2,\n3,7\n")
@@ -685,7 +686,7 @@ test "a history that archives and restores rows every month doesn't hang a repor
   month = "split rows of t into u where a = #; merge rows of u into archive;"
     + "split rows of archive into u where id = #; merge rows of u into t;"
   months = List.filled_by(12, number => month.replace("#", "{number}")).join("")
-  history = histories.parse(
+  history = history_parser.parse(
     "create table t (id int, a int); create table archive (id int, a int); {months}"
   )
   sites.create("s")
@@ -699,7 +700,7 @@ test "a history that archives and restores rows every month doesn't hang a repor
 }
 
 test "a report that's too large to move still gets its answer, or its refusal" {
-  history = histories.parse("""
+  history = history_parser.parse("""
     create table t (id int key, a int, b int);
     split rows of t into u where a = 1;
     drop column u.b;
@@ -718,7 +719,7 @@ test "a report that's too large to move still gets its answer, or its refusal" {
 // Migrates a site whose table t has the row (1, 10) through these steps, then loads `later` into
 // `target` and asks a report.
 fn after_loading(steps: Str, later: Str, report: Str, target: Str = "t") -> Outcome {
-  history = histories.parse("create table t (id int key, a int); {steps}")
+  history = history_parser.parse("create table t (id int key, a int); {steps}")
   io.remove_tree("s")
   sites.create("s")
   migrate_to("s", history, 1)

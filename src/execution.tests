@@ -1,13 +1,13 @@
 import system { FakeDisk }
 import ./fixtures { load_into, migrate_to, shown }
-import ./histories
+import ./history_parser
 import ./plans { JoinKind }
 
 with Fs, Disk, FileInfo, FileControl = FakeDisk.new()
 
 // Makes a site with two tables of one column, and returns the plans that read them.
 fn two_tables() -> (Plan, Plan) {
-  history = histories.parse("create table a (x int); create table b (y int);")
+  history = history_parser.parse("create table a (x int); create table b (y int);")
   sites.create("s")
   migrate_to("s", history, 2)
   load_into("s", history, "a", "x\n1\n2\n\n")

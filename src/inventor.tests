@@ -2,6 +2,7 @@
 // steps often reuse a name, keys overlap and conditions matter.
 import random
 import ./histories { History }
+import ./history_parser
 import ./schemas { Column, Schema, Table }
 import ./scopes { Named, site_column }
 import ./values { Type }
@@ -52,10 +53,10 @@ pub fn Inventor.history(edit self, step_count: Int, may_discard: Bool) -> Histor
   other_columns = @pick(["d int,e text", "d bool,e text", "c bool,b text,a int"])
   var text =
     "{@creation("t", key, "a int,b text,c bool")}; {@creation("u", other_key, other_columns)};"
-  var history = histories.parse(text)
+  var history = history_parser.parse(text)
   while history.latest() < step_count {
     longer = "{text}\n{@steps(history.schema(history.latest()), may_discard)};"
-    history = histories.parse(longer) catch _ { continue }
+    history = history_parser.parse(longer) catch _ { continue }
     text = longer
   }
 
@@ -164,7 +165,7 @@ pub fn Inventor.reshaping(
   converts: Bool = false,
 ) -> History {
   var text = "create table t (id int key, a int, b int, c int);"
-  var history = histories.parse(text)
+  var history = history_parser.parse(text)
   while history.latest() < step_count {
     (name, other) = (@word(table_names), @word(table_names))
     marking = if @below(4) == 0 { "" } else { "marking m{history.latest()}" }
@@ -179,7 +180,7 @@ pub fn Inventor.reshaping(
       else => "merge rows of {other} into {name} {marking}"
     }
 
-    history = histories.parse("{text}\n{step};") catch _ { continue }
+    history = history_parser.parse("{text}\n{step};") catch _ { continue }
     text += "\n{step};"
   }
 

@@ -1,9 +1,9 @@
 import ./fixtures { shown }
-import ./histories
+import ./history_parser
 
 // The rows that a file gives a table with these columns, or what's wrong with it.
 fn parsed(text: Str, columns: Str = "id int key, a text default 'd', b bool") -> Text {
-  history = histories.parse("create table t ({columns});")
+  history = history_parser.parse("create table t ({columns});")
   shown(parse_rows(history.schema(1).known("t"), text, Set())) catch e { "{e}" }
 }
 

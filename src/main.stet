@@ -6,6 +6,7 @@ import ./combining { Combiner }
 import ./execution
 import ./halves
 import ./histories { History }
+import ./history_parser
 import ./loading
 import ./migrations
 import ./reports { Report }
@@ -76,7 +77,9 @@ fn run(command: Command) -> u8 {
 }
 
 fn read_history(file: cli.File) -> History {
-  histories.parse(io.read_text(file.path())) catch Mistake(e) { fail mistake("{file.text()}: {e}") }
+  history_parser.parse(io.read_text(file.path())) catch Mistake(e) {
+    fail mistake("{file.text()}: {e}")
+  }
 }
 
 fn read_input(file: cli.FileOrDash) -> Text {

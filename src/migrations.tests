@@ -1,12 +1,13 @@
 import io
 import system { FakeDisk }
 import ./fixtures { migrate_to, shown, stored_rows }
+import ./history_parser
 
 with Fs, Disk, FileInfo, FileControl = FakeDisk.new()
 
 // Migrates a site whose table t has three rows, and shows one of its tables afterwards.
 fn after(steps: Str, name: Str = "t") -> Text {
-  history = histories.parse("create table t (id int key, a text, b int); {steps}")
+  history = history_parser.parse("create table t (id int key, a text, b int); {steps}")
   io.remove_tree("s")
   sites.create("s")
   migrate_to("s", history, 1)
@@ -99,7 +100,7 @@ test "merging columns keeps the rows that have no partner" {
 
 // The old values that are named as a site is migrated, whose table has a segment for each of these.
 fn old_values_named(steps: Str, cells: [Value]) -> List<Value> {
-  history = histories.parse("create table t (a int); {steps}")
+  history = history_parser.parse("create table t (a int); {steps}")
   io.remove_tree("s")
   sites.create("s")
   migrate_to("s", history, 1)

@@ -1,13 +1,14 @@
 import io
 import system { FakeDisk }
 import ./fixtures { load_into, migrate_to }
+import ./history_parser
 import ./migrations
 
 with Fs, Disk, FileInfo, FileControl = FakeDisk.new()
 
 // The steps that replacing a table would break, at a site that had two rows before step 2.
 fn broken(steps: Str, replaced: Str, added: Str = "b") -> List<Size> {
-  history = histories.parse(
+  history = history_parser.parse(
     "create table t (c int, a int, id int key, b int);"
       + "convert column t.a to int using a + {added} back a - {added}; {steps}"
   )

@@ -1,6 +1,7 @@
 import system { FakeDisk }
 import ./combining
 import ./fixtures { load_into, migrate_to }
+import ./history_parser
 import ./sites
 
 with Fs, Disk, FileInfo, FileControl = FakeDisk.new()
@@ -11,7 +12,7 @@ const shop = """
   """
 
 fn make_sites() {
-  history = histories.parse(shop)
+  history = history_parser.parse(shop)
   for name in ["north", "south"] {
     sites.create("./{name}")
     migrate_to("./{name}", history, 2)
@@ -25,7 +26,7 @@ fn make_sites() {
 
 // The result on one line, or what's wrong with the report.
 fn answer(text: Str) -> Text {
-  report = parse(text, histories.parse(shop)) catch e { return "{e}" }
+  report = parse(text, history_parser.parse(shop)) catch e { return "{e}" }
   var combiner = combining.Combiner.new(report.summary)
   for name in ["north", "south"] {
     combiner.add(fixtures.run_plan(report.plan(name), sites.open("./{name}")))

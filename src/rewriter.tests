@@ -1,10 +1,11 @@
 import ./inventor { Inventor }
+import ./history_parser
 
 const start = "create table t (id int key, a text, b int);"
 
 // The plan for an empty site at this version, or why it's refused.
 fn rewritten(steps: Str, text: Str, site_version: Size) -> Text {
-  history = histories.parse(start + steps).at_site("s")
+  history = history_parser.parse(start + steps).at_site("s")
   plan = rewrite(reports.parse(text, history), history, "s", site_version, _ => []) catch e {
     return "{e}"
   }
@@ -196,7 +197,7 @@ test "however splits and merges are repeated, a plan only grows with the history
     steps += rounds[number % rounds.size].replace("#", "{number}")
   }
 
-  history = histories.parse(steps)
+  history = history_parser.parse(steps)
   Log.line("in rounds of {rounds}")
 
   for (from, to) in [(history.latest(), 3), (3, history.latest())] {
@@ -209,7 +210,8 @@ test "however splits and merges are repeated, a plan only grows with the history
 }
 
 test "a table that's read too often is worked out once, with just the columns that are needed" {
-  history = histories.parse(start + split_rows + "set default u.b = 1; merge rows of u into t;")
+  history =
+    history_parser.parse(start + split_rows + "set default u.b = 1; merge rows of u into t;")
   report = reports.parse("select id from t where b > 0", history)
   expect rewrite(report, history, "s", 1, _ => [], max_repeats: 1).explain(history.schema(1)) == """
     select t@1.id from the union of
@@ -223,7 +225,7 @@ test "a table that's read too often is worked out once, with just the columns th
 test "a default on a shared table's column refuses just the reports that can tell it from null" {
   steps =
     "split rows of t into u where true; merge rows of u into t marking m; set default t.b = 0;"
-  history = histories.parse(start + steps)
+  history = history_parser.parse(start + steps)
   blind = reports.parse("at version 1 select id from t where b > 0", history)
   expect rewrite(blind, history, "s", 4, _ => []).shared.is_empty()
   expect not rewrite(blind, history, "s", 4, _ => [], max_repeats: 0).shared.is_empty()
@@ -244,7 +246,7 @@ test "a default on a shared table's column refuses just the reports that can tel
 test "a default on a converted column refuses just the reports that can tell it from null" {
   apart = each("", split_columns, split_rows + "merge rows of u into t marking m;")
   back = each("b / 100", "case when id < 5 then b / 100 else b / 50 end")
-  history = histories.parse(
+  history = history_parser.parse(
     "{start} {apart} convert column t.b to int using b * 100 back {back}; set default t.b = 200;"
   )
   max_repeats = each(Size(0), 16)
@@ -270,7 +272,7 @@ test "a default on a converted column refuses just the reports that can tell it 
 test "a default on a column that `back` reads is harmless in the rows that a report leaves out" {
   apart = each("", split_columns, split_rows + "merge rows of u into t marking m;")
   steps = "add column t.n int; {apart} convert column t.b to int using b * n back b / n;"
-  history = histories.parse(start + steps + "set default t.n = 1;")
+  history = history_parser.parse(start + steps + "set default t.n = 1;")
   (latest, max_repeats) = (history.latest(), each(Size(0), 16))
   blind = reports.parse("at version 2 select b from t where n > 1 and b < 9", history)
   expect rewrite(blind, history, "s", latest, _ => [], max_repeats).plan.width() == 1
@@ -290,7 +292,7 @@ test "a default on a column that `back` reads is harmless in the rows that a rep
 
 test "a default that `back` tests is still harmless once its table's halves are recombined" {
   negated = "case when n = 1 then 0 - b else b end"
-  history = histories.parse(
+  history = history_parser.parse(
     "{start} add column t.n int; split rows of t into u where id < 0; rename column u.b to c;"
       + "rename column u.n to b; rename column u.c to n; merge rows of u into t marking k;"
       + "convert column t.b to int using {negated} back {negated};"
@@ -302,7 +304,7 @@ test "a default that `back` tests is still harmless once its table's halves are 
 }
 
 test "a default that `back` reads is harmless in a row whose missing half leaves it out" {
-  history = histories.parse(
+  history = history_parser.parse(
     "{start} add column t.n int; add column t.p int; split rows of t into u where id < 0;"
       + "rename column u.b to c; rename column u.p to b; rename column u.c to p;"
       + "merge rows of u into t marking k; split columns (n) of t into u; merge columns of u into t marking m;"
@@ -380,7 +382,7 @@ test "a site's rows are only read to check a key that's in doubt, and that the p
     ("create table v (x int); split rows of v into w where true;", self_join, 0),
   )
 
-  history = histories.parse(start + steps)
+  history = history_parser.parse(start + steps)
   var reads = 0
   _ = rewrite(reports.parse("at version 1 {text}", history), history, "s", history.latest(), _ => {
     reads += 1

@@ -1,9 +1,9 @@
-import ./histories
+import ./history_parser
 import ./reports
 
 fn simplified(text: Str) -> Text {
   history =
-    histories.parse("create table a (id int key, x int); create table b (id int key, y int);")
+    history_parser.parse("create table a (id int key, x int); create table b (id int key, y int);")
   simplify(reports.parse(text, history).plan("north")).explain(history.schema(2))
 }
 
