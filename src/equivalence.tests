@@ -10,10 +10,10 @@ import ./histories { History, Step }
 import ./history_parser
 import ./inventor { Inventor, site_name }
 import ./meanings { Database }
-import ./migrations
 import ./reports { Report }
 import ./rewriter
 import ./sharing { Staged }
+import ./site_histories { SiteHistory }
 import ./sites { Site }
 import ./step_meanings
 import ./tokens { Mistake }
@@ -23,24 +23,18 @@ with Fs, Disk, FileInfo, FileControl = FakeDisk.new()
 
 type Outcome = rows(Text) | refused(step: Size) | unpaired(step: Size, key: Text)
 
-fn as_at(site: Site, history: History) -> History {
-  migrations.history_at(site, history, site_name)
-}
-
 fn plan_for(report: Report, history: History, max_repeats: Size = 16) -> Staged {
-  site = sites.open("s")
+  site = sites.open("t")
   rewriter.plans_to_run(
     report,
-    as_at(site, history),
-    site_name,
-    site.version(),
+    SiteHistory.of(site, history),
     keys => execution.run_staged(keys, site),
     max_repeats,
   )
 }
 
 fn rows_for(report: Report, history: History, max_repeats: Size = 16) -> List<Row> {
-  execution.run_staged(plan_for(report, history, max_repeats), sites.open("s"))
+  execution.run_staged(plan_for(report, history, max_repeats), sites.open("t"))
 }
 
 fn outcome(report: Report, history: History, max_repeats: Size = 16) -> Outcome {
@@ -55,9 +49,9 @@ fn outcome(report: Report, history: History, max_repeats: Size = 16) -> Outcome 
 
 // Makes a site that has been given rows at each version up to this one.
 fn make_site(edit made_up: Inventor, history: History, last: Size) {
-  sites.create("s")
+  sites.create("t")
   for version in 2..=last {
-    migrate_to("s", history, version)
+    migrate_to("t", history, version)
     for _ in 0..if version == 2 { 4 } else { 1 } { load_each_table(edit made_up, history, version) }
   }
 }
@@ -65,7 +59,7 @@ fn make_site(edit made_up: Inventor, history: History, last: Size) {
 fn load_each_table(edit made_up: Inventor, history: History, version: Size) {
   for target in inventor.tables_of(history.schema(version)) {
     // A load whose key is taken adds nothing.
-    load_into("s", history, target.name, made_up.rows(target)) catch Mistake(_) {}
+    load_into("t", history, target.name, made_up.rows(target)) catch Mistake(_) {}
   }
 }
 
@@ -74,7 +68,7 @@ fn discards(step: Step) -> Bool {
   match step.change {
     :drop_table(_) | :drop_column(_, _) | :set_default(_, _, _) => true
     :convert_column(_, conversion) =>
-      conversion.back is none or sites.open("s").manifest.missed_backs.has(step.number)
+      conversion.back is none or sites.open("t").manifest.missed_backs.has(step.number)
     :merge_rows(merge, _) | :merge_columns(merge, _) => not merge.is_marked
     else => false
   }
@@ -100,7 +94,7 @@ test "a site gives a report the same rows at every version, unless a later step 
   asked = texts.map(text => reports.parse(text, history))
   first_outcomes = asked.map(report => outcome(report, history))
   for version in start..=history.latest() {
-    migrate_to("s", history, version)
+    migrate_to("t", history, version)
     for at, report in asked {
       Log.line("at version {version}: {texts[at]}")
       match outcome(report, history) {
@@ -112,7 +106,7 @@ test "a site gives a report the same rows at every version, unless a later step 
 
       // At its own version, a report can also be run just as it's written.
       if report.version == version {
-        expect first_outcomes[at] == :rows(shown(run_plan(report.plan(site_name), sites.open("s"))))
+        expect first_outcomes[at] == :rows(shown(run_plan(report.plan(site_name), sites.open("t"))))
       }
     }
   }
@@ -123,7 +117,7 @@ test "running a plan gives the rows that claims say it has" (seed: u64) {
   var made_up = Inventor.new(seed)
   history = made_up.history(3 + made_up.below(4), false)
   make_site(edit made_up, history, history.latest())
-  (site, tables) = (sites.open("s"), stored_tables("s"))
+  (site, tables) = (sites.open("t"), stored_tables("t"))
   for version in 2..=history.latest() {
     text = made_up.report(history, version) else continue
     Log.line("asking {text} of {history.steps.map(step => step.sql)}")
@@ -156,12 +150,12 @@ test "a real migration does to the rows what claims say that it does" (seed: u64
   var made_up = Inventor.new(seed)
   history = made_up.history(4 + made_up.below(7), true)
   make_site(edit made_up, history, 2)
-  here = history.at_site(site_name)
+  here = site_histories.at_version(history, site_name, 0)
   for step in here.steps[2..] {
     Log.line("at {step.title()} of {history.steps.map(each => each.sql)}")
-    older = stored_tables("s")
-    migrate_to("s", history, step.number)
-    newer = stored_tables("s")
+    older = stored_tables("t")
+    migrate_to("t", history, step.number)
+    newer = stored_tables("t")
     claim step_meanings.crosses(here, step.number - 1, database_of(older), database_of(newer))
     has_discarded = discards(step)
     claim step_meanings.may_discard(step.change, database_of(older)) == has_discarded
@@ -175,15 +169,15 @@ fn merged_rows(own: [Text], part: [Text], own_csv: Str, part_csv: Str) -> List<O
     "create table t ({own.join(",")}); create table u ({part.join(",")});"
       + "merge columns of u into t marking m;"
   )
-  io.remove_tree("s")
-  sites.create("s")
-  migrate_to("s", history, 2)
-  load_into("s", history, "t", own_csv)
-  load_into("s", history, "u", part_csv)
+  io.remove_tree("t")
+  sites.create("t")
+  migrate_to("t", history, 2)
+  load_into("t", history, "t", own_csv)
+  load_into("t", history, "u", part_csv)
 
   var outcomes = List<Outcome>()
   for version in [Size(2), 3] {
-    migrate_to("s", history, version)
+    migrate_to("t", history, version)
     for text in ["select i, j, k, x, a, b, m from t", "at version 2 select i, j, k, y, b from u"] {
       outcomes.push(outcome(reports.parse(text, history), history))
     }
@@ -214,19 +208,19 @@ test "sharing a table changes no rows" (seed: u64, may_discard: Bool) {
   Log.line("with {history.steps.map(step => step.sql)}")
 
   // The site is asked at version 2, and again at the latest.
-  var versions = List.filled(3, stored_tables("s")), opened: List<Site> = [sites.open("s")]
+  var versions = List.filled(3, stored_tables("t")), opened: List<Site> = [sites.open("t")]
   for version in 3..=history.latest() {
-    migrate_to("s", history, version)
-    versions.push(stored_tables("s"))
+    migrate_to("t", history, version)
+    versions.push(stored_tables("t"))
   }
 
   claim step_meanings.is_timeline(
     versions.map(each => database_of(each)),
-    history.at_site(site_name),
+    site_histories.at_version(history, site_name, 0),
     2,
     history.latest(),
   )
-  opened.push(sites.open("s"))
+  opened.push(sites.open("t"))
   for version in 2..=history.latest() {
     text = made_up.report(history, version) else continue
     Log.line("asking {text}")
@@ -235,9 +229,7 @@ test "sharing a table changes no rows" (seed: u64, may_discard: Bool) {
     for site in opened {
       staged = rewriter.rewrite(
         report,
-        as_at(site, history),
-        site_name,
-        site.version(),
+        SiteHistory.of(site, history),
         keys => execution.run_staged(keys, site),
         max_repeats: Size(made_up.below(2)),
       ) catch rewriter.Refusal(e) {
@@ -297,7 +289,7 @@ test "rows that are loaded later look the same to every older report, and after 
   asked = texts.map(text => reports.parse(text, history))
   for version in start + 1..=history.latest() {
     earlier = asked.map(report => outcome(report, history))
-    migrate_to("s", history, version)
+    migrate_to("t", history, version)
     for at, report in asked {
       Log.line("on migrating to version {version}: {texts[at]}")
       match outcome(report, history) {
@@ -320,15 +312,15 @@ test "rows that are loaded later look the same to every older report, and after 
 // a few ids, but each of their amounts is a number of its own. Returns those numbers.
 fn load_amounts(edit made_up: Inventor, history: History) -> List<Value> {
   var amounts = List<Value>()
-  sites.create("s")
+  sites.create("t")
   for version in 1..=history.latest() {
-    migrate_to("s", history, version)
+    migrate_to("t", history, version)
     for target in inventor.tables_of(history.schema(version)) {
       names = target.columns.map(column => column.name).filter(name => "a b c".contains(name))
       numbers = List.filled_by(names.size, at => amounts.size + at)
       cells = ["{made_up.below(4)}"] + numbers.map(number => "{number}")
       csv = "{(["id"] + names).join(",")}\n{cells.join(",")}\n"
-      load_into("s", history, target.name, csv) catch Mistake(_) { continue }
+      load_into("t", history, target.name, csv) catch Mistake(_) { continue }
       amounts.append(numbers.map(number => Value.int(number)))
     }
   }
@@ -363,7 +355,7 @@ test "a migration doesn't change whether a split's halves can be paired" (seed: 
   report = reports.parse("at version 1 select * from t", history)
   for step in history.steps[5..] {
     earlier = outcome(report, history)
-    migrate_to("s", history, step.number)
+    migrate_to("t", history, step.number)
     later = outcome(report, history)
     expect later is :refused(_) or follows(earlier, later, step)
   }
@@ -389,7 +381,7 @@ test "halves that can't be paired refuse every report on their table, and `expla
     is_explained = {
       _ = execution.run_staged(
         halves.pairings(plan_for(report, history, max_repeats)),
-        sites.open("s"),
+        sites.open("t"),
       )
       true
     } catch Unpaired(_) {
@@ -407,15 +399,15 @@ test "however a table's rows arrived, twice as many take at most one more segmen
   history = history_parser.parse(steps.replace("id <", "id % 5 <"))
   Log.line("with {history.steps.map(step => step.sql)}")
 
-  sites.create("s")
+  sites.create("t")
   for version in 1..=history.latest() {
-    migrate_to("s", history, version)
+    migrate_to("t", history, version)
     expect_few_segments()
     for target in inventor.tables_of(history.schema(version)) {
       for _ in 0..made_up.below(8) {
         ids = List.filled_by(made_up.below(9), at => "{next_id + at}\n")
         next_id += ids.size
-        load_into("s", history, target.name, "id\n" + ids.join(""))
+        load_into("t", history, target.name, "id\n" + ids.join(""))
         expect_few_segments()
       }
     }
@@ -423,7 +415,7 @@ test "however a table's rows arrived, twice as many take at most one more segmen
 }
 
 fn expect_few_segments() {
-  for _, segments in sites.open("s").manifest.tables {
+  for _, segments in sites.open("t").manifest.tables {
     row_count = segments.sum(segment => Int(segment.row_count))
     expect segments.is_empty() or 2.pow(segments.size - 1) <= row_count
   }
@@ -442,15 +434,15 @@ test "replacing a table never changes an old value that it doesn't hold" (seed: 
   report = reports.parse("at version 1 select id, a from t", history)
   for target in inventor.tables_of(history.schema(history.latest())) {
     Log.line("replacing {target.name}")
-    io.remove_tree("s")
-    sites.create("s")
-    migrate_to("s", history, 1)
-    load_into("s", history, "t", paired_amounts)
-    migrate_to("s", history, history.latest())
+    io.remove_tree("t")
+    sites.create("t")
+    migrate_to("t", history, 1)
+    load_into("t", history, "t", paired_amounts)
+    migrate_to("t", history, history.latest())
 
     // The table gets its own rows again, with 0 for each b.
     var csv = target.columns.map(column => column.name).join(",") + "\n", held = List<Value>()
-    for row in stored_rows("s", target.name) {
+    for row in stored_rows("t", target.name) {
       var cells = List<Text>()
       for at, cell in row {
         is_amount = target.columns[at].name != "id"
@@ -461,7 +453,7 @@ test "replacing a table never changes an old value that it doesn't hold" (seed: 
       csv += cells.join(",") + "\n"
     }
 
-    load_into("s", history, target.name, csv, replaces: true)
+    load_into("t", history, target.name, csv, replaces: true)
     answer = outcome(report, history)
     for id in 0..4 {
       if held.has(:int(1001 * (id + 1))) { continue }
@@ -498,7 +490,7 @@ test "a default changes nothing for a report that can't tell it from null, share
   _ = load_amounts(edit made_up, no_defaults)
   expected = asked.map(report => outcome(report, no_defaults, max_repeats))
 
-  io.remove_tree("s")
+  io.remove_tree("t")
   _ = load_amounts(edit same_draws, history)
   for at, report in asked {
     Log.line("asking {blind_reports[at]}")
@@ -513,14 +505,14 @@ test "a default refuses a report whose table is shared only if it would anyway" 
   var made_up = Inventor.new(seed)
   history = made_up.reshaping(4 + made_up.below(5), default: 1, converts: converts)
   Log.line("with {history.steps.map(step => step.sql)}")
-  sites.create("s")
-  migrate_to("s", history, 1)
-  load_into("s", history, "t", "id,a,b,c\n0,,1,2\n1,1,,0\n2,2,0,\n3,,,1\n")
+  sites.create("t")
+  migrate_to("t", history, 1)
+  load_into("t", history, "t", "id,a,b,c\n0,,1,2\n1,1,,0\n2,2,0,\n3,,,1\n")
 
   texts = List.filled_by(12, _ => made_up.report(history, 1) else panic("there's a table"))
   asked = texts.map(text => reports.parse(text, history))
   before = asked.map(report => outcome(report, history))
-  migrate_to("s", history, history.latest())
+  migrate_to("t", history, history.latest())
   for at, report in asked {
     Log.line("asking {texts[at]}")
     shared = outcome(report, history, Size(made_up.below(2)))
@@ -555,9 +547,9 @@ test "site() means the site's name anywhere in a report, at a site of any versio
 test "a join that says site() has the plan that it has with the name written out" (seed: u64) {
   var made_up = Inventor.new(seed)
   history = made_up.history(3 + made_up.below(4), false)
-  sites.create("s")
-  migrate_to("s", history, Size(2 + made_up.below(history.latest() - 1)))
-  Log.line("at version {sites.open("s").version()} of {history.steps.map(step => step.sql)}")
+  sites.create("t")
+  migrate_to("t", history, Size(2 + made_up.below(history.latest() - 1)))
+  Log.line("at version {sites.open("t").version()} of {history.steps.map(step => step.sql)}")
 
   for version in 2..=history.latest() {
     for _ in 0..40 {
@@ -574,12 +566,12 @@ test "a join that says site() has the plan that it has with the name written out
 
 // What each table holds and each report gives, at every version that a site goes through.
 fn all_outcomes(history: History, asked: [Text], take made_up: Inventor) -> List<Outcome> {
-  io.remove_tree("s")
+  io.remove_tree("t")
   make_site(edit made_up, history, 2)
   var outcomes = List<Outcome>()
   for version in 2..=history.latest() {
-    migrate_to("s", history, version)
-    for _, rows in stored_tables("s") { outcomes.push(:rows(shown(rows))) }
+    migrate_to("t", history, version)
+    for _, rows in stored_tables("t") { outcomes.push(:rows(shown(rows))) }
     for text in asked {
       outcomes.push(outcome(reports.parse(text, history), history))
     }
@@ -618,14 +610,14 @@ test "rounds of splits and merges that don't cancel out stay quick, in both dire
 
   rounds = List.filled_by(30, number => round.replace("#", "{number}")).join("")
   history = history_parser.parse("create table t (id int key, a int); {rounds}")
-  sites.create("s")
-  migrate_to("s", history, 1)
-  load_into("s", history, "t", "id,a\n1,2\n2,\n3,7\n")
+  sites.create("t")
+  migrate_to("t", history, 1)
+  load_into("t", history, "t", "id,a\n1,2\n2,\n3,7\n")
 
   older = reports.parse("at version 1 select id, a from t", history)
   newer = reports.parse("select id, a from t", history)
   expect outcome(newer, history) == :rows("1,2 2,null 3,7")
-  migrate_to("s", history, history.latest())
+  migrate_to("t", history, history.latest())
   expect outcome(newer, history) == :rows("1,2 2,null 3,7")
   if round.contains("set default") {
     expect outcome(older, history) is :refused(_)
@@ -661,15 +653,15 @@ test "however often a column is converted, a plan only grows with the history's 
 
   for number in 0..20 { text += shape.second.replace("#", "{number}") }
   history = history_parser.parse(text)
-  sites.create("s")
-  migrate_to("s", history, 1)
-  load_into("s", history, "t", "id,a\n1,2\n2,\n3,7\n")
+  sites.create("t")
+  migrate_to("t", history, 1)
+  load_into("t", history, "t", "id,a\n1,2\n2,\n3,7\n")
 
   for (version, site_version, rows) in [
     (history.latest(), 1, "1,22 2,null 3,27"),
     (1, history.latest(), "1,2 2,null 3,7"),
   ] {
-    migrate_to("s", history, site_version)
+    migrate_to("t", history, site_version)
     report = reports.parse("at version {version} select id, a from t", history)
     if shape is :new_rows and version == 1 {
       expect outcome(report, history) == :refused(23)
@@ -678,7 +670,7 @@ test "however often a column is converted, a plan only grows with the history's 
 
     staged = plan_for(report, history)
     expect staged.explain(history.schema(site_version)).size <= 100 * text.size
-    expect shown(execution.run_staged(staged, sites.open("s"))) == rows
+    expect shown(execution.run_staged(staged, sites.open("t"))) == rows
   }
 }
 
@@ -689,12 +681,12 @@ test "a history that archives and restores rows every month doesn't hang a repor
   history = history_parser.parse(
     "create table t (id int, a int); create table archive (id int, a int); {months}"
   )
-  sites.create("s")
-  migrate_to("s", history, 2)
-  load_into("s", history, "t", "id,a\n1,2\n2,\n9,7\n")
+  sites.create("t")
+  migrate_to("t", history, 2)
+  load_into("t", history, "t", "id,a\n1,2\n2,\n9,7\n")
 
   expect outcome(reports.parse("select * from t", history), history) == :rows("2,null 9,7")
-  migrate_to("s", history, history.latest())
+  migrate_to("t", history, history.latest())
   expect outcome(reports.parse("select * from t", history), history) == :rows("2,null 9,7")
   expect outcome(reports.parse("at version 2 select * from t", history), history) == :refused(4)
 }
@@ -705,10 +697,10 @@ test "a report that's too large to move still gets its answer, or its refusal" {
     split rows of t into u where a = 1;
     drop column u.b;
     """)
-  sites.create("s")
-  migrate_to("s", history, 1)
-  load_into("s", history, "t", "id,a\n1,1\n2,2\n3,3\n")
-  migrate_to("s", history, 3)
+  sites.create("t")
+  migrate_to("t", history, 1)
+  load_into("t", history, "t", "id,a\n1,1\n2,2\n3,3\n")
+  migrate_to("t", history, 3)
 
   sum = "a" + " + a".repeat(499)
   report = "at version 1 select id, {sum} from t where id < 3 and {sum} > 0"
@@ -720,12 +712,12 @@ test "a report that's too large to move still gets its answer, or its refusal" {
 // `target` and asks a report.
 fn after_loading(steps: Str, later: Str, report: Str, target: Str = "t") -> Outcome {
   history = history_parser.parse("create table t (id int key, a int); {steps}")
-  io.remove_tree("s")
-  sites.create("s")
-  migrate_to("s", history, 1)
-  load_into("s", history, "t", "id,a\n1,10\n")
-  migrate_to("s", history, history.latest())
-  load_into("s", history, target, later)
+  io.remove_tree("t")
+  sites.create("t")
+  migrate_to("t", history, 1)
+  load_into("t", history, "t", "id,a\n1,10\n")
+  migrate_to("t", history, history.latest())
+  load_into("t", history, target, later)
   outcome(reports.parse(report, history), history)
 }
 

@@ -1,24 +1,24 @@
 // Helpers for tests that keep sites on a fake disk.
 import ./execution
 import ./histories { History }
-import ./inventor
 import ./loading
 import ./meanings { Database }
 import ./migrations
 import ./plans { Plan }
 import ./sharing { Staged }
+import ./site_histories { SiteHistory }
 import ./sites { Site }
 import ./values { Row, Value }
 
 pub fn migrate_to(path: Path, history: History, version: Size) {
   var writer = sites.open_to_change(path)
-  migrations.migrate(edit writer, history, inventor.site_name, version, _ => {})
+  migrations.migrate(edit writer, history, version, _ => {})
 }
 
 pub fn load_into(path: Path, history: History, name: Str, csv: Str, replaces: Bool = false) {
   var writer = sites.open_to_change(path)
   target = history.schema(writer.site.version()).known(name)
-  applied = migrations.history_at(writer.site, history, inventor.site_name)
+  applied = SiteHistory.of(writer.site, history)
   _ = loading.load(edit writer, applied, target, csv, replaces)
 }
 

@@ -1,18 +1,15 @@
-// A history of migration steps. Version N is the schema after the first N of them.
+// A history of migration steps, as it's written. Version N is the schema after the first N of them.
 //
 // A step is checked against the schema as it's read, and none can fail on a site's rows. So what an
 // older site would hold after migrating is always defined.
-import ./expressions { AnyRow, Expr, Past, meaning }
-import ./folding
-import ./plans
-import ./schemas { Schema, Table }
-import ./step_meanings { is_at_site, is_with_site }
+import ./expressions { Expr }
+import ./schemas { Schema }
 import ./tokens { mistake }
 import ./values { Type, Value }
 
 // What a step does to the rows. Columns go by position, so renaming one does nothing to them.
-// An expression reads `site()` as one more column after its table's, until `at_site` puts in a
-// name.
+// An expression reads `site()` as one more column after its table's, until a `SiteHistory` puts in
+// a name.
 pub type Change =
   | create_table(name: Text)
   | drop_table(name: Text)
@@ -31,6 +28,15 @@ pub type Change =
   // where `part` has each of the table's key columns.
   | merge_columns(Merge, partners: List<Size>)
 
+// A merge by columns may pair two keys in the order that their tables list them: first with first,
+// and so on. That's what it does unless their columns' names say otherwise.
+pub fn in_listed_order(partners: [Size]) -> List<Size> { partners.sorted() }
+
+// Whether it's a merge by columns that pairs the keys in some other order.
+pub fn Change.reorders_keys(self) -> Bool {
+  self is :merge_columns(_, partners) and partners != in_listed_order(partners)
+}
+
 // The column `at` gets this type, and its `value` from the row as it was. `back` works out the old
 // value from the row as it then is.
 pub data Conversion { at: Size, kind: Type, value: Expr, back: Expr? }
@@ -46,49 +52,6 @@ pub data Merge { name: Text, part: Text, is_marked: Bool }
 pub data Step { number: Size, sql: Text, change: Change }
 
 pub fn Step.title(self) -> Text { "step {@number} ({@sql})" }
-
-// What the step does at the site of this name. `before` is the schema that it's applied to.
-pub fn Change.at_site(self, before: Schema, site_name: Str) -> Change {
-  claim is_at_site(result, self, before, site_name)
-
-  match self {
-    :add_column(name, kind, value) =>
-      :add_column(name, kind, with_site(value, before.known(name), site_name))
-    :convert_column(name, conversion) => :convert_column(name, Conversion {
-      ..conversion,
-      value: with_site(conversion.value, before.known(name), site_name),
-      back: conversion.back.map(back => with_site(back, before.known(name), site_name)),
-    })
-    :split_rows(name, part, moves) =>
-      :split_rows(name, part, with_site(moves, before.known(name), site_name))
-    else => self
-  }
-}
-
-// Puts the site's name in place of `site()`, in an expression on a row of `source`.
-fn with_site(expr: Expr, source: Table, site_name: Str) -> Expr {
-  claim is_with_site(result, expr, source.columns.size, site_name)
-
-  width = source.columns.size
-  if not expressions.columns_in([expr]).has(width) {
-    prove every row: AnyRow, past: Past {
-      if row.cells.size == width {
-        meaning(expr, row.cells, past) == meaning(expr, row.cells + [Value.text(site_name)], past)
-      }
-    } by {
-      expressions.only_read_columns_matter(
-        expr,
-        row.cells,
-        row.cells + [Value.text(site_name)],
-        past,
-      )
-    }
-
-    return expr
-  }
-
-  folding.inlined(expr, plans.columns(0, width) + [Expr.constant(:text(site_name))])
-}
 
 pub type History { pub readonly steps: List<Step>, pub readonly schemas: List<Schema> }
   where schemas.size == steps.size + 1
@@ -124,69 +87,4 @@ pub fn History.check_applied(self, applied: [Text]) {
       fail mistake("its step {at + 1} ({sql}) isn't the history's ({step.sql})")
     }
   }
-}
-
-// The history as it goes at the site of this name. A step that the site has applied keeps the name
-// that it was `applied_as`, since under another its `back` might not give the old values.
-pub fn History.at_site(self, site_name: Str, applied_as: Map<Size, Text> = Map()) -> History {
-  claim identical(result.schemas, @schemas) and result.steps.size == @steps.size
-  claim every at, step in @steps {
-    (own, name) = (result.steps[at], applied_as.get(step.number) else site_name)
-    own.number == step.number
-      and own.sql == step.sql
-      and is_at_site(own.change, step.change, @schemas[step.number - 1], name)
-  }
-
-  steps = @steps.map(step => {
-    name = applied_as.get(step.number) else site_name
-    Step { ..step, change: step.change.at_site(@schemas[step.number - 1], name) }
-  })
-
-  History { steps, schemas: @schemas }
-}
-
-// The history as it went at a site where these steps' `back` missed, so that they have none.
-pub fn History.without_backs(self, missed: [Size]) -> History {
-  claim identical(result.schemas, @schemas) and result.steps.size == @steps.size
-  claim every at, step in @steps {
-    if missed.has(step.number) {
-      result.steps[at].change is not :convert_column(_, conversion) or conversion.back is none
-    } else {
-      result.steps[at] == step
-    }
-  }
-
-  steps = @steps.map(
-    step => if missed.has(step.number) and step.change is :convert_column(name, conversion) {
-      Step { ..step, change: :convert_column(name, Conversion { ..conversion, back: none }) }
-    } else {
-      step
-    }
-  )
-
-  History { steps, schemas: @schemas }
-}
-
-// The history as it went at a site of this version. Merges used to pair key columns in order,
-// whatever their names, so any that it has applied did that unless it's listed as `reordered`.
-pub fn History.with_keys_in_order(self, version: Size, reordered: [Size]) -> History {
-  claim identical(result.schemas, @schemas) and result.steps.size == @steps.size
-  claim every at, step in @steps {
-    if step.number > version
-        or reordered.has(step.number)
-        or step.change is not :merge_columns(_, _) {
-      result.steps[at] == step
-    }
-  }
-
-  steps = @steps.map(step => {
-    is_in_order = step.number <= version and not reordered.has(step.number)
-    if is_in_order and step.change is :merge_columns(merge, partners) {
-      Step { ..step, change: :merge_columns(merge, partners.sorted()) }
-    } else {
-      step
-    }
-  })
-
-  History { steps, schemas: @schemas }
 }

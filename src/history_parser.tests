@@ -151,11 +151,3 @@ test "site() is text in `using`, `back` and a split's condition, and isn't a def
   )
   expect after(step) == "step 2: line 2: expected a value, but found site"
 }
-
-test "a step that doesn't say site() is left just as it's written" {
-  history = parse(
-    "{start} add column t.c int using 1 + 1; convert column t.c to int using c + null back c * (2 - 1);"
-      + "split rows of t into u where true and c > 0;"
-  )
-  expect history.at_site("s").steps == history.steps
-}

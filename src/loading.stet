@@ -1,18 +1,19 @@
 // Adds the rows of a CSV file to a table: all of them, or none.
 import csv
-import ./histories { History, Step }
+import ./histories { Step }
 import ./misses { Miss }
 import ./packing { Packer }
 import ./reliances
 import ./schemas { Column, Table }
+import ./site_histories { SiteHistory }
 import ./sites { Site, Writer }
 import ./tokens { mistake }
 import ./values { Row, Value }
 
-// `history` is as it went at the site. Returns each `back` that now counts as having missed.
+// Returns each `back` that now counts as having missed.
 pub fn load(
   edit writer: Writer,
-  history: History,
+  history: SiteHistory,
   target: Table,
   text: Str,
   replaces: Bool,

@@ -11,6 +11,7 @@ import ./loading
 import ./migrations
 import ./reports { Report }
 import ./rewriter
+import ./site_histories { SiteHistory }
 import ./sites { Site }
 import ./sharing { Staged }
 import ./values { Row }
@@ -117,22 +118,15 @@ fn migrate(history: History, folders: [cli.File], version: Int?) -> u8 {
   target = history.version(version)
   for_each_site(folders, folder => {
     var writer = sites.open_to_change(folder.path())
-    migrations.migrate(
-      edit writer,
-      history,
-      writer.site.name,
-      target,
-      miss => complain("{as_typed(folder)}: {miss}"),
-    )
+    migrations.migrate(edit writer, history, target, miss => complain("{as_typed(folder)}: {miss}"))
   })
 }
 
 fn load(history: History, site: cli.File, table_name: Str, rows: Str, replaces: Bool) -> u8 {
   for_each_site([site], folder => {
     var writer = sites.open_to_change(folder.path())
-    history.check_applied(writer.site.manifest.steps)
+    applied = SiteHistory.of(writer.site, history)
     target = history.schema(writer.site.version()).named(table_name.lower_ascii())
-    applied = migrations.history_at(writer.site, history, writer.site.name)
     for miss in loading.load(edit writer, applied, target, rows, replaces) {
       complain("{as_typed(folder)}: {miss}")
     }
@@ -226,15 +220,8 @@ fn rows_from(folder: cli.File, report: Report, history: History) -> List<Row> {
 }
 
 fn plan_for(site: Site, report: Report, history: History) -> Staged {
-  history.check_applied(site.manifest.steps)
-  applied = migrations.history_at(site, history, site.name)
-  rewriter.plans_to_run(
-    report,
-    applied,
-    site.name,
-    site.version(),
-    plan => execution.run_staged(plan, site),
-  )
+  applied = SiteHistory.of(site, history)
+  rewriter.plans_to_run(report, applied, plan => execution.run_staged(plan, site))
 }
 
 fn explain(history: History, report_file: cli.FileOrDash, folders: [cli.File]) -> u8 {

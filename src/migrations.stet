@@ -6,45 +6,32 @@ import ./histories { Change, Conversion, History, Merge }
 import ./misses { Miss }
 import ./packing { Packer }
 import ./schemas { Schema, Table }
-import ./sites { Site, Writer }
+import ./site_histories { SiteHistory }
+import ./sites { Writer }
 import ./step_meanings { comes_back }
 import ./tokens { mistake }
 import ./values { Row, Type, Value }
 
 // Commits each step by itself, so a run that's killed keeps the steps that it finished.
-pub fn migrate(
-  edit writer: Writer,
-  history: History,
-  site_name: Str,
-  target: Size,
-  warn: fn(Miss),
-) {
-  history.check_applied(writer.site.manifest.steps)
-  start = writer.site.version()
+pub fn migrate(edit writer: Writer, written: History, target: Size, warn: fn(Miss)) {
+  history = SiteHistory.of(writer.site, written)
+  start = history.site_version
   if start > target {
     fail mistake("it's at version {start}, and migrations only go forward")
   }
 
   for step in history.steps[start..target] {
-    before = history.schema(step.number - 1)
-    change = step.change.at_site(before, site_name)
-    missed = apply(edit writer, change, before)
-    used_name = if change == step.change { none } else { some(site_name) }
-    reorders_keys = change is :merge_columns(_, partners) and not partners.is_sorted()
-    writer.record_step(step.sql, used_name, reorders_keys)
+    missed = apply(edit writer, step.change, history.schema(step.number - 1))
+
+    // Until it's applied, a step only differs from the written one in the name that it has.
+    says_site = step.change != written.steps[step.number - 1].change
+    writer.record_step(step.sql, says_site, step.change.reorders_keys())
     if missed is not none { writer.record_missed_back(step.number) }
     writer.commit()
     if missed is some(old_value) {
       warn(Miss { title: step.title(), cause: :not_given_back(old_value) })
     }
   }
-}
-
-// The history as it has gone at this site, and as it will go under this name.
-pub fn history_at(site: Site, history: History, site_name: Str) -> History {
-  history.at_site(site_name, site.manifest.site_names)
-    .without_backs(site.manifest.missed_backs)
-    .with_keys_in_order(site.version(), site.manifest.reordered_keys)
 }
 
 // Returns the first old value that the step's `back` missed, if any.

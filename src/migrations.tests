@@ -19,7 +19,7 @@ fn after(steps: Str, name: Str = "t") -> Text {
   )
 
   writer.put_table("t", segments)
-  migrate(edit writer, history, "s", history.latest(), _ => {})
+  migrate(edit writer, history, history.latest(), _ => {})
   _ = take writer
   shown(stored_rows("s", name))
 }
@@ -108,7 +108,7 @@ fn old_values_named(steps: Str, cells: [Value]) -> List<Value> {
   var writer = sites.open_to_change("s"), segments = List<Segment>(), named = List<Value>()
   for each in cells { segments.append(writer.write_rows([:int], [[each]])) }
   writer.put_table("t", segments)
-  migrate(edit writer, history, "s", history.latest(), miss => {
+  migrate(edit writer, history, history.latest(), miss => {
     :not_given_back(old_value) = miss.cause else panic("only a load replaces values")
     named.push(old_value)
   })

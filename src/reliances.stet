@@ -3,8 +3,9 @@
 // `back` may read other columns of the row that it converted. Later steps can move those to another
 // table, and replacing that would then change old values that nobody loaded again.
 import ./expressions
-import ./histories { Change, History, Step }
+import ./histories { Change, Step }
 import ./schemas { Schema }
+import ./site_histories { SiteHistory }
 import ./sites { Site }
 
 data Place { table_name: Text, at: Size }
@@ -16,12 +17,11 @@ data Reliance {
   shares_key: Bool = true,  // If so, whenever the two are in one table, they're in one row.
 }
 
-// The steps whose `back` counts as having missed if this table is replaced. `history` is as it went
-// at the site.
-pub fn broken_by_replacing(replaced: Str, site: Site, history: History) -> List<Step> {
+// The steps whose `back` counts as having missed if this table is replaced.
+pub fn broken_by_replacing(replaced: Str, site: Site, history: SiteHistory) -> List<Step> {
   if not site.has_rows(replaced) { return [] }
-  history.steps[..site.version()].filter(step => {
-    all = reliances_of(step, history, site.version())
+  history.applied_since(0).filter(step => {
+    all = reliances_of(step, history)
     apart = all.filter(each => each.input.table_name == replaced and not each.is_in(replaced))
 
     // A table may hold the converted column for some rows, and only `back`'s input for others.
@@ -37,9 +37,9 @@ fn Reliance.is_in(self, table_name: Str) -> Bool {
   @converted is some(place) and place.table_name == table_name
 }
 
-// Follows what a step's `back` reads up to this version. A key is left out, since a split gives it
-// to both halves, and so it's always beside the converted column.
-fn reliances_of(step: Step, history: History, version: Size) -> List<Reliance> {
+// Follows what a step's `back` reads up to the site's version. A key is left out, since a split
+// gives it to both halves, and so it's always beside the converted column.
+fn reliances_of(step: Step, history: SiteHistory) -> List<Reliance> {
   :convert_column(table_name, conversion) = step.change else return []
   back = conversion.back else return []
   columns = history.schema(step.number).known(table_name).columns
@@ -50,9 +50,9 @@ fn reliances_of(step: Step, history: History, version: Size) -> List<Reliance> {
       input: Place { table_name, at },
     })
 
-  for number in step.number..version {
-    (change, before) = (history.steps[number].change, history.schema(number))
-    reliances = Set.of(reliances.flat_map(each => each.after(change, before))).keys()
+  for later in history.applied_since(step.number) {
+    before = history.schema(later.number - 1)
+    reliances = Set.of(reliances.flat_map(each => each.after(later.change, before))).keys()
   }
 
   reliances
@@ -68,7 +68,7 @@ fn Reliance.after(self, change: Change, before: Schema) -> List<Reliance> {
   is_one_row = @shares_key and @is_in(@input.table_name)
   changes_key = match change {
     :merge_rows(merge, _) => @touches(merge.name) or @touches(merge.part)
-    :merge_columns(merge, partners) => @touches(merge.part) and not partners.is_sorted()
+    :merge_columns(merge, _) => @touches(merge.part) and change.reorders_keys()
     else => false
   }
 

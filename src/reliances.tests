@@ -2,7 +2,6 @@ import io
 import system { FakeDisk }
 import ./fixtures { load_into, migrate_to }
 import ./history_parser
-import ./migrations
 
 with Fs, Disk, FileInfo, FileControl = FakeDisk.new()
 
@@ -17,9 +16,12 @@ fn broken(steps: Str, replaced: Str, added: Str = "b") -> List<Size> {
   migrate_to("s", history, 1)
   load_into("s", history, "t", "id,a,b,c\n1,10,1,1\n2,20,2,2\n")
   migrate_to("s", history, history.latest())
-  site = sites.open("s")
-  broken_by_replacing(replaced, site, migrations.history_at(site, history, "s"))
-    .map(step => step.number)
+
+  // The steps keep the name that they were applied under.
+  io.remove_tree("other")
+  io.rename("s", "other")
+  site = sites.open("other")
+  broken_by_replacing(replaced, site, SiteHistory.of(site, history)).map(step => step.number)
 }
 
 const a_apart = "split columns (a) of t into u;"
@@ -40,7 +42,7 @@ test "the key stays beside the converted column" {
 
 test "a column that site() rules out isn't read" {
   added = "case when site() = '#' then b else 1 end"
-  expect broken(b_apart, "u", added.replace("#", "t")) == [2]
+  expect broken(b_apart, "u", added.replace("#", "s")) == [2]
   expect broken(b_apart, "u", added.replace("#", "other")) == []
 }
 

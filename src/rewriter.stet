@@ -5,13 +5,14 @@
 import ./defaults
 import ./expressions { Expr, Loss }
 import ./halves { Unpaired }
-import ./histories { History, Step }
+import ./histories { Step }
 import ./meanings { Database, carries }
 import ./plans { Plan }
 import ./proofs/staging
 import ./reports { Report }
 import ./sharing { Staged }
 import ./simplifier
+import ./site_histories { SiteHistory }
 import ./step_meanings { crosses, discards_nothing, is_timeline, may_discard }
 import ./values { Row }
 import ./views { View, are_views }
@@ -31,35 +32,34 @@ const usual_max_repeats = 16
 // its joins are then planned with the name in place of `site()`, which can be far quicker to run.
 pub fn plans_to_run<E>(
   report: Report,
-  history: History,
-  site_name: Str,
-  site_version: Size,
+  history: SiteHistory,
   run: fn(Staged) -> List<Row> fails E | Unpaired,
   max_repeats: Size = usual_max_repeats,
 ) -> Staged {
-  as_written = rewrite(report, history, site_name, site_version, run, max_repeats)
-  named = report.with_name_in_joins(site_name)
+  as_written = rewrite(report, history, run, max_repeats)
+  named = report.with_name_in_joins(history.site_name)
   if named == report { return as_written }
-  rewrite(named, history, site_name, site_version, run, max_repeats) catch Refusal(_) { as_written }
+  rewrite(named, history, run, max_repeats) catch Refusal(_) { as_written }
 }
 
-// `history` is as it went at the site, with its name for `site()` and no `back` that missed there.
 // `run` gives a plan's rows at the site. It's only used to check keys, which few reports need.
 pub fn rewrite<E>(
   report: Report,
-  history: History,
-  site_name: Str,
-  site_version: Size,
+  history: SiteHistory,
   run: fn(Staged) -> List<Row> fails E | Unpaired,
   max_repeats: Size = usual_max_repeats,
 ) -> Staged {
   // An older site is never refused. Its plans, run in turn, give the rows that the report, as it's
   // written, would give after migrating.
-  claim if site_version <= report.version { succeeds }
+  claim if history.site_version <= report.version { succeeds }
   claim if succeeds {
     every versions: List<Database> {
-      if is_timeline(versions, history, site_version, report.version) {
-        result.stands_for(versions[site_version], report.plan(site_name), versions[report.version])
+      if is_timeline(versions, history, history.site_version, report.version) {
+        result.stands_for(
+          versions[history.site_version],
+          report.plan(history.site_name),
+          versions[report.version],
+        )
       }
     }
   }
@@ -67,24 +67,33 @@ pub fn rewrite<E>(
   // A newer site's give the rows that it gave before migrating, where the steps discard nothing.
   claim if succeeds {
     every versions: List<Database> {
-      if is_timeline(versions, history, report.version, site_version)
-          and discards_nothing(versions, history, report.version, site_version) {
-        result.stands_for(versions[site_version], report.plan(site_name), versions[report.version])
+      if is_timeline(versions, history, report.version, history.site_version)
+          and discards_nothing(versions, history, report.version, history.site_version) {
+        result.stands_for(
+          versions[history.site_version],
+          report.plan(history.site_name),
+          versions[report.version],
+        )
       }
     }
   }
 
-  written = report.plan(site_name)
+  written = report.plan(history.site_name)
   max_reads = max_repeats * (1 + report.joins.size)
-  if site_version <= report.version {
-    return carried_back(written, history, report.version, site_version, max_reads)
+  if history.site_version <= report.version {
+    return carried_back(written, history, report.version, history.site_version, max_reads)
   }
 
-  staged = carried_forward(written, history, report.version, site_version, max_reads, run)
+  staged = carried_forward(written, history, report.version, history.site_version, max_reads, run)
   if earliest_loss(staged) is some(needed) {
     // A key isn't to blame if the site would be refused even though it held.
-    trusting =
-      trusting_keys(simplifier.simplify(written), history, report.version, site_version, max_reads)
+    trusting = trusting_keys(
+      simplifier.simplify(written),
+      history,
+      report.version,
+      history.site_version,
+      max_reads,
+    )
     loss = earliest_loss(trusting) else needed
     fail Refusal {
       step: loss.step,
@@ -94,7 +103,7 @@ pub fn rewrite<E>(
   }
 
   // Running the plans checks the halves of the tables that they read, which leaves the others.
-  unread = unread_splits(written, history, report.version, site_version, max_reads)
+  unread = unread_splits(written, history, report.version, history.site_version, max_reads)
   if not unread.is_empty() { check_pairings([staged] + unread, run) }
   staged
 }
@@ -103,7 +112,7 @@ pub fn rewrite<E>(
 // out. One whose keys were discarded can't be checked, though a later split of a half still may be.
 fn unread_splits(
   written: Plan,
-  history: History,
+  history: SiteHistory,
   from: Size,
   to: Size,
   max_reads: Int,
@@ -145,7 +154,13 @@ fn earliest_loss(staged: Staged) -> Loss? {
 }
 
 // Simplifying and sharing after every step keep the plans small, however long the history is.
-fn carried_back(written: Plan, history: History, from: Size, to: Size, max_reads: Int) -> Staged {
+fn carried_back(
+  written: Plan,
+  history: SiteHistory,
+  from: Size,
+  to: Size,
+  max_reads: Int,
+) -> Staged {
   claim every versions: List<Database> {
     if is_timeline(versions, history, to, from) {
       result.stands_for(versions[to], written, versions[from])
@@ -178,7 +193,7 @@ fn carried_back(written: Plan, history: History, from: Size, to: Size, max_reads
 
 fn carried_forward<E>(
   written: Plan,
-  history: History,
+  history: SiteHistory,
   from: Size,
   to: Size,
   max_reads: Int,
@@ -228,7 +243,7 @@ fn carried_forward<E>(
 // Carries a plan forward without checking any key.
 fn trusting_keys(
   take start: Plan,
-  history: History,
+  history: SiteHistory,
   from: Size,
   to: Size,
   max_reads: Int,
@@ -253,7 +268,7 @@ fn simplified(plan: Plan) -> Plan {
 }
 
 // The views that carry a plan from this version to the one before it.
-fn views_before(version: Size, history: History) -> List<View> {
+fn views_before(version: Size, history: SiteHistory) -> List<View> {
   claim every older: Database, newer: Database {
     if crosses(history, version - 1, older, newer) { are_views(result, newer, older) }
   }
@@ -262,7 +277,7 @@ fn views_before(version: Size, history: History) -> List<View> {
 }
 
 // The views that carry these plans from this version to the one after it.
-fn views_after(version: Size, history: History, staged: Staged) -> List<View> {
+fn views_after(version: Size, history: SiteHistory, staged: Staged) -> List<View> {
   claim every older: Database, newer: Database {
     if crosses(history, version, older, newer)
         and not may_discard(history.steps[version].change, older) {
@@ -301,7 +316,7 @@ fn loosens_key(step: Step) -> Bool {
 fn simplify_at<E>(
   plan: Plan,
   version: Size,
-  history: History,
+  history: SiteHistory,
   site_version: Size,
   run: fn(Staged) -> List<Row> fails E | Unpaired,
 ) -> Plan {
@@ -329,7 +344,7 @@ fn simplify_at<E>(
 // the site can't tell, this returns false.
 fn key_holds<E>(
   name: Str,
-  history: History,
+  history: SiteHistory,
   version: Size,
   site_version: Size,
   run: fn(Staged) -> List<Row> fails E | Unpaired,

@@ -1,12 +1,17 @@
+import ./histories { History }
 import ./inventor { Inventor }
 import ./history_parser
 
 const start = "create table t (id int key, a text, b int);"
 
+fn at_site(written: History, version: Size) -> SiteHistory {
+  site_histories.at_version(written, "s", version)
+}
+
 // The plan for an empty site at this version, or why it's refused.
 fn rewritten(steps: Str, text: Str, site_version: Size) -> Text {
-  history = history_parser.parse(start + steps).at_site("s")
-  plan = rewrite(reports.parse(text, history), history, "s", site_version, _ => []) catch e {
+  history = history_parser.parse(start + steps)
+  plan = rewrite(reports.parse(text, history), at_site(history, site_version), _ => []) catch e {
     return "{e}"
   }
 
@@ -203,7 +208,7 @@ test "however splits and merges are repeated, a plan only grows with the history
   for (from, to) in [(history.latest(), 3), (3, history.latest())] {
     for name in ["t", "w", "k"] {
       report = reports.parse("at version {from} select id, b from {name} where a > 0", history)
-      plan = rewrite(report, history, "s", to, _ => []) catch Refusal(_) { continue }
+      plan = rewrite(report, at_site(history, to), _ => []) catch Refusal(_) { continue }
       expect plan.tables_read().size <= 6 * history.latest()
     }
   }
@@ -213,13 +218,14 @@ test "a table that's read too often is worked out once, with just the columns th
   history =
     history_parser.parse(start + split_rows + "set default u.b = 1; merge rows of u into t;")
   report = reports.parse("select id from t where b > 0", history)
-  expect rewrite(report, history, "s", 1, _ => [], max_repeats: 1).explain(history.schema(1)) == """
-    select t@1.id from the union of
-      select t@1.id where ((t@1.b < 0) is not true) and (t@1.b > 0) from t@1
-      select t@1.id where (t@1.b < 0) and (coalesce(t@1.b, 1) > 0) from t@1
-    where t@1 is
-    select t.id, null, t.b from t
-    """
+  expect rewrite(report, at_site(history, 1), _ => [], max_repeats: 1).explain(history.schema(1))
+    == """
+      select t@1.id from the union of
+        select t@1.id where ((t@1.b < 0) is not true) and (t@1.b > 0) from t@1
+        select t@1.id where (t@1.b < 0) and (coalesce(t@1.b, 1) > 0) from t@1
+      where t@1 is
+      select t.id, null, t.b from t
+      """
 }
 
 test "a default on a shared table's column refuses just the reports that can tell it from null" {
@@ -227,8 +233,8 @@ test "a default on a shared table's column refuses just the reports that can tel
     "split rows of t into u where true; merge rows of u into t marking m; set default t.b = 0;"
   history = history_parser.parse(start + steps)
   blind = reports.parse("at version 1 select id from t where b > 0", history)
-  expect rewrite(blind, history, "s", 4, _ => []).shared.is_empty()
-  expect not rewrite(blind, history, "s", 4, _ => [], max_repeats: 0).shared.is_empty()
+  expect rewrite(blind, at_site(history, 4), _ => []).shared.is_empty()
+  expect not rewrite(blind, at_site(history, 4), _ => [], max_repeats: 0).shared.is_empty()
 
   text = each(
     "select b from t",
@@ -240,7 +246,10 @@ test "a default on a shared table's column refuses just the reports that can tel
     "select x.id from t x left join t y on x.id = y.id where y.b = 0",
   )
   telling = reports.parse("at version 1 {text}", history)
-  expect rewrite(telling, history, "s", 4, _ => [], max_repeats: 0) fails Refusal { step: 4, .. }
+  expect rewrite(telling, at_site(history, 4), _ => [], max_repeats: 0) fails Refusal {
+    step: 4,
+    ..,
+  }
 }
 
 test "a default on a converted column refuses just the reports that can tell it from null" {
@@ -259,7 +268,7 @@ test "a default on a converted column refuses just the reports that can tell it 
     ("coalesce(b, 200) from t", false),
   ] {
     report = reports.parse("at version 1 select {text}", history)
-    answer = rewrite(report, history, "s", history.latest(), _ => [], max_repeats)
+    answer = rewrite(report, at_site(history, history.latest()), _ => [], max_repeats)
         .explain(history.schema(history.latest())) catch e {
       "{e}"
     }
@@ -275,7 +284,7 @@ test "a default on a column that `back` reads is harmless in the rows that a rep
   history = history_parser.parse(start + steps + "set default t.n = 1;")
   (latest, max_repeats) = (history.latest(), each(Size(0), 16))
   blind = reports.parse("at version 2 select b from t where n > 1 and b < 9", history)
-  expect rewrite(blind, history, "s", latest, _ => [], max_repeats).plan.width() == 1
+  expect rewrite(blind, at_site(history, latest), _ => [], max_repeats).plan.width() == 1
 
   text = each(
     "b from t",
@@ -284,7 +293,7 @@ test "a default on a column that `back` reads is harmless in the rows that a rep
     "x.b from t x join t y on y.n > 1",
   )
   telling = reports.parse("at version 2 select {text}", history)
-  expect (rewrite(telling, history, "s", latest, _ => [], max_repeats).plan
+  expect (rewrite(telling, at_site(history, latest), _ => [], max_repeats).plan
       .width() catch Refusal(e) {
     e.step
   }) == latest
@@ -299,7 +308,8 @@ test "a default that `back` tests is still harmless once its table's halves are 
       + "split columns (n) of t into u; merge columns of u into t marking m; set default t.n = 1;"
   )
   report = reports.parse("at version 2 select id from t where b in (2, 3) and n > 1", history)
-  expect rewrite(report, history, "s", history.latest(), _ => [], each(Size(1), 16)).plan.width()
+  expect rewrite(report, at_site(history, history.latest()), _ => [], each(Size(1), 16)).plan
+      .width()
     == 1
 }
 
@@ -311,7 +321,8 @@ test "a default that `back` reads is harmless in a row whose missing half leaves
       + "convert column t.b to int using b + n back b - n; set default t.n = 1;"
   )
   report = reports.parse("at version 2 select b from t where n > 1 and b > 1", history)
-  expect rewrite(report, history, "s", history.latest(), _ => [], each(Size(1), 16)).plan.width()
+  expect rewrite(report, at_site(history, history.latest()), _ => [], each(Size(1), 16)).plan
+      .width()
     == 1
 }
 
@@ -384,10 +395,14 @@ test "a site's rows are only read to check a key that's in doubt, and that the p
 
   history = history_parser.parse(start + steps)
   var reads = 0
-  _ = rewrite(reports.parse("at version 1 {text}", history), history, "s", history.latest(), _ => {
-    reads += 1
-    []
-  })
+  _ = rewrite(
+    reports.parse("at version 1 {text}", history),
+    at_site(history, history.latest()),
+    _ => {
+      reads += 1
+      []
+    },
+  )
 
   expect reads == expected
 }

@@ -173,10 +173,9 @@ pub fn Writer.take_table(edit self, name: Str) -> List<Segment> {
     else panic("a site has the tables of its version's schema")
 }
 
-// `site_name` is none unless the step says `site()`.
-pub fn Writer.record_step(edit self, sql: Str, site_name: Str?, reorders_keys: Bool) {
+pub fn Writer.record_step(edit self, sql: Str, says_site: Bool, reorders_keys: Bool) {
   @site.manifest.steps.push(sql)
-  if site_name is some(name) { @site.manifest.site_names[@site.version()] = name }
+  if says_site { @site.manifest.site_names[@site.version()] = @site.name }
   if reorders_keys { @site.manifest.reordered_keys.push(@site.version()) }
 }
 

@@ -1,12 +1,13 @@
 // What each step does to a database's rows. Claims use this, and only tests run it.
 import ./expressions { AnyRow, Expr, Past, cell, meaning, passes }
-import ./histories { Change, Conversion, History, Merge }
+import ./histories { Change, Conversion, Merge }
 import ./meanings { Database, is_key, null_row, table_rows }
 import ./schemas { Column, Schema, positions }
+import ./site_histories { SiteHistory }
 import ./values { Comparison, Row, Value }
 
 // Whether these are one site's rows at each version, as it's migrated from `first` to `last`.
-pub spec fn is_timeline(versions: [Database], history: History, first: Int, last: Int) -> Bool {
+pub spec fn is_timeline(versions: [Database], history: SiteHistory, first: Int, last: Int) -> Bool {
   0 <= first <= last < versions.size
     and last <= history.steps.size
     and versions[first].broken.size == 0
@@ -17,7 +18,7 @@ pub spec fn is_timeline(versions: [Database], history: History, first: Int, last
 }
 
 // Whether `newer` is what `older` becomes by the step that follows this version.
-pub spec fn crosses(history: History, version: Int, older: Database, newer: Database) -> Bool {
+pub spec fn crosses(history: SiteHistory, version: Int, older: Database, newer: Database) -> Bool {
   0 <= version < history.steps.size
     and is_migration(
       history.steps[version].change,
@@ -47,7 +48,7 @@ pub spec fn is_migration(
 
 pub spec fn discards_nothing(
   versions: [Database],
-  history: History,
+  history: SiteHistory,
   first: Int,
   last: Int,
 ) -> Bool {
