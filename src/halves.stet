@@ -3,9 +3,11 @@
 // A later split or merge by rows lets a load repeat a key in a half, and then nothing says which
 // rows belong together. That's noticed as the join is run, so these joins also have to be run where
 // the report's own plan won't be.
-import ./histories { Change, Step }
+import ./carrying { Carrier }
+import ./histories { Change }
 import ./plans { Plan }
 import ./sharing { Staged }
+import ./simplifier
 import ./values { Row, Value }
 
 // A split whose halves both have `key`, and one of them more than once.
@@ -23,6 +25,16 @@ pub fn pairings(staged: Staged) -> Staged {
   joins = staged.plans().map(doubtful_joins)
   if joins.all(found => found.is_empty()) { return Staged { plan: plans.no_rows(0) } }
   Staged { plan: Plan { source: :union(joins[0]), outputs: [] }, shared: staged.shared }
+}
+
+// Fails for the earliest split whose halves any of these can't pair.
+pub fn check_pairings<E>(all_staged: [Staged], run: fn(Staged) -> List<Row> fails E | Unpaired) {
+  var found = List<Unpaired>()
+  for staged in all_staged {
+    _ = run(pairings(staged)) catch Unpaired(unpaired) { found.push(unpaired) }
+  }
+
+  if found.min_by(unpaired => unpaired.step) is some(earliest) { fail earliest }
 }
 
 // Only the outermost are listed, since running those runs the rest.
@@ -49,8 +61,34 @@ fn keeps_key(half: Plan, key_size: Size) -> Bool {
   }
 }
 
+// Plans that put back together the tables that a report names, but whose rows its conditions rule
+// out. One whose keys were discarded can't be checked, though a later split of a half still may be.
+pub fn unread_splits(written: Plan, version: Size, carrier: Carrier) -> List<Staged> {
+  later = carrier.history.applied_since(version)
+  if not later.any(step => step.change.loosens_key()) { return [] }
+  read = simplifier.simplify(written).tables_read()
+  var unread = Set.of(written.tables_read().filter(name => not read.has(name)))
+  var covered = Set<Text>(), wholes = List<Staged>()
+  for step in later {
+    if step.change is :split_columns(name, _, _) and unread.has(name) and not covered.has(name) {
+      before = step.number - 1
+      no_columns = Plan { ..plans.whole(carrier.history.schema(before).known(name)), outputs: [] }
+      whole = carrier.trusting_keys(no_columns, before)
+      if whole.earliest_loss() is none {
+        wholes.push(whole)
+        covered.add(name)
+      }
+    }
+
+    unread = successors(unread, step.change)
+    covered = successors(covered, step.change)
+  }
+
+  wholes
+}
+
 // The tables that hold these tables' rows after a step.
-pub fn successors(names: Set<Text>, change: Change) -> Set<Text> {
+fn successors(names: Set<Text>, change: Change) -> Set<Text> {
   Set.of(names.keys().flat_map(name => match change {
     :drop_table(dropped) if dropped == name => List<Text>()
     :rename_table(renamed, new_name) if renamed == name => [new_name]

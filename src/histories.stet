@@ -37,6 +37,23 @@ pub fn Change.reorders_keys(self) -> Bool {
   self is :merge_columns(_, partners) and partners != in_listed_order(partners)
 }
 
+// Whether rows that are loaded after this step can break a key, as an older report sees it.
+pub fn Change.loosens_key(self) -> Bool {
+  match self {
+    :split_rows(_, _, _) | :merge_rows(_, _) => true
+    :create_table(_)
+      | :drop_table(_)
+      | :rename_table(_, _)
+      | :rename_column
+      | :add_column(_, _, _)
+      | :drop_column(_, _)
+      | :set_default(_, _, _)
+      | :convert_column(_, _)
+      | :split_columns(_, _, _)
+      | :merge_columns(_, _) => false
+  }
+}
+
 // The column `at` gets this type, and its `value` from the row as it was. `back` works out the old
 // value from the row as it then is.
 pub data Conversion { at: Size, kind: Type, value: Expr, back: Expr? }

@@ -2,7 +2,7 @@
 //
 // Replacing a table by its view copies the view for each time that the table is read. The copies
 // of a split and a merge can't always be recombined, and then each such round doubles the plan.
-import ./expressions { Expr }
+import ./expressions { Expr, Loss }
 import ./meanings { Database, carries, fits, rows_of, shows }
 import ./plans { Plan }
 import ./proofs/redirecting { Swap }
@@ -53,6 +53,11 @@ pub spec fn Staged.replaces(self, to: Database, earlier: Staged, from: Database)
 pub fn Staged.plans(self) -> List<Plan> { [@plan] + @shared.map(each => each.plan) }
 
 pub fn Staged.tables_read(self) -> List<Text> { @plans().flat_map(plan => plan.tables_read()) }
+
+// The first thing that the plans read and a step has discarded. They can't be run if there is one.
+pub fn Staged.earliest_loss(self) -> Loss? {
+  try @plans().flat_map(plan => plan.losses()).min_by(loss => loss.step)
+}
 
 pub fn Staged.map(self, change: fn(Plan) -> Plan) -> Staged {
   Staged { plan: change(@plan), shared: @map_shared(change) }
