@@ -1,5 +1,6 @@
 // Simplifies expressions. Each function is proved to keep the value that they have on every row,
 // whatever that row has lost.
+import ./defaults
 import ./expressions {
   AnyRow, Binary, Expr, Loss, Past, Unary, meaning, passes, passes_all, values_of,
 }
@@ -167,45 +168,6 @@ pub spec fn are_alike(swaps: [(Expr, Expr)], row: [Value], past: Past) -> Bool {
   every swap in swaps { meaning(swap.0, row, past) == meaning(swap.1, row, past) }
 }
 
-// Reads a column as it's stored, wherever it doesn't matter whether its default was once null.
-// That's so in `coalesce(tier, 'basic')`, and in the condition `tier = 'gold'`.
-pub fn trusting_defaults(expr: Expr, is_condition: Bool) -> Expr {
-  claim every row: AnyRow, past: Past { is_equivalent(result, expr, is_condition, row.cells, past) }
-
-  var trusted = expr
-  for leaf in Set.of(expressions.leaves([expr])).keys() {
-    if trusting_default(trusted, leaf, is_condition) is some(simpler) { trusted = simpler }
-  }
-
-  trusted
-}
-
-fn trusting_default(expr: Expr, leaf: Expr, is_condition: Bool) -> Expr? {
-  claim every row: AnyRow, past: Past {
-    if result is some(simpler) { is_equivalent(simpler, expr, is_condition, row.cells, past) }
-  }
-
-  :unfilled(filled, default, _) = leaf else return none
-  as_stored = replaced(expr, leaf, filled)
-  if_default = replaced(as_stored, filled, :constant(default))
-  if_null = replaced(replaced(expr, leaf, :constant(:null)), filled, :constant(default))
-  is_same = if is_condition {
-    as_condition(if_default) == as_condition(if_null)
-  } else {
-    if_default == if_null
-  }
-
-  if is_same { as_stored } else { none }
-}
-
-spec fn is_equivalent(a: Expr, b: Expr, is_condition: Bool, row: [Value], past: Past) -> Bool {
-  if is_condition {
-    passes(a, row, past) == passes(b, row, past)
-  } else {
-    meaning(a, row, past) == meaning(b, row, past)
-  }
-}
-
 // Simplifies a list of conditions that all have to be true.
 pub fn tidied(conditions: [Expr]) -> List<Expr> {
   claim every row: AnyRow, past: Past {
@@ -214,7 +176,7 @@ pub fn tidied(conditions: [Expr]) -> List<Expr> {
 
   var parts = List<Expr>()
   for condition in conditions {
-    add_condition(edit parts, as_condition(trusting_defaults(condition, true)))
+    add_condition(edit parts, as_condition(defaults.trusted(condition, true)))
   }
 
   parts
@@ -226,7 +188,7 @@ pub fn tidied_outputs(outputs: [Expr]) -> List<Expr> {
     values_of(result, row.cells, past) == values_of(outputs, row.cells, past)
   }
 
-  outputs.map(output => trusting_defaults(output, false))
+  outputs.map(output => defaults.trusted(output, false))
 }
 
 // Adds each part of an `and` to `conditions`, unless it's there already or is always true.

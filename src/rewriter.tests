@@ -2,14 +2,14 @@ import ./histories { History }
 import ./inventor { Inventor }
 import ./history_parser
 
-const start = "create table t (id int key, a text, b int);"
+pub const start = "create table t (id int key, a text, b int);"
 
-fn at_site(written: History, version: Size) -> SiteHistory {
+pub fn at_site(written: History, version: Size) -> SiteHistory {
   site_histories.at_version(written, "s", version)
 }
 
 // The plan for an empty site at this version, or why it's refused.
-fn rewritten(steps: Str, text: Str, site_version: Size) -> Text {
+pub fn rewritten(steps: Str, text: Str, site_version: Size) -> Text {
   history = history_parser.parse(start + steps)
   plan = rewrite(reports.parse(text, history), at_site(history, site_version), _ => []) catch e {
     return "{e}"
@@ -22,7 +22,7 @@ fn rewritten(steps: Str, text: Str, site_version: Size) -> Text {
 fn backward(steps: Str, text: Str) -> Text { rewritten(steps, text, 1) }
 
 // Carries a report from version 1 to the latest.
-fn forward(steps: Str, text: Str) -> Text {
+pub fn forward(steps: Str, text: Str) -> Text {
   rewritten(steps, "at version 1 {text}", 1 + steps.count(";"))
 }
 
@@ -107,13 +107,7 @@ test "dropping either half of a split refuses older reports, and not those writt
   expect rewritten(steps, "select id from {kept}", each(Size(1), 2, 3)).starts_with("select")
 }
 
-test "a default hides which values were null" {
-  expect forward("set default t.a = 'x';", "select a from t")
-    == "step 2 (set default t.a = 'x') discarded which values of t.a were null"
-  expect forward("set default t.a = null;", "select a from t") == "select t.a from t"
-}
-
-const split_rows = "split rows of t into u where b < 0;"
+pub const split_rows = "split rows of t into u where b < 0;"
 
 expect backward(split_rows, "select a from u") == "select t.a where t.b < 0 from t"
 expect backward(split_rows, "select a from t") == "select t.a where (t.b < 0) is not true from t"
@@ -138,7 +132,7 @@ test "merged rows can only be told apart by their marker" {
     == "step 3 (merge rows of u into t) discarded which rows were u's and which t's"
 }
 
-const split_columns = "split columns (a) of t into u;"
+pub const split_columns = "split columns (a) of t into u;"
 
 expect backward(split_columns, "select * from u") == "select t.id, t.a from t"
 expect forward(split_columns, "select * from t") == """
@@ -154,28 +148,6 @@ test "merged columns can only be taken apart by their marker" {
     == "select t.c, t.id where (t.m = 't') is not true from t"
   expect rewritten(other + "merge columns of u into t;", report, 3)
     == "step 3 (merge columns of u into t) discarded which keys u had"
-}
-
-test "a default only refuses a report that could tell it from null" {
-  step = "set default t.a = 'x';"
-  expect forward(step, "select id from t where a = 'y' or a in ('z')")
-    == "select t.id where (t.a = 'y') or (t.a in ('z')) from t"
-  expect forward(step, "select coalesce(a, 'x') from t") == "select coalesce(t.a, 'x') from t"
-  expect forward(step, "select 1 from t where a is null or a = 'x'").starts_with("select")
-  expect forward(step, "select coalesce(y.a, 'x') from t x left join t y on x.b = y.id")
-    .starts_with("select")
-  expect forward(split_columns + "set default u.a = 'x';", "select id from t where a = 'y'")
-    .starts_with("select")
-
-  condition = each(
-    "a = 'x'",
-    "a <> 'y'",
-    "a is null",
-    "not a = 'y'",
-    "coalesce(a, 'y') = 'y'",
-    "(a = 'y') is null",
-  )
-  expect forward(step, "select id from t where {condition}").starts_with("step 2")
 }
 
 const row_round = "split rows of t into u where b < 0 and a = 'x'; rename column u.a to c; rename column u.c to a; merge rows of u into t;"
@@ -226,111 +198,6 @@ test "a table that's read too often is worked out once, with just the columns th
       where t@1 is
       select t.id, null, t.b from t
       """
-}
-
-test "a default on a shared table's column refuses just the reports that can tell it from null" {
-  steps =
-    "split rows of t into u where true; merge rows of u into t marking m; set default t.b = 0;"
-  history = history_parser.parse(start + steps)
-  blind = reports.parse("at version 1 select id from t where b > 0", history)
-  expect rewrite(blind, at_site(history, 4), _ => []).shared.is_empty()
-  expect not rewrite(blind, at_site(history, 4), _ => [], max_repeats: 0).shared.is_empty()
-
-  text = each(
-    "select b from t",
-    "select id from t where b >= 0",
-    "select id from t where b is null",
-    "select coalesce(b, 1) from t",
-    "select b + 1 from t where id > 0",
-    "select x.id from t x join t y on x.b = y.b",
-    "select x.id from t x left join t y on x.id = y.id where y.b = 0",
-  )
-  telling = reports.parse("at version 1 {text}", history)
-  expect rewrite(telling, at_site(history, 4), _ => [], max_repeats: 0) fails Refusal {
-    step: 4,
-    ..,
-  }
-}
-
-test "a default on a converted column refuses just the reports that can tell it from null" {
-  apart = each("", split_columns, split_rows + "merge rows of u into t marking m;")
-  back = each("b / 100", "case when id < 5 then b / 100 else b / 50 end")
-  history = history_parser.parse(
-    "{start} {apart} convert column t.b to int using b * 100 back {back}; set default t.b = 200;"
-  )
-  max_repeats = each(Size(0), 16)
-  for (text, is_blind) in [
-    ("id from t where b > 4", true),
-    ("b from t where b = 200", true),
-    ("x.id from t x full join t y on x.id = y.id + 1 where x.b < 2 or y.b < 2", true),
-    ("id from t where b = 2", false),
-    ("id from t where b is null", false),
-    ("coalesce(b, 200) from t", false),
-  ] {
-    report = reports.parse("at version 1 select {text}", history)
-    answer = rewrite(report, at_site(history, history.latest()), _ => [], max_repeats)
-        .explain(history.schema(history.latest())) catch e {
-      "{e}"
-    }
-
-    Log.line("asking {text}")
-    expect answer.ends_with("which values of t.b were null") != is_blind
-  }
-}
-
-test "a default on a column that `back` reads is harmless in the rows that a report leaves out" {
-  apart = each("", split_columns, split_rows + "merge rows of u into t marking m;")
-  steps = "add column t.n int; {apart} convert column t.b to int using b * n back b / n;"
-  history = history_parser.parse(start + steps + "set default t.n = 1;")
-  (latest, max_repeats) = (history.latest(), each(Size(0), 16))
-  blind = reports.parse("at version 2 select b from t where n > 1 and b < 9", history)
-  expect rewrite(blind, at_site(history, latest), _ => [], max_repeats).plan.width() == 1
-
-  text = each(
-    "b from t",
-    "b from t where n > 0",
-    "id from t where n > 1 or b < 9",
-    "x.b from t x join t y on y.n > 1",
-  )
-  telling = reports.parse("at version 2 select {text}", history)
-  expect (rewrite(telling, at_site(history, latest), _ => [], max_repeats).plan
-      .width() catch Refusal(e) {
-    e.step
-  }) == latest
-}
-
-test "a default that `back` tests is still harmless once its table's halves are recombined" {
-  negated = "case when n = 1 then 0 - b else b end"
-  history = history_parser.parse(
-    "{start} add column t.n int; split rows of t into u where id < 0; rename column u.b to c;"
-      + "rename column u.n to b; rename column u.c to n; merge rows of u into t marking k;"
-      + "convert column t.b to int using {negated} back {negated};"
-      + "split columns (n) of t into u; merge columns of u into t marking m; set default t.n = 1;"
-  )
-  report = reports.parse("at version 2 select id from t where b in (2, 3) and n > 1", history)
-  expect rewrite(report, at_site(history, history.latest()), _ => [], each(Size(1), 16)).plan
-      .width()
-    == 1
-}
-
-test "a default that `back` reads is harmless in a row whose missing half leaves it out" {
-  history = history_parser.parse(
-    "{start} add column t.n int; add column t.p int; split rows of t into u where id < 0;"
-      + "rename column u.b to c; rename column u.p to b; rename column u.c to p;"
-      + "merge rows of u into t marking k; split columns (n) of t into u; merge columns of u into t marking m;"
-      + "convert column t.b to int using b + n back b - n; set default t.n = 1;"
-  )
-  report = reports.parse("at version 2 select b from t where n > 1 and b > 1", history)
-  expect rewrite(report, at_site(history, history.latest()), _ => [], each(Size(1), 16)).plan
-      .width()
-    == 1
-}
-
-test "a report may select a column whose default its condition leaves out" {
-  step = "set default t.a = 'x';"
-  expect forward(step, "select a from t where a = 'y'") == "select t.a where t.a = 'y' from t"
-  expect forward(step, "select a from t where a = 'y' or b = 1").starts_with("step 2")
-  expect forward(step, "select a from t where a = 'x' or a is null").starts_with("step 2")
 }
 
 test "a merge doesn't undo a split if one half has changed since" {

@@ -1,8 +1,8 @@
 // Simplifies a plan. It folds subqueries into what reads them, tests conditions as early as it can,
 // and drops the columns and branches that the answer doesn't depend on.
+import ./defaults
 import ./expressions { AnyRow, Expr }
 import ./folding { all_inlined, tidied, tidied_outputs }
-import ./lifting
 import ./meanings { Database, fits, stands_for, times }
 import ./placing { Kept, Narrowed }
 import ./plans { Join, Plan }
@@ -249,5 +249,5 @@ fn finish_join(join: Join, conditions: [Expr], outputs: [Expr], doubted: [Text])
     return simplify(single, doubted)
   }
 
-  lifting.with_defaults_lifted(join, conditions, outputs)
+  defaults.lifted_out_of(join, conditions, outputs)
 }

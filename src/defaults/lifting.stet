@@ -1,12 +1,7 @@
-// Whether a default that was once null matters depends on what reads it, so this moves that doubt
-// from the sides of a join to the expressions that read the joined rows.
-import ./expressions { AnyRow, Expr, Past, cell, meaning, values_of }
-import ./folding { all_inlined, tidied, tidied_outputs }
-import ./meanings { Database, fits, gives }
-import ./plans { Join, Plan }
-import ./proofs/rereading
+// Moves a default's mark from the sides of a join to the expressions that read the joined rows.
+part of defaults
 
-pub fn with_defaults_lifted(join: Join, conditions: [Expr], outputs: [Expr]) -> Plan {
+pub fn lifted_out_of(join: Join, conditions: [Expr], outputs: [Expr]) -> Plan {
   claim result.source is :join(_) and result.width() == outputs.size
   claim every db: Database { fits(result.source, db) == fits(:join(join), db) }
   claim every db: Database { gives(result, :join(join), conditions, outputs, db) }
