@@ -40,9 +40,10 @@ fn blurred_outputs(plan: Plan, tables: Blurred) -> List<Blur>? {
   is_kept = all_of(plan.conditions)
   if not is_blind(is_kept, inputs) { return none }
 
+  unknowns = Unknowns.beyond(plan.conditions + plan.outputs)
   var cases = List<Blur>()
   for blur in inputs {
-    (with_default, with_null) = sides(blur)
+    (with_default, with_null) = sides(blur, unknowns)
     var outputs = List<Output>()
     for at, output in plan.outputs {
       if not expressions.columns_in([output]).any(column => with_null.has(column)) { continue }
@@ -56,14 +57,14 @@ fn blurred_outputs(plan: Plan, tables: Blurred) -> List<Blur>? {
       })
     }
 
-    if not add_cases(edit cases, outputs) { return none }
+    if not add_cases(edit cases, outputs, unknowns) { return none }
   }
 
   Set.of(cases.filter(blur => not blur.is_empty())).keys()
 }
 
 // Adds a blur for each way that the `case`s in these may go. Returns false if it can't.
-fn add_cases(edit cases: List<Blur>, outputs: [Output]) -> Bool {
+fn add_cases(edit cases: List<Blur>, outputs: [Output], unknowns: Unknowns) -> Bool {
   differing = outputs.filter(each => each.if_default != each.if_null)
   parts = differing.flat_map(each => [each.if_default, each.if_null])
   if parts.filter_map(first_test).first() is some(condition) {
@@ -75,7 +76,7 @@ fn add_cases(edit cases: List<Blur>, outputs: [Output]) -> Bool {
         if_null: folding.replaced(each.if_null, condition, :constant(:bool(truth))),
       })
 
-      if not add_cases(edit cases, settled) { return false }
+      if not add_cases(edit cases, settled, unknowns) { return false }
     }
 
     return true
@@ -90,7 +91,9 @@ fn add_cases(edit cases: List<Blur>, outputs: [Output]) -> Bool {
     if_null: if each.if_null is :constant(value) { some(value) } else { none },
   }))
 
-  cases.size <= max_cases and parts.all(part => part is :constant(_) or part.is_computed())
+  // A difference that isn't a constant is only followed if it comes from a `back`, here or below.
+  cases.size <= max_cases
+    and parts.all(part => part is :constant(_) or part.is_computed() or unknowns.are_in(part))
 }
 
 // What a `case` tests first. Its condition may be a `case` too.
@@ -128,25 +131,36 @@ fn all_of(conditions: [Expr]) -> Expr {
 // What some of a row's columns have.
 type Cells = Map<Size, Expr>
 
+// A value that could be anything is read from a column of its own, as a variable. These are the
+// columns from `first` on, which nothing else reads.
+data Unknowns { first: Size }
+
+fn Unknowns.beyond(exprs: [Expr]) -> Unknowns {
+  Unknowns { first: if expressions.columns_in(exprs).max() is some(last) { last + 1 } else { 0 } }
+}
+
+fn Unknowns.are_in(self, expr: Expr) -> Bool {
+  expressions.columns_in([expr]).any(at => at >= @first)
+}
+
+// The value if it's known, and otherwise the unknown of this number.
+fn Unknowns.unless_known(self, value: Value?, number: Size) -> Expr {
+  if value is some(known) { :constant(known) } else { :column(@first + number) }
+}
+
 // The cells with the default, and with null. No two that are unknown are taken to be the same.
-fn sides(blur: Blur) -> (Cells, Cells) {
+fn sides(blur: Blur, unknowns: Unknowns) -> (Cells, Cells) {
   (
-    Map.of(blur, swap => (swap.at, stand_in(swap.if_default, "{swap.at} with the default"))),
-    Map.of(blur, swap => (swap.at, stand_in(swap.if_null, "{swap.at} with null"))),
+    Map.of(blur, swap => (swap.at, unknowns.unless_known(swap.if_default, 2 * swap.at))),
+    Map.of(blur, swap => (swap.at, unknowns.unless_known(swap.if_null, 2 * swap.at + 1))),
   )
 }
 
-fn stand_in(value: Value?, name: Str) -> Expr {
-  if value is some(known) {
-    :constant(known)
-  } else {
-    :unary(:computed, :lost(Loss { step: 0, what: name }))
-  }
-}
-
 fn is_blind(expr: Expr, blurs: [Blur]) -> Bool {
+  if blurs.is_empty() { return true }
+  unknowns = Unknowns.beyond([expr])
   blurs.all(blur => {
-    (with_default, with_null) = sides(blur)
+    (with_default, with_null) = sides(blur, unknowns)
     is_blind_to(expr, with_default, with_null)
   })
 }
@@ -185,34 +199,41 @@ fn given(expr: Expr, cells: Cells) -> Expr {
     :constant(_) | :lost(_) => expr
     :column(at) => copy (cells.get(at) else expr)
     :unfilled(filled, default, loss) => :unfilled(given(filled, cells), default, loss)
-    :unary(operator, operand) => unary(operator, given(operand, cells))
-    :binary(operator, left, right) => binary(operator, given(left, cells), given(right, cells))
+    :unary(operator, operand) => unary_inside(operator, given(operand, cells))
+    :binary(operator, left, right) =>
+      binary_inside(operator, given(left, cells), given(right, cells))
     :choice(condition, if_true, otherwise) => folding.choice(
-      unary(:is_not_true, given(condition, cells)),
+      unary_inside(:is_not_true, given(condition, cells)),
       given(otherwise, cells),
       given(if_true, cells),
     )
   }
 }
 
-fn unary(operator: Unary, take operand: Expr) -> Expr {
+// Applies an operator as `folding.unary` does, but inside each arm of a `case`. It also takes
+// `is not true` inside an `and` or an `or`.
+fn unary_inside(operator: Unary, take operand: Expr) -> Expr {
   claim every row: AnyRow, past: Past {
     meaning(result, row.cells, past) == operator.apply(meaning(old operand, row.cells, past))
   }
 
   match operand {
-    :choice(condition, if_true, otherwise) =>
-      folding.choice(copy condition, unary(operator, if_true), unary(operator, otherwise))
+    :choice(condition, if_true, otherwise) => folding.choice(
+      copy condition,
+      unary_inside(operator, if_true),
+      unary_inside(operator, otherwise),
+    )
     :binary(:conjunction, left, right) if operator is :is_not_true =>
-      binary(:disjunction, unary(operator, left), unary(operator, right))
+      binary_inside(:disjunction, unary_inside(operator, left), unary_inside(operator, right))
     :binary(:disjunction, left, right) if operator is :is_not_true =>
-      binary(:conjunction, unary(operator, left), unary(operator, right))
+      binary_inside(:conjunction, unary_inside(operator, left), unary_inside(operator, right))
     else => folding.unary(operator, operand)
   }
 }
 
-// Only a constant is ever copied into both arms of a `case`, so the result stays small.
-fn binary(operator: Binary, take left: Expr, take right: Expr) -> Expr {
+// Applies an operator as `folding.binary` does, but inside each arm of a `case`. Only a constant is
+// ever copied into both arms, so the result stays small.
+fn binary_inside(operator: Binary, take left: Expr, take right: Expr) -> Expr {
   claim every row: AnyRow, past: Past {
     meaning(result, row.cells, past)
       == operator.apply(meaning(old left, row.cells, past), meaning(old right, row.cells, past))
@@ -222,18 +243,26 @@ fn binary(operator: Binary, take left: Expr, take right: Expr) -> Expr {
     if right is :constant(_) {
       return folding.choice(
         copy condition,
-        binary(operator, a, copy right),
-        binary(operator, b, right),
+        binary_inside(operator, a, copy right),
+        binary_inside(operator, b, right),
       )
     }
 
     if right is :choice(same, c, d) and same == condition {
-      return folding.choice(copy condition, binary(operator, a, c), binary(operator, b, d))
+      return folding.choice(
+        copy condition,
+        binary_inside(operator, a, c),
+        binary_inside(operator, b, d),
+      )
     }
   }
 
   if left is :constant(_) and right is :choice(condition, c, d) {
-    return folding.choice(copy condition, binary(operator, copy left, c), binary(operator, left, d))
+    return folding.choice(
+      copy condition,
+      binary_inside(operator, copy left, c),
+      binary_inside(operator, left, d),
+    )
   }
 
   folding.binary(operator, left, right)
