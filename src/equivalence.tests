@@ -1,10 +1,7 @@
 // Holds the rewriter to real migrations, on made-up histories, rows and reports.
-import io
 import system { FakeDisk }
 import ./execution
-import ./fixtures {
-  database_of, load_into, migrate_to, run_plan, shown, stored_rows, stored_tables,
-}
+import ./fixtures { Outcome, TestSite, database_of, shown }
 import ./halves { Unpaired }
 import ./histories { History, Step }
 import ./history_parser
@@ -12,7 +9,6 @@ import ./inventor { Inventor, site_name }
 import ./meanings { Database }
 import ./reports { Report }
 import ./rewriter
-import ./sharing { Staged }
 import ./site_histories { SiteHistory }
 import ./sites { Site }
 import ./step_meanings
@@ -21,59 +17,6 @@ import ./values { Row, Value }
 
 with Fs, Disk, FileInfo, FileControl = FakeDisk.new()
 
-type Outcome = rows(Text) | refused(step: Size) | unpaired(step: Size, key: Text)
-
-fn plan_for(report: Report, history: History, max_repeats: Size = 16) -> Staged {
-  site = sites.open("t")
-  rewriter.plans_to_run(
-    report,
-    SiteHistory.of(site, history),
-    keys => execution.run_staged(keys, site),
-    max_repeats,
-  )
-}
-
-fn rows_for(report: Report, history: History, max_repeats: Size = 16) -> List<Row> {
-  execution.run_staged(plan_for(report, history, max_repeats), sites.open("t"))
-}
-
-fn outcome(report: Report, history: History, max_repeats: Size = 16) -> Outcome {
-  rows = (rows_for(report, history, max_repeats) catch rewriter.Refusal(e) {
-    return :refused(e.step)
-  }) catch Unpaired(e) {
-    return :unpaired(e.step, shown([e.key]))
-  }
-
-  :rows(shown(rows))
-}
-
-// Makes a site that has been given rows at each version up to this one.
-fn make_site(edit made_up: Inventor, history: History, last: Size) {
-  sites.create("t")
-  for version in 2..=last {
-    migrate_to("t", history, version)
-    for _ in 0..if version == 2 { 4 } else { 1 } { load_each_table(edit made_up, history, version) }
-  }
-}
-
-fn load_each_table(edit made_up: Inventor, history: History, version: Size) {
-  for target in inventor.tables_of(history.schema(version)) {
-    // A load whose key is taken adds nothing.
-    load_into("t", history, target.name, made_up.rows(target)) catch Mistake(_) {}
-  }
-}
-
-// Whether a step that the site has applied discarded anything there.
-fn discards(step: Step) -> Bool {
-  match step.change {
-    :drop_table(_) | :drop_column(_, _) | :set_default(_, _, _) => true
-    :convert_column(_, conversion) =>
-      conversion.back is none or sites.open("t").manifest.missed_backs.has(step.number)
-    :merge_rows(merge, _) | :merge_columns(merge, _) => not merge.is_marked
-    else => false
-  }
-}
-
 test "a site gives a report the same rows at every version, unless a later step refuses it" (
   seed: u64,
   may_discard: Bool,
@@ -81,7 +24,7 @@ test "a site gives a report the same rows at every version, unless a later step 
   var made_up = Inventor.new(seed)
   history = made_up.history(3 + made_up.below(8), may_discard)
   start = Size(2 + made_up.below(history.latest() - 1))
-  make_site(edit made_up, history, start)
+  site = TestSite.made_up(edit made_up, history, start)
   Log.line("from version {start} of {history.steps.map(step => step.sql)}")
 
   var texts = List<Text>()
@@ -92,21 +35,21 @@ test "a site gives a report the same rows at every version, unless a later step 
   }
 
   asked = texts.map(text => reports.parse(text, history))
-  first_outcomes = asked.map(report => outcome(report, history))
+  first_outcomes = asked.map(report => site.outcome(report))
   for version in start..=history.latest() {
-    migrate_to("t", history, version)
+    site.migrate_to(version)
     for at, report in asked {
       Log.line("at version {version}: {texts[at]}")
-      match outcome(report, history) {
+      match site.outcome(report) {
         :refused(step) =>
-          expect report.version < step <= version and discards(history.steps[step - 1])
+          expect report.version < step <= version and site.has_discarded(history.steps[step - 1])
         :rows(rows) => expect first_outcomes[at] == :rows(rows)
         :unpaired(_, _) => panic("no rows were loaded after the report's version")
       }
 
       // At its own version, a report can also be run just as it's written.
       if report.version == version {
-        expect first_outcomes[at] == :rows(shown(run_plan(report.plan(site_name), sites.open("t"))))
+        expect first_outcomes[at] == :rows(shown(site.run(report.plan(site_name))))
       }
     }
   }
@@ -116,15 +59,15 @@ test "a site gives a report the same rows at every version, unless a later step 
 test "running a plan gives the rows that claims say it has" (seed: u64) {
   var made_up = Inventor.new(seed)
   history = made_up.history(3 + made_up.below(4), false)
-  make_site(edit made_up, history, history.latest())
-  (site, tables) = (sites.open("t"), stored_tables("t"))
+  site = TestSite.made_up(edit made_up, history, history.latest())
+  tables = site.stored_tables()
   for version in 2..=history.latest() {
     text = made_up.report(history, version) else continue
     Log.line("asking {text} of {history.steps.map(step => step.sql)}")
     report = reports.parse(text, history)
 
     // A load after a split or a merge by rows can leave an earlier split's halves unpaired.
-    answer = outcome(report, history)
+    answer = site.outcome(report)
     expect answer is :rows(_)
       or (answer is :unpaired(step, _)
         and version < step
@@ -134,8 +77,8 @@ test "running a plan gives the rows that claims say it has" (seed: u64) {
         ))
     if answer is not :rows(_) { continue }
 
-    plan = plan_for(report, history).plan
-    rows = run_plan(plan, site)
+    plan = site.plan_for(report).plan
+    rows = site.run(plan)
     claim meanings.shows(plan, rows, database_of(tables))
 
     // The claims on `rewrite` ask this of a report, and would say nothing if it were false.
@@ -149,17 +92,17 @@ test "running a plan gives the rows that claims say it has" (seed: u64) {
 test "a real migration does to the rows what claims say that it does" (seed: u64) {
   var made_up = Inventor.new(seed)
   history = made_up.history(4 + made_up.below(7), true)
-  make_site(edit made_up, history, 2)
+  site = TestSite.made_up(edit made_up, history, 2)
   here = site_histories.at_version(history, site_name, 0)
   for step in here.steps[2..] {
     Log.line("at {step.title()} of {history.steps.map(each => each.sql)}")
-    older = stored_tables("t")
-    migrate_to("t", history, step.number)
-    newer = stored_tables("t")
+    older = site.stored_tables()
+    site.migrate_to(step.number)
+    newer = site.stored_tables()
     claim step_meanings.crosses(here, step.number - 1, database_of(older), database_of(newer))
-    has_discarded = discards(step)
+    has_discarded = site.has_discarded(step)
     claim step_meanings.may_discard(step.change, database_of(older)) == has_discarded
-    load_each_table(edit made_up, history, step.number)
+    site.load_each_table(edit made_up)
   }
 }
 
@@ -169,17 +112,15 @@ fn merged_rows(own: [Text], part: [Text], own_csv: Str, part_csv: Str) -> List<O
     "create table t ({own.join(",")}); create table u ({part.join(",")});"
       + "merge columns of u into t marking m;"
   )
-  io.remove_tree("t")
-  sites.create("t")
-  migrate_to("t", history, 2)
-  load_into("t", history, "t", own_csv)
-  load_into("t", history, "u", part_csv)
+  site = TestSite.new(history, 2)
+  site.load("t", own_csv)
+  site.load("u", part_csv)
 
   var outcomes = List<Outcome>()
   for version in [Size(2), 3] {
-    migrate_to("t", history, version)
+    site.migrate_to(version)
     for text in ["select i, j, k, x, a, b, m from t", "at version 2 select i, j, k, y, b from u"] {
-      outcomes.push(outcome(reports.parse(text, history), history))
+      outcomes.push(site.ask(text))
     }
   }
 
@@ -204,14 +145,14 @@ test "the order of key columns of the same names never changes which rows are me
 test "sharing a table changes no rows" (seed: u64, may_discard: Bool) {
   var made_up = Inventor.new(seed)
   history = made_up.history(3 + made_up.below(6), may_discard)
-  make_site(edit made_up, history, 2)
+  site = TestSite.made_up(edit made_up, history, 2)
   Log.line("with {history.steps.map(step => step.sql)}")
 
   // The site is asked at version 2, and again at the latest.
-  var versions = List.filled(3, stored_tables("t")), opened: List<Site> = [sites.open("t")]
+  var versions = List.filled(3, site.stored_tables()), opened: List<Site> = [site.open()]
   for version in 3..=history.latest() {
-    migrate_to("t", history, version)
-    versions.push(stored_tables("t"))
+    site.migrate_to(version)
+    versions.push(site.stored_tables())
   }
 
   claim step_meanings.is_timeline(
@@ -220,24 +161,25 @@ test "sharing a table changes no rows" (seed: u64, may_discard: Bool) {
     2,
     history.latest(),
   )
-  opened.push(sites.open("t"))
+  opened.push(site.open())
   for version in 2..=history.latest() {
     text = made_up.report(history, version) else continue
     Log.line("asking {text}")
     report = reports.parse(text, history)
     written = report.plan(site_name)
-    for site in opened {
+    for commit in opened {
       staged = rewriter.rewrite(
         report,
-        SiteHistory.of(site, history),
-        keys => execution.run_staged(keys, site),
+        SiteHistory.of(commit, history),
+        keys => execution.run_staged(keys, commit),
         max_repeats: Size(made_up.below(2)),
       ) catch rewriter.Refusal(e) {
-        expect version < e.step <= site.version() and discards(history.steps[e.step - 1])
+        expect version < e.step <= commit.version()
+          and site.has_discarded(history.steps[e.step - 1])
         continue
       }
 
-      rows = execution.run_staged(staged, site)
+      rows = execution.run_staged(staged, commit)
       claim is_permutation(rows, meanings.rows_of(written, database_of(versions[version])))
     }
   }
@@ -245,29 +187,32 @@ test "sharing a table changes no rows" (seed: u64, may_discard: Bool) {
 
 // Makes a site that's really at this version, whose tables have the rows that `select *` sees in
 // them at the newer site. Returns none if that's refused for any of the report's tables.
-fn as_seen_by(report: Report, history: History) -> Site? {
-  io.remove_tree("older")
-  sites.create("older")
-  var writer = sites.open_to_change("older")
+fn as_seen_by(report: Report, site: TestSite) -> TestSite? {
+  older = TestSite.new(site.history, 0, "older")
+  var writer = older.open_to_change()
   for seen in [report.first] + report.joins.map(joined => joined.right) {
-    whole = reports.parse("at version {report.version} select * from {seen.name}", history)
-    if outcome(whole, history) is not :rows(_) { return none }
-    rows = rows_for(whole, history)
+    whole = reports.parse("at version {report.version} select * from {seen.name}", site.history)
+    if site.outcome(whole) is not :rows(_) { return none }
+    rows = site.rows_for(whole)
     segments = writer.write_rows(seen.kinds(), rows)
     writer.put_table(seen.name, segments)
   }
 
   writer.commit()
-  sites.open("older")
+  older
 }
 
 // Whether a step may turn one outcome into another that isn't a refusal for what was discarded. Of
 // several keys that can't be paired, any may be named.
-fn follows(earlier: Outcome, later: Outcome, applied: Step) -> Bool {
+fn follows(earlier: Outcome, later: Outcome, applied: Step, site: TestSite) -> Bool {
   match earlier {
     :refused(_) => true
     :rows(_) => later == earlier
-    :unpaired(step, _) => if later is :unpaired(same, _) { same == step } else { discards(applied) }
+    :unpaired(step, _) => if later is :unpaired(same, _) {
+      same == step
+    } else {
+      site.has_discarded(applied)
+    }
   }
 }
 
@@ -278,7 +223,7 @@ test "rows that are loaded later look the same to every older report, and after 
   var made_up = Inventor.new(seed)
   history = made_up.history(4 + made_up.below(5), may_discard)
   start = Size(2 + made_up.below(history.latest() - 2))
-  make_site(edit made_up, history, start)
+  site = TestSite.made_up(edit made_up, history, start)
   Log.line("from version {start} of {history.steps.map(step => step.sql)}")
 
   var texts = List<Text>()
@@ -288,39 +233,39 @@ test "rows that are loaded later look the same to every older report, and after 
 
   asked = texts.map(text => reports.parse(text, history))
   for version in start + 1..=history.latest() {
-    earlier = asked.map(report => outcome(report, history))
-    migrate_to("t", history, version)
+    earlier = asked.map(report => site.outcome(report))
+    site.migrate_to(version)
     for at, report in asked {
       Log.line("on migrating to version {version}: {texts[at]}")
-      match outcome(report, history) {
-        :refused(step) => expect start < step <= version and discards(history.steps[step - 1])
-        later => expect follows(earlier[at], later, history.steps[version - 1])
+      match site.outcome(report) {
+        :refused(step) =>
+          expect start < step <= version and site.has_discarded(history.steps[step - 1])
+        later => expect follows(earlier[at], later, history.steps[version - 1], site)
       }
     }
 
-    load_each_table(edit made_up, history, version)
+    site.load_each_table(edit made_up)
     for at, report in asked {
       Log.line("on loading at version {version}: {texts[at]}")
-      if outcome(report, history) is :rows(rows) and as_seen_by(report, history) is some(older) {
-        expect rows == shown(run_plan(report.plan(site_name), older))
+      if site.outcome(report) is :rows(rows) and as_seen_by(report, site) is some(older) {
+        expect rows == shown(older.run(report.plan(site_name)))
       }
     }
   }
 }
 
-// Takes a site through the history, and loads a row into each table at each version. The rows reuse
+// Takes a new site up to this version, and loads a row into each table at each one. The rows reuse
 // a few ids, but each of their amounts is a number of its own. Returns those numbers.
-fn load_amounts(edit made_up: Inventor, history: History) -> List<Value> {
+fn load_amounts(edit made_up: Inventor, site: TestSite, last: Size) -> List<Value> {
   var amounts = List<Value>()
-  sites.create("t")
-  for version in 1..=history.latest() {
-    migrate_to("t", history, version)
-    for target in inventor.tables_of(history.schema(version)) {
+  for version in 1..=last {
+    site.migrate_to(version)
+    for target in inventor.tables_of(site.history.schema(version)) {
       names = target.columns.map(column => column.name).filter(name => "a b c".contains(name))
       numbers = List.filled_by(names.size, at => amounts.size + at)
       cells = ["{made_up.below(4)}"] + numbers.map(number => "{number}")
       csv = "{(["id"] + names).join(",")}\n{cells.join(",")}\n"
-      load_into("t", history, target.name, csv) catch Mistake(_) { continue }
+      site.load(target.name, csv) catch Mistake(_) { continue }
       amounts.append(numbers.map(number => Value.int(number)))
     }
   }
@@ -333,13 +278,14 @@ test "however a table was cut up, an older report has each stored amount once, o
 ) {
   var made_up = Inventor.new(seed)
   history = made_up.reshaping(3 + made_up.below(6))
-  amounts = load_amounts(edit made_up, history)
+  site = TestSite.new(history, 0)
+  amounts = load_amounts(edit made_up, site, history.latest())
   Log.line("with {history.steps.map(step => step.sql)}")
 
   report = reports.parse("at version 1 select a, b, c from t", history)
   for max_repeats in [Size(0), 1, 2, 16] {
-    if outcome(report, history, max_repeats) is not :rows(_) { continue }
-    rows = rows_for(report, history, max_repeats)
+    if site.outcome(report, max_repeats) is not :rows(_) { continue }
+    rows = site.rows_for(report, max_repeats)
     seen = rows.flat_map(row => row.filter(cell => cell is not :null))
     expect seen.size == amounts.size and Set.of(seen) == Set.of(amounts)
   }
@@ -348,16 +294,16 @@ test "however a table was cut up, an older report has each stored amount once, o
 test "a migration doesn't change whether a split's halves can be paired" (seed: u64) {
   var made_up = Inventor.new(seed)
   history = made_up.reshaping(6 + made_up.below(4))
-  so_far = history_parser.parse(history.steps[..5].map(step => step.sql + ";").join(""))
-  _ = load_amounts(edit made_up, so_far)
+  site = TestSite.new(history, 0)
+  _ = load_amounts(edit made_up, site, 5)
   Log.line("with {history.steps.map(step => step.sql)}")
 
   report = reports.parse("at version 1 select * from t", history)
   for step in history.steps[5..] {
-    earlier = outcome(report, history)
-    migrate_to("t", history, step.number)
-    later = outcome(report, history)
-    expect later is :refused(_) or follows(earlier, later, step)
+    earlier = site.outcome(report)
+    site.migrate_to(step.number)
+    later = site.outcome(report)
+    expect later is :refused(_) or follows(earlier, later, step, site)
   }
 }
 
@@ -366,23 +312,21 @@ test "halves that can't be paired refuse every report on their table, and `expla
 ) {
   var made_up = Inventor.new(seed)
   history = made_up.reshaping(3 + made_up.below(6))
-  _ = load_amounts(edit made_up, history)
+  site = TestSite.new(history, 0)
+  _ = load_amounts(edit made_up, site, history.latest())
   Log.line("with {history.steps.map(step => step.sql)}")
 
   max_repeats = Size(made_up.below(17))
-  whole = outcome(reports.parse("at version 1 select * from t", history), history, max_repeats)
+  whole = site.ask("at version 1 select * from t", max_repeats)
   if whole is :refused(_) { return }
   for text in ["id from t where a = 0", "count(*) from t", "b from t where site() = 'other'"] {
     report = reports.parse("at version 1 select {text}", history)
-    answer = outcome(report, history, max_repeats)
+    answer = site.outcome(report, max_repeats)
     if whole is :rows(_) { expect answer is :rows(_) } else { expect answer == whole }
 
     // This is what `explain` runs.
     is_explained = {
-      _ = execution.run_staged(
-        halves.pairings(plan_for(report, history, max_repeats)),
-        sites.open("t"),
-      )
+      _ = execution.run_staged(halves.pairings(site.plan_for(report, max_repeats)), site.open())
       true
     } catch Unpaired(_) {
       false
@@ -399,23 +343,23 @@ test "however a table's rows arrived, twice as many take at most one more segmen
   history = history_parser.parse(steps.replace("id <", "id % 5 <"))
   Log.line("with {history.steps.map(step => step.sql)}")
 
-  sites.create("t")
+  site = TestSite.new(history, 0)
   for version in 1..=history.latest() {
-    migrate_to("t", history, version)
-    expect_few_segments()
+    site.migrate_to(version)
+    expect_few_segments(site)
     for target in inventor.tables_of(history.schema(version)) {
       for _ in 0..made_up.below(8) {
         ids = List.filled_by(made_up.below(9), at => "{next_id + at}\n")
         next_id += ids.size
-        load_into("t", history, target.name, "id\n" + ids.join(""))
-        expect_few_segments()
+        site.load(target.name, "id\n" + ids.join(""))
+        expect_few_segments(site)
       }
     }
   }
 }
 
-fn expect_few_segments() {
-  for _, segments in sites.open("t").manifest.tables {
+fn expect_few_segments(site: TestSite) {
+  for _, segments in site.open().manifest.tables {
     row_count = segments.sum(segment => Int(segment.row_count))
     expect segments.is_empty() or 2.pow(segments.size - 1) <= row_count
   }
@@ -434,15 +378,12 @@ test "replacing a table never changes an old value that it doesn't hold" (seed: 
   report = reports.parse("at version 1 select id, a from t", history)
   for target in inventor.tables_of(history.schema(history.latest())) {
     Log.line("replacing {target.name}")
-    io.remove_tree("t")
-    sites.create("t")
-    migrate_to("t", history, 1)
-    load_into("t", history, "t", paired_amounts)
-    migrate_to("t", history, history.latest())
+    site = TestSite.with_rows(history, paired_amounts)
+    site.migrate()
 
     // The table gets its own rows again, with 0 for each b.
     var csv = target.columns.map(column => column.name).join(",") + "\n", held = List<Value>()
-    for row in stored_rows("t", target.name) {
+    for row in site.stored_rows(target.name) {
       var cells = List<Text>()
       for at, cell in row {
         is_amount = target.columns[at].name != "id"
@@ -453,8 +394,8 @@ test "replacing a table never changes an old value that it doesn't hold" (seed: 
       csv += cells.join(",") + "\n"
     }
 
-    load_into("t", history, target.name, csv, replaces: true)
-    answer = outcome(report, history)
+    site.load(target.name, csv, replaces: true)
+    answer = site.outcome(report)
     for id in 0..4 {
       if held.has(:int(1001 * (id + 1))) { continue }
       if held.has(:int(id + 1)) { expect answer == :refused(2) }
@@ -487,14 +428,15 @@ test "a default changes nothing for a report that can't tell it from null, share
   asked = blind_reports.map(each => reports.parse("at version 1 select {each}", history))
   max_repeats = [Size(0), 1, 16][made_up.below(3)]
   var same_draws = copy made_up
-  _ = load_amounts(edit made_up, no_defaults)
-  expected = asked.map(report => outcome(report, no_defaults, max_repeats))
+  unfilled = TestSite.new(no_defaults, 0)
+  _ = load_amounts(edit made_up, unfilled, history.latest())
+  expected = asked.map(report => unfilled.outcome(report, max_repeats))
 
-  io.remove_tree("t")
-  _ = load_amounts(edit same_draws, history)
+  site = TestSite.new(history, 0)
+  _ = load_amounts(edit same_draws, site, history.latest())
   for at, report in asked {
     Log.line("asking {blind_reports[at]}")
-    expect outcome(report, history, max_repeats) == expected[at]
+    expect site.outcome(report, max_repeats) == expected[at]
   }
 }
 
@@ -505,21 +447,19 @@ test "a default refuses a report whose table is shared only if it would anyway" 
   var made_up = Inventor.new(seed)
   history = made_up.reshaping(4 + made_up.below(5), default: 1, converts: converts)
   Log.line("with {history.steps.map(step => step.sql)}")
-  sites.create("t")
-  migrate_to("t", history, 1)
-  load_into("t", history, "t", "id,a,b,c\n0,,1,2\n1,1,,0\n2,2,0,\n3,,,1\n")
+  site = TestSite.with_rows(history, "id,a,b,c\n0,,1,2\n1,1,,0\n2,2,0,\n3,,,1\n")
 
   texts = List.filled_by(12, _ => made_up.report(history, 1) else panic("there's a table"))
   asked = texts.map(text => reports.parse(text, history))
-  before = asked.map(report => outcome(report, history))
-  migrate_to("t", history, history.latest())
+  before = asked.map(report => site.outcome(report))
+  site.migrate()
   for at, report in asked {
     Log.line("asking {texts[at]}")
-    shared = outcome(report, history, Size(made_up.below(2)))
+    shared = site.outcome(report, Size(made_up.below(2)))
     if shared is not :refused(step) {
       expect shared == before[at]
     } else if history.steps[step - 1].change is :set_default(_, _, _) {
-      expect outcome(report, history, max_repeats: 1000) is :refused(_)
+      expect site.outcome(report, max_repeats: 1000) is :refused(_)
     }
   }
 }
@@ -528,7 +468,7 @@ test "site() means the site's name anywhere in a report, at a site of any versio
   var made_up = Inventor.new(seed)
   history = made_up.history(3 + made_up.below(4), false)
   site_version = Size(2 + made_up.below(history.latest() - 1))
-  make_site(edit made_up, history, site_version)
+  site = TestSite.made_up(edit made_up, history, site_version)
   Log.line("at version {site_version} of {history.steps.map(step => step.sql)}")
 
   // These steps discard nothing, so that every report has rows to compare.
@@ -538,8 +478,7 @@ test "site() means the site's name anywhere in a report, at a site of any versio
       if not text.contains("site()") { continue }
       Log.line("asking {text}")
       spelled_out = text.replace("site()", "'{site_name}'")
-      expect outcome(reports.parse(text, history), history)
-        == outcome(reports.parse(spelled_out, history), history)
+      expect site.ask(text) == site.ask(spelled_out)
     }
   }
 }
@@ -547,9 +486,8 @@ test "site() means the site's name anywhere in a report, at a site of any versio
 test "a join that says site() has the plan that it has with the name written out" (seed: u64) {
   var made_up = Inventor.new(seed)
   history = made_up.history(3 + made_up.below(4), false)
-  sites.create("t")
-  migrate_to("t", history, Size(2 + made_up.below(history.latest() - 1)))
-  Log.line("at version {sites.open("t").version()} of {history.steps.map(step => step.sql)}")
+  site = TestSite.new(history, Size(2 + made_up.below(history.latest() - 1)))
+  Log.line("at version {site.open().version()} of {history.steps.map(step => step.sql)}")
 
   for version in 2..=history.latest() {
     for _ in 0..40 {
@@ -558,23 +496,20 @@ test "a join that says site() has the plan that it has with the name written out
       if not (from.contains(" join ") and from.contains("site()")) { continue }
       Log.line("asking {text}")
       spelled_out = "{items} from {from.replace("site()", "'{site_name}'")}"
-      expect plan_for(reports.parse(text, history), history)
-        == plan_for(reports.parse(spelled_out, history), history)
+      expect site.plan_for(reports.parse(text, history))
+        == site.plan_for(reports.parse(spelled_out, history))
     }
   }
 }
 
 // What each table holds and each report gives, at every version that a site goes through.
 fn all_outcomes(history: History, asked: [Text], take made_up: Inventor) -> List<Outcome> {
-  io.remove_tree("t")
-  make_site(edit made_up, history, 2)
+  site = TestSite.made_up(edit made_up, history, 2)
   var outcomes = List<Outcome>()
   for version in 2..=history.latest() {
-    migrate_to("t", history, version)
-    for _, rows in stored_tables("t") { outcomes.push(:rows(shown(rows))) }
-    for text in asked {
-      outcomes.push(outcome(reports.parse(text, history), history))
-    }
+    site.migrate_to(version)
+    for _, rows in site.stored_tables() { outcomes.push(:rows(shown(rows))) }
+    for text in asked { outcomes.push(site.ask(text)) }
   }
 
   outcomes
@@ -610,19 +545,17 @@ test "rounds of splits and merges that don't cancel out stay quick, in both dire
 
   rounds = List.filled_by(30, number => round.replace("#", "{number}")).join("")
   history = history_parser.parse("create table t (id int key, a int); {rounds}")
-  sites.create("t")
-  migrate_to("t", history, 1)
-  load_into("t", history, "t", "id,a\n1,2\n2,\n3,7\n")
+  site = TestSite.with_rows(history, "id,a\n1,2\n2,\n3,7\n")
 
   older = reports.parse("at version 1 select id, a from t", history)
   newer = reports.parse("select id, a from t", history)
-  expect outcome(newer, history) == :rows("1,2 2,null 3,7")
-  migrate_to("t", history, history.latest())
-  expect outcome(newer, history) == :rows("1,2 2,null 3,7")
+  expect site.outcome(newer) == :rows("1,2 2,null 3,7")
+  site.migrate()
+  expect site.outcome(newer) == :rows("1,2 2,null 3,7")
   if round.contains("set default") {
-    expect outcome(older, history) is :refused(_)
+    expect site.outcome(older) is :refused(_)
   } else {
-    expect outcome(older, history) == :rows("1,2 2,null 3,7")
+    expect site.outcome(older) == :rows("1,2 2,null 3,7")
   }
 }
 
@@ -653,24 +586,22 @@ test "however often a column is converted, a plan only grows with the history's 
 
   for number in 0..20 { text += shape.second.replace("#", "{number}") }
   history = history_parser.parse(text)
-  sites.create("t")
-  migrate_to("t", history, 1)
-  load_into("t", history, "t", "id,a\n1,2\n2,\n3,7\n")
+  site = TestSite.with_rows(history, "id,a\n1,2\n2,\n3,7\n")
 
   for (version, site_version, rows) in [
     (history.latest(), 1, "1,22 2,null 3,27"),
     (1, history.latest(), "1,2 2,null 3,7"),
   ] {
-    migrate_to("t", history, site_version)
+    site.migrate_to(site_version)
     report = reports.parse("at version {version} select id, a from t", history)
     if shape is :new_rows and version == 1 {
-      expect outcome(report, history) == :refused(23)
+      expect site.outcome(report) == :refused(23)
       continue
     }
 
-    staged = plan_for(report, history)
+    staged = site.plan_for(report)
     expect staged.explain(history.schema(site_version)).size <= 100 * text.size
-    expect shown(execution.run_staged(staged, sites.open("t"))) == rows
+    expect shown(execution.run_staged(staged, site.open())) == rows
   }
 }
 
@@ -681,14 +612,13 @@ test "a history that archives and restores rows every month doesn't hang a repor
   history = history_parser.parse(
     "create table t (id int, a int); create table archive (id int, a int); {months}"
   )
-  sites.create("t")
-  migrate_to("t", history, 2)
-  load_into("t", history, "t", "id,a\n1,2\n2,\n9,7\n")
+  site = TestSite.new(history, 2)
+  site.load("t", "id,a\n1,2\n2,\n9,7\n")
 
-  expect outcome(reports.parse("select * from t", history), history) == :rows("2,null 9,7")
-  migrate_to("t", history, history.latest())
-  expect outcome(reports.parse("select * from t", history), history) == :rows("2,null 9,7")
-  expect outcome(reports.parse("at version 2 select * from t", history), history) == :refused(4)
+  expect site.ask("select * from t") == :rows("2,null 9,7")
+  site.migrate()
+  expect site.ask("select * from t") == :rows("2,null 9,7")
+  expect site.ask("at version 2 select * from t") == :refused(4)
 }
 
 test "a report that's too large to move still gets its answer, or its refusal" {
@@ -697,28 +627,23 @@ test "a report that's too large to move still gets its answer, or its refusal" {
     split rows of t into u where a = 1;
     drop column u.b;
     """)
-  sites.create("t")
-  migrate_to("t", history, 1)
-  load_into("t", history, "t", "id,a\n1,1\n2,2\n3,3\n")
-  migrate_to("t", history, 3)
+  site = TestSite.with_rows(history, "id,a\n1,1\n2,2\n3,3\n")
+  site.migrate_to(3)
 
   sum = "a" + " + a".repeat(499)
   report = "at version 1 select id, {sum} from t where id < 3 and {sum} > 0"
-  expect outcome(reports.parse(report, history), history) == :rows("1,500 2,1000")
-  expect outcome(reports.parse(report + " + b", history), history) == :refused(3)
+  expect site.ask(report) == :rows("1,500 2,1000")
+  expect site.ask(report + " + b") == :refused(3)
 }
 
 // Migrates a site whose table t has the row (1, 10) through these steps, then loads `later` into
 // `target` and asks a report.
 fn after_loading(steps: Str, later: Str, report: Str, target: Str = "t") -> Outcome {
   history = history_parser.parse("create table t (id int key, a int); {steps}")
-  io.remove_tree("t")
-  sites.create("t")
-  migrate_to("t", history, 1)
-  load_into("t", history, "t", "id,a\n1,10\n")
-  migrate_to("t", history, history.latest())
-  load_into("t", history, target, later)
-  outcome(reports.parse(report, history), history)
+  site = TestSite.with_rows(history, "id,a\n1,10\n")
+  site.migrate()
+  site.load(target, later)
+  site.ask(report)
 }
 
 const all_of_t = "at version 1 select * from t"

@@ -1,5 +1,5 @@
 import system { FakeDisk }
-import ./fixtures { load_into, migrate_to, shown }
+import ./fixtures { TestSite, shown }
 import ./history_parser
 import ./plans { JoinKind }
 
@@ -8,10 +8,9 @@ with Fs, Disk, FileInfo, FileControl = FakeDisk.new()
 // Makes a site with two tables of one column, and returns the plans that read them.
 fn two_tables() -> (Plan, Plan) {
   history = history_parser.parse("create table a (x int); create table b (y int);")
-  sites.create("s")
-  migrate_to("s", history, 2)
-  load_into("s", history, "a", "x\n1\n2\n\n")
-  load_into("s", history, "b", "y\n2\n2\n3\n\n")
+  site = TestSite.new(history, 2, "s")
+  site.load("a", "x\n1\n2\n\n")
+  site.load("b", "y\n2\n2\n3\n\n")
   (plans.whole(history.schema(2).known("a")), plans.whole(history.schema(2).known("b")))
 }
 

@@ -1,6 +1,6 @@
 import io
 import system { FakeDisk }
-import ./fixtures { migrate_to, shown, stored_rows }
+import ./fixtures { TestSite, shown }
 import ./history_parser
 
 with Fs, Disk, FileInfo, FileControl = FakeDisk.new()
@@ -8,11 +8,8 @@ with Fs, Disk, FileInfo, FileControl = FakeDisk.new()
 // Migrates a site whose table t has three rows, and shows one of its tables afterwards.
 fn after(steps: Str, name: Str = "t") -> Text {
   history = history_parser.parse("create table t (id int key, a text, b int); {steps}")
-  io.remove_tree("s")
-  sites.create("s")
-  migrate_to("s", history, 1)
-
-  var writer = sites.open_to_change("s")
+  site = TestSite.new(history, 1, "s")
+  var writer = site.open_to_change()
   segments = writer.write_rows(
     [:int, :text, :int],
     [[:int(1), :text("x"), :int(5)], [:int(2), :null, :int(6)], [:int(3), :text("y"), :null]],
@@ -21,7 +18,7 @@ fn after(steps: Str, name: Str = "t") -> Text {
   writer.put_table("t", segments)
   migrate(edit writer, history, history.latest(), _ => {})
   _ = take writer
-  shown(stored_rows("s", name))
+  shown(site.stored_rows(name))
 }
 
 test "steps on one table" {
@@ -101,11 +98,8 @@ test "merging columns keeps the rows that have no partner" {
 // The old values that are named as a site is migrated, whose table has a segment for each of these.
 fn old_values_named(steps: Str, cells: [Value]) -> List<Value> {
   history = history_parser.parse("create table t (a int); {steps}")
-  io.remove_tree("s")
-  sites.create("s")
-  migrate_to("s", history, 1)
-
-  var writer = sites.open_to_change("s"), segments = List<Segment>(), named = List<Value>()
+  site = TestSite.new(history, 1, "s")
+  var writer = site.open_to_change(), segments = List<Segment>(), named = List<Value>()
   for each in cells { segments.append(writer.write_rows([:int], [[each]])) }
   writer.put_table("t", segments)
   migrate(edit writer, history, history.latest(), miss => {
@@ -113,7 +107,7 @@ fn old_values_named(steps: Str, cells: [Value]) -> List<Value> {
     named.push(old_value)
   })
 
-  expect sites.open("s").manifest.missed_backs.size == named.size
+  expect site.open().manifest.missed_backs.size == named.size
   named
 }
 

@@ -1,5 +1,6 @@
 import system { FakeDisk }
-import ./fixtures { stored_rows }
+import ./fixtures { TestSite }
+import ./history_parser
 import ./values { Value }
 
 with Fs, Disk, FileInfo, FileControl = FakeDisk.new()
@@ -7,8 +8,8 @@ with Fs, Disk, FileInfo, FileControl = FakeDisk.new()
 // Adds rows to a table whose segments have these sizes. Returns the sizes that it then has, and how
 // many of its segments were left as they were.
 fn after_adding(sizes: [Size], added: Size) -> (List<Size>, Int) {
-  sites.create("s")
-  var writer = sites.open_to_change("s"), earlier = List<Segment>(), start = 0
+  site = TestSite.new(history_parser.parse("create table t (a int);"), 1)
+  var writer = site.open_to_change(), earlier = List<Segment>(), start = 0
   rows: List<Row> = List.filled_by(sizes.sum() + added, at => [Value.int(at)])
   for size in sizes {
     earlier.append(writer.write_rows([:int], rows[start..start + size]))
@@ -19,7 +20,7 @@ fn after_adding(sizes: [Size], added: Size) -> (List<Size>, Int) {
   packer.add_rows(edit writer, copy rows[start..])
   packer.finish(edit writer, "t")
   writer.commit()
-  expect stored_rows("s", "t") == rows
+  expect site.stored_rows("t") == rows
 
   segments = writer.site.segments("t")
   (segments.map(segment => segment.row_count), segments.count(segment => earlier.has(segment)))

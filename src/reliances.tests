@@ -1,6 +1,6 @@
 import io
 import system { FakeDisk }
-import ./fixtures { load_into, migrate_to }
+import ./fixtures { TestSite }
 import ./history_parser
 
 with Fs, Disk, FileInfo, FileControl = FakeDisk.new()
@@ -11,15 +11,12 @@ fn broken(steps: Str, replaced: Str, added: Str = "b") -> List<Size> {
     "create table t (c int, a int, id int key, b int);"
       + "convert column t.a to int using a + {added} back a - {added}; {steps}"
   )
-  io.remove_tree("s")
-  sites.create("s")
-  migrate_to("s", history, 1)
-  load_into("s", history, "t", "id,a,b,c\n1,10,1,1\n2,20,2,2\n")
-  migrate_to("s", history, history.latest())
+  migrated = TestSite.with_rows(history, "id,a,b,c\n1,10,1,1\n2,20,2,2\n")
+  migrated.migrate()
 
   // The steps keep the name that they were applied under.
   io.remove_tree("other")
-  io.rename("s", "other")
+  io.rename(migrated.path(), "other")
   site = sites.open("other")
   broken_by_replacing(replaced, site, SiteHistory.of(site, history)).map(step => step.number)
 }
@@ -42,7 +39,7 @@ test "the key stays beside the converted column" {
 
 test "a column that site() rules out isn't read" {
   added = "case when site() = '#' then b else 1 end"
-  expect broken(b_apart, "u", added.replace("#", "s")) == [2]
+  expect broken(b_apart, "u", added.replace("#", "t")) == [2]
   expect broken(b_apart, "u", added.replace("#", "other")) == []
 }
 

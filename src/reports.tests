@@ -1,7 +1,9 @@
 import system { FakeDisk }
 import ./combining
-import ./fixtures { load_into, migrate_to }
+import ./execution
+import ./fixtures { TestSite }
 import ./history_parser
+import ./sharing { Staged }
 import ./sites
 
 with Fs, Disk, FileInfo, FileControl = FakeDisk.new()
@@ -13,15 +15,11 @@ const shop = """
 
 fn make_sites() {
   history = history_parser.parse(shop)
-  for name in ["north", "south"] {
-    sites.create("./{name}")
-    migrate_to("./{name}", history, 2)
-  }
-
-  load_into("north", history, "customers", "id,name\n1,Acme\n2,Bolt\n")
-  load_into("north", history, "orders", "id,customer,cents\n1,1,500\n2,1,300\n3,9,\n")
-  load_into("south", history, "customers", "id,name\n1,\"\"\n2,Acme\n")
-  load_into("south", history, "orders", "id,customer,cents\n1,2,300\n")
+  (north, south) = (TestSite.new(history, 2, "north"), TestSite.new(history, 2, "south"))
+  north.load("customers", "id,name\n1,Acme\n2,Bolt\n")
+  north.load("orders", "id,customer,cents\n1,1,500\n2,1,300\n3,9,\n")
+  south.load("customers", "id,name\n1,\"\"\n2,Acme\n")
+  south.load("orders", "id,customer,cents\n1,2,300\n")
 }
 
 // The result on one line, or what's wrong with the report.
@@ -29,7 +27,7 @@ fn answer(text: Str) -> Text {
   report = parse(text, history_parser.parse(shop)) catch e { return "{e}" }
   var combiner = combining.Combiner.new(report.summary)
   for name in ["north", "south"] {
-    combiner.add(fixtures.run_plan(report.plan(name), sites.open("./{name}")))
+    combiner.add(execution.run_staged(Staged { plan: report.plan(name) }, sites.open("./{name}")))
   }
 
   combining.to_csv(report.summary.headers, combiner.finish()).lines().join(" | ")
