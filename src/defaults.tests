@@ -1,8 +1,13 @@
+import system { FakeDisk }
+import ./fixtures { TestSite }
 import ./history_parser
+import ./inventor { Inventor }
 import ./reports
 import ./rewriter {
   Refusal, at_site, forward, rewrite, rewritten, split_columns, split_rows, start,
 }
+
+with Fs, Disk, FileInfo, FileControl = FakeDisk.new()
 
 test "a default hides which values were null" {
   expect forward("set default t.a = 'x';", "select a from t")
@@ -167,4 +172,64 @@ test "a default is trusted in two halves that the last step lets a plan read as 
     + "convert column k.m to text using m back a; convert column k.c to int using c back b;"
   expect rewritten(steps, "at version 2 select a from k where b > 0", 10)
     == "select k.a where k.b > 0 from k"
+}
+
+// None of these can tell 99 from null in a, b or c.
+const blind_reports: List<Text> = [
+  "id from t where a = 1",
+  "id from t where a < 5 or b in (2, 3, 8)",
+  "id from t where a is null or a = 99",
+  "coalesce(a, 99) + coalesce(c, 99) from t",
+  "case when b < 9 then id else -1 end from t",
+  "count(*) from t x join t y on x.id = y.id and y.c < 9 where x.a < 9",
+  "x.id, coalesce(y.a, 99) from t x left join t y on x.id < y.id and y.b < 9",
+  "x.id from t x full join t y on x.id = y.id + 1 where x.a < 9 or y.a < 9",
+]
+
+test "a default changes nothing for a report that can't tell it from null, shared or not" (
+  seed: u64,
+) {
+  var made_up = Inventor.new(seed)
+  history = made_up.reshaping(4 + made_up.below(7), default: 99)
+  text = history.steps.map(step => step.sql + ";").join("")
+  no_defaults = history_parser.parse(text.replace("= 99", "= null"))
+  Log.line("with {text}")
+
+  asked = blind_reports.map(each => reports.parse("at version 1 select {each}", history))
+  max_repeats = [Size(0), 1, 16][made_up.below(3)]
+  var same_draws = copy made_up
+  unfilled = TestSite.new(no_defaults, 0)
+  _ = unfilled.load_amounts(edit made_up, history.latest())
+  expected = asked.map(report => unfilled.outcome(report, max_repeats))
+
+  site = TestSite.new(history, 0)
+  _ = site.load_amounts(edit same_draws, history.latest())
+  for at, report in asked {
+    Log.line("asking {blind_reports[at]}")
+    expect site.outcome(report, max_repeats) == expected[at]
+  }
+}
+
+test "a default refuses a report whose table is shared only if it would anyway" (
+  seed: u64,
+  converts: Bool,
+) {
+  var made_up = Inventor.new(seed)
+  history = made_up.reshaping(4 + made_up.below(5), default: 1, converts: converts)
+  Log.line("with {history.steps.map(step => step.sql)}")
+  site = TestSite.with_rows(history, "id,a,b,c\n0,,1,2\n1,1,,0\n2,2,0,\n3,,,1\n")
+
+  texts = List.filled_by(12, _ => made_up.report(history, 1) else panic("there's a table"))
+  asked = texts.map(text => reports.parse(text, history))
+  before = asked.map(report => site.outcome(report))
+  site.migrate()
+  for at, report in asked {
+    Log.line("asking {texts[at]}")
+    shared = site.outcome(report, Size(made_up.below(2)))
+    if shared is not :refused(step) {
+      expect shared == before[at]
+    } else if history.steps[step - 1].change is :set_default(_, _, _) {
+      expect site.outcome(report, max_repeats: 1000) is :refused(_)
+    }
+  }
 }

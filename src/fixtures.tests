@@ -73,6 +73,25 @@ pub fn TestSite.load_each_table(self, edit made_up: Inventor) {
   }
 }
 
+// Takes a new site up to this version, and loads a row into each table at each one. The rows reuse
+// a few ids, but each of their amounts is a number of its own. Returns those numbers.
+pub fn TestSite.load_amounts(self, edit made_up: Inventor, last: Size) -> List<Value> {
+  var amounts = List<Value>()
+  for version in 1..=last {
+    @migrate_to(version)
+    for target in inventor.tables_of(@history.schema(version)) {
+      names = target.columns.map(column => column.name).filter(name => "a b c".contains(name))
+      numbers = List.filled_by(names.size, at => amounts.size + at)
+      cells = ["{made_up.below(4)}"] + numbers.map(number => "{number}")
+      csv = "{(["id"] + names).join(",")}\n{cells.join(",")}\n"
+      @load(target.name, csv) catch Mistake(_) { continue }
+      amounts.append(numbers.map(number => Value.int(number)))
+    }
+  }
+
+  amounts
+}
+
 // Whether a step that the site has applied discarded anything there.
 pub fn TestSite.has_discarded(self, step: Step) -> Bool {
   match step.change {

@@ -1,7 +1,8 @@
 import io
 import system { FakeDisk }
-import ./fixtures { TestSite, shown }
+import ./fixtures { Outcome, TestSite, shown }
 import ./history_parser
+import ./inventor { Inventor }
 
 with Fs, Disk, FileInfo, FileControl = FakeDisk.new()
 
@@ -128,4 +129,39 @@ test "`back` has to give null for null, and is tried on what was stored" {
   expect old_values_named("convert column t.a to int using a * 100 back a / 100;", [most]) == [most]
   expect old_values_named("convert column t.a to int using 2 back a * {Int.max_value()};", [:null])
     == []
+}
+
+// What a merge of two tables with these columns gives, before and after the site really migrates.
+fn merged_rows(own: [Text], part: [Text], own_csv: Str, part_csv: Str) -> List<Outcome> {
+  history = history_parser.parse(
+    "create table t ({own.join(",")}); create table u ({part.join(",")});"
+      + "merge columns of u into t marking m;"
+  )
+  site = TestSite.new(history, 2)
+  site.load("t", own_csv)
+  site.load("u", part_csv)
+
+  var outcomes = List<Outcome>()
+  for version in [Size(2), 3] {
+    site.migrate_to(version)
+    for text in ["select i, j, k, x, a, b, m from t", "at version 2 select i, j, k, y, b from u"] {
+      outcomes.push(site.ask(text))
+    }
+  }
+
+  outcomes
+}
+
+test "the order of key columns of the same names never changes which rows are merged" (seed: u64) {
+  var made_up = Inventor.new(seed), own_csv = "i,j,k,x,a\n", part_csv = "i,j,k,y,b\n"
+  for number in 0..16 {
+    row = "{number % 2},{number / 2 % 2},{number / 4 % 2},{number / 8},{number}\n"
+    if made_up.below(2) == 0 { own_csv += row }
+    if made_up.below(2) == 0 { part_csv += row }
+  }
+
+  common: List<Text> = ["i int key", "j int key", "k {["int", "text"][made_up.below(2)]} key"]
+  (own, part) = (common + ["x int key", "a int"], common + ["y int key", "b int"])
+  expect merged_rows(made_up.shuffled(own), made_up.shuffled(part), own_csv, part_csv)
+    == merged_rows(own, part, own_csv, part_csv)
 }

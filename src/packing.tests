@@ -1,6 +1,7 @@
 import system { FakeDisk }
 import ./fixtures { TestSite }
 import ./history_parser
+import ./inventor { Inventor }
 import ./values { Value }
 
 with Fs, Disk, FileInfo, FileControl = FakeDisk.new()
@@ -38,4 +39,33 @@ test "a large load never rewrites an ample segment" {
 
 test "a table that an earlier strata loaded daily is packed by its next load" {
   expect after_adding(List.filled(200, Size(50)), 50) == ([8200, 1850], 0)
+}
+
+// Steps and reports take time for each file, and each file takes a block of the disk.
+test "however a table's rows arrived, twice as many take at most one more segment" (seed: u64) {
+  var made_up = Inventor.new(seed), next_id = 0
+  steps = made_up.reshaping(3 + made_up.below(6)).steps.map(step => step.sql + ";").join("")
+  history = history_parser.parse(steps.replace("id <", "id % 5 <"))
+  Log.line("with {history.steps.map(step => step.sql)}")
+
+  site = TestSite.new(history, 0)
+  for version in 1..=history.latest() {
+    site.migrate_to(version)
+    expect_few_segments(site)
+    for target in inventor.tables_of(history.schema(version)) {
+      for _ in 0..made_up.below(8) {
+        ids = List.filled_by(made_up.below(9), at => "{next_id + at}\n")
+        next_id += ids.size
+        site.load(target.name, "id\n" + ids.join(""))
+        expect_few_segments(site)
+      }
+    }
+  }
+}
+
+fn expect_few_segments(site: TestSite) {
+  for _, segments in site.open().manifest.tables {
+    row_count = segments.sum(segment => Int(segment.row_count))
+    expect segments.is_empty() or 2.pow(segments.size - 1) <= row_count
+  }
 }

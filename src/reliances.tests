@@ -2,6 +2,9 @@ import io
 import system { FakeDisk }
 import ./fixtures { TestSite }
 import ./history_parser
+import ./inventor { Inventor }
+import ./reports
+import ./values { Value }
 
 with Fs, Disk, FileInfo, FileControl = FakeDisk.new()
 
@@ -91,4 +94,43 @@ test "a table that holds the converted column breaks `back` for the rows that ar
 test "each `back` that reads the table is broken" {
   expect broken("convert column t.c to int using c * b back c / b;" + b_apart, "u") == [2, 3]
   expect broken("convert column t.c to int using 0 back b + 1;" + b_apart, "u") == [2]
+}
+
+// Each a is converted to a number above 1,000, by way of its b, which is below 10.
+const through_b = "convert column t.a to int using a + b back a - b;"
+const paired_amounts = "id,a,b,c\n0,1000,1,\n1,2000,2,\n2,3000,3,\n3,4000,4,\n"
+
+test "replacing a table never changes an old value that it doesn't hold" (seed: u64) {
+  var made_up = Inventor.new(seed)
+  steps = made_up.reshaping(3 + made_up.below(8), default: 99).steps.map(step => step.sql + ";")
+  history = history_parser.parse(steps[0] + through_b + steps[1..].join(""))
+  Log.line("with {steps}")
+
+  report = reports.parse("at version 1 select id, a from t", history)
+  for target in inventor.tables_of(history.schema(history.latest())) {
+    Log.line("replacing {target.name}")
+    site = TestSite.with_rows(history, paired_amounts)
+    site.migrate()
+
+    // The table gets its own rows again, with 0 for each b.
+    var csv = target.columns.map(column => column.name).join(",") + "\n", held = List<Value>()
+    for row in site.stored_rows(target.name) {
+      var cells = List<Text>()
+      for at, cell in row {
+        is_amount = target.columns[at].name != "id"
+        if is_amount { held.push(cell) }
+        cells.push(if is_amount and cell is :int(1..=9) { "0" } else { cell.cell_text() })
+      }
+
+      csv += cells.join(",") + "\n"
+    }
+
+    site.load(target.name, csv, replaces: true)
+    answer = site.outcome(report)
+    for id in 0..4 {
+      if held.has(:int(1001 * (id + 1))) { continue }
+      if held.has(:int(id + 1)) { expect answer == :refused(2) }
+      if answer is :rows(rows) { expect rows.words().has("{id},{1000 * (id + 1)}") }
+    }
+  }
 }

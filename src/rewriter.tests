@@ -1,5 +1,4 @@
 import ./histories { History }
-import ./inventor { Inventor }
 import ./history_parser
 
 pub const start = "create table t (id int key, a text, b int);"
@@ -151,7 +150,7 @@ test "merged columns can only be taken apart by their marker" {
 }
 
 const row_round = "split rows of t into u where b < 0 and a = 'x'; rename column u.a to c; rename column u.c to a; merge rows of u into t;"
-const column_round = "split columns (a) of t into u; merge columns of u into t;"
+pub const column_round = "split columns (a) of t into u; merge columns of u into t;"
 
 expect forward(row_round, "select a from t where id = 1") == "select t.a where t.id = 1 from t"
 expect forward(column_round, "select * from t") == "select t.id, t.a, t.b from t"
@@ -163,41 +162,6 @@ test "a long history of splits and merges doesn't multiply the plan" {
   steps = column_round.repeat(50) + row_round.repeat(50)
   expect backward(steps, "select id, a, b from t") == "select t.id, t.a, t.b from t"
   expect forward(steps, "select * from t") == "select t.id, t.a, t.b from t"
-}
-
-// A plan that doubled in each round would read 1,024 tables, and this allows at most about 400.
-test "however splits and merges are repeated, a plan only grows with the history's length" {
-  set_time_limit(120s)
-  var made_up = Inventor.new(u64(each(0..24))), steps: Text = inventor.round_tables
-  rounds = List.filled_by(1 + made_up.below(2), _ => made_up.round())
-  for number in 0..10 {
-    steps += rounds[number % rounds.size].replace("#", "{number}")
-  }
-
-  history = history_parser.parse(steps)
-  Log.line("in rounds of {rounds}")
-
-  for (from, to) in [(history.latest(), 3), (3, history.latest())] {
-    for name in ["t", "w", "k"] {
-      report = reports.parse("at version {from} select id, b from {name} where a > 0", history)
-      plan = rewrite(report, at_site(history, to), _ => []) catch Refusal(_) { continue }
-      expect plan.tables_read().size <= 6 * history.latest()
-    }
-  }
-}
-
-test "a table that's read too often is worked out once, with just the columns that are needed" {
-  history =
-    history_parser.parse(start + split_rows + "set default u.b = 1; merge rows of u into t;")
-  report = reports.parse("select id from t where b > 0", history)
-  expect rewrite(report, at_site(history, 1), _ => [], max_repeats: 1).explain(history.schema(1))
-    == """
-      select t@1.id from the union of
-        select t@1.id where ((t@1.b < 0) is not true) and (t@1.b > 0) from t@1
-        select t@1.id where (t@1.b < 0) and (coalesce(t@1.b, 1) > 0) from t@1
-      where t@1 is
-      select t.id, null, t.b from t
-      """
 }
 
 test "a merge doesn't undo a split if one half has changed since" {
@@ -247,29 +211,4 @@ test "a full join needs a dropped column, whichever site its condition names" {
   report = "select y.a from t x full join t y on x.b = y.id where site() = '{each("s", "other")}'"
   expect forward("drop column t.a;", report)
     == "step 2 (drop column t.a) discarded the values of t.a"
-}
-
-test "a site's rows are only read to check a key that's in doubt, and that the plan relies on" {
-  self_join = "select p.a from t p full join t q on p.id = q.id"
-  (steps, text, expected) = each(
-    (split_rows, self_join, 1),
-    (split_rows, self_join.replace("full", "left"), 0),
-    (split_rows, self_join.replace("q.id", "q.b"), 0),
-    (column_round + split_rows, "select * from t", 0),
-    (split_columns, self_join, 0),
-    ("create table v (x int); split rows of v into w where true;", self_join, 0),
-  )
-
-  history = history_parser.parse(start + steps)
-  var reads = 0
-  _ = rewrite(
-    reports.parse("at version 1 {text}", history),
-    at_site(history, history.latest()),
-    _ => {
-      reads += 1
-      []
-    },
-  )
-
-  expect reads == expected
 }
