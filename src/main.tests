@@ -1,30 +1,61 @@
-// These tests run the real main on a simulated machine.
+// These tests, and those in commands/, run the real main on a simulated machine.
 import codec
 import file_details
 import io
 import server/scenarios {
   CommandResult, check_all_or_nothing, check_concurrent, run_command, write_file,
 }
-
-const history = """
-  create table customers (id int key, name text, city text, fax text);
-  rename column customers.name to company;
-  add column customers.tier text default 'basic';
-  drop column customers.fax;
-  """
-
-fn with_tool(scene: fn()) {
-  scenarios.run(main, autostart: false, files: [("h", history)], scene)
+import ./commands/setups {
+  counts, customers, namesakes, prices, reshaping, reused_id, shops, two_units, two_versions,
 }
 
-fn printed(text: Str) -> CommandResult { CommandResult { stdout: text } }
+// What's on the machine as a test begins. The history is in the file h.
+pub data Setup {
+  history: Text,
+  sites: Text = "",
+  actions: List<Action> = [],
+  files: List<(Text, Text)> = [],
+}
 
-fn failure(message: Str) -> CommandResult {
+pub type Action = migrate(sites: Text, version: Int) | load(site: Text, table_name: Text, csv: Text)
+
+pub fn with_sites(setup: Setup, scene: fn()) {
+  var files: List<(Str, [u8])> = [("h", setup.history.bytes)]
+  for (path, text) in setup.files { files.push((path, text.bytes)) }
+  scenarios.run(main, autostart: false, files: files, () => {
+    if not setup.sites.is_empty() { succeed("init {setup.sites}") }
+    for action in setup.actions {
+      match action {
+        :migrate(folders, version) => succeed("migrate h {folders} --to {version}")
+        :load(folder, table_name, csv) => succeed("load h {folder} {table_name} -", csv)
+      }
+    }
+
+    scene()
+  })
+}
+
+pub fn printed(text: Str) -> CommandResult { CommandResult { stdout: text } }
+
+pub fn failure(message: Str) -> CommandResult {
   CommandResult { exit_code: 1, stderr: "strata: {message}\n" }
 }
 
+pub fn succeed(command: Str, input: Str = "") {
+  result = run_command(command, input: input)
+  expect result.stderr == "" and result.exit_code == 0
+}
+
+pub fn ask(report: Str, folders: Str = "v1 v4") -> CommandResult {
+  run_command("query h - {folders}", input: report)
+}
+
+pub fn partial(stdout: Str, refusal: Str) -> CommandResult {
+  CommandResult { exit_code: 3, stdout, stderr: "strata: {refusal}\n" }
+}
+
 test "schema prints the tables at any version" with scenarios {
-  with_tool(() => {
+  with_sites(customers, () => {
     expect run_command("schema h --at 2")
       == printed("create table customers (id int key, company text, city text, fax text);\n")
     expect run_command("schema h").stdout.contains("city text, tier text default 'basic')")
@@ -37,13 +68,8 @@ test "schema prints the tables at any version" with scenarios {
   })
 }
 
-fn succeed(command: Str, input: Str = "") {
-  result = run_command(command, input: input)
-  expect result.stderr == "" and result.exit_code == 0
-}
-
 test "sites are migrated forward, each as far as it can go" with scenarios {
-  with_tool(() => {
+  with_sites(customers, () => {
     succeed("init a b")
     succeed("migrate h a --to 3")
     expect run_command("migrate h a b --to 2")
@@ -56,23 +82,23 @@ test "sites are migrated forward, each as far as it can go" with scenarios {
 }
 
 test "a site isn't migrated by a history that it didn't follow" with scenarios {
-  with_tool(() => {
+  with_sites(customers, () => {
     succeed("init a")
     succeed("migrate h a")
-    write_file("edited", history.replace("company", "title"))
+    write_file("edited", customers.history.replace("company", "title"))
     expect run_command("migrate edited a") == failure(
       "a: its step 2 (rename column customers.name to company) isn't the history's "
         + "(rename column customers.name to title)"
     )
 
-    write_file("short", history.replace("drop column", "-- drop column"))
+    write_file("short", customers.history.replace("drop column", "-- drop column"))
     expect run_command("status short a")
       == failure("a: its step 4 (drop column customers.fax) isn't in the history")
   })
 }
 
 test "a load adds all of its rows or none" with scenarios {
-  with_tool(() => {
+  with_sites(customers, () => {
     succeed("init a")
     succeed("migrate h a --to 1")
     succeed("load h a customers -", "id,name\n1,Acme\n2,Bolt\n")
@@ -86,27 +112,8 @@ test "a load adds all of its rows or none" with scenarios {
   })
 }
 
-// Makes the sites v1 and v4, at those versions.
-fn make_two_sites() {
-  succeed("init v1 v4")
-  succeed("migrate h v1 v4 --to 1")
-  succeed("load h v1 customers -", "id,name,fax\n1,Acme,555\n")
-  succeed("load h v4 customers -", "id,name,fax\n1,Bolt,777\n")
-  succeed("migrate h v4")
-  succeed("load h v4 customers -", "id,company,tier\n2,Cog,gold\n")
-}
-
-fn ask(report: Str, folders: Str = "v1 v4") -> CommandResult {
-  run_command("query h - {folders}", input: report)
-}
-
-fn partial(stdout: Str, refusal: Str) -> CommandResult {
-  CommandResult { exit_code: 3, stdout, stderr: "strata: {refusal}\n" }
-}
-
 test "one report runs on older and newer sites" with scenarios {
-  with_tool(() => {
-    make_two_sites()
+  with_sites(two_versions, () => {
     expect ask("select site(), company, tier from customers")
       == printed("site,company,tier\nv1,Acme,basic\nv4,Bolt,basic\nv4,Cog,gold\n")
     expect ask("at version 1 select name from customers") == printed("name\nAcme\nBolt\nCog\n")
@@ -118,8 +125,7 @@ test "one report runs on older and newer sites" with scenarios {
 }
 
 test "a report can cast a column or an aggregate, and `cast` is still a name" with scenarios {
-  with_tool(() => {
-    make_two_sites()
+  with_sites(two_versions, () => {
     expect ask(
       "at version 1 select cast(fax as int) + 1 as cast from customers order by cast",
       "v1",
@@ -131,8 +137,7 @@ test "a report can cast a column or an aggregate, and `cast` is still a name" wi
 }
 
 test "a site that can't answer is named, and has no rows in the result" with scenarios {
-  with_tool(() => {
-    make_two_sites()
+  with_sites(two_versions, () => {
     refusal =
       "v4 can't answer: step 4 (drop column customers.fax) discarded the values of customers.fax"
     expect ask("at version 2 select company, fax from customers")
@@ -151,7 +156,7 @@ test "a site that can't answer is named, and has no rows in the result" with sce
     expect ask("select company from customers")
       == partial("company\nAcme\n", "v4 can't answer: the file columns/14 is damaged")
 
-    write_file("h", history.replace("'basic'", "'plain'"))
+    write_file("h", customers.history.replace("'basic'", "'plain'"))
     expect ask("select tier from customers") == partial(
       "tier\nplain\n",
       "v4 can't answer: its step 3 (add column customers.tier text default 'basic') isn't the "
@@ -161,8 +166,7 @@ test "a site that can't answer is named, and has no rows in the result" with sce
 }
 
 test "a wrong report or list of sites gives no rows at all" with scenarios {
-  with_tool(() => {
-    make_two_sites()
+  with_sites(two_versions, () => {
     expect ask("select fax from customers") == failure("-: there is no column fax")
     expect ask("select 1 from customers", "v1 v4 ./v1") == failure("v1 and ./v1 are the same site")
     expect ask("at version 2 select fax from customers", "v4 v1 v4")
@@ -170,27 +174,8 @@ test "a wrong report or list of sites gives no rows at all" with scenarios {
   })
 }
 
-const shop = """
-  create table customers (id int key, name text);
-  create table orders (id int key, customer int, cents int);
-  rename column customers.name to company;
-  """
-
-// Each of north and south is at version 2, and has an order whose customer is missing.
-fn with_shops(scene: fn()) {
-  scenarios.run(main, autostart: false, files: [("h", shop)], () => {
-    succeed("init north south")
-    succeed("migrate h north south --to 2")
-    succeed("load h north customers -", "id,name\n1,Acme\n2,Bolt\n")
-    succeed("load h north orders -", "id,customer,cents\n1,1,900\n2,77,5\n")
-    succeed("load h south orders -", "id,customer,cents\n1,8,300\n")
-    scene()
-  })
-}
-
 test "a join that says site() needs a dropped column, whichever site it names" with scenarios {
-  with_tool(() => {
-    make_two_sites()
+  with_sites(two_versions, () => {
     report = "at version 2 select count(*) as n from customers a "
       + "full join customers b on a.id = b.id or (site() = 'v1' and a.fax = b.fax)"
     expect ask(report) == partial(
@@ -203,7 +188,7 @@ test "a join that says site() needs a dropped column, whichever site it names" w
 const reconciled = "from customers c full join orders o on o.customer = c.id"
 
 test "every row of a full join knows its site" with scenarios {
-  with_shops(() => {
+  with_sites(shops, () => {
     both = "north south"
     totals = "select site(), count(o.id) as orders, sum(o.cents) as cents"
     expect ask("{totals} {reconciled} group by site()", both)
@@ -224,39 +209,8 @@ test "every row of a full join knows its site" with scenarios {
   })
 }
 
-// Orders are split by columns and by rows, and then eight rounds move rows between the two halves.
-fn archiving() -> Text {
-  var text = """
-    create table orders (id int key, year int, tier text, cents int);
-    split columns (cents) of orders into amounts;
-    split rows of orders into archive where year < 2025;
-    """
-  for round in 0..8 {
-    (from, to) = if round % 2 == 0 { ("orders", "archive") } else { ("archive", "orders") }
-    text += "split rows of {from} into moved where year = {2026 + round};"
-      + "merge rows of moved into {to} marking m{round}; add column {from}.m{round} text;"
-  }
-
-  text + "set default orders.tier = 'basic';"
-}
-
-// North is at version 3, and has used an archived order's id again. South has no orders.
-fn with_reused_id(scene: fn()) {
-  scenarios.run(main, autostart: false, files: [("h", archiving().bytes)], () => {
-    succeed("init north south")
-    succeed("migrate h north south --to 1")
-    succeed(
-      "load h north orders -",
-      "id,year,tier,cents\n1,2024,gold,900\n2,2026,gold,5\n3,2040,,\n",
-    )
-    succeed("migrate h north --to 3")
-    succeed("load h north orders -", "id,year,tier\n1,2027,gold\n")
-    scene()
-  })
-}
-
 test "a site is refused if a reused id would count an amount twice" with scenarios {
-  with_reused_id(() => {
+  with_sites(reused_id, () => {
     refusal = "north can't answer: step 2 (split columns (cents) of orders into amounts) left "
       + "halves that can't be paired: the key (1) is in both, and more than once in one"
     totals = "at version 1 select count(*) as orders, sum(cents) as cents from orders"
@@ -271,7 +225,7 @@ test "a site is refused if a reused id would count an amount twice" with scenari
 
 test "a default that a report can't tell from null doesn't refuse it after a long history"
     with scenarios {
-  with_reused_id(() => {
+  with_sites(reused_id, () => {
     succeed("migrate h north")
     report = "at version 3 select site(), id, year from orders where tier = "
     expect ask(report + "'gold'", "north south")
@@ -285,13 +239,6 @@ test "a default that a report can't tell from null doesn't refuse it after a lon
   })
 }
 
-const prices = """
-  create table orders (id int key, zip text, price int, qty int);
-  convert column orders.price to int using price * 100 back price / 100;
-  add column orders.total int using price * qty;
-  convert column orders.zip to int using cast(zip as int) back cast(zip as text);
-  """
-
 const zip_step =
   "step 4 (convert column orders.zip to int using cast (zip as int) back cast (zip as text))"
 
@@ -300,23 +247,8 @@ const zip_miss =
 
 const zip_refusal = "south can't answer: {zip_step} discarded the old values of orders.zip"
 
-// Both sites are at version 1. Only north's zips are numbers as a report would print them.
-fn with_prices(scene: fn()) {
-  files = [("h", prices.bytes), ("zips", "at version 1 select id, zip from orders".bytes)]
-  scenarios.run(main, autostart: false, files: files, () => {
-    succeed("init north south")
-    succeed("migrate h north south --to 1")
-    succeed("load h north orders -", "id,zip,price,qty\n1,90210,5,2\n2,,7,\n")
-    succeed(
-      "load h south orders -",
-      "id,zip,price,qty\n1,02134,3,4\n2,n/a,10,1\n3,10001,90000000000000000,2\n",
-    )
-    scene()
-  })
-}
-
 test "computed and converted columns are the same before and after migrating" with scenarios {
-  with_prices(() => {
+  with_sites(prices, () => {
     report = "select site(), id, zip, price, total from orders"
     answer = printed(
       "site,id,zip,price,total\nnorth,1,90210,500,1000\nnorth,2,,700,\nsouth,1,2134,300,1200\n"
@@ -331,7 +263,7 @@ test "computed and converted columns are the same before and after migrating" wi
 }
 
 test "an older report goes through `back`, except at a site where it missed" with scenarios {
-  with_prices(() => {
+  with_sites(prices, () => {
     expect run_command("migrate h north south").exit_code == 0
     expect ask("at version 1 select site(), id, price from orders where price >= 5", "north south")
       == printed("site,id,price\nnorth,1,5\nnorth,2,7\nsouth,2,10\nsouth,3,90000000000000000\n")
@@ -348,7 +280,7 @@ test "an older report goes through `back`, except at a site where it missed" wit
 
 test "replacing the converted column's own table doesn't change whether `back` is used"
     with scenarios {
-  with_prices(() => {
+  with_sites(prices, () => {
     expect run_command("migrate h north south").exit_code == 0
     for site in ["north", "south"] {
       succeed("load h {site} orders - --replace", "id,zip,price\n9,7,150\n")
@@ -360,34 +292,10 @@ test "replacing the converted column's own table doesn't change whether `back` i
   })
 }
 
-const counts = """
-  create table orders (id int key, price int, qty int);
-  convert column orders.price to int using price * qty back price / qty;
-  split columns (qty) of orders into counts;
-  """
-
 const counts_step = "step 2 (convert column orders.price to int using price * qty back price / qty)"
 
-// The site s is at the latest version, and its one order had a price of 30.
-fn with_counts(scene: fn()) {
-  files = [
-    ("h", counts.bytes),
-    ("old", "at version 1 select price from orders".bytes),
-    ("new", "select * from counts".bytes),
-    ("fives", "id,qty\n1,5\n".bytes),
-  ]
-
-  scenarios.run(main, autostart: false, files: files, () => {
-    succeed("init s")
-    succeed("migrate h s --to 1")
-    succeed("load h s orders -", "id,price,qty\n1,30,4\n")
-    succeed("migrate h s")
-    scene()
-  })
-}
-
 test "replacing the quantities doesn't change the old prices, but refuses them" with scenarios {
-  with_counts(() => {
+  with_sites(counts, () => {
     loaded = run_command("load h s counts fives --replace")
     expect run_command("query h old s") == partial(
       "price\n",
@@ -405,7 +313,7 @@ test "replacing the quantities doesn't change the old prices, but refuses them" 
 }
 
 test "a load that's refused, or that replaces no quantity, leaves `back` in use" with scenarios {
-  with_counts(() => {
+  with_sites(counts, () => {
     expect run_command("load h s counts - --replace", input: "id\n1\n1\n").exit_code == 1
     succeed("load h s counts -", "id,qty\n2,5\n")
     succeed("load h s orders - --replace", "id,price\n1,120\n2,10\n")
@@ -416,7 +324,7 @@ test "a load that's refused, or that replaces no quantity, leaves `back` in use"
 test "whatever fails during a load, `back` counts as missed just if the rows were replaced"
     with scenarios {
   set_time_limit(120s)
-  with_counts(() => check_all_or_nothing("load h s counts fives --replace", reads: [
+  with_sites(counts, () => check_all_or_nothing("load h s counts fives --replace", reads: [
     "query h old s",
     "query h new s",
   ]))
@@ -427,14 +335,14 @@ test "a report that runs beside such a load has the old price or is refused" wit
     ("load h s counts fives --replace", "query h old s"),
     ("query h old s", "load h s counts fives --replace"),
   )
-  with_counts(() => check_concurrent(first, second, reads: ["query h old s"]))
+  with_sites(counts, () => check_concurrent(first, second, reads: ["query h old s"]))
 }
 
 test "whatever fails during a conversion, an older report has the old values or is refused"
     with scenarios {
   set_time_limit(120s)
   (site, version) = each(("south", 1), ("south", 2), ("south", 3), ("north", 3))
-  with_prices(() => {
+  with_sites(prices, () => {
     succeed("migrate h {site} --to {version}")
     write_file("old", "at version 1 select * from orders")
     write_file("new", "select * from orders")
@@ -446,41 +354,16 @@ test "whatever fails during a conversion, an older report has the old values or 
   })
 }
 
-const by_site = """
-  create table orders (id int key, year int, price int, phone text);
-  convert column orders.price to int
-    using case when site() = 'south' then price else price * 100 end
-    back case when site() = 'south' then price else price / 100 end;
-  add column orders.origin text using site();
-  split rows of orders into old_orders where year < 2025 and site() <> 'north';
-  convert column orders.phone to text
-    using case when site() = 'south' then null else phone end back phone;
-  """
-
 const phone_step = "step 5 (convert column orders.phone to text using case when site () = 'south' "
   + "then null else phone end back phone)"
 
 const phone_miss = "strata: south: {phone_step} discarded the old values, since `back` doesn't "
   + "give '555-0303' back\n"
 
-// Both sites are at version 1. North's prices are in pounds, and south's in cents.
-fn with_two_units(scene: fn()) {
-  scenarios.run(main, autostart: false, files: [("h", by_site)], () => {
-    succeed("init north south")
-    succeed("migrate h north south --to 1")
-    succeed("load h north orders -", "id,year,price,phone\n1,2024,5,555-0101\n2,2026,7,\n")
-    succeed(
-      "load h south orders -",
-      "id,year,price,phone\n1,2024,350,555-0202\n2,2026,899,555-0303\n",
-    )
-    scene()
-  })
-}
-
 test "a step can treat one site differently, whether sites are migrated together or alone"
     with scenarios {
   turns: List<Text> = each(["north south"], ["south/ north"], ["north", "south"])
-  with_two_units(() => {
+  with_sites(two_units, () => {
     report = "select origin, id, price, phone from orders"
     norths = "origin,id,price,phone\nnorth,1,500,555-0101\nnorth,2,700,\n"
     expect ask(report, "north south") == printed(norths + "south,2,899,\n")
@@ -502,7 +385,7 @@ test "a step can treat one site differently, whether sites are migrated together
 }
 
 test "south's prices stay in cents when it's given as ./south" with scenarios {
-  with_two_units(() => {
+  with_sites(two_units, () => {
     report = "at version 2 select price from orders"
     expect ask(report, "./south") == printed("price\n350\n899\n")
     succeed("migrate h ./south --to 2")
@@ -533,7 +416,7 @@ table Arrival | path: Str {
 // What south prints before and after it's migrated. Messages give the path as it was typed.
 fn souths_answers(path: Str) -> List<Text> {
   var answers = List<Text>()
-  with_two_units(() => {
+  with_sites(two_units, () => {
     file_details.make_symlink(".", "again")
     file_details.make_symlink("south", "latest")
     file_details.make_symlink("south/columns", "columns")
@@ -563,16 +446,6 @@ test "a site gives and stores the same rows however its path is written" (
   expect souths_answers(path) == souths_answers("south")
 }
 
-// Both a/db and b/db have one order.
-fn with_namesakes(scene: fn()) {
-  scenarios.run(main, autostart: false, files: [("h", by_site)], () => {
-    succeed("init a/db b/db")
-    succeed("migrate h a/db b/db --to 1")
-    for site in ["a/db", "b/db"] { succeed("load h {site} orders -", "id,year\n1,2026\n") }
-    scene()
-  })
-}
-
 test "two sites of one name are an error wherever a report says site()" with scenarios {
   command = each("query", "explain")
   report = each(
@@ -583,7 +456,7 @@ test "two sites of one name are an error wherever a report says site()" with sce
     "select 1 from orders having max(site()) = 'db'",
     "select id from orders order by site()",
   )
-  with_namesakes(() => {
+  with_sites(namesakes, () => {
     file_details.make_symlink("b/db", "link")
     for second in ["b/db", "link"] {
       expect run_command("{command} h - a/db gone {second}", input: report)
@@ -593,7 +466,7 @@ test "two sites of one name are an error wherever a report says site()" with sce
 }
 
 test "other commands and reports take two sites of one name together" with scenarios {
-  with_namesakes(() => {
+  with_sites(namesakes, () => {
     report = "select origin, 'site()' as site, count(*) as n from orders group by origin"
     expect ask(report, "a/db b/db") == printed("origin,site,n\ndb,site(),2\n")
     succeed("explain h - a/db b/db", report)
@@ -609,7 +482,7 @@ test "other commands and reports take two sites of one name together" with scena
 }
 
 test "a column that was filled from site() is an ordinary one afterwards" with scenarios {
-  with_two_units(() => {
+  with_sites(two_units, () => {
     succeed("migrate h north")
     succeed("load h north orders -", "id\n3\n")
     succeed("load h north orders -", "id,origin\n4,west\n")
@@ -624,7 +497,7 @@ test "a column that was filled from site() is an ordinary one afterwards" with s
 test "`back` goes by the name that its step was applied under, though the folder is renamed"
     with scenarios {
   (first, second) = each(("south", "west"), ("west", "south"))
-  with_two_units(() => {
+  with_sites(two_units, () => {
     io.rename("south", "./{first}")
     succeed("migrate h {first} --to 2")
     io.rename("./{first}", "./{second}")
@@ -645,23 +518,16 @@ test "`back` goes by the name that its step was applied under, though the folder
 
 const two_units_reads: List<Text> = ["status h south", "query h old ./south", "query h new south"]
 
-fn write_price_reports() {
-  write_file("old", "at version 1 select id, price from orders")
-  write_file("new", "at version 3 select * from orders")
-}
-
 test "whatever fails during a step, the site's name is saved with it or not at all" with scenarios {
   set_time_limit(120s)
-  with_two_units(() => {
-    write_price_reports()
+  with_sites(two_units, () => {
     check_all_or_nothing("migrate h south --to 2", reads: two_units_reads)
   })
 }
 
 test "two migrations at once, by two paths, act as if one ran after the other" with scenarios {
   set_time_limit(120s)
-  with_two_units(() => {
-    write_price_reports()
+  with_sites(two_units, () => {
     check_concurrent("migrate h south --to 3", "migrate h ./south --to 3", reads: two_units_reads)
   })
 }
@@ -674,8 +540,7 @@ const stock = """
 
 test "merged tables are paired by their keys' names, though they list them in another order"
     with scenarios {
-  scenarios.run(main, autostart: false, files: [("h", stock)], () => {
-    succeed("init s")
+  with_sites(Setup { history: stock, sites: "s" }, () => {
     succeed("migrate h s --to 2")
     succeed("load h s stock -", "shop,item,qty\n1,3,30\n")
     succeed("load h s prices -", "shop,item,price\n1,3,300\n2,1,200\n")
@@ -716,7 +581,7 @@ const crossed_site: List<(Text, Text)> = [
 test "a site whose merge crossed its keys keeps its rows, and older reports get their old ones"
     with scenarios {
   later = "create table z (item int key, shop int key, size int); merge columns of z into stock;"
-  scenarios.run(main, autostart: false, files: [("h", (stock + later).bytes)], () => {
+  with_sites(Setup { history: stock + later }, () => {
     for (path, hex) in crossed_site { write_file(path, codec.from_hex(hex) else panic("it's hex")) }
 
     expect ask("at version 2 select * from prices", "s")
@@ -747,8 +612,7 @@ const stock_by_site = """
 
 test "a site that's given by other paths is merged by name, and then has its counts replaced"
     with scenarios {
-  scenarios.run(main, autostart: false, files: [("h", stock_by_site)], () => {
-    succeed("init south")
+  with_sites(Setup { history: stock_by_site, sites: "south" }, () => {
     succeed("migrate h south --to 2")
     succeed("load h south stock -", "shop,item,qty\n1,2,10\n2,1,20\n1,3,30\n")
     succeed("load h south prices -", "shop,item,price\n1,2,100\n2,1,200\n1,3,300\n")
@@ -769,59 +633,30 @@ test "a site that's given by other paths is merged by name, and then has its cou
   })
 }
 
-// It has every other kind of step that changes files, from step 2 on.
-const reshaping = """
-  create table t (id int key, a text, b int);
-  add column t.c int default 7;
-  set default t.a = 'x';
-  split rows of t into u where b > 1;
-  merge rows of u into t marking m;
-  split columns (b) of t into u;
-  merge columns of u into t marking n;
-  drop column t.c;
-  """
-
 const reads: List<Text> = ["status h s", "query h report s"]
-
-// Makes the site s with some rows, at this version.
-fn with_site(version: Int, scene: fn()) {
-  files = [
-    ("h", reshaping.bytes),
-    ("report", "select id, a, b, m, n from t".bytes),
-    ("rows", "id,a,b\n1,y,1\n2,,2\n".bytes),
-    ("more", "id\n3\n".bytes),
-  ]
-
-  scenarios.run(main, autostart: false, files: files, () => {
-    for command in [
-      "init s",
-      "migrate h s --to 1",
-      "load h s t rows",
-      "migrate h s --to {version}",
-    ] {
-      succeed(command)
-    }
-
-    scene()
-  })
-}
 
 test "whatever fails during a step, the site is at the version before it or after it"
     with scenarios {
   set_time_limit(300s)
   version = each(1..8)
-  with_site(version, () => check_all_or_nothing("migrate h s --to {version + 1}", reads: reads))
+  with_sites(reshaping, () => {
+    succeed("migrate h s --to {version}")
+    check_all_or_nothing("migrate h s --to {version + 1}", reads: reads)
+  })
 }
 
 test "whatever fails during a load, the table has all of its rows or none" with scenarios {
   set_time_limit(120s)
 
   // Without --replace, it packs the table's old rows with its own.
-  with_site(1, () => check_all_or_nothing("load h s t more {each("", "--replace")}", reads: reads))
+  with_sites(
+    reshaping,
+    () => check_all_or_nothing("load h s t more {each("", "--replace")}", reads: reads),
+  )
 }
 
 test "whatever fails as a site is made, it can be made again" with scenarios {
-  with_site(1, () => check_all_or_nothing("init new", reads: ["status h new"]))
+  with_sites(reshaping, () => check_all_or_nothing("init new", reads: ["status h new"]))
 }
 
 table Concurrent | arguments: Str {
@@ -834,5 +669,5 @@ table Concurrent | arguments: Str {
 test "two commands at once act as if one ran after the other" with scenarios {
   set_time_limit(300s)
   (first, second) = (each(Concurrent.all), each(Concurrent.all))
-  with_site(1, () => check_concurrent(first.arguments, second.arguments, reads: reads))
+  with_sites(reshaping, () => check_concurrent(first.arguments, second.arguments, reads: reads))
 }
