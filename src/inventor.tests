@@ -15,6 +15,11 @@ pub fn Inventor.below(edit self, count: Int) -> Int { @rng.below(count) }
 
 fn Inventor.pick<T: Owned + Copy>(edit self, choices: [T]) -> T { choices[@below(choices.size)] }
 
+// Each choice is drawn in proportion to its weight.
+fn Inventor.weighted<T: Owned + Copy>(edit self, choices: [T], weight: fn(T) -> Size) -> T {
+  @pick(choices.flat_map(choice => List.filled(weight(choice), copy choice)))
+}
+
 fn Inventor.word(edit self, words: Str) -> Text { @pick(words.words().map(word => Text(word))) }
 
 const table_names = "t u v w"
@@ -63,6 +68,27 @@ pub fn Inventor.history(edit self, step_count: Int, may_discard: Bool) -> Histor
   history
 }
 
+// What `steps` draws, and how often. Some are only for a history that may discard something.
+table StepKind            | weight: Size | discards: Bool {
+  rename_column           | 3            | false
+  rename_table            | 3            | false
+  add_column              | 3            | false
+  create_table            | 3            | false
+  split_rows              | 3            | false
+  split_columns           | 3            | false
+  merge_rows              | 6            | false
+  merge_columns           | 3            | false
+  split_and_merge_rows    | 3            | false
+  split_and_merge_columns | 3            | false
+  compute_column          | 3            | false
+  convert_exactly         | 6            | false
+  set_default             | 3            | true
+  drop_column             | 3            | true
+  convert_doubtfully      | 6            | true
+  drop_table              | 1            | true
+  set_default_to_one      | 2            | true
+}
+
 // One step, or a split and a merge that undoes it. They may well be invalid.
 fn Inventor.steps(edit self, schema: Schema, may_discard: Bool) -> Text {
   (other, fresh) = (@word(table_names), @word(column_names))
@@ -79,27 +105,27 @@ fn Inventor.steps(edit self, schema: Schema, may_discard: Bool) -> Text {
   // A column may be converted while its table is in two parts.
   converted = "convert column {other}.{column.name} to {@exact_conversion(column, chosen)};"
   between = if @below(3) == 0 { converted } else { "" }
-  match @below(if may_discard { 19 } else { 14 }) {
-    0 => "rename column {name}.{column.name} to {fresh}"
-    1 => "rename table {name} to {other}"
-    2 => "add column {name}.{fresh} {kind.name} default {@literal(kind)}"
-    3 => creation
-    4 => split_rows
-    5 => split_columns
-    6 | 7 => "merge rows of {other} into {name} {marking}"
-    8 => "merge columns of {other} into {name} {marking}"
-    9 => "{split_rows}; {between} merge rows of {other} into {name} {marking}"
-    10 => "{split_columns}; {between} merge columns of {other} into {name} {marking}"
-    11 => "add column {name}.{fresh} {kind.name} default {@literal(kind)} using {@formula(kind, chosen)}"
-    12 | 13 => "convert column {name}.{column.name} to {@exact_conversion(column, chosen)}"
-    14 => "set default {name}.{column.name} = {@literal(column.kind)}"
-    15 => "drop column {name}.{column.name}"
-    16 | 17 => "convert column {name}.{column.name} to {@doubtful_conversion(column, chosen)}"
-    else => if @below(3) == 0 {
-      "drop table {name}"
-    } else {
-      "set default {name}.{column.name} = 1"
-    }
+  allowed = StepKind.all.filter(each => may_discard or not each.discards)
+  match @weighted(allowed, each => each.weight) {
+    :rename_column => "rename column {name}.{column.name} to {fresh}"
+    :rename_table => "rename table {name} to {other}"
+    :add_column => "add column {name}.{fresh} {kind.name} default {@literal(kind)}"
+    :create_table => creation
+    :split_rows => split_rows
+    :split_columns => split_columns
+    :merge_rows => "merge rows of {other} into {name} {marking}"
+    :merge_columns => "merge columns of {other} into {name} {marking}"
+    :split_and_merge_rows => "{split_rows}; {between} merge rows of {other} into {name} {marking}"
+    :split_and_merge_columns =>
+      "{split_columns}; {between} merge columns of {other} into {name} {marking}"
+    :compute_column => "add column {name}.{fresh} {kind.name} default {@literal(kind)} using {@formula(kind, chosen)}"
+    :convert_exactly => "convert column {name}.{column.name} to {@exact_conversion(column, chosen)}"
+    :set_default => "set default {name}.{column.name} = {@literal(column.kind)}"
+    :drop_column => "drop column {name}.{column.name}"
+    :convert_doubtfully =>
+      "convert column {name}.{column.name} to {@doubtful_conversion(column, chosen)}"
+    :drop_table => "drop table {name}"
+    :set_default_to_one => "set default {name}.{column.name} = 1"
   }
 }
 
@@ -156,6 +182,18 @@ const formulas: List<Text> = [
   "case when site() = 'u' then # else # + c end back case when site() = 'u' then # else # - c end",
 ]
 
+// What `reshaping` draws, and how often. Some are only drawn if it's given a default, or converts.
+table ReshapingKind | weight: Size | needs_default: Bool | needs_converts: Bool {
+  split_columns     | 1            | false               | false
+  split_rows        | 1            | false               | false
+  merge_columns     | 2            | false               | false
+  merge_rows        | 2            | false               | false
+  set_default       | 1            | true                | false
+  swap_columns      | 1            | true                | false
+  convert_column    | 2            | true                | true
+  set_other_default | 1            | true                | true
+}
+
 // A history that cuts up one table and puts its pieces together, in any order. If there's a
 // `default`, it also fills columns with that, and swaps them. It may convert them as well.
 pub fn Inventor.reshaping(
@@ -164,20 +202,29 @@ pub fn Inventor.reshaping(
   default: Int? = none,
   converts: Bool = false,
 ) -> History {
+  allowed = ReshapingKind.all.filter(
+    each => (default is not none or not each.needs_default)
+      and (converts or not each.needs_converts)
+  )
   var text = "create table t (id int key, a int, b int, c int);"
   var history = history_parser.parse(text)
   while history.latest() < step_count {
     (name, other) = (@word(table_names), @word(table_names))
     marking = if @below(4) == 0 { "" } else { "marking m{history.latest()}" }
-    step = match @below(if default is none { 6 } else if converts { 11 } else { 8 }) {
-      0 => "split columns ({@word("a b c")}) of {name} into {other}"
-      1 => "split rows of {name} into {other} where id < {@below(4)}"
-      2 | 3 => "merge columns of {other} into {name} {marking}"
-      6 if default is some(value) => "set default {name}.{@word("a b c")} = {value}"
-      7 => "rename column {name}.a to d; rename column {name}.b to a; rename column {name}.d to b"
-      8 | 9 => "convert column {name}.# to int using {@pick(formulas)}".replace("#", @word("a b c"))
-      10 => "set default {name}.{@word("a b c")} = 30"
-      else => "merge rows of {other} into {name} {marking}"
+    step = match @weighted(allowed, each => each.weight) {
+      :split_columns => "split columns ({@word("a b c")}) of {name} into {other}"
+      :split_rows => "split rows of {name} into {other} where id < {@below(4)}"
+      :merge_columns => "merge columns of {other} into {name} {marking}"
+      :merge_rows => "merge rows of {other} into {name} {marking}"
+      :set_default => {
+        value = default else panic("it's only drawn with a default")
+        "set default {name}.{@word("a b c")} = {value}"
+      }
+      :swap_columns =>
+        "rename column {name}.a to d; rename column {name}.b to a; rename column {name}.d to b"
+      :convert_column =>
+        "convert column {name}.# to int using {@pick(formulas)}".replace("#", @word("a b c"))
+      :set_other_default => "set default {name}.{@word("a b c")} = 30"
     }
 
     history = history_parser.parse("{text}\n{step};") catch _ { continue }
