@@ -18,7 +18,7 @@ import subprocess
 import sys
 
 from model.inventing import KEYS, SITES, invent_report, invent_rows, invent_table
-from model.steps import backs_replaced, descendants, invent_step
+from model.steps import CreateTable, Merge, SplitColumns, backs_replaced, descendants, invent_step
 from model.tables import Database, Table, cell_text, literal, sqlite_with, unclear_keys
 
 PROGRAM = os.environ["PROGRAM"]
@@ -48,21 +48,21 @@ def load(site, name, table, count, markers, replaces):
 def check(seed, counts):
     random.seed(seed)
     key = random.choice(KEYS)
-    created = {"t1": invent_table("t1", key), "t2": invent_table("t2", random.choice([key, key, random.choice(KEYS)]))}
-    schemas = {2: Database({name: table for name, (table, _) in created.items()})}
-    texts = [text for _, text in created.values()]
-    discards, up, down, latest = {}, {}, {}, random.randint(4, 11)
+    steps = [CreateTable("t1", invent_table(key)),
+             CreateTable("t2", invent_table(random.choice([key, key, random.choice(KEYS)])))]
+    schemas = {2: Database({step.name: copy.deepcopy(step.table) for step in steps})}
+    latest = random.randint(4, 11)
     for version in range(3, latest + 1):
         schemas[version] = copy.deepcopy(schemas[version - 1])
-        text, discards[version], up[version], down[version] = invent_step(schemas[version], version, texts[-1])
-        up[version](schemas[version])
-        texts.append(text)
+        steps.append(invent_step(schemas[version], version, steps[-1]))
+        steps[-1].apply(schemas[version])
+    texts = [*map(str, steps)]
     with open("history", "w") as file:
         file.write("".join(f"{text};\n" for text in texts))
 
     # Each site gets rows at the start, and some more at every version that it reaches. A marker may name
     # either of its tables, or neither.
-    markers = {marker: [*names] for *names, marker in re.findall(r"of (\w+) into (\w+) marking (\w+)", ";".join(texts))}
+    markers = {step.marker: [step.part, step.name] for step in steps if isinstance(step, Merge) and step.marker}
     sites = {}
     for site in SITES:
         shutil.rmtree(site, ignore_errors=True)
@@ -75,14 +75,14 @@ def check(seed, counts):
             result = run("migrate", "history", path, "--to", str(version))
             os.rename(db.site, site)
             if version > 2:
-                up[version](db)
+                steps[version - 1].apply(db)
             missed = [*map(literal, db.missed.get(version, []))]
             warning = rf"strata: {re.escape(path)}: step {version} .* give ({'|'.join(missed)}) back\n" if missed else ""
             assert result.returncode == 0 and re.fullmatch(warning, result.stderr), (seed, texts, missed, result)
             counts["missed"] += bool(missed)
             for name in db if version == 2 else random.sample(list(db), min(2, len(db))):
                 replaces = random.random() < 0.25
-                sure, possible = backs_replaced(name, db, texts[:version], schemas) if replaces else (set(), set())
+                sure, possible = backs_replaced(name, db, steps[:version]) if replaces else (set(), set())
                 named = load(site, name, db[name], 6 if version == 2 or replaces else 2, markers, replaces)
                 assert sure <= named <= possible, (seed, texts, version, name, named)
                 db.missed.update(dict.fromkeys(named, ["replaced"]))
@@ -91,7 +91,7 @@ def check(seed, counts):
 
     for _ in range(40):
         version = random.randint(2, latest)
-        report, at_site, combining = invent_report(schemas[version])
+        report, named, at_site, combining = invent_report(schemas[version])
         result = run("query", "history", "-", *sites, text=f"at version {version} {report}")
         context = (seed, texts, version, report, {site: sites[site][0] for site in sites}, result)
         refused = dict(re.findall(r"strata: (\w+) can't answer: step (\d+) .* discarded", result.stderr))
@@ -103,18 +103,19 @@ def check(seed, counts):
         combined = Table({"k": None, "n": None, "site": None}, [])
         for site, (last, db) in copy.deepcopy(sites).items():
             counts["refused" if site in refused else "newer" if last > version else "not newer"] += 1
-            lossy = [step for step in range(version + 1, last + 1) if discards[step] or db.missed.get(step)]
+            lossy = [number for number in range(version + 1, last + 1)
+                     if steps[number - 1].discards or db.missed.get(number)]
             if site in refused:
                 assert int(refused[site]) in lossy, context
                 continue
-            for step in range(last + 1, version + 1):
-                up[step](db)
-            named, unclear = set(re.findall(r"(?:from|join) (t\d+)", report)), []
-            for step in range(last, version, -1):
-                for own, part in re.findall(r"split columns .* of (\w+) into (\w+)", texts[step - 1]):
-                    if own in descendants(named, texts[version:step - 1]):
-                        unclear += [(step, key) for key in unclear_keys(db[own], db[part])]
-                down[step](db)
+            for step in steps[last:version]:
+                step.apply(db)
+            unclear = []
+            for number in range(last, version, -1):
+                step = steps[number - 1]
+                if isinstance(step, SplitColumns) and step.name in descendants(named, steps[version:number - 1]):
+                    unclear += [(number, key) for key in unclear_keys(db[step.name], db[step.part])]
+                step.undo(db)
             is_invented = bool(lossy)
             if site in unpaired:
                 assert unpaired[site] in unclear, (*context, unclear)
@@ -125,8 +126,8 @@ def check(seed, counts):
             # Invented rows may clash where the report needs none of the table's, so that it can do without them.
             assert not unclear or is_invented, (*context, unclear)
             for name in db:
-                for step, _ in unclear:
-                    if texts[step - 1].split()[-1] in descendants({name}, texts[version:step]):
+                for number, _ in unclear:
+                    if steps[number - 1].part in descendants({name}, steps[version:number]):
                         db[name].rows = []
             for keys in [[*map(table.key_of, table.rows)] for table in db.values() if table.key]:
                 counts["repeated key"] += len(set(keys)) < len(keys)
@@ -147,8 +148,8 @@ def check(seed, counts):
     # Migrated in one command, each site gets the rows that the model gives it alone.
     succeed("migrate", "history", *sites)
     for site, (last, db) in sites.items():
-        for step in range(last + 1, latest + 1):
-            up[step](db)
+        for step in steps[last:]:
+            step.apply(db)
         for name, table in db.items():
             result = run("query", "history", "-", site, text=f"select 1, {', '.join(table.types)} from {name}")
             expected = [["1", *(cell_text(row[column]) for column in table.types)] for row in table.rows]

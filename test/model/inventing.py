@@ -11,14 +11,12 @@ SITES = ["x", "y", "t1"]  # These are among the values, so that a condition on s
 numbers = itertools.count(10)
 
 
-def invent_table(name, key):
-    """Returns a table with this key, in any order among its other columns, and the step that creates it."""
+def invent_table(key):
+    """Returns a table with this key, in any order among its other columns."""
     key = dict(random.sample([*key.items()], len(key)))
     others = [(f"c{next(numbers)}", kind) for kind in ["int", random.choice(["text", "text", "bool"])]]
     at = random.randrange(3)
-    table = Table([*others[:at], *key.items(), *others[at:]], key)
-    columns = ", ".join(f"{column} {kind}{' key' * (column in key)}" for column, kind in table.types.items())
-    return table, f"create table {name} ({columns})"
+    return Table([*others[:at], *key.items(), *others[at:]], key)
 
 
 def invent_conversion(types, column):
@@ -75,10 +73,11 @@ def condition(types, depth):
 
 
 def invent_report(tables):
-    """Returns the report, the part of it that runs on one site, and the part that combines them."""
-    types, source, first = {"site()": "text"}, "", random.choice(list(tables))
+    """Returns the report, the tables that it names, the part of it that runs on one site, and the part that combines them."""
+    types, source, named, first = {"site()": "text"}, "", set(), random.choice(list(tables))
     for alias in "pqr"[:random.choice([1, 1, 2, 2, 3])]:
         name = random.choice([first, *tables]) if source else first
+        named.add(name)
         types.update({f"{alias}.{column}": kind for column, kind in tables[name].types.items()})
         on_key = " and ".join(" = ".join(random.sample([f"p.{a}", f"{alias}.{b}"], 2))
                               for a, b in zip(tables[first].key, tables[name].key))
@@ -101,7 +100,7 @@ def invent_report(tables):
     for_sqlite = source.replace("[", "coalesce(").replace("]", ", p.rowid + null)")
     # SQLite has no bools, but these words sort as they do.
     sqlite_k = f"case {k} when 1 then 'true' when 0 then 'false' end" if kind == "bool" else k
-    return (shape.format(k=k, n=n, site="site()", source=source.replace("[", "").replace("]", "")),
+    return (shape.format(k=k, n=n, site="site()", source=source.replace("[", "").replace("]", "")), named,
             f"select {sqlite_k}, {n} from {for_sqlite}", shape.format(k="k", n="n", site="site", source="combined"))
 
 

@@ -3,187 +3,483 @@ import copy
 import itertools
 import random
 import re
+from dataclasses import dataclass
 
 from .inventing import KEYS, VALUES, condition, expression, invent_conversion, invent_rows, invent_table, numbers
 from .tables import Table, can_pair, literal, paired, partners, sqlite_with
 
 
-def invent_step(tables, number, previous):
-    """Returns a step's text, whether it discards anything at every site, and how to do and undo it."""
-    name, other = random.choice(list(tables)), random.choice([*tables, list(tables)[-1]])
-    table, part = copy.deepcopy(tables[name]), copy.deepcopy(tables[other])
-    fresh, new_table = f"c{next(numbers)}", f"t{next(numbers)}"
-    column = random.choice(list(table.types))
-    kind, readable = table.types[column], {**table.types, "site()": "text"}
-    value = random.choice(VALUES[kind])
-    marker = random.choice([fresh, None])
-    marking = f" marking {marker}" if marker else ""
-    choice = random.choice([*range(22), 4, 4, 5, 5])
+class Picks:
+    """What the step of this number may be made from. No name is used twice."""
 
-    # Half of the time, a conversion whose `back` reads another column is followed by a split of the two.
-    for source, converted, back in re.findall(r"convert column (\w+)\.(\w+) .* back (.*)", previous):
-        read = [each for each in tables[source].types if each != converted and re.search(rf"\b{each}\b", back)]
-        if read and random.random() < 0.5:
-            name, table, column, choice = source, copy.deepcopy(tables[source]), random.choice([*read, converted]), 5
+    def __init__(self, tables, number):
+        self.number, self.table_count = number, len(tables)
+        self.name, self.other = random.choice(list(tables)), random.choice([*tables, list(tables)[-1]])
+        self.table, self.other_table = copy.deepcopy(tables[self.name]), copy.deepcopy(tables[self.other])
+        self.new_column, self.new_table = f"c{next(numbers)}", f"t{next(numbers)}"
+        self.column = random.choice(list(self.table.types))
+        self.kind, self.is_key = self.table.types[self.column], self.column in self.table.key
+        self.readable = {**self.table.types, "site()": "text"}
+        self.value = random.choice(VALUES[self.kind])
+        self.marker = random.choice([self.new_column, None])
 
-    def rename(db, old, new):
-        db[name].key = [new if each == old else each for each in db[name].key]
-        cells = iter(db[name].drop(old))
-        db[name].add(new, kind, lambda _: next(cells))
 
-    def replace_cells(db, change):
-        for row in db[name].rows:
-            row[column] = change(row[column])
+@dataclass
+class Step:
+    """A step on the table `name`. Each kind has these:
 
-    def computed(db, formula, kind, site=None):
-        found = sqlite_with(db, site or db.site).execute(f"select {formula} from {name} order by rowid")
-        return [bool(cell) if kind == "bool" and cell is not None else cell for cell, in found]
+    - `invent(picks)` makes one, or returns None if the picks don't suit it.
+    - `str(step)` is how a history writes it.
+    - `apply(db)` and `undo(db)` move a site's rows over it. Undoing invents whatever it discarded.
+    """
+    name: str
 
-    def put(db, target, kind, cells):
-        cells = iter(cells)
-        db[name].add(target, kind, lambda _: next(cells))
+    discards = False  # Whether it discards something at every site.
 
-    def convert(db):
-        old, db.applied_as[number] = [row[column] for row in db[name].rows], db.site
-        put(db, column, new_kind, computed(db, using, new_kind))
-        db.missed[number] = [cell for cell, given in zip(old, computed(db, back, kind) if back else old) if cell != given]
+    def receivers(self, table):
+        """The other tables that it gives any of this table's rows or columns to."""
+        return []
 
-    def unconvert(db):
-        invented = random.choices(VALUES[kind], k=len(db[name].rows))
-        put(db, column, kind, computed(db, back, kind, db.applied_as[number]) if back and not db.missed[number] else invented)
+    def places(self, table, column):
+        """Where it leaves this column, which isn't part of a key."""
+        return [(table, column)]
 
-    def split_rows(db):
-        found = sqlite_with(db, db.site).execute(f"select {moves} from {name} order by rowid")
-        marked = list(zip(db[name].rows, found))
-        db[new_table] = Table(table.types, table.key, [row for row, (is_moved,) in marked if is_moved])
-        db[name].rows = [row for row, (is_moved,) in marked if not is_moved]
 
-    def split_columns(db):
-        db[new_table] = db[name].only(table.key + [column])
-        db[name].drop(column)
+def computed(db, name, formula, kind, site=None):
+    found = sqlite_with(db, site or db.site).execute(f"select {formula} from {name} order by rowid")
+    return [bool(cell) if kind == "bool" and cell is not None else cell for cell, in found]
 
-    def merge_rows(db):
-        for label in [name, other] if marker else []:
-            db[label].add(marker, "text", lambda _: label)
-        db[name].key = table.key + [marker] if marker and table.key and set(table.key) == set(part.key) else []
-        db[name].rows += db.pop(other).rows
 
-    def unmerge_rows(db):
-        rows = db[name].rows
-        moved = [row[marker] == other if marker else random.random() < 0.5 for row in rows]
-        db[other] = Table(part.types, part.key, itertools.compress(rows, moved)).only(part.types)
-        db[name] = Table(table.types, table.key, [row for row, is_moved in zip(rows, moved) if not is_moved]).only(table.types)
+def put(table, column, kind, cells):
+    cells = iter(cells)
+    table.add(column, kind, lambda _: next(cells))
 
-    def unmerge_columns(db):
-        rows = db[name].rows
-        if marker:
-            return unmerge(db, [row[marker] != other for row in rows], [row[marker] != name for row in rows])
-        in_own = [has_values(row, table) or random.random() < 0.5 for row in rows]
-        in_part = [has_values(row, part) or not own or random.random() < 0.5 for row, own in zip(rows, in_own)]
-        unmerge(db, in_own, in_part)
 
-    def merge_columns(db):
-        db[other].key = partners(table, part)
-        db[name] = paired(db[name], db.pop(other), marker, [name, other])
+@dataclass
+class CreateTable(Step):
+    table: Table
 
-    def has_values(row, side):
-        return any(row[each] is not None for each in side.types if each not in side.key)
+    @classmethod
+    def invent(cls, picks):
+        return cls(picks.new_table, invent_table(random.choice(KEYS)))
 
-    def unmerge(db, in_own, in_part):
-        merged = db[name]
+    def __str__(self):
+        columns = [f"{column} {kind}{' key' * (column in self.table.key)}" for column, kind in self.table.types.items()]
+        return f"create table {self.name} ({', '.join(columns)})"
+
+    def apply(self, db):
+        db[self.name] = copy.deepcopy(self.table)
+
+    def undo(self, db):
+        del db[self.name]
+
+
+@dataclass
+class DropTable(Step):
+    table: Table
+
+    discards = True
+
+    @classmethod
+    def invent(cls, picks):
+        return cls(picks.name, picks.table) if picks.table_count > 1 else None
+
+    def __str__(self):
+        return f"drop table {self.name}"
+
+    def apply(self, db):
+        del db[self.name]
+
+    def undo(self, db):
+        db[self.name] = Table(self.table.types, self.table.key, invent_rows(self.table, 2))
+
+    def places(self, table, column):
+        return [] if table == self.name else [(table, column)]
+
+
+@dataclass
+class RenameTable(Step):
+    new_name: str
+
+    @classmethod
+    def invent(cls, picks):
+        return cls(picks.name, picks.new_table)
+
+    def __str__(self):
+        return f"rename table {self.name} to {self.new_name}"
+
+    def apply(self, db):
+        db[self.new_name] = db.pop(self.name)
+
+    def undo(self, db):
+        db[self.name] = db.pop(self.new_name)
+
+    def receivers(self, table):
+        return [self.new_name] if table == self.name else []
+
+    def places(self, table, column):
+        return [(self.new_name if table == self.name else table, column)]
+
+
+@dataclass
+class ColumnStep(Step):
+    column: str
+    kind: str
+
+
+@dataclass
+class RenameColumn(ColumnStep):
+    new_name: str
+
+    @classmethod
+    def invent(cls, picks):
+        return cls(picks.name, picks.column, picks.kind, picks.new_column)
+
+    def __str__(self):
+        return f"rename column {self.name}.{self.column} to {self.new_name}"
+
+    def apply(self, db):
+        self.rename(db[self.name], self.column, self.new_name)
+
+    def undo(self, db):
+        self.rename(db[self.name], self.new_name, self.column)
+
+    def rename(self, table, old, new):
+        table.key = [new if each == old else each for each in table.key]
+        put(table, new, self.kind, table.drop(old))
+
+    def places(self, table, column):
+        return [(table, self.new_name if (table, column) == (self.name, self.column) else column)]
+
+
+@dataclass
+class AddColumn(ColumnStep):
+    default: object
+
+    @classmethod
+    def invent(cls, picks):
+        return cls(picks.name, picks.new_column, picks.kind, picks.value)
+
+    def __str__(self):
+        return f"add column {self.name}.{self.column} {self.kind} default {literal(self.default)}"
+
+    def apply(self, db):
+        db[self.name].add(self.column, self.kind, lambda _: self.default)
+
+    def undo(self, db):
+        db[self.name].drop(self.column)
+
+
+@dataclass
+class ComputeColumn(AddColumn):
+    using: str
+
+    @classmethod
+    def invent(cls, picks):
+        return cls(picks.name, picks.new_column, picks.kind, picks.value, expression(picks.readable, picks.kind, 2))
+
+    def __str__(self):
+        return f"{super().__str__()} using {self.using}"
+
+    def apply(self, db):
+        put(db[self.name], self.column, self.kind, computed(db, self.name, self.using, self.kind))
+
+
+@dataclass
+class DropColumn(ColumnStep):
+    discards = True
+
+    @classmethod
+    def invent(cls, picks):
+        return cls(picks.name, picks.column, picks.kind) if not picks.is_key and len(picks.table.types) > 1 else None
+
+    def __str__(self):
+        return f"drop column {self.name}.{self.column}"
+
+    def apply(self, db):
+        db[self.name].drop(self.column)
+
+    def undo(self, db):
+        db[self.name].add(self.column, self.kind, lambda _: random.choice(VALUES[self.kind]))
+
+    def places(self, table, column):
+        return [] if (table, column) == (self.name, self.column) else [(table, column)]
+
+
+@dataclass
+class SetDefault(ColumnStep):
+    default: object
+
+    discards = True
+
+    @classmethod
+    def invent(cls, picks):
+        return None if picks.is_key else cls(picks.name, picks.column, picks.kind, picks.value)
+
+    def __str__(self):
+        return f"set default {self.name}.{self.column} = {literal(self.default)}"
+
+    def apply(self, db):
+        for row in db[self.name].rows:
+            if row[self.column] is None:
+                row[self.column] = self.default
+
+    def undo(self, db):
+        for row in db[self.name].rows:
+            if row[self.column] == self.default:
+                row[self.column] = random.choice([self.default, None])
+
+
+@dataclass
+class ConvertColumn(ColumnStep):
+    table: Table
+    number: int
+    new_kind: str
+    using: str
+    back: str | None
+
+    @classmethod
+    def invent(cls, picks):
+        if picks.is_key:
+            return None
+        conversion = invent_conversion(picks.readable, picks.column)
+        return cls(picks.name, picks.column, picks.kind, picks.table, picks.number, *conversion)
+
+    @property
+    def discards(self):
+        return not self.back
+
+    def __str__(self):
+        back = f" back {self.back}" if self.back else ""
+        return f"convert column {self.name}.{self.column} to {self.new_kind} using {self.using}{back}"
+
+    def apply(self, db):
+        old = [row[self.column] for row in db[self.name].rows]
+        put(db[self.name], self.column, self.new_kind, computed(db, self.name, self.using, self.new_kind))
+        given = computed(db, self.name, self.back, self.kind) if self.back else old
+        db.missed[self.number] = [cell for cell, given_back in zip(old, given) if cell != given_back]
+        db.applied_as[self.number] = db.site
+
+    def undo(self, db):
+        cells = random.choices(VALUES[self.kind], k=len(db[self.name].rows))
+        if self.back and not db.missed[self.number]:
+            cells = computed(db, self.name, self.back, self.kind, db.applied_as[self.number])
+        put(db[self.name], self.column, self.kind, cells)
+
+    def inputs(self):
+        """The other columns that `back` reads."""
+        words = re.findall(r"\w+", self.back or "")
+        return [column for column in self.table.types if column != self.column and column in words]
+
+
+@dataclass
+class Split(Step):
+    table: Table
+    part: str
+
+    def receivers(self, table):
+        return [self.part] if table == self.name else []
+
+
+@dataclass
+class SplitRows(Split):
+    moves: str
+
+    @classmethod
+    def invent(cls, picks):
+        return cls(picks.name, picks.table, picks.new_table, condition(picks.readable, 1))
+
+    def __str__(self):
+        return f"split rows of {self.name} into {self.part} where {self.moves}"
+
+    def apply(self, db):
+        rows, moved = db[self.name].rows, computed(db, self.name, self.moves, "bool")
+        db[self.part] = Table(self.table.types, self.table.key, itertools.compress(rows, moved))
+        db[self.name].rows = [row for row, is_moved in zip(rows, moved) if not is_moved]
+
+    def undo(self, db):
+        db[self.name] = Table(self.table.types, self.table.key, db[self.name].rows + db.pop(self.part).rows)
+
+    def places(self, table, column):
+        return [(each, column) for each in [table, *self.receivers(table)]]
+
+
+@dataclass
+class SplitColumns(Split):
+    column: str
+
+    @classmethod
+    def invent(cls, picks):
+        return cls.of(picks.name, picks.table, picks.new_table, picks.column)
+
+    @classmethod
+    def of(cls, name, table, part, column):
+        return cls(name, table, part, column) if table.key and column not in table.key else None
+
+    def __str__(self):
+        return f"split columns ({self.column}) of {self.name} into {self.part}"
+
+    def apply(self, db):
+        db[self.part] = db[self.name].only(self.table.key + [self.column])
+        db[self.name].drop(self.column)
+
+    def undo(self, db):
+        db[self.name] = paired(db[self.name], db.pop(self.part))
+
+    def places(self, table, column):
+        return [(self.part if (table, column) == (self.name, self.column) else table, column)]
+
+
+@dataclass
+class Merge(Step):
+    table: Table
+    part: str
+    part_table: Table
+    marker: str | None
+
+    @classmethod
+    def invent(cls, picks):
+        if picks.name == picks.other or not cls.can_merge(picks.table, picks.other_table):
+            return None
+        return cls(picks.name, picks.table, picks.other, picks.other_table, picks.marker)
+
+    @property
+    def discards(self):
+        return not self.marker
+
+    def __str__(self):
+        marking = f" marking {self.marker}" if self.marker else ""
+        return f"merge {self.by} of {self.part} into {self.name}{marking}"
+
+    def receivers(self, table):
+        return [self.name] if table == self.part else []
+
+    def places(self, table, column):
+        return [(self.name if table == self.part else table, column)]
+
+
+class MergeRows(Merge):
+    by = "rows"
+
+    @staticmethod
+    def can_merge(own, part):
+        return own.types == part.types
+
+    def apply(self, db):
+        for label in [self.name, self.part] if self.marker else []:
+            db[label].add(self.marker, "text", lambda _: label)
+        keeps_key = self.marker and self.table.key and set(self.table.key) == set(self.part_table.key)
+        db[self.name].key = self.table.key + [self.marker] if keeps_key else []
+        db[self.name].rows += db.pop(self.part).rows
+
+    def undo(self, db):
+        rows = db[self.name].rows
+        in_part = [row[self.marker] == self.part if self.marker else random.random() < 0.5 for row in rows]
+        in_own = [not is_moved for is_moved in in_part]
+        for label, side, present in [(self.part, self.part_table, in_part), (self.name, self.table, in_own)]:
+            db[label] = Table(side.types, side.key, itertools.compress(rows, present)).only(side.types)
+
+
+class MergeColumns(Merge):
+    by = "columns"
+
+    @staticmethod
+    def can_merge(own, part):
+        return can_pair(own, part) and set(own.types) & set(part.types) <= set(part.key)
+
+    def apply(self, db):
+        db[self.part].key = partners(self.table, self.part_table)
+        db[self.name] = paired(db[self.name], db.pop(self.part), self.marker, [self.name, self.part])
+
+    def undo(self, db):
+        merged = db[self.name]
+        in_own, in_part = self.presence(merged.rows)
         if not merged.merge:
             merged.merge = next(numbers)
             for at, row in enumerate(merged.rows):
                 row["#"] = at
-        for label, side, present in [(name, table, in_own), (other, part, in_part)]:
-            rows = [{**row, **dict(zip(partners(table, side), table.key_of(row)))} for row in itertools.compress(merged.rows, present)]
+        for label, side, present in [(self.name, self.table, in_own), (self.part, self.part_table, in_part)]:
+            rows = [{**row, **dict(zip(partners(self.table, side), self.table.key_of(row)))}
+                    for row in itertools.compress(merged.rows, present)]
             db[label] = Table(side.types, side.key, rows, merged.merge).only(side.types)
 
-    if choice == 0:
-        return (f"rename column {name}.{column} to {fresh}", False,
-                lambda db: rename(db, column, fresh), lambda db: rename(db, fresh, column))
-    if choice == 1:
-        return (f"add column {name}.{fresh} {kind} default {literal(value)}", False,
-                lambda db: db[name].add(fresh, kind, lambda _: value), lambda db: db[name].drop(fresh))
-    if choice == 2 and column not in table.key and len(table.types) > 1:
-        return (f"drop column {name}.{column}", True, lambda db: db[name].drop(column),
-                lambda db: db[name].add(column, kind, lambda _: random.choice(VALUES[kind])))
-    if choice == 3 and column not in table.key:
-        return (f"set default {name}.{column} = {literal(value)}", True,
-                lambda db: replace_cells(db, lambda cell: value if cell is None else cell),
-                lambda db: replace_cells(db, lambda cell: random.choice([cell, None]) if cell == value else cell))
-    if choice == 4:
-        moves = condition(readable, 1)
-        return (f"split rows of {name} into {new_table} where {moves}", False,
-                split_rows, lambda db: db.update({name: Table(table.types, table.key, db[name].rows + db.pop(new_table).rows)}))
-    if choice == 5 and table.key and column not in table.key:
-        return (f"split columns ({column}) of {name} into {new_table}", False,
-                split_columns, lambda db: db.update({name: paired(db[name], db.pop(new_table))}))
-    if choice == 6 and random.random() < 0.5:
-        return (f"rename table {name} to {new_table}", False,
-                lambda db: db.update({new_table: db.pop(name)}), lambda db: db.update({name: db.pop(new_table)}))
-    if choice == 7 and random.random() < 0.5:
-        created, text = invent_table(new_table, random.choice(KEYS))
-        return text, False, lambda db: db.update({new_table: copy.deepcopy(created)}), lambda db: db.pop(new_table)
-    if choice == 8 and len(tables) > 1 and random.random() < 0.3:
-        return (f"drop table {name}", True, lambda db: db.pop(name),
-                lambda db: db.update({name: Table(table.types, table.key, invent_rows(table, 2))}))
-    if choice in range(9, 14) and name != other and table.types == part.types:
-        return f"merge rows of {other} into {name}{marking}", not marker, merge_rows, unmerge_rows
-    if choice in range(14, 17) and name != other and can_pair(table, part) \
-            and set(table.types) & set(part.types) <= set(part.key):
-        return f"merge columns of {other} into {name}{marking}", not marker, merge_columns, unmerge_columns
-    if choice == 17:
-        using = expression(readable, kind, 2)
-        return (f"add column {name}.{fresh} {kind} default {literal(value)} using {using}", False,
-                lambda db: put(db, fresh, kind, computed(db, using, kind)), lambda db: db[name].drop(fresh))
-    if choice in range(18, 22) and column not in table.key:
-        new_kind, using, back = invent_conversion(readable, column)
-        return (f"convert column {name}.{column} to {new_kind} using {using}{f' back {back}' if back else ''}",
-                not back, convert, unconvert)
-    return invent_step(tables, number, previous)
+    def presence(self, rows):
+        """Whether each merged row was in the table, and whether each was in the part."""
+        def has_values(row, side):
+            return any(row[each] is not None for each in side.types if each not in side.key)
+
+        if self.marker:
+            return [row[self.marker] != self.part for row in rows], [row[self.marker] != self.name for row in rows]
+        in_own = [has_values(row, self.table) or random.random() < 0.5 for row in rows]
+        return in_own, [has_values(row, self.part_table) or not own or random.random() < 0.5
+                        for row, own in zip(rows, in_own)]
+
+
+# How often each kind is tried. The picks seldom suit a merge, so fewer of those are drawn than this suggests.
+WEIGHTS = {
+    CreateTable: 5,
+    DropTable: 3,
+    RenameTable: 5,
+    RenameColumn: 10,
+    AddColumn: 10,
+    ComputeColumn: 10,
+    DropColumn: 10,
+    SetDefault: 10,
+    ConvertColumn: 40,
+    SplitRows: 30,
+    SplitColumns: 30,
+    MergeRows: 50,
+    MergeColumns: 30,
+}
+
+
+def draw_kind():
+    return random.choices([*WEIGHTS], [*WEIGHTS.values()])[0]
+
+
+def invent_step(tables, number, previous):
+    while True:
+        picks, kind = Picks(tables, number), draw_kind()
+
+        # Half of the time, a conversion whose `back` reads another column is followed by a split of the two.
+        if isinstance(previous, ConvertColumn) and previous.inputs() and random.random() < 0.5:
+            column = random.choice([*previous.inputs(), previous.column])
+            step = SplitColumns.of(previous.name, copy.deepcopy(tables[previous.name]), picks.new_table, column)
+        else:
+            step = kind.invent(picks)
+        if step:
+            return step
 
 
 def descendants(names, steps):
-    """These tables, and those that the steps give any of their rows or columns to. No name is used twice."""
-    for source, target in re.findall(r"(?:of|rename table) (\w+) (?:into|to) (\w+)", ";".join(steps)):
-        names = names | {target} if source in names else names
+    """These tables, and those that the steps give any of their rows or columns to."""
+    for step in steps:
+        names = names | {receiver for name in names for receiver in step.receivers(name)}
     return names
 
 
 def holders(table, column, steps):
-    """The tables that have this column after these steps. No name is used twice."""
+    """The tables that have this column after these steps."""
     places = {(table, column)}
     for step in steps:
-        words = re.findall(r"\w+", step)
-        for table, column in [*places]:
-            match words:
-                case ["drop", "table", name] if name == table: now = []
-                case ["drop", "column", *place] if place == [table, column]: now = []
-                case ["rename", "table", name, _, new] if name == table: now = [(new, column)]
-                case ["rename", "column", *place, _, new] if place == [table, column]: now = [(table, new)]
-                case ["split", "rows", _, name, _, new, *_] if name == table: now = [(table, column), (new, column)]
-                case ["split", "columns", moved, _, name, _, new] if (name, moved) == (table, column): now = [(new, column)]
-                case ["merge", _, _, name, _, new, *_] if name == table: now = [(new, column)]
-                case _: continue
-            places = places - {(table, column)} | {*now}
+        places = {now for place in places for now in step.places(*place)}
     return {table for table, _ in places}
 
 
-def backs_replaced(name, db, texts, schemas):
+def backs_replaced(name, db, steps):
     """The steps that replacing this table has to name, and those that it may name.
 
     It may if `site()` could rule the column out, or if the table holds the converted column for only some rows.
     """
     sure, possible = set(), set()
-    for number, text in enumerate(texts, 1):
-        for table, converted, back in re.findall(r"convert column (\w+)\.(\w+) .* back (.*)", text):
-            before, later = schemas[number][table], texts[number:]
-            read = {*re.findall(r"\w+", back)} & {*before.types} - {converted, *before.key}
-            if db[name].rows and not db.missed[number] and any(name in holders(table, each, later) for each in read):
-                holding = holders(table, converted, later)
-                if name not in holding:
-                    (possible if "site()" in back else sure).add(number)
-                elif len(holding) > 1 and "split columns" in ";".join(later):
-                    possible.add(number)
+    for number, step in enumerate(steps, 1):
+        if not isinstance(step, ConvertColumn) or not db[name].rows or db.missed[number]:
+            continue
+        later = steps[number:]
+        if any(name in holders(step.name, each, later) for each in step.inputs() if each not in step.table.key):
+            holding = holders(step.name, step.column, later)
+            if name not in holding:
+                (possible if "site()" in step.back else sure).add(number)
+            elif len(holding) > 1 and any(isinstance(each, SplitColumns) for each in later):
+                possible.add(number)
     return sure, sure | possible
