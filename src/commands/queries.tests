@@ -1,7 +1,7 @@
 // Reports on sites at different versions, and the sites that are refused.
 import io
 import server/scenarios { run_command, write_file }
-import ../main { ask, failure, partial, printed, succeed, with_sites }
+import ../main { Action, Setup, ask, failure, partial, printed, succeed, with_sites }
 import ./setups { customers, reused_id, two_versions }
 
 test "one report runs on older and newer sites" with scenarios {
@@ -93,5 +93,41 @@ test "a default that a report can't tell from null doesn't refuse it after a lon
       "north can't answer: step 28 (set default orders.tier = 'basic') discarded which values of "
         + "orders.tier were null",
     )
+  })
+}
+
+test "schema, status, explain and query on two sites of one name, one of which dropped a column"
+    with scenarios {
+  history = """
+    create table customers (id int key, name text, tier text, fax text);
+    rename column customers.name to company;
+    set default customers.tier = 'basic';
+    split rows of customers into gold where tier = 'gold';
+    merge rows of gold into customers marking source;
+    drop column customers.fax;
+    """
+  actions: List<Action> = [
+    :migrate("a/db b/db", 1),
+    :load("a/db", "customers", "id,name,tier,fax\n1,Acme,gold,555-0101\n2,Bolt,,\n"),
+    :migrate("b/db", 6),
+  ]
+
+  with_sites(Setup { history, sites: "a/db b/db", actions }, () => {
+    expect run_command("schema h") == printed(
+      "create table customers (id int key, company text, tier text default 'basic', "
+        + "source text key default 'customers');\n"
+    )
+    expect run_command("status h ./a/db/ b/db") == printed(
+      "./a/db: version 1 of 6\n  customers: 2 rows\nb/db: version 6 of 6\n  customers: 0 rows\n"
+    )
+
+    golds = "at version 5 select company, fax from customers where source = 'gold'"
+    expect run_command("explain h - a/db b/db", input: golds) == partial(
+      "a/db, at version 1:\nselect customers.name, customers.fax "
+        + "where coalesce(customers.tier, 'basic') = 'gold' from customers\n",
+      "b/db can't answer: step 6 (drop column customers.fax) discarded the values of customers.fax",
+    )
+    expect ask("select site(), count(*) from customers group by site()", "a/db b/db")
+      == failure("a/db and b/db are both named db, so site() can't tell them apart")
   })
 }
