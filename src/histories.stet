@@ -70,13 +70,15 @@ pub data Step { number: Size, sql: Text, change: Change }
 
 pub fn Step.title(self) -> Text { "step {@number} ({@sql})" }
 
-pub type History { pub readonly steps: List<Step>, pub readonly schemas: List<Schema> }
-  where schemas.size == steps.size + 1
+pub type History {
+  pub readonly steps: List<Step>,
+  pub readonly schemas: Frozen<List<Schema>>,  // Every site's own history shares these.
+} where schemas.size == steps.size + 1
 
 pub fn History.new(take steps: List<Step>, take schemas: List<Schema>) -> History {
   require schemas.size == steps.size + 1
 
-  History { steps, schemas }
+  History { steps, schemas: Frozen.of(schemas) }
 }
 
 pub fn History.latest(self) -> Size { @steps.size }

@@ -20,7 +20,7 @@ pub type SiteHistory {
   pub readonly site_name: Text,
   pub readonly site_version: Size,
   pub readonly steps: List<Step>,
-  pub readonly schemas: List<Schema>,
+  pub readonly schemas: Frozen<List<Schema>>,
 } where schemas.size == steps.size + 1
 
 // Fails unless the site has followed this history.
