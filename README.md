@@ -95,7 +95,7 @@ A *marker* is a new text column that holds the name of the table that a row came
 
 `back` works out the old value from the row as it is after the step, so that older reports keep working. Each site tries it on its own rows as it migrates. If it *misses* any old value, the site still migrates, but it refuses the older reports that need the column from then on. It also counts as a miss if `load --replace` replaces values that `back` reads, once later steps have moved them away from the converted column. Either command names the step on standard error, and exits with 0.
 
-`using`, `back` and a split's `where` may say `site()` to treat one site differently, as example/by-site.sql does. That's the name of the site's own folder, so `./south`, `clients/south` and a link to it are all `'south'`.
+`using`, `back` and a split's `where` may say `site()` to treat one site differently, as example/by-site.sql does. That's text: the name of the site's own folder, so `./south`, `clients/south` and a link to it are all `'south'`.
 
 ## Writing a report
 
@@ -115,7 +115,7 @@ These are proved:
 - No step refuses an older site, and its plan gives the rows that the report would give after migrating.
 - If a newer site isn't refused, its plan gives the rows that the report gave before the site migrated. That's proved only where no rows have been loaded since the report's version, and no step since then has discarded anything, in any table.
 - Simplifying an expression keeps its value. Simplifying a plan keeps its rows, if it reads nothing that was discarded and its tables' keys are unique and never null. A key that's known to be broken is covered too, unless the plan undoes a split by columns.
-- Every `site()` in a step means the name that the step was saved with, or else the site's own.
+- Putting a site's name into a history makes each `site()` in a step mean that name, or the one that the step was saved with. The proofs above are about the history that results.
 - Trying `back` on a batch of rows finds a miss just if there is one. Once a step is listed as having missed, reports aren't rewritten through its `back`.
 - A merge by columns only pairs a key column with one of the same type, and of the same name if the other key has that name.
 - `query` either passes on all of a site's rows to be combined or prints a complaint, unless the whole command fails. It exits with 0 just if there was no complaint.
@@ -128,7 +128,7 @@ These are only tested, mostly by comparing made-up histories and reports with re
 - After a step that discards something, a newer site answers as it did before, or is refused for the right step. A default doesn't refuse the usual kinds of report that can't tell it from null.
 - Older reports see rows that were loaded later as NOTES.md says, and never count a split table's row twice.
 - The commands check each site against the history. They try `back` on every row, find the misses that a `--replace` causes, and save those with the site's name and the pairing of its keys.
-- `site()` is right on every row of a report, however the site's path is written.
+- `site()` is the right name in every step and on every row of a report, however the site's path is written. A join that says it gets the same plan as with the name written out.
 - A kill, a power cut or a failing disk leaves a site at its last commit, and commands can run at once. These are simulated at each file operation, and scripts kill real migrations.
 - Plans grow only in proportion to the history, and a table has few files however its rows arrived.
 - Parsing, a report's first plan, SQL's operators, grouping, ordering and CSV are right.
